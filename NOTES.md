@@ -1,0 +1,19 @@
+# Notes
+
+## Open questions
+- **How long is the minimum rest?** The spec gives no figure. Each person has their own, which is
+  10 hours until the office changes it.
+- **Does rest count from the rounded out time, or the real one?** From the rounded one, which is
+  the one on record and never shortens anyone's rest. A wrap isn't rounded.
+- **What if a sign-out or a wrap is missing?** Rest counts from the latest times that there are.
+  If that's already too short, the person is listed as short. Otherwise they're listed as unknown,
+  and never as rested.
+
+## Rules that must always hold
+1. My out time is on a tenth of an hour. It's never earlier than when I really signed out, it's
+   less than six minutes later, and a time already on a tenth stays put.
+2. My rest starts at the later of my sign-out and my department's wrap, never the earlier.
+3. If my call comes before my minimum rest has passed, the office's list has me on it.
+4. A wrong PIN changes no record.
+5. My PIN never appears in a reply, a log line or saved data.
+6. Once I'm told that I've signed out, that record is never lost or changed.
