@@ -1,0 +1,44 @@
+// Parses a line into a request.
+import ./crew { CrewNumber, Department, Name }
+import ./refusal { Refusal }
+
+pub type Request = help | quit | office(OfficeCommand)
+
+pub type OfficeCommand = add(number: CrewNumber, department: Department, name: Name) | list_crew
+
+pub const help: Str = """
+  For the office:
+    ADD crew department name    add someone to the crew
+    CREW                        list the crew
+  For anyone: HELP, QUIT
+  OK
+  """
+
+pub fn parse(line: [u8]) -> Request {
+  words = (line.utf8() else fail Refusal.unknown_command).words().list()
+  command = words.first() else fail Refusal.unknown_command
+  arguments = words[1..]
+  match command.upper_ascii() {
+    "HELP" => :help
+    "QUIT" => :quit
+    "ADD" => :office(parse_add(arguments))
+    "CREW" => if arguments.is_empty() { :office(:list_crew) } else { fail Refusal.wrong_words }
+    else => fail Refusal.unknown_command
+  }
+}
+
+fn parse_add(arguments: [Str]) -> OfficeCommand {
+  [number, department, _, ..] = arguments else fail Refusal.wrong_words
+  :add(parse_crew_number(number), parse_department(department), parse_name(arguments[2..]))
+}
+
+fn parse_crew_number(word: Str) -> CrewNumber {
+  number = word.parse_digits(10) else fail Refusal.bad_crew_number
+  CrewNumber.of(number) else fail Refusal.bad_crew_number
+}
+
+fn parse_department(word: Str) -> Department {
+  Department.of(word.lower_ascii()) else fail Refusal.bad_department
+}
+
+fn parse_name(words: [Str]) -> Name { Name.of(words.join(" ")) else fail Refusal.bad_name }

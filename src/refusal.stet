@@ -1,0 +1,13 @@
+// Why a line was refused. The client is sent the message, and the log gets the case's name. No
+// message repeats what was typed.
+pub table Refusal | message: Str {
+  unknown_command | "That isn't a command. Type HELP to see them."
+  wrong_words     | "That command takes other words. Type HELP to see them."
+  too_long        | "That line is too long."
+  bad_crew_number | "A crew number is from 1 to 9999."
+  bad_name        | "A name is up to 200 bytes of printable text."
+  bad_department  | "A department is one word of up to 40 letters, digits and hyphens."
+  number_taken    | "Someone already has that crew number."
+  not_saved       | "That couldn't be saved, so nothing changed. Try again."
+  maybe_saved     | "That may not have been saved. Send it again."
+}

@@ -1,0 +1,43 @@
+// Tries the built server with real sockets and a real disk. It starts in an empty folder, with the
+// program's path in PROGRAM and a free port in PORT.
+import exec
+import net
+import settings
+import unix
+
+// Sends a line, and returns all that arrives up to the end of its reply.
+fn ask(client: net.Conn, line: Str) -> Text {
+  client.add("{line}\n".bytes)
+  var received = List<u8>()
+  loop {
+    received.extend(client.next() else panic("the server closed the connection"))
+    if not received.ends_with("\n") { continue }
+    (_, last_line) = received.trim_end().cut_last('\n')
+    last = last_line else received[..]
+    if last.starts_with("OK") or last.starts_with("ERR") { return received.utf8_lossy() }
+  }
+}
+
+fn expect_reply(client: net.Conn, line: Str, wanted: Str) {
+  reply = ask(client, line)
+  if not reply.contains(wanted) { panic("wanted {wanted}, and got {reply.last_bytes(300)}") }
+}
+
+fn main() {
+  program = Env.get("PROGRAM") else panic("PROGRAM isn't set")
+  port = settings.port("PORT") else panic("PORT isn't set")
+  command = exec.any_program(program, ["--listen", "127.0.0.1:{port}"])
+  :started(server) =
+    exec.start(command, exec.Start { output: :pipe }) else panic("the server didn't start")
+  if Exec.stream(server, :output)?.next() is none { panic("the server didn't start") }
+
+  office = net.connect("127.0.0.1", port)
+  for number in 1..=100 { expect_reply(office, "ADD {number} camera Ann", "OK Added") }
+  expect_reply(office, "CREW", "OK 100 on the crew.")
+
+  // On Windows, :term is a kill.
+  stopped = exec.stop(server, :term, 10s)
+  if stopped is not :exited(0) and Process.system() is not :windows {
+    panic("the server didn't stop cleanly")
+  }
+}
