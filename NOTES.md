@@ -17,3 +17,8 @@
 4. A wrong PIN changes no record.
 5. My PIN never appears in a reply, a log line or saved data.
 6. Once I'm told that I've signed out, that record is never lost or changed.
+
+## Other rules
+- A connection that isn't signed in as the office is closed after three refusals in a row. Any
+  connection is closed after 15 silent minutes, or a line of over 4,096 bytes.
+- A wrong office password signs that connection out.

@@ -1,4 +1,4 @@
-// signoff --listen HOST:PORT [--data DIR]
+// OFFICE_PASSWORD=… signoff --listen HOST:PORT [--data DIR]
 //
 // Keeps a film crew's out times, and checks their rest. README.md lists the commands.
 import cli
@@ -6,23 +6,24 @@ import logging
 import net
 import system
 import tasks
+import server/account
 import server/listener
 import server/saved_state
 import ./state { database }
-import ./talk
+import ./talk { Setup }
 
 data Options is cli.Cli {
   listen: net.Address,  // where clients connect
   data: cli.File?,      // the folder that holds the records (data by default)
 }
 
-fn serve(address: net.Address) {
+fn serve(address: net.Address, setup: Setup) {
   has_listened = listener.serve(
     address.host,
     address.port,
     talk.options,
     port => Console.line("listening on {address.line_with_port(port)}"),
-    connection => talk.handle_connection(edit connection),
+    connection => talk.handle_connection(edit connection, setup),
     talk.send_goodbye,
   )
   if not has_listened { tasks.quit(1) }
@@ -34,9 +35,11 @@ fn main() {
   system.private_file_modes()  // so that this machine's other users can't read what it saves
   options = cli.read<Options>("signoff")
   folder: Path = options.data?.path() else "data"
-  with Log = logging.JsonLogger.new() {
+  with Log = logging.JsonLogger.new(), account.LoginCache = account.MemoryLoginCache.new() {
+    account.reserve_hash_memory()
+    office_hash = account.hash_env_password("OFFICE_PASSWORD", account.PasswordRules {})
     with saved_state.Store = database.open_in(folder) {
-      database.upkeep().run(() => serve(options.listen))
+      database.upkeep().run(() => serve(options.listen, Setup { office_hash }))
     }
   }
 }

@@ -5,7 +5,8 @@ import server/scenarios { checkpoint, power_loss, send_sigterm, start, write_byt
 with scenarios
 
 fn with_server(scenario: fn()) {
-  scenarios.run(main, settings: ["--listen", "127.0.0.1:8090"], scenario)
+  settings: List<Str> = ["--listen", "127.0.0.1:8090", "OFFICE_PASSWORD=quiet on the set"]
+  scenarios.run(main, settings: settings, scenario)
 }
 
 // Sends a line on the named connection, which stays open. Returns the reply, less any greeting.
@@ -15,6 +16,12 @@ fn send(connection: Str, line: Str) -> Text {
   })
 
   received.bytes().utf8_lossy().lines().filter(it => not it.starts_with("Out Time")).join("\n")
+}
+
+// Sends a line on a connection that has just signed in as the office.
+fn office(line: Str, connection: Str = "office") -> Text {
+  expect send(connection, "OFFICE quiet on the set") == "OK Signed in as the office."
+  send(connection, line)
 }
 
 // ## Connections
@@ -47,22 +54,62 @@ test "a shutdown doesn't wait for an idle client" {
   })
 }
 
+test "a stranger is cut off after three refusals in a row, and the office isn't" {
+  with_server(() => {
+    reply = write_bytes("stranger", "a\nb\nHELP\nc\nd\ne\nHELP\n", 1s)
+    expect reply.bytes().utf8_lossy().count("ERR") == 5
+    expect reply.bytes().ends_with("Type HELP to see them.\n") and reply.is_closed()
+
+    _ = office("CREW")
+    expect not write_bytes("office", "a\nb\nc\nd\n", 1s).is_closed()
+  })
+}
+
+// ## The office
+
+const office_only = "ERR Only the office can do that. Sign in with OFFICE and its password."
+
+test "the office's commands need its password, on the same connection" {
+  with_server(() => {
+    expect office("CREW") == "OK 0 on the crew."
+    expect send("ann", "ADD 3 camera Ann") == office_only
+    expect send("bo", "OFFICE loud on the set") == "ERR That isn't the office's password."
+    expect send("bo", "CREW") == office_only
+    expect office("CREW") == "OK 0 on the crew."
+  })
+}
+
+test "a wrong password signs the office out" {
+  with_server(() => {
+    expect office("OFFICE loud on the set") == "ERR That isn't the office's password."
+    expect send("office", "CREW") == office_only
+  })
+}
+
+test "the server won't start without a password for the office" {
+  scenarios.run(main, autostart: false, () => {
+    outcome = scenarios.run_command("--listen 127.0.0.1:8090")
+    expect outcome.exit_code == 2 and outcome.stderr.contains("OFFICE_PASSWORD")
+  })
+}
+
 // ## The crew
 
 test "the crew list survives a power failure" {
   with_server(() => {
-    expect send("office", "ADD 20 Grip Bo  Díaz") == "OK Added 20 Bo Díaz (grip)."
-    expect send("office", "add 3 camera Ann") == "OK Added 3 Ann (camera)."
+    expect office("ADD 20 Grip Bo  Díaz") == "OK Added 20 Bo Díaz (grip)."
+    expect office("add 3 camera Ann") == "OK Added 3 Ann (camera)."
 
     power_loss()
     start([])
-    expect send("later", "CREW") == "CREW 3 Ann (camera)\nCREW 20 Bo Díaz (grip)\nOK 2 on the crew."
+    expect office("CREW", "later")
+      == "CREW 3 Ann (camera)\nCREW 20 Bo Díaz (grip)\nOK 2 on the crew."
   })
 }
 
 test "when two clients add the same number at once, only one succeeds" {
   with_server(() => {
-    replies = simulate(only: [], () => tasks.map(["a", "b"], it => send(it, "ADD 3 camera Ann")))
+    replies = simulate(only: [], () => tasks.map(["a", "b"], it => office("ADD 3 camera Ann", it)))
     expect replies.sorted()
       == ["ERR Someone already has that crew number.", "OK Added 3 Ann (camera)."]
   })

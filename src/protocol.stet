@@ -1,13 +1,15 @@
 // Parses a line into a request.
+import server/credentials
 import ./crew { CrewNumber, Department, Name }
 import ./refusal { Refusal }
 
-pub type Request = help | quit | office(OfficeCommand)
+pub type Request = help | quit | sign_in(credentials.Password) | office(OfficeCommand)
 
 pub type OfficeCommand = add(number: CrewNumber, department: Department, name: Name) | list_crew
 
 pub const help: Str = """
   For the office:
+    OFFICE password             sign in, before any of the rest
     ADD crew department name    add someone to the crew
     CREW                        list the crew
   For anyone: HELP, QUIT
@@ -15,16 +17,23 @@ pub const help: Str = """
   """
 
 pub fn parse(line: [u8]) -> Request {
-  words = (line.utf8() else fail Refusal.unknown_command).words().list()
+  text = line.trim().utf8() else fail Refusal.unknown_command
+  words = text.words().list()
   command = words.first() else fail Refusal.unknown_command
   arguments = words[1..]
   match command.upper_ascii() {
     "HELP" => :help
     "QUIT" => :quit
+    "OFFICE" => :sign_in(parse_password(text[command.size..].trim()))
     "ADD" => :office(parse_add(arguments))
     "CREW" => if arguments.is_empty() { :office(:list_crew) } else { fail Refusal.wrong_words }
     else => fail Refusal.unknown_command
   }
+}
+
+fn parse_password(text: Str) -> credentials.Password {
+  if text.is_empty() { fail Refusal.wrong_words }
+  credentials.wrap_password("office", text)
 }
 
 fn parse_add(arguments: [Str]) -> OfficeCommand {

@@ -13,7 +13,7 @@ test "a name can't control the reader's terminal" {
 }
 
 test "a command with words missing or left over is refused" {
-  expect parse(each("ADD", "ADD 1 camera", "CREW 1")) fails :wrong_words
+  expect parse(each("ADD", "ADD 1 camera", "CREW 1", "OFFICE")) fails :wrong_words
 }
 
 test "any line is parsed or refused" (line: List<u8>) {

@@ -7,6 +7,9 @@ pub table Refusal | message: Str {
   bad_crew_number | "A crew number is from 1 to 9999."
   bad_name        | "A name is up to 200 bytes of printable text."
   bad_department  | "A department is one word of up to 40 letters, digits and hyphens."
+  wrong_password  | "That isn't the office's password."
+  cannot_check    | "That can't be checked just now. Wait a little, and try again."
+  office_only     | "Only the office can do that. Sign in with OFFICE and its password."
   number_taken    | "Someone already has that crew number."
   not_saved       | "That couldn't be saved, so nothing changed. Try again."
   maybe_saved     | "That may not have been saved. Send it again."

@@ -7,6 +7,10 @@ import ./protocol
 import ./refusal { Refusal }
 
 const max_line_size = 4_096
+
+// People mistype, but a stranger who keeps being refused is guessing or speaks another protocol.
+const max_refusals_in_a_row = 3
+
 const greeting = "Out Time Sign Off. Type HELP to see the commands.\n"
 
 pub const options: listener.Options = listener.Options {
@@ -16,7 +20,11 @@ pub const options: listener.Options = listener.Options {
   files_per_connection: 0,
 }
 
-pub fn handle_connection(edit connection: listener.Connection) {
+// What main has worked out from its settings.
+pub data Setup { office_hash: Text }
+
+pub fn handle_connection(edit connection: listener.Connection, setup: Setup) {
+  var signed_in: office.SignedIn? = none, refusals_in_a_row = 0
   connection.send(greeting)
   loop {
     connection.mark_idle()  // A shutdown doesn't wait for a connection that is between requests.
@@ -26,12 +34,19 @@ pub fn handle_connection(edit connection: listener.Connection) {
     reply = match protocol.parse(line) {
       :help => protocol.help
       :quit => return connection.send("OK Good night.\n")
-      :office(command) => office.run(command)
+      :sign_in(password) => {
+        signed_in = none
+        signed_in = office.sign_in(connection.socket, password, setup.office_hash)
+        "OK Signed in as the office."
+      }
+      :office(command) => office.run(signed_in else fail Refusal.office_only, command)
     } catch Refusal(reason) {
       refuse(reason)
     }
 
     connection.send("{reply}\n")
+    refusals_in_a_row = if reply.starts_with("ERR") { refusals_in_a_row + 1 } else { 0 }
+    if refusals_in_a_row >= max_refusals_in_a_row and signed_in is none { return }
   }
 }
 

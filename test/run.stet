@@ -27,11 +27,13 @@ fn main() {
   program = Env.get("PROGRAM") else panic("PROGRAM isn't set")
   port = settings.port("PORT") else panic("PORT isn't set")
   command = exec.any_program(program, ["--listen", "127.0.0.1:{port}"])
-  :started(server) =
-    exec.start(command, exec.Start { output: :pipe }) else panic("the server didn't start")
+  password = exec.EnvVar { name: "OFFICE_PASSWORD", value: "quiet on the set" }
+  :started(server) = exec.start(command, exec.Start { output: :pipe, settings: [password] })
+    else panic("the server didn't start")
   if Exec.stream(server, :output)?.next() is none { panic("the server didn't start") }
 
   office = net.connect("127.0.0.1", port)
+  expect_reply(office, "OFFICE quiet on the set", "OK Signed in")
   for number in 1..=100 { expect_reply(office, "ADD {number} camera Ann", "OK Added") }
   expect_reply(office, "CREW", "OK 100 on the crew.")
 
