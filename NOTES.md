@@ -22,3 +22,4 @@
 - A connection that isn't signed in as the office is closed after three refusals in a row. Any
   connection is closed after 15 silent minutes, or a line of over 4,096 bytes.
 - A wrong office password signs that connection out.
+- A name or a department can't have six digits in a row, since they might be someone's PIN.

@@ -1,4 +1,5 @@
 // Who is on the crew.
+import ./pins
 
 pub type CrewNumber = Int where 1 <= it <= 9_999
 
@@ -7,14 +8,17 @@ pub type Name = Text where is_name(it)
 // One lower-case word, such as "camera" or "2nd-unit".
 pub type Department = Text where is_department(it)
 
-pub data Member { name: Name, department: Department }
+pub data Member { name: Name, department: Department, pin_hash: Text }
 
 fn is_name(text: Str) -> Bool {
-  1 <= text.size <= 200 and text.chars.all(c => not c.is_unsafe_to_print())
+  1 <= text.size <= 200
+    and text.chars.all(c => not c.is_unsafe_to_print())
+    and not pins.may_be_in(text)
 }
 
 fn is_department(text: Str) -> Bool {
   1 <= text.size <= 40
     and text.bytes.all(c => c is 'a'..='z' | '0'..='9' | '-')
     and text.bytes.any(c => c.is_letter())
+    and not pins.may_be_in(text)
 }

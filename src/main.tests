@@ -1,6 +1,8 @@
 // These tests run the real main on a simulated network, disk and clock.
 import tasks
-import server/scenarios { checkpoint, power_loss, send_sigterm, start, write_bytes }
+import server/scenarios {
+  checkpoint, count_writes_containing, power_loss, send_sigterm, start, write_bytes,
+}
 
 with scenarios
 
@@ -72,7 +74,7 @@ const office_only = "ERR Only the office can do that. Sign in with OFFICE and it
 test "the office's commands need its password, on the same connection" {
   with_server(() => {
     expect office("CREW") == "OK 0 on the crew."
-    expect send("ann", "ADD 3 camera Ann") == office_only
+    expect send("ann", "ADD 3 482193 camera Ann") == office_only
     expect send("bo", "OFFICE loud on the set") == "ERR That isn't the office's password."
     expect send("bo", "CREW") == office_only
     expect office("CREW") == "OK 0 on the crew."
@@ -97,8 +99,8 @@ test "the server won't start without a password for the office" {
 
 test "the crew list survives a power failure" {
   with_server(() => {
-    expect office("ADD 20 Grip Bo  Díaz") == "OK Added 20 Bo Díaz (grip)."
-    expect office("add 3 camera Ann") == "OK Added 3 Ann (camera)."
+    expect office("ADD 20 482193 Grip Bo  Díaz") == "OK Added 20 Bo Díaz (grip)."
+    expect office("add 3 482193 camera Ann") == "OK Added 3 Ann (camera)."
 
     power_loss()
     start([])
@@ -109,8 +111,30 @@ test "the crew list survives a power failure" {
 
 test "when two clients add the same number at once, only one succeeds" {
   with_server(() => {
-    replies = simulate(only: [], () => tasks.map(["a", "b"], it => office("ADD 3 camera Ann", it)))
+    replies =
+      simulate(only: [], () => tasks.map(["a", "b"], it => office("ADD 3 482193 camera Ann", it)))
     expect replies.sorted()
       == ["ERR Someone already has that crew number.", "OK Added 3 Ann (camera)."]
+  })
+}
+
+// ## PINs
+
+test "no PIN reaches a reply, the log or the disk, wherever it's typed" {
+  with_server(() => {
+    since = checkpoint()
+    for line in ["ADD 3 482193 camera Ann", "CREW"] {
+      // Send the line with the PIN in place of each word in turn, and then after the last.
+      words = line.words().list()
+      for at in 0..=words.size {
+        mistyped = "{words[..at].join(" ")} 482193 {words[min(at + 1, words.size)..].join(" ")}"
+        expect not office(mistyped).contains("482193")
+      }
+
+      expect not office(line).contains("482193")
+    }
+
+    expect since.was_logged("member added") and count_writes_containing("camera") > 0
+    expect since.places_reached("482193") == [] and count_writes_containing("482193") == 0
   })
 }

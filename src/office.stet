@@ -26,7 +26,8 @@ pub fn sign_in(socket: net.Conn, password: credentials.Password, office_hash: St
 // Returns the reply.
 pub fn run(_signed_in: SignedIn, command: OfficeCommand) -> Text {
   match command {
-    :add(number, department, name) => add(number, Member { name, department })
+    :add(number, pin, department, name) =>
+      add(number, Member { name, department, pin_hash: pin.hash() })
     :list_crew => replies.crew_list(database.state().members.all().to_list())
   }
 }

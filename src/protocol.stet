@@ -1,17 +1,20 @@
 // Parses a line into a request.
 import server/credentials
 import ./crew { CrewNumber, Department, Name }
+import ./pins { Pin }
 import ./refusal { Refusal }
 
 pub type Request = help | quit | sign_in(credentials.Password) | office(OfficeCommand)
 
-pub type OfficeCommand = add(number: CrewNumber, department: Department, name: Name) | list_crew
+pub type OfficeCommand =
+  | add(number: CrewNumber, pin: Pin, department: Department, name: Name)
+  | list_crew
 
 pub const help: Str = """
   For the office:
-    OFFICE password             sign in, before any of the rest
-    ADD crew department name    add someone to the crew
-    CREW                        list the crew
+    OFFICE password                sign in, before any of the rest
+    ADD crew pin department name   add someone to the crew
+    CREW                           list the crew
   For anyone: HELP, QUIT
   OK
   """
@@ -37,14 +40,22 @@ fn parse_password(text: Str) -> credentials.Password {
 }
 
 fn parse_add(arguments: [Str]) -> OfficeCommand {
-  [number, department, _, ..] = arguments else fail Refusal.wrong_words
-  :add(parse_crew_number(number), parse_department(department), parse_name(arguments[2..]))
+  [number, pin, department, _, ..] = arguments else fail Refusal.wrong_words
+  :add(
+    parse_crew_number(number),
+    parse_pin(pin),
+    parse_department(department),
+    parse_name(arguments[3..]),
+  )
 }
 
 fn parse_crew_number(word: Str) -> CrewNumber {
+  if pins.may_be_in(word) { fail Refusal.bad_crew_number }  // A PIN may begin with zeros.
   number = word.parse_digits(10) else fail Refusal.bad_crew_number
   CrewNumber.of(number) else fail Refusal.bad_crew_number
 }
+
+fn parse_pin(word: Str) -> Pin { pins.parse(word) else fail Refusal.bad_pin }
 
 fn parse_department(word: Str) -> Department {
   Department.of(word.lower_ascii()) else fail Refusal.bad_department

@@ -5,8 +5,9 @@ pub table Refusal | message: Str {
   wrong_words     | "That command takes other words. Type HELP to see them."
   too_long        | "That line is too long."
   bad_crew_number | "A crew number is from 1 to 9999."
-  bad_name        | "A name is up to 200 bytes of printable text."
-  bad_department  | "A department is one word of up to 40 letters, digits and hyphens."
+  bad_name        | "A name is up to 200 bytes of printable text, with no PIN in it."
+  bad_department  | "A department is up to 40 letters, digits and hyphens, with no PIN in it."
+  bad_pin         | "A PIN is 6 to 12 digits."
   wrong_password  | "That isn't the office's password."
   cannot_check    | "That can't be checked just now. Wait a little, and try again."
   office_only     | "Only the office can do that. Sign in with OFFICE and its password."

@@ -34,7 +34,10 @@ fn main() {
 
   office = net.connect("127.0.0.1", port)
   expect_reply(office, "OFFICE quiet on the set", "OK Signed in")
-  for number in 1..=100 { expect_reply(office, "ADD {number} camera Ann", "OK Added") }
+  for number in 1..=100 {
+    expect_reply(office, "ADD {number} 482193 camera Ann", "OK Added")
+  }
+
   expect_reply(office, "CREW", "OK 100 on the crew.")
 
   // On Windows, :term is a kill.
