@@ -23,3 +23,9 @@
   connection is closed after 15 silent minutes, or a line of over 4,096 bytes.
 - A wrong office password signs that connection out.
 - A name or a department can't have six digits in a row, since they might be someone's PIN.
+- Tenths of an hour are those on the local clock, even in a zone that's 45 minutes off UTC.
+- A sign-out's real time is when its line was read, and not when its PIN had been checked.
+- Someone may sign out more than once, and every out time is kept. A repeat within the same tenth
+  adds nothing.
+- An unknown crew number gets the same reply as a wrong PIN. After several wrong PINs for a number,
+  even the right one has to wait a few seconds.

@@ -6,6 +6,7 @@ import logging
 import net
 import system
 import tasks
+import zone
 import server/account
 import server/listener
 import server/saved_state
@@ -38,8 +39,9 @@ fn main() {
   with Log = logging.JsonLogger.new(), account.LoginCache = account.MemoryLoginCache.new() {
     account.reserve_hash_memory()
     office_hash = account.hash_env_password("OFFICE_PASSWORD", account.PasswordRules {})
+    setup = Setup { office_hash, time_zone: zone.local(system.time_zone()) }
     with saved_state.Store = database.open_in(folder) {
-      database.upkeep().run(() => serve(options.listen, Setup { office_hash }))
+      database.upkeep().run(() => serve(options.listen, setup))
     }
   }
 }

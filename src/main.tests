@@ -1,14 +1,37 @@
 // These tests run the real main on a simulated network, disk and clock.
 import tasks
+import time
 import server/scenarios {
-  checkpoint, count_writes_containing, power_loss, send_sigterm, start, write_bytes,
+  checkpoint, count_writes_containing, move_clock, power_loss, send_sigterm, start, wait,
+  write_bytes,
 }
 
 with scenarios
 
-fn with_server(scenario: fn()) {
-  settings: List<Str> = ["--listen", "127.0.0.1:8090", "OFFICE_PASSWORD=quiet on the set"]
-  scenarios.run(main, settings: settings, scenario)
+// The clock starts just after 09:00 UTC on Monday 2027-03-01.
+fn with_server(zone: Str = "UTC", scenario: fn()) {
+  scenarios.run(
+    main,
+    settings: ["--listen", "127.0.0.1:8090", "OFFICE_PASSWORD=quiet on the set", "TZ={zone}"],
+    scenario,
+  )
+}
+
+// The same, with Ann and Bo in the camera department, and Cy in grip.
+fn with_crew(zone: Str = "UTC", scenario: fn()) {
+  with_server(zone, () => {
+    for member in ["1 111222 camera Ann", "2 222333 camera Bo", "3 333444 grip Cy"] {
+      expect office("ADD {member}").starts_with("OK")
+    }
+
+    scenario()
+  })
+}
+
+// Takes a UTC time, such as "03-01T19:02:00", in 2027.
+fn set_clock(to: Str) {
+  wanted = time.parse("2027-{to}Z") else panic("not a time")
+  move_clock(wanted - Moment.from_ms(checkpoint().at))
 }
 
 // Sends a line on the named connection, which stays open. Returns the reply, less any greeting.
@@ -118,12 +141,56 @@ test "when two clients add the same number at once, only one succeeds" {
   })
 }
 
+// ## Signing out
+
+test "a sign-out is rounded up, and logged" {
+  with_crew(() => {
+    since = checkpoint()
+    set_clock("03-01T19:00:30")
+    expect send("ann", "1 111222") == "OK 1 Ann (camera) is out at Mon 2027-03-01 19:06 UTC."
+    expect since.was_logged(`"msg":"signed out","crew":"1","out_at":"2027-03-01T19:06:00.000Z"`)
+
+    set_clock("03-01T23:55:00")
+    expect send("cy", "out 3 333444") == "OK 3 Cy (grip) is out at Tue 2027-03-02 00:00 UTC."
+  })
+}
+
+test "an out time is on a tenth of the local clock" {
+  with_crew(zone: "NPT-5:45", () => {
+    set_clock("03-01T13:16:00")
+    expect send("ann", "1 111222") == "OK 1 Ann (camera) is out at Mon 2027-03-01 19:06 NPT."
+  })
+}
+
 // ## PINs
+
+const wrong_pin = "ERR That crew number or PIN is wrong. Nothing was recorded."
+
+test "a wrong PIN or an unknown number is refused and logged" {
+  with_crew(() => {
+    since = checkpoint()
+    expect send("ann", "1 222333") == wrong_pin
+    expect send("ann", "9 111222") == wrong_pin
+    expect since.was_logged(`"msg":"refused","reason":"wrong_pin","crew":"1"`)
+    expect not since.was_logged("signed out")
+  })
+}
+
+test "guessing at one person's PIN is slowed down, and doesn't hold up anyone else" {
+  with_crew(() => {
+    guesses = tasks.map_index(20, i => send("guesser-{i}", "1 {900_000 + i}"))
+    expect guesses.all(it => it.starts_with("ERR")) and guesses.count(it => it == wrong_pin) <= 12
+    expect send("bo", "2 222333").starts_with("OK")
+
+    wait(1m)
+    expect send("ann", "1 111222").starts_with("OK")
+  })
+}
 
 test "no PIN reaches a reply, the log or the disk, wherever it's typed" {
   with_server(() => {
     since = checkpoint()
-    for line in ["ADD 3 482193 camera Ann", "CREW"] {
+    for line in ["ADD 3 482193 camera Ann", "CREW", "3 482193", "OUT 3 482193", "4 482193"] {
       // Send the line with the PIN in place of each word in turn, and then after the last.
       words = line.words().list()
       for at in 0..=words.size {
@@ -134,7 +201,7 @@ test "no PIN reaches a reply, the log or the disk, wherever it's typed" {
       expect not office(line).contains("482193")
     }
 
-    expect since.was_logged("member added") and count_writes_containing("camera") > 0
+    expect since.was_logged("signed out") and count_writes_containing("camera") > 0
     expect since.places_reached("482193") == [] and count_writes_containing("482193") == 0
   })
 }

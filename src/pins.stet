@@ -1,7 +1,10 @@
 // The only module that can read a PIN. Others can pass one around, but can't print, log or save it.
 import error
 import logging
+import net
 import server/account
+import server/credentials
+import ./crew { CrewNumber }
 import ./refusal { Refusal }
 
 // A PIN is longer than any number that the server shows, so one that's typed in the wrong place is
@@ -37,5 +40,24 @@ pub fn Pin.hash(self) -> Text {
   account.hash(reveal @digits) catch error.Error(e) {
     logging.error("can't hash a PIN", [("error", "{e}")])
     fail Refusal.not_saved
+  }
+}
+
+// Shows that a client gave the PIN that matches this hash.
+pub check RightPin { pub number: CrewNumber, pub pin_hash: Text }
+
+// `pin_hash` is none if nobody has that number, which takes as long and fails in the same way as a
+// wrong PIN. The library slows down a client that keeps guessing.
+pub fn Pin.check(self, socket: net.Conn, number: CrewNumber, pin_hash: Text?) -> RightPin {
+  claim if succeeds { account.authenticate_conn returned :known(_) }
+  claim if succeeds {
+    result.number == number and pin_hash == some(result.pin_hash)
+  }
+
+  attempt = credentials.wrap_password("{number}", reveal @digits)
+  match account.authenticate_conn(socket, attempt, name => some((name, try pin_hash, 0))) {
+    :known(_) => RightPin { number, pin_hash: pin_hash else panic("a PIN matched no hash") }
+    :down | :failed(_) => fail Refusal.cannot_check
+    :bad | :bad_with_reason(_) | :unknown | :expired => fail Refusal.wrong_pin
   }
 }

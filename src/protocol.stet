@@ -4,13 +4,22 @@ import ./crew { CrewNumber, Department, Name }
 import ./pins { Pin }
 import ./refusal { Refusal }
 
-pub type Request = help | quit | sign_in(credentials.Password) | office(OfficeCommand)
+pub type Request =
+  | help
+  | quit
+  | crew(number: CrewNumber, pin: Pin, command: CrewCommand)
+  | sign_in(credentials.Password)
+  | office(OfficeCommand)
+
+pub type CrewCommand = | sign_out
 
 pub type OfficeCommand =
   | add(number: CrewNumber, pin: Pin, department: Department, name: Name)
   | list_crew
 
 pub const help: Str = """
+  For the crew:
+    crew pin                       sign out (OUT crew pin does the same)
   For the office:
     OFFICE password                sign in, before any of the rest
     ADD crew pin department name   add someone to the crew
@@ -27,11 +36,17 @@ pub fn parse(line: [u8]) -> Request {
   match command.upper_ascii() {
     "HELP" => :help
     "QUIT" => :quit
+    "OUT" => parse_sign_out(arguments)
     "OFFICE" => :sign_in(parse_password(text[command.size..].trim()))
     "ADD" => :office(parse_add(arguments))
     "CREW" => if arguments.is_empty() { :office(:list_crew) } else { fail Refusal.wrong_words }
-    else => fail Refusal.unknown_command
+    else => if command[0].is_digit() { parse_sign_out(words) } else { fail Refusal.unknown_command }
   }
+}
+
+fn parse_sign_out(arguments: [Str]) -> Request {
+  [number, pin] = arguments else fail Refusal.wrong_words
+  :crew(parse_crew_number(number), parse_pin(pin), :sign_out)
 }
 
 fn parse_password(text: Str) -> credentials.Password {

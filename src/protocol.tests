@@ -22,7 +22,9 @@ test "a PIN in the wrong place is refused" {
 }
 
 test "a command with words missing or left over is refused" {
-  expect parse(each("ADD", "ADD 1 482193 camera", "CREW 1", "OFFICE")) fails :wrong_words
+  expect parse(
+    each("ADD", "ADD 1 482193 camera", "CREW 1", "OFFICE", "1", "OUT 1", "1 482193 19:00")
+  ) fails :wrong_words
 }
 
 test "any line is parsed or refused" (line: List<u8>) {

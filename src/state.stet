@@ -5,16 +5,26 @@ import server/rules
 import server/saved_state
 import server/store
 import ./crew { CrewNumber, Member }
+import ./out_times { SignOut }
+import ./pins { RightPin }
 import ./refusal { Refusal }
 
-pub type State { pub readonly members: store.Table<CrewNumber, Member> = store.Table() }
+pub type State {
+  pub readonly members: store.Table<CrewNumber, Member> = store.Table(),
+  // By person and out time, so that a sign-out that's sent twice is recorded once.
+  pub readonly sign_outs: store.Table<(CrewNumber, Moment), SignOut> = store.Table(),
+}
 
 pub State is store.Tables
 
 pub const database = saved_state.Database<State>.new()
 
 pub State is saved_state.Stored {
-  fn rules(_before: State, _after: State, edit _tx: saved_state.Tx) {}
+  // This runs after every change, and nothing is saved if a rule is broken.
+  fn rules(before: State, after: State, edit tx: saved_state.Tx) {
+    sign_outs_are_fixed = after.sign_outs.all_old_rows(before.sign_outs, _ => false)
+    tx.guard_rule("a sign-out is never changed or removed", sign_outs_are_fixed)
+  }
 }
 
 // Runs `apply` on a draft of the State, and waits until its edits are on disk. If it fails, they're
@@ -31,4 +41,21 @@ pub fn save<T: Copy + Owned>(apply: pure fn(edit State) -> T fails Refusal uses 
 pub fn State.add_member(edit self, number: CrewNumber, member: Member) {
   if @members.has(number) { fail Refusal.number_taken }
   @members.insert(number, member)
+}
+
+// ## What the crew record
+
+// The PIN was checked before this change began, so the office may have replaced it since.
+fn State.signing_member(self, signer: RightPin) -> Member {
+  member = @members.get(signer.number) else fail Refusal.wrong_pin
+  if member.pin_hash != signer.pin_hash { fail Refusal.wrong_pin }
+  member
+}
+
+// Returns who signed out.
+pub fn State.sign_out(edit self, signer: RightPin, record: SignOut) -> Member {
+  member = @signing_member(signer)
+  key = (signer.number, record.out_at)
+  if not @sign_outs.has(key) { @sign_outs.insert(key, record) }
+  member
 }

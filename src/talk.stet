@@ -1,8 +1,11 @@
 // Handles one connection. A write gets its reply only once it's on disk.
 import logging
 import net
+import zone { Zone }
 import server/listener
+import ./crew { CrewNumber }
 import ./office
+import ./on_set
 import ./protocol
 import ./refusal { Refusal }
 
@@ -21,7 +24,7 @@ pub const options: listener.Options = listener.Options {
 }
 
 // What main has worked out from its settings.
-pub data Setup { office_hash: Text }
+pub data Setup { office_hash: Text, time_zone: Zone }
 
 pub fn handle_connection(edit connection: listener.Connection, setup: Setup) {
   var signed_in: office.SignedIn? = none, refusals_in_a_row = 0
@@ -34,6 +37,11 @@ pub fn handle_connection(edit connection: listener.Connection, setup: Setup) {
     reply = match protocol.parse(line) {
       :help => protocol.help
       :quit => return connection.send("OK Good night.\n")
+      :crew(number, pin, command) => on_set.run(
+        connection.socket, number, pin, command, setup.time_zone,
+      ) catch reason {
+        refuse(reason, number)
+      }
       :sign_in(password) => {
         signed_in = none
         signed_in = office.sign_in(connection.socket, password, setup.office_hash)
@@ -51,8 +59,10 @@ pub fn handle_connection(edit connection: listener.Connection, setup: Setup) {
 }
 
 // Logs a refusal, and returns the reply.
-fn refuse(reason: Refusal) -> Text {
-  logging.warn("refused", [("reason", "{reason.name}")])
+fn refuse(reason: Refusal, crew_number: CrewNumber? = none) -> Text {
+  var fields: List<(LogLine, LogLine)> = [("reason", "{reason.name}")]
+  if crew_number is some(number) { fields.push(("crew", "{number}")) }
+  logging.warn("refused", fields)
   "ERR {reason.message}"
 }
 

@@ -3,6 +3,7 @@
 import exec
 import net
 import settings
+import tasks
 import unix
 
 // Sends a line, and returns all that arrives up to the end of its reply.
@@ -39,6 +40,11 @@ fn main() {
   }
 
   expect_reply(office, "CREW", "OK 100 on the crew.")
+
+  // Everyone leaves at once.
+  _ = tasks.map_index(100, i => {
+    expect_reply(net.connect("127.0.0.1", port), "{i + 1} 482193", "Ann (camera) is out at")
+  })
 
   // On Windows, :term is a kill.
   stopped = exec.stop(server, :term, 10s)
