@@ -2,8 +2,8 @@
 import tasks
 import time
 import server/scenarios {
-  checkpoint, count_writes_containing, move_clock, power_loss, send_sigterm, start, wait,
-  write_bytes,
+  checkpoint, count_writes_containing, move_clock, power_loss, send_sigterm, set_disk_fault, start,
+  wait, write_bytes,
 }
 
 with scenarios
@@ -162,17 +162,68 @@ test "an out time is on a tenth of the local clock" {
   })
 }
 
+test "every out time is kept, once, and listed under its local date" {
+  with_crew(zone: "PST8", () => {
+    for at in ["03-01T20:01:00", "03-02T03:01:00", "03-02T03:04:00", "03-02T07:59:00"] {
+      set_clock(at)
+      expect send(at, "1 111222").starts_with("OK")
+    }
+
+    expect office("OUTS 2027-03-01", "later")
+      == "OUT 1 Ann (camera): 12:06 PST, 19:06 PST\nOK 1 signed out on 2027-03-01."
+    expect office("OUTS 2027-03-02", "later")
+      == "OUT 1 Ann (camera): 00:00 PST\nOK 1 signed out on 2027-03-02."
+  })
+}
+
+test "people who sign out at once are each recorded once" {
+  with_crew(() => {
+    lines = ["1 111222", "1 111222", "2 222333", "3 111222"]
+    replies = simulate(only: [], () => tasks.map_index(4, i => send("client-{i}", lines[i])))
+    expect replies.map(it => it.starts_with("OK")) == [true, true, true, false]
+    expect office("OUTS 2027-03-01") == """
+      OUT 1 Ann (camera): 09:06 UTC
+      OUT 2 Bo (camera): 09:06 UTC
+      OK 2 signed out on 2027-03-01.
+      """
+  })
+}
+
+test "a sign-out that can't be saved isn't confirmed" {
+  with_crew(() => {
+    set_disk_fault(:full)
+    expect send("ann", "1 111222") == "ERR That couldn't be saved, so nothing changed. Try again."
+    set_disk_fault(:ok)
+    expect office("OUTS 2027-03-01") == "OK 0 signed out on 2027-03-01."
+  })
+}
+
+// This runs many times, with a crash, a power failure or a bad disk at each step in turn.
+test "whatever fails, a confirmed sign-out is kept" {
+  with_crew(() => {
+    reply = simulate(() => send("ann", "1 111222"))
+    power_loss()
+    start([])
+
+    listing = office("OUTS 2027-03-01", "later")
+    was_kept = listing == "OUT 1 Ann (camera): 09:06 UTC\nOK 1 signed out on 2027-03-01."
+    was_dropped = listing == "OK 0 signed out on 2027-03-01."
+    expect was_kept or (was_dropped and not reply.starts_with("OK"))
+  })
+}
+
 // ## PINs
 
 const wrong_pin = "ERR That crew number or PIN is wrong. Nothing was recorded."
 
-test "a wrong PIN or an unknown number is refused and logged" {
+test "a wrong PIN or an unknown number is refused and logged, and nothing is recorded" {
   with_crew(() => {
     since = checkpoint()
     expect send("ann", "1 222333") == wrong_pin
     expect send("ann", "9 111222") == wrong_pin
     expect since.was_logged(`"msg":"refused","reason":"wrong_pin","crew":"1"`)
     expect not since.was_logged("signed out")
+    expect office("OUTS 2027-03-01") == "OK 0 signed out on 2027-03-01."
   })
 }
 
@@ -190,7 +241,14 @@ test "guessing at one person's PIN is slowed down, and doesn't hold up anyone el
 test "no PIN reaches a reply, the log or the disk, wherever it's typed" {
   with_server(() => {
     since = checkpoint()
-    for line in ["ADD 3 482193 camera Ann", "CREW", "3 482193", "OUT 3 482193", "4 482193"] {
+    for line in [
+      "ADD 3 482193 camera Ann",
+      "CREW",
+      "3 482193",
+      "OUT 3 482193",
+      "4 482193",
+      "OUTS 2027-03-01",
+    ] {
       // Send the line with the PIN in place of each word in turn, and then after the last.
       words = line.words().list()
       for at in 0..=words.size {

@@ -1,13 +1,16 @@
 // Carries out the office's commands.
 import logging
 import net
+import time { Date }
+import zone { Zone }
 import server/account
 import server/credentials
 import ./crew { CrewNumber, Member }
+import ./local_time
 import ./protocol { OfficeCommand }
 import ./refusal { Refusal }
 import ./replies
-import ./state { database, save }
+import ./state { database, save, State }
 
 // Shows that a connection has given the office's password.
 pub check SignedIn {}
@@ -24,11 +27,12 @@ pub fn sign_in(socket: net.Conn, password: credentials.Password, office_hash: St
 }
 
 // Returns the reply.
-pub fn run(_signed_in: SignedIn, command: OfficeCommand) -> Text {
+pub fn run(_signed_in: SignedIn, command: OfficeCommand, time_zone: Zone) -> Text {
   match command {
     :add(number, pin, department, name) =>
       add(number, Member { name, department, pin_hash: pin.hash() })
     :list_crew => replies.crew_list(database.state().members.all().to_list())
+    :list_outs(date) => list_outs(database.state(), date, time_zone)
   }
 }
 
@@ -36,4 +40,17 @@ fn add(number: CrewNumber, member: Member) -> Text {
   save(state => state.add_member(number, member))
   logging.info("member added", [("crew", "{number}")])
   "OK Added {replies.who(number, member)}."
+}
+
+fn list_outs(state: State, date: Date, time_zone: Zone) -> Text {
+  (start, end) = local_time.span_of(time_zone, date)
+  var lines = List<Text>()
+  for (number, member) in state.members.all().to_list() {
+    times = state.out_times(number, start, end)
+    if not times.is_empty() {
+      lines.push(replies.outs_line(number, member, times, time_zone))
+    }
+  }
+
+  replies.listing(lines, "{lines.size} signed out on {date}.")
 }

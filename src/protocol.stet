@@ -1,4 +1,5 @@
 // Parses a line into a request.
+import time { Date }
 import server/credentials
 import ./crew { CrewNumber, Department, Name }
 import ./pins { Pin }
@@ -16,6 +17,7 @@ pub type CrewCommand = | sign_out
 pub type OfficeCommand =
   | add(number: CrewNumber, pin: Pin, department: Department, name: Name)
   | list_crew
+  | list_outs(Date)
 
 pub const help: Str = """
   For the crew:
@@ -24,6 +26,7 @@ pub const help: Str = """
     OFFICE password                sign in, before any of the rest
     ADD crew pin department name   add someone to the crew
     CREW                           list the crew
+    OUTS date                      list the out times on a date
   For anyone: HELP, QUIT
   OK
   """
@@ -40,6 +43,7 @@ pub fn parse(line: [u8]) -> Request {
     "OFFICE" => :sign_in(parse_password(text[command.size..].trim()))
     "ADD" => :office(parse_add(arguments))
     "CREW" => if arguments.is_empty() { :office(:list_crew) } else { fail Refusal.wrong_words }
+    "OUTS" => :office(:list_outs(parse_only_date(arguments)))
     else => if command[0].is_digit() { parse_sign_out(words) } else { fail Refusal.unknown_command }
   }
 }
@@ -63,6 +67,13 @@ fn parse_add(arguments: [Str]) -> OfficeCommand {
     parse_name(arguments[3..]),
   )
 }
+
+fn parse_only_date(arguments: [Str]) -> Date {
+  [date] = arguments else fail Refusal.wrong_words
+  parse_date(date)
+}
+
+fn parse_date(word: Str) -> Date { Date.parse(word) else fail Refusal.bad_date }
 
 fn parse_crew_number(word: Str) -> CrewNumber {
   if pins.may_be_in(word) { fail Refusal.bad_crew_number }  // A PIN may begin with zeros.

@@ -14,6 +14,10 @@ test "a name can't control the reader's terminal" {
   expect parse("ADD 1 482193 camera Ann\u{1b}[2J") fails :bad_name
 }
 
+test "a date has to be on the calendar" {
+  expect parse("OUTS {each("2027-02-29", "20270301", "03-01", "today")}") fails :bad_date
+}
+
 test "a PIN in the wrong place is refused" {
   expect parse("ADD 482193 1 camera Ann") fails :bad_crew_number
   expect parse("ADD 1 camera 482193 Ann") fails :bad_pin

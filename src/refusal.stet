@@ -8,6 +8,7 @@ pub table Refusal | message: Str {
   bad_name        | "A name is up to 200 bytes of printable text, with no PIN in it."
   bad_department  | "A department is up to 40 letters, digits and hyphens, with no PIN in it."
   bad_pin         | "A PIN is 6 to 12 digits."
+  bad_date        | "Write a date as in 2027-03-02."
   wrong_pin       | "That crew number or PIN is wrong. Nothing was recorded."
   wrong_password  | "That isn't the office's password."
   cannot_check    | "That can't be checked just now. Wait a little, and try again."

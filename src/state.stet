@@ -59,3 +59,8 @@ pub fn State.sign_out(edit self, signer: RightPin, record: SignOut) -> Member {
   if not @sign_outs.has(key) { @sign_outs.insert(key, record) }
   member
 }
+
+// Returns a person's out times from `start` up to, but not including, `end`.
+pub fn State.out_times(self, number: CrewNumber, start: Moment, end: Moment) -> List<Moment> {
+  @sign_outs.all().from((number, start)).before((number, end)).values().map(row => row.out_at)
+}

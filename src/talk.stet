@@ -47,7 +47,8 @@ pub fn handle_connection(edit connection: listener.Connection, setup: Setup) {
         signed_in = office.sign_in(connection.socket, password, setup.office_hash)
         "OK Signed in as the office."
       }
-      :office(command) => office.run(signed_in else fail Refusal.office_only, command)
+      :office(command) =>
+        office.run(signed_in else fail Refusal.office_only, command, setup.time_zone)
     } catch Refusal(reason) {
       refuse(reason)
     }
