@@ -29,3 +29,4 @@
   adds nothing.
 - An unknown crew number gets the same reply as a wrong PIN. After several wrong PINs for a number,
   even the right one has to wait a few seconds.
+- Nobody is deleted, and a crew number isn't used again. Someone who isn't active can't sign out.

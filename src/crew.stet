@@ -8,7 +8,23 @@ pub type Name = Text where is_name(it)
 // One lower-case word, such as "camera" or "2nd-unit".
 pub type Department = Text where is_department(it)
 
-pub data Member { name: Name, department: Department, pin_hash: Text }
+pub data Member {
+  name: Name,
+  department: Department,
+  pin_hash: Text,
+  is_active: Bool = true,  // false once they've left the production
+}
+
+// Something about a member that the office can change, apart from their PIN.
+pub type Detail = name(Name) | department(Department) | active(Bool)
+
+pub fn Member.set(edit self, detail: Detail) {
+  match detail {
+    :name(name) => @name = name
+    :department(department) => @department = department
+    :active(is_active) => @is_active = is_active
+  }
+}
 
 fn is_name(text: Str) -> Bool {
   1 <= text.size <= 200

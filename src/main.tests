@@ -141,6 +141,24 @@ test "when two clients add the same number at once, only one succeeds" {
   })
 }
 
+test "the office can correct a member's details" {
+  with_crew(() => {
+    expect office("SET 1 NAME Ann Lee") == "OK 1 Ann Lee (camera)"
+    expect office("SET 1 DEPARTMENT sound") == "OK 1 Ann Lee (sound)"
+    expect office("CREW").starts_with("CREW 1 Ann Lee (sound)\n")
+    expect office("SET 9 {each("NAME Di", "PIN 999000")}") == "ERR Nobody has that crew number."
+  })
+}
+
+test "someone who has left can't sign out, and their records stay" {
+  with_crew(() => {
+    expect send("ann", "1 111222").starts_with("OK")
+    expect office("SET 1 ACTIVE no") == "OK 1 Ann (camera), not active"
+    expect send("ann", "1 111222") == "ERR That person is no longer on the crew."
+    expect office("OUTS 2027-03-01").starts_with("OUT 1 Ann (camera): 09:06 UTC\n")
+  })
+}
+
 // ## Signing out
 
 test "a sign-out is rounded up, and logged" {
@@ -227,6 +245,29 @@ test "a wrong PIN or an unknown number is refused and logged, and nothing is rec
   })
 }
 
+test "a PIN stops working once the office has replaced it" {
+  with_crew(() => {
+    expect send("ann", "1 111222").starts_with("OK")
+    expect office("SET 1 PIN 999000") == "OK Changed the PIN of 1."
+    expect send("ann", "1 111222") == wrong_pin
+    expect send("ann", "1 999000").starts_with("OK")
+  })
+}
+
+test "an old PIN is refused even if it was checked while the new one was being saved" {
+  with_crew(() => {
+    set_disk_fault(:slow(2s))
+    (_, reply) = tasks.all(
+      () => send("office", "SET 1 PIN 999000"),
+      () => {
+        wait(1s)
+        send("ann", "1 111222")
+      },
+    )
+    expect reply == wrong_pin
+  })
+}
+
 test "guessing at one person's PIN is slowed down, and doesn't hold up anyone else" {
   with_crew(() => {
     guesses = tasks.map_index(20, i => send("guesser-{i}", "1 {900_000 + i}"))
@@ -247,6 +288,9 @@ test "no PIN reaches a reply, the log or the disk, wherever it's typed" {
       "3 482193",
       "OUT 3 482193",
       "4 482193",
+      "SET 3 PIN 482193",
+      "SET 3 NAME Ann",
+      "SET 3 DEPARTMENT grip",
       "OUTS 2027-03-01",
     ] {
       // Send the line with the PIN in place of each word in turn, and then after the last.

@@ -5,8 +5,9 @@ import time { Date }
 import zone { Zone }
 import server/account
 import server/credentials
-import ./crew { CrewNumber, Member }
+import ./crew { CrewNumber, Detail, Member }
 import ./local_time
+import ./pins { Pin }
 import ./protocol { OfficeCommand }
 import ./refusal { Refusal }
 import ./replies
@@ -31,6 +32,8 @@ pub fn run(_signed_in: SignedIn, command: OfficeCommand, time_zone: Zone) -> Tex
   match command {
     :add(number, pin, department, name) =>
       add(number, Member { name, department, pin_hash: pin.hash() })
+    :set_pin(number, pin) => set_pin(number, pin)
+    :set(number, detail) => set(number, detail)
     :list_crew => replies.crew_list(database.state().members.all().to_list())
     :list_outs(date) => list_outs(database.state(), date, time_zone)
   }
@@ -40,6 +43,20 @@ fn add(number: CrewNumber, member: Member) -> Text {
   save(state => state.add_member(number, member))
   logging.info("member added", [("crew", "{number}")])
   "OK Added {replies.who(number, member)}."
+}
+
+fn set_pin(number: CrewNumber, pin: Pin) -> Text {
+  pin_hash = pin.hash()
+  save(state => state.set_pin_hash(number, pin_hash))
+  logging.info("PIN changed", [("crew", "{number}")])
+  "OK Changed the PIN of {number}."
+}
+
+fn set(number: CrewNumber, detail: Detail) -> Text {
+  member = save(state => state.set_detail(number, detail))
+  description = replies.describe(number, member)
+  logging.info("member changed", [("crew", "{number}"), ("now", "{description}")])
+  "OK {description}"
 }
 
 fn list_outs(state: State, date: Date, time_zone: Zone) -> Text {

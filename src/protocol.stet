@@ -1,7 +1,7 @@
 // Parses a line into a request.
 import time { Date }
 import server/credentials
-import ./crew { CrewNumber, Department, Name }
+import ./crew { CrewNumber, Department, Detail, Name }
 import ./pins { Pin }
 import ./refusal { Refusal }
 
@@ -16,6 +16,8 @@ pub type CrewCommand = | sign_out
 
 pub type OfficeCommand =
   | add(number: CrewNumber, pin: Pin, department: Department, name: Name)
+  | set_pin(CrewNumber, Pin)
+  | set(CrewNumber, Detail)
   | list_crew
   | list_outs(Date)
 
@@ -25,6 +27,10 @@ pub const help: Str = """
   For the office:
     OFFICE password                sign in, before any of the rest
     ADD crew pin department name   add someone to the crew
+    SET crew PIN pin               give them a new PIN
+    SET crew NAME name             change their name
+    SET crew DEPARTMENT department move them to another department
+    SET crew ACTIVE yes|no         say whether they're still on the production
     CREW                           list the crew
     OUTS date                      list the out times on a date
   For anyone: HELP, QUIT
@@ -42,6 +48,7 @@ pub fn parse(line: [u8]) -> Request {
     "OUT" => parse_sign_out(arguments)
     "OFFICE" => :sign_in(parse_password(text[command.size..].trim()))
     "ADD" => :office(parse_add(arguments))
+    "SET" => :office(parse_set(arguments))
     "CREW" => if arguments.is_empty() { :office(:list_crew) } else { fail Refusal.wrong_words }
     "OUTS" => :office(:list_outs(parse_only_date(arguments)))
     else => if command[0].is_digit() { parse_sign_out(words) } else { fail Refusal.unknown_command }
@@ -66,6 +73,27 @@ fn parse_add(arguments: [Str]) -> OfficeCommand {
     parse_department(department),
     parse_name(arguments[3..]),
   )
+}
+
+fn parse_set(arguments: [Str]) -> OfficeCommand {
+  [crew_word, detail, value, ..] = arguments else fail Refusal.wrong_words
+  number = parse_crew_number(crew_word)
+  match detail.upper_ascii() {
+    "NAME" => :set(number, :name(parse_name(arguments[2..])))
+    _ if arguments.size > 3 => fail Refusal.wrong_words
+    "PIN" => :set_pin(number, parse_pin(value))
+    "DEPARTMENT" => :set(number, :department(parse_department(value)))
+    "ACTIVE" => :set(number, :active(parse_yes_or_no(value)))
+    else => fail Refusal.wrong_words
+  }
+}
+
+fn parse_yes_or_no(word: Str) -> Bool {
+  match word.lower_ascii() {
+    "yes" => true
+    "no" => false
+    else => fail Refusal.wrong_words
+  }
 }
 
 fn parse_only_date(arguments: [Str]) -> Date {

@@ -31,6 +31,11 @@ test "a command with words missing or left over is refused" {
   ) fails :wrong_words
 }
 
+test "SET takes a detail that it knows, and one value unless that's a name" {
+  expect parse("set 1 name Ann Lee") is :office(:set(1, :name("Ann Lee")))
+  expect parse("SET 1 {each("NAME", "AGE 3", "ACTIVE maybe", "DEPARTMENT a b")}") fails :wrong_words
+}
+
 test "any line is parsed or refused" (line: List<u8>) {
   _ = parse(line) catch _ { return }
 }

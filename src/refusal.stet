@@ -14,6 +14,8 @@ pub table Refusal | message: Str {
   cannot_check    | "That can't be checked just now. Wait a little, and try again."
   office_only     | "Only the office can do that. Sign in with OFFICE and its password."
   number_taken    | "Someone already has that crew number."
+  no_such_member  | "Nobody has that crew number."
+  not_active      | "That person is no longer on the crew."
   not_saved       | "That couldn't be saved, so nothing changed. Try again."
   maybe_saved     | "That may not have been saved. Send it again."
 }

@@ -11,8 +11,14 @@ pub fn who(number: CrewNumber, member: Member) -> Text {
   "{number} {member.name} ({member.department})"
 }
 
+pub fn describe(number: CrewNumber, member: Member) -> Text {
+  var description = who(number, member)
+  if not member.is_active { description += ", not active" }
+  description
+}
+
 pub fn crew_list(members: [(CrewNumber, Member)]) -> Text {
-  lines = members.map(((number, member)) => "CREW {who(number, member)}")
+  lines = members.map(((number, member)) => "CREW {describe(number, member)}")
   listing(lines, "{members.size} on the crew.")
 }
 

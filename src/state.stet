@@ -4,7 +4,7 @@ import logging
 import server/rules
 import server/saved_state
 import server/store
-import ./crew { CrewNumber, Member }
+import ./crew { CrewNumber, Detail, Member }
 import ./out_times { SignOut }
 import ./pins { RightPin }
 import ./refusal { Refusal }
@@ -43,12 +43,29 @@ pub fn State.add_member(edit self, number: CrewNumber, member: Member) {
   @members.insert(number, member)
 }
 
+pub fn State.member(self, number: CrewNumber) -> Member {
+  @members.get(number) else fail Refusal.no_such_member
+}
+
+// Returns the member as they now are.
+pub fn State.set_detail(edit self, number: CrewNumber, detail: Detail) -> Member {
+  var member = @member(number)
+  member.set(detail)
+  @members.put(number, member)
+  member
+}
+
+pub fn State.set_pin_hash(edit self, number: CrewNumber, pin_hash: Text) {
+  @members.put(number, Member { ..@member(number), pin_hash })
+}
+
 // ## What the crew record
 
 // The PIN was checked before this change began, so the office may have replaced it since.
 fn State.signing_member(self, signer: RightPin) -> Member {
   member = @members.get(signer.number) else fail Refusal.wrong_pin
   if member.pin_hash != signer.pin_hash { fail Refusal.wrong_pin }
+  if not member.is_active { fail Refusal.not_active }
   member
 }
 

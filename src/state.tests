@@ -1,0 +1,17 @@
+// Returns whether the rules allow this edit, starting from a State with one sign-out.
+fn is_allowed(make_edit: fn(edit State)) -> Bool {
+  var before = State {}
+  before.sign_outs.insert((1, Moment.epoch()), SignOut(Moment.epoch(), 0))
+
+  var after = copy before, tx = saved_state.fake_tx("", Moment.epoch())
+  make_edit(edit after)
+  saved_state.run_rules(before, after, edit tx)
+  tx.broken_rule is none
+}
+
+test "a sign-out can be added, but not changed or removed" {
+  other = SignOut(Moment.epoch() - 1m, 0)
+  expect is_allowed(state => state.sign_outs.put((2, Moment.epoch()), other))
+  expect not is_allowed(state => state.sign_outs.put((1, Moment.epoch()), other))
+  expect not is_allowed(state => state.sign_outs.remove((1, Moment.epoch())))
+}
