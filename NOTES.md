@@ -30,3 +30,7 @@
 - An unknown crew number gets the same reply as a wrong PIN. After several wrong PINs for a number,
   even the right one has to wait a few seconds.
 - Nobody is deleted, and a crew number isn't used again. Someone who isn't active can't sign out.
+- A department may have several heads. Each may post 100 wraps a day.
+- A wrap has to be within 24 hours of now. It's refused if it's over 12 hours before one that has
+  already happened, so that a late post of yesterday's wrap can't replace today's.
+- If the clocks repeat or skip a wrap's time, the later reading is used.

@@ -12,16 +12,18 @@ pub data Member {
   name: Name,
   department: Department,
   pin_hash: Text,
+  is_head: Bool = false,
   is_active: Bool = true,  // false once they've left the production
 }
 
 // Something about a member that the office can change, apart from their PIN.
-pub type Detail = name(Name) | department(Department) | active(Bool)
+pub type Detail = name(Name) | department(Department) | head(Bool) | active(Bool)
 
 pub fn Member.set(edit self, detail: Detail) {
   match detail {
     :name(name) => @name = name
     :department(department) => @department = department
+    :head(is_head) => @is_head = is_head
     :active(is_active) => @is_active = is_active
   }
 }

@@ -17,13 +17,14 @@ fn with_server(zone: Str = "UTC", scenario: fn()) {
   )
 }
 
-// The same, with Ann and Bo in the camera department, and Cy in grip.
+// The same, with Ann and Bo in the camera department, and Cy in grip. Ann and Cy are heads.
 fn with_crew(zone: Str = "UTC", scenario: fn()) {
   with_server(zone, () => {
     for member in ["1 111222 camera Ann", "2 222333 camera Bo", "3 333444 grip Cy"] {
       expect office("ADD {member}").starts_with("OK")
     }
 
+    for head in [1, 3] { expect office("SET {head} HEAD yes").starts_with("OK") }
     scenario()
   })
 }
@@ -143,9 +144,9 @@ test "when two clients add the same number at once, only one succeeds" {
 
 test "the office can correct a member's details" {
   with_crew(() => {
-    expect office("SET 1 NAME Ann Lee") == "OK 1 Ann Lee (camera)"
-    expect office("SET 1 DEPARTMENT sound") == "OK 1 Ann Lee (sound)"
-    expect office("CREW").starts_with("CREW 1 Ann Lee (sound)\n")
+    expect office("SET 1 NAME Ann Lee") == "OK 1 Ann Lee (camera), head"
+    expect office("SET 1 DEPARTMENT sound") == "OK 1 Ann Lee (sound), head"
+    expect office("CREW").starts_with("CREW 1 Ann Lee (sound), head\n")
     expect office("SET 9 {each("NAME Di", "PIN 999000")}") == "ERR Nobody has that crew number."
   })
 }
@@ -153,7 +154,7 @@ test "the office can correct a member's details" {
 test "someone who has left can't sign out, and their records stay" {
   with_crew(() => {
     expect send("ann", "1 111222").starts_with("OK")
-    expect office("SET 1 ACTIVE no") == "OK 1 Ann (camera), not active"
+    expect office("SET 1 ACTIVE no") == "OK 1 Ann (camera), head, not active"
     expect send("ann", "1 111222") == "ERR That person is no longer on the crew."
     expect office("OUTS 2027-03-01").starts_with("OUT 1 Ann (camera): 09:06 UTC\n")
   })
@@ -230,6 +231,43 @@ test "whatever fails, a confirmed sign-out is kept" {
   })
 }
 
+// ## Wraps
+
+test "only a head can post a wrap, and it needs their PIN" {
+  with_crew(() => {
+    expect send("cy", "WRAP 3 333444 8:50") == "OK The wrap for grip is Mon 2027-03-01 08:50 UTC."
+    expect send("bo", "WRAP 2 222333 8:50") == "ERR Only a department's head can post its wrap."
+    expect send("bo", "WRAP 1 222333 8:50") == wrong_pin
+  })
+}
+
+test "a wrap may have a date, if that's within a day of now" {
+  with_crew(() => {
+    expect send("cy", "WRAP 3 333444 2027-02-28 19:30")
+      == "OK The wrap for grip is Sun 2027-02-28 19:30 UTC."
+    expect send("cy", "WRAP 3 333444 {each("2027-02-28 08:59", "2028-03-01 09:00")}")
+      == "ERR A wrap has to be within 24 hours of now."
+  })
+}
+
+test "yesterday's wrap can replace one that's still to come, but not one that has happened" {
+  with_crew(() => {
+    for wrap in ["19:30", "2027-02-28 19:30", "08:00"] {
+      expect send("cy", "WRAP 3 333444 {wrap}").starts_with("OK")
+    }
+
+    expect send("cy", "WRAP 3 333444 2027-02-28 19:30")
+      == "ERR A later day's wrap has already been posted."
+  })
+}
+
+test "a head can't fill the disk with wraps" {
+  with_crew(() => {
+    for _ in 0..100 { expect send("cy", "WRAP 3 333444 8:50").starts_with("OK") }
+    expect send("cy", "WRAP 3 333444 8:50") == "ERR That's too many wraps for one day."
+  })
+}
+
 // ## PINs
 
 const wrong_pin = "ERR That crew number or PIN is wrong. Nothing was recorded."
@@ -290,6 +328,8 @@ test "no PIN reaches a reply, the log or the disk, wherever it's typed" {
       "4 482193",
       "SET 3 PIN 482193",
       "SET 3 NAME Ann",
+      "SET 3 HEAD yes",
+      "WRAP 3 482193 2027-03-01 9:00",
       "SET 3 DEPARTMENT grip",
       "OUTS 2027-03-01",
     ] {

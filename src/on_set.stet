@@ -1,14 +1,20 @@
 // Carries out the commands that crew members give with their PINs.
 import logging
 import net
+import time { Date, TimeOfDay }
 import zone { Zone }
+import server/rate
 import ./crew { CrewNumber }
 import ./local_time
 import ./out_times { SignOut }
-import ./pins { Pin }
+import ./pins { Pin, RightPin }
 import ./protocol { CrewCommand }
+import ./refusal { Refusal }
 import ./replies
 import ./state { database, save }
+
+// Every wrap is kept, so each head has a quota.
+const wrap_quota = rate.Rate { name: "wraps", n: 100, per: 24h, burst: 100 }
 
 // Returns the reply.
 pub fn run(
@@ -26,12 +32,37 @@ pub fn run(
   signer = pin.check(socket, number, pin_hash)
   match command {
     :sign_out => sign_out(signer, now, time_zone)
+    :wrap(date, time_of_day) => post_wrap(signer, date, time_of_day, now, time_zone)
   }
 }
 
-fn sign_out(signer: pins.RightPin, now: Moment, time_zone: Zone) -> Text {
+fn sign_out(signer: RightPin, now: Moment, time_zone: Zone) -> Text {
   record = SignOut(now, time_zone.offset_at(now).seconds)
   member = save(state => state.sign_out(signer, record))
   logging.info("signed out", [("crew", "{signer.number}"), ("out_at", "{record.out_at}")])
   "OK {replies.who(signer.number, member)} is out at {local_time.show(time_zone, record.out_at)}."
+}
+
+fn post_wrap(
+  signer: RightPin,
+  date: Date?,
+  time_of_day: TimeOfDay,
+  now: Moment,
+  time_zone: Zone,
+) -> Text {
+  if not rate.spend(wrap_quota, "{signer.number}", 1) { fail Refusal.too_many_wraps }
+
+  // When the clocks change, the later reading is the one that doesn't overstate anyone's rest.
+  at = match date {
+    some(given) => local_time.readings(time_zone, given, time_of_day).1
+    none => local_time.nearest(time_zone, time_of_day, now)
+  }
+
+  department = save(state => state.post_wrap(signer, at, now))
+  logging.info("wrap posted", [
+    ("crew", "{signer.number}"),
+    ("department", "{department}"),
+    ("at", "{at}"),
+  ])
+  "OK The wrap for {department} is {local_time.show(time_zone, at)}."
 }

@@ -1,5 +1,5 @@
 // Parses a line into a request.
-import time { Date }
+import time { Date, TimeOfDay }
 import server/credentials
 import ./crew { CrewNumber, Department, Detail, Name }
 import ./pins { Pin }
@@ -12,7 +12,7 @@ pub type Request =
   | sign_in(credentials.Password)
   | office(OfficeCommand)
 
-pub type CrewCommand = | sign_out
+pub type CrewCommand = sign_out | wrap(Date?, TimeOfDay)
 
 pub type OfficeCommand =
   | add(number: CrewNumber, pin: Pin, department: Department, name: Name)
@@ -24,12 +24,14 @@ pub type OfficeCommand =
 pub const help: Str = """
   For the crew:
     crew pin                       sign out (OUT crew pin does the same)
+    WRAP crew pin [date] time      post your department's wrap, if you're its head
   For the office:
     OFFICE password                sign in, before any of the rest
     ADD crew pin department name   add someone to the crew
     SET crew PIN pin               give them a new PIN
     SET crew NAME name             change their name
     SET crew DEPARTMENT department move them to another department
+    SET crew HEAD yes|no           say whether they're a head of their department
     SET crew ACTIVE yes|no         say whether they're still on the production
     CREW                           list the crew
     OUTS date                      list the out times on a date
@@ -46,6 +48,7 @@ pub fn parse(line: [u8]) -> Request {
     "HELP" => :help
     "QUIT" => :quit
     "OUT" => parse_sign_out(arguments)
+    "WRAP" => parse_wrap(arguments)
     "OFFICE" => :sign_in(parse_password(text[command.size..].trim()))
     "ADD" => :office(parse_add(arguments))
     "SET" => :office(parse_set(arguments))
@@ -58,6 +61,17 @@ pub fn parse(line: [u8]) -> Request {
 fn parse_sign_out(arguments: [Str]) -> Request {
   [number, pin] = arguments else fail Refusal.wrong_words
   :crew(parse_crew_number(number), parse_pin(pin), :sign_out)
+}
+
+fn parse_wrap(arguments: [Str]) -> Request {
+  [number, pin, ..] = arguments else fail Refusal.wrong_words
+  command: CrewCommand = match arguments[2..] {
+    [clock] => :wrap(none, parse_time(clock))
+    [date, clock] => :wrap(parse_date(date), parse_time(clock))
+    else => fail Refusal.wrong_words
+  }
+
+  :crew(parse_crew_number(number), parse_pin(pin), command)
 }
 
 fn parse_password(text: Str) -> credentials.Password {
@@ -83,6 +97,7 @@ fn parse_set(arguments: [Str]) -> OfficeCommand {
     _ if arguments.size > 3 => fail Refusal.wrong_words
     "PIN" => :set_pin(number, parse_pin(value))
     "DEPARTMENT" => :set(number, :department(parse_department(value)))
+    "HEAD" => :set(number, :head(parse_yes_or_no(value)))
     "ACTIVE" => :set(number, :active(parse_yes_or_no(value)))
     else => fail Refusal.wrong_words
   }
@@ -102,6 +117,12 @@ fn parse_only_date(arguments: [Str]) -> Date {
 }
 
 fn parse_date(word: Str) -> Date { Date.parse(word) else fail Refusal.bad_date }
+
+// Reads "07:00" or "7:00".
+fn parse_time(word: Str) -> TimeOfDay {
+  if word.size is not 4 | 5 { fail Refusal.bad_time }
+  TimeOfDay.parse(word.pad_start(5, '0')) else fail Refusal.bad_time
+}
 
 fn parse_crew_number(word: Str) -> CrewNumber {
   if pins.may_be_in(word) { fail Refusal.bad_crew_number }  // A PIN may begin with zeros.

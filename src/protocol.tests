@@ -18,6 +18,14 @@ test "a date has to be on the calendar" {
   expect parse("OUTS {each("2027-02-29", "20270301", "03-01", "today")}") fails :bad_date
 }
 
+test "a time is hours and minutes on the 24-hour clock" {
+  expect parse("WRAP 1 482193 {each("07:05", "7:05")}")
+    is :crew(_, _, :wrap(none, TimeOfDay { hour: 7, minute: 5, .. }))
+  expect parse(
+    "WRAP 1 482193 {each("24:00", "7:60", "7:5", ":05", "0700", "7pm", "07:05:30")}"
+  ) fails :bad_time
+}
+
 test "a PIN in the wrong place is refused" {
   expect parse("ADD 482193 1 camera Ann") fails :bad_crew_number
   expect parse("ADD 1 camera 482193 Ann") fails :bad_pin

@@ -13,6 +13,7 @@ pub fn who(number: CrewNumber, member: Member) -> Text {
 
 pub fn describe(number: CrewNumber, member: Member) -> Text {
   var description = who(number, member)
+  if member.is_head { description += ", head" }
   if not member.is_active { description += ", not active" }
   description
 }

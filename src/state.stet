@@ -4,15 +4,19 @@ import logging
 import server/rules
 import server/saved_state
 import server/store
-import ./crew { CrewNumber, Detail, Member }
+import ./crew { CrewNumber, Department, Detail, Member }
 import ./out_times { SignOut }
 import ./pins { RightPin }
 import ./refusal { Refusal }
+
+pub data Wrap { at: Moment, posted_at: Moment, posted_by: CrewNumber }
 
 pub type State {
   pub readonly members: store.Table<CrewNumber, Member> = store.Table(),
   // By person and out time, so that a sign-out that's sent twice is recorded once.
   pub readonly sign_outs: store.Table<(CrewNumber, Moment), SignOut> = store.Table(),
+  // Each department's wraps are numbered in the order that they were posted.
+  pub readonly wraps: store.Table<(Department, Int), Wrap> = store.Table(),
 }
 
 pub State is store.Tables
@@ -24,6 +28,9 @@ pub State is saved_state.Stored {
   fn rules(before: State, after: State, edit tx: saved_state.Tx) {
     sign_outs_are_fixed = after.sign_outs.all_old_rows(before.sign_outs, _ => false)
     tx.guard_rule("a sign-out is never changed or removed", sign_outs_are_fixed)
+
+    wraps_are_fixed = after.wraps.all_old_rows(before.wraps, _ => false)
+    tx.guard_rule("a wrap is never changed or removed", wraps_are_fixed)
   }
 }
 
@@ -80,4 +87,21 @@ pub fn State.sign_out(edit self, signer: RightPin, record: SignOut) -> Member {
 // Returns a person's out times from `start` up to, but not including, `end`.
 pub fn State.out_times(self, number: CrewNumber, start: Moment, end: Moment) -> List<Moment> {
   @sign_outs.all().from((number, start)).before((number, end)).values().map(row => row.out_at)
+}
+
+// Returns the department that wrapped.
+pub fn State.post_wrap(edit self, signer: RightPin, at: Moment, now: Moment) -> Department {
+  member = @signing_member(signer)
+  if not member.is_head { fail Refusal.not_head }
+  if (at - now).abs() > 24h { fail Refusal.wrap_too_far }
+
+  // The last wrap to be posted is the one that counts, so that a head can correct a mistake. But a
+  // late post of yesterday's wrap mustn't pass for a correction of today's.
+  posted = @wraps.count_under(member.department)
+  if @wraps.get((member.department, posted - 1)) is some(last) {
+    if last.at <= now and at < last.at - 12h { fail Refusal.wrap_too_old }
+  }
+
+  @wraps.insert((member.department, posted), Wrap { at, posted_at: now, posted_by: signer.number })
+  member.department
 }

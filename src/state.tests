@@ -1,7 +1,13 @@
-// Returns whether the rules allow this edit, starting from a State with one sign-out.
+// Returns whether the rules allow this edit, starting from a State with one sign-out and one
+// wrap.
 fn is_allowed(make_edit: fn(edit State)) -> Bool {
   var before = State {}
   before.sign_outs.insert((1, Moment.epoch()), SignOut(Moment.epoch(), 0))
+  before.wraps.insert(("grip", 0), Wrap {
+    at: Moment.epoch(),
+    posted_at: Moment.epoch(),
+    posted_by: 1,
+  })
 
   var after = copy before, tx = saved_state.fake_tx("", Moment.epoch())
   make_edit(edit after)
@@ -14,4 +20,12 @@ test "a sign-out can be added, but not changed or removed" {
   expect is_allowed(state => state.sign_outs.put((2, Moment.epoch()), other))
   expect not is_allowed(state => state.sign_outs.put((1, Moment.epoch()), other))
   expect not is_allowed(state => state.sign_outs.remove((1, Moment.epoch())))
+}
+
+test "a wrap can't be changed or removed" {
+  expect not is_allowed(state => {
+    _ = state.wraps.update(("grip", 0), wrap => { wrap.at -= 1m })
+  })
+
+  expect not is_allowed(state => state.wraps.remove(("grip", 0)))
 }
