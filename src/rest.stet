@@ -1,0 +1,60 @@
+// Decides whether someone will have had their minimum rest by their call.
+
+// In tenths of an hour.
+pub type MinimumRest = Int where 1 <= it <= 999
+
+pub const usual_minimum: MinimumRest = 100
+
+// What's on record about the time before one person's call.
+pub data Turnaround {
+  call: Moment,
+  minimum: MinimumRest,
+  out: Moment?,            // their last out time
+  wrap: Moment?,           // their department's last wrap
+  previous_call: Moment?,  // when the day that they're resting from began
+}
+
+// It's unknown if the rest looks long enough, but a sign-out or a wrap may still shorten it.
+pub type Verdict = short | unknown | rested
+
+// Returns none if there's neither a sign-out nor a wrap.
+pub fn Turnaround.rest_start(self) -> Moment? {
+  // **Rest starts at the later of the sign-out and the wrap, never the earlier.**
+  claim if @out is some(out) { result is some(start) and start >= out }
+  claim if @wrap is some(wrap) { result is some(start) and start >= wrap }
+  claim result == @out or result == @wrap
+
+  out = @out else return @wrap
+  wrap = @wrap else return out
+  max(out, wrap)
+}
+
+pub fn Turnaround.rest_end(self) -> Moment? { (try @rest_start()) + 6m * @minimum }
+
+pub fn Turnaround.lacks_sign_out(self) -> Bool { not is_since(@out, @previous_call) }
+
+pub fn Turnaround.lacks_wrap(self) -> Bool { not is_since(@wrap, @previous_call) }
+
+fn is_since(event: Moment?, previous_call: Moment?) -> Bool {
+  at = event else return false
+  at > (previous_call else return true)
+}
+
+pub fn Turnaround.verdict(self) -> Verdict {
+  // **Someone is short exactly when their call is too soon after their sign-out or the wrap.**
+  claim (result is :short) == (@is_too_soon_after(@out) or @is_too_soon_after(@wrap))
+
+  // Nobody is called rested on the strength of a missing record, or one from an earlier day.
+  claim if result is :rested {
+    @out is some(out)
+      and @wrap is some(wrap)
+      and if @previous_call is some(previous) { out > previous and wrap > previous }
+  }
+
+  if @rest_start() is some(start) and @call - start < 6m * @minimum { return :short }
+  if @lacks_sign_out() or @lacks_wrap() { :unknown } else { :rested }
+}
+
+pub spec fn Turnaround.is_too_soon_after(self, event: Moment?) -> Bool {
+  event is some(at) and @call.micros() < at.micros() + @minimum * 360_000_000
+}
