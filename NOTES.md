@@ -34,3 +34,9 @@
 - A wrap has to be within 24 hours of now. It's refused if it's over 12 hours before one that has
   already happened, so that a late post of yesterday's wrap can't replace today's.
 - If the clocks repeat or skip a wrap's time, the later reading is used.
+- If they repeat or skip a call's time, the earlier one is. Rest is real time, not clock time.
+- A call that has already passed is refused. Each person has at most one call on a date.
+- Rest before a call counts from the person's last sign-out before it, and the last wrap to be
+  posted among those that happened or were posted before it. So posting again corrects a wrap.
+- A sign-out or a wrap is missing if there's been none since the person's previous call.
+- The list for any date uses each person's present department and minimum rest.

@@ -268,6 +268,73 @@ test "a head can't fill the disk with wraps" {
   })
 }
 
+// ## Calls
+
+// Sends a crew member's line at that time, on a new connection.
+fn at_time(at: Str, line: Str) {
+  set_clock("{at}:00")
+  expect send("{at} {line}", line).starts_with("OK")
+}
+
+// Ann signs out before camera's wrap at 19:30, Bo signs out after it, and Cy is still on set.
+fn with_monday_wrapped(scenario: fn()) {
+  with_crew(() => {
+    at_time("03-01T19:01", "1 111222")
+    at_time("03-01T19:35", "WRAP 1 111222 19:30")
+    at_time("03-01T20:01", "2 222333")
+    scenario()
+  })
+}
+
+test "entering calls lists everyone who is short of rest, from the later of the two times" {
+  with_monday_wrapped(() => {
+    expect office("CALL 2027-03-02 05:29 all") == """
+      SHORT 1 Ann (camera): call 05:29 UTC; rest from wrap Mon 2027-03-01 19:30 UTC to Tue 2027-03-02 05:30 UTC
+      SHORT 2 Bo (camera): call 05:29 UTC; rest from sign-out Mon 2027-03-01 20:06 UTC to Tue 2027-03-02 06:06 UTC
+      UNKNOWN 3 Cy (grip): call 05:29 UTC; no sign-out yet; no wrap yet
+      OK Called 3 for Tue 2027-03-02 05:29 UTC. On 2027-03-02: 2 short, 1 unknown, 0 rested.
+      """
+  })
+}
+
+// Returns how each line begins, as in "SHORT 1", apart from the last.
+fn verdicts(line: Str) -> List<Text> {
+  lines = office(line).lines()
+  expect lines.last() is some(last) and last.starts_with("OK")
+  lines[..lines.size - 1].map(it => it.words().list()[..2].join(" "))
+}
+
+test "a new call replaces the old one, and the list covers the whole date" {
+  with_monday_wrapped(() => {
+    expect verdicts("CALL 2027-03-02 05:00 camera") == ["SHORT 1", "SHORT 2"]
+    expect verdicts("CALL 2027-03-02 05:30 1") == ["SHORT 2"]
+    expect verdicts("CALL 2027-03-02 06:05 2") == ["SHORT 2"]
+    expect verdicts("CALL 2027-03-02 06:06 2") == []
+  })
+}
+
+test "a call is refused whole if it has passed, or names someone who isn't on the crew" {
+  with_monday_wrapped(() => {
+    _ = office("SET 3 ACTIVE no")
+    expect office("CALL 2027-03-01 07:00 1")
+      == "ERR That call time has already passed. Check the date."
+    expect office("CALL 2027-03-02 05:00 1 9") == "ERR Nobody has that crew number."
+    expect office("CALL 2027-03-02 05:00 1 camra") == "ERR Nobody is in that department."
+    expect office("CALL 2027-03-02 05:00 1 3") == "ERR That person is no longer on the crew."
+    expect office("CALL 2027-03-02 07:00 2 grip")
+      == "OK Called 1 for Tue 2027-03-02 07:00 UTC. On 2027-03-02: 0 short, 0 unknown, 1 rested."
+  })
+}
+
+test "rest is real time, so the night that the clocks go forward is an hour shorter" {
+  with_crew(zone: "PST8PDT,M3.2.0,M11.1.0", () => {
+    at_time("03-14T03:55", "WRAP 3 333444 19:50")
+    at_time("03-14T03:55", "3 333444")  // That's out at 20:00 on Saturday.
+    expect verdicts("CALL 2027-03-14 06:59 3") == ["SHORT 3"]
+    expect verdicts("CALL 2027-03-14 07:00 3") == []
+  })
+}
+
 // ## PINs
 
 const wrong_pin = "ERR That crew number or PIN is wrong. Nothing was recorded."
@@ -332,6 +399,7 @@ test "no PIN reaches a reply, the log or the disk, wherever it's typed" {
       "WRAP 3 482193 2027-03-01 9:00",
       "SET 3 DEPARTMENT grip",
       "OUTS 2027-03-01",
+      "CALL 2027-03-02 7:00 3",
     ] {
       // Send the line with the PIN in place of each word in turn, and then after the last.
       words = line.words().list()

@@ -1,11 +1,12 @@
 // Carries out the office's commands.
 import logging
 import net
-import time { Date }
+import time { Date, TimeOfDay }
 import zone { Zone }
 import server/account
 import server/credentials
-import ./crew { CrewNumber, Detail, Member }
+import ./call_sheet
+import ./crew { CrewNumber, Detail, Member, Selection }
 import ./local_time
 import ./pins { Pin }
 import ./protocol { OfficeCommand }
@@ -36,6 +37,7 @@ pub fn run(_signed_in: SignedIn, command: OfficeCommand, time_zone: Zone) -> Tex
     :set(number, detail) => set(number, detail)
     :list_crew => replies.crew_list(database.state().members.all().to_list())
     :list_outs(date) => list_outs(database.state(), date, time_zone)
+    :call(date, time_of_day, selection) => call(date, time_of_day, selection, time_zone)
   }
 }
 
@@ -70,4 +72,21 @@ fn list_outs(state: State, date: Date, time_zone: Zone) -> Text {
   }
 
   replies.listing(lines, "{lines.size} signed out on {date}.")
+}
+
+fn call(date: Date, time_of_day: TimeOfDay, selection: Selection, time_zone: Zone) -> Text {
+  // When the clocks change, the earlier reading is the one that doesn't overstate anyone's rest.
+  (at, _) = local_time.readings(time_zone, date, time_of_day)
+
+  // After midnight it's easy to give yesterday's date, and nobody would be short for that.
+  if at < Clock.now() { fail Refusal.call_passed }
+
+  called = save(state => state.set_calls(date, at, selection))
+  logging.info("calls entered", [("at", "{at}"), ("people", "{called}")])
+
+  sheet = call_sheet.entries(database.state(), date)
+  replies.listing(
+    replies.call_lines(call_sheet.not_rested(sheet), time_zone),
+    "Called {called} for {local_time.show(time_zone, at)}. {replies.totals(sheet, date)}",
+  )
 }

@@ -1,7 +1,7 @@
 // Parses a line into a request.
 import time { Date, TimeOfDay }
 import server/credentials
-import ./crew { CrewNumber, Department, Detail, Name }
+import ./crew { CrewNumber, Department, Detail, Name, Selection }
 import ./pins { Pin }
 import ./refusal { Refusal }
 
@@ -20,6 +20,7 @@ pub type OfficeCommand =
   | set(CrewNumber, Detail)
   | list_crew
   | list_outs(Date)
+  | call(Date, TimeOfDay, Selection)
 
 pub const help: Str = """
   For the crew:
@@ -35,6 +36,8 @@ pub const help: Str = """
     SET crew ACTIVE yes|no         say whether they're still on the production
     CREW                           list the crew
     OUTS date                      list the out times on a date
+    CALL date time who...          enter a call time, and list who is short of rest
+  Who is ALL, departments or crew numbers. A date is like 2027-03-02, and a time like 19:30.
   For anyone: HELP, QUIT
   OK
   """
@@ -54,6 +57,7 @@ pub fn parse(line: [u8]) -> Request {
     "SET" => :office(parse_set(arguments))
     "CREW" => if arguments.is_empty() { :office(:list_crew) } else { fail Refusal.wrong_words }
     "OUTS" => :office(:list_outs(parse_only_date(arguments)))
+    "CALL" => :office(parse_call(arguments))
     else => if command[0].is_digit() { parse_sign_out(words) } else { fail Refusal.unknown_command }
   }
 }
@@ -101,6 +105,26 @@ fn parse_set(arguments: [Str]) -> OfficeCommand {
     "ACTIVE" => :set(number, :active(parse_yes_or_no(value)))
     else => fail Refusal.wrong_words
   }
+}
+
+fn parse_call(arguments: [Str]) -> OfficeCommand {
+  [date, clock, _, ..] = arguments else fail Refusal.wrong_words
+  :call(parse_date(date), parse_time(clock), parse_selection(arguments[2..]))
+}
+
+fn parse_selection(words: [Str]) -> Selection {
+  var selection = Selection {}
+  for word in words {
+    if word.equals_no_case_ascii("all") {
+      selection.is_everyone = true
+    } else if word.bytes.all(byte => byte.is_digit()) {
+      selection.numbers.add(parse_crew_number(word))
+    } else {
+      selection.departments.add(parse_department(word))
+    }
+  }
+
+  selection
 }
 
 fn parse_yes_or_no(word: Str) -> Bool {

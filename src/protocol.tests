@@ -7,7 +7,7 @@ test "a crew number is from 1 to 9999" {
 
 test "a department is a word with a letter in it" {
   expect parse("ADD 1 482193 2nd-Unit Ann") is :office(:add(_, _, "2nd-unit", ..))
-  expect parse("ADD 1 482193 {each("12", "a/b", "x".repeat(41))} Ann") fails :bad_department
+  expect parse("ADD 1 482193 {each("12", "All", "a/b", "x".repeat(41))} Ann") fails :bad_department
 }
 
 test "a name can't control the reader's terminal" {
@@ -42,6 +42,15 @@ test "a command with words missing or left over is refused" {
 test "SET takes a detail that it knows, and one value unless that's a name" {
   expect parse("set 1 name Ann Lee") is :office(:set(1, :name("Ann Lee")))
   expect parse("SET 1 {each("NAME", "AGE 3", "ACTIVE maybe", "DEPARTMENT a b")}") fails :wrong_words
+}
+
+test "a call is for any mix of everyone, departments and crew numbers" {
+  :office(:call(_, _, selection)) =
+    parse("CALL 2027-03-02 7:00 2nd-unit 12 Grip") else panic("not a call")
+  expect selection == Selection { departments: Set.of(["2nd-unit", "grip"]), numbers: Set.of([12]) }
+  expect parse("CALL 2027-03-02 7:00 All")
+    is :office(:call(_, _, Selection { is_everyone: true, .. }))
+  expect parse("CALL 2027-03-02 7:00") fails :wrong_words
 }
 
 test "any line is parsed or refused" (line: List<u8>) {

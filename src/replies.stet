@@ -1,7 +1,10 @@
 // Words the replies. A reply's last line begins with OK or ERR, and no other line of it does.
+import time { Date }
 import zone { Zone }
+import ./call_sheet { Entry }
 import ./crew { CrewNumber, Member }
 import ./local_time
+import ./rest { Turnaround, Verdict }
 
 pub fn listing(lines: [Text], summary: Str) -> Text {
   lines.map(line => "{line}\n").join("") + "OK {summary}"
@@ -26,4 +29,33 @@ pub fn crew_list(members: [(CrewNumber, Member)]) -> Text {
 pub fn outs_line(number: CrewNumber, member: Member, times: [Moment], time_zone: Zone) -> Text {
   shown = times.map(at => local_time.show_without_date(time_zone, at))
   "OUT {who(number, member)}: {shown.join(", ")}"
+}
+
+pub fn call_lines(sheet: [Entry], time_zone: Zone) -> List<Text> {
+  sheet.map(entry => {
+    verdict = entry.turnaround.verdict().name.upper_ascii()
+    "{verdict} {who(entry.number, entry.member)}: {explain(entry.turnaround, time_zone)}"
+  })
+}
+
+fn explain(turnaround: Turnaround, time_zone: Zone) -> Text {
+  var parts: List<Text> = ["call {local_time.show_without_date(time_zone, turnaround.call)}"]
+  if turnaround.rest_start() is some(start) and turnaround.rest_end() is some(end) {
+    source = if turnaround.out == start { "sign-out" } else { "wrap" }
+    parts.push(
+      "rest from {source} {local_time.show(time_zone, start)} to {local_time.show(time_zone, end)}"
+    )
+  }
+
+  if turnaround.lacks_sign_out() { parts.push("no sign-out yet") }
+  if turnaround.lacks_wrap() { parts.push("no wrap yet") }
+  parts.join("; ")
+}
+
+pub fn totals(sheet: [Entry], date: Date) -> Text {
+  counts = Verdict.all.map(verdict => {
+    "{sheet.count(entry => entry.turnaround.verdict() == verdict)} {verdict.name}"
+  })
+
+  "On {date}: {counts.join(", ")}."
 }

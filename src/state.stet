@@ -1,10 +1,11 @@
 // The saved records, and the rules that every change to them has to follow.
 import error
 import logging
+import time { Date }
 import server/rules
 import server/saved_state
 import server/store
-import ./crew { CrewNumber, Department, Detail, Member }
+import ./crew { CrewNumber, Department, Detail, Member, Selection }
 import ./out_times { SignOut }
 import ./pins { RightPin }
 import ./refusal { Refusal }
@@ -17,6 +18,7 @@ pub type State {
   pub readonly sign_outs: store.Table<(CrewNumber, Moment), SignOut> = store.Table(),
   // Each department's wraps are numbered in the order that they were posted.
   pub readonly wraps: store.Table<(Department, Int), Wrap> = store.Table(),
+  pub readonly calls: store.Table<(CrewNumber, Date), Moment> = store.Table(),
 }
 
 pub State is store.Tables
@@ -104,4 +106,30 @@ pub fn State.post_wrap(edit self, signer: RightPin, at: Moment, now: Moment) -> 
 
   @wraps.insert((member.department, posted), Wrap { at, posted_at: now, posted_by: signer.number })
   member.department
+}
+
+// ## Calls
+
+// A number or a department that matches nobody is refused, or a slip would leave someone unchecked.
+fn State.selected(self, selection: Selection) -> List<(CrewNumber, Member)> {
+  found = @members.all().to_list().filter(((number, member)) => selection.includes(number, member))
+  departments = Set.of(found.map(((_, member)) => member.department))
+  if not selection.numbers.all(number => @members.has(number)) { fail Refusal.no_such_member }
+  if not departments.has_all(selection.departments) { fail Refusal.no_such_department }
+  found
+}
+
+// Replaces any call that they had on that date. Returns how many people were called.
+pub fn State.set_calls(edit self, date: Date, at: Moment, selection: Selection) -> Int {
+  var called = 0
+  for (number, member) in @selected(selection) {
+    if member.is_active {
+      @calls.put((number, date), at)
+      called += 1
+    } else if selection.numbers.has(number) {
+      fail Refusal.not_active
+    }
+  }
+
+  called
 }
