@@ -291,7 +291,7 @@ test "entering calls lists everyone who is short of rest, from the later of the 
     expect office("CALL 2027-03-02 05:29 all") == """
       SHORT 1 Ann (camera): call 05:29 UTC; rest from wrap Mon 2027-03-01 19:30 UTC to Tue 2027-03-02 05:30 UTC
       SHORT 2 Bo (camera): call 05:29 UTC; rest from sign-out Mon 2027-03-01 20:06 UTC to Tue 2027-03-02 06:06 UTC
-      UNKNOWN 3 Cy (grip): call 05:29 UTC; no sign-out yet; no wrap yet
+      UNKNOWN 3 Cy (grip): call 05:29 UTC; no sign-out; no wrap
       OK Called 3 for Tue 2027-03-02 05:29 UTC. On 2027-03-02: 2 short, 1 unknown, 0 rested.
       """
   })
@@ -323,6 +323,64 @@ test "a call is refused whole if it has passed, or names someone who isn't on th
     expect office("CALL 2027-03-02 05:00 1 3") == "ERR That person is no longer on the crew."
     expect office("CALL 2027-03-02 07:00 2 grip")
       == "OK Called 1 for Tue 2027-03-02 07:00 UTC. On 2027-03-02: 0 short, 0 unknown, 1 rested."
+  })
+}
+
+test "the list follows sign-outs and wraps that come after the calls were entered" {
+  with_monday_wrapped(() => {
+    expect verdicts("CALL 2027-03-02 07:00 all") == ["UNKNOWN 3"]
+    expect send("cy", "3 333444").starts_with("OK")
+    expect verdicts("SHORT 2027-03-02") == ["UNKNOWN 3"]
+
+    // Cy's wrap leaves him short, until he corrects it.
+    expect send("cy", "WRAP 3 333444 22:00").starts_with("OK")
+    expect verdicts("SHORT 2027-03-02") == ["SHORT 3"]
+    expect send("cy", "WRAP 3 333444 20:00").starts_with("OK")
+    expect verdicts("CALLS 2027-03-02") == ["RESTED 1", "RESTED 2", "RESTED 3"]
+
+    // Ann was called back, and signs out again after midnight.
+    at_time("03-02T00:31", "1 111222")
+    expect verdicts("SHORT 2027-03-02") == ["SHORT 1"]
+  })
+}
+
+test "each day's calls are judged by the day before's records" {
+  with_monday_wrapped(() => {
+    expect verdicts("CALL 2027-03-02 06:00 camera") == ["SHORT 2"]
+    expect verdicts("CALL 2027-03-03 06:00 camera") == ["UNKNOWN 1", "UNKNOWN 2"]
+
+    at_time("03-02T22:01", "1 111222")
+    at_time("03-02T22:01", "WRAP 1 111222 18:00")
+    expect verdicts("CALLS 2027-03-02") == ["RESTED 1", "SHORT 2"]
+    expect verdicts("CALLS 2027-03-03") == ["SHORT 1", "UNKNOWN 2"]
+  })
+}
+
+test "a sign-out that's rounded up past the call is short, and so is a wrap announced for after it" {
+  with_monday_wrapped(() => {
+    expect verdicts("CALL 2027-03-02 07:03 all") == ["UNKNOWN 3"]
+    at_time("03-02T07:01", "2 222333")
+    at_time("03-02T07:01", "WRAP 3 333444 08:00")
+    expect verdicts("SHORT 2027-03-02") == ["SHORT 2", "SHORT 3"]
+  })
+}
+
+test "a canceled call is off the list" {
+  with_monday_wrapped(() => {
+    expect verdicts("CALL 2027-03-02 05:00 camera") == ["SHORT 1", "SHORT 2"]
+    expect office("CANCEL 2027-03-02 1 grip") == "OK Canceled 1 call on 2027-03-02."
+    expect verdicts("CALLS 2027-03-02") == ["SHORT 2"]
+  })
+}
+
+test "the list is the same after a power failure" {
+  with_monday_wrapped(() => {
+    _ = office("CALL 2027-03-02 06:00 all")
+    before = office("CALLS 2027-03-02")
+    power_loss()
+    start([])
+    expect office("CALLS 2027-03-02", "later") == before
+    expect before.ends_with("OK On 2027-03-02: 1 short, 1 unknown, 1 rested.")
   })
 }
 
@@ -400,6 +458,9 @@ test "no PIN reaches a reply, the log or the disk, wherever it's typed" {
       "SET 3 DEPARTMENT grip",
       "OUTS 2027-03-01",
       "CALL 2027-03-02 7:00 3",
+      "SHORT 2027-03-02",
+      "CALLS 2027-03-02",
+      "CANCEL 2027-03-02 3",
     ] {
       // Send the line with the PIN in place of each word in turn, and then after the last.
       words = line.words().list()

@@ -38,6 +38,18 @@ pub fn run(_signed_in: SignedIn, command: OfficeCommand, time_zone: Zone) -> Tex
     :list_crew => replies.crew_list(database.state().members.all().to_list())
     :list_outs(date) => list_outs(database.state(), date, time_zone)
     :call(date, time_of_day, selection) => call(date, time_of_day, selection, time_zone)
+    :cancel(date, selection) => cancel(date, selection)
+    :list_short(date) => {
+      sheet = call_sheet.entries(database.state(), date)
+      replies.listing(
+        replies.call_lines(call_sheet.not_rested(sheet), time_zone),
+        replies.totals(sheet, date),
+      )
+    }
+    :list_calls(date) => {
+      sheet = call_sheet.entries(database.state(), date)
+      replies.listing(replies.call_lines(sheet, time_zone), replies.totals(sheet, date))
+    }
   }
 }
 
@@ -89,4 +101,10 @@ fn call(date: Date, time_of_day: TimeOfDay, selection: Selection, time_zone: Zon
     replies.call_lines(call_sheet.not_rested(sheet), time_zone),
     "Called {called} for {local_time.show(time_zone, at)}. {replies.totals(sheet, date)}",
   )
+}
+
+fn cancel(date: Date, selection: Selection) -> Text {
+  canceled = save(state => state.cancel_calls(date, selection))
+  logging.info("calls canceled", [("date", "{date}"), ("people", "{canceled}")])
+  "OK Canceled {canceled.with_noun("call", "calls")} on {date}."
 }

@@ -21,6 +21,9 @@ pub type OfficeCommand =
   | list_crew
   | list_outs(Date)
   | call(Date, TimeOfDay, Selection)
+  | cancel(Date, Selection)
+  | list_short(Date)
+  | list_calls(Date)
 
 pub const help: Str = """
   For the crew:
@@ -37,6 +40,9 @@ pub const help: Str = """
     CREW                           list the crew
     OUTS date                      list the out times on a date
     CALL date time who...          enter a call time, and list who is short of rest
+    SHORT date                     list who is short of rest, as things now stand
+    CALLS date                     list every call on a date
+    CANCEL date who...             cancel calls
   Who is ALL, departments or crew numbers. A date is like 2027-03-02, and a time like 19:30.
   For anyone: HELP, QUIT
   OK
@@ -58,6 +64,9 @@ pub fn parse(line: [u8]) -> Request {
     "CREW" => if arguments.is_empty() { :office(:list_crew) } else { fail Refusal.wrong_words }
     "OUTS" => :office(:list_outs(parse_only_date(arguments)))
     "CALL" => :office(parse_call(arguments))
+    "CANCEL" => :office(parse_cancel(arguments))
+    "SHORT" => :office(:list_short(parse_only_date(arguments)))
+    "CALLS" => :office(:list_calls(parse_only_date(arguments)))
     else => if command[0].is_digit() { parse_sign_out(words) } else { fail Refusal.unknown_command }
   }
 }
@@ -110,6 +119,11 @@ fn parse_set(arguments: [Str]) -> OfficeCommand {
 fn parse_call(arguments: [Str]) -> OfficeCommand {
   [date, clock, _, ..] = arguments else fail Refusal.wrong_words
   :call(parse_date(date), parse_time(clock), parse_selection(arguments[2..]))
+}
+
+fn parse_cancel(arguments: [Str]) -> OfficeCommand {
+  [date, _, ..] = arguments else fail Refusal.wrong_words
+  :cancel(parse_date(date), parse_selection(arguments[1..]))
 }
 
 fn parse_selection(words: [Str]) -> Selection {

@@ -47,8 +47,8 @@ fn explain(turnaround: Turnaround, time_zone: Zone) -> Text {
     )
   }
 
-  if turnaround.lacks_sign_out() { parts.push("no sign-out yet") }
-  if turnaround.lacks_wrap() { parts.push("no wrap yet") }
+  if turnaround.lacks_sign_out() { parts.push("no sign-out") }
+  if turnaround.lacks_wrap() { parts.push("no wrap") }
   parts.join("; ")
 }
 

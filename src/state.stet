@@ -133,3 +133,11 @@ pub fn State.set_calls(edit self, date: Date, at: Moment, selection: Selection) 
 
   called
 }
+
+// Returns how many calls were canceled.
+pub fn State.cancel_calls(edit self, date: Date, selection: Selection) -> Int {
+  keys = @selected(selection).map(((number, _)) => (number, date)).filter(key => @calls.has(key))
+  for key in keys { @calls.remove(key) }
+
+  keys.size
+}
