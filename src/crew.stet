@@ -19,12 +19,18 @@ pub data Member {
 }
 
 // Something about a member that the office can change, apart from their PIN.
-pub type Detail = name(Name) | department(Department) | head(Bool) | active(Bool)
+pub type Detail =
+  | name(Name)
+  | department(Department)
+  | minimum_rest(MinimumRest)
+  | head(Bool)
+  | active(Bool)
 
 pub fn Member.set(edit self, detail: Detail) {
   match detail {
     :name(name) => @name = name
     :department(department) => @department = department
+    :minimum_rest(tenths) => @minimum_rest = tenths
     :head(is_head) => @is_head = is_head
     :active(is_active) => @is_active = is_active
   }

@@ -129,7 +129,7 @@ test "the crew list survives a power failure" {
     power_loss()
     start([])
     expect office("CREW", "later")
-      == "CREW 3 Ann (camera)\nCREW 20 Bo Díaz (grip)\nOK 2 on the crew."
+      == "CREW 3 Ann (camera), rest 10.0 h\nCREW 20 Bo Díaz (grip), rest 10.0 h\nOK 2 on the crew."
   })
 }
 
@@ -144,9 +144,9 @@ test "when two clients add the same number at once, only one succeeds" {
 
 test "the office can correct a member's details" {
   with_crew(() => {
-    expect office("SET 1 NAME Ann Lee") == "OK 1 Ann Lee (camera), head"
-    expect office("SET 1 DEPARTMENT sound") == "OK 1 Ann Lee (sound), head"
-    expect office("CREW").starts_with("CREW 1 Ann Lee (sound), head\n")
+    expect office("SET 1 NAME Ann Lee") == "OK 1 Ann Lee (camera), rest 10.0 h, head"
+    expect office("SET 1 DEPARTMENT sound") == "OK 1 Ann Lee (sound), rest 10.0 h, head"
+    expect office("CREW").starts_with("CREW 1 Ann Lee (sound), rest 10.0 h, head\n")
     expect office("SET 9 {each("NAME Di", "PIN 999000")}") == "ERR Nobody has that crew number."
   })
 }
@@ -154,7 +154,7 @@ test "the office can correct a member's details" {
 test "someone who has left can't sign out, and their records stay" {
   with_crew(() => {
     expect send("ann", "1 111222").starts_with("OK")
-    expect office("SET 1 ACTIVE no") == "OK 1 Ann (camera), head, not active"
+    expect office("SET 1 ACTIVE no") == "OK 1 Ann (camera), rest 10.0 h, head, not active"
     expect send("ann", "1 111222") == "ERR That person is no longer on the crew."
     expect office("OUTS 2027-03-01").starts_with("OUT 1 Ann (camera): 09:06 UTC\n")
   })
@@ -365,6 +365,14 @@ test "a sign-out that's rounded up past the call is short, and so is a wrap anno
   })
 }
 
+test "each person has their own minimum rest" {
+  with_monday_wrapped(() => {
+    expect office("SET 1 REST 11.5") == "OK 1 Ann (camera), rest 11.5 h, head"
+    expect verdicts("CALL 2027-03-02 06:59 camera") == ["SHORT 1"]
+    expect verdicts("CALL 2027-03-02 07:00 camera") == []
+  })
+}
+
 test "a canceled call is off the list" {
   with_monday_wrapped(() => {
     expect verdicts("CALL 2027-03-02 05:00 camera") == ["SHORT 1", "SHORT 2"]
@@ -454,6 +462,7 @@ test "no PIN reaches a reply, the log or the disk, wherever it's typed" {
       "SET 3 PIN 482193",
       "SET 3 NAME Ann",
       "SET 3 HEAD yes",
+      "SET 3 REST 11",
       "WRAP 3 482193 2027-03-01 9:00",
       "SET 3 DEPARTMENT grip",
       "OUTS 2027-03-01",

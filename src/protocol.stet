@@ -4,6 +4,7 @@ import server/credentials
 import ./crew { CrewNumber, Department, Detail, Name, Selection }
 import ./pins { Pin }
 import ./refusal { Refusal }
+import ./rest { MinimumRest }
 
 pub type Request =
   | help
@@ -35,6 +36,7 @@ pub const help: Str = """
     SET crew PIN pin               give them a new PIN
     SET crew NAME name             change their name
     SET crew DEPARTMENT department move them to another department
+    SET crew REST hours            set their minimum rest, which starts at 10
     SET crew HEAD yes|no           say whether they're a head of their department
     SET crew ACTIVE yes|no         say whether they're still on the production
     CREW                           list the crew
@@ -110,6 +112,7 @@ fn parse_set(arguments: [Str]) -> OfficeCommand {
     _ if arguments.size > 3 => fail Refusal.wrong_words
     "PIN" => :set_pin(number, parse_pin(value))
     "DEPARTMENT" => :set(number, :department(parse_department(value)))
+    "REST" => :set(number, :minimum_rest(parse_rest(value)))
     "HEAD" => :set(number, :head(parse_yes_or_no(value)))
     "ACTIVE" => :set(number, :active(parse_yes_or_no(value)))
     else => fail Refusal.wrong_words
@@ -139,6 +142,15 @@ fn parse_selection(words: [Str]) -> Selection {
   }
 
   selection
+}
+
+// Reads hours, such as "11" or "10.5".
+fn parse_rest(word: Str) -> MinimumRest {
+  (hours, fraction) = word.cut('.')
+  tenth = fraction else "0"
+  if hours.size > 2 or tenth.size != 1 or hours.is_empty() { fail Refusal.bad_rest }
+  tenths = "{hours}{tenth}".parse_digits(10) else fail Refusal.bad_rest
+  MinimumRest.of(tenths) else fail Refusal.bad_rest
 }
 
 fn parse_yes_or_no(word: Str) -> Bool {

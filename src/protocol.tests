@@ -44,6 +44,16 @@ test "SET takes a detail that it knows, and one value unless that's a name" {
   expect parse("SET 1 {each("NAME", "AGE 3", "ACTIVE maybe", "DEPARTMENT a b")}") fails :wrong_words
 }
 
+test "a minimum rest is in hours, with at most one decimal place" {
+  for (word, tenths) in [("11", 110), ("10.5", 105), ("0.1", 1), ("99.9", 999)] {
+    expect parse("SET 1 REST {word}") is :office(:set(1, :minimum_rest(given))) and given == tenths
+  }
+
+  expect parse(
+    "SET 1 REST {each("0", "100", "10.25", "10.", ".5", "-1", "10:30", "000011")}"
+  ) fails :bad_rest
+}
+
 test "a call is for any mix of everyone, departments and crew numbers" {
   :office(:call(_, _, selection)) =
     parse("CALL 2027-03-02 7:00 2nd-unit 12 Grip") else panic("not a call")

@@ -10,6 +10,7 @@ pub table Refusal    | message: Str {
   bad_pin            | "A PIN is 6 to 12 digits."
   bad_date           | "Write a date as in 2027-03-02."
   bad_time           | "Write a time on the 24-hour clock, as in 07:00 or 19:30."
+  bad_rest           | "Write a minimum rest in hours, from 0.1 to 99.9, as in 11 or 10.5."
   wrong_pin          | "That crew number or PIN is wrong. Nothing was recorded."
   wrong_password     | "That isn't the office's password."
   cannot_check       | "That can't be checked just now. Wait a little, and try again."

@@ -15,7 +15,8 @@ pub fn who(number: CrewNumber, member: Member) -> Text {
 }
 
 pub fn describe(number: CrewNumber, member: Member) -> Text {
-  var description = who(number, member)
+  tenths = member.minimum_rest
+  var description = "{who(number, member)}, rest {tenths / 10}.{tenths % 10} h"
   if member.is_head { description += ", head" }
   if not member.is_active { description += ", not active" }
   description
