@@ -4,6 +4,7 @@ import net
 import time { Date, TimeOfDay }
 import zone { Zone }
 import server/rate
+import server/saved_state
 import ./crew { CrewNumber }
 import ./local_time
 import ./out_times { SignOut }
@@ -25,7 +26,7 @@ pub fn run(
   time_zone: Zone,
 ) -> Text {
   // **A wrong PIN changes no record.**
-  claim before save(_) { pins.Pin.check(number: number) returned _ }
+  claim before saved_state.Database.change(_, _, _) { pins.Pin.check(number: number) returned _ }
 
   now = Clock.now()  // Read this first, since checking a PIN may mean waiting in a queue.
   pin_hash = database.state().members.get(number)?.pin_hash

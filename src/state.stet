@@ -29,10 +29,13 @@ pub State is saved_state.Stored {
   // This runs after every change, and nothing is saved if a rule is broken.
   fn rules(before: State, after: State, edit tx: saved_state.Tx) {
     sign_outs_are_fixed = after.sign_outs.all_old_rows(before.sign_outs, _ => false)
-    tx.guard_rule("a sign-out is never changed or removed", sign_outs_are_fixed)
+    kept_sign_outs_are_fixed =
+      tx.keeps_rule("a sign-out is never changed or removed", sign_outs_are_fixed)
+    proved require kept_sign_outs_are_fixed
 
     wraps_are_fixed = after.wraps.all_old_rows(before.wraps, _ => false)
-    tx.guard_rule("a wrap is never changed or removed", wraps_are_fixed)
+    kept_wraps_are_fixed = tx.keeps_rule("a wrap is never changed or removed", wraps_are_fixed)
+    proved require kept_wraps_are_fixed
   }
 }
 
@@ -80,6 +83,11 @@ fn State.signing_member(self, signer: RightPin) -> Member {
 
 // Returns who signed out.
 pub fn State.sign_out(edit self, signer: RightPin, record: SignOut) -> Member {
+  claim if succeeds { @sign_outs.row((signer.number, record.out_at)) is not none }
+  claim if succeeds {
+    @members.row(signer.number) is some(member) and member.pin_hash == signer.pin_hash
+  }
+
   member = @signing_member(signer)
   key = (signer.number, record.out_at)
   if not @sign_outs.has(key) { @sign_outs.insert(key, record) }
