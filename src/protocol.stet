@@ -166,7 +166,13 @@ fn parse_only_date(arguments: [Str]) -> Date {
   parse_date(date)
 }
 
-fn parse_date(word: Str) -> Date { Date.parse(word) else fail Refusal.bad_date }
+fn parse_date(word: Str) -> Date {
+  date = Date.parse(word) else fail Refusal.bad_date
+
+  // The calendar ends with this year, so not all of its local times can be shown.
+  if date.year == 9999 { fail Refusal.bad_date }
+  date
+}
 
 // Reads "07:00" or "7:00".
 fn parse_time(word: Str) -> TimeOfDay {

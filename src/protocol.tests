@@ -16,6 +16,7 @@ test "a name can't control the reader's terminal" {
 
 test "a date has to be on the calendar" {
   expect parse("OUTS {each("2027-02-29", "20270301", "03-01", "today")}") fails :bad_date
+  expect parse("CALL 9999-12-31 23:59 all") fails :bad_date
 }
 
 test "a time is hours and minutes on the 24-hour clock" {
