@@ -1,10 +1,11 @@
 // Tries the built server with real sockets and a real disk. It starts in an empty folder, with the
-// program's path in PROGRAM and a free port in PORT.
+// program's path in PROGRAM and a free port in PORT. slow/full_crew.py tries the largest crew.
 import exec
 import net
 import settings
 import tasks
 import unix
+import zone
 
 // Sends a line, and returns all that arrives up to the end of its reply.
 fn ask(client: net.Conn, line: Str) -> Text {
@@ -29,7 +30,8 @@ fn main() {
   port = settings.port("PORT") else panic("PORT isn't set")
   command = exec.any_program(program, ["--listen", "127.0.0.1:{port}"])
   password = exec.EnvVar { name: "OFFICE_PASSWORD", value: "quiet on the set" }
-  :started(server) = exec.start(command, exec.Start { output: :pipe, settings: [password] })
+  utc = exec.EnvVar { name: "TZ", value: "UTC" }
+  :started(server) = exec.start(command, exec.Start { output: :pipe, settings: [password, utc] })
     else panic("the server didn't start")
   if Exec.stream(server, :output)?.next() is none { panic("the server didn't start") }
 
@@ -45,6 +47,18 @@ fn main() {
   _ = tasks.map_index(100, i => {
     expect_reply(net.connect("127.0.0.1", port), "{i + 1} 482193", "Ann (camera) is out at")
   })
+
+  now = Clock.now()
+  expect_reply(office, "SET 1 HEAD yes", "head")
+  expect_reply(office, "WRAP 1 482193 {zone.format("%H:%M", now)}", "OK The wrap for camera")
+
+  early = zone.format("%F %H:%M", now + 9h)
+  expect_reply(office, "CALL {early} all", "100 short, 0 unknown, 0 rested.")
+
+  // This line is the longest that's allowed.
+  late = zone.format("%F %H:%M", now + 11h)
+  longest = "CALL {late}{" camera".repeat(582)}".pad_end(4_096)
+  expect_reply(office, longest, "0 short, 0 unknown, 100 rested.")
 
   // On Windows, :term is a kill.
   stopped = exec.stop(server, :term, 10s)

@@ -1,0 +1,94 @@
+#!/usr/bin/env python3
+"""Runs the largest crew, with the longest names, through each command, and prints the times.
+
+Hashing 9,999 PINs takes minutes, so this isn't in test/. It needs the built program's path in
+PROGRAM, and a free port in PORT.
+"""
+import datetime
+import os
+import socket
+import subprocess
+import tempfile
+import time
+from concurrent.futures import ThreadPoolExecutor
+
+CREW = 9999
+LEAVERS = 500
+PORT = int(os.environ["PORT"])
+PASSWORD = "quiet on the set"
+
+
+def connect():
+    client = socket.create_connection(("127.0.0.1", PORT), timeout=120).makefile("rw")
+    client.readline()  # the greeting
+    return client
+
+
+def ask(client, line):
+    client.write(line + "\n")
+    client.flush()
+    lines = []
+    while not (lines and lines[-1].startswith(("OK", "ERR"))):
+        lines.append(client.readline())
+        assert lines[-1], "the server closed the connection"
+    assert lines[-1].startswith("OK"), lines[-1]
+    return lines
+
+
+def timed(label, work):
+    began = time.monotonic()
+    result = work()
+    print(f"{label}: {time.monotonic() - began:.2f} s", flush=True)
+    return result
+
+
+def department(number):
+    return f"d{number % 50}".ljust(40, "x")
+
+
+def exercise():
+    office = connect()
+    ask(office, f"OFFICE {PASSWORD}")
+    adds = [f"ADD {n} {500000 + n} {department(n)} {'N' * 200}" for n in range(1, CREW + 1)]
+    timed("ADD everyone", lambda: [ask(office, line) for line in adds])
+
+    now = datetime.datetime.now(datetime.timezone.utc)
+    for head in range(1, 51):
+        ask(office, f"SET {head} HEAD yes")
+        ask(connect(), f"WRAP {head} {500000 + head} {now:%H:%M}")
+
+    with ThreadPoolExecutor(LEAVERS) as pool:
+        outs = pool.map(lambda n: ask(connect(), f"{n} {500000 + n}"), range(1, LEAVERS + 1))
+        timed(f"{LEAVERS} sign out at once", lambda: list(outs))
+
+    call = now + datetime.timedelta(hours=9)
+    longest = " ".join(str(n) for n in range(1000, 1814))
+    for line, rows in [
+        ("CREW", CREW),
+        (f"CALL {call:%F %H:%M} all", CREW),
+        (f"CALL {call:%F %H:%M} {longest}", CREW),
+        (f"SHORT {call:%F}", CREW),
+        (f"CALLS {call:%F}", CREW),
+        (f"CANCEL {call:%F} all", 0),
+    ]:
+        assert len(timed(line[:30], lambda: ask(office, line))) == rows + 1
+
+    # The sign-outs may straddle midnight.
+    days = [now, now + datetime.timedelta(days=1)]
+    listings = timed("OUTS", lambda: [ask(office, f"OUTS {day:%F}") for day in days])
+    assert sum(len(listing) - 1 for listing in listings) == LEAVERS
+
+
+with tempfile.TemporaryDirectory() as folder:
+    server = subprocess.Popen(
+        [os.environ["PROGRAM"], "--listen", f"127.0.0.1:{PORT}", "--data", f"{folder}/data"],
+        env={"OFFICE_PASSWORD": PASSWORD, "TZ": "UTC"},
+        stdout=subprocess.PIPE,
+        stderr=subprocess.DEVNULL,
+    )
+    try:
+        assert server.stdout.readline(), "the server didn't start"
+        exercise()
+    finally:
+        server.terminate()
+    assert server.wait() == 0
