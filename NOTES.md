@@ -29,14 +29,16 @@
   adds nothing.
 - An unknown crew number gets the same reply as a wrong PIN. After several wrong PINs for a number,
   even the right one has to wait a few seconds.
-- Nobody is deleted, and a crew number isn't used again. Someone who isn't active can't sign out.
+- Nobody is deleted, and a crew number isn't used again. Someone who isn't active can't sign out,
+  and is left out of a call for everyone or for their department.
 - A department may have several heads. Each may post 100 wraps a day.
 - A wrap has to be within 24 hours of now. It's refused if it's over 12 hours before one that has
   already happened, so that a late post of yesterday's wrap can't replace today's.
-- If the clocks repeat or skip a wrap's time, the later reading is used.
-- If they repeat or skip a call's time, the earlier one is. Rest is real time, not clock time.
+- Rest is real time, not clock time. If the clocks repeat or skip a time, a wrap takes the later
+  reading and a call the earlier, so that rest is never overstated.
 - A call that has already passed is refused. Each person has at most one call on a date.
 - Rest before a call counts from the person's last sign-out before it, and the last wrap to be
   posted among those that happened or were posted before it. So posting again corrects a wrap.
 - A sign-out or a wrap is missing if there's been none since the person's previous call.
 - The list for any date uses each person's present department and minimum rest.
+- A date in the year 9999 is refused.

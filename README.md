@@ -1,2 +1,77 @@
 # Out Time Sign Off
-A line server that keeps a film crew's out times, and checks their rest before the next call.
+A line server that keeps a film crew's out times. Crew members sign out with their number and PIN,
+and department heads post their wrap. When the office enters call times, the server lists everyone
+whose call comes before their minimum rest has passed.
+
+Out times round up to the next tenth of an hour. Rest counts from the later of a person's out time
+and their department's wrap.
+
+## Running it
+    stet build
+    OFFICE_PASSWORD='quiet on the set' TZ=America/Los_Angeles tmp/main --listen 127.0.0.1:7000
+
+Choose your own password, of 8 characters or more. `TZ` is the production's time zone, and is the
+machine's if it isn't set. Records are kept in the folder `data`, or the one that `--data` names.
+Every sign-out and refusal is logged to standard error, as a line of JSON.
+
+Connections aren't encrypted, so use a network that you trust. Keep the data folder private too: it
+holds only a slow, salted hash of each PIN, but someone with a copy could try every short PIN.
+
+## An evening
+Connect with any line client, such as `nc 127.0.0.1 7000`. This is Monday, 1 March 2027, at 19:02.
+To try it, use your own dates and times. The lines to type are marked `>`.
+
+    > OFFICE quiet on the set
+    OK Signed in as the office.
+    > ADD 12 482193 camera Ann Lee
+    OK Added 12 Ann Lee (camera).
+    > SET 12 HEAD yes
+    OK 12 Ann Lee (camera), rest 10.0 h, head
+    > 12 482193
+    OK 12 Ann Lee (camera) is out at Mon 2027-03-01 19:06 PST.
+    > WRAP 12 482193 19:30
+    OK The wrap for camera is Mon 2027-03-01 19:30 PST.
+    > CALL 2027-03-02 05:00 all
+    SHORT 12 Ann Lee (camera): call 05:00 PST; rest from wrap Mon 2027-03-01 19:30 PST to Tue 2027-03-02 05:30 PST
+    OK Called 1 for Tue 2027-03-02 05:00 PST. On 2027-03-02: 1 short, 0 unknown, 0 rested.
+
+## Commands
+A reply's last line begins with `OK` or `ERR`. A crew number is from 1 to 9999, and a PIN is 6 to 12
+digits. `HELP` lists the commands, and `QUIT` leaves.
+
+| The crew type | To |
+|-|-|
+| `crew pin`, or `OUT crew pin` | sign out now |
+| `WRAP crew pin [date] time` | post or correct their department's wrap, if they're a head. With no date, it's the nearest such time |
+
+| The office types | To |
+|-|-|
+| `OFFICE password` | sign in, before any of the rest |
+| `ADD crew pin department name` | add someone, with a minimum rest of 10 hours |
+| `SET crew PIN pin` | change their PIN. There's also `NAME name`, `DEPARTMENT department`, `REST hours`, `HEAD yes\|no` and `ACTIVE yes\|no` |
+| `CREW` | list the crew |
+| `OUTS date` | list a date's out times |
+| `CALL date time who...` | enter or replace calls for `all`, departments or crew numbers, and list who is short |
+| `SHORT date` | list who is short, as things now stand |
+| `CALLS date` | list every call, with those who are rested |
+| `CANCEL date who...` | cancel calls |
+
+Someone is listed as `UNKNOWN` if their sign-out or their department's wrap is still missing, so ask
+`SHORT` again once those are in. NOTES.md has the finer rules.
+
+## How sure it is
+Proved, taking the store's and the password library's word for what they do:
+- Rounding gives a time on a tenth that's never earlier than the real one, and less than six minutes
+  later. A time already on a tenth stays put.
+- Given an out time and a wrap, rest starts at the later of them. Someone is short exactly when their
+  call comes less than their minimum rest after either.
+- Everyone with a call is checked against their last sign-out before it and the wrap that stands for
+  it, and nobody who is short is left off the list. Turning the list into a reply is only tested.
+- A sign-out or a wrap saves nothing unless the PIN's check has passed.
+- No command changes or removes a saved sign-out or wrap.
+
+The compiler keeps a PIN, once it's parsed, unreadable and unprintable outside src/pins.stet.
+
+The rest is only tested. That includes parsing, time zones, the office's sign-in, who may post a
+wrap, noticing a missing sign-out or wrap, that a confirmed sign-out survives a crash, and that a PIN
+typed in the wrong place reaches no reply, log line or file.

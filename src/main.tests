@@ -50,6 +50,20 @@ fn office(line: Str, connection: Str = "office") -> Text {
   send(connection, line)
 }
 
+test "the evening in README.md" {
+  with_server(zone: "PST8PDT,M3.2.0,M11.1.0", () => {
+    set_clock("03-02T03:02:00")
+    expect office("ADD 12 482193 camera Ann Lee") == "OK Added 12 Ann Lee (camera)."
+    expect office("SET 12 HEAD yes") == "OK 12 Ann Lee (camera), rest 10.0 h, head"
+    expect office("12 482193") == "OK 12 Ann Lee (camera) is out at Mon 2027-03-01 19:06 PST."
+    expect office("WRAP 12 482193 19:30") == "OK The wrap for camera is Mon 2027-03-01 19:30 PST."
+    expect office("CALL 2027-03-02 05:00 all") == """
+      SHORT 12 Ann Lee (camera): call 05:00 PST; rest from wrap Mon 2027-03-01 19:30 PST to Tue 2027-03-02 05:30 PST
+      OK Called 1 for Tue 2027-03-02 05:00 PST. On 2027-03-02: 1 short, 0 unknown, 0 rested.
+      """
+  })
+}
+
 // ## Connections
 
 test "a client is greeted, can ask for help, and can leave" {
