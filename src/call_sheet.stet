@@ -16,6 +16,7 @@ pub fn entries(state: State, date: Date) -> List<Entry> {
           and entry.turnaround.call == call
           and entry.turnaround.minimum == member.minimum_rest
           and covers_sign_outs(state, number, call, entry.turnaround.out)
+          and is_recorded_before(state, number, call, entry.turnaround.out)
           and is_standing_wrap(state, member.department, call, entry.turnaround.wrap)
       }
     }
@@ -47,7 +48,7 @@ pub fn not_rested(sheet: [Entry]) -> List<Entry> {
 // A sign-out before the call counts even if it was rounded up past it.
 fn last_out_time(state: State, number: CrewNumber, call: Moment) -> Moment? {
   claim covers_sign_outs(state, number, call, result)
-  claim if result is some(out) { state.sign_outs.row((number, out)) is not none }
+  claim is_recorded_before(state, number, call, result)
 
   keys = state.sign_outs.all().under(number).before((number, call + 6m)).reversed().limit(1).keys()
   (try keys.first()).1
@@ -80,6 +81,12 @@ spec fn covers_sign_outs(state: State, number: CrewNumber, call: Moment, out: Mo
     if at < call + 6m and state.sign_outs.row((number, at)) is not none {
       out is some(last) and last >= at
     }
+  }
+}
+
+spec fn is_recorded_before(state: State, number: CrewNumber, call: Moment, out: Moment?) -> Bool {
+  if out is some(at) {
+    at < call + 6m and state.sign_outs.row((number, at)) is not none
   }
 }
 
