@@ -39,6 +39,8 @@
 - A call that has already passed is refused. Each person has at most one call on a date.
 - Rest before a call counts from the person's last sign-out before it, and the last wrap to be
   posted among those that happened or were posted before it. So posting again corrects a wrap.
+- It's a sign-out's real time, and not the rounded one, that puts it before or after a call. One at
+  the very moment of the call is before it. Of repeats within a tenth, the first to be saved counts.
 - A sign-out or a wrap is missing if there's been none since the person's previous call.
 - The list for any date uses each person's present department and minimum rest.
 - A date in the year 9999 is refused.

@@ -1,6 +1,7 @@
 // Sets each call on a date beside the records that the person's rest counts from.
 import time { Date }
 import ./crew { CrewNumber, Department, Member }
+import ./out_times { SignOut }
 import ./rest { Turnaround }
 import ./state { State }
 
@@ -15,8 +16,7 @@ pub fn entries(state: State, date: Date) -> List<Entry> {
         entry.number == number
           and entry.turnaround.call == call
           and entry.turnaround.minimum == member.minimum_rest
-          and covers_sign_outs(state, number, call, entry.turnaround.out)
-          and is_recorded_before(state, number, call, entry.turnaround.out)
+          and is_last_sign_out(state, number, call, entry.turnaround.out)
           and is_standing_wrap(state, member.department, call, entry.turnaround.wrap)
       }
     }
@@ -27,7 +27,7 @@ pub fn entries(state: State, date: Date) -> List<Entry> {
     turnaround = Turnaround {
       call,
       minimum: member.minimum_rest,
-      out: last_out_time(state, number, call),
+      out: last_sign_out(state, number, call),
       wrap: last_wrap(state, member.department, call),
       previous_call: previous_call(state, number, date),
     }
@@ -45,13 +45,21 @@ pub fn not_rested(sheet: [Entry]) -> List<Entry> {
   sheet.filter(entry => entry.turnaround.verdict() is not :rested)
 }
 
-// A sign-out before the call counts even if it was rounded up past it.
-fn last_out_time(state: State, number: CrewNumber, call: Moment) -> Moment? {
-  claim covers_sign_outs(state, number, call, result)
-  claim is_recorded_before(state, number, call, result)
+// It's the real time that puts a sign-out before the call, and not the rounded one.
+fn last_sign_out(state: State, number: CrewNumber, call: Moment) -> SignOut? {
+  claim is_last_sign_out(state, number, call, result)
 
-  keys = state.sign_outs.all().under(number).before((number, call + 6m)).reversed().limit(1).keys()
-  (try keys.first()).1
+  for row in state.sign_outs.all().under(number).through((number, call + 6m)).reversed() {
+    invariant every at: Moment {
+      if is_sign_out_before(state, number, at, call) { _rest.rows_left().has((number, at)) }
+    }
+
+    record = row.value()
+    if row.key().1 != record.out_at { panic("State.rules files a sign-out under its out time") }
+    if record.signed_at <= call { return record }
+  }
+
+  none
 }
 
 // A wrap belongs before a call if it happened by then, or was posted by then. Of those, the last to
@@ -75,19 +83,22 @@ fn previous_call(state: State, number: CrewNumber, date: Date) -> Moment? {
   state.calls.all().under(number).before((number, date)).reversed().limit(1).values().first()
 }
 
-// Whether `out` is no earlier than any of the person's out times up to the call.
-spec fn covers_sign_outs(state: State, number: CrewNumber, call: Moment, out: Moment?) -> Bool {
-  every at: Moment {
-    if at < call + 6m and state.sign_outs.row((number, at)) is not none {
-      out is some(last) and last >= at
-    }
+// Whether `out` is the last sign-out that the person made by the call, or none if they made none.
+spec fn is_last_sign_out(state: State, number: CrewNumber, call: Moment, out: SignOut?) -> Bool {
+  is_theirs = if out is some(last) {
+    state.sign_outs.row((number, last.out_at)) == last and last.signed_at <= call
+  }
+
+  is_theirs and every at: Moment {
+    if is_sign_out_before(state, number, at, call) { out is some(last) and last.out_at >= at }
   }
 }
 
-spec fn is_recorded_before(state: State, number: CrewNumber, call: Moment, out: Moment?) -> Bool {
-  if out is some(at) {
-    at < call + 6m and state.sign_outs.row((number, at)) is not none
-  }
+// Whether the person has this out time, for a sign-out that they made by the call.
+spec fn is_sign_out_before(state: State, number: CrewNumber, at: Moment, call: Moment) -> Bool {
+  state.sign_outs.row((number, at)) is some(record)
+    and record.out_at == at
+    and record.signed_at <= call
 }
 
 // Whether `wrap` is the time of the department's last post before the call, if there is one.
@@ -111,15 +122,16 @@ spec fn is_wrap_before(state: State, department: Department, n: Int, call: Momen
 }
 
 // **Whoever signed out too shortly before their call is on the office's list,** whatever else has
-// been recorded. The last condition only leaves out the very end of what a Moment can hold.
+// been recorded.
 pub proof fn late_leavers_are_listed(state: State, date: Date, number: CrewNumber, out: Moment) {
-  claim if state.members.row(number) is some(member)
-      and state.calls.row((number, date)) is some(call)
-      and state.sign_outs.row((number, out)) is not none
-      and 0 <= call.micros() - out.micros() < member.minimum_rest * 360_000_000
-      and call < call + 6m {
-    any entry in not_rested(entries(state, date)) {
-      entry.number == number and entry.turnaround.verdict() is :short
+  claim if entries(state, date) returns sheet {
+    if state.members.row(number) is some(member)
+        and state.calls.row((number, date)) is some(call)
+        and is_sign_out_before(state, number, out, call)
+        and call.micros() - out.micros() < member.minimum_rest * 360_000_000 {
+      any entry in not_rested(sheet) {
+        entry.number == number and entry.turnaround.verdict() is :short
+      }
     }
   }
 }

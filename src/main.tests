@@ -379,6 +379,23 @@ test "a sign-out that's rounded up past the call is short, and so is a wrap anno
   })
 }
 
+test "a sign-out just after the call isn't the one that rest counts from" {
+  with_monday_wrapped(() => {
+    expect verdicts("CALL 2027-03-02 07:15 1") == []
+    at_time(each("03-02T07:16", "03-02T07:17", "03-02T07:19"), "1 111222")
+    expect verdicts("CALLS 2027-03-02") == ["RESTED 1"]
+  })
+}
+
+test "a sign-out that's rounded up past one call doesn't show that the day after it has ended" {
+  with_monday_wrapped(() => {
+    expect verdicts("CALL 2027-03-02 07:03 2") == []
+    at_time("03-02T07:01", "2 222333")
+    at_time("03-02T19:00", "WRAP 1 111222 19:00")
+    expect verdicts("CALL 2027-03-03 07:00 2") == ["UNKNOWN 2"]
+  })
+}
+
 test "each person has their own minimum rest" {
   with_monday_wrapped(() => {
     expect office("SET 1 REST 11.5") == "OK 1 Ann (camera), rest 11.5 h, head"

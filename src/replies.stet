@@ -42,7 +42,7 @@ pub fn call_lines(sheet: [Entry], time_zone: Zone) -> List<Text> {
 fn explain(turnaround: Turnaround, time_zone: Zone) -> Text {
   var parts: List<Text> = ["call {local_time.show_without_date(time_zone, turnaround.call)}"]
   if turnaround.rest_start() is some(start) and turnaround.rest_end() is some(end) {
-    source = if turnaround.out == start { "sign-out" } else { "wrap" }
+    source = if turnaround.out?.out_at == start { "sign-out" } else { "wrap" }
     parts.push(
       "rest from {source} {local_time.show(time_zone, start)} to {local_time.show(time_zone, end)}"
     )

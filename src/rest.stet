@@ -1,4 +1,5 @@
 // Decides whether someone will have had their minimum rest by their call.
+import ./out_times { SignOut }
 
 // In tenths of an hour.
 pub type MinimumRest = Int where 1 <= it <= 999
@@ -9,7 +10,7 @@ pub const usual_minimum: MinimumRest = 100
 pub data Turnaround {
   call: Moment,
   minimum: MinimumRest,
-  out: Moment?,            // their last out time
+  out: SignOut?,           // their last sign-out
   wrap: Moment?,           // their department's last wrap
   previous_call: Moment?,  // when the day that they're resting from began
 }
@@ -20,18 +21,19 @@ pub type Verdict = short | unknown | rested
 // Returns none if there's neither a sign-out nor a wrap.
 pub fn Turnaround.rest_start(self) -> Moment? {
   // **Rest starts at the later of the sign-out and the wrap, never the earlier.**
-  claim if @out is some(out) { result is some(start) and start >= out }
+  claim if @out is some(out) { result is some(start) and start >= out.out_at }
   claim if @wrap is some(wrap) { result is some(start) and start >= wrap }
-  claim result == @out or result == @wrap
+  claim result == @out?.out_at or result == @wrap
 
-  out = @out else return @wrap
+  out = @out?.out_at else return @wrap
   wrap = @wrap else return out
   max(out, wrap)
 }
 
 pub fn Turnaround.rest_end(self) -> Moment? { (try @rest_start()) + 6m * @minimum }
 
-pub fn Turnaround.lacks_sign_out(self) -> Bool { not is_since(@out, @previous_call) }
+// A sign-out from before the previous call didn't end that day, even if it was rounded up past it.
+pub fn Turnaround.lacks_sign_out(self) -> Bool { not is_since(@out?.signed_at, @previous_call) }
 
 pub fn Turnaround.lacks_wrap(self) -> Bool { not is_since(@wrap, @previous_call) }
 
@@ -42,13 +44,13 @@ fn is_since(event: Moment?, previous_call: Moment?) -> Bool {
 
 pub fn Turnaround.verdict(self) -> Verdict {
   // **Someone is short exactly when their call is too soon after their sign-out or the wrap.**
-  claim (result is :short) == (@is_too_soon_after(@out) or @is_too_soon_after(@wrap))
+  claim (result is :short) == (@is_too_soon_after(@out?.out_at) or @is_too_soon_after(@wrap))
 
   // Nobody is called rested on the strength of a missing record, or one from an earlier day.
   claim if result is :rested {
     @out is some(out)
       and @wrap is some(wrap)
-      and if @previous_call is some(previous) { out > previous and wrap > previous }
+      and if @previous_call is some(previous) { out.signed_at > previous and wrap > previous }
   }
 
   if @rest_start() is some(start) and @call - start < 6m * @minimum { return :short }

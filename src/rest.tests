@@ -3,7 +3,7 @@ fn turnaround(call: Int, out: Int?, wrap: Int?, previous_call: Int? = none) -> T
   Turnaround {
     call: minute(call),
     minimum: usual_minimum,
-    out: out.map(it => minute(it)),
+    out: out.map(it => SignOut(minute(it), 0)),
     wrap: wrap.map(it => minute(it)),
     previous_call: previous_call.map(it => minute(it)),
   }

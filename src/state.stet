@@ -33,6 +33,13 @@ pub State is saved_state.Stored {
       tx.keeps_rule("a sign-out is never changed or removed", sign_outs_are_fixed)
     proved require kept_sign_outs_are_fixed
 
+    filed_by_out_time = after.sign_outs.all_changes(before.sign_outs, (key, _, row) => {
+      row is none or row?.out_at == key.1
+    })
+
+    kept_filed_by_out_time = tx.keeps_rule("a sign-out's key has its out time", filed_by_out_time)
+    proved require kept_filed_by_out_time
+
     wraps_are_fixed = after.wraps.all_old_rows(before.wraps, _ => false)
     kept_wraps_are_fixed = tx.keeps_rule("a wrap is never changed or removed", wraps_are_fixed)
     proved require kept_wraps_are_fixed

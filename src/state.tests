@@ -22,6 +22,12 @@ test "a sign-out can be added, but not changed or removed" {
   expect not is_allowed(state => state.sign_outs.remove((1, Moment.epoch())))
 }
 
+test "a sign-out can't be filed under another time" {
+  record = SignOut(Moment.epoch() + 1m, 0)
+  expect is_allowed(state => state.sign_outs.put((1, record.out_at), record))
+  expect not is_allowed(state => state.sign_outs.put((1, record.signed_at), record))
+}
+
 test "a wrap can't be changed or removed" {
   expect not is_allowed(state => {
     _ = state.wraps.update(("grip", 0), wrap => { wrap.at -= 1m })
