@@ -8,6 +8,10 @@
 - **What if a sign-out or a wrap is missing?** Rest counts from the latest times that there are.
   If that's already too short, the person is listed as short. Otherwise they're listed as unknown,
   and never as rested.
+- **Is a second wrap a correction, or another day's?** The spec doesn't say how a wrap is corrected.
+  A post corrects any earlier post whose time is within 12 hours of its own. Further apart, both
+  count, since dropping one could hide a short rest. So a wrap that was posted for the wrong day
+  counts until that day's real one is posted.
 
 ## Rules that must always hold
 1. My out time is on a tenth of an hour. It's never earlier than when I really signed out, it's
@@ -37,8 +41,8 @@
 - Rest is real time, not clock time. If the clocks repeat or skip a time, a wrap takes the later
   reading and a call the earlier, so that rest is never overstated.
 - A call that has already passed is refused. Each person has at most one call on a date.
-- Rest before a call counts from the person's last sign-out before it, and the last wrap to be
-  posted among those that happened or were posted before it. So posting again corrects a wrap.
+- Rest before a call counts from the person's last sign-out before it, and the latest uncorrected
+  wrap. Only the wraps that happened or were posted before the call count, or correct another.
 - It's a sign-out's real time, and not the rounded one, that puts it before or after a call. One at
   the very moment of the call is before it. Of repeats within a tenth, the first to be saved counts.
 - A sign-out or a wrap is missing if there's been none since the person's previous call.

@@ -4,6 +4,7 @@ import ./crew { CrewNumber, Department, Member }
 import ./out_times { SignOut }
 import ./rest { Turnaround }
 import ./state { State }
+import ./wraps { Post }
 
 pub data Entry { number: CrewNumber, member: Member, turnaround: Turnaround }
 
@@ -11,29 +12,57 @@ pub data Entry { number: CrewNumber, member: Member, turnaround: Turnaround }
 pub fn entries(state: State, date: Date) -> List<Entry> {
   // **Everyone who has a call is checked against their own records.**
   claim every number: CrewNumber {
-    if state.members.row(number) is some(member) and state.calls.row((number, date)) is some(call) {
-      any entry in result {
-        entry.number == number
-          and entry.turnaround.call == call
-          and entry.turnaround.minimum == member.minimum_rest
-          and is_last_sign_out(state, number, call, entry.turnaround.out)
-          and is_standing_wrap(state, member.department, call, entry.turnaround.wrap)
-      }
+    if state.members.row(number) is not none and state.calls.row((number, date)) is not none {
+      any entry in result { entry.number == number }
     }
   }
 
-  state.members.all().to_list().filter_map(((number, member)) => {
-    call = try state.calls.get((number, date))
-    turnaround = Turnaround {
-      call,
-      minimum: member.minimum_rest,
-      out: last_sign_out(state, number, call),
-      wrap: last_wrap(state, member.department, call),
-      previous_call: previous_call(state, number, date),
+  claim every entry in result { entry.matches_records(state, date) }
+
+  members = state.members.all().to_list()
+  posts = posts_by_department(state, members)
+  var sheet = List<Entry>()
+  for done, (number, member) in members {
+    invariant every entry in sheet { entry.matches_records(state, date) }
+    invariant every i in 0..done {
+      if state.calls.row((members[i].0, date)) is not none {
+        any entry in sheet { entry.number == members[i].0 }
+      }
     }
 
-    Entry { number, member, turnaround }
-  })
+    if entry_for(state, date, number, member, posts[member.department]) is some(entry) {
+      sheet.push(entry)
+    }
+  }
+
+  sheet
+}
+
+// Returns none if the person has no call on the date.
+fn entry_for(
+  state: State,
+  date: Date,
+  number: CrewNumber,
+  member: Member,
+  posts: [Post],
+) -> Entry? {
+  proved require state.members.row(number) == member
+  proved require state.has_just_these_posts(member.department, posts)
+  claim (result is none) == (state.calls.row((number, date)) is none)
+  claim if result is some(entry) {
+    entry.number == number and entry.matches_records(state, date)
+  }
+
+  call = try state.calls.get((number, date))
+  turnaround = Turnaround {
+    call,
+    minimum: member.minimum_rest,
+    out: last_sign_out(state, number, call),
+    wrap: standing_wrap(state, member.department, posts, call),
+    previous_call: previous_call(state, number, date),
+  }
+
+  Entry { number, member, turnaround }
 }
 
 pub fn not_rested(sheet: [Entry]) -> List<Entry> {
@@ -62,25 +91,45 @@ fn last_sign_out(state: State, number: CrewNumber, call: Moment) -> SignOut? {
   none
 }
 
-// A wrap belongs before a call if it happened by then, or was posted by then. Of those, the last to
-// be posted counts, since it's either a later day's or a correction.
-fn last_wrap(state: State, department: Department, call: Moment) -> Moment? {
-  claim is_standing_wrap(state, department, call, result)
+// Reads each department's wraps once, however many people are in it.
+fn posts_by_department(
+  state: State,
+  members: [(CrewNumber, Member)],
+) -> Map<Department, List<Post>> {
+  claim every (_, member) in members { result.has(member.department) }
+  claim every department, posts in result { state.has_just_these_posts(department, posts) }
 
-  for row in state.wraps.all().under(department).reversed() {
-    invariant every n: Int {
-      if is_wrap_before(state, department, n, call) { _rest.rows_left().has((department, n)) }
+  var found = Map<Department, List<Post>>()
+  for (_, member) in members {
+    if not found.has(member.department) {
+      found[member.department] = state.posts(member.department)
     }
-
-    wrap = row.value()
-    if wrap.at <= call or wrap.posted_at <= call { return wrap.at }
   }
 
-  none
+  found
+}
+
+fn standing_wrap(state: State, department: Department, posts: [Post], call: Moment) -> Moment? {
+  proved require state.has_just_these_posts(department, posts)
+  claim is_standing_wrap(state, department, call, result)
+
+  wraps.standing(posts, call)
 }
 
 fn previous_call(state: State, number: CrewNumber, date: Date) -> Moment? {
   state.calls.all().under(number).before((number, date)).reversed().limit(1).values().first()
+}
+
+// ## What the claims mean
+
+spec fn Entry.matches_records(self, state: State, date: Date) -> Bool {
+  opaque
+  call = @turnaround.call
+  state.members.row(@number) == @member
+    and state.calls.row((@number, date)) == call
+    and @turnaround.minimum == @member.minimum_rest
+    and is_last_sign_out(state, @number, call, @turnaround.out)
+    and is_standing_wrap(state, @member.department, call, @turnaround.wrap)
 }
 
 // Whether `out` is the last sign-out that the person made by the call, or none if they made none.
@@ -101,25 +150,45 @@ spec fn is_sign_out_before(state: State, number: CrewNumber, at: Moment, call: M
     and record.signed_at <= call
 }
 
-// Whether `wrap` is the time of the department's last post before the call, if there is one.
+// Whether `wrap` is the latest uncorrected wrap before the call, or none if there isn't one.
 spec fn is_standing_wrap(
   state: State,
   department: Department,
   call: Moment,
   wrap: Moment?,
 ) -> Bool {
-  every n: Int {
-    if is_wrap_before(state, department, n, call) and every later: Int {
-      if later > n { not is_wrap_before(state, department, later, call) }
-    } {
-      wrap == state.wraps.row((department, n))?.at
+  opaque
+  was_posted = if wrap is some(at) {
+    any n: Int { uncorrected_wrap(state, department, n, call) == at }
+  }
+
+  was_posted and every n: Int {
+    if uncorrected_wrap(state, department, n, call) is some(other) {
+      wrap is some(at) and at >= other
     }
   }
 }
 
-spec fn is_wrap_before(state: State, department: Department, n: Int, call: Moment) -> Bool {
-  state.wraps.row((department, n)) is some(wrap) and min(wrap.at, wrap.posted_at) <= call
+spec fn uncorrected_wrap(state: State, department: Department, n: Int, call: Moment) -> Moment? {
+  at = try wrap_before(state, department, n, call)
+  is_corrected = any later: Int {
+    later > n and wrap_before(state, department, later, call) is some(other) and are_near(at, other)
+  }
+
+  if is_corrected { none } else { at }
 }
+
+spec fn wrap_before(state: State, department: Department, n: Int, call: Moment) -> Moment? {
+  wrap = try state.wraps.row((department, n))
+  if min(wrap.at, wrap.posted_at) <= call { wrap.at } else { none }
+}
+
+// Whether two times are at most 12 hours apart.
+spec fn are_near(one: Moment, other: Moment) -> Bool {
+  -43_200_000_000 <= one.micros() - other.micros() <= 43_200_000_000
+}
+
+// ## What must never happen
 
 // **Whoever signed out too shortly before their call is on the office's list,** whatever else has
 // been recorded.
@@ -129,6 +198,26 @@ pub proof fn late_leavers_are_listed(state: State, date: Date, number: CrewNumbe
         and state.calls.row((number, date)) is some(call)
         and is_sign_out_before(state, number, out, call)
         and call.micros() - out.micros() < member.minimum_rest * 360_000_000 {
+      any entry in not_rested(sheet) {
+        entry.number == number and entry.turnaround.verdict() is :short
+      }
+    }
+  }
+}
+
+// **Whoever's department wrapped too shortly before their call is on the office's list,** in
+// whatever order its wraps were posted, unless a head went on to give another time for that day.
+pub proof fn late_wraps_are_listed(state: State, date: Date, number: CrewNumber, n: Int) {
+  claim if entries(state, date) returns sheet {
+    if state.members.row(number) is some(member)
+        and state.calls.row((number, date)) is some(call)
+        and state.wraps.row((member.department, n)) is some(wrap)
+        and 0 <= call.micros() - wrap.at.micros() < member.minimum_rest * 360_000_000
+        and every later: Int {
+          if later > n and state.wraps.row((member.department, later)) is some(other) {
+            not are_near(wrap.at, other.at)
+          }
+        } {
       any entry in not_rested(sheet) {
         entry.number == number and entry.turnaround.verdict() is :short
       }

@@ -264,7 +264,7 @@ test "a wrap may have a date, if that's within a day of now" {
   })
 }
 
-test "yesterday's wrap can replace one that's still to come, but not one that has happened" {
+test "yesterday's wrap can be posted after one that's still to come, but not one that has happened" {
   with_crew(() => {
     for wrap in ["19:30", "2027-02-28 19:30", "08:00"] {
       expect send("cy", "WRAP 3 333444 {wrap}").starts_with("OK")
@@ -393,6 +393,21 @@ test "a sign-out that's rounded up past one call doesn't show that the day after
     at_time("03-02T07:01", "2 222333")
     at_time("03-02T19:00", "WRAP 1 111222 19:00")
     expect verdicts("CALL 2027-03-03 07:00 2") == ["UNKNOWN 2"]
+  })
+}
+
+test "a late post of yesterday's wrap doesn't replace tonight's" {
+  with_crew(() => {
+    at_time("03-02T12:00", "WRAP 3 333444 23:00")
+    at_time("03-02T13:00", "WRAP 3 333444 2027-03-01 19:30")
+    at_time("03-02T18:59", "3 333444")
+    expect office("CALL 2027-03-03 07:00 3") == """
+      SHORT 3 Cy (grip): call 07:00 UTC; rest from wrap Tue 2027-03-02 23:00 UTC to Wed 2027-03-03 09:00 UTC
+      OK Called 1 for Wed 2027-03-03 07:00 UTC. On 2027-03-03: 1 short, 0 unknown, 0 rested.
+      """
+
+    at_time("03-02T19:05", "WRAP 3 333444 19:00")
+    expect verdicts("CALLS 2027-03-03") == ["RESTED 3"]
   })
 }
 

@@ -9,6 +9,7 @@ import ./crew { CrewNumber, Department, Detail, Member, Selection }
 import ./out_times { SignOut }
 import ./pins { RightPin }
 import ./refusal { Refusal }
+import ./wraps { Post }
 
 pub data Wrap { at: Moment, posted_at: Moment, posted_by: CrewNumber }
 
@@ -106,14 +107,36 @@ pub fn State.out_times(self, number: CrewNumber, start: Moment, end: Moment) -> 
   @sign_outs.all().from((number, start)).before((number, end)).values().map(row => row.out_at)
 }
 
+// Returns every wrap that the department has posted, from the oldest.
+pub fn State.posts(self, department: Department) -> List<Post> {
+  claim @has_just_these_posts(department, result)
+
+  @wraps.all().under(department).to_list().map(((key, wrap)) => {
+    Post { number: key.1, at: wrap.at, posted_at: wrap.posted_at }
+  })
+}
+
+pub spec fn State.has_just_these_posts(self, department: Department, posts: [Post]) -> Bool {
+  are_all_saved = every post in posts {
+    @wraps.row((department, post.number)) is some(wrap)
+      and wrap.at == post.at
+      and wrap.posted_at == post.posted_at
+  }
+
+  are_all_saved and every n: Int {
+    if @wraps.row((department, n)) is not none {
+      any post in posts { post.number == n }
+    }
+  }
+}
+
 // Returns the department that wrapped.
 pub fn State.post_wrap(edit self, signer: RightPin, at: Moment, now: Moment) -> Department {
   member = @signing_member(signer)
   if not member.is_head { fail Refusal.not_head }
   if (at - now).abs() > 24h { fail Refusal.wrap_too_far }
 
-  // The last wrap to be posted is the one that counts, so that a head can correct a mistake. But a
-  // late post of yesterday's wrap mustn't pass for a correction of today's.
+  // A head who posts a wrap for a day before one that has ended has probably mistyped it.
   posted = @wraps.count_under(member.department)
   if @wraps.get((member.department, posted - 1)) is some(last) {
     if last.at <= now and at < last.at - 12h { fail Refusal.wrap_too_old }

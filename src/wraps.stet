@@ -1,0 +1,47 @@
+// Works out which of a department's posted wraps count.
+
+// One wrap that a head posted. A department's posts are numbered in the order that they were made.
+pub data Post { number: Int, at: Moment, posted_at: Moment }
+
+// Two wraps that are further apart than this are taken to end different days.
+const same_day = 12h
+
+// A wrap belongs before a call if it happened by then, or was posted by then.
+pub fn Post.is_before(self, call: Moment) -> Bool { @at <= call or @posted_at <= call }
+
+pub fn Post.corrects(self, other: Post) -> Bool {
+  @number > other.number and (@at - other.at).abs() <= same_day
+}
+
+// Returns the latest wrap before the call that wasn't corrected. That needn't be the last to be
+// posted, since a head may post yesterday's wrap after today's.
+pub fn standing(posts: [Post], call: Moment) -> Moment? {
+  claim every post in posts {
+    if stands(posts, post, call) { result is some(at) and at >= post.at }
+  }
+
+  claim if result is some(at) {
+    any post in posts { post.at == at and stands(posts, post, call) }
+  }
+
+  // Going from the newest, few posts are late enough to need a search for a correction.
+  var latest: Moment? = none
+  for done, post in reverse posts {
+    invariant every i in done..posts.size {
+      if stands(posts, posts[i], call) { latest is some(at) and at >= posts[i].at }
+    }
+
+    invariant if latest is some(at) {
+      any found in posts { found.at == at and stands(posts, found, call) }
+    }
+
+    if latest is some(at) and post.at <= at { continue }
+    if stands(posts, post, call) { latest = post.at }
+  }
+
+  latest
+}
+
+pub fn stands(posts: [Post], post: Post, call: Moment) -> Bool {
+  post.is_before(call) and not posts.any(later => later.corrects(post) and later.is_before(call))
+}
