@@ -37,7 +37,7 @@
   and is left out of a call for everyone or for their department.
 - A department may have several heads. Each may post 100 wraps a day.
 - A wrap has to be within 24 hours of now. It's refused if it's over 12 hours before one that has
-  already happened, so that a late post of yesterday's wrap can't replace today's.
+  already happened and hasn't been corrected.
 - Rest is real time, not clock time. If the clocks repeat or skip a time, a wrap takes the later
   reading and a call the earlier, so that rest is never overstated.
 - A call that has already passed is refused. Each person has at most one call on a date.

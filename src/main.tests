@@ -275,6 +275,21 @@ test "yesterday's wrap can be posted after one that's still to come, but not one
   })
 }
 
+test "a wrap that's still to come doesn't hide that a later day's has already happened" {
+  with_crew(() => {
+    for wrap in ["08:00", "2027-03-01 23:00"] {
+      expect send("cy", "WRAP 3 333444 {wrap}").starts_with("OK")
+    }
+
+    expect send("cy", "WRAP 3 333444 2027-02-28 19:59")
+      == "ERR A later day's wrap has already been posted."
+    expect send("cy", "WRAP 3 333444 2027-02-28 20:00").starts_with("OK")
+
+    // That corrected the wrap at 08:00, which so never happened.
+    expect send("cy", "WRAP 3 333444 2027-02-28 19:59").starts_with("OK")
+  })
+}
+
 test "a head can't fill the disk with wraps" {
   with_crew(() => {
     for _ in 0..100 { expect send("cy", "WRAP 3 333444 8:50").starts_with("OK") }

@@ -137,11 +137,10 @@ pub fn State.post_wrap(edit self, signer: RightPin, at: Moment, now: Moment) -> 
   if (at - now).abs() > 24h { fail Refusal.wrap_too_far }
 
   // A head who posts a wrap for a day before one that has ended has probably mistyped it.
-  posted = @wraps.count_under(member.department)
-  if @wraps.get((member.department, posted - 1)) is some(last) {
-    if last.at <= now and at < last.at - 12h { fail Refusal.wrap_too_old }
-  }
+  posts = @posts(member.department)
+  if wraps.is_too_old(posts, at, now) { fail Refusal.wrap_too_old }
 
+  posted = posts.size
   @wraps.insert((member.department, posted), Wrap { at, posted_at: now, posted_by: signer.number })
   member.department
 }

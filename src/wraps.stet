@@ -7,9 +7,9 @@ pub data Post { number: Int, at: Moment, posted_at: Moment }
 const same_day = 12h
 
 // A wrap belongs before a call if it happened by then, or was posted by then.
-pub fn Post.is_before(self, call: Moment) -> Bool { @at <= call or @posted_at <= call }
+fn Post.is_before(self, call: Moment) -> Bool { @at <= call or @posted_at <= call }
 
-pub fn Post.corrects(self, other: Post) -> Bool {
+fn Post.corrects(self, other: Post) -> Bool {
   @number > other.number and (@at - other.at).abs() <= same_day
 }
 
@@ -42,6 +42,11 @@ pub fn standing(posts: [Post], call: Moment) -> Moment? {
   latest
 }
 
-pub fn stands(posts: [Post], post: Post, call: Moment) -> Bool {
+fn stands(posts: [Post], post: Post, call: Moment) -> Bool {
   post.is_before(call) and not posts.any(later => later.corrects(post) and later.is_before(call))
+}
+
+// Whether a later day than the one that ends at `at` has already wrapped.
+pub fn is_too_old(posts: [Post], at: Moment, now: Moment) -> Bool {
+  posts.any(post => post.at <= now and post.at - at > same_day and stands(posts, post, now))
 }
