@@ -66,9 +66,13 @@ fn entry_for(
 }
 
 pub fn not_rested(sheet: [Entry]) -> List<Entry> {
-  // **Nobody who is short is left off the list.**
+  // **Everyone who is short or unknown is on the list, and nobody else is.**
   claim every entry in sheet {
-    if entry.turnaround.verdict() is :short { result.has(entry) }
+    if entry.turnaround.verdict() is :short | :unknown { result.has(entry) }
+  }
+
+  claim every entry in result {
+    sheet.has(entry) and entry.turnaround.verdict() is not :rested
   }
 
   sheet.filter(entry => entry.turnaround.verdict() is not :rested)
@@ -117,7 +121,20 @@ fn standing_wrap(state: State, department: Department, posts: [Post], call: Mome
 }
 
 fn previous_call(state: State, number: CrewNumber, date: Date) -> Moment? {
-  state.calls.all().under(number).before((number, date)).reversed().limit(1).values().first()
+  claim is_previous_call(state, number, date, result)
+
+  // This steps over any later calls, since a proof doesn't know where `before` a date ends a walk.
+  for row in state.calls.all().under(number).reversed() {
+    invariant every day: Date {
+      if day < date and state.calls.row((number, day)) is not none {
+        _rest.rows_left().has((number, day))
+      }
+    }
+
+    if row.key().1 < date { return row.value() }
+  }
+
+  none
 }
 
 // ## What the claims mean
@@ -130,6 +147,24 @@ spec fn Entry.matches_records(self, state: State, date: Date) -> Bool {
     and @turnaround.minimum == @member.minimum_rest
     and is_last_sign_out(state, @number, call, @turnaround.out)
     and is_standing_wrap(state, @member.department, call, @turnaround.wrap)
+    and is_previous_call(state, @number, date, @turnaround.previous_call)
+}
+
+// Whether `call` is the person's call on the last date before this one that has one, if any does.
+spec fn is_previous_call(state: State, number: CrewNumber, date: Date, call: Moment?) -> Bool {
+  opaque
+  if call is none { return has_no_call_between(state, number, none, date) }
+  any day: Date {
+    day < date
+      and state.calls.row((number, day)) == call
+      and has_no_call_between(state, number, day, date)
+  }
+}
+
+spec fn has_no_call_between(state: State, number: CrewNumber, first: Date?, last: Date) -> Bool {
+  every day: Date {
+    if day < last and (if first is some(it) { it < day }) { state.calls.row((number, day)) is none }
+  }
 }
 
 // Whether `out` is the last sign-out that the person made by the call, or none if they made none.
@@ -222,5 +257,30 @@ pub proof fn late_wraps_are_listed(state: State, date: Date, number: CrewNumber,
         entry.number == number and entry.turnaround.verdict() is :short
       }
     }
+  }
+}
+
+// **Nobody is left off the list until they've signed out since their previous call,** and their
+// department has wrapped since then.
+pub proof fn open_days_are_listed(state: State, date: Date, number: CrewNumber, day: Date) {
+  claim if entries(state, date) returns sheet {
+    if state.members.row(number) is some(member)
+        and state.calls.row((number, date)) is not none
+        and day < date
+        and state.calls.row((number, day)) is some(previous)
+        and has_no_call_between(state, number, day, date)
+        and not has_ended(state, number, member.department, previous) {
+      any entry in not_rested(sheet) { entry.number == number }
+    }
+  }
+}
+
+spec fn has_ended(state: State, number: CrewNumber, department: Department, began: Moment) -> Bool {
+  has_signed_out = any at: Moment {
+    state.sign_outs.row((number, at)) is some(record) and record.signed_at > began
+  }
+
+  has_signed_out and any n: Int {
+    state.wraps.row((department, n)) is some(wrap) and wrap.at > began
   }
 }

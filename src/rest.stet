@@ -46,12 +46,8 @@ pub fn Turnaround.verdict(self) -> Verdict {
   // **Someone is short exactly when their call is too soon after their sign-out or the wrap.**
   claim (result is :short) == (@is_too_soon_after(@out?.out_at) or @is_too_soon_after(@wrap))
 
-  // Nobody is called rested on the strength of a missing record, or one from an earlier day.
-  claim if result is :rested {
-    @out is some(out)
-      and @wrap is some(wrap)
-      and if @previous_call is some(previous) { out.signed_at > previous and wrap > previous }
-  }
+  // **Otherwise they're rested exactly when both are on record, and aren't from an earlier day.**
+  claim if result is not :short { (result is :rested) == @has_both_records() }
 
   if @rest_start() is some(start) and @call - start < 6m * @minimum { return :short }
   if @lacks_sign_out() or @lacks_wrap() { :unknown } else { :rested }
@@ -59,4 +55,10 @@ pub fn Turnaround.verdict(self) -> Verdict {
 
 pub spec fn Turnaround.is_too_soon_after(self, event: Moment?) -> Bool {
   event is some(at) and @call.micros() < at.micros() + @minimum * 360_000_000
+}
+
+pub spec fn Turnaround.has_both_records(self) -> Bool {
+  @out is some(out)
+    and @wrap is some(wrap)
+    and if @previous_call is some(previous) { out.signed_at > previous and wrap > previous }
 }
