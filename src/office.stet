@@ -5,6 +5,7 @@ import time { Date, TimeOfDay }
 import zone { Zone }
 import server/account
 import server/credentials
+import server/saved_state
 import ./call_sheet
 import ./crew { CrewNumber, Detail, Member, Selection }
 import ./local_time
@@ -30,6 +31,13 @@ pub fn sign_in(socket: net.Conn, password: credentials.Password, office_hash: St
 
 // Returns the reply.
 pub fn run(_signed_in: SignedIn, command: OfficeCommand, time_zone: Zone) -> Text {
+  // **The reply to CALL or SHORT has a line for everyone who is short or unknown on that date.**
+  claim if succeeds and command is :call(date, _, _) | :list_short(date) {
+    any call_sheet.entries(records, listed) returned sheet {
+      listed == date and is_current(records) and replies.warns_of_all(result, sheet, time_zone)
+    }
+  }
+
   match command {
     :add(number, pin, department, name) =>
       add(number, Member { name, department, pin_hash: pin.hash() })
@@ -41,10 +49,7 @@ pub fn run(_signed_in: SignedIn, command: OfficeCommand, time_zone: Zone) -> Tex
     :cancel(date, selection) => cancel(date, selection)
     :list_short(date) => {
       sheet = call_sheet.entries(database.state(), date)
-      replies.listing(
-        replies.call_lines(call_sheet.not_rested(sheet), time_zone),
-        replies.totals(sheet, date),
-      )
+      replies.warnings(sheet, replies.totals(sheet, date), time_zone)
     }
     :list_calls(date) => {
       sheet = call_sheet.entries(database.state(), date)
@@ -97,14 +102,17 @@ fn call(date: Date, time_of_day: TimeOfDay, selection: Selection, time_zone: Zon
   logging.info("calls entered", [("at", "{at}"), ("people", "{called}")])
 
   sheet = call_sheet.entries(database.state(), date)
-  replies.listing(
-    replies.call_lines(call_sheet.not_rested(sheet), time_zone),
-    "Called {called} for {local_time.show(time_zone, at)}. {replies.totals(sheet, date)}",
-  )
+  summary = "Called {called} for {local_time.show(time_zone, at)}. {replies.totals(sheet, date)}"
+  replies.warnings(sheet, summary, time_zone)
 }
 
 fn cancel(date: Date, selection: Selection) -> Text {
   canceled = save(state => state.cancel_calls(date, selection))
   logging.info("calls canceled", [("date", "{date}"), ("people", "{canceled}")])
   "OK Canceled {canceled.with_noun("call", "calls")} on {date}."
+}
+
+// Whether this command read these records from the store.
+spec fn is_current(records: State) -> Bool {
+  any saved_state.Database<State>.state(_) returned saved { identical(saved.value, records) }
 }

@@ -7,6 +7,8 @@ import ./local_time
 import ./rest { Turnaround, Verdict }
 
 pub fn listing(lines: [Text], summary: Str) -> Text {
+  claim every line in lines { result.contains("{line}\n") }
+
   lines.map(line => "{line}\n").join("") + "OK {summary}"
 }
 
@@ -32,25 +34,58 @@ pub fn outs_line(number: CrewNumber, member: Member, times: [Moment], time_zone:
   "OUT {who(number, member)}: {shown.join(", ")}"
 }
 
+// Lists everyone on the sheet who isn't known to be rested.
+pub fn warnings(sheet: [Entry], summary: Str, time_zone: Zone) -> Text {
+  claim warns_of_all(result, sheet, time_zone)
+
+  listing(call_lines(call_sheet.not_rested(sheet), time_zone), summary)
+}
+
+// Whether the reply has the line of everyone on the sheet who is short or unknown.
+pub spec fn warns_of_all(reply: Str, sheet: [Entry], time_zone: Zone) -> Bool {
+  every entry in sheet {
+    if entry.turnaround.verdict() is not :rested {
+      reply.contains("{call_line(entry, time_zone)}\n")
+    }
+  }
+}
+
 pub fn call_lines(sheet: [Entry], time_zone: Zone) -> List<Text> {
-  sheet.map(entry => {
-    verdict = entry.turnaround.verdict().name.upper_ascii()
-    "{verdict} {who(entry.number, entry.member)}: {explain(entry.turnaround, time_zone)}"
-  })
+  // **Each entry gets its own line.**
+  claim result.size == sheet.size
+  claim every i in 0..sheet.size { result[i] == call_line(sheet[i], time_zone) }
+
+  sheet.map(entry => call_line(entry, time_zone))
+}
+
+fn call_line(entry: Entry, time_zone: Zone) -> Text {
+  // **A line begins with the verdict and the crew number, and shows the rest that was judged.**
+  claim match entry.turnaround.verdict() {
+    :short => result.starts_with("SHORT {entry.number} ")
+    :unknown => result.starts_with("UNKNOWN {entry.number} ")
+    :rested => result.starts_with("RESTED {entry.number} ")
+  }
+
+  claim if entry.turnaround.rest_start() is some(start)
+      and entry.turnaround.rest_end() is some(end) {
+    result.contains(" {local_time.show(time_zone, start)} to {local_time.show(time_zone, end)}")
+  }
+
+  verdict = entry.turnaround.verdict().name.upper_ascii()
+  "{verdict} {who(entry.number, entry.member)}: {explain(entry.turnaround, time_zone)}"
 }
 
 fn explain(turnaround: Turnaround, time_zone: Zone) -> Text {
-  var parts: List<Text> = ["call {local_time.show_without_date(time_zone, turnaround.call)}"]
+  var text = "call {local_time.show_without_date(time_zone, turnaround.call)}"
   if turnaround.rest_start() is some(start) and turnaround.rest_end() is some(end) {
     source = if turnaround.out?.out_at == start { "sign-out" } else { "wrap" }
-    parts.push(
-      "rest from {source} {local_time.show(time_zone, start)} to {local_time.show(time_zone, end)}"
-    )
+    text += "; rest from {source}"
+    text += " {local_time.show(time_zone, start)} to {local_time.show(time_zone, end)}"
   }
 
-  if turnaround.lacks_sign_out() { parts.push("no sign-out") }
-  if turnaround.lacks_wrap() { parts.push("no wrap") }
-  parts.join("; ")
+  if turnaround.lacks_sign_out() { text += "; no sign-out" }
+  if turnaround.lacks_wrap() { text += "; no wrap" }
+  text
 }
 
 pub fn totals(sheet: [Entry], date: Date) -> Text {

@@ -30,7 +30,20 @@ pub fn Turnaround.rest_start(self) -> Moment? {
   max(out, wrap)
 }
 
-pub fn Turnaround.rest_end(self) -> Moment? { (try @rest_start()) + 6m * @minimum }
+pub fn Turnaround.rest_end(self) -> Moment? {
+  // **Someone is short exactly when their call comes before the end of their rest.** That leaves
+  // out a call at the very last Moment, some 18,000 years from now, where the sum is clamped.
+  claim if @call.micros() < 1 << 59 {
+    (@verdict() is :short) == (result is some(end) and @call < end)
+  }
+
+  claim (result is none) == (@rest_start() is none)
+  claim if @rest_start() is some(start) and result is some(end) {
+    end.micros() == min(start.micros() + @minimum * 360_000_000, 1 << 59)
+  }
+
+  (try @rest_start()) + 6m * @minimum
+}
 
 // A sign-out from before the previous call didn't end that day, even if it was rounded up past it.
 pub fn Turnaround.lacks_sign_out(self) -> Bool { not is_since(@out?.signed_at, @previous_call) }
