@@ -38,6 +38,25 @@ pub fn run(_signed_in: SignedIn, command: OfficeCommand, time_zone: Zone) -> Tex
     }
   }
 
+  // **A CALL that's accepted has been saved, for the date, the time and the people that it gave.**
+  claim if succeeds and command is :call(_, _, _) { save returned _ and State.set_calls returned _ }
+  claim before State.set_calls(_, day, at, who) {
+    command is :call(date, time_of_day, selection)
+      and day == date
+      and at == local_time.readings(time_zone, date, time_of_day).0
+      and identical(who, selection)
+  }
+
+  // Its list is of the records after that save.
+  claim before saved_state.Database<State>.state(_) {
+    command is not :call(_, _, _) or save returned _
+  }
+
+  // Only CANCEL cancels calls, and only those that it names.
+  claim before State.cancel_calls(_, day, who) {
+    command is :cancel(date, selection) and day == date and identical(who, selection)
+  }
+
   match command {
     :add(number, pin, department, name) =>
       add(number, Member { name, department, pin_hash: pin.hash() })

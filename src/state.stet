@@ -29,6 +29,11 @@ pub const database = saved_state.Database<State>.new()
 pub State is saved_state.Stored {
   // This runs after every change, and nothing is saved if a rule is broken.
   fn rules(before: State, after: State, edit tx: saved_state.Tx) {
+    // The list of a date's calls goes by the members, so it would skip one who had been removed.
+    members_stay = after.members.all_changes(before.members, (_, _, member) => member is not none)
+    kept_members_stay = tx.keeps_rule("a member is never removed", members_stay)
+    proved require kept_members_stay
+
     sign_outs_are_fixed = after.sign_outs.all_old_rows(before.sign_outs, _ => false)
     kept_sign_outs_are_fixed =
       tx.keeps_rule("a sign-out is never changed or removed", sign_outs_are_fixed)
@@ -50,6 +55,8 @@ pub State is saved_state.Stored {
 // Runs `apply` on a draft of the State, and waits until its edits are on disk. If it fails, they're
 // discarded.
 pub fn save<T: Copy + Owned>(apply: pure fn(edit State) -> T fails Refusal uses nothing) -> T {
+  claim if succeeds { saved_state.Database.change returned _ }
+
   database.change(rules.no_caller(), (state, _) => apply(edit state)) catch error.Error(e) {
     logging.error("can't save a change", [("error", "{e}")])
     fail if e.had_no_effect() { Refusal.not_saved } else { Refusal.maybe_saved }
@@ -65,6 +72,12 @@ pub fn State.add_member(edit self, number: CrewNumber, member: Member) {
 
 pub fn State.member(self, number: CrewNumber) -> Member {
   @members.get(number) else fail Refusal.no_such_member
+}
+
+fn State.is_active(self, number: CrewNumber) -> Bool {
+  claim result == (@members.row(number) is some(member) and member.is_active)
+
+  @members.get(number)?.is_active else false
 }
 
 // Returns the member as they now are.
@@ -148,33 +161,101 @@ pub fn State.post_wrap(edit self, signer: RightPin, at: Moment, now: Moment) -> 
 // ## Calls
 
 // A number or a department that matches nobody is refused, or a slip would leave someone unchecked.
-fn State.selected(self, selection: Selection) -> List<(CrewNumber, Member)> {
+fn State.selected(self, selection: Selection) -> List<CrewNumber> {
+  claim succeeds == @knows_all(selection)
+  claim if succeeds {
+    every number: CrewNumber { result.has(number) == @names(selection, number) }
+  }
+
   found = @members.all().to_list().filter(((number, member)) => selection.includes(number, member))
   departments = Set.of(found.map(((_, member)) => member.department))
+  prove every number: CrewNumber {
+    if @members.row(number) is some(member) and selection.departments.has(member.department) {
+      found.has((number, member)) and departments.has(member.department)
+    }
+  }
+
+  prove every (number, member) in found { @members.row(number) == member }
+  prove every department in departments {
+    any i in 0..found.size {
+      found[i].1.department == department and @members.row(found[i].0)?.department == department
+    }
+  }
+
   if not selection.numbers.all(number => @members.has(number)) { fail Refusal.no_such_member }
   if not departments.has_all(selection.departments) { fail Refusal.no_such_department }
-  found
+  found.map(((number, _)) => number)
 }
 
 // Replaces any call that they had on that date. Returns how many people were called.
 pub fn State.set_calls(edit self, date: Date, at: Moment, selection: Selection) -> Int {
-  var called = 0
-  for (number, member) in @selected(selection) {
-    if member.is_active {
-      @calls.put((number, date), at)
-      called += 1
-    } else if selection.numbers.has(number) {
-      fail Refusal.not_active
+  // **Everyone active who is named gets the call, and no other call changes.**
+  claim every number: CrewNumber {
+    every day: Date {
+      is_called = succeeds and day == date and @names(selection, number) and @is_active(number)
+      @calls.row((number, day))
+        == if is_called { some(at) } else { (old @calls).row((number, day)) }
     }
   }
 
-  called
+  // It's refused only for a stranger, an empty department, or the number of someone who has left.
+  claim succeeds == (@knows_all(selection) and selection.numbers.all(number => @is_active(number)))
+
+  called = @selected(selection).filter(number => @is_active(number))
+  if not selection.numbers.all(number => @is_active(number)) { fail Refusal.not_active }
+  for done, number in called {
+    invariant every other: CrewNumber {
+      every day: Date {
+        is_called = day == date and called[..done].has(other)
+        @calls.row((other, day))
+          == if is_called { some(at) } else { (old @calls).row((other, day)) }
+      }
+    }
+
+    @calls.put((number, date), at)
+  }
+
+  called.size
 }
 
 // Returns how many calls were canceled.
 pub fn State.cancel_calls(edit self, date: Date, selection: Selection) -> Int {
-  keys = @selected(selection).map(((number, _)) => (number, date)).filter(key => @calls.has(key))
-  for key in keys { @calls.remove(key) }
+  // **The calls that are named are canceled, and no other call changes.**
+  claim every number: CrewNumber {
+    every day: Date {
+      is_canceled = succeeds and day == date and @names(selection, number)
+      @calls.row((number, day)) == if is_canceled { none } else { (old @calls).row((number, day)) }
+    }
+  }
 
-  keys.size
+  claim succeeds == @knows_all(selection)
+
+  canceled = @selected(selection).filter(number => @calls.has((number, date)))
+  for done, number in canceled {
+    invariant every other: CrewNumber {
+      every day: Date {
+        is_canceled = day == date and canceled[..done].has(other)
+        @calls.row((other, day)) == if is_canceled { none } else { (old @calls).row((other, day)) }
+      }
+    }
+
+    @calls.remove((number, date))
+  }
+
+  canceled.size
+}
+
+spec fn State.names(self, selection: Selection, number: CrewNumber) -> Bool {
+  @members.row(number) is some(member)
+    and (selection.is_everyone
+      or selection.departments.has(member.department)
+      or selection.numbers.has(number))
+}
+
+// Whether each number in the selection is someone's, and each department has someone in it.
+spec fn State.knows_all(self, selection: Selection) -> Bool {
+  knows_numbers = every number in selection.numbers { @members.row(number) is not none }
+  knows_numbers and every department in selection.departments {
+    any number: CrewNumber { @members.row(number)?.department == department }
+  }
 }

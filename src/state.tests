@@ -1,7 +1,8 @@
-// Returns whether the rules allow this edit, starting from a State with one sign-out and one
-// wrap.
+// Returns whether the rules allow this edit, starting from a State with one member, one sign-out
+// and one wrap.
 fn is_allowed(make_edit: fn(edit State)) -> Bool {
   var before = State {}
+  before.add_member(1, Member { name: "Cy", department: "grip", pin_hash: "hash" })
   before.sign_outs.insert((1, Moment.epoch()), SignOut(Moment.epoch(), 0))
   before.wraps.insert(("grip", 0), Wrap {
     at: Moment.epoch(),
@@ -13,6 +14,14 @@ fn is_allowed(make_edit: fn(edit State)) -> Bool {
   make_edit(edit after)
   saved_state.run_rules(before, after, edit tx)
   tx.broken_rule is none
+}
+
+test "a member can be changed, but not removed" {
+  expect is_allowed(state => {
+    _ = state.members.update(1, member => { member.is_active = false })
+  })
+
+  expect not is_allowed(state => state.members.remove(1))
 }
 
 test "a sign-out can be added, but not changed or removed" {
