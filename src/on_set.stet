@@ -12,7 +12,7 @@ import ./pins { Pin, RightPin }
 import ./protocol { CrewCommand }
 import ./refusal { Refusal }
 import ./replies
-import ./state { database, save }
+import ./state { database, save, State }
 
 // Every wrap is kept, so each head has a quota.
 const wrap_quota = rate.Rate { name: "wraps", n: 100, per: 24h, burst: 100 }
@@ -28,13 +28,50 @@ pub fn run(
   // **A wrong PIN changes no record.**
   claim before saved_state.Database.change(_, _, _) { pins.Pin.check(number: number) returned _ }
 
-  now = Clock.now()  // Read this first, since checking a PIN may mean waiting in a queue.
+  // **A sign-out or a wrap that's accepted has been saved.**
+  claim if succeeds {
+    save returned _ and match command {
+      :sign_out => State.sign_out returned _
+      :wrap(_, _) => State.post_wrap returned _
+    }
+  }
+
+  // **A sign-out is this person's, for the time on the clock as the command began.**
+  claim before State.sign_out(_, signer, record) {
+    command is :sign_out
+      and signer.number == number
+      and read_clock returned record.signed_at
+      and record.is_rounded_for(time_zone.offset_at(record.signed_at).seconds)
+  }
+
+  // **A wrap is this person's, for the time that they gave.**
+  claim before State.post_wrap(_, signer, at, posted_at) {
+    command is :wrap(date, time_of_day)
+      and signer.number == number
+      and read_clock returned posted_at
+      and at == match date {
+        some(given) => local_time.readings(time_zone, given, time_of_day).1
+        none => local_time.nearest(time_zone, time_of_day, posted_at)
+      }
+  }
+
+  // The clock is read first, since checking a PIN may mean waiting in a queue.
+  claim before read_clock { pins.Pin.check never called }
+
+  now = read_clock()
   pin_hash = database.state().members.get(number)?.pin_hash
   signer = pin.check(socket, number, pin_hash)
   match command {
     :sign_out => sign_out(signer, now, time_zone)
     :wrap(date, time_of_day) => post_wrap(signer, date, time_of_day, now, time_zone)
   }
+}
+
+// The log reads the clock too, so this tells `run`'s own reading apart for its claims.
+fn read_clock() -> Moment {
+  claim Clock.now returned result
+
+  Clock.now()
 }
 
 fn sign_out(signer: RightPin, now: Moment, time_zone: Zone) -> Text {

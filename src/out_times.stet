@@ -18,8 +18,7 @@ pub fn SignOut.new(signed_at: Moment, offset: OffsetSeconds) -> SignOut {
   claim result.signed_at == signed_at
 
   // **An out time is on a tenth, and a time that's already on one stays put.**
-  claim is_on_a_tenth(result.out_at, offset)
-  claim if is_on_a_tenth(signed_at, offset) { result.out_at == signed_at }
+  claim result.is_rounded_for(offset)
 
   shift = Duration.from_seconds(offset)
   SignOut { signed_at, out_at: (signed_at + shift).round_up(6m) - shift }
@@ -27,6 +26,10 @@ pub fn SignOut.new(signed_at: Moment, offset: OffsetSeconds) -> SignOut {
 
 // Arithmetic on a Moment is clamped some 18,000 years from 1970, so stay well inside that.
 fn time_is_in_range(time: Moment) -> Bool { time.micros().abs() <= 1 << 58 }
+
+pub spec fn SignOut.is_rounded_for(self, offset: Int) -> Bool {
+  is_on_a_tenth(@out_at, offset) and if is_on_a_tenth(@signed_at, offset) { @out_at == @signed_at }
+}
 
 spec fn is_on_a_tenth(time: Moment, offset: Int) -> Bool {
   (time.micros() + offset * 1_000_000) % 360_000_000 == 0

@@ -66,6 +66,8 @@ pub fn save<T: Copy + Owned>(apply: pure fn(edit State) -> T fails Refusal uses 
 // ## The crew
 
 pub fn State.add_member(edit self, number: CrewNumber, member: Member) {
+  claim identical(self, State { ..old self, members: @members })
+
   if @members.has(number) { fail Refusal.number_taken }
   @members.insert(number, member)
 }
@@ -82,6 +84,8 @@ fn State.is_active(self, number: CrewNumber) -> Bool {
 
 // Returns the member as they now are.
 pub fn State.set_detail(edit self, number: CrewNumber, detail: Detail) -> Member {
+  claim identical(self, State { ..old self, members: @members })
+
   var member = @member(number)
   member.set(detail)
   @members.put(number, member)
@@ -89,6 +93,8 @@ pub fn State.set_detail(edit self, number: CrewNumber, detail: Detail) -> Member
 }
 
 pub fn State.set_pin_hash(edit self, number: CrewNumber, pin_hash: Text) {
+  claim identical(self, State { ..old self, members: @members })
+
   @members.put(number, Member { ..@member(number), pin_hash })
 }
 
@@ -102,12 +108,26 @@ fn State.signing_member(self, signer: RightPin) -> Member {
   member
 }
 
+pub spec fn State.accepts(self, signer: RightPin) -> Bool {
+  @members.row(signer.number) is some(member)
+    and member.pin_hash == signer.pin_hash
+    and member.is_active
+}
+
 // Returns who signed out.
 pub fn State.sign_out(edit self, signer: RightPin, record: SignOut) -> Member {
-  claim if succeeds { @sign_outs.row((signer.number, record.out_at)) is not none }
+  // **A sign-out is accepted exactly when its PIN is an active member's, and is then on record.**
+  claim succeeds == @accepts(signer)
+  spec out_key = (signer.number, record.out_at)
   claim if succeeds {
-    @members.row(signer.number) is some(member) and member.pin_hash == signer.pin_hash
+    @sign_outs.row(out_key) == some((old @sign_outs).row(out_key) else record)
   }
+
+  claim every other: (CrewNumber, Moment) {
+    if other != out_key { @sign_outs.row(other) == (old @sign_outs).row(other) }
+  }
+
+  claim identical(self, State { ..old self, sign_outs: @sign_outs })
 
   member = @signing_member(signer)
   key = (signer.number, record.out_at)
@@ -145,6 +165,34 @@ pub spec fn State.has_just_these_posts(self, department: Department, posts: [Pos
 
 // Returns the department that wrapped.
 pub fn State.post_wrap(edit self, signer: RightPin, at: Moment, now: Moment) -> Department {
+  // **Only a head can post a wrap. It's saved as given, as their own department's newest post.**
+  claim if succeeds { @accepts(signer) and @heads(signer.number, result) }
+  claim if succeeds {
+    any n: Int {
+      @wraps.row((result, n)) == Wrap { at, posted_at: now, posted_by: signer.number }
+        and @wraps.differs_only_at(old @wraps, (result, n))
+        and every other: Int {
+          if other >= n { (old @wraps).row((result, other)) is none }
+        }
+    }
+  }
+
+  claim identical(self, State { ..old self, wraps: @wraps })
+
+  // A head's wrap for within a day of now is accepted, unless a later day has already wrapped.
+  claim every department: Department {
+    if @accepts(signer)
+        and @heads(signer.number, department)
+        and (at - now).abs() <= 24h
+        and every n: Int {
+          if (old @wraps).row((department, n)) is some(wrap) {
+            wrap.at > now or wrap.at - at <= 12h
+          }
+        } {
+      succeeds
+    }
+  }
+
   member = @signing_member(signer)
   if not member.is_head { fail Refusal.not_head }
   if (at - now).abs() > 24h { fail Refusal.wrap_too_far }
@@ -153,9 +201,13 @@ pub fn State.post_wrap(edit self, signer: RightPin, at: Moment, now: Moment) -> 
   posts = @posts(member.department)
   if wraps.is_too_old(posts, at, now) { fail Refusal.wrap_too_old }
 
-  posted = posts.size
-  @wraps.insert((member.department, posted), Wrap { at, posted_at: now, posted_by: signer.number })
+  next = (posts.map(post => post.number).max() else -1) + 1
+  @wraps.insert((member.department, next), Wrap { at, posted_at: now, posted_by: signer.number })
   member.department
+}
+
+pub spec fn State.heads(self, number: CrewNumber, department: Department) -> Bool {
+  @members.row(number) is some(member) and member.is_head and member.department == department
 }
 
 // ## Calls
