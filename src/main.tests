@@ -1,10 +1,12 @@
 // These tests run the real main on a simulated network, disk and clock.
+import random
 import tasks
 import time
 import server/scenarios {
   checkpoint, count_writes_containing, move_clock, power_loss, send_sigterm, set_disk_fault, start,
   wait, write_bytes,
 }
+import ./model { clock_of, date_of, day_length, hour, minute, Model, Person }
 
 with scenarios
 
@@ -460,6 +462,135 @@ test "rest is real time, so the night that the clocks go forward is an hour shor
     expect verdicts("CALL 2027-03-14 06:59 3") == ["SHORT 3"]
     expect verdicts("CALL 2027-03-14 07:00 3") == []
   })
+}
+
+// ## Against the plain model
+
+const departments: List<Text> = ["camera", "grip"]
+
+// The model's zone is this many seconds ahead of UTC, so its tenths and its dates aren't UTC's.
+const model_offset = 5 * hour + 45 * minute
+
+test "over several days of commands, every reply is the plain model's" (seed: u64) {
+  set_time_limit(120s)
+  with_server(zone: "{model.zone_name}-5:45", () => {
+    var rng = random.new(seed), connection = "office"
+
+    // It's always half past a minute, so the time that a line takes to arrive changes nothing.
+    var plain = Model { now: (checkpoint().at / 60_000 + 1) * minute + 30 + model_offset }
+    for number in 1..=3 {
+      person = Person { number, pin: 111_000 + number, department: departments[number % 2] }
+      plain.people.push(person)
+      expect office("ADD {number} {person.pin} {person.department} Pat").starts_with("OK")
+      expect office("SET {number} HEAD yes") == plain.set(Person { ..person, is_head: true })
+    }
+
+    for step in 0..150 {
+      plain.now = draw_next_time(edit rng, plain)
+      if rng.below(50) == 0 {
+        power_loss()
+        start([])
+        connection = "office-{step}"
+        _ = office("CREW", connection)
+      }
+
+      move_clock(Duration.from_ms((plain.now - model_offset) * 1_000 - checkpoint().at))
+      (line, wanted) = draw_command(edit rng, edit plain)
+      expect (step, line, send(connection, line)) == (step, line, wanted)
+      if wanted == wrong_pin { wait(5s) }  // Otherwise the right one might have to wait.
+    }
+
+    for day in -8..=2 {
+      at = plain.now + day * day_length
+      expect send(connection, "CALLS {date_of(at)}") == plain.list_calls(at, with_rested: true)
+      expect send(connection, "OUTS {date_of(at)}") == plain.list_outs(at)
+    }
+  })
+}
+
+fn draw<T: Copy>(edit rng: random.Rng, choices: [T]) -> T { choices[rng.below(choices.size)] }
+
+// The clock often stops within a few minutes of a call, since that's where rounding matters.
+fn draw_next_time(edit rng: random.Rng, plain: Model) -> Int {
+  next_call = plain.calls.map(call => call.at).filter(at => at > plain.now).min()
+  if next_call is some(at) and at - plain.now < 8 * hour and rng.below(3) == 0 {
+    return max(plain.now, at + 30 - rng.below(5) * minute)
+  }
+
+  plain.now + draw(edit rng, [0, 0, 1, 1, 2, 3, 17, 60, 130, 300]) * minute
+}
+
+// Gives the model a random command. Returns its line, and the model's reply.
+fn draw_command(edit rng: random.Rng, edit plain: Model) -> (Text, Text) {
+  person = draw(edit rng, plain.people)
+  pin = if rng.below(12) == 0 { draw(edit rng, [111_001, 111_002]) } else { person.pin }
+  day = plain.now + draw(edit rng, [-1, 0, 0, 1]) * day_length
+  match rng.below(20) {
+    0..=4 => ("{person.number} {pin}", plain.sign_out(person, pin))
+    5..=6 => {
+      at = plain.now - 30 + (rng.below(1_440) - 719) * minute
+      ("WRAP {person.number} {pin} {clock_of(at)}", plain.wrap(person, pin, at))
+    }
+    7..=8 => {
+      at = draw_time(edit rng, plain, plain.wraps.last()?.at, [-12 * hour, 12 * hour], from: -26)
+      ("WRAP {person.number} {pin} {date_of(at)} {clock_of(at)}", plain.wrap(person, pin, at))
+    }
+    9..=12 => {
+      start = draw(edit rng, [plain.outs.last()?.rounded, plain.wraps.last()?.at])
+      at = draw_time(edit rng, plain, start, [person.rest_tenths * 6 * minute], from: -1)
+      who = draw_who(edit rng)
+      ("CALL {date_of(at)} {clock_of(at)} {who.join(" ")}", plain.call(at, who))
+    }
+    13 => {
+      who = draw_who(edit rng)
+      ("CANCEL {date_of(day)} {who.join(" ")}", plain.cancel(day, who))
+    }
+    14 => ("OUTS {date_of(day)}", plain.list_outs(day))
+    15 => ("SHORT {date_of(day)}", plain.list_calls(day, with_rested: false))
+    16..=17 => ("CALLS {date_of(day)}", plain.list_calls(day, with_rested: true))
+    else => draw_change(edit rng, edit plain, person)
+  }
+}
+
+// Returns a time within a minute of one of the gaps after `start`, or else any time that's between
+// `from` and 26 hours from now.
+fn draw_time(edit rng: random.Rng, plain: Model, start: Int?, gaps: [Int], from: Int) -> Int {
+  if start is some(at) and rng.below(2) == 0 {
+    return at + draw(edit rng, gaps) + (rng.below(3) - 1) * minute
+  }
+
+  plain.now - 30 + from * hour + rng.below((26 - from) * 60) * minute
+}
+
+fn draw_who(edit rng: random.Rng) -> List<Text> {
+  words: List<Text> = ["all", "all", "all", "camera", "grip", "1", "2", "3"]
+  var who = List.filled_by(1 + rng.below(2), _ => draw(edit rng, words))
+  if rng.below(12) == 0 { who.push(draw(edit rng, ["9", "sound"])) }
+  who
+}
+
+fn draw_change(edit rng: random.Rng, edit plain: Model, person: Person) -> (Text, Text) {
+  set = "SET {person.number}"
+  is_yes = rng.below(4) > 0
+  yes_or_no = if is_yes { "yes" } else { "no" }
+  match rng.below(5) {
+    0 => ("{set} HEAD {yes_or_no}", plain.set(Person { ..person, is_head: is_yes }))
+    1 => ("{set} ACTIVE {yes_or_no}", plain.set(Person { ..person, is_active: is_yes }))
+    2 => {
+      department = draw(edit rng, departments)
+      ("{set} DEPARTMENT {department}", plain.set(Person { ..person, department }))
+    }
+    3 => {
+      tenths = draw(edit rng, [1, 25, 80, 115, 300])
+      line = "{set} REST {tenths / 10}.{tenths % 10}"
+      (line, plain.set(Person { ..person, rest_tenths: tenths }))
+    }
+    else => {
+      pin = 111_001 + rng.below(4)
+      _ = plain.set(Person { ..person, pin })
+      ("{set} PIN {pin}", "OK Changed the PIN of {person.number}.")
+    }
+  }
 }
 
 // ## PINs

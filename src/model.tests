@@ -1,0 +1,187 @@
+// A slow, plain version of the server, which main.tests compares with the real one. It follows
+// SPEC.md and NOTES.md, and mustn't call the server's code. Times are seconds on the local clock
+// since 1970, and any time in a day stands for that day.
+import zone
+
+pub const zone_name: Str = "NPT"
+
+pub const minute = 60
+pub const hour = 3_600
+pub const day_length = 86_400
+
+pub data Person {
+  number: Int,
+  pin: Int,
+  department: Text,
+  rest_tenths: Int = 100,
+  is_head: Bool = false,
+  is_active: Bool = true,
+}
+
+pub data Out { number: Int, real: Int, rounded: Int }
+pub data Wrap { department: Text, at: Int, posted_at: Int }
+pub data Call { number: Int, at: Int }
+
+pub data Model {
+  now: Int,
+  people: List<Person> = [],
+  outs: List<Out> = [],
+  wraps: List<Wrap> = [],
+  calls: List<Call> = [],
+}
+
+pub fn date_of(at: Int) -> Text { zone.format("%F", Moment.from_seconds(at)) }
+
+pub fn clock_of(at: Int) -> Text { zone.format("%H:%M", Moment.from_seconds(at)) }
+
+fn show(at: Int) -> Text {
+  "{zone.format("%a %F %H:%M", Moment.from_seconds(at))} {zone_name}"
+}
+
+fn are_same_day(one: Int, other: Int) -> Bool { one / day_length == other / day_length }
+
+fn Person.who(self) -> Text { "{@number} Pat ({@department})" }
+
+fn Person.is_named(self, who: [Text]) -> Bool {
+  who.has("all") or who.has(@department) or who.has("{@number}")
+}
+
+// ## Commands
+// Each returns the reply that the server should send.
+
+pub fn Model.set(edit self, person: Person) -> Text {
+  @people[person.number - 1] = person
+  rest = "rest {person.rest_tenths / 10}.{person.rest_tenths % 10} h"
+  head = if person.is_head { ", head" } else { "" }
+  "OK {person.who()}, {rest}{head}{if person.is_active { "" } else { ", not active" }}"
+}
+
+pub fn Model.sign_out(edit self, person: Person, pin: Int) -> Text {
+  if pin_refusal(person, pin) is some(refusal) { return refusal }
+  var rounded = @now
+  while rounded % (6 * minute) != 0 { rounded += 1 }
+  if not @outs.any(out => out.number == person.number and out.rounded == rounded) {
+    @outs.push(Out { number: person.number, real: @now, rounded })
+  }
+
+  "OK {person.who()} is out at {show(rounded)}."
+}
+
+pub fn Model.wrap(edit self, person: Person, pin: Int, at: Int) -> Text {
+  if pin_refusal(person, pin) is some(refusal) { return refusal }
+  if not person.is_head { return "ERR Only a department's head can post its wrap." }
+  if (at - @now).abs() > 24 * hour { return "ERR A wrap has to be within 24 hours of now." }
+  if @uncorrected_wraps(person.department, @now).any(other => at + 12 * hour < other <= @now) {
+    return "ERR A later day's wrap has already been posted."
+  }
+
+  @wraps.push(Wrap { department: person.department, at, posted_at: @now })
+  "OK The wrap for {person.department} is {show(at)}."
+}
+
+fn pin_refusal(person: Person, pin: Int) -> Text? {
+  if pin != person.pin {
+    return "ERR That crew number or PIN is wrong. Nothing was recorded."
+  }
+
+  if person.is_active { none } else { "ERR That person is no longer on the crew." }
+}
+
+pub fn Model.call(edit self, at: Int, who: [Text]) -> Text {
+  if at < @now {
+    return "ERR That call time has already passed. Check the date."
+  }
+
+  if @naming_refusal(who) is some(refusal) { return refusal }
+  if @people.any(person => who.has("{person.number}") and not person.is_active) {
+    return "ERR That person is no longer on the crew."
+  }
+
+  called = @people.filter(person => person.is_active and person.is_named(who))
+  for person in called {
+    @calls.retain(call => not (call.number == person.number and are_same_day(call.at, at)))
+    @calls.push(Call { number: person.number, at })
+  }
+
+  @list_calls(at, with_rested: false, preface: "Called {called.size} for {show(at)}. ")
+}
+
+pub fn Model.cancel(edit self, day: Int, who: [Text]) -> Text {
+  if @naming_refusal(who) is some(refusal) { return refusal }
+  kept = @calls.filter(call => {
+    not (are_same_day(call.at, day) and @people[call.number - 1].is_named(who))
+  })
+
+  canceled = @calls.size - kept.size
+  @calls = kept
+  "OK Canceled {canceled} {if canceled == 1 { "call" } else { "calls" }} on {date_of(day)}."
+}
+
+fn Model.naming_refusal(self, who: [Text]) -> Text? {
+  unmatched = who.filter(word => not @people.any(person => person.is_named([word])))
+  if unmatched.any(word => word[0].is_digit()) { return "ERR Nobody has that crew number." }
+  if unmatched.is_empty() { none } else { "ERR Nobody is in that department." }
+}
+
+pub fn Model.list_outs(self, day: Int) -> Text {
+  var reply = "", count = 0
+  for person in @people {
+    times = @outs
+      .filter(out => out.number == person.number and are_same_day(out.rounded, day))
+      .map(out => "{clock_of(out.rounded)} {zone_name}")
+    if times.is_empty() { continue }
+    reply += "OUT {person.who()}: {times.join(", ")}\n"
+    count += 1
+  }
+
+  "{reply}OK {count} signed out on {date_of(day)}."
+}
+
+pub fn Model.list_calls(self, day: Int, with_rested: Bool, preface: Str = "") -> Text {
+  lines = @people.filter_map(person => {
+    call = try @calls.first_where(it => it.number == person.number and are_same_day(it.at, day))
+    @line(person, call.at)
+  })
+
+  shown = lines.filter(line => with_rested or not line.starts_with("RESTED")).join("")
+  totals = ["short", "unknown", "rested"].map(verdict => {
+    "{lines.count(line => line.lower_ascii().starts_with(verdict))} {verdict}"
+  })
+
+  "{shown}OK {preface}On {date_of(day)}: {totals.join(", ")}."
+}
+
+// ## Rest
+
+fn Model.line(self, person: Person, call: Int) -> Text {
+  previous =
+    @calls.filter(it => it.number == person.number and it.at < call).map(it => it.at).max() else 0
+  outs = @outs.filter(out => out.number == person.number and out.real <= call)
+  wraps = @uncorrected_wraps(person.department, call)
+
+  var missing = ""
+  if not outs.any(out => out.real > previous) { missing += "; no sign-out" }
+  if not wraps.any(at => at > previous) { missing += "; no wrap" }
+
+  var verdict = if missing.is_empty() { "RESTED" } else { "UNKNOWN" }, rest = ""
+  if (outs.map(out => out.rounded) + wraps).max() is some(start) {
+    end = start + person.rest_tenths * 6 * minute
+    source = if outs.any(out => out.rounded == start) { "sign-out" } else { "wrap" }
+    rest = "; rest from {source} {show(start)} to {show(end)}"
+    if call < end { verdict = "SHORT" }
+  }
+
+  "{verdict} {person.who()}: call {clock_of(call)} {zone_name}{rest}{missing}\n"
+}
+
+// Replays the posts, and has each one cross out those that it corrects.
+fn Model.uncorrected_wraps(self, department: Str, by: Int) -> List<Int> {
+  var times = List<Int>()
+  for wrap in @wraps {
+    if wrap.department != department or (wrap.at > by and wrap.posted_at > by) { continue }
+    times.retain(at => (at - wrap.at).abs() > 12 * hour)
+    times.push(wrap.at)
+  }
+
+  times
+}
