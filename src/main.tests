@@ -677,3 +677,51 @@ test "no PIN reaches a reply, the log or the disk, wherever it's typed" {
     expect since.places_reached("482193") == [] and count_writes_containing("482193") == 0
   })
 }
+
+// Plays an evening in which Ann has this PIN. Returns every reply and log line.
+fn evening_with(pin: Str) -> List<Text> {
+  var seen = List<Text>()
+  with_server(() => {
+    since = checkpoint()
+    set_clock("03-01T19:01:00")
+    for line in [
+      "ADD 3 {pin} camera Ann",
+      "ADD 3 {pin} camera Ann",
+      "ADD 4 482193 grip Bo",  // In one of the two evenings, that's Ann's PIN too.
+      "SET 4 PIN 482193",
+      "3 {pin}",
+      "3 482194",
+      "5 {pin}",
+      "WRAP 3 {pin} 19:00",
+      "SET 3 HEAD yes",
+      "WRAP 3 {pin} 19:00",
+      "WRAP 3 482194 19:00",
+      "WRAP 3 {pin} 2027-02-28 20:00",
+      "WRAP 3 {pin} 2027-03-09 19:00",
+      "CREW",
+      "OUTS 2027-03-01",
+      "CALL 2027-03-02 05:00 all",
+      "SHORT 2027-03-02",
+      "CALLS 2027-03-02",
+      "CANCEL 2027-03-02 3",
+      "SET 3 PIN {pin}",
+      "SET 3 ACTIVE no",
+      "3 {pin}",
+      "CALL 2027-03-02 05:00 3",
+    ] {
+      seen.push(office(line))
+    }
+
+    // The simulated network's delays vary, so leave out each log line's first field, its time.
+    seen.extend(since.log_lines().map(line => line.cut(',').1 else line))
+  })
+
+  seen
+}
+
+test "no reply or log line depends on what someone's PIN is" {
+  (one, other) = (evening_with("482193"), evening_with("900000000001"))
+  expect one == other
+  expect one.has("OK 3 Ann (camera) is out at Mon 2027-03-01 19:06 UTC.")
+  expect one.any(line => line.contains(`"reason":"wrong_pin"`))
+}

@@ -17,6 +17,9 @@ sealed Hidden
 pub type Pin { digits: Hidden<Text> }
 
 pub fn parse(word: Str) -> Pin? {
+  // **Every PIN is one that `may_be_in` finds,** so no name or department can hold it.
+  claim if result is not none { has_digits(word.bytes, 0, 6) }
+
   if not (min_digits <= word.size <= max_digits and is_all_digits(word)) { return none }
   digits: Text = word
   Pin { digits: Hidden(digits) }
@@ -24,13 +27,23 @@ pub fn parse(word: Str) -> Pin? {
 
 // Whether there's a run of digits in the text that's long enough to be a PIN.
 pub fn may_be_in(text: Str) -> Bool {
+  claim result == any start in 0..text.size { has_digits(text.bytes, start, start + 6) }
+
   var run = 0
-  for byte in text.bytes {
+  for done, byte in text.bytes {
+    invariant run < min_digits and has_digits(text.bytes, done - run, done)
+    invariant run == done or not text.bytes[done - run - 1].is_digit()
+    invariant every start in 0..done - 5 { not has_digits(text.bytes, start, start + 6) }
+
     run = if byte.is_digit() { run + 1 } else { 0 }
     if run == min_digits { return true }
   }
 
   false
+}
+
+spec fn has_digits(bytes: [u8], start: Int, end: Int) -> Bool {
+  0 <= start and end <= bytes.size and every i in start..end { bytes[i].is_digit() }
 }
 
 fn is_all_digits(word: Str) -> Bool { word.bytes.all(byte => byte.is_digit()) }

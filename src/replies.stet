@@ -95,3 +95,21 @@ pub fn totals(sheet: [Entry], date: Date) -> Text {
 
   "On {date}: {counts.join(", ")}."
 }
+
+// **No line about a member depends on their PIN's hash,** from which a short PIN could be found.
+pub proof fn pin_hash_changes_no_line(
+  entry: Entry,
+  other: Entry,
+  times: [Moment],
+  time_zone: Zone,
+) {
+  require other.number == entry.number, other.turnaround == entry.turnaround
+  require other.member == Member { ..entry.member, pin_hash: other.member.pin_hash }
+
+  spec number = entry.number
+  claim who(number, entry.member) == who(number, other.member)
+  claim describe(number, entry.member) == describe(number, other.member)
+  claim outs_line(number, entry.member, times, time_zone)
+    == outs_line(number, other.member, times, time_zone)
+  claim call_line(entry, time_zone) == call_line(other, time_zone)
+}
