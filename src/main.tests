@@ -86,6 +86,16 @@ test "a line that's too long is refused" {
   })
 }
 
+test "a connection is closed after 15 silent minutes" {
+  with_server(() => {
+    _ = send("ann", "HELP")
+    wait(14m)
+    expect not write_bytes("ann", "", 1s).is_closed()
+    wait(2m)
+    expect write_bytes("ann", "", 1s).is_closed()
+  })
+}
+
 test "a shutdown doesn't wait for an idle client" {
   with_server(() => {
     _ = send("ann", "HELP")
@@ -452,6 +462,61 @@ test "the list is the same after a power failure" {
     start([])
     expect office("CALLS 2027-03-02", "later") == before
     expect before.ends_with("OK On 2027-03-02: 1 short, 1 unknown, 1 rested.")
+  })
+}
+
+test "whatever fails, a confirmed call is kept, and no call is kept for only some of those named" {
+  with_monday_wrapped(() => {
+    _ = office("CREW")
+    reply = simulate(() => send("office", "CALL 2027-03-02 06:00 all"))
+    power_loss()
+    start([])
+
+    listing = office("CALLS 2027-03-02", "later")
+    was_kept = listing.ends_with(": 1 short, 1 unknown, 1 rested.")
+    was_dropped = listing == "OK On 2027-03-02: 0 short, 0 unknown, 0 rested."
+    expect was_kept or (was_dropped and not reply.contains("OK"))
+  })
+}
+
+test "whatever fails, a confirmed wrap is kept" {
+  with_crew(() => {
+    reply = simulate(() => send("cy", "WRAP 3 333444 20:00"))
+    power_loss()
+    start([])
+
+    listing = office("CALL 2027-03-02 05:00 3", "later")
+    was_kept = listing.starts_with("SHORT 3 Cy (grip): call 05:00 UTC; rest from wrap Mon")
+    was_dropped = listing.starts_with("UNKNOWN 3 Cy (grip): call 05:00 UTC; no sign-out; no wrap")
+    expect was_kept or (was_dropped and not reply.starts_with("OK"))
+  })
+}
+
+test "when two heads post different days' wraps while the office enters calls, none is lost" {
+  with_crew(() => {
+    _ = office("SET 2 HEAD yes")
+    lines = [
+      ("ann", "WRAP 1 111222 2027-03-01 23:00"),
+      ("bo", "WRAP 2 222333 2027-02-28 19:30"),
+      ("office", "CALL 2027-03-02 07:00 camera"),
+    ]
+
+    replies = simulate(only: [], () => tasks.map(lines, ((client, line)) => send(client, line)))
+    expect replies.all(reply => reply.lines().last()?.starts_with("OK") == true)
+    expect verdicts("SHORT 2027-03-02") == ["SHORT 1", "SHORT 2"]
+    expect scenarios.stored_rows("wraps").size == 2
+  })
+}
+
+test "if the clocks repeat or skip a time, a call is the earlier reading and a wrap the later" {
+  with_crew(zone: "PST8PDT,M3.2.0,M11.1.0", () => {
+    set_clock("03-14T06:00:00")
+    expect office("CALL 2027-03-14 02:30 3").contains("Called 1 for Sun 2027-03-14 01:30 PST.")
+    expect office("WRAP 3 333444 2027-03-14 02:30").ends_with("Sun 2027-03-14 03:30 PDT.")
+
+    set_clock("11-07T06:00:00")
+    expect office("CALL 2027-11-07 01:30 3").contains("Called 1 for Sun 2027-11-07 01:30 PDT.")
+    expect office("WRAP 3 333444 2027-11-07 01:30").ends_with("Sun 2027-11-07 01:30 PST.")
   })
 }
 
