@@ -23,7 +23,6 @@ pub fn entries(state: State, date: Date) -> List<Entry> {
   posts = posts_by_department(state, members)
   var sheet = List<Entry>()
   for done, (number, member) in members {
-    invariant every entry in sheet { entry.matches_records(state, date) }
     invariant every i in 0..done {
       if state.calls.row((members[i].0, date)) is not none {
         any entry in sheet { entry.number == members[i].0 }

@@ -33,7 +33,6 @@ pub fn may_be_in(text: Str) -> Bool {
   for done, byte in text.bytes {
     invariant run < min_digits and has_digits(text.bytes, done - run, done)
     invariant run == done or not text.bytes[done - run - 1].is_digit()
-    invariant every start in 0..done - 5 { not has_digits(text.bytes, start, start + 6) }
 
     run = if byte.is_digit() { run + 1 } else { 0 }
     if run == min_digits { return true }

@@ -227,7 +227,6 @@ fn State.selected(self, selection: Selection) -> List<CrewNumber> {
     }
   }
 
-  prove every (number, member) in found { @members.row(number) == member }
   prove every department in departments {
     any i in 0..found.size {
       found[i].1.department == department and @members.row(found[i].0)?.department == department

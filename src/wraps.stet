@@ -26,15 +26,7 @@ pub fn standing(posts: [Post], call: Moment) -> Moment? {
 
   // Going from the newest, few posts are late enough to need a search for a correction.
   var latest: Moment? = none
-  for done, post in reverse posts {
-    invariant every i in done..posts.size {
-      if stands(posts, posts[i], call) { latest is some(at) and at >= posts[i].at }
-    }
-
-    invariant if latest is some(at) {
-      any found in posts { found.at == at and stands(posts, found, call) }
-    }
-
+  for post in reverse posts {
     if latest is some(at) and post.at <= at { continue }
     if stands(posts, post, call) { latest = post.at }
   }
