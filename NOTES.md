@@ -45,6 +45,7 @@
   wrap. Only the wraps that happened or were posted before the call count, or correct another.
 - It's a sign-out's real time, and not the rounded one, that puts it before or after a call. One at
   the very moment of the call is before it. Of repeats within a tenth, the first to be saved counts.
-- A sign-out or a wrap is missing if there's been none since the person's previous call.
+- A sign-out or a wrap is missing if there's been none since the person's previous call. Before
+  their first call, one of any age will do.
 - The list for any date uses each person's present department and minimum rest.
 - A date in the year 9999 is refused.

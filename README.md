@@ -60,18 +60,59 @@ Someone is listed as `UNKNOWN` if their sign-out or their department's wrap is s
 `SHORT` again once those are in. NOTES.md has the finer rules.
 
 ## How sure it is
-Proved, taking the store's and the password library's word for what they do:
-- Rounding gives a time on a tenth that's never earlier than the real one, and less than six minutes
-  later. A time already on a tenth stays put.
-- Given an out time and a wrap, rest starts at the later of them. Someone is short exactly when their
-  call comes less than their minimum rest after either.
-- Everyone with a call is checked against their last sign-out before it and the wrap that stands for
-  it, and nobody who is short is left off the list. Turning the list into a reply is only tested.
+### Proved
+These proofs start from a command that has been parsed, and end at the text of its reply. They take
+the store's and the password library's word for what they do, and don't say that a reply is ever
+sent.
+
+What's saved:
 - A sign-out or a wrap saves nothing unless the PIN's check has passed.
-- No command changes or removes a saved sign-out or wrap.
+- A sign-out that's confirmed is on record for that person, at the time on the clock before their
+  PIN was checked, unless they already had one for that tenth. Its out time is on a tenth, is never
+  earlier than the real one, and is less than six minutes later. A time on a tenth stays put.
+- A wrap that's confirmed came from a head, and is on record for their own department at the time
+  that they gave.
+- A `CALL` that's confirmed has saved its time for everyone active that it names, and changed no
+  other call. `CANCEL` removes no call but those that it names.
+- No command changes or removes a saved sign-out or wrap, or removes a member.
+- The rules for these records accept a valid sign-out, wrap, call or cancellation. The checks before
+  them, such as that a call hasn't passed, are only tested.
 
-The compiler keeps a PIN, once it's parsed, unreadable and unprintable outside src/pins.stet.
+Who is listed:
+- Everyone with a call is checked against their own minimum rest, their last sign-out by the time of
+  the call, their department's latest uncorrected wrap, and their previous call.
+- Rest starts at the later of the out time and the wrap. Someone is short exactly when their call
+  comes less than their minimum rest after either.
+- So any sign-out too shortly before a call makes that person short. So does any wrap too shortly
+  before it, unless a head went on to post another time within 12 hours of that one.
+- Nobody is rested without both a sign-out and a wrap, from after their previous call if they had
+  one.
+- The reply to `CALL` or `SHORT` has a line for everyone who is short or unknown. It begins with the
+  verdict and the crew number, and shows the start and end of rest that the verdict used.
 
-The rest is only tested. That includes parsing, time zones, the office's sign-in, who may post a
-wrap, noticing a missing sign-out or wrap, that a confirmed sign-out survives a crash, and that a PIN
-typed in the wrong place reaches no reply, log line or file.
+PINs:
+- The compiler keeps a PIN, once it's parsed, unreadable and unprintable outside src/pins.stet.
+- The search for six digits in a row finds any text that holds a PIN.
+- The wording of a member's line in `CREW`, `OUTS` or a list of calls doesn't depend on their PIN's
+  hash.
+
+### Checked as it runs
+- A name or a department is put through that search whenever it's parsed or read from the disk.
+- The rules that keep sign-outs, wraps and members are checked at each save, as well as proved.
+- Each sign-out is proved to be filed under its out time. Listing calls relies on that, and panics
+  at one that isn't.
+
+### Only tested
+The proofs share with the code the functions that turn a local date and time into a moment and back,
+so time zones are only tested. So are:
+- parsing, running a connection, the office's sign-in, `ADD` and `SET`
+- which rows `CREW`, `OUTS` and `CALLS` show
+- the rest of each reply, such as its totals, and that the rested are left out of it
+- refusing a wrap that's too far from now, too old, or over the quota
+- that a confirmed sign-out, wrap or call survives a crash, and that clients who act at once lose
+  nothing
+- that no reply or log line depends on a PIN, and that one typed in the wrong place reaches no
+  reply, log line or file
+
+One test draws several days of commands, with power failures between them, and compares every reply
+with that of a plain model, src/model.tests.

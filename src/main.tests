@@ -297,7 +297,7 @@ test "a wrap that's still to come doesn't hide that a later day's has already ha
       == "ERR A later day's wrap has already been posted."
     expect send("cy", "WRAP 3 333444 2027-02-28 20:00").starts_with("OK")
 
-    // That corrected the wrap at 08:00, which so never happened.
+    // That corrected the wrap at 08:00, so it no longer counts.
     expect send("cy", "WRAP 3 333444 2027-02-28 19:59").starts_with("OK")
   })
 }
