@@ -354,6 +354,20 @@ test "a new call replaces the old one, and the list covers the whole date" {
   })
 }
 
+test "a second call on a date doesn't erase one that has passed" {
+  with_monday_wrapped(() => {
+    expect verdicts("CALL 2027-03-02 04:00 1") == ["SHORT 1"]
+
+    // Ann is still on set when the office calls her back for that night.
+    set_clock("03-02T13:00:00")
+    expect office("CALL 2027-03-02 22:00 1") == """
+      SHORT 1 Ann (camera): call 04:00 UTC; rest from wrap Mon 2027-03-01 19:30 UTC to Tue 2027-03-02 05:30 UTC
+      UNKNOWN 1 Ann (camera): call 22:00 UTC; rest from wrap Mon 2027-03-01 19:30 UTC to Tue 2027-03-02 05:30 UTC; no sign-out; no wrap
+      OK Called 1 for Tue 2027-03-02 22:00 UTC. On 2027-03-02: 1 short, 1 unknown, 0 rested.
+      """
+  })
+}
+
 test "a call is refused whole if it has passed, or names someone who isn't on the crew" {
   with_monday_wrapped(() => {
     _ = office("SET 3 ACTIVE no")
