@@ -46,6 +46,10 @@ fn Person.is_named(self, who: [Text]) -> Bool {
   who.has("all") or who.has(@department) or who.has("{@number}")
 }
 
+fn Call.is_for(self, person: Person, day: Int) -> Bool {
+  @number == person.number and are_same_day(@at, day)
+}
+
 // ## Commands
 // Each returns the reply that the server should send.
 
@@ -99,7 +103,7 @@ pub fn Model.call(edit self, at: Int, who: [Text]) -> Text {
 
   called = @people.filter(person => person.is_active and person.is_named(who))
   for person in called {
-    @calls.retain(call => not (call.number == person.number and are_same_day(call.at, at)))
+    @calls.retain(call => call.at < @now or not call.is_for(person, at))
     @calls.push(Call { number: person.number, at })
   }
 
@@ -109,7 +113,9 @@ pub fn Model.call(edit self, at: Int, who: [Text]) -> Text {
 pub fn Model.cancel(edit self, day: Int, who: [Text]) -> Text {
   if @naming_refusal(who) is some(refusal) { return refusal }
   kept = @calls.filter(call => {
-    not (are_same_day(call.at, day) and @people[call.number - 1].is_named(who))
+    person = @people[call.number - 1]
+    is_last = not @calls.any(other => other.is_for(person, day) and other.at > call.at)
+    not (call.is_for(person, day) and person.is_named(who) and is_last)
   })
 
   canceled = @calls.size - kept.size
@@ -138,9 +144,9 @@ pub fn Model.list_outs(self, day: Int) -> Text {
 }
 
 pub fn Model.list_calls(self, day: Int, with_rested: Bool, preface: Str = "") -> Text {
-  lines = @people.filter_map(person => {
-    call = try @calls.first_where(it => it.number == person.number and are_same_day(it.at, day))
-    @line(person, call.at)
+  lines = @people.flat_map(person => {
+    times = @calls.filter(call => call.is_for(person, day)).map(call => call.at)
+    times.sorted().map(at => @line(person, at))
   })
 
   shown = lines.filter(line => with_rested or not line.starts_with("RESTED")).join("")

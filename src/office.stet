@@ -40,11 +40,12 @@ pub fn run(_signed_in: SignedIn, command: OfficeCommand, time_zone: Zone) -> Tex
 
   // **A CALL that's accepted has been saved, for the date, the time and the people that it gave.**
   claim if succeeds and command is :call(_, _, _) { save returned _ and State.set_calls returned _ }
-  claim before State.set_calls(_, day, at, who) {
+  claim before State.set_calls(_, day, at, who, now) {
     command is :call(date, time_of_day, selection)
       and day == date
       and at == local_time.readings(time_zone, date, time_of_day).0
       and identical(who, selection)
+      and Clock.now returned now
   }
 
   // Its list is of the records after that save.
@@ -115,9 +116,10 @@ fn call(date: Date, time_of_day: TimeOfDay, selection: Selection, time_zone: Zon
   (at, _) = local_time.readings(time_zone, date, time_of_day)
 
   // After midnight it's easy to give yesterday's date, and nobody would be short for that.
-  if at < Clock.now() { fail Refusal.call_passed }
+  now = Clock.now()
+  if at < now { fail Refusal.call_passed }
 
-  called = save(state => state.set_calls(date, at, selection))
+  called = save(state => state.set_calls(date, at, selection, now))
   logging.info("calls entered", [("at", "{at}"), ("people", "{called}")])
 
   sheet = call_sheet.entries(database.state(), date)

@@ -239,7 +239,22 @@ fn State.selected(self, selection: Selection) -> List<CrewNumber> {
 }
 
 // Replaces any call that they had on that date. Returns how many people were called.
-pub fn State.set_calls(edit self, date: Date, at: Moment, selection: Selection) -> Int {
+pub fn State.set_calls(
+  edit self,
+  date: Date,
+  at: Moment,
+  selection: Selection,
+  now: Moment,
+) -> Int {
+  // **Entering calls never erases one that has passed.**
+  claim every number: CrewNumber {
+    every day: Date {
+      every time: Moment {
+        if time < now and (old self).has_call(number, day, time) { @has_call(number, day, time) }
+      }
+    }
+  }
+
   // **Everyone active who is named gets the call, and no other call changes.**
   claim every number: CrewNumber {
     every day: Date {
@@ -294,6 +309,10 @@ pub fn State.cancel_calls(edit self, date: Date, selection: Selection) -> Int {
   }
 
   canceled.size
+}
+
+pub spec fn State.has_call(self, number: CrewNumber, date: Date, at: Moment) -> Bool {
+  @calls.row((number, date)) == at
 }
 
 spec fn State.names(self, selection: Selection, number: CrewNumber) -> Bool {
