@@ -21,6 +21,7 @@
 4. A wrong PIN changes no record.
 5. My PIN never appears in a reply, a log line or saved data.
 6. Once I'm told that I've signed out, that record is never lost or changed.
+7. Entering calls never erases one of mine that has passed.
 
 ## Other rules
 - A connection that isn't signed in as the office is closed after three refusals in a row. Any
@@ -40,7 +41,8 @@
   already happened and hasn't been corrected.
 - Rest is real time, not clock time. If the clocks repeat or skip a time, a wrap takes the later
   reading and a call the earlier, so that rest is never overstated.
-- A call that has already passed is refused. Each person has at most one call on a date.
+- A call that has already passed is refused. A new call replaces one on that date that's still to
+  come, and is added to any that have passed. Each has its own line, and counts in the totals.
 - Rest before a call counts from the person's last sign-out before it, and the latest uncorrected
   wrap. Only the wraps that happened or were posted before the call count, or correct another.
 - It's a sign-out's real time, and not the rounded one, that puts it before or after a call. One at

@@ -54,10 +54,11 @@ digits. `HELP` lists the commands, and `QUIT` leaves.
 | `CALL date time who...` | enter or replace calls for `all`, departments or crew numbers, and list who is short |
 | `SHORT date` | list who is short, as things now stand |
 | `CALLS date` | list every call, with those who are rested |
-| `CANCEL date who...` | cancel calls |
+| `CANCEL date who...` | cancel each one's last call on that date |
 
 Someone is listed as `UNKNOWN` if their sign-out or their department's wrap is still missing, so ask
-`SHORT` again once those are in. NOTES.md has the finer rules.
+`SHORT` again once those are in. `CALL` doesn't replace a call that has passed, so to delay one after
+its time, `CANCEL` it first. NOTES.md has the finer rules.
 
 ## How sure it is
 ### Proved
@@ -72,15 +73,16 @@ What's saved:
   earlier than the real one, and is less than six minutes later. A time on a tenth stays put.
 - A wrap that's confirmed came from a head, and is on record for their own department at the time
   that they gave.
-- A `CALL` that's confirmed has saved its time for everyone active that it names, and changed no
-  other call. `CANCEL` removes no call but those that it names.
+- A `CALL` that's confirmed has saved its time for everyone active that it names, in place of any
+  call of theirs that was still to come on that date. It changes no other call, and never one that
+  has passed. `CANCEL` removes no call but the last on that date of each person that it names.
 - No command changes or removes a saved sign-out or wrap, or removes a member.
 - The rules for these records accept a valid sign-out, wrap, call or cancellation. The checks before
   them, such as that a call hasn't passed, are only tested.
 
 Who is listed:
-- Everyone with a call is checked against their own minimum rest, their last sign-out by the time of
-  the call, their department's latest uncorrected wrap, and their previous call.
+- Every call is checked against that person's minimum rest, their last sign-out by the time of the
+  call, their department's latest uncorrected wrap, and their previous call.
 - Rest starts at the later of the out time and the wrap. Someone is short exactly when their call
   comes less than their minimum rest after either.
 - So any sign-out too shortly before a call makes that person short. So does any wrap too shortly

@@ -8,13 +8,11 @@ import ./wraps { Post }
 
 pub data Entry { number: CrewNumber, member: Member, turnaround: Turnaround }
 
-// Returns an entry for everyone who has a call on the date, in order of crew number.
+// Returns an entry for each call on the date, in order of crew number.
 pub fn entries(state: State, date: Date) -> List<Entry> {
-  // **Everyone who has a call is checked against their own records.**
+  // **Every call is checked against that person's own records.**
   claim every number: CrewNumber {
-    if state.members.row(number) is not none and state.calls.row((number, date)) is not none {
-      any entry in result { entry.number == number }
-    }
+    if state.members.row(number) is not none { has_calls_of(result, state, number, date) }
   }
 
   claim every entry in result { entry.matches_records(state, date) }
@@ -23,45 +21,37 @@ pub fn entries(state: State, date: Date) -> List<Entry> {
   posts = posts_by_department(state, members)
   var sheet = List<Entry>()
   for done, (number, member) in members {
-    invariant every i in 0..done {
-      if state.calls.row((members[i].0, date)) is not none {
-        any entry in sheet { entry.number == members[i].0 }
-      }
-    }
+    invariant every i in 0..done { has_calls_of(sheet, state, members[i].0, date) }
 
-    if entry_for(state, date, number, member, posts[member.department]) is some(entry) {
-      sheet.push(entry)
-    }
+    sheet.append(entries_for(state, date, number, member, posts[member.department]))
   }
 
   sheet
 }
 
-// Returns none if the person has no call on the date.
-fn entry_for(
+fn entries_for(
   state: State,
   date: Date,
   number: CrewNumber,
   member: Member,
   posts: [Post],
-) -> Entry? {
+) -> List<Entry> {
   proved require state.members.row(number) == member
   proved require state.has_just_these_posts(member.department, posts)
-  claim (result is none) == (state.calls.row((number, date)) is none)
-  claim if result is some(entry) {
-    entry.number == number and entry.matches_records(state, date)
-  }
+  claim has_calls_of(result, state, number, date)
+  claim every entry in result { entry.matches_records(state, date) }
 
-  call = try state.calls.get((number, date))
-  turnaround = Turnaround {
-    call,
-    minimum: member.minimum_rest,
-    out: last_sign_out(state, number, call),
-    wrap: standing_wrap(state, member.department, posts, call),
-    previous_call: previous_call(state, number, date),
-  }
+  state.call_times(number, date).map(call => {
+    turnaround = Turnaround {
+      call,
+      minimum: member.minimum_rest,
+      out: last_sign_out(state, number, call),
+      wrap: standing_wrap(state, member.department, posts, call),
+      previous_call: previous_call(state, number, date, call),
+    }
 
-  Entry { number, member, turnaround }
+    Entry { number, member, turnaround }
+  })
 }
 
 pub fn not_rested(sheet: [Entry]) -> List<Entry> {
@@ -119,18 +109,36 @@ fn standing_wrap(state: State, department: Department, posts: [Post], call: Mome
   wraps.standing(posts, call)
 }
 
-fn previous_call(state: State, number: CrewNumber, date: Date) -> Moment? {
-  claim is_previous_call(state, number, date, result)
+fn previous_call(state: State, number: CrewNumber, date: Date, call: Moment) -> Moment? {
+  claim is_previous_call(state, number, date, call, result)
 
   // This steps over any later calls, since a proof doesn't know where `before` a date ends a walk.
   for row in state.calls.all().under(number).reversed() {
     invariant every day: Date {
-      if day < date and state.calls.row((number, day)) is not none {
-        _rest.rows_left().has((number, day))
+      every at: Moment {
+        if state.has_call(number, day, at) and precedes(day, at, date, call) {
+          _rest.rows_left().has((number, day))
+        }
       }
     }
 
-    if row.key().1 < date { return row.value() }
+    day = row.key().1
+    if day > date { continue }
+    times = row.value().times
+    prove every at: Moment { times.has(at) == state.has_call(number, day, at) }
+    last = times.filter(at => day < date or at < call).max() else continue
+    prove every at: Moment {
+      if state.has_call(number, day, at) and precedes(day, at, date, call) { at <= last }
+    }
+
+    prove every other: Date {
+      every at: Moment {
+        if state.has_call(number, other, at) and precedes(other, at, date, call) { other <= day }
+      }
+    }
+
+    prove is_last_call_before(state, number, day, last, date, call)
+    return last
   }
 
   none
@@ -138,32 +146,70 @@ fn previous_call(state: State, number: CrewNumber, date: Date) -> Moment? {
 
 // ## What the claims mean
 
+// Whether the sheet has an entry for each of the person's calls on the date.
+spec fn has_calls_of(sheet: [Entry], state: State, number: CrewNumber, date: Date) -> Bool {
+  every call: Moment {
+    if state.has_call(number, date, call) {
+      any entry in sheet { entry.is_for(number, call) }
+    }
+  }
+}
+
+spec fn Entry.is_for(self, number: CrewNumber, call: Moment) -> Bool {
+  @number == number and @turnaround.call == call
+}
+
 spec fn Entry.matches_records(self, state: State, date: Date) -> Bool {
   opaque
   call = @turnaround.call
   state.members.row(@number) == @member
-    and state.calls.row((@number, date)) == call
+    and state.has_call(@number, date, call)
     and @turnaround.minimum == @member.minimum_rest
     and is_last_sign_out(state, @number, call, @turnaround.out)
     and is_standing_wrap(state, @member.department, call, @turnaround.wrap)
-    and is_previous_call(state, @number, date, @turnaround.previous_call)
+    and is_previous_call(state, @number, date, call, @turnaround.previous_call)
 }
 
-// Whether `call` is the person's call on the last date before this one that has one, if any does.
-spec fn is_previous_call(state: State, number: CrewNumber, date: Date, call: Moment?) -> Bool {
+// Whether `previous` is the person's last call before this one, or none if this is their first.
+spec fn is_previous_call(
+  state: State,
+  number: CrewNumber,
+  date: Date,
+  call: Moment,
+  previous: Moment?,
+) -> Bool {
   opaque
-  if call is none { return has_no_call_between(state, number, none, date) }
-  any day: Date {
-    day < date
-      and state.calls.row((number, day)) == call
-      and has_no_call_between(state, number, day, date)
+  if previous is some(at) {
+    return any day: Date { is_last_call_before(state, number, day, at, date, call) }
+  }
+
+  every day: Date {
+    every at: Moment {
+      not (state.has_call(number, day, at) and precedes(day, at, date, call))
+    }
   }
 }
 
-spec fn has_no_call_between(state: State, number: CrewNumber, first: Date?, last: Date) -> Bool {
-  every day: Date {
-    if day < last and (if first is some(it) { it < day }) { state.calls.row((number, day)) is none }
+spec fn is_last_call_before(
+  state: State,
+  number: CrewNumber,
+  day: Date,
+  at: Moment,
+  date: Date,
+  call: Moment,
+) -> Bool {
+  state.has_call(number, day, at) and precedes(day, at, date, call) and every other_day: Date {
+    every other_at: Moment {
+      if state.has_call(number, other_day, other_at) and precedes(other_day, other_at, date, call) {
+        not precedes(day, at, other_day, other_at)
+      }
+    }
   }
+}
+
+// Calls go by the date that they were entered for, and then by their time.
+spec fn precedes(day: Date, at: Moment, other_day: Date, other_at: Moment) -> Bool {
+  day < other_day or (day == other_day and at < other_at)
 }
 
 // Whether `out` is the last sign-out that the person made by the call, or none if they made none.
@@ -226,14 +272,20 @@ spec fn are_near(one: Moment, other: Moment) -> Bool {
 
 // **Whoever signed out too shortly before their call is on the office's list,** whatever else has
 // been recorded.
-pub proof fn late_leavers_are_listed(state: State, date: Date, number: CrewNumber, out: Moment) {
+pub proof fn late_leavers_are_listed(
+  state: State,
+  date: Date,
+  number: CrewNumber,
+  call: Moment,
+  out: Moment,
+) {
   claim if entries(state, date) returns sheet {
     if state.members.row(number) is some(member)
-        and state.calls.row((number, date)) is some(call)
+        and state.has_call(number, date, call)
         and is_sign_out_before(state, number, out, call)
         and call.micros() - out.micros() < member.minimum_rest * 360_000_000 {
       any entry in not_rested(sheet) {
-        entry.number == number and entry.turnaround.verdict() is :short
+        entry.is_for(number, call) and entry.turnaround.verdict() is :short
       }
     }
   }
@@ -241,10 +293,16 @@ pub proof fn late_leavers_are_listed(state: State, date: Date, number: CrewNumbe
 
 // **Whoever's department wrapped too shortly before their call is on the office's list,** in
 // whatever order its wraps were posted, unless a head went on to give another time for that day.
-pub proof fn late_wraps_are_listed(state: State, date: Date, number: CrewNumber, n: Int) {
+pub proof fn late_wraps_are_listed(
+  state: State,
+  date: Date,
+  number: CrewNumber,
+  call: Moment,
+  n: Int,
+) {
   claim if entries(state, date) returns sheet {
     if state.members.row(number) is some(member)
-        and state.calls.row((number, date)) is some(call)
+        and state.has_call(number, date, call)
         and state.wraps.row((member.department, n)) is some(wrap)
         and 0 <= call.micros() - wrap.at.micros() < member.minimum_rest * 360_000_000
         and every later: Int {
@@ -253,7 +311,7 @@ pub proof fn late_wraps_are_listed(state: State, date: Date, number: CrewNumber,
           }
         } {
       any entry in not_rested(sheet) {
-        entry.number == number and entry.turnaround.verdict() is :short
+        entry.is_for(number, call) and entry.turnaround.verdict() is :short
       }
     }
   }
@@ -261,15 +319,19 @@ pub proof fn late_wraps_are_listed(state: State, date: Date, number: CrewNumber,
 
 // **Nobody is left off the list until they've signed out since their previous call,** and their
 // department has wrapped since then.
-pub proof fn open_days_are_listed(state: State, date: Date, number: CrewNumber, day: Date) {
+pub proof fn open_days_are_listed(
+  state: State,
+  date: Date,
+  number: CrewNumber,
+  call: Moment,
+  previous: Moment,
+) {
   claim if entries(state, date) returns sheet {
     if state.members.row(number) is some(member)
-        and state.calls.row((number, date)) is not none
-        and day < date
-        and state.calls.row((number, day)) is some(previous)
-        and has_no_call_between(state, number, day, date)
+        and state.has_call(number, date, call)
+        and is_previous_call(state, number, date, call, previous)
         and not has_ended(state, number, member.department, previous) {
-      any entry in not_rested(sheet) { entry.number == number }
+      any entry in not_rested(sheet) { entry.is_for(number, call) }
     }
   }
 }

@@ -468,6 +468,23 @@ test "a canceled call is off the list" {
   })
 }
 
+test "canceling someone's second call on a date leaves their first" {
+  with_monday_wrapped(() => {
+    expect verdicts("CALL 2027-03-02 04:00 1") == ["SHORT 1"]
+    set_clock("03-02T13:00:00")
+    expect verdicts("CALL 2027-03-02 21:00 1") == ["SHORT 1", "UNKNOWN 1"]
+    expect verdicts("CALL 2027-03-02 22:00 1") == ["SHORT 1", "UNKNOWN 1"]
+
+    expect office("CANCEL 2027-03-02 1") == "OK Canceled 1 call on 2027-03-02."
+    expect verdicts("CALLS 2027-03-02") == ["SHORT 1"]
+    expect verdicts("CALL 2027-03-03 07:00 1") == ["UNKNOWN 1"]
+
+    expect office("CANCEL 2027-03-02 1") == "OK Canceled 1 call on 2027-03-02."
+    expect office("CANCEL 2027-03-02 1") == "OK Canceled 0 calls on 2027-03-02."
+    expect verdicts("CALLS 2027-03-03") == ["RESTED 1"]
+  })
+}
+
 test "the list is the same after a power failure" {
   with_monday_wrapped(() => {
     _ = office("CALL 2027-03-02 06:00 all")

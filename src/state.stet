@@ -13,13 +13,22 @@ import ./wraps { Post }
 
 pub data Wrap { at: Moment, posted_at: Moment, posted_by: CrewNumber }
 
+// One person's calls on one date. There may be several, as when a morning's work is followed by a
+// night shoot.
+pub data Calls { times: List<Moment> }
+
+pub Calls is store.Row {
+  version = 2
+  fn upgrade(take old: Moment) -> Calls { Calls { times: [old] } }
+}
+
 pub type State {
   pub readonly members: store.Table<CrewNumber, Member> = store.Table(),
   // By person and out time, so that a sign-out that's sent twice is recorded once.
   pub readonly sign_outs: store.Table<(CrewNumber, Moment), SignOut> = store.Table(),
   // Each department's wraps are numbered in the order that they were posted.
   pub readonly wraps: store.Table<(Department, Int), Wrap> = store.Table(),
-  pub readonly calls: store.Table<(CrewNumber, Date), Moment> = store.Table(),
+  pub readonly calls: store.Table<(CrewNumber, Date), Calls> = store.Table(),
 }
 
 pub State is store.Tables
@@ -238,7 +247,13 @@ fn State.selected(self, selection: Selection) -> List<CrewNumber> {
   found.map(((number, _)) => number)
 }
 
-// Replaces any call that they had on that date. Returns how many people were called.
+pub fn State.call_times(self, number: CrewNumber, date: Date) -> List<Moment> {
+  claim every at: Moment { result.has(at) == @has_call(number, date, at) }
+
+  @calls.get((number, date))?.times else []
+}
+
+// Replaces any call on that date that's still to come. Returns how many people were called.
 pub fn State.set_calls(
   edit self,
   date: Date,
@@ -255,12 +270,16 @@ pub fn State.set_calls(
     }
   }
 
-  // **Everyone active who is named gets the call, and no other call changes.**
+  // **Everyone active who is named gets the call, in place of any to come on that date, and no
+  // other call changes.**
   claim every number: CrewNumber {
     every day: Date {
       is_called = succeeds and day == date and @names(selection, number) and @is_active(number)
-      @calls.row((number, day))
-        == if is_called { some(at) } else { (old @calls).row((number, day)) }
+      every time: Moment {
+        had_it = (old self).has_call(number, day, time)
+        @has_call(number, day, time)
+          == if is_called { time == at or (had_it and time < now) } else { had_it }
+      }
     }
   }
 
@@ -273,12 +292,16 @@ pub fn State.set_calls(
     invariant every other: CrewNumber {
       every day: Date {
         is_called = day == date and called[..done].has(other)
-        @calls.row((other, day))
-          == if is_called { some(at) } else { (old @calls).row((other, day)) }
+        every time: Moment {
+          had_it = (old self).has_call(other, day, time)
+          @has_call(other, day, time)
+            == if is_called { time == at or (had_it and time < now) } else { had_it }
+        }
       }
     }
 
-    @calls.put((number, date), at)
+    passed = @call_times(number, date).filter(time => time < now)
+    @calls.put((number, date), Calls { times: passed + [at] })
   }
 
   called.size
@@ -286,33 +309,56 @@ pub fn State.set_calls(
 
 // Returns how many calls were canceled.
 pub fn State.cancel_calls(edit self, date: Date, selection: Selection) -> Int {
-  // **The calls that are named are canceled, and no other call changes.**
+  // **Everyone who is named loses their last call on that date, and no other call changes.**
   claim every number: CrewNumber {
     every day: Date {
-      is_canceled = succeeds and day == date and @names(selection, number)
-      @calls.row((number, day)) == if is_canceled { none } else { (old @calls).row((number, day)) }
+      is_named = succeeds and day == date and @names(selection, number)
+      every time: Moment {
+        @has_call(number, day, time)
+          == if is_named {
+            (old self).has_call_and_a_later(number, day, time)
+          } else {
+            (old self).has_call(number, day, time)
+          }
+      }
     }
   }
 
   claim succeeds == @knows_all(selection)
 
-  canceled = @selected(selection).filter(number => @calls.has((number, date)))
-  for done, number in canceled {
+  named = Set.of(@selected(selection))
+  var canceled = 0
+  for number in named {
     invariant every other: CrewNumber {
       every day: Date {
-        is_canceled = day == date and canceled[..done].has(other)
-        @calls.row((other, day)) == if is_canceled { none } else { (old @calls).row((other, day)) }
+        is_named = day == date and named.has(other) and not _rest.has(other)
+        every time: Moment {
+          @has_call(other, day, time)
+            == if is_named {
+              (old self).has_call_and_a_later(other, day, time)
+            } else {
+              (old self).has_call(other, day, time)
+            }
+        }
       }
     }
 
-    @calls.remove((number, date))
+    times = @call_times(number, date)
+    last = times.max() else continue
+    @calls.put((number, date), Calls { times: times.filter(time => time < last) })
+    canceled += 1
   }
 
-  canceled.size
+  canceled
 }
 
 pub spec fn State.has_call(self, number: CrewNumber, date: Date, at: Moment) -> Bool {
-  @calls.row((number, date)) == at
+  @calls.row((number, date)) is some(calls) and calls.times.has(at)
+}
+
+spec fn State.has_call_and_a_later(self, number: CrewNumber, date: Date, at: Moment) -> Bool {
+  @has_call(number, date, at)
+    and any later: Moment { later > at and @has_call(number, date, later) }
 }
 
 spec fn State.names(self, selection: Selection, number: CrewNumber) -> Bool {
