@@ -145,6 +145,14 @@ test "the server won't start without a password for the office" {
   })
 }
 
+test "the server won't start with a password that ends in a space" {
+  scenarios.run(main, autostart: false, settings: ["--listen", "127.0.0.1:8090"], () => {
+    since = checkpoint()
+    start(["OFFICE_PASSWORD=quiet on the set "])
+    expect since.exit_codes() == [2] and since.was_logged("OFFICE_PASSWORD")
+  })
+}
+
 // ## The crew
 
 test "the crew list survives a power failure" {
