@@ -153,6 +153,26 @@ test "the server won't start with a password that ends in a space" {
   })
 }
 
+test "the office can sign in with any password that the server starts with" {
+  // The second is as long as a line has room for, and the third is a byte longer.
+  middle = each("quiet  on the set", "ab".repeat(2_044) + "c", "ab".repeat(2_045))
+  edge = each("", " ", "\t", "\u{a0}", "e\u{301}")
+  password = each("{edge}{middle}", "{middle}{edge}")
+  can_be_typed = password == password.trim() and "OFFICE {password}".size <= 4_096
+
+  scenarios.run(main, autostart: false, settings: ["--listen", "127.0.0.1:8090"], () => {
+    since = checkpoint()
+    start(["OFFICE_PASSWORD={password}"])
+    if since.exit_codes().is_empty() {
+      expect send("office", "OFFICE {password}") == "OK Signed in as the office."
+    } else {
+      expect not can_be_typed
+      expect since.exit_codes() == [2] and since.was_logged("OFFICE_PASSWORD")
+      expect since.places_reached(middle) == []
+    }
+  })
+}
+
 // ## The crew
 
 test "the crew list survives a power failure" {
