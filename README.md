@@ -10,9 +10,10 @@ and their department's wrap.
     stet build
     OFFICE_PASSWORD='quiet on the set' TZ=America/Los_Angeles tmp/main --listen 127.0.0.1:7000
 
-Choose your own password, of 8 characters or more. `TZ` is the production's time zone, and is the
-machine's if it isn't set. Records are kept in the folder `data`, or the one that `--data` names.
-Every sign-out and refusal is logged to standard error, as a line of JSON.
+Choose your own password, of 8 characters or more, with no space at either end. `TZ` is the
+production's time zone, and is the machine's if it isn't set. Records are kept in the folder `data`,
+or the one that `--data` names. Every sign-out and refusal is logged to standard error, as a line of
+JSON.
 
 Connections aren't encrypted, so use a network that you trust. Keep the data folder private too: it
 holds only a slow, salted hash of each PIN, but someone with a copy could try every short PIN.

@@ -4,6 +4,7 @@
 import cli
 import logging
 import net
+import settings
 import system
 import tasks
 import zone
@@ -30,6 +31,14 @@ fn serve(address: net.Address, setup: Setup) {
   if not has_listened { tasks.quit(1) }
 }
 
+fn hash_office_password() -> Text {
+  if settings.secret("OFFICE_PASSWORD") is some(secret) and not talk.can_be_typed(secret.expose()) {
+    fail settings.invalid("OFFICE_PASSWORD", "has a space at one end, or is too long for a line")
+  }
+
+  account.hash_env_password("OFFICE_PASSWORD", account.PasswordRules {})
+}
+
 // The exit code is 2 for a bad setting, 3 if the data is in use, 4 if it's damaged, and 1 for any
 // other failure.
 fn main() {
@@ -38,8 +47,7 @@ fn main() {
   folder: Path = options.data?.path() else "data"
   with Log = logging.JsonLogger.new(), account.LoginCache = account.MemoryLoginCache.new() {
     account.reserve_hash_memory()
-    office_hash = account.hash_env_password("OFFICE_PASSWORD", account.PasswordRules {})
-    setup = Setup { office_hash, time_zone: zone.local(system.time_zone()) }
+    setup = Setup { office_hash: hash_office_password(), time_zone: zone.local(system.time_zone()) }
     with saved_state.Store = database.open_in(folder) {
       database.upkeep().run(() => serve(options.listen, setup))
     }

@@ -59,6 +59,11 @@ pub fn handle_connection(edit connection: listener.Connection, setup: Setup) {
   }
 }
 
+// Whether a client can sign in with this password. Spaces around it are dropped as it's parsed.
+pub fn can_be_typed(password: Str) -> Bool {
+  password == password.trim() and "OFFICE ".size + password.size <= max_line_size
+}
+
 // Logs a refusal, and returns the reply.
 fn refuse(reason: Refusal, crew_number: CrewNumber? = none) -> Text {
   var fields: List<(LogLine, LogLine)> = [("reason", "{reason.name}")]
