@@ -74,6 +74,9 @@ fn refuse(reason: Refusal, crew_number: CrewNumber? = none) -> Text {
 
 // The listener calls this whenever a connection ends, unless handle_connection returned normally.
 pub fn send_goodbye(socket: net.Conn, reason: listener.EndReason) {
+  // Whatever a client is told as it's turned away has been logged as a refusal.
+  claim before Net.write { refuse returned _ }
+
   match reason {
     :too_long => _ = Net.write(socket, "{refuse(:too_long)}\n")
     :full => _ = Net.write(socket, "ERR The server is full. Try again.\n")
