@@ -4,6 +4,7 @@ pub table Refusal    | message: Str {
   unknown_command    | "That isn't a command. Type HELP to see them."
   wrong_words        | "That command takes other words. Type HELP to see them."
   too_long           | "That line is too long."
+  full               | "The server is full. Try again."
   bad_crew_number    | "A crew number is from 1 to 9999."
   bad_name           | "A name is up to 200 bytes of printable text, with no PIN in it."
   bad_department     | "A department is up to 40 letters, digits and hyphens, but not ALL or a PIN."

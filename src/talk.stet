@@ -79,7 +79,7 @@ pub fn send_goodbye(socket: net.Conn, reason: listener.EndReason) {
 
   match reason {
     :too_long => _ = Net.write(socket, "{refuse(:too_long)}\n")
-    :full => _ = Net.write(socket, "ERR The server is full. Try again.\n")
+    :full => _ = Net.write(socket, "{refuse(:full)}\n")
     :draining | :idle | :stopped(_) | :closed | :aborted => {}
   }
 }
