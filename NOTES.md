@@ -1,6 +1,28 @@
 # Notes
 
 ## Open questions
+In the first four, someone can be listed as rested, with no warning, who may turn out to be short.
+
+- **Whose wrap counts for someone who changes department?** Their new department's, for past dates
+  too. Moving someone from camera, which wrapped at 23:00, to grip, which wrapped at 18:00, can turn
+  short into rested. The alternative is to save the department with each sign-out, but then mending
+  a mistyped department wouldn't mend the list.
+- **How old may a sign-out or a wrap be?** Any age, if the person has had no call since. So someone
+  who works on Friday with no call entered, as on their first day, can be rested on Monday's wrap
+  while their department is still shooting. The alternative is to list them as unknown unless their
+  sign-out and the wrap are within some hours of each other, which would also flag a day off.
+- **May a call that has passed be canceled?** Yes, for a day that was called off or someone who
+  didn't come. But a `CANCEL` with today's date in place of tomorrow's erases today's calls for
+  good, with any short rest, and those still on set are then rested on yesterday's records. The
+  alternative is to refuse it, and have whoever didn't come listed as unknown for their next call.
+- **Which day does a wrap end?** A post doesn't say, so it ends the day before a call if it
+  happened, or was posted, before that call. The alternative is for `WRAP` to name its shooting day.
+  Until then:
+  - If a day runs on past the next call, and its wrap is only posted afterwards, that call is still
+    judged by the earlier estimate.
+  - If a head announces tonight's wrap before someone's call today, that call is short.
+  - A mistyped wrap can leave a call short even once it's corrected, if the correction and its time
+    are both after the call. An example is 6:30 for 18:30, after a call at 07:00.
 - **How long is the minimum rest?** The spec gives no figure. Each person has their own, which is
   10 hours until the office changes it.
 - **Does rest count from the rounded out time, or the real one?** From the rounded one, which is
@@ -11,7 +33,8 @@
 - **Is a second wrap a correction, or another day's?** The spec doesn't say how a wrap is corrected.
   A post corrects any earlier post whose time is within 12 hours of its own. Further apart, both
   count, since dropping one could hide a short rest. So a wrap that was posted for the wrong day
-  counts until that day's real one is posted.
+  counts until that day's real one is posted, and still counts for the calls before then. To undo
+  it, the head has to post their way back at once, in steps of 12 hours or less.
 
 ## Rules that must always hold
 1. My out time is on a tenth of an hour. It's never earlier than when I really signed out, it's
@@ -32,11 +55,13 @@
 - A sign-out's real time is when its line was read, and not when its PIN had been checked.
 - Someone may sign out more than once, and every out time is kept. A repeat within the same tenth
   adds nothing.
-- An unknown crew number gets the same reply as a wrong PIN. After several wrong PINs for a number,
-  even the right one has to wait a few seconds.
+- An unknown crew number gets the same reply as a wrong PIN. After five wrong PINs for a number
+  from one machine, even the right one has to wait there for a second or two, and after 30, for half
+  a minute. So someone who keeps guessing at a shared terminal can stop that person signing out at it.
 - Nobody is deleted, and a crew number isn't used again. Someone who isn't active can't sign out,
   and is left out of a call for everyone or for their department.
-- A department may have several heads. Each may post 100 wraps a day.
+- A department may have several heads. Each may try 100 wraps in a row, and is then held to 100 a
+  day. A wrap that's refused counts, if its PIN was right.
 - A wrap has to be within 24 hours of now. It's refused if it's over 12 hours before one that has
   already happened and hasn't been corrected.
 - Rest is real time, not clock time. If the clocks repeat or skip a time, a wrap takes the later

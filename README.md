@@ -17,6 +17,8 @@ JSON.
 
 Connections aren't encrypted, so use a network that you trust. Keep the data folder private too: it
 holds only a slow, salted hash of each PIN, but someone with a copy could try every short PIN.
+If its journal is cut short after a crash, or in a copy of a running server's folder, the server
+starts with the records that are left.
 
 ## An evening
 Connect with any line client, such as `nc 127.0.0.1 7000`. This is Monday, 1 March 2027, at 19:02.
@@ -82,14 +84,14 @@ What's saved:
   them, such as that a call hasn't passed, are only tested.
 
 Who is listed:
-- Every call is checked against that person's minimum rest, their last sign-out by the time of the
-  call, their department's latest uncorrected wrap, and their previous call.
+- Every call is checked against that person's minimum rest, their previous call, and the last
+  sign-out and uncorrected wrap from before the call. The wrap is their present department's.
 - Rest starts at the later of the out time and the wrap. Someone is short exactly when their call
   comes less than their minimum rest after either.
 - So any sign-out too shortly before a call makes that person short. So does any wrap too shortly
   before it, unless a head went on to post another time within 12 hours of that one.
 - Nobody is rested without both a sign-out and a wrap, from after their previous call if they had
-  one.
+  one. A day for which no call is on record doesn't count, as NOTES.md explains.
 - The reply to `CALL` or `SHORT` has a line for everyone who is short or unknown. It begins with the
   verdict and the crew number, and shows the start and end of rest that the verdict used.
 
@@ -109,6 +111,9 @@ PINs:
 The proofs share with the code the functions that turn a local date and time into a moment and back,
 so time zones are only tested. So are:
 - parsing, running a connection, the office's sign-in, `ADD` and `SET`
+- that a PIN's check compares the PIN that was typed with that person's own
+- that a command's edit is made to the records that the store then saves
+- that every sign-out and refusal is logged
 - which rows `CREW`, `OUTS` and `CALLS` show
 - the rest of each reply, such as its totals, and that the rested are left out of it
 - refusing a wrap that's too far from now, too old, or over the quota
