@@ -13,8 +13,9 @@ In the first four, someone can be listed as rested, with no warning, who may tur
   sign-out and the wrap are within some hours of each other, which would also flag a day off.
 - **May a call that has passed be canceled?** Yes, for a day that was called off or someone who
   didn't come. But a `CANCEL` with today's date in place of tomorrow's erases today's calls for
-  good, with any short rest, and those still on set are then rested on yesterday's records. The
-  alternative is to refuse it, and have whoever didn't come listed as unknown for their next call.
+  good, with any short rest, and those still on set are then rested on yesterday's records. So
+  does a `CANCEL` of tonight's call that's sent twice, or names someone who only had the morning's.
+  The alternative is to refuse it, and list whoever didn't come as unknown for their next call.
 - **Which day does a wrap end?** A post doesn't say, so it ends the day before a call if it
   happened, or was posted, before that call. The alternative is for `WRAP` to name its shooting day.
   Until then:
@@ -55,9 +56,9 @@ In the first four, someone can be listed as rested, with no warning, who may tur
 - A sign-out's real time is when its line was read, and not when its PIN had been checked.
 - Someone may sign out more than once, and every out time is kept. A repeat within the same tenth
   adds nothing.
-- An unknown crew number gets the same reply as a wrong PIN. After five wrong PINs for a number
-  from one machine, even the right one has to wait there for a second or two, and after 30, for half
-  a minute. So someone who keeps guessing at a shared terminal can stop that person signing out at it.
+- An unknown crew number gets the same reply as a wrong PIN. After five wrong PINs for a number from
+  one machine, even the right one has to wait there for a second or two, and after 30, for half a
+  minute. So someone who keeps guessing at a shared terminal can stop that person signing out at it.
 - Nobody is deleted, and a crew number isn't used again. Someone who isn't active can't sign out,
   and is left out of a call for everyone or for their department.
 - A department may have several heads. Each may try 100 wraps in a row, and is then held to 100 a
