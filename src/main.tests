@@ -588,6 +588,34 @@ test "rest is real time, so the night that the clocks go forward is an hour shor
   })
 }
 
+// ## Changing department
+
+// A line takes a moment to arrive, so here and below, an out time of 19:00 is sent at 18:59.
+test "a move doesn't change which wrap ended the day before it" {
+  with_crew(() => {
+    at_time("03-01T18:00", "WRAP 3 333444 18:00")
+    at_time("03-01T18:59", "2 222333")
+    at_time("03-01T23:00", "WRAP 1 111222 23:00")
+    expect verdicts("CALL 2027-03-02 07:00 2") == ["SHORT 2"]
+    expect office("SET 2 DEPARTMENT grip").starts_with("OK")
+
+    wanted = """
+      SHORT 2 Bo (grip): call 07:00 UTC; rest from wrap Mon 2027-03-01 23:00 UTC to Tue 2027-03-02 09:00 UTC
+      OK On 2027-03-02: 1 short, 0 unknown, 0 rested.
+      """
+    expect office("CALLS 2027-03-02") == wanted
+    power_loss()
+    start([])
+    expect office("CALLS 2027-03-02", "later") == wanted
+
+    at_time("03-02T18:00", "WRAP 3 333444 18:00")
+    at_time("03-02T18:00", "2 222333")
+    at_time("03-02T23:00", "WRAP 1 111222 23:00")
+    expect office("CALL 2027-03-03 07:00 2", "later")
+      == "OK Called 1 for Wed 2027-03-03 07:00 UTC. On 2027-03-03: 0 short, 0 unknown, 1 rested."
+  })
+}
+
 // ## Against the plain model
 
 const departments: List<Text> = ["camera", "grip"]
