@@ -317,6 +317,27 @@ pub proof fn late_wraps_are_listed(
   }
 }
 
+// **Moving someone never changes the verdict on a call whose sign-out is in, with its department.**
+// `moved` is the records after any changes to the crew list that keep that person's minimum rest.
+pub proof fn moves_change_no_verdict(
+  state: State,
+  moved: State,
+  date: Date,
+  entry: Entry,
+  later: Entry,
+) {
+  require moved.differs_only_in_members(state)
+  require later.is_for(entry.number, entry.turnaround.call)
+  require later.member.minimum_rest == entry.member.minimum_rest
+  require entry.turnaround.out?.department is not none and not entry.turnaround.lacks_sign_out()
+
+  claim if entries(state, date) returns sheet and entries(moved, date) returns new_sheet {
+    if sheet.has(entry) and new_sheet.has(later) {
+      later.turnaround.verdict() == entry.turnaround.verdict()
+    }
+  }
+}
+
 // **Nobody is left off the list until they've signed out since their previous call,** and their
 // department has wrapped since then.
 pub proof fn open_days_are_listed(

@@ -18,7 +18,7 @@ pub data Person {
   is_active: Bool = true,
 }
 
-pub data Out { number: Int, real: Int, rounded: Int }
+pub data Out { number: Int, real: Int, rounded: Int, department: Text }
 pub data Wrap { department: Text, at: Int, posted_at: Int }
 pub data Call { number: Int, at: Int }
 
@@ -65,7 +65,7 @@ pub fn Model.sign_out(edit self, person: Person, pin: Int) -> Text {
   var rounded = @now
   while rounded % (6 * minute) != 0 { rounded += 1 }
   if not @outs.any(out => out.number == person.number and out.rounded == rounded) {
-    @outs.push(Out { number: person.number, real: @now, rounded })
+    @outs.push(Out { number: person.number, real: @now, rounded, department: person.department })
   }
 
   "OK {person.who()} is out at {show(rounded)}."
@@ -163,10 +163,11 @@ fn Model.line(self, person: Person, call: Int) -> Text {
   previous =
     @calls.filter(it => it.number == person.number and it.at < call).map(it => it.at).max() else 0
   outs = @outs.filter(out => out.number == person.number and out.real <= call)
-  wraps = @uncorrected_wraps(person.department, call)
+  ended_day = outs.last_where(out => out.real > previous)
+  wraps = @uncorrected_wraps(ended_day?.department else person.department, call)
 
   var missing = ""
-  if not outs.any(out => out.real > previous) { missing += "; no sign-out" }
+  if ended_day is none { missing += "; no sign-out" }
   if not wraps.any(at => at > previous) { missing += "; no wrap" }
 
   var verdict = if missing.is_empty() { "RESTED" } else { "UNKNOWN" }, rest = ""

@@ -1,10 +1,13 @@
 // Rounds a sign-out up to the next tenth of an hour.
 import zone { OffsetSeconds }
 import server/store
+import ./crew { Department }
 
 pub type SignOut {
   pub readonly signed_at: Moment,  // when it really happened
   pub readonly out_at: Moment,     // the out time on record
+  // The department that they were in. Earlier releases didn't save it.
+  pub department: Department? = none,
 }
   // **An out time is never earlier than the real one, and is less than six minutes later.**
   claim 0 <= @out_at.micros() - @signed_at.micros() < 360_000_000

@@ -107,6 +107,10 @@ pub fn State.set_pin_hash(edit self, number: CrewNumber, pin_hash: Text) {
   @members.put(number, Member { ..@member(number), pin_hash })
 }
 
+pub spec fn State.differs_only_in_members(self, other: State) -> Bool {
+  identical(self, State { ..other, members: @members })
+}
+
 // ## What the crew record
 
 // The PIN was checked before this change began, so the office may have replaced it since.
