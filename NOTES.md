@@ -1,12 +1,8 @@
 # Notes
 
 ## Open questions
-In the first four, someone can be listed as rested, with no warning, who may turn out to be short.
+In the first three, someone can be listed as rested, with no warning, who may turn out to be short.
 
-- **Whose wrap counts for someone who changes department?** Their new department's, for past dates
-  too. Moving someone from camera, which wrapped at 23:00, to grip, which wrapped at 18:00, can turn
-  short into rested. The alternative is to save the department with each sign-out, but then mending
-  a mistyped department wouldn't mend the list.
 - **How old may a sign-out or a wrap be?** Any age, if the person has had no call since. So someone
   who works on Friday with no call entered, as on their first day, can be rested on Monday's wrap
   while their department is still shooting. The alternative is to list them as unknown unless their
@@ -46,6 +42,8 @@ In the first four, someone can be listed as rested, with no warning, who may tur
 5. My PIN never appears in a reply, a log line or saved data.
 6. Once I'm told that I've signed out, that record is never lost or changed.
 7. Entering calls never erases one of mine that has passed.
+8. Moving me to another department never changes the verdict on a call whose sign-out is in, with
+   its department.
 
 ## Other rules
 - A connection that isn't signed in as the office is closed after three refusals in a row. Any
@@ -75,5 +73,8 @@ In the first four, someone can be listed as rested, with no warning, who may tur
   the very moment of the call is before it. Of repeats within a tenth, the first to be saved counts.
 - A sign-out or a wrap is missing if there's been none since the person's previous call. Before
   their first call, one of any age will do.
-- The list for any date uses each person's present department and minimum rest.
+- A sign-out keeps the department that the person was in as it was saved, and that department's wrap
+  counts, even if its name was mistyped. If the sign-out is missing, or an earlier release saved it
+  without a department, their present department's counts.
+- The list for any date shows each person's present department, and uses their present minimum rest.
 - A date in the year 9999 is refused.

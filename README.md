@@ -63,6 +63,10 @@ Someone is listed as `UNKNOWN` if their sign-out or their department's wrap is s
 `SHORT` again once those are in. `CALL` doesn't replace a call that has passed, so to delay one after
 its time, `CANCEL` it first. NOTES.md has the finer rules.
 
+### Limits
+- Move someone to another department only after they've signed out. A sign-out keeps the department
+  that they're in at the time, and that department's wrap is the one that counts.
+
 ## How sure it is
 ### Proved
 These proofs start from a command that has been parsed, and end at the text of its reply. They take
@@ -71,9 +75,10 @@ sent.
 
 What's saved:
 - A sign-out or a wrap saves nothing unless the PIN's check has passed.
-- A sign-out that's confirmed is on record for that person, at the time on the clock before their
-  PIN was checked, unless they already had one for that tenth. Its out time is on a tenth, is never
-  earlier than the real one, and is less than six minutes later. A time on a tenth stays put.
+- A sign-out that's confirmed is on record for that person, with their department and the time on
+  the clock before their PIN was checked, unless they already had one for that tenth. Its out time
+  is on a tenth, is never earlier than the real one, and is less than six minutes later. A time on a
+  tenth stays put.
 - A wrap that's confirmed came from a head, and is on record for their own department at the time
   that they gave.
 - A `CALL` that's confirmed has saved its time for everyone active that it names, in place of any
@@ -85,7 +90,9 @@ What's saved:
 
 Who is listed:
 - Every call is checked against that person's minimum rest, their previous call, and the last
-  sign-out and uncorrected wrap from before the call. The wrap is their present department's.
+  sign-out and uncorrected wrap from before the call. The wrap is that of the department on the
+  sign-out, or of their present one if the sign-out is missing or has none.
+- So moving someone never changes the verdict on a call whose sign-out is in, with its department.
 - Rest starts at the later of the out time and the wrap. Someone is short exactly when their call
   comes less than their minimum rest after either.
 - So any sign-out too shortly before a call makes that person short. So does any wrap too shortly

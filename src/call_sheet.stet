@@ -8,6 +8,8 @@ import ./wraps { Post }
 
 pub data Entry { number: CrewNumber, member: Member, turnaround: Turnaround }
 
+type PostsByDepartment = Map<Department, List<Post>>
+
 // Returns an entry for each call on the date, in order of crew number.
 pub fn entries(state: State, date: Date) -> List<Entry> {
   // **Every call is checked against that person's own records.**
@@ -18,12 +20,12 @@ pub fn entries(state: State, date: Date) -> List<Entry> {
   claim every entry in result { entry.matches_records(state, date) }
 
   members = state.members.all().to_list()
-  posts = posts_by_department(state, members)
+  posts = posts_by_department(state)
   var sheet = List<Entry>()
   for done, (number, member) in members {
     invariant every i in 0..done { has_calls_of(sheet, state, members[i].0, date) }
 
-    sheet.append(entries_for(state, date, number, member, posts[member.department]))
+    sheet.append(entries_for(state, date, number, member, posts))
   }
 
   sheet
@@ -34,20 +36,23 @@ fn entries_for(
   date: Date,
   number: CrewNumber,
   member: Member,
-  posts: [Post],
+  posts: PostsByDepartment,
 ) -> List<Entry> {
   proved require state.members.row(number) == member
-  proved require state.has_just_these_posts(member.department, posts)
+  proved require has_all_posts(posts, state)
   claim has_calls_of(result, state, number, date)
   claim every entry in result { entry.matches_records(state, date) }
 
   state.call_times(number, date).map(call => {
+    out = last_sign_out(state, number, call)
+    previous = previous_call(state, number, date, call)
+    department = rest.wrap_department(out, previous, member.department)
     turnaround = Turnaround {
       call,
       minimum: member.minimum_rest,
-      out: last_sign_out(state, number, call),
-      wrap: standing_wrap(state, member.department, posts, call),
-      previous_call: previous_call(state, number, date, call),
+      out,
+      wrap: standing_wrap(state, department, posts.get(department) else [], call),
+      previous_call: previous,
     }
 
     Entry { number, member, turnaround }
@@ -84,19 +89,14 @@ fn last_sign_out(state: State, number: CrewNumber, call: Moment) -> SignOut? {
   none
 }
 
-// Reads each department's wraps once, however many people are in it.
-fn posts_by_department(
-  state: State,
-  members: [(CrewNumber, Member)],
-) -> Map<Department, List<Post>> {
-  claim every (_, member) in members { result.has(member.department) }
-  claim every department, posts in result { state.has_just_these_posts(department, posts) }
+// Reads each department's wraps once, however many people are in it. One that everyone has left is
+// still needed, for those who signed out of it.
+fn posts_by_department(state: State) -> PostsByDepartment {
+  claim has_all_posts(result, state)
 
-  var found = Map<Department, List<Post>>()
-  for (_, member) in members {
-    if not found.has(member.department) {
-      found[member.department] = state.posts(member.department)
-    }
+  var found = PostsByDepartment()
+  for (department, _) in state.wraps.all().keys() {
+    if not found.has(department) { found[department] = state.posts(department) }
   }
 
   found
@@ -166,8 +166,24 @@ spec fn Entry.matches_records(self, state: State, date: Date) -> Bool {
     and state.has_call(@number, date, call)
     and @turnaround.minimum == @member.minimum_rest
     and is_last_sign_out(state, @number, call, @turnaround.out)
-    and is_standing_wrap(state, @member.department, call, @turnaround.wrap)
+    and is_standing_wrap(state, @department_that_counts(), call, @turnaround.wrap)
     and is_previous_call(state, @number, date, call, @turnaround.previous_call)
+}
+
+// It's the one on the sign-out that ended their day, or else the one that they're in now.
+spec fn Entry.department_that_counts(self) -> Department {
+  out = @turnaround.out else return @member.department
+  if @turnaround.previous_call is some(previous) and out.signed_at <= previous {
+    return @member.department
+  }
+
+  out.department else @member.department
+}
+
+spec fn has_all_posts(posts: PostsByDepartment, state: State) -> Bool {
+  every department: Department {
+    state.has_just_these_posts(department, posts.get(department) else [])
+  }
 }
 
 // Whether `previous` is the person's last call before this one, or none if this is their first.
@@ -293,25 +309,19 @@ pub proof fn late_leavers_are_listed(
 
 // **Whoever's department wrapped too shortly before their call is on the office's list,** in
 // whatever order its wraps were posted, unless a head went on to give another time for that day.
-pub proof fn late_wraps_are_listed(
-  state: State,
-  date: Date,
-  number: CrewNumber,
-  call: Moment,
-  n: Int,
-) {
+pub proof fn late_wraps_are_listed(state: State, date: Date, n: Int) {
   claim if entries(state, date) returns sheet {
-    if state.members.row(number) is some(member)
-        and state.has_call(number, date, call)
-        and state.wraps.row((member.department, n)) is some(wrap)
-        and 0 <= call.micros() - wrap.at.micros() < member.minimum_rest * 360_000_000
-        and every later: Int {
-          if later > n and state.wraps.row((member.department, later)) is some(other) {
-            not are_near(wrap.at, other.at)
-          }
-        } {
-      any entry in not_rested(sheet) {
-        entry.is_for(number, call) and entry.turnaround.verdict() is :short
+    every entry in sheet {
+      department = entry.department_that_counts()
+      call = entry.turnaround.call
+      if state.wraps.row((department, n)) is some(wrap)
+          and 0 <= call.micros() - wrap.at.micros() < entry.member.minimum_rest * 360_000_000
+          and every later: Int {
+            if later > n and state.wraps.row((department, later)) is some(other) {
+              not are_near(wrap.at, other.at)
+            }
+          } {
+        not_rested(sheet).has(entry) and entry.turnaround.verdict() is :short
       }
     }
   }
@@ -340,19 +350,13 @@ pub proof fn moves_change_no_verdict(
 
 // **Nobody is left off the list until they've signed out since their previous call,** and their
 // department has wrapped since then.
-pub proof fn open_days_are_listed(
-  state: State,
-  date: Date,
-  number: CrewNumber,
-  call: Moment,
-  previous: Moment,
-) {
+pub proof fn open_days_are_listed(state: State, date: Date, previous: Moment) {
   claim if entries(state, date) returns sheet {
-    if state.members.row(number) is some(member)
-        and state.has_call(number, date, call)
-        and is_previous_call(state, number, date, call, previous)
-        and not has_ended(state, number, member.department, previous) {
-      any entry in not_rested(sheet) { entry.is_for(number, call) }
+    every entry in sheet {
+      if is_previous_call(state, entry.number, date, entry.turnaround.call, previous)
+          and not has_ended(state, entry.number, entry.department_that_counts(), previous) {
+        not_rested(sheet).has(entry)
+      }
     }
   }
 }

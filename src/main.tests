@@ -616,6 +616,25 @@ test "a move doesn't change which wrap ended the day before it" {
   })
 }
 
+test "the wrap of a department that everyone has left still counts" {
+  with_crew(() => {
+    at_time("03-01T18:59", "3 333444")
+    at_time("03-01T23:00", "WRAP 3 333444 23:00")
+    expect office("SET 3 DEPARTMENT sound").starts_with("OK")
+    expect verdicts("CALL 2027-03-02 07:00 3") == ["SHORT 3"]
+  })
+}
+
+test "while a sign-out is missing, the present department's wrap counts" {
+  with_monday_wrapped(() => {
+    expect verdicts("CALL 2027-03-02 07:00 2") == []
+    at_time("03-02T23:00", "WRAP 3 333444 23:00")
+    expect verdicts("CALL 2027-03-03 07:00 2") == ["UNKNOWN 2"]
+    expect office("SET 2 DEPARTMENT grip").starts_with("OK")
+    expect verdicts("CALLS 2027-03-03") == ["SHORT 2"]
+  })
+}
+
 // ## Against the plain model
 
 const departments: List<Text> = ["camera", "grip"]

@@ -7,7 +7,7 @@ pub type SignOut {
   pub readonly signed_at: Moment,  // when it really happened
   pub readonly out_at: Moment,     // the out time on record
   // The department that they were in. Earlier releases didn't save it.
-  pub department: Department? = none,
+  pub readonly department: Department? = none,
 }
   // **An out time is never earlier than the real one, and is less than six minutes later.**
   claim 0 <= @out_at.micros() - @signed_at.micros() < 360_000_000
@@ -25,6 +25,13 @@ pub fn SignOut.new(signed_at: Moment, offset: OffsetSeconds) -> SignOut {
 
   shift = Duration.from_seconds(offset)
   SignOut { signed_at, out_at: (signed_at + shift).round_up(6m) - shift }
+}
+
+pub fn SignOut.with_department(self, department: Department) -> SignOut {
+  claim result.signed_at == @signed_at and result.out_at == @out_at
+  claim result.department == department
+
+  SignOut { ..self, department }
 }
 
 // Arithmetic on a Moment is clamped some 18,000 years from 1970, so stay well inside that.

@@ -1,4 +1,5 @@
 // Decides whether someone will have had their minimum rest by their call.
+import ./crew { Department }
 import ./out_times { SignOut }
 
 // In tenths of an hour.
@@ -49,6 +50,11 @@ pub fn Turnaround.rest_end(self) -> Moment? {
 pub fn Turnaround.lacks_sign_out(self) -> Bool { not is_since(@out?.signed_at, @previous_call) }
 
 pub fn Turnaround.lacks_wrap(self) -> Bool { not is_since(@wrap, @previous_call) }
+
+// Returns the department whose wrap counts, for someone who is now in `present`.
+pub fn wrap_department(out: SignOut?, previous_call: Moment?, present: Department) -> Department {
+  if is_since(out?.signed_at, previous_call) { out?.department else present } else { present }
+}
 
 fn is_since(event: Moment?, previous_call: Moment?) -> Bool {
   at = event else return false

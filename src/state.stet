@@ -133,7 +133,9 @@ pub fn State.sign_out(edit self, signer: RightPin, record: SignOut) -> Member {
   claim succeeds == @accepts(signer)
   spec out_key = (signer.number, record.out_at)
   claim if succeeds {
-    @sign_outs.row(out_key) == some((old @sign_outs).row(out_key) else record)
+    @members.row(signer.number) is some(member)
+      and @sign_outs.row(out_key) is some(saved)
+      and saved == ((old @sign_outs).row(out_key) else record.with_department(member.department))
   }
 
   claim every other: (CrewNumber, Moment) {
@@ -144,7 +146,10 @@ pub fn State.sign_out(edit self, signer: RightPin, record: SignOut) -> Member {
 
   member = @signing_member(signer)
   key = (signer.number, record.out_at)
-  if not @sign_outs.has(key) { @sign_outs.insert(key, record) }
+  if not @sign_outs.has(key) {
+    @sign_outs.insert(key, record.with_department(member.department))
+  }
+
   member
 }
 

@@ -1,3 +1,5 @@
+import ./call_sheet
+
 // Returns whether the rules allow this edit, starting from a State with one member, one sign-out
 // and one wrap.
 fn is_allowed(make_edit: fn(edit State)) -> Bool {
@@ -43,4 +45,33 @@ test "a wrap can't be changed or removed" {
   })
 
   expect not is_allowed(state => state.wraps.remove(("grip", 0)))
+}
+
+// ## Records that an earlier release saved
+
+const first_day = Date.parse("1970-01-01") else panic("not a date")
+
+fn hour(count: Int) -> Moment { Moment.from_seconds(3_600 * count) }
+
+// Cy, of grip, has a call at 12:00 on the first day.
+fn state_with_a_call() -> State {
+  var state = State {}
+  state.add_member(1, Member { name: "Cy", department: "grip", pin_hash: "hash" })
+  state.calls.insert((1, first_day), Calls { times: [hour(12)] })
+  state
+}
+
+fn State.wrap_for_the_call(self) -> Moment? {
+  call_sheet.entries(self, first_day)[0].turnaround.wrap
+}
+
+test "a sign-out with no department goes by the present one" {
+  var state = state_with_a_call()
+  state.sign_outs.insert((1, hour(1)), SignOut(hour(1), 0))
+  state.wraps.insert(("grip", 0), Wrap { at: hour(1), posted_at: hour(1), posted_by: 1 })
+  state.wraps.insert(("camera", 0), Wrap { at: hour(5), posted_at: hour(5), posted_by: 1 })
+  expect state.wrap_for_the_call() == hour(1)
+
+  _ = state.set_detail(1, :department("camera"))
+  expect state.wrap_for_the_call() == hour(5)
 }
