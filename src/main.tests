@@ -513,6 +513,34 @@ test "canceling someone's second call on a date leaves their first" {
   })
 }
 
+// Bo is out at 19:00, which is also camera's wrap.
+fn with_monday_closed(scenario: fn()) {
+  with_crew(() => {
+    at_time("03-01T18:59", "2 222333")
+    at_time("03-01T19:00", "WRAP 1 111222 19:00")
+    set_clock("03-01T19:10:00")
+    scenario()
+  })
+}
+
+const stay_on_record = "Calls that have passed stay on record."
+
+test "CANCEL leaves a call that has passed, however often it's sent" {
+  with_monday_closed(() => {
+    expect verdicts("CALL 2027-03-02 04:00 2") == ["SHORT 2"]
+    set_clock("03-02T13:00:00")
+    expect verdicts("CALL 2027-03-02 22:00 2") == ["SHORT 2", "UNKNOWN 2"]
+
+    replies = [office("CANCEL 2027-03-02 2"), office("CANCEL 2027-03-02 2")]
+    expect office("CALLS 2027-03-02") == """
+      SHORT 2 Bo (camera): call 04:00 UTC; rest from sign-out Mon 2027-03-01 19:00 UTC to Tue 2027-03-02 05:00 UTC
+      OK On 2027-03-02: 1 short, 0 unknown, 0 rested.
+      """
+    expect replies[0] == "OK Canceled 1 call on 2027-03-02. {stay_on_record}"
+    expect replies[1] == "OK Canceled 0 calls on 2027-03-02. {stay_on_record}"
+  })
+}
+
 test "the list is the same after a power failure" {
   with_monday_wrapped(() => {
     _ = office("CALL 2027-03-02 06:00 all")
