@@ -112,15 +112,15 @@ pub fn Model.call(edit self, at: Int, who: [Text]) -> Text {
 
 pub fn Model.cancel(edit self, day: Int, who: [Text]) -> Text {
   if @naming_refusal(who) is some(refusal) { return refusal }
-  kept = @calls.filter(call => {
-    person = @people[call.number - 1]
-    is_last = not @calls.any(other => other.is_for(person, day) and other.at > call.at)
-    not (call.is_for(person, day) and person.is_named(who) and is_last)
+  named = @calls.filter(call => {
+    @people.any(person => person.is_named(who) and call.is_for(person, day))
   })
 
-  canceled = @calls.size - kept.size
-  @calls = kept
-  "OK Canceled {canceled} {if canceled == 1 { "call" } else { "calls" }} on {date_of(day)}."
+  canceled = named.filter(call => call.at >= @now)
+  @calls.retain(call => not canceled.has(call))
+  noun = if canceled.size == 1 { "call" } else { "calls" }
+  note = if canceled.size < named.size { " Calls that have passed stay on record." } else { "" }
+  "OK Canceled {canceled.size} {noun} on {date_of(day)}.{note}"
 }
 
 fn Model.naming_refusal(self, who: [Text]) -> Text? {

@@ -13,7 +13,7 @@ import ./pins { Pin }
 import ./protocol { OfficeCommand }
 import ./refusal { Refusal }
 import ./replies
-import ./state { database, save, State }
+import ./state { database, save, time_of, State }
 
 // Shows that a connection has given the office's password.
 pub check SignedIn {}
@@ -45,7 +45,7 @@ pub fn run(_signed_in: SignedIn, command: OfficeCommand, time_zone: Zone) -> Tex
       and day == date
       and at == local_time.readings(time_zone, date, time_of_day).0
       and identical(who, selection)
-      and Clock.now returned now
+      and time_of returned now
   }
 
   // Its list is of the records after that save.
@@ -79,20 +79,20 @@ pub fn run(_signed_in: SignedIn, command: OfficeCommand, time_zone: Zone) -> Tex
 }
 
 fn add(number: CrewNumber, member: Member) -> Text {
-  save(state => state.add_member(number, member))
+  save((state, _) => state.add_member(number, member))
   logging.info("member added", [("crew", "{number}")])
   "OK Added {replies.who(number, member)}."
 }
 
 fn set_pin(number: CrewNumber, pin: Pin) -> Text {
   pin_hash = pin.hash()
-  save(state => state.set_pin_hash(number, pin_hash))
+  save((state, _) => state.set_pin_hash(number, pin_hash))
   logging.info("PIN changed", [("crew", "{number}")])
   "OK Changed the PIN of {number}."
 }
 
 fn set(number: CrewNumber, detail: Detail) -> Text {
-  member = save(state => state.set_detail(number, detail))
+  member = save((state, _) => state.set_detail(number, detail))
   description = replies.describe(number, member)
   logging.info("member changed", [("crew", "{number}"), ("now", "{description}")])
   "OK {description}"
@@ -115,11 +115,7 @@ fn call(date: Date, time_of_day: TimeOfDay, selection: Selection, time_zone: Zon
   // When the clocks change, the earlier reading is the one that doesn't overstate anyone's rest.
   (at, _) = local_time.readings(time_zone, date, time_of_day)
 
-  // After midnight it's easy to give yesterday's date, and nobody would be short for that.
-  now = Clock.now()
-  if at < now { fail Refusal.call_passed }
-
-  called = save(state => state.set_calls(date, at, selection, now))
+  called = save((state, now) => state.set_calls(date, at, selection, now))
   logging.info("calls entered", [("at", "{at}"), ("people", "{called}")])
 
   sheet = call_sheet.entries(database.state(), date)
@@ -128,7 +124,7 @@ fn call(date: Date, time_of_day: TimeOfDay, selection: Selection, time_zone: Zon
 }
 
 fn cancel(date: Date, selection: Selection) -> Text {
-  canceled = save(state => state.cancel_calls(date, selection))
+  canceled = save((state, _) => state.cancel_calls(date, selection))
   logging.info("calls canceled", [("date", "{date}"), ("people", "{canceled}")])
   "OK Canceled {canceled.with_noun("call", "calls")} on {date}."
 }

@@ -76,7 +76,7 @@ fn read_clock() -> Moment {
 
 fn sign_out(signer: RightPin, now: Moment, time_zone: Zone) -> Text {
   record = SignOut(now, time_zone.offset_at(now).seconds)
-  member = save(state => state.sign_out(signer, record))
+  member = save((state, _) => state.sign_out(signer, record))
   logging.info("signed out", [("crew", "{signer.number}"), ("out_at", "{record.out_at}")])
   "OK {replies.who(signer.number, member)} is out at {local_time.show(time_zone, record.out_at)}."
 }
@@ -96,7 +96,7 @@ fn post_wrap(
     none => local_time.nearest(time_zone, time_of_day, now)
   }
 
-  department = save(state => state.post_wrap(signer, at, now))
+  department = save((state, _) => state.post_wrap(signer, at, now))
   logging.info("wrap posted", [
     ("crew", "{signer.number}"),
     ("department", "{department}"),

@@ -58,19 +58,34 @@ pub State is saved_state.Stored {
     wraps_are_fixed = after.wraps.all_old_rows(before.wraps, _ => false)
     kept_wraps_are_fixed = tx.keeps_rule("a wrap is never changed or removed", wraps_are_fixed)
     proved require kept_wraps_are_fixed
+
+    passed_calls_stay = after.calls.all_changes(before.calls, (_, was, calls) => {
+      (was?.times else []).all(time => time >= tx.now or calls?.times.has(time) == true)
+    })
+
+    kept_passed_calls_stay = tx.keeps_rule("a passed call is never removed", passed_calls_stay)
+    proved require kept_passed_calls_stay
   }
 }
 
-// Runs `apply` on a draft of the State, and waits until its edits are on disk. If it fails, they're
-// discarded.
-pub fn save<T: Copy + Owned>(apply: pure fn(edit State) -> T fails Refusal uses nothing) -> T {
+// Runs `apply` on a draft of the State and the time of the change, and waits until its edits are on
+// disk. If it fails, they're discarded.
+pub fn save<T: Copy + Owned>(
+  apply: pure fn(edit State, Moment) -> T fails Refusal uses nothing,
+) -> T {
   claim if succeeds { saved_state.Database.change returned _ }
 
-  database.change(rules.no_caller(), (state, _) => apply(edit state)) catch error.Error(e) {
+  database.change(
+    rules.no_caller(),
+    (state, tx) => apply(edit state, time_of(tx)),
+  ) catch error.Error(e) {
     logging.error("can't save a change", [("error", "{e}")])
     fail if e.had_no_effect() { Refusal.not_saved } else { Refusal.maybe_saved }
   }
 }
+
+// This lets a claim say that a time is the change's own, which is the one that the rules go by.
+pub fn time_of(tx: saved_state.Tx) -> Moment { tx.now }
 
 // ## The crew
 
@@ -292,8 +307,13 @@ pub fn State.set_calls(
     }
   }
 
-  // It's refused only for a stranger, an empty department, or the number of someone who has left.
-  claim succeeds == (@knows_all(selection) and selection.numbers.all(number => @is_active(number)))
+  // It's refused only for a time that has passed, a stranger, an empty department, or the number of
+  // someone who has left.
+  claim succeeds
+    == (at >= now and @knows_all(selection) and selection.numbers.all(number => @is_active(number)))
+
+  // After midnight it's easy to give yesterday's date, and nobody would be short for that.
+  if at < now { fail Refusal.call_passed }
 
   called = @selected(selection).filter(number => @is_active(number))
   if not selection.numbers.all(number => @is_active(number)) { fail Refusal.not_active }

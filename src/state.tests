@@ -1,7 +1,11 @@
 import ./call_sheet
 
-// Returns whether the rules allow this edit, starting from a State with one member, one sign-out
-// and one wrap.
+const first_day = Date.parse("1970-01-01") else panic("not a date")
+
+fn hour(count: Int) -> Moment { Moment.from_seconds(3_600 * count) }
+
+// Returns whether the rules allow this edit, starting from a State with one member, one sign-out,
+// one wrap, a call that has just passed and one that's due now.
 fn is_allowed(make_edit: fn(edit State)) -> Bool {
   var before = State {}
   before.add_member(1, Member { name: "Cy", department: "grip", pin_hash: "hash" })
@@ -11,6 +15,8 @@ fn is_allowed(make_edit: fn(edit State)) -> Bool {
     posted_at: Moment.epoch(),
     posted_by: 1,
   })
+
+  before.calls.insert((1, first_day), Calls { times: [hour(-1), hour(0)] })
 
   var after = copy before, tx = saved_state.fake_tx("", Moment.epoch())
   make_edit(edit after)
@@ -47,11 +53,13 @@ test "a wrap can't be changed or removed" {
   expect not is_allowed(state => state.wraps.remove(("grip", 0)))
 }
 
+test "a call can be removed until it has passed" {
+  expect is_allowed(state => state.calls.put((1, first_day), Calls { times: [hour(-1)] }))
+  expect not is_allowed(state => state.calls.put((1, first_day), Calls { times: [hour(0)] }))
+  expect not is_allowed(state => state.calls.remove((1, first_day)))
+}
+
 // ## Records that an earlier release saved
-
-const first_day = Date.parse("1970-01-01") else panic("not a date")
-
-fn hour(count: Int) -> Moment { Moment.from_seconds(3_600 * count) }
 
 // Cy, of grip, has a call at 12:00 on the first day.
 fn state_with_a_call() -> State {
