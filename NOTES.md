@@ -1,17 +1,12 @@
 # Notes
 
 ## Open questions
-In the first three, someone can be listed as rested, with no warning, who may turn out to be short.
+In the first two, someone can be listed as rested, with no warning, who may turn out to be short.
 
 - **How old may a sign-out or a wrap be?** Any age, if the person has had no call since. So someone
   who works on Friday with no call entered, as on their first day, can be rested on Monday's wrap
   while their department is still shooting. The alternative is to list them as unknown unless their
   sign-out and the wrap are within some hours of each other, which would also flag a day off.
-- **May a call that has passed be canceled?** Yes, for a day that was called off or someone who
-  didn't come. But a `CANCEL` with today's date in place of tomorrow's erases today's calls for
-  good, with any short rest, and those still on set are then rested on yesterday's records. So
-  does a `CANCEL` of tonight's call that's sent twice, or names someone who only had the morning's.
-  The alternative is to refuse it, and list whoever didn't come as unknown for their next call.
 - **Which day does a wrap end?** A post doesn't say, so it ends the day before a call if it
   happened, or was posted, before that call. The alternative is for `WRAP` to name its shooting day.
   Until then:
@@ -41,7 +36,7 @@ In the first three, someone can be listed as rested, with no warning, who may tu
 4. A wrong PIN changes no record.
 5. My PIN never appears in a reply, a log line or saved data.
 6. Once I'm told that I've signed out, that record is never lost or changed.
-7. Entering calls never erases one of mine that has passed.
+7. No command erases a call of mine that has passed.
 8. Moving me to another department never changes the verdict on a call whose sign-out is in, with
    its department.
 
@@ -67,6 +62,8 @@ In the first three, someone can be listed as rested, with no warning, who may tu
   reading and a call the earlier, so that rest is never overstated.
 - A call that has already passed is refused. A new call replaces one on that date that's still to
   come, and is added to any that have passed. Each has its own line, and counts in the totals.
+- A call has passed if it's before the time on the server's clock as the command is saved. It stays
+  on record even if the person didn't come, so they're unknown for their next call.
 - Rest before a call counts from the person's last sign-out before it, and the latest uncorrected
   wrap. Only the wraps that happened or were posted before the call count, or correct another.
 - It's a sign-out's real time, and not the rounded one, that puts it before or after a call. One at

@@ -57,11 +57,11 @@ digits. `HELP` lists the commands, and `QUIT` leaves.
 | `CALL date time who...` | enter or replace calls for `all`, departments or crew numbers, and list who is short |
 | `SHORT date` | list who is short, as things now stand |
 | `CALLS date` | list every call, with those who are rested |
-| `CANCEL date who...` | cancel each one's last call on that date |
+| `CANCEL date who...` | cancel their calls on that date that are still to come |
 
 Someone is listed as `UNKNOWN` if their sign-out or their department's wrap is still missing, so ask
-`SHORT` again once those are in. `CALL` doesn't replace a call that has passed, so to delay one after
-its time, `CANCEL` it first. NOTES.md has the finer rules.
+`SHORT` again once those are in. A call that has passed stays on record: `CALL` doesn't replace it,
+and `CANCEL` doesn't remove it. NOTES.md has the finer rules.
 
 ### Limits
 - Move someone to another department only after they've signed out. A sign-out keeps the department
@@ -82,11 +82,12 @@ What's saved:
 - A wrap that's confirmed came from a head, and is on record for their own department at the time
   that they gave.
 - A `CALL` that's confirmed has saved its time for everyone active that it names, in place of any
-  call of theirs that was still to come on that date. It changes no other call, and never one that
-  has passed. `CANCEL` removes no call but the last on that date of each person that it names.
-- No command changes or removes a saved sign-out or wrap, or removes a member.
+  call of theirs that was still to come on that date. It changes no other call. `CANCEL` removes no
+  call but those still to come on that date, of the people that it names.
+- No command removes a call that has passed or a member, or changes or removes a saved sign-out or
+  wrap.
 - The rules for these records accept a valid sign-out, wrap, call or cancellation. The checks before
-  them, such as that a call hasn't passed, are only tested.
+  them, such as the quota of wraps, are only tested.
 
 Who is listed:
 - Every call is checked against that person's minimum rest, their previous call, and the last
@@ -110,7 +111,8 @@ PINs:
 
 ### Checked as it runs
 - A name or a department is put through that search whenever it's parsed or read from the disk.
-- The rules that keep sign-outs, wraps and members are checked at each save, as well as proved.
+- The rules that keep sign-outs, wraps, passed calls and members are checked at each save, as well
+  as proved.
 - Each sign-out is proved to be filed under its out time. Listing calls relies on that, and panics
   at one that isn't.
 

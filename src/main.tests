@@ -488,6 +488,8 @@ test "each person has their own minimum rest" {
   })
 }
 
+const stay_on_record = "Calls that have passed stay on record."
+
 test "a canceled call is off the list" {
   with_monday_wrapped(() => {
     expect verdicts("CALL 2027-03-02 05:00 camera") == ["SHORT 1", "SHORT 2"]
@@ -503,13 +505,13 @@ test "canceling someone's second call on a date leaves their first" {
     expect verdicts("CALL 2027-03-02 21:00 1") == ["SHORT 1", "UNKNOWN 1"]
     expect verdicts("CALL 2027-03-02 22:00 1") == ["SHORT 1", "UNKNOWN 1"]
 
-    expect office("CANCEL 2027-03-02 1") == "OK Canceled 1 call on 2027-03-02."
+    expect office("CANCEL 2027-03-02 1") == "OK Canceled 1 call on 2027-03-02. {stay_on_record}"
     expect verdicts("CALLS 2027-03-02") == ["SHORT 1"]
     expect verdicts("CALL 2027-03-03 07:00 1") == ["UNKNOWN 1"]
 
-    expect office("CANCEL 2027-03-02 1") == "OK Canceled 1 call on 2027-03-02."
-    expect office("CANCEL 2027-03-02 1") == "OK Canceled 0 calls on 2027-03-02."
-    expect verdicts("CALLS 2027-03-03") == ["RESTED 1"]
+    expect office("CANCEL 2027-03-02 1") == "OK Canceled 0 calls on 2027-03-02. {stay_on_record}"
+    expect office("CANCEL 2027-03-02 2") == "OK Canceled 0 calls on 2027-03-02."
+    expect verdicts("CALLS 2027-03-03") == ["UNKNOWN 1"]
   })
 }
 
@@ -522,8 +524,6 @@ fn with_monday_closed(scenario: fn()) {
     scenario()
   })
 }
-
-const stay_on_record = "Calls that have passed stay on record."
 
 test "CANCEL leaves a call that has passed, however often it's sent" {
   with_monday_closed(() => {

@@ -54,8 +54,11 @@ pub fn run(_signed_in: SignedIn, command: OfficeCommand, time_zone: Zone) -> Tex
   }
 
   // Only CANCEL cancels calls, and only those that it names.
-  claim before State.cancel_calls(_, day, who) {
-    command is :cancel(date, selection) and day == date and identical(who, selection)
+  claim before State.cancel_calls(_, day, who, now) {
+    command is :cancel(date, selection)
+      and day == date
+      and identical(who, selection)
+      and time_of returned now
   }
 
   match command {
@@ -124,9 +127,10 @@ fn call(date: Date, time_of_day: TimeOfDay, selection: Selection, time_zone: Zon
 }
 
 fn cancel(date: Date, selection: Selection) -> Text {
-  canceled = save((state, _) => state.cancel_calls(date, selection))
-  logging.info("calls canceled", [("date", "{date}"), ("people", "{canceled}")])
-  "OK Canceled {canceled.with_noun("call", "calls")} on {date}."
+  canceled = save((state, now) => state.cancel_calls(date, selection, now))
+  logging.info("calls canceled", [("date", "{date}"), ("people", "{canceled.count}")])
+  note = if canceled.left_passed_calls { " Calls that have passed stay on record." } else { "" }
+  "OK Canceled {canceled.count.with_noun("call", "calls")} on {date}.{note}"
 }
 
 // Whether this command read these records from the store.

@@ -44,7 +44,7 @@ pub const help: Str = """
     CALL date time who...          enter a call time, and list who is short of rest
     SHORT date                     list who is short of rest, as things now stand
     CALLS date                     list every call on a date
-    CANCEL date who...             cancel each one's last call on a date
+    CANCEL date who...             cancel the calls on a date that are still to come
   Who is ALL, departments or crew numbers. A date is like 2027-03-02, and a time like 19:30.
   For anyone: HELP, QUIT
   OK

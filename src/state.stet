@@ -336,19 +336,21 @@ pub fn State.set_calls(
   called.size
 }
 
-// Returns how many calls were canceled.
-pub fn State.cancel_calls(edit self, date: Date, selection: Selection) -> Int {
-  // **Everyone who is named loses their last call on that date, and no other call changes.**
+pub data Cancellation { count: Int = 0, left_passed_calls: Bool = false }
+
+pub fn State.cancel_calls(
+  edit self,
+  date: Date,
+  selection: Selection,
+  now: Moment,
+) -> Cancellation {
+  // **Everyone who is named loses their calls to come on that date, and no other call changes.**
   claim every number: CrewNumber {
     every day: Date {
       is_named = succeeds and day == date and @names(selection, number)
       every time: Moment {
         @has_call(number, day, time)
-          == if is_named {
-            (old self).has_call_and_a_later(number, day, time)
-          } else {
-            (old self).has_call(number, day, time)
-          }
+          == ((old self).has_call(number, day, time) and not (is_named and time >= now))
       }
     }
   }
@@ -356,38 +358,31 @@ pub fn State.cancel_calls(edit self, date: Date, selection: Selection) -> Int {
   claim succeeds == @knows_all(selection)
 
   named = Set.of(@selected(selection))
-  var canceled = 0
+  var cancellation = Cancellation {}
   for number in named {
     invariant every other: CrewNumber {
       every day: Date {
         is_named = day == date and named.has(other) and not _rest.has(other)
         every time: Moment {
           @has_call(other, day, time)
-            == if is_named {
-              (old self).has_call_and_a_later(other, day, time)
-            } else {
-              (old self).has_call(other, day, time)
-            }
+            == ((old self).has_call(other, day, time) and not (is_named and time >= now))
         }
       }
     }
 
     times = @call_times(number, date)
-    last = times.max() else continue
-    @calls.put((number, date), Calls { times: times.filter(time => time < last) })
-    canceled += 1
+    if times.is_empty() { continue }
+    passed = times.filter(time => time < now)
+    cancellation.count += times.size - passed.size
+    if not passed.is_empty() { cancellation.left_passed_calls = true }
+    @calls.put((number, date), Calls { times: passed })
   }
 
-  canceled
+  cancellation
 }
 
 pub spec fn State.has_call(self, number: CrewNumber, date: Date, at: Moment) -> Bool {
   @calls.row((number, date)) is some(calls) and calls.times.has(at)
-}
-
-spec fn State.has_call_and_a_later(self, number: CrewNumber, date: Date, at: Moment) -> Bool {
-  @has_call(number, date, at)
-    and any later: Moment { later > at and @has_call(number, date, later) }
 }
 
 spec fn State.names(self, selection: Selection, number: CrewNumber) -> Bool {
