@@ -480,6 +480,39 @@ test "a late post of yesterday's wrap doesn't replace tonight's" {
   })
 }
 
+test "Monday's wrap doesn't pass for Friday's, even before someone's first call" {
+  with_crew(() => {
+    at_time("03-01T19:00", "WRAP 1 111222 19:00")
+    at_time("03-05T18:59", "2 222333")
+    expect office("CALL 2027-03-06 07:00 2") == """
+      UNKNOWN 2 Bo (camera): call 07:00 UTC; rest from sign-out Fri 2027-03-05 19:00 UTC to Sat 2027-03-06 05:00 UTC; no wrap
+      OK Called 1 for Sat 2027-03-06 07:00 UTC. On 2027-03-06: 0 short, 1 unknown, 0 rested.
+      """
+
+    at_time("03-05T20:00", "WRAP 1 111222 20:00")
+    expect office("CALLS 2027-03-06") == """
+      RESTED 2 Bo (camera): call 07:00 UTC; rest from wrap Fri 2027-03-05 20:00 UTC to Sat 2027-03-06 06:00 UTC
+      OK On 2027-03-06: 0 short, 0 unknown, 1 rested.
+      """
+  })
+}
+
+test "a wrap is missing once it's more than 12 hours before the out time" {
+  with_crew(() => {
+    at_time("03-01T07:00", "WRAP 1 111222 07:00")
+    at_time("03-01T18:59", "2 222333")
+    at_time("03-01T19:01", "1 111222")
+    expect office("CALL 2027-03-02 07:00 camera") == """
+      UNKNOWN 1 Ann (camera): call 07:00 UTC; rest from sign-out Mon 2027-03-01 19:06 UTC to Tue 2027-03-02 05:06 UTC; no wrap
+      OK Called 2 for Tue 2027-03-02 07:00 UTC. On 2027-03-02: 0 short, 1 unknown, 1 rested.
+      """
+    expect office("CALL 2027-03-02 05:00 1") == """
+      SHORT 1 Ann (camera): call 05:00 UTC; rest from sign-out Mon 2027-03-01 19:06 UTC to Tue 2027-03-02 05:06 UTC; no wrap
+      OK Called 1 for Tue 2027-03-02 05:00 UTC. On 2027-03-02: 1 short, 0 unknown, 1 rested.
+      """
+  })
+}
+
 test "each person has their own minimum rest" {
   with_monday_wrapped(() => {
     expect office("SET 1 REST 11.5") == "OK 1 Ann (camera), rest 11.5 h, head"
