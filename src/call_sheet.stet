@@ -361,6 +361,23 @@ pub proof fn open_days_are_listed(state: State, date: Date, previous: Moment) {
   }
 }
 
+// **Nobody is left off the list if they signed out more than 12 hours after all of their
+// department's wraps,** whether or not a call was entered for that day.
+pub proof fn old_wraps_rest_nobody(state: State, date: Date, out: Moment) {
+  claim if entries(state, date) returns sheet {
+    every entry in sheet {
+      if is_sign_out_before(state, entry.number, out, entry.turnaround.call) and every n: Int {
+        if wrap_before(state, entry.department_that_counts(), n, entry.turnaround.call)
+            is some(at) {
+          at < out and not are_near(at, out)
+        }
+      } {
+        not_rested(sheet).has(entry)
+      }
+    }
+  }
+}
+
 spec fn has_ended(state: State, number: CrewNumber, department: Department, began: Moment) -> Bool {
   has_signed_out = any at: Moment {
     state.sign_outs.row((number, at)) is some(record) and record.signed_at > began

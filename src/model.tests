@@ -168,7 +168,8 @@ fn Model.line(self, person: Person, call: Int) -> Text {
 
   var missing = ""
   if ended_day is none { missing += "; no sign-out" }
-  if not wraps.any(at => at > previous) { missing += "; no wrap" }
+  out_time = outs.last()?.rounded else 0
+  if not wraps.any(at => at > previous and at >= out_time - 12 * hour) { missing += "; no wrap" }
 
   var verdict = if missing.is_empty() { "RESTED" } else { "UNKNOWN" }, rest = ""
   if (outs.map(out => out.rounded) + wraps).max() is some(start) {

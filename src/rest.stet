@@ -79,5 +79,6 @@ pub spec fn Turnaround.is_too_soon_after(self, event: Moment?) -> Bool {
 pub spec fn Turnaround.has_both_records(self) -> Bool {
   @out is some(out)
     and @wrap is some(wrap)
+    and out.out_at.micros() - wrap.micros() <= 43_200_000_000  // 12 hours
     and if @previous_call is some(previous) { out.signed_at > previous and wrap > previous }
 }
