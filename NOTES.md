@@ -1,12 +1,8 @@
 # Notes
 
 ## Open questions
-In the first two, someone can be listed as rested, with no warning, who may turn out to be short.
+In the first, someone can be listed as rested, with no warning, who may turn out to be short.
 
-- **How old may a sign-out or a wrap be?** Any age, if the person has had no call since. So someone
-  who works on Friday with no call entered, as on their first day, can be rested on Monday's wrap
-  while their department is still shooting. The alternative is to list them as unknown unless their
-  sign-out and the wrap are within some hours of each other, which would also flag a day off.
 - **Which day does a wrap end?** A post doesn't say, so it ends the day before a call if it
   happened, or was posted, before that call. The alternative is for `WRAP` to name its shooting day.
   Until then:
@@ -68,8 +64,9 @@ In the first two, someone can be listed as rested, with no warning, who may turn
   wrap. Only the wraps that happened or were posted before the call count, or correct another.
 - It's a sign-out's real time, and not the rounded one, that puts it before or after a call. One at
   the very moment of the call is before it. Of repeats within a tenth, the first to be saved counts.
-- A sign-out or a wrap is missing if there's been none since the person's previous call. Before
-  their first call, one of any age will do.
+- A sign-out or a wrap is missing if there's been none since the person's previous call. A wrap is
+  also missing if it's more than 12 hours before the out time that counts. A sign-out may be any
+  time before the wrap, since that may be a day off.
 - A sign-out keeps the department that the person was in as it was saved, and that department's wrap
   counts, even if its name was mistyped. If the sign-out is missing, or an earlier release saved it
   without a department, their present department's counts.

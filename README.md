@@ -66,6 +66,8 @@ and `CANCEL` doesn't remove it. NOTES.md has the finer rules.
 ### Limits
 - Move someone to another department only after they've signed out. A sign-out keeps the department
   that they're in at the time, and that department's wrap is the one that counts.
+- A day with no call entered can't be known to be open. Until someone signs out of it, they can be
+  listed as rested on an earlier day's records.
 
 ## How sure it is
 ### Proved
@@ -99,7 +101,7 @@ Who is listed:
 - So any sign-out too shortly before a call makes that person short. So does any wrap too shortly
   before it, unless a head went on to post another time within 12 hours of that one.
 - Nobody is rested without both a sign-out and a wrap, from after their previous call if they had
-  one. A day for which no call is on record doesn't count, as NOTES.md explains.
+  one, or on a wrap that's more than 12 hours before their out time.
 - The reply to `CALL` or `SHORT` has a line for everyone who is short or unknown. It begins with the
   verdict and the crew number, and shows the start and end of rest that the verdict used.
 

@@ -7,6 +7,9 @@ pub type MinimumRest = Int where 1 <= it <= 999
 
 pub const usual_minimum: MinimumRest = 100
 
+// How long before an out time a wrap can be, and still have ended the same day.
+const max_wrap_age = 12h
+
 // What's on record about the time before one person's call.
 pub data Turnaround {
   call: Moment,
@@ -49,7 +52,11 @@ pub fn Turnaround.rest_end(self) -> Moment? {
 // A sign-out from before the previous call didn't end that day, even if it was rounded up past it.
 pub fn Turnaround.lacks_sign_out(self) -> Bool { not is_since(@out?.signed_at, @previous_call) }
 
-pub fn Turnaround.lacks_wrap(self) -> Bool { not is_since(@wrap, @previous_call) }
+// A wrap long before the sign-out ended an earlier day. One long after it may just mean a day off.
+pub fn Turnaround.lacks_wrap(self) -> Bool {
+  if @out is some(out) and @wrap is some(wrap) and out.out_at - wrap > max_wrap_age { return true }
+  not is_since(@wrap, @previous_call)
+}
 
 // Returns the department whose wrap counts, for someone who is now in `present`.
 pub fn wrap_department(out: SignOut?, previous_call: Moment?, present: Department) -> Department {

@@ -39,3 +39,9 @@ test "a record from before the previous call doesn't show that the day has ended
   expect turnaround(2_000, 60, 90, previous_call: 60).verdict() == :unknown
   expect turnaround(2_000, 90, 60, previous_call: 60).verdict() == :unknown
 }
+
+test "a wrap can be up to 12 hours before the rounded out time, and any time after it" {
+  expect turnaround(9_000, 775, 60).verdict() == :rested
+  expect turnaround(9_000, 775, 59).verdict() == :unknown
+  expect turnaround(9_000, 60, 5_000).verdict() == :rested
+}
