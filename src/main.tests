@@ -304,6 +304,21 @@ test "a wrap may have a date, if that's within a day of now" {
   })
 }
 
+const wrap_ahead =
+  "ERR A wrap can't be more than 2 hours ahead of now. An earlier wrap may need its date."
+
+test "a wrap more than 2 hours ahead is refused" {
+  with_crew(() => {
+    set_clock("03-01T19:35:00")
+    for wrap in ["07:30", "2027-03-02 19:20", "21:36"] {
+      expect office("WRAP 1 111222 {wrap}") == wrap_ahead
+    }
+
+    expect scenarios.stored_rows("wraps").is_empty()
+    expect office("WRAP 1 111222 21:35") == "OK The wrap for camera is Mon 2027-03-01 21:35 UTC."
+  })
+}
+
 test "yesterday's wrap can be posted after one that's still to come, but not one that has happened" {
   with_crew(() => {
     for wrap in ["19:30", "2027-02-28 19:30", "08:00"] {
