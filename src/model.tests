@@ -74,6 +74,10 @@ pub fn Model.sign_out(edit self, person: Person, pin: Int) -> Text {
 pub fn Model.wrap(edit self, person: Person, pin: Int, at: Int) -> Text {
   if pin_refusal(person, pin) is some(refusal) { return refusal }
   if not person.is_head { return "ERR Only a department's head can post its wrap." }
+  if at > @now + 2 * hour {
+    return "ERR A wrap can't be more than 2 hours ahead of now. An earlier wrap may need its date."
+  }
+
   if (at - @now).abs() > 24 * hour { return "ERR A wrap has to be within 24 hours of now." }
   if @uncorrected_wraps(person.department, @now).any(other => at + 12 * hour < other <= @now) {
     return "ERR A later day's wrap has already been posted."

@@ -59,6 +59,13 @@ pub State is saved_state.Stored {
     kept_wraps_are_fixed = tx.keeps_rule("a wrap is never changed or removed", wraps_are_fixed)
     proved require kept_wraps_are_fixed
 
+    no_forecasts = after.wraps.all_changes(before.wraps, (_, _, row) => {
+      if row is some(wrap) { wrap.at - wrap.posted_at <= 2h } else { true }
+    })
+
+    kept_no_forecasts = tx.keeps_rule("a new wrap is at most 2 hours ahead", no_forecasts)
+    proved require kept_no_forecasts
+
     passed_calls_stay = after.calls.all_changes(before.calls, (_, was, calls) => {
       (was?.times else []).all(time => time >= tx.now or calls?.times.has(time) == true)
     })

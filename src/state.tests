@@ -53,6 +53,12 @@ test "a wrap can't be changed or removed" {
   expect not is_allowed(state => state.wraps.remove(("grip", 0)))
 }
 
+test "a new wrap is at most 2 hours ahead of its post" {
+  wrap = Wrap { at: hour(2), posted_at: hour(0), posted_by: 1 }
+  expect is_allowed(state => state.wraps.put(("grip", 1), wrap))
+  expect not is_allowed(state => state.wraps.put(("grip", 1), Wrap { ..wrap, at: hour(2) + 1ms }))
+}
+
 test "a call can be removed until it has passed" {
   expect is_allowed(state => state.calls.put((1, first_day), Calls { times: [hour(-1)] }))
   expect not is_allowed(state => state.calls.put((1, first_day), Calls { times: [hour(0)] }))
