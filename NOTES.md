@@ -8,7 +8,6 @@ In the first, someone can be listed as rested, with no warning, who may turn out
   Until then:
   - If a day runs on past the next call, and its wrap is only posted afterwards, that call is still
     judged by the earlier estimate.
-  - If a head announces tonight's wrap before someone's call today, that call is short.
   - A mistyped wrap can leave a call short even once it's corrected, if the correction and its time
     are both after the call. An example is 6:30 for 18:30, after a call at 07:00.
 - **How long is the minimum rest?** The spec gives no figure. Each person has their own, which is
@@ -52,8 +51,10 @@ In the first, someone can be listed as rested, with no warning, who may turn out
   and is left out of a call for everyone or for their department.
 - A department may have several heads. Each may try 100 wraps in a row, and is then held to 100 a
   day. A wrap that's refused counts, if its PIN was right.
-- A wrap has to be within 24 hours of now. It's refused if it's over 12 hours before one that has
-  already happened and hasn't been corrected.
+- A wrap is a record, not a forecast, so it has to be from 24 hours before now to 2 hours after. One
+  that an earlier release saved from further ahead still counts.
+- A wrap is refused if it's over 12 hours before one that has already happened and hasn't been
+  corrected.
 - Rest is real time, not clock time. If the clocks repeat or skip a time, a wrap takes the later
   reading and a call the earlier, so that rest is never overstated.
 - A call that has already passed is refused. A new call replaces one on that date that's still to

@@ -45,7 +45,7 @@ digits. `HELP` lists the commands, and `QUIT` leaves.
 | The crew type | To |
 |-|-|
 | `crew pin`, or `OUT crew pin` | sign out now |
-| `WRAP crew pin [date] time` | post or correct their department's wrap, if they're a head. With no date, it's the nearest such time |
+| `WRAP crew pin [date] time` | post or correct their department's wrap, if they're a head. With no date, it's the nearest such time. It can be at most 2 hours ahead |
 
 | The office types | To |
 |-|-|
@@ -82,7 +82,7 @@ What's saved:
   is on a tenth, is never earlier than the real one, and is less than six minutes later. A time on a
   tenth stays put.
 - A wrap that's confirmed came from a head, and is on record for their own department at the time
-  that they gave.
+  that they gave. No command saves a wrap for more than 2 hours ahead.
 - A `CALL` that's confirmed has saved its time for everyone active that it names, in place of any
   call of theirs that was still to come on that date. It changes no other call. `CANCEL` removes no
   call but those still to come on that date, of the people that it names.
@@ -127,7 +127,7 @@ so time zones are only tested. So are:
 - that every sign-out and refusal is logged
 - which rows `CREW`, `OUTS` and `CALLS` show
 - the rest of each reply, such as its totals, and that the rested are left out of it
-- refusing a wrap that's too far from now, too old, or over the quota
+- refusing a wrap that's over 24 hours ago, before a later day's, or over the quota
 - that a confirmed sign-out, wrap or call survives a crash, and that clients who act at once lose
   nothing
 - that no reply or log line depends on a PIN, and that one typed in the wrong place reaches no

@@ -287,6 +287,11 @@ test "whatever fails, a confirmed sign-out is kept" {
 
 // ## Wraps
 
+const wrap_too_far = "ERR A wrap has to be within 24 hours of now."
+
+const wrap_ahead =
+  "ERR A wrap can't be more than 2 hours ahead of now. An earlier wrap may need its date."
+
 test "only a head can post a wrap, and it needs their PIN" {
   with_crew(() => {
     expect send("cy", "WRAP 3 333444 8:50") == "OK The wrap for grip is Mon 2027-03-01 08:50 UTC."
@@ -299,13 +304,10 @@ test "a wrap may have a date, if that's within a day of now" {
   with_crew(() => {
     expect send("cy", "WRAP 3 333444 2027-02-28 19:30")
       == "OK The wrap for grip is Sun 2027-02-28 19:30 UTC."
-    expect send("cy", "WRAP 3 333444 {each("2027-02-28 08:59", "2028-03-01 09:00")}")
-      == "ERR A wrap has to be within 24 hours of now."
+    expect send("cy", "WRAP 3 333444 2027-02-28 08:59") == wrap_too_far
+    expect send("cy", "WRAP 3 333444 2028-03-01 09:00") == wrap_ahead
   })
 }
-
-const wrap_ahead =
-  "ERR A wrap can't be more than 2 hours ahead of now. An earlier wrap may need its date."
 
 test "a wrap more than 2 hours ahead is refused" {
   with_crew(() => {
@@ -321,7 +323,7 @@ test "a wrap more than 2 hours ahead is refused" {
 
 test "yesterday's wrap can be posted after one that's still to come, but not one that has happened" {
   with_crew(() => {
-    for wrap in ["19:30", "2027-02-28 19:30", "08:00"] {
+    for wrap in ["10:30", "2027-02-28 19:30", "08:00"] {
       expect send("cy", "WRAP 3 333444 {wrap}").starts_with("OK")
     }
 
@@ -332,16 +334,16 @@ test "yesterday's wrap can be posted after one that's still to come, but not one
 
 test "a wrap that's still to come doesn't hide that a later day's has already happened" {
   with_crew(() => {
-    for wrap in ["08:00", "2027-03-01 23:00"] {
+    for wrap in ["2027-02-28 22:00", "10:30"] {
       expect send("cy", "WRAP 3 333444 {wrap}").starts_with("OK")
     }
 
-    expect send("cy", "WRAP 3 333444 2027-02-28 19:59")
+    expect send("cy", "WRAP 3 333444 2027-02-28 09:59")
       == "ERR A later day's wrap has already been posted."
-    expect send("cy", "WRAP 3 333444 2027-02-28 20:00").starts_with("OK")
+    expect send("cy", "WRAP 3 333444 2027-02-28 10:00").starts_with("OK")
 
-    // That corrected the wrap at 08:00, so it no longer counts.
-    expect send("cy", "WRAP 3 333444 2027-02-28 19:59").starts_with("OK")
+    // That corrected the wrap at 22:00, so it no longer counts.
+    expect send("cy", "WRAP 3 333444 2027-02-28 09:59").starts_with("OK")
   })
 }
 
@@ -482,15 +484,15 @@ test "a sign-out that's rounded up past one call doesn't show that the day after
 
 test "a late post of yesterday's wrap doesn't replace tonight's" {
   with_crew(() => {
-    at_time("03-02T12:00", "WRAP 3 333444 23:00")
-    at_time("03-02T13:00", "WRAP 3 333444 2027-03-01 19:30")
     at_time("03-02T18:59", "3 333444")
+    at_time("03-02T21:00", "WRAP 3 333444 23:00")
+    at_time("03-02T21:01", "WRAP 3 333444 2027-03-01 21:30")
     expect office("CALL 2027-03-03 07:00 3") == """
       SHORT 3 Cy (grip): call 07:00 UTC; rest from wrap Tue 2027-03-02 23:00 UTC to Wed 2027-03-03 09:00 UTC
       OK Called 1 for Wed 2027-03-03 07:00 UTC. On 2027-03-03: 1 short, 0 unknown, 0 rested.
       """
 
-    at_time("03-02T19:05", "WRAP 3 333444 19:00")
+    at_time("03-02T21:05", "WRAP 3 333444 19:00")
     expect verdicts("CALLS 2027-03-03") == ["RESTED 3"]
   })
 }
@@ -616,6 +618,7 @@ test "whatever fails, a confirmed call is kept, and no call is kept for only som
 
 test "whatever fails, a confirmed wrap is kept" {
   with_crew(() => {
+    set_clock("03-01T20:00:00")
     reply = simulate(() => send("cy", "WRAP 3 333444 20:00"))
     power_loss()
     start([])
@@ -630,9 +633,10 @@ test "whatever fails, a confirmed wrap is kept" {
 test "when two heads post different days' wraps while the office enters calls, none is lost" {
   with_crew(() => {
     _ = office("SET 2 HEAD yes")
+    set_clock("03-01T21:30:00")
     lines = [
       ("ann", "WRAP 1 111222 2027-03-01 23:00"),
-      ("bo", "WRAP 2 222333 2027-02-28 19:30"),
+      ("bo", "WRAP 2 222333 2027-02-28 22:00"),
       ("office", "CALL 2027-03-02 07:00 camera"),
     ]
 
@@ -645,11 +649,11 @@ test "when two heads post different days' wraps while the office enters calls, n
 
 test "if the clocks repeat or skip a time, a call is the earlier reading and a wrap the later" {
   with_crew(zone: "PST8PDT,M3.2.0,M11.1.0", () => {
-    set_clock("03-14T06:00:00")
+    set_clock("03-14T09:00:00")
     expect office("CALL 2027-03-14 02:30 3").contains("Called 1 for Sun 2027-03-14 01:30 PST.")
     expect office("WRAP 3 333444 2027-03-14 02:30").ends_with("Sun 2027-03-14 03:30 PDT.")
 
-    set_clock("11-07T06:00:00")
+    set_clock("11-07T08:00:00")
     expect office("CALL 2027-11-07 01:30 3").contains("Called 1 for Sun 2027-11-07 01:30 PDT.")
     expect office("WRAP 3 333444 2027-11-07 01:30").ends_with("Sun 2027-11-07 01:30 PST.")
   })
@@ -779,7 +783,12 @@ fn draw_command(edit rng: random.Rng, edit plain: Model) -> (Text, Text) {
       ("WRAP {person.number} {pin} {clock_of(at)}", plain.wrap(person, pin, at))
     }
     7..=8 => {
-      at = draw_time(edit rng, plain, plain.wraps.last()?.at, [-12 * hour, 12 * hour], from: -26)
+      (start, gaps) = draw(edit rng, [
+        (plain.wraps.last()?.at, [-12 * hour, 12 * hour]),
+        (plain.outs.last()?.rounded, [-12 * hour, 0]),
+        (some(plain.now - 30), [-24 * hour, 2 * hour]),
+      ])
+      at = draw_time(edit rng, plain, start, gaps, from: -26)
       ("WRAP {person.number} {pin} {date_of(at)} {clock_of(at)}", plain.wrap(person, pin, at))
     }
     9..=12 => {

@@ -21,6 +21,7 @@ pub table Refusal    | message: Str {
   no_such_department | "Nobody is in that department."
   not_active         | "That person is no longer on the crew."
   not_head           | "Only a department's head can post its wrap."
+  wrap_ahead         | "A wrap can't be more than 2 hours ahead of now. An earlier wrap may need its date."
   wrap_too_far       | "A wrap has to be within 24 hours of now."
   wrap_too_old       | "A later day's wrap has already been posted."
   too_many_wraps     | "That's too many wraps for one day."

@@ -219,11 +219,12 @@ pub fn State.post_wrap(edit self, signer: RightPin, at: Moment, now: Moment) -> 
 
   claim identical(self, State { ..old self, wraps: @wraps })
 
-  // A head's wrap for within a day of now is accepted, unless a later day has already wrapped.
+  // A head's wrap for the last day or the next 2 hours is accepted, unless a later day has already
+  // wrapped.
   claim every department: Department {
     if @accepts(signer)
         and @heads(signer.number, department)
-        and (at - now).abs() <= 24h
+        and -24h <= at - now <= 2h
         and every n: Int {
           if (old @wraps).row((department, n)) is some(wrap) {
             wrap.at > now or wrap.at - at <= 12h
@@ -235,7 +236,8 @@ pub fn State.post_wrap(edit self, signer: RightPin, at: Moment, now: Moment) -> 
 
   member = @signing_member(signer)
   if not member.is_head { fail Refusal.not_head }
-  if (at - now).abs() > 24h { fail Refusal.wrap_too_far }
+  if at - now > 2h { fail Refusal.wrap_ahead }
+  if now - at > 24h { fail Refusal.wrap_too_far }
 
   // A head who posts a wrap for a day before one that has ended has probably mistyped it.
   posts = @posts(member.department)

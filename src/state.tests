@@ -89,3 +89,9 @@ test "a sign-out with no department goes by the present one" {
   _ = state.set_detail(1, :department("camera"))
   expect state.wrap_for_the_call() == hour(5)
 }
+
+test "a wrap that was announced long ahead still counts" {
+  var state = state_with_a_call()
+  state.wraps.insert(("grip", 0), Wrap { at: hour(20), posted_at: hour(0), posted_by: 1 })
+  expect state.wrap_for_the_call() == hour(20)
+}
