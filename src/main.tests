@@ -668,6 +668,72 @@ test "rest is real time, so the night that the clocks go forward is an hour shor
   })
 }
 
+// ## Taking back a wrap
+
+const no_such_wrap = "ERR Your department has no wrap at that time to take back."
+
+test "a head can mend a call that a mistyped wrap left short" {
+  with_monday_closed(() => {
+    expect verdicts("CALL 2027-03-02 07:00 2") == []
+    at_time("03-02T18:25", "WRAP 1 111222 06:30")
+    at_time("03-02T18:25", "WRAP 1 111222 18:30")
+    expect verdicts("CALLS 2027-03-02") == ["SHORT 2"]
+    expect send("ann", "UNWRAP 1 111222 06:30")
+      == "OK Took back the wrap for camera at Tue 2027-03-02 06:30 UTC."
+
+    wanted = """
+      RESTED 2 Bo (camera): call 07:00 UTC; rest from sign-out Mon 2027-03-01 19:00 UTC to Tue 2027-03-02 05:00 UTC
+      OK On 2027-03-02: 0 short, 0 unknown, 1 rested.
+      """
+    expect office("CALLS 2027-03-02") == wanted
+    power_loss()
+    start([])
+    expect office("CALLS 2027-03-02", "later") == wanted
+    expect send("later", "UNWRAP 1 111222 06:30") == no_such_wrap
+    expect scenarios.stored_rows("wraps").size == 3
+  })
+}
+
+test "UNWRAP takes back every post of a time, what they corrected counts, and it can be posted anew" {
+  with_crew(() => {
+    at_time("03-01T18:59", "2 222333")
+    set_clock("03-01T23:00:00")
+    for wrap in ["23:00", "20:00", "20:00"] {
+      expect send("ann", "WRAP 1 111222 {wrap}").starts_with("OK")
+    }
+
+    expect office("CALL 2027-03-02 07:00 2").ends_with("0 short, 0 unknown, 1 rested.")
+
+    short = "SHORT 2 Bo (camera): call 07:00 UTC; rest from wrap Mon 2027-03-01 23:00 UTC"
+    expect send("ann", "UNWRAP 1 111222 20:00").starts_with("OK")
+    expect office("CALLS 2027-03-02").starts_with(short)
+
+    expect send("ann", "UNWRAP 1 111222 23:00").starts_with("OK")
+    line = office("CALLS 2027-03-02").lines()[0]
+    expect line.starts_with("UNKNOWN 2 ") and line.ends_with("; no wrap")
+
+    expect send("ann", "WRAP 1 111222 23:00").starts_with("OK")
+    expect office("CALLS 2027-03-02").starts_with(short)
+  })
+}
+
+test "UNWRAP needs a head's PIN, and a post of their own department's from within a day" {
+  with_monday_closed(() => {
+    saved = scenarios.stored_rows()
+    since = checkpoint()
+    expect office("UNWRAP 1 999999 19:00") == wrong_pin
+    expect office("UNWRAP 2 222333 19:00") == "ERR Only a department's head can post its wrap."
+    expect office("UNWRAP 3 333444 19:00") == no_such_wrap
+    expect office("UNWRAP 1 111222 19:01") == no_such_wrap
+    set_clock("03-02T19:01:00")
+    expect office("UNWRAP 1 111222 2027-03-01 19:00") == wrap_too_far
+
+    expect scenarios.stored_rows() == saved
+    expect since.log_lines().count(line => line.contains(`"msg":"refused"`)) == 5
+    expect since.was_logged(`"msg":"refused","reason":"no_such_wrap","crew":"3"`)
+  })
+}
+
 // ## Changing department
 
 // A line takes a moment to arrive, so here and below, an out time of 19:00 is sent at 18:59.
