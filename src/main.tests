@@ -802,7 +802,7 @@ test "over several days of commands, every reply is the plain model's" (seed: u6
       expect office("SET {number} HEAD yes") == plain.set(Person { ..person, is_head: true })
     }
 
-    for step in 0..150 {
+    for step in 0..180 {
       plain.now = draw_next_time(edit rng, plain)
       if rng.below(50) == 0 {
         power_loss()
@@ -842,7 +842,7 @@ fn draw_command(edit rng: random.Rng, edit plain: Model) -> (Text, Text) {
   person = draw(edit rng, plain.people)
   pin = if rng.below(12) == 0 { draw(edit rng, [111_001, 111_002]) } else { person.pin }
   day = plain.now + draw(edit rng, [-1, 0, 0, 1]) * day_length
-  match rng.below(20) {
+  match rng.below(24) {
     0..=4 => ("{person.number} {pin}", plain.sign_out(person, pin))
     5..=6 => {
       at = plain.now - 30 + (rng.below(1_440) - 719) * minute
@@ -870,6 +870,17 @@ fn draw_command(edit rng: random.Rng, edit plain: Model) -> (Text, Text) {
     14 => ("OUTS {date_of(day)}", plain.list_outs(day))
     15 => ("SHORT {date_of(day)}", plain.list_calls(day, with_rested: false))
     16..=17 => ("CALLS {date_of(day)}", plain.list_calls(day, with_rested: true))
+    18..=19 => {
+      recent = plain.wraps.last_items(3).map(wrap => wrap.at)
+      at = draw(edit rng, recent + [draw_time(edit rng, plain, recent.last(), [0], from: -26)])
+      is_nearest = (at - plain.now).abs() < 12 * hour
+      date = if is_nearest and rng.below(2) == 0 { "" } else { "{date_of(at)} " }
+      ("UNWRAP {person.number} {pin} {date}{clock_of(at)}", plain.unwrap(person, pin, at))
+    }
+    20 => {
+      at = plain.now - 30 - rng.below(3) * minute
+      ("WRAP {person.number} {pin} {clock_of(at)}", plain.wrap(person, pin, at))
+    }
     else => draw_change(edit rng, edit plain, person)
   }
 }

@@ -87,6 +87,20 @@ pub fn Model.wrap(edit self, person: Person, pin: Int, at: Int) -> Text {
   "OK The wrap for {person.department} is {show(at)}."
 }
 
+// The model simply forgets the posts, so it goes on as if they had never been made.
+pub fn Model.unwrap(edit self, person: Person, pin: Int, at: Int) -> Text {
+  if pin_refusal(person, pin) is some(refusal) { return refusal }
+  if not person.is_head { return "ERR Only a department's head can post its wrap." }
+  if (at - @now).abs() > 24 * hour { return "ERR A wrap has to be within 24 hours of now." }
+  kept = @wraps.filter(wrap => wrap.department != person.department or wrap.at != at)
+  if kept.size == @wraps.size {
+    return "ERR Your department has no wrap at that time to take back."
+  }
+
+  @wraps = kept
+  "OK Took back the wrap for {person.department} at {show(at)}."
+}
+
 fn pin_refusal(person: Person, pin: Int) -> Text? {
   if pin != person.pin {
     return "ERR That crew number or PIN is wrong. Nothing was recorded."
