@@ -1,15 +1,6 @@
 # Notes
 
 ## Open questions
-In the first, someone can be listed as rested, with no warning, who may turn out to be short.
-
-- **Which day does a wrap end?** A post doesn't say, so it ends the day before a call if it
-  happened, or was posted, before that call. The alternative is for `WRAP` to name its shooting day.
-  Until then:
-  - If a day runs on past the next call, and its wrap is only posted afterwards, that call is still
-    judged by the earlier estimate.
-  - A mistyped wrap can leave a call short even once it's corrected, if the correction and its time
-    are both after the call. An example is 6:30 for 18:30, after a call at 07:00.
 - **How long is the minimum rest?** The spec gives no figure. Each person has their own, which is
   10 hours until the office changes it.
 - **Does rest count from the rounded out time, or the real one?** From the rounded one, which is
@@ -34,6 +25,7 @@ In the first, someone can be listed as rested, with no warning, who may turn out
 7. No command erases a call of mine that has passed.
 8. Moving me to another department never changes the verdict on a call whose sign-out is in, with
    its department.
+9. A wrap that's taken back counts for nothing, and corrects nothing.
 
 ## Other rules
 - A connection that isn't signed in as the office is closed after three refusals in a row. Any
@@ -49,12 +41,16 @@ In the first, someone can be listed as rested, with no warning, who may turn out
   minute. So someone who keeps guessing at a shared terminal can stop that person signing out at it.
 - Nobody is deleted, and a crew number isn't used again. Someone who isn't active can't sign out,
   and is left out of a call for everyone or for their department.
-- A department may have several heads. Each may try 100 wraps in a row, and is then held to 100 a
-  day. A wrap that's refused counts, if its PIN was right.
+- A department may have several heads. Each may send `WRAP` or `UNWRAP` 100 times in a row, and is
+  then held to 100 a day. One that's refused counts, if its PIN was right.
 - A wrap is a record, not a forecast, so it has to be from 24 hours before now to 2 hours after. One
   that an earlier release saved from further ahead still counts.
 - A wrap is refused if it's over 12 hours before one that has already happened and hasn't been
   corrected.
+- `UNWRAP` takes back every post of the head's present department for exactly that time, whoever
+  posted it. The time has to be within 24 hours of now, either way, and there has to be such a post
+  left. Every list and every later `WRAP` is then as if those posts had never been made, though they
+  stay in the saved data and the quota isn't given back. The same time may be posted anew.
 - Rest is real time, not clock time. If the clocks repeat or skip a time, a wrap takes the later
   reading and a call the earlier, so that rest is never overstated.
 - A call that has already passed is refused. A new call replaces one on that date that's still to

@@ -46,6 +46,7 @@ digits. `HELP` lists the commands, and `QUIT` leaves.
 |-|-|
 | `crew pin`, or `OUT crew pin` | sign out now |
 | `WRAP crew pin [date] time` | post or correct their department's wrap, if they're a head. With no date, it's the nearest such time. It can be at most 2 hours ahead |
+| `UNWRAP crew pin [date] time` | take back their department's posts of exactly that time, if they're a head and it's within 24 hours of now |
 
 | The office types | To |
 |-|-|
@@ -68,6 +69,8 @@ and `CANCEL` doesn't remove it. NOTES.md has the finer rules.
   that they're in at the time, and that department's wrap is the one that counts.
 - A day with no call entered can't be known to be open. Until someone signs out of it, they can be
   listed as rested on an earlier day's records.
+- A wrap that a day overran counts until it's corrected or taken back. If a call has passed since,
+  a correction may come too late to count for it, so use `UNWRAP`.
 
 ## How sure it is
 ### Proved
@@ -76,13 +79,15 @@ the store's and the password library's word for what they do, and don't say that
 sent.
 
 What's saved:
-- A sign-out or a wrap saves nothing unless the PIN's check has passed.
+- A sign-out, a `WRAP` or an `UNWRAP` saves nothing unless the PIN's check has passed.
 - A sign-out that's confirmed is on record for that person, with their department and the time on
   the clock before their PIN was checked, unless they already had one for that tenth. Its out time
   is on a tenth, is never earlier than the real one, and is less than six minutes later. A time on a
   tenth stays put.
 - A wrap that's confirmed came from a head, and is on record for their own department at the time
   that they gave. No command saves a wrap for more than 2 hours ahead.
+- An `UNWRAP` that's confirmed came from a head, and has taken back every post of their own
+  department's for the time that they gave, and no other. No command undoes that.
 - A `CALL` that's confirmed has saved its time for everyone active that it names, in place of any
   call of theirs that was still to come on that date. It changes no other call. `CANCEL` removes no
   call but those still to come on that date, of the people that it names.
@@ -99,7 +104,8 @@ Who is listed:
 - Rest starts at the later of the out time and the wrap. Someone is short exactly when their call
   comes less than their minimum rest after either.
 - So any sign-out too shortly before a call makes that person short. So does any wrap too shortly
-  before it, unless a head went on to post another time within 12 hours of that one.
+  before it, unless a head took it back, or went on to post another time within 12 hours of it.
+- Each call is judged as if the wraps that were taken back had never been posted.
 - Nobody is rested without both a sign-out and a wrap, from after their previous call if they had
   one, or on a wrap that's more than 12 hours before their out time.
 - The reply to `CALL` or `SHORT` has a line for everyone who is short or unknown. It begins with the

@@ -275,7 +275,7 @@ spec fn uncorrected_wrap(state: State, department: Department, n: Int, call: Mom
 }
 
 spec fn wrap_before(state: State, department: Department, n: Int, call: Moment) -> Moment? {
-  wrap = try state.wraps.row((department, n))
+  wrap = try state.live_wrap(department, n)
   if min(wrap.at, wrap.posted_at) <= call { wrap.at } else { none }
 }
 
@@ -308,16 +308,17 @@ pub proof fn late_leavers_are_listed(
 }
 
 // **Whoever's department wrapped too shortly before their call is on the office's list,** in
-// whatever order its wraps were posted, unless a head went on to give another time for that day.
+// whatever order its wraps were posted, unless a head took it back or gave another time for that
+// day.
 pub proof fn late_wraps_are_listed(state: State, date: Date, n: Int) {
   claim if entries(state, date) returns sheet {
     every entry in sheet {
       department = entry.department_that_counts()
       call = entry.turnaround.call
-      if state.wraps.row((department, n)) is some(wrap)
+      if state.live_wrap(department, n) is some(wrap)
           and 0 <= call.micros() - wrap.at.micros() < entry.member.minimum_rest * 360_000_000
           and every later: Int {
-            if later > n and state.wraps.row((department, later)) is some(other) {
+            if later > n and state.live_wrap(department, later) is some(other) {
               not are_near(wrap.at, other.at)
             }
           } {
@@ -344,6 +345,20 @@ pub proof fn moves_change_no_verdict(
   claim if entries(state, date) returns sheet and entries(moved, date) returns new_sheet {
     if sheet.has(entry) and new_sheet.has(later) {
       later.turnaround.verdict() == entry.turnaround.verdict()
+    }
+  }
+}
+
+// **A wrap that's taken back counts for nothing, and corrects nothing.** `never_made` is the
+// records as they would be if those posts had never been made.
+pub proof fn taken_back_wraps_change_no_entry(state: State, never_made: State, date: Date) {
+  require never_made.is_without_taken_back_wraps(state)
+
+  claim if entries(state, date) returns sheet and entries(never_made, date) returns other_sheet {
+    every entry in sheet {
+      every other in other_sheet {
+        if other.is_for(entry.number, entry.turnaround.call) { other == entry }
+      }
     }
   }
 }
@@ -384,6 +399,6 @@ spec fn has_ended(state: State, number: CrewNumber, department: Department, bega
   }
 
   has_signed_out and any n: Int {
-    state.wraps.row((department, n)) is some(wrap) and wrap.at > began
+    state.live_wrap(department, n) is some(wrap) and wrap.at > began
   }
 }

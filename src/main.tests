@@ -734,6 +734,40 @@ test "UNWRAP needs a head's PIN, and a post of their own department's from withi
   })
 }
 
+test "a head can take back another's post, and that's logged" {
+  with_monday_closed(() => {
+    expect send("bo", "HELP").contains("UNWRAP crew pin [date] time")
+    _ = office("SET 2 HEAD yes")
+    since = checkpoint()
+    expect send("bo", "unwrap 2 222333 2027-03-01 19:00").starts_with("OK")
+    expect since.was_logged(
+      `"msg":"wrap taken back","crew":"2","department":"camera","at":"2027-03-01T19:00:00.000Z"`
+    )
+  })
+}
+
+test "a wrap that's taken back doesn't make an earlier day's too old" {
+  with_crew(() => {
+    expect send("cy", "WRAP 3 333444 08:00").starts_with("OK")
+    expect send("cy", "WRAP 3 333444 2027-02-28 19:30").starts_with("ERR A later day's")
+    expect send("cy", "UNWRAP 3 333444 08:00").starts_with("OK")
+    expect send("cy", "WRAP 3 333444 2027-02-28 19:30").starts_with("OK")
+  })
+}
+
+test "WRAP and UNWRAP share a quota" {
+  with_crew(() => {
+    for _ in 0..50 {
+      expect send("cy", "WRAP 3 333444 8:50").starts_with("OK")
+      expect send("cy", "UNWRAP 3 333444 8:50").starts_with("OK")
+    }
+
+    for command in ["WRAP", "UNWRAP"] {
+      expect send("cy", "{command} 3 333444 8:50") == "ERR That's too many wraps for one day."
+    }
+  })
+}
+
 // ## Changing department
 
 // A line takes a moment to arrive, so here and below, an out time of 19:00 is sent at 18:59.

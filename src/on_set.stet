@@ -5,7 +5,7 @@ import time { Date, TimeOfDay }
 import zone { Zone }
 import server/rate
 import server/saved_state
-import ./crew { CrewNumber }
+import ./crew { CrewNumber, Department }
 import ./local_time
 import ./out_times { SignOut }
 import ./pins { Pin, RightPin }
@@ -14,7 +14,7 @@ import ./refusal { Refusal }
 import ./replies
 import ./state { database, save, State }
 
-// Every wrap is kept, so each head has a quota.
+// Every wrap is kept, so each head has a quota, which WRAP and UNWRAP share.
 const wrap_quota = rate.Rate { name: "wraps", n: 100, per: 24h, burst: 100 }
 
 // Returns the reply.
@@ -28,11 +28,12 @@ pub fn run(
   // **A wrong PIN changes no record.**
   claim before saved_state.Database.change(_, _, _) { pins.Pin.check(number: number) returned _ }
 
-  // **A sign-out or a wrap that's accepted has been saved.**
+  // **A command that's accepted has been saved.**
   claim if succeeds {
     save returned _ and match command {
       :sign_out => State.sign_out returned _
       :wrap(_, _) => State.post_wrap returned _
+      :unwrap(_, _) => State.take_back_wrap returned _
     }
   }
 
@@ -49,10 +50,15 @@ pub fn run(
     command is :wrap(date, time_of_day)
       and signer.number == number
       and read_clock returned posted_at
-      and at == match date {
-        some(given) => local_time.readings(time_zone, given, time_of_day).1
-        none => local_time.nearest(time_zone, time_of_day, posted_at)
-      }
+      and is_given_time(at, date, time_of_day, posted_at, time_zone)
+  }
+
+  // **So is one that's taken back.**
+  claim before State.take_back_wrap(_, signer, at, taken_back_at) {
+    command is :unwrap(date, time_of_day)
+      and signer.number == number
+      and read_clock returned taken_back_at
+      and is_given_time(at, date, time_of_day, taken_back_at, time_zone)
   }
 
   // The clock is read first, since checking a PIN may mean waiting in a queue.
@@ -63,7 +69,10 @@ pub fn run(
   signer = pin.check(socket, number, pin_hash)
   match command {
     :sign_out => sign_out(signer, now, time_zone)
-    :wrap(date, time_of_day) => post_wrap(signer, date, time_of_day, now, time_zone)
+    :wrap(date, time_of_day) =>
+      post_wrap(signer, wrap_time(date, time_of_day, now, time_zone), now, time_zone)
+    :unwrap(date, time_of_day) =>
+      take_back_wrap(signer, wrap_time(date, time_of_day, now, time_zone), now, time_zone)
   }
 }
 
@@ -81,26 +90,45 @@ fn sign_out(signer: RightPin, now: Moment, time_zone: Zone) -> Text {
   "OK {replies.who(signer.number, member)} is out at {local_time.show(time_zone, record.out_at)}."
 }
 
-fn post_wrap(
-  signer: RightPin,
+fn wrap_time(date: Date?, time_of_day: TimeOfDay, now: Moment, time_zone: Zone) -> Moment {
+  // When the clocks change, the later reading is the one that doesn't overstate anyone's rest.
+  match date {
+    some(given) => local_time.readings(time_zone, given, time_of_day).1
+    none => local_time.nearest(time_zone, time_of_day, now)
+  }
+}
+
+fn post_wrap(signer: RightPin, at: Moment, now: Moment, time_zone: Zone) -> Text {
+  spend_wrap_quota(signer)
+  department = save((state, _) => state.post_wrap(signer, at, now))
+  log_wrap("wrap posted", signer, department, at)
+  "OK The wrap for {department} is {local_time.show(time_zone, at)}."
+}
+
+fn take_back_wrap(signer: RightPin, at: Moment, now: Moment, time_zone: Zone) -> Text {
+  spend_wrap_quota(signer)
+  department = save((state, _) => state.take_back_wrap(signer, at, now))
+  log_wrap("wrap taken back", signer, department, at)
+  "OK Took back the wrap for {department} at {local_time.show(time_zone, at)}."
+}
+
+fn spend_wrap_quota(signer: RightPin) {
+  if not rate.spend(wrap_quota, "{signer.number}", 1) { fail Refusal.too_many_wraps }
+}
+
+fn log_wrap(event: LogLine, signer: RightPin, department: Department, at: Moment) {
+  logging.info(event, [("crew", "{signer.number}"), ("department", "{department}"), ("at", "{at}")])
+}
+
+spec fn is_given_time(
+  at: Moment,
   date: Date?,
   time_of_day: TimeOfDay,
   now: Moment,
   time_zone: Zone,
-) -> Text {
-  if not rate.spend(wrap_quota, "{signer.number}", 1) { fail Refusal.too_many_wraps }
-
-  // When the clocks change, the later reading is the one that doesn't overstate anyone's rest.
-  at = match date {
+) -> Bool {
+  at == match date {
     some(given) => local_time.readings(time_zone, given, time_of_day).1
     none => local_time.nearest(time_zone, time_of_day, now)
   }
-
-  department = save((state, _) => state.post_wrap(signer, at, now))
-  logging.info("wrap posted", [
-    ("crew", "{signer.number}"),
-    ("department", "{department}"),
-    ("at", "{at}"),
-  ])
-  "OK The wrap for {department} is {local_time.show(time_zone, at)}."
 }

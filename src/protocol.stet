@@ -13,7 +13,7 @@ pub type Request =
   | sign_in(credentials.Password)
   | office(OfficeCommand)
 
-pub type CrewCommand = sign_out | wrap(Date?, TimeOfDay)
+pub type CrewCommand = sign_out | wrap(Date?, TimeOfDay) | unwrap(Date?, TimeOfDay)
 
 pub type OfficeCommand =
   | add(number: CrewNumber, pin: Pin, department: Department, name: Name)
@@ -30,6 +30,7 @@ pub const help: Str = """
   For the crew:
     crew pin                       sign out (OUT crew pin does the same)
     WRAP crew pin [date] time      post your department's wrap, if you're its head
+    UNWRAP crew pin [date] time    take back your department's posts of that time
   For the office:
     OFFICE password                sign in, before any of the rest
     ADD crew pin department name   add someone to the crew
@@ -59,7 +60,8 @@ pub fn parse(line: [u8]) -> Request {
     "HELP" => :help
     "QUIT" => :quit
     "OUT" => parse_sign_out(arguments)
-    "WRAP" => parse_wrap(arguments)
+    "WRAP" => parse_wrap(arguments, (date, time_of_day) => :wrap(date, time_of_day))
+    "UNWRAP" => parse_wrap(arguments, (date, time_of_day) => :unwrap(date, time_of_day))
     "OFFICE" => :sign_in(parse_password(text[command.size..].trim()))
     "ADD" => :office(parse_add(arguments))
     "SET" => :office(parse_set(arguments))
@@ -78,11 +80,11 @@ fn parse_sign_out(arguments: [Str]) -> Request {
   :crew(parse_crew_number(number), parse_pin(pin), :sign_out)
 }
 
-fn parse_wrap(arguments: [Str]) -> Request {
+fn parse_wrap(arguments: [Str], to_command: fn(Date?, TimeOfDay) -> CrewCommand) -> Request {
   [number, pin, ..] = arguments else fail Refusal.wrong_words
-  command: CrewCommand = match arguments[2..] {
-    [clock] => :wrap(none, parse_time(clock))
-    [date, clock] => :wrap(parse_date(date), parse_time(clock))
+  command = match arguments[2..] {
+    [clock] => to_command(none, parse_time(clock))
+    [date, clock] => to_command(parse_date(date), parse_time(clock))
     else => fail Refusal.wrong_words
   }
 

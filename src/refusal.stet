@@ -24,6 +24,7 @@ pub table Refusal    | message: Str {
   wrap_ahead         | "A wrap can't be more than 2 hours ahead of now. An earlier wrap may need its date."
   wrap_too_far       | "A wrap has to be within 24 hours of now."
   wrap_too_old       | "A later day's wrap has already been posted."
+  no_such_wrap       | "Your department has no wrap at that time to take back."
   too_many_wraps     | "That's too many wraps for one day."
   call_passed        | "That call time has already passed. Check the date."
   not_saved          | "That couldn't be saved, so nothing changed. Try again."

@@ -13,6 +13,8 @@ import ./wraps { Post }
 
 pub data Wrap { at: Moment, posted_at: Moment, posted_by: CrewNumber }
 
+pub data Unwrap { taken_back_at: Moment, taken_back_by: CrewNumber }
+
 // One person's calls on one date. There may be several, as when a morning's work is followed by a
 // night shoot.
 pub data Calls { times: List<Moment> }
@@ -28,6 +30,8 @@ pub type State {
   pub readonly sign_outs: store.Table<(CrewNumber, Moment), SignOut> = store.Table(),
   // Each department's wraps are numbered in the order that they were posted.
   pub readonly wraps: store.Table<(Department, Int), Wrap> = store.Table(),
+  // The wraps that have been taken back, under the keys that they still have in `wraps`.
+  pub readonly unwraps: store.Table<(Department, Int), Unwrap> = store.Table(),
   pub readonly calls: store.Table<(CrewNumber, Date), Calls> = store.Table(),
 }
 
@@ -65,6 +69,15 @@ pub State is saved_state.Stored {
 
     kept_no_forecasts = tx.keeps_rule("a new wrap is at most 2 hours ahead", no_forecasts)
     proved require kept_no_forecasts
+
+    // One with no wrap would take back a post that's still to be made.
+    unwraps_are_fixed = after.unwraps.all_changes(before.unwraps, (key, was, _) => {
+      was is none and before.wraps.has(key)
+    })
+
+    kept_unwraps_are_fixed =
+      tx.keeps_rule("only a saved wrap is taken back, and that's final", unwraps_are_fixed)
+    proved require kept_unwraps_are_fixed
 
     passed_calls_stay = after.calls.all_changes(before.calls, (_, was, calls) => {
       (was?.times else []).all(time => time >= tx.now or calls?.times.has(time) == true)
@@ -180,27 +193,39 @@ pub fn State.out_times(self, number: CrewNumber, start: Moment, end: Moment) -> 
   @sign_outs.all().from((number, start)).before((number, end)).values().map(row => row.out_at)
 }
 
-// Returns every wrap that the department has posted, from the oldest.
+// Returns every wrap that the department has posted and not taken back, from the oldest.
 pub fn State.posts(self, department: Department) -> List<Post> {
   claim @has_just_these_posts(department, result)
 
-  @wraps.all().under(department).to_list().map(((key, wrap)) => {
+  @wraps.all().under(department).to_list().filter_map(((key, wrap)) => {
+    if @unwraps.has(key) { return none }
     Post { number: key.1, at: wrap.at, posted_at: wrap.posted_at }
   })
 }
 
+// The department's post with this number, or none if there's none or it was taken back.
+pub spec fn State.live_wrap(self, department: Department, n: Int) -> Wrap? {
+  if @unwraps.row((department, n)) is none { @wraps.row((department, n)) } else { none }
+}
+
 pub spec fn State.has_just_these_posts(self, department: Department, posts: [Post]) -> Bool {
   are_all_saved = every post in posts {
-    @wraps.row((department, post.number)) is some(wrap)
+    @live_wrap(department, post.number) is some(wrap)
       and wrap.at == post.at
       and wrap.posted_at == post.posted_at
   }
 
   are_all_saved and every n: Int {
-    if @wraps.row((department, n)) is not none {
+    if @live_wrap(department, n) is not none {
       any post in posts { post.number == n }
     }
   }
+}
+
+fn State.department_headed_by(self, signer: RightPin) -> Department {
+  member = @signing_member(signer)
+  if not member.is_head { fail Refusal.not_head }
+  member.department
 }
 
 // Returns the department that wrapped.
@@ -226,7 +251,7 @@ pub fn State.post_wrap(edit self, signer: RightPin, at: Moment, now: Moment) -> 
         and @heads(signer.number, department)
         and -24h <= at - now <= 2h
         and every n: Int {
-          if (old @wraps).row((department, n)) is some(wrap) {
+          if (old self).live_wrap(department, n) is some(wrap) {
             wrap.at > now or wrap.at - at <= 12h
           }
         } {
@@ -234,18 +259,76 @@ pub fn State.post_wrap(edit self, signer: RightPin, at: Moment, now: Moment) -> 
     }
   }
 
-  member = @signing_member(signer)
-  if not member.is_head { fail Refusal.not_head }
+  department = @department_headed_by(signer)
   if at - now > 2h { fail Refusal.wrap_ahead }
   if now - at > 24h { fail Refusal.wrap_too_far }
 
   // A head who posts a wrap for a day before one that has ended has probably mistyped it.
-  posts = @posts(member.department)
-  if wraps.is_too_old(posts, at, now) { fail Refusal.wrap_too_old }
+  if wraps.is_too_old(@posts(department), at, now) { fail Refusal.wrap_too_old }
 
-  next = (posts.map(post => post.number).max() else -1) + 1
-  @wraps.insert((member.department, next), Wrap { at, posted_at: now, posted_by: signer.number })
-  member.department
+  // A post that was taken back keeps its number.
+  next = (@wraps.all().under(department).keys().map(key => key.1).max() else -1) + 1
+  @wraps.insert((department, next), Wrap { at, posted_at: now, posted_by: signer.number })
+  department
+}
+
+// Returns the department whose wrap it was.
+pub fn State.take_back_wrap(edit self, signer: RightPin, at: Moment, now: Moment) -> Department {
+  // **Only a head can take back a wrap. Every post of their own department's for that time goes,
+  // and no other.**
+  claim if succeeds { @accepts(signer) and @heads(signer.number, result) }
+  claim every department: Department {
+    every n: Int {
+      is_named = succeeds
+        and @heads(signer.number, department)
+        and (old self).live_wrap(department, n)?.at == at
+      @unwraps.row((department, n))
+        == if is_named {
+          some(Unwrap { taken_back_at: now, taken_back_by: signer.number })
+        } else {
+          (old @unwraps).row((department, n))
+        }
+    }
+  }
+
+  claim identical(self, State { ..old self, unwraps: @unwraps })
+
+  // It's accepted exactly when that's within a day of now, and there's such a post left.
+  claim every department: Department {
+    if @accepts(signer) and @heads(signer.number, department) {
+      has_post = any n: Int { (old self).live_wrap(department, n)?.at == at }
+      succeeds == ((at - now).abs() <= 24h and has_post)
+    }
+  }
+
+  department = @department_headed_by(signer)
+  if (at - now).abs() > 24h { fail Refusal.wrap_too_far }
+
+  posts = @posts(department).filter(post => post.at == at)
+  if posts.is_empty() { fail Refusal.no_such_wrap }
+  unwrap = Unwrap { taken_back_at: now, taken_back_by: signer.number }
+  for done, post in posts {
+    invariant every other: Department {
+      every n: Int {
+        is_named = other == department and posts[..done].any(it => it.number == n)
+        @unwraps.row((other, n))
+          == if is_named { some(unwrap) } else { (old @unwraps).row((other, n)) }
+      }
+    }
+
+    @unwraps.insert((department, post.number), unwrap)
+  }
+
+  department
+}
+
+pub spec fn State.is_without_taken_back_wraps(self, other: State) -> Bool {
+  identical(self, State { ..other, wraps: @wraps, unwraps: @unwraps })
+    and every key: (Department, Int) {
+      @unwraps.row(key) is none
+        and @wraps.row(key)
+          == if other.unwraps.row(key) is none { other.wraps.row(key) } else { none }
+    }
 }
 
 pub spec fn State.heads(self, number: CrewNumber, department: Department) -> Bool {

@@ -5,17 +5,15 @@ const first_day = Date.parse("1970-01-01") else panic("not a date")
 fn hour(count: Int) -> Moment { Moment.from_seconds(3_600 * count) }
 
 // Returns whether the rules allow this edit, starting from a State with one member, one sign-out,
-// one wrap, a call that has just passed and one that's due now.
+// one wrap, one that was taken back, a call that has just passed and one that's due now.
 fn is_allowed(make_edit: fn(edit State)) -> Bool {
   var before = State {}
   before.add_member(1, Member { name: "Cy", department: "grip", pin_hash: "hash" })
   before.sign_outs.insert((1, Moment.epoch()), SignOut(Moment.epoch(), 0))
-  before.wraps.insert(("grip", 0), Wrap {
-    at: Moment.epoch(),
-    posted_at: Moment.epoch(),
-    posted_by: 1,
-  })
-
+  wrap = Wrap { at: Moment.epoch(), posted_at: Moment.epoch(), posted_by: 1 }
+  before.wraps.insert(("grip", 0), wrap)
+  before.wraps.insert(("camera", 0), wrap)
+  before.unwraps.insert(("camera", 0), Unwrap { taken_back_at: hour(0), taken_back_by: 1 })
   before.calls.insert((1, first_day), Calls { times: [hour(-1), hour(0)] })
 
   var after = copy before, tx = saved_state.fake_tx("", Moment.epoch())
@@ -57,6 +55,13 @@ test "a new wrap is at most 2 hours ahead of its post" {
   wrap = Wrap { at: hour(2), posted_at: hour(0), posted_by: 1 }
   expect is_allowed(state => state.wraps.put(("grip", 1), wrap))
   expect not is_allowed(state => state.wraps.put(("grip", 1), Wrap { ..wrap, at: hour(2) + 1ms }))
+}
+
+test "only a saved wrap can be taken back, and it stays so" {
+  unwrap = Unwrap { taken_back_at: hour(0), taken_back_by: 1 }
+  expect is_allowed(state => state.unwraps.put(("grip", 0), unwrap))
+  expect not is_allowed(state => state.unwraps.put(("grip", 1), unwrap))
+  expect not is_allowed(state => state.unwraps.remove(("camera", 0)))
 }
 
 test "a call can be removed until it has passed" {
