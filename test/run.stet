@@ -55,6 +55,9 @@ fn main() {
   early = zone.format("%F %H:%M", now + 9h)
   expect_reply(office, "CALL {early} all", "100 short, 0 unknown, 0 rested.")
 
+  // The next call may fall on the following date, where it wouldn't replace this one.
+  expect_reply(office, "CANCEL {zone.format("%F", now + 9h)} all", "OK Canceled 100 calls")
+
   // This line is the longest that's allowed.
   late = zone.format("%F %H:%M", now + 11h)
   longest = "CALL {late}{" camera".repeat(582)}".pad_end(4_096)
