@@ -73,6 +73,11 @@ def exercise():
     ]:
         assert len(timed(line[:30], lambda: ask(office, line))) == rows + 1
 
+    # One head spends the rest of their quota on a single time, and takes back every post of it.
+    for _ in range(98):
+        ask(office, f"WRAP 1 500001 {now:%H:%M}")
+    timed("UNWRAP 99 posts", lambda: ask(office, f"UNWRAP 1 500001 {now:%H:%M}"))
+
     # The sign-outs may straddle midnight.
     days = [now, now + datetime.timedelta(days=1)]
     listings = timed("OUTS", lambda: [ask(office, f"OUTS {day:%F}") for day in days])

@@ -768,6 +768,35 @@ test "WRAP and UNWRAP share a quota" {
   })
 }
 
+test "whatever fails, a confirmed UNWRAP is kept, and none is kept for only some of the posts" {
+  with_monday_closed(() => {
+    at_time("03-01T19:11", "WRAP 1 111222 19:00")
+    reply = simulate(() => send("ann", "UNWRAP 1 111222 19:00"))
+    power_loss()
+    start([])
+
+    listing = office("CALL 2027-03-02 07:00 2", "later")
+    marks = scenarios.stored_rows("unwraps").size
+    was_kept = listing.ends_with(": 0 short, 1 unknown, 0 rested.") and marks == 2
+    was_dropped = listing.ends_with(": 0 short, 0 unknown, 1 rested.") and marks == 0
+    expect was_kept or (was_dropped and not reply.starts_with("OK"))
+  })
+}
+
+test "when two heads take back a wrap while another is posted, one succeeds and the new one counts" {
+  with_monday_closed(() => {
+    _ = office("SET 2 HEAD yes")
+    lines = ["UNWRAP 1 111222 19:00", "UNWRAP 2 222333 19:00", "WRAP 1 111222 21:05"]
+    replies = simulate(only: [], () => tasks.map(lines, line => send(line, line)))
+    expect replies.sorted() == [
+      no_such_wrap,
+      "OK The wrap for camera is Mon 2027-03-01 21:05 UTC.",
+      "OK Took back the wrap for camera at Mon 2027-03-01 19:00 UTC.",
+    ]
+    expect verdicts("CALL 2027-03-02 07:00 2") == ["SHORT 2"]
+  })
+}
+
 // ## Changing department
 
 // A line takes a moment to arrive, so here and below, an out time of 19:00 is sent at 18:59.
@@ -812,6 +841,20 @@ test "while a sign-out is missing, the present department's wrap counts" {
     expect verdicts("CALL 2027-03-03 07:00 2") == ["UNKNOWN 2"]
     expect office("SET 2 DEPARTMENT grip").starts_with("OK")
     expect verdicts("CALLS 2027-03-03") == ["SHORT 2"]
+  })
+}
+
+test "if someone is moved as they sign out, the department in their reply is the one that counts" {
+  with_crew(() => {
+    at_time("03-01T18:00", "WRAP 3 333444 18:00")
+    at_time("03-01T20:00", "WRAP 1 111222 21:30")
+    lines = [("bo", "2 222333"), ("office", "SET 2 DEPARTMENT grip")]
+    replies = simulate(only: [], () => tasks.map(lines, ((client, line)) => send(client, line)))
+    expect replies.all(reply => reply.starts_with("OK"))
+
+    wanted = if replies[0].contains("(camera)") { "SHORT 2" } else { "RESTED 2" }
+    expect office("CALL 2027-03-02 07:00 2").contains("OK Called 1")
+    expect verdicts("CALLS 2027-03-02") == [wanted]
   })
 }
 
@@ -1023,6 +1066,7 @@ test "no PIN reaches a reply, the log or the disk, wherever it's typed" {
       "SET 3 HEAD yes",
       "SET 3 REST 11",
       "WRAP 3 482193 2027-03-01 9:00",
+      "UNWRAP 3 482193 2027-03-01 9:00",
       "SET 3 DEPARTMENT grip",
       "OUTS 2027-03-01",
       "CALL 2027-03-02 7:00 3",
@@ -1065,6 +1109,10 @@ fn evening_with(pin: Str) -> List<Text> {
       "WRAP 3 482194 19:00",
       "WRAP 3 {pin} 2027-02-28 20:00",
       "WRAP 3 {pin} 2027-03-09 19:00",
+      "UNWRAP 3 482194 2027-02-28 20:00",
+      "UNWRAP 3 {pin} 18:00",
+      "WRAP 3 {pin} 19:01",
+      "UNWRAP 3 {pin} 19:01",
       "CREW",
       "OUTS 2027-03-01",
       "CALL 2027-03-02 05:00 all",

@@ -63,6 +63,9 @@ fn main() {
   longest = "CALL {late}{" camera".repeat(582)}".pad_end(4_096)
   expect_reply(office, longest, "0 short, 0 unknown, 100 rested.")
 
+  expect_reply(office, "UNWRAP 1 482193 {zone.format("%H:%M", now)}", "OK Took back the wrap")
+  expect_reply(office, "SHORT {zone.format("%F", now + 11h)}", "0 short, 100 unknown, 0 rested.")
+
   // On Windows, :term is a kill.
   stopped = exec.stop(server, :term, 10s)
   if stopped is not :exited(0) and Process.system() is not :windows {
