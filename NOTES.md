@@ -1,18 +1,11 @@
 # Notes
 
 ## Open questions
-- **How long is the minimum rest?** The spec gives no figure. Each person has their own, which is
-  10 hours until the office changes it.
-- **Does rest count from the rounded out time, or the real one?** From the rounded one, which is
-  the one on record and never shortens anyone's rest. A wrap isn't rounded.
-- **What if a sign-out or a wrap is missing?** Rest counts from the latest times that there are.
-  If that's already too short, the person is listed as short. Otherwise they're listed as unknown,
-  and never as rested.
-- **Is a second wrap a correction, or another day's?** The spec doesn't say how a wrap is corrected.
-  A post corrects any earlier post whose time is within 12 hours of its own. Further apart, both
-  count, since dropping one could hide a short rest. So a wrap that was posted for the wrong day
-  counts until that day's real one is posted, and still counts for the calls before then. To undo
-  it, the head has to post their way back at once, in steps of 12 hours or less.
+- **Should a second sign-out after a move keep the first one's department?** It doesn't: the last
+  sign-out before a call is the one that counts, with its own department. So if Bo signs out of
+  camera, is moved to grip, and signs out again that night, grip's wrap counts and camera's later one
+  doesn't. The alternative is to take the latest wrap of every department that he has signed out of
+  since his previous call.
 
 ## Rules that must always hold
 1. My out time is on a tenth of an hour. It's never earlier than when I really signed out, it's
@@ -28,6 +21,12 @@
 9. A wrap that's taken back counts for nothing, and corrects nothing.
 
 ## Other rules
+- Each person has their own minimum rest, which is 10 hours until the office changes it.
+- Rest counts from the rounded out time, and not the real one. A wrap isn't rounded.
+- If a sign-out or a wrap is missing, rest counts from the latest times that there are. If that's
+  already too short, the person is listed as short. Otherwise they're unknown, and never rested.
+- A post corrects any earlier post whose time is within 12 hours of its own. Further apart, both
+  count, until one is taken back.
 - A connection that isn't signed in as the office is closed after three refusals in a row. Any
   connection is closed after 15 silent minutes, or a line of over 4,096 bytes.
 - A wrong office password signs that connection out.

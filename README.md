@@ -20,6 +20,9 @@ holds only a slow, salted hash of each PIN, but someone with a copy could try ev
 If its journal is cut short after a crash, or in a copy of a running server's folder, the server
 starts with the records that are left.
 
+This build opens an earlier one's data. An earlier build won't start once this one has saved a
+sign-out or an `UNWRAP`, so back up the folder before you upgrade.
+
 ## An evening
 Connect with any line client, such as `nc 127.0.0.1 7000`. This is Monday, 1 March 2027, at 19:02.
 To try it, use your own dates and times. The lines to type are marked `>`.
@@ -93,8 +96,8 @@ What's saved:
   call but those still to come on that date, of the people that it names.
 - No command removes a call that has passed or a member, or changes or removes a saved sign-out or
   wrap.
-- The rules for these records accept a valid sign-out, wrap, call or cancellation. The checks before
-  them, such as the quota of wraps, are only tested.
+- The rules for these records accept a valid sign-out, `WRAP`, `UNWRAP`, `CALL` or `CANCEL`. The
+  checks before them, such as the quota of wraps, are only tested.
 
 Who is listed:
 - Every call is checked against that person's minimum rest, their previous call, and the last
@@ -119,8 +122,8 @@ PINs:
 
 ### Checked as it runs
 - A name or a department is put through that search whenever it's parsed or read from the disk.
-- The rules that keep sign-outs, wraps, passed calls and members are checked at each save, as well
-  as proved.
+- The rules that keep sign-outs, wraps, `UNWRAP`s, passed calls and members, and the limit of 2 hours
+  on a wrap, are checked at each save, as well as proved.
 - Each sign-out is proved to be filed under its out time. Listing calls relies on that, and panics
   at one that isn't.
 
@@ -132,10 +135,11 @@ so time zones are only tested. So are:
 - that a command's edit is made to the records that the store then saves
 - that every sign-out and refusal is logged
 - which rows `CREW`, `OUTS` and `CALLS` show
-- the rest of each reply, such as its totals, and that the rested are left out of it
+- the rest of each reply, such as its totals, what it says is missing or was canceled, and that the
+  rested are left out of it
 - refusing a wrap that's over 24 hours ago, before a later day's, or over the quota
-- that a confirmed sign-out, wrap or call survives a crash, and that clients who act at once lose
-  nothing
+- that a confirmed sign-out, wrap, `UNWRAP` or call survives a crash, and that clients who act at
+  once lose nothing
 - that no reply or log line depends on a PIN, and that one typed in the wrong place reaches no
   reply, log line or file
 
