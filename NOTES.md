@@ -3,9 +3,9 @@
 ## Open questions
 - **Should a second sign-out after a move keep the first one's department?** It doesn't: the last
   sign-out before a call is the one that counts, with its own department. So if Bo signs out of
-  camera, is moved to grip, and signs out again that night, grip's wrap counts and camera's later one
-  doesn't. The alternative is to take the latest wrap of every department that he has signed out of
-  since his previous call.
+  camera, is moved to grip, and signs out again that night, grip's wrap counts and camera's later
+  one doesn't. The alternative is to take the latest wrap of every department that he has signed out
+  of since his previous call.
 
 ## Rules that must always hold
 1. My out time is on a tenth of an hour. It's never earlier than when I really signed out, it's

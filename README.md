@@ -122,8 +122,8 @@ PINs:
 
 ### Checked as it runs
 - A name or a department is put through that search whenever it's parsed or read from the disk.
-- The rules that keep sign-outs, wraps, `UNWRAP`s, passed calls and members, and the limit of 2 hours
-  on a wrap, are checked at each save, as well as proved.
+- The rules that keep sign-outs, wraps, `UNWRAP`s, passed calls and members, and the limit of 2
+  hours on a wrap, are checked at each save, as well as proved.
 - Each sign-out is proved to be filed under its out time. Listing calls relies on that, and panics
   at one that isn't.
 

@@ -95,8 +95,20 @@ fn posts_by_department(state: State) -> PostsByDepartment {
   claim has_all_posts(result, state)
 
   var found = PostsByDepartment()
-  for (department, _) in state.wraps.all().keys() {
+  keys = state.wraps.all().keys()
+  for done, (department, _) in keys {
+    invariant every i in 0..done { found.has(keys[i].0) }
+    invariant every other, posts in found { state.has_just_these_posts(other, posts) }
+
     if not found.has(department) { found[department] = state.posts(department) }
+  }
+
+  prove every department: Department {
+    every n: Int {
+      if state.wraps.row((department, n)) is not none {
+        keys.has((department, n)) and found.has(department)
+      }
+    }
   }
 
   found
