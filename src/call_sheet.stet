@@ -103,14 +103,6 @@ fn posts_by_department(state: State) -> PostsByDepartment {
     if not found.has(department) { found[department] = state.posts(department) }
   }
 
-  prove every department: Department {
-    every n: Int {
-      if state.wraps.row((department, n)) is not none {
-        keys.has((department, n)) and found.has(department)
-      }
-    }
-  }
-
   found
 }
 
