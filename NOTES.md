@@ -1,11 +1,11 @@
 # Notes
 
 ## Open questions
-- **Should a second sign-out after a move keep the first one's department?** It doesn't: the last
-  sign-out before a call is the one that counts, with its own department. So if Bo signs out of
-  camera, is moved to grip, and signs out again that night, grip's wrap counts and camera's later
-  one doesn't. The alternative is to take the latest wrap of every department that he has signed out
-  of since his previous call.
+- **Is 99,999 fixes enough?** The ticket gives no limit, but `FIX` is refused after that many. The
+  next number would have six digits, so it might be someone's PIN, which no reply may show (rule 5).
+- **If the clocks repeat a time, and a strike of its later reading is waiting, should the same `FIX`
+  go on to the earlier one?** It doesn't: it's refused as the same fix, so that a line that's sent
+  twice can't strike two out times. The earlier one can be struck once the later one has been.
 
 ## Rules that must always hold
 1. My out time is on a tenth of an hour. It's never earlier than when I really signed out, it's
@@ -19,6 +19,11 @@
 8. Moving me to another department never changes the verdict on a call whose sign-out is in, with
    its department.
 9. A wrap that's taken back counts for nothing, and corrects nothing.
+10. Fixes that I haven't agreed to with my PIN never give me a better verdict than I'd have without
+    them. RESTED is better than UNKNOWN, which is better than SHORT.
+11. A fix erases nothing. My own sign-outs stay in `OUTS`, my passed calls in `CALLS`, and every fix
+    and its answer in `FIXES`.
+12. A fix of mine never changes anyone else's line.
 
 ## Other rules
 - Each person has their own minimum rest, which is 10 hours until the office changes it.
@@ -55,7 +60,8 @@
 - A call that has already passed is refused. A new call replaces one on that date that's still to
   come, and is added to any that have passed. Each has its own line, and counts in the totals.
 - A call has passed if it's before the time on the server's clock as the command is saved. It stays
-  on record even if the person didn't come, so they're unknown for their next call.
+  on record even if the person didn't come, so they're unknown for their next call, until they agree
+  that they were absent.
 - Rest before a call counts from the person's last sign-out before it, and the latest uncorrected
   wrap. Only the wraps that happened or were posted before the call count, or correct another.
 - It's a sign-out's real time, and not the rounded one, that puts it before or after a call. One at
@@ -64,7 +70,32 @@
   also missing if it's more than 12 hours before the out time that counts. A sign-out may be any
   time before the wrap, since that may be a day off.
 - A sign-out keeps the department that the person was in as it was saved, and that department's wrap
-  counts, even if its name was mistyped. If the sign-out is missing, or an earlier release saved it
-  without a department, their present department's counts.
+  counts, even if its name was mistyped. The last sign-out counts with its own department, whatever
+  an earlier one's was. If the sign-out is missing, or an earlier release saved it without a
+  department, their present department's counts.
 - The list for any date shows each person's present department, and uses their present minimum rest.
+  A fix's line shows their present department too.
 - A date in the year 9999 is refused.
+- A fix's time, after any rounding, has to be before the server's clock as the fix is saved, by at
+  most 14 days of 24 hours. Only an `OUT` is rounded.
+- If the clocks repeat or skip a fix's time, an `OUT` takes the later reading. A `STRIKE` or an
+  `ABSENT` takes the latest one in those 14 days that has something left to strike or mark.
+- A fix is refused if there's nothing left to strike or mark, if an `OUT`'s out time is already
+  there unstruck, or if one of that kind is waiting for that person and time, after rounding. Fixes
+  are numbered from 1, and one that's refused uses no number.
+- Agreeing, disputing and withdrawing are final, and are refused unless the fix is waiting. Someone
+  else's fix gets the same reply as one that doesn't exist.
+- Someone who isn't active can still be given fixes, and see and answer them.
+- An agreed `OUT` counts as a sign-out made at the time given, with the department that the person
+  was in as the fix was entered. If they also have a sign-out of their own with that out time, as
+  when it was still being saved, their own comes first.
+- An agreed `STRIKE` covers the person's own sign-out with that out time, and every `OUT` for it
+  that was entered before the strike. Those count for nothing, but stay in `OUTS`, marked. Someone
+  whose out times on a date are all struck isn't in its total.
+- An absent call keeps its line and its verdict, counts in the totals, and has `; absent` at the
+  very end. It no longer counts as their previous call.
+- A call's line ends `; fixed` if its verdict, its rest or its missing records would differ without
+  the agreed fixes. The rest includes whether it's said to be from the sign-out or the wrap.
+- If counting someone's waiting `OUT`s too changes a call's line, and that line is short, it's
+  listed and totaled that way, with `; fix waiting` in place of any `; fixed`. Otherwise a waiting
+  fix counts for nothing, and a disputed or withdrawn one never does.
