@@ -858,6 +858,85 @@ test "if someone is moved as they sign out, the department in their reply is the
   })
 }
 
+// ## Entering fixes
+
+const out_of_reach =
+  "ERR A fix's time, after any rounding, has to be before now, by at most 14 days."
+
+const already_out = "ERR That person already has that out time."
+const same_fix = "ERR The same fix is already waiting."
+
+// Camera wraps at 19:00 on Monday, and Bo is called for 07:00 on Tuesday.
+fn with_bo_called(scenario: fn()) {
+  with_crew(() => {
+    at_time("03-01T19:00", "WRAP 1 111222 19:00")
+    expect verdicts("CALL 2027-03-02 07:00 2") == ["UNKNOWN 2"]
+    scenario()
+  })
+}
+
+// Returns the line before the totals in the list of a date's calls.
+fn last_call_line(date: Str = "2027-03-02", connection: Str = "office") -> Text {
+  lines = office("CALLS {date}", connection).lines()
+  lines[lines.size - 2]
+}
+
+const bo_unknown = "UNKNOWN 2 Bo (camera): call 07:00 UTC; rest from wrap Mon 2027-03-01 19:00 UTC to Tue 2027-03-02 05:00 UTC; no sign-out"
+
+const forgot =
+  "FIX 1 for 2 Bo (camera): out Mon 2027-03-01 19:06 UTC; entered Mon 2027-03-01 19:30 UTC"
+
+test "an OUT is rounded and logged, and waits" {
+  with_bo_called(() => {
+    since = checkpoint()
+    set_clock("03-01T19:30:00")
+    expect office("FIX 2 OUT 2027-03-01 19:01") == "OK {forgot}; waiting"
+    expect since.was_logged(
+      `"msg":"fix entered","fix":"1","crew":"2","kind":"out","at":"2027-03-01T19:06:00.000Z"`
+    )
+
+    expect last_call_line() == bo_unknown
+    expect office("OUTS 2027-03-01") == "OK 0 signed out on 2027-03-01."
+    expect office("FIXES") == "{forgot}; waiting\nOK 1 fix."
+  })
+}
+
+test "a fix that's refused uses no number" {
+  with_crew(() => {
+    at_time("03-01T18:59", "2 222333")
+
+    // The scene's clock can't be held at 19:30, so state.tests has the exact limits.
+    set_clock("03-01T19:29:50")
+    for (fix, refusal) in [
+      ("2 OUT 2027-03-01 19:25", out_of_reach),
+      ("2 OUT 2027-03-01 18:55", already_out),
+      ("2 OUT 2027-02-15 19:24", out_of_reach),
+      ("2 OUT 0000-01-01 00:01", out_of_reach),
+      ("2 OUT 9998-12-31 23:59", out_of_reach),
+      ("9 OUT 2027-03-01 18:00", "ERR Nobody has that crew number."),
+    ] {
+      expect office("FIX {fix}") == refusal
+    }
+
+    expect office("FIX 2 OUT 2027-02-15 19:25").starts_with("OK FIX 1 for 2 ")
+    expect office("FIX 2 OUT 2027-02-15 19:30") == same_fix
+    expect office("fix 1 out 2027-02-15 19:30").starts_with("OK FIX 2 for 1 ")
+  })
+}
+
+test "a date's fixes go by their local time after rounding, and are listed by number" {
+  with_crew(zone: "PST8", () => {
+    for fix in ["3 OUT 2027-02-27 23:55", "1 OUT 2027-02-27 23:54", "2 OUT 2027-02-27 00:00"] {
+      expect office("FIX {fix}").starts_with("OK")
+    }
+
+    expect verdicts("FIXES 2027-02-27") == ["FIX 2", "FIX 3"]
+    expect verdicts("FIXES 2027-02-28") == ["FIX 1"]
+    expect verdicts("FIXES") == ["FIX 1", "FIX 2", "FIX 3"]
+    expect office("FIXES 2027-03-01") == "OK 0 fixes."
+  })
+}
+
 // ## Against the plain model
 
 const departments: List<Text> = ["camera", "grip"]

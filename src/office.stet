@@ -8,7 +8,9 @@ import server/credentials
 import server/saved_state
 import ./call_sheet
 import ./crew { CrewNumber, Detail, Member, Selection }
+import ./fixes { Kind }
 import ./local_time
+import ./out_times { SignOut }
 import ./pins { Pin }
 import ./protocol { OfficeCommand }
 import ./refusal { Refusal }
@@ -78,6 +80,10 @@ pub fn run(_signed_in: SignedIn, command: OfficeCommand, time_zone: Zone) -> Tex
       sheet = call_sheet.entries(database.state(), date)
       replies.listing(replies.call_lines(sheet, time_zone), replies.totals(sheet, date))
     }
+    :fix(number, kind, date, time_of_day) => enter_fix(number, kind, date, time_of_day, time_zone)
+    :list_fixes(date) => list_fixes(database.state(), date, time_zone)
+    :list_waiting_fixes =>
+      replies.fix_list(database.state().fixes_where(fix => fix.is_waiting()), time_zone)
   }
 }
 
@@ -131,6 +137,27 @@ fn cancel(date: Date, selection: Selection) -> Text {
   logging.info("calls canceled", [("date", "{date}"), ("people", "{canceled.count}")])
   note = if canceled.left_passed_calls { " Calls that have passed stay on record." } else { "" }
   "OK Canceled {canceled.count.with_noun("call", "calls")} on {date}.{note}"
+}
+
+fn enter_fix(
+  number: CrewNumber,
+  _kind: Kind,
+  date: Date,
+  time_of_day: TimeOfDay,
+  time_zone: Zone,
+) -> Text {
+  // When the clocks change, the later reading is the one that doesn't overstate anyone's rest.
+  (_, later) = local_time.readings(time_zone, date, time_of_day)
+  record = SignOut(later, time_zone.offset_at(later).seconds)
+
+  entry = save((state, now) => state.enter_fix(number, :out(record), now))
+  entry.log("fix entered")
+  "OK {replies.fix_line(entry, time_zone)}"
+}
+
+fn list_fixes(state: State, date: Date, time_zone: Zone) -> Text {
+  (start, end) = local_time.span_of(time_zone, date)
+  replies.fix_list(state.fixes_where(fix => start <= fix.change.at() < end), time_zone)
 }
 
 // Whether this command read these records from the store.

@@ -2,6 +2,7 @@
 import time { Date, TimeOfDay }
 import server/credentials
 import ./crew { CrewNumber, Department, Detail, Name, Selection }
+import ./fixes { Kind }
 import ./pins { Pin }
 import ./refusal { Refusal }
 import ./rest { MinimumRest }
@@ -25,6 +26,9 @@ pub type OfficeCommand =
   | cancel(Date, Selection)
   | list_short(Date)
   | list_calls(Date)
+  | fix(CrewNumber, Kind, Date, TimeOfDay)
+  | list_fixes(Date)
+  | list_waiting_fixes
 
 pub const help: Str = """
   For the crew:
@@ -46,6 +50,8 @@ pub const help: Str = """
     SHORT date                     list who is short of rest, as things now stand
     CALLS date                     list every call on a date
     CANCEL date who...             cancel the calls on a date that are still to come
+    FIX crew OUT date time         enter that they left then, for them to agree to
+    FIXES [date]                   list the fixes for a date, or all that are waiting
   Who is ALL, departments or crew numbers. A date is like 2027-03-02, and a time like 19:30.
   For anyone: HELP, QUIT
   OK
@@ -71,6 +77,9 @@ pub fn parse(line: [u8]) -> Request {
     "CANCEL" => :office(parse_cancel(arguments))
     "SHORT" => :office(:list_short(parse_only_date(arguments)))
     "CALLS" => :office(:list_calls(parse_only_date(arguments)))
+    "FIX" => :office(parse_fix(arguments))
+    "FIXES" if arguments.is_empty() => :office(:list_waiting_fixes)
+    "FIXES" => :office(:list_fixes(parse_only_date(arguments)))
     else => if command[0].is_digit() { parse_sign_out(words) } else { fail Refusal.unknown_command }
   }
 }
@@ -129,6 +138,12 @@ fn parse_call(arguments: [Str]) -> OfficeCommand {
 fn parse_cancel(arguments: [Str]) -> OfficeCommand {
   [date, _, ..] = arguments else fail Refusal.wrong_words
   :cancel(parse_date(date), parse_selection(arguments[1..]))
+}
+
+fn parse_fix(arguments: [Str]) -> OfficeCommand {
+  [number, kind_word, date, clock] = arguments else fail Refusal.wrong_words
+  kind = Kind.from_name(kind_word.lower_ascii()) else fail Refusal.wrong_words
+  :fix(parse_crew_number(number), kind, parse_date(date), parse_time(clock))
 }
 
 fn parse_selection(words: [Str]) -> Selection {

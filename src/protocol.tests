@@ -64,6 +64,13 @@ test "a call is for any mix of everyone, departments and crew numbers" {
   expect parse("CALL 2027-03-02 7:00") fails :wrong_words
 }
 
+test "FIX takes a crew number, a kind that it knows, a date and a time" {
+  expect parse("FIX 2 Out 2027-03-01 7:00") is :office(:fix(2, :out, ..))
+  expect parse(
+    "FIX {each("2 OUT 7:00", "2 IN 2027-03-01 7:00", "2 OUT 2027-03-01 7:00 1")}"
+  ) fails :wrong_words
+}
+
 test "any line is parsed or refused" (line: List<u8>) {
   _ = parse(line) catch _ { return }
 }

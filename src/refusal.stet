@@ -27,6 +27,10 @@ pub table Refusal    | message: Str {
   no_such_wrap       | "Your department has no wrap at that time to take back."
   too_many_wraps     | "That's too many wraps for one day."
   call_passed        | "That call time has already passed. Check the date."
+  fix_out_of_reach   | "A fix's time, after any rounding, has to be before now, by at most 14 days."
+  already_out        | "That person already has that out time."
+  fix_waiting        | "The same fix is already waiting."
+  too_many_fixes     | "There are no more fix numbers."
   not_saved          | "That couldn't be saved, so nothing changed. Try again."
   maybe_saved        | "That may not have been saved. Send it again."
 }

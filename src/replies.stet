@@ -3,6 +3,7 @@ import time { Date }
 import zone { Zone }
 import ./call_sheet { Entry }
 import ./crew { CrewNumber, Member }
+import ./fixes { FixEntry }
 import ./local_time
 import ./rest { Turnaround, Verdict }
 
@@ -94,6 +95,23 @@ pub fn totals(sheet: [Entry], date: Date) -> Text {
   })
 
   "On {date}: {counts.join(", ")}."
+}
+
+pub fn fix_line(entry: FixEntry, time_zone: Zone) -> Text {
+  fix = entry.fix
+  what = "{fix.change.kind().name} {local_time.show(time_zone, fix.change.at())}"
+  entered = "entered {local_time.show(time_zone, fix.entered_at)}"
+  status = match fix.answer {
+    some(answer) => "{answer.outcome.name} {local_time.show(time_zone, answer.at)}"
+    none => "waiting"
+  }
+
+  "FIX {entry.number} for {who(fix.crew, entry.member)}: {what}; {entered}; {status}"
+}
+
+pub fn fix_list(entries: [FixEntry], time_zone: Zone) -> Text {
+  lines = entries.map(entry => fix_line(entry, time_zone))
+  listing(lines, "{entries.size.with_noun("fix", "fixes")}.")
 }
 
 // **No line about a member depends on their PIN's hash,** from which a short PIN could be found.

@@ -6,6 +6,7 @@ import server/rules
 import server/saved_state
 import server/store
 import ./crew { CrewNumber, Department, Detail, Member, Selection }
+import ./fixes { Change, Fix, FixEntry, FixNumber }
 import ./out_times { SignOut }
 import ./pins { RightPin }
 import ./refusal { Refusal }
@@ -24,6 +25,12 @@ pub Calls is store.Row {
   fn upgrade(take old: Moment) -> Calls { Calls { times: [old] } }
 }
 
+pub data FixIndexes { crew: store.Index<CrewNumber> }
+
+pub FixIndexes is store.Indexes<FixNumber, Fix> {
+  fn add_keys(edit self, _number: FixNumber, fix: Fix) { @crew.add(fix.crew) }
+}
+
 pub type State {
   pub readonly members: store.Table<CrewNumber, Member> = store.Table(),
   // By person and out time, so that a sign-out that's sent twice is recorded once.
@@ -33,6 +40,7 @@ pub type State {
   // The wraps that have been taken back, under the keys that they still have in `wraps`.
   pub readonly unwraps: store.Table<(Department, Int), Unwrap> = store.Table(),
   pub readonly calls: store.Table<(CrewNumber, Date), Calls> = store.Table(),
+  pub readonly fixes: store.Table<FixNumber, Fix, store.InMemory, FixIndexes> = store.Table(),
 }
 
 pub State is store.Tables
@@ -85,6 +93,15 @@ pub State is saved_state.Stored {
 
     kept_passed_calls_stay = tx.keeps_rule("a passed call is never removed", passed_calls_stay)
     proved require kept_passed_calls_stay
+
+    fixes_stay = after.fixes.all_changes(before.fixes, (_, was, row) => {
+      fix = row else return false
+      if was is some(earlier) { earlier == Fix { ..fix, answer: none } } else { fix.is_waiting() }
+    })
+
+    kept_fixes_stay =
+      tx.keeps_rule("a fix starts out waiting, and only changes by one answer", fixes_stay)
+    proved require kept_fixes_stay
   }
 }
 
@@ -490,4 +507,39 @@ spec fn State.knows_all(self, selection: Selection) -> Bool {
   knows_numbers and every department in selection.departments {
     any number: CrewNumber { @members.row(number)?.department == department }
   }
+}
+
+// ## Fixes
+
+// Returns the person's fixes, by number.
+pub fn State.fixes_of(self, number: CrewNumber) -> List<(FixNumber, Fix)> {
+  @fixes.all_with_key(it => it.crew, number).to_list()
+}
+
+// Returns everyone's fixes that pass the test, by number.
+pub fn State.fixes_where(self, is_wanted: fn(Fix) -> Bool) -> List<FixEntry> {
+  @fixes.all().to_list().filter_map(((number, fix)) => {
+    if is_wanted(fix) { @fix_entry(number, fix) } else { none }
+  })
+}
+
+fn State.fix_entry(self, number: FixNumber, fix: Fix) -> FixEntry {
+  member = @members.get(fix.crew) else panic("a fix is for a member, and none is ever removed")
+  FixEntry { number, fix, member }
+}
+
+pub fn State.enter_fix(edit self, number: CrewNumber, given: Change, now: Moment) -> FixEntry {
+  member = @member(number)
+  if not given.is_in_reach(now) { fail Refusal.fix_out_of_reach }
+  if @sign_outs.has((number, given.at())) { fail Refusal.already_out }
+  if @fixes_of(number).any(((_, fix)) => fix.is_waiting_for(given)) { fail Refusal.fix_waiting }
+
+  next = FixNumber.of(@fixes.size() + 1) else fail Refusal.too_many_fixes
+  change: Change = match given {
+    :out(record) => :out(record.with_department(member.department))
+  }
+
+  fix = Fix { crew: number, change, entered_at: now }
+  @fixes.insert(next, fix)
+  FixEntry { number: next, fix, member }
 }

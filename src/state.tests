@@ -5,7 +5,8 @@ const first_day = Date.parse("1970-01-01") else panic("not a date")
 fn hour(count: Int) -> Moment { Moment.from_seconds(3_600 * count) }
 
 // Returns whether the rules allow this edit, starting from a State with one member, one sign-out,
-// one wrap, one that was taken back, a call that has just passed and one that's due now.
+// one wrap, one that was taken back, a call that has just passed, one that's due now, a waiting fix
+// and a disputed one.
 fn is_allowed(make_edit: fn(edit State)) -> Bool {
   var before = State {}
   before.add_member(1, Member { name: "Cy", department: "grip", pin_hash: "hash" })
@@ -15,6 +16,8 @@ fn is_allowed(make_edit: fn(edit State)) -> Bool {
   before.wraps.insert(("camera", 0), wrap)
   before.unwraps.insert(("camera", 0), Unwrap { taken_back_at: hour(0), taken_back_by: 1 })
   before.calls.insert((1, first_day), Calls { times: [hour(-1), hour(0)] })
+  before.fixes.insert(1, fix_with(none))
+  before.fixes.insert(2, fix_with(:disputed))
 
   var after = copy before, tx = saved_state.fake_tx("", Moment.epoch())
   make_edit(edit after)
@@ -68,6 +71,43 @@ test "a call can be removed until it has passed" {
   expect is_allowed(state => state.calls.put((1, first_day), Calls { times: [hour(-1)] }))
   expect not is_allowed(state => state.calls.put((1, first_day), Calls { times: [hour(0)] }))
   expect not is_allowed(state => state.calls.remove((1, first_day)))
+}
+
+// ## Fixes
+
+fn left_at(at: Moment) -> Change { :out(SignOut(at, 0)) }
+
+fn fix_with(outcome: fixes.Outcome?) -> Fix {
+  answer = outcome.map(it => fixes.Answer { outcome: it, at: hour(0) })
+  Fix { crew: 1, change: left_at(hour(-2)), entered_at: hour(-1), answer }
+}
+
+test "a fix starts out waiting, can be answered once, and can't otherwise be changed or removed" {
+  expect is_allowed(state => state.fixes.put(3, fix_with(none)))
+  expect is_allowed(state => state.fixes.put(1, fix_with(:agreed)))
+  expect not is_allowed(state => state.fixes.put(3, fix_with(:agreed)))
+  expect not is_allowed(state => state.fixes.put(2, fix_with(:agreed)))
+  expect not is_allowed(state => state.fixes.put(2, fix_with(none)))
+  expect not is_allowed(state => state.fixes.put(1, Fix { ..fix_with(:agreed), crew: 2 }))
+  for number in [1, 2] { expect not is_allowed(state => state.fixes.remove(number)) }
+}
+
+test "a fix's rounded time is before now, by at most 14 days" {
+  var state = state_with_a_call()
+  now = hour(1_000)
+  expect state.enter_fix(1, left_at(now - 5m), now) fails :fix_out_of_reach
+  expect state.enter_fix(1, left_at(now - 5m), now + 1us).number == 1
+  expect state.enter_fix(1, left_at(now - 336h - 5m), now + 1us) fails :fix_out_of_reach
+  expect state.enter_fix(1, left_at(now - 336h - 5m), now).number == 2
+}
+
+test "no fix gets a number that's long enough to be a PIN" {
+  var state = state_with_a_call()
+  other = Fix { crew: 2, change: left_at(hour(0)), entered_at: hour(1) }
+  for number in 1..99_999 { state.fixes.insert(number, other) }
+
+  expect state.enter_fix(1, left_at(hour(1)), hour(3)).number == 99_999
+  expect state.enter_fix(1, left_at(hour(2)), hour(3)) fails :too_many_fixes
 }
 
 // ## Records that an earlier release saved
