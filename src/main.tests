@@ -937,6 +937,96 @@ test "a date's fixes go by their local time after rounding, and are listed by nu
   })
 }
 
+// ## Answering fixes
+
+const no_such_fix = "ERR There's no fix with that number for you to answer or withdraw."
+const not_waiting = "ERR That fix has already been answered or withdrawn."
+
+// Sends the office's line at that time.
+fn office_at(at: Str, line: Str) -> Text {
+  set_clock("{at}:00")
+  office(line)
+}
+
+test "a fix is agreed, disputed or withdrawn once and for all, and that's logged" {
+  answers = ["AGREE 2 222333 1", "DISPUTE 2 222333 1", "WITHDRAW 1"]
+  (line, outcome) =
+    each((answers[0], "agreed"), (answers[1], "disputed"), (answers[2], "withdrawn"))
+  with_crew(() => {
+    _ = office_at("03-01T19:30", "FIX 2 OUT 2027-03-01 19:01")
+    since = checkpoint()
+    answered = "{forgot}; {outcome} Tue 2027-03-02 06:50 UTC"
+    expect office_at("03-02T06:50", line) == "OK {answered}"
+    expect since.was_logged(`"msg":"fix ` + outcome + `","fix":"1","crew":"2","kind":"out"`)
+
+    for again in answers { expect office(again) == not_waiting }
+    expect office("FIXES 2027-03-01") == "{answered}\nOK 1 fix."
+    for list in ["FIXES", "MINE 2 222333"] { expect office(list) == "OK 0 fixes." }
+  })
+}
+
+test "a sign-out's reply counts that person's waiting fixes" {
+  with_crew(() => {
+    for fix in ["2 OUT 2027-02-28 19:00", "1 OUT 2027-02-28 19:00", "2 OUT 2027-02-28 20:00"] {
+      expect office("FIX {fix}").starts_with("OK")
+    }
+
+    out = "OK 2 Bo (camera) is out at Mon 2027-03-01 09:06 UTC."
+    expect verdicts("MINE 2 222333") == ["FIX 1", "FIX 3"]
+    expect send("bo", "2 222333") == "{out} You have 2 fixes to answer. See MINE."
+    expect send("bo", "DISPUTE 2 222333 3").starts_with("OK")
+    expect send("bo", "2 222333") == "{out} You have 1 fix to answer. See MINE."
+    expect send("bo", "AGREE 2 222333 1").starts_with("OK")
+    expect send("bo", "2 222333") == out
+  })
+}
+
+test "a fix is answered only with its own person's PIN, and withdrawn only by the office" {
+  with_crew(() => {
+    since = checkpoint()
+    expect office_at("03-01T19:30", "FIX 2 OUT 2027-03-01 19:00").ends_with("; waiting")
+    saved = scenarios.stored_rows()
+    for (line, reply) in [
+      ("AGREE 2 999999 1", wrong_pin),
+      ("DISPUTE 2 999999 1", wrong_pin),
+      ("AGREE 1 111222 1", no_such_fix),
+      ("DISPUTE 1 111222 1", no_such_fix),
+      ("AGREE 2 222333 2", no_such_fix),
+      ("AGREE 2 222333 222333", "ERR A fix number is from 1 to 99,999."),
+      ("FIX 2 OUT 2027-03-01 18:00", office_only),
+      ("FIXES", office_only),
+      ("FIXES 2027-03-01", office_only),
+      ("WITHDRAW 1", office_only),
+      ("MINE 2 999999", wrong_pin),
+      ("MINE 1 111222", "OK 0 fixes."),
+    ] {
+      expect send(line, line) == reply
+    }
+
+    expect office("WITHDRAW 2") == no_such_fix
+    expect scenarios.stored_rows() == saved
+    expect verdicts("FIXES") == ["FIX 1"]
+    for pin in ["111222", "222333", "999999"] {
+      expect since.places_reached(pin) == [] and count_writes_containing(pin) == 0
+    }
+  })
+}
+
+test "an old PIN can't answer a fix, even if it was checked while the new one was being saved" {
+  with_crew(() => {
+    expect office("FIX 2 OUT 2027-02-28 19:00").starts_with("OK")
+    set_disk_fault(:slow(2s))
+    (_, reply) = tasks.all(
+      () => send("office", "SET 2 PIN 999000"),
+      () => {
+        wait(1s)
+        send("bo", "AGREE 2 222333 1")
+      },
+    )
+    expect reply == wrong_pin
+  })
+}
+
 // ## Against the plain model
 
 const departments: List<Text> = ["camera", "grip"]

@@ -8,7 +8,7 @@ import server/credentials
 import server/saved_state
 import ./call_sheet
 import ./crew { CrewNumber, Detail, Member, Selection }
-import ./fixes { Kind }
+import ./fixes { FixNumber, Kind }
 import ./local_time
 import ./out_times { SignOut }
 import ./pins { Pin }
@@ -81,6 +81,7 @@ pub fn run(_signed_in: SignedIn, command: OfficeCommand, time_zone: Zone) -> Tex
       replies.listing(replies.call_lines(sheet, time_zone), replies.totals(sheet, date))
     }
     :fix(number, kind, date, time_of_day) => enter_fix(number, kind, date, time_of_day, time_zone)
+    :withdraw(number) => withdraw_fix(number, time_zone)
     :list_fixes(date) => list_fixes(database.state(), date, time_zone)
     :list_waiting_fixes =>
       replies.fix_list(database.state().fixes_where(fix => fix.is_waiting()), time_zone)
@@ -152,6 +153,12 @@ fn enter_fix(
 
   entry = save((state, now) => state.enter_fix(number, :out(record), now))
   entry.log("fix entered")
+  "OK {replies.fix_line(entry, time_zone)}"
+}
+
+fn withdraw_fix(number: FixNumber, time_zone: Zone) -> Text {
+  entry = save((state, now) => state.withdraw_fix(number, now))
+  entry.log("fix withdrawn")
   "OK {replies.fix_line(entry, time_zone)}"
 }
 

@@ -6,6 +6,7 @@ import zone { Zone }
 import server/rate
 import server/saved_state
 import ./crew { CrewNumber, Department }
+import ./fixes { FixNumber }
 import ./local_time
 import ./out_times { SignOut }
 import ./pins { Pin, RightPin }
@@ -28,12 +29,14 @@ pub fn run(
   // **A wrong PIN changes no record.**
   claim before saved_state.Database.change(_, _, _) { pins.Pin.check(number: number) returned _ }
 
-  // **A command that's accepted has been saved.**
+  // **A command that's accepted has been saved,** unless it only asks for a list.
   claim if succeeds {
-    save returned _ and match command {
-      :sign_out => State.sign_out returned _
-      :wrap(_, _) => State.post_wrap returned _
-      :unwrap(_, _) => State.take_back_wrap returned _
+    match command {
+      :sign_out => save returned _ and State.sign_out returned _
+      :wrap(_, _) => save returned _ and State.post_wrap returned _
+      :unwrap(_, _) => save returned _ and State.take_back_wrap returned _
+      :answer(_, _) => save returned _ and State.answer_fix returned _
+      :list_own_fixes => save never called
     }
   }
 
@@ -73,6 +76,8 @@ pub fn run(
       post_wrap(signer, wrap_time(date, time_of_day, now, time_zone), now, time_zone)
     :unwrap(date, time_of_day) =>
       take_back_wrap(signer, wrap_time(date, time_of_day, now, time_zone), now, time_zone)
+    :list_own_fixes => replies.fix_list(database.state().fixes_to_answer(signer), time_zone)
+    :answer(fix, agrees) => answer_fix(signer, fix, agrees, time_zone)
   }
 }
 
@@ -85,9 +90,23 @@ fn read_clock() -> Moment {
 
 fn sign_out(signer: RightPin, now: Moment, time_zone: Zone) -> Text {
   record = SignOut(now, time_zone.offset_at(now).seconds)
-  member = save((state, _) => state.sign_out(signer, record))
+  (member, waiting) =
+    save((state, _) => (state.sign_out(signer, record), state.fixes_to_answer(signer).size))
   logging.info("signed out", [("crew", "{signer.number}"), ("out_at", "{record.out_at}")])
-  "OK {replies.who(signer.number, member)} is out at {local_time.show(time_zone, record.out_at)}."
+
+  out_at = local_time.show(time_zone, record.out_at)
+  var reply = "OK {replies.who(signer.number, member)} is out at {out_at}."
+  if waiting > 0 {
+    reply += " You have {waiting.with_noun("fix", "fixes")} to answer. See MINE."
+  }
+
+  reply
+}
+
+fn answer_fix(signer: RightPin, number: FixNumber, agrees: Bool, time_zone: Zone) -> Text {
+  entry = save((state, now) => state.answer_fix(signer, number, agrees, now))
+  entry.log(if agrees { "fix agreed" } else { "fix disputed" })
+  "OK {replies.fix_line(entry, time_zone)}"
 }
 
 fn wrap_time(date: Date?, time_of_day: TimeOfDay, now: Moment, time_zone: Zone) -> Moment {

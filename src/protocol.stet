@@ -2,7 +2,7 @@
 import time { Date, TimeOfDay }
 import server/credentials
 import ./crew { CrewNumber, Department, Detail, Name, Selection }
-import ./fixes { Kind }
+import ./fixes { FixNumber, Kind }
 import ./pins { Pin }
 import ./refusal { Refusal }
 import ./rest { MinimumRest }
@@ -14,7 +14,12 @@ pub type Request =
   | sign_in(credentials.Password)
   | office(OfficeCommand)
 
-pub type CrewCommand = sign_out | wrap(Date?, TimeOfDay) | unwrap(Date?, TimeOfDay)
+pub type CrewCommand =
+  | sign_out
+  | wrap(Date?, TimeOfDay)
+  | unwrap(Date?, TimeOfDay)
+  | list_own_fixes
+  | answer(fix: FixNumber, agrees: Bool)
 
 pub type OfficeCommand =
   | add(number: CrewNumber, pin: Pin, department: Department, name: Name)
@@ -27,6 +32,7 @@ pub type OfficeCommand =
   | list_short(Date)
   | list_calls(Date)
   | fix(CrewNumber, Kind, Date, TimeOfDay)
+  | withdraw(FixNumber)
   | list_fixes(Date)
   | list_waiting_fixes
 
@@ -35,6 +41,9 @@ pub const help: Str = """
     crew pin                       sign out (OUT crew pin does the same)
     WRAP crew pin [date] time      post your department's wrap, if you're its head
     UNWRAP crew pin [date] time    take back your department's posts of that time
+    MINE crew pin                  list the fixes that are waiting for your answer
+    AGREE crew pin fix             agree to one, so that it counts
+    DISPUTE crew pin fix           dispute one, so that it never does
   For the office:
     OFFICE password                sign in, before any of the rest
     ADD crew pin department name   add someone to the crew
@@ -51,6 +60,7 @@ pub const help: Str = """
     CALLS date                     list every call on a date
     CANCEL date who...             cancel the calls on a date that are still to come
     FIX crew OUT date time         enter that they left then, for them to agree to
+    WITHDRAW fix                   withdraw a fix that's still waiting
     FIXES [date]                   list the fixes for a date, or all that are waiting
   Who is ALL, departments or crew numbers. A date is like 2027-03-02, and a time like 19:30.
   For anyone: HELP, QUIT
@@ -65,9 +75,12 @@ pub fn parse(line: [u8]) -> Request {
   match command.upper_ascii() {
     "HELP" => :help
     "QUIT" => :quit
-    "OUT" => parse_sign_out(arguments)
+    "OUT" => parse_plain(arguments, :sign_out)
     "WRAP" => parse_wrap(arguments, (date, time_of_day) => :wrap(date, time_of_day))
     "UNWRAP" => parse_wrap(arguments, (date, time_of_day) => :unwrap(date, time_of_day))
+    "MINE" => parse_plain(arguments, :list_own_fixes)
+    "AGREE" => parse_answer(arguments, agrees: true)
+    "DISPUTE" => parse_answer(arguments, agrees: false)
     "OFFICE" => :sign_in(parse_password(text[command.size..].trim()))
     "ADD" => :office(parse_add(arguments))
     "SET" => :office(parse_set(arguments))
@@ -78,15 +91,23 @@ pub fn parse(line: [u8]) -> Request {
     "SHORT" => :office(:list_short(parse_only_date(arguments)))
     "CALLS" => :office(:list_calls(parse_only_date(arguments)))
     "FIX" => :office(parse_fix(arguments))
+    "WITHDRAW" => :office(parse_withdraw(arguments))
     "FIXES" if arguments.is_empty() => :office(:list_waiting_fixes)
     "FIXES" => :office(:list_fixes(parse_only_date(arguments)))
-    else => if command[0].is_digit() { parse_sign_out(words) } else { fail Refusal.unknown_command }
+    _ if command[0].is_digit() => parse_plain(words, :sign_out)
+    else => fail Refusal.unknown_command
   }
 }
 
-fn parse_sign_out(arguments: [Str]) -> Request {
+// Reads a command that takes only a crew number and a PIN.
+fn parse_plain(arguments: [Str], command: CrewCommand) -> Request {
   [number, pin] = arguments else fail Refusal.wrong_words
-  :crew(parse_crew_number(number), parse_pin(pin), :sign_out)
+  :crew(parse_crew_number(number), parse_pin(pin), command)
+}
+
+fn parse_answer(arguments: [Str], agrees: Bool) -> Request {
+  [number, pin, fix] = arguments else fail Refusal.wrong_words
+  :crew(parse_crew_number(number), parse_pin(pin), :answer(parse_fix_number(fix), agrees))
 }
 
 fn parse_wrap(arguments: [Str], to_command: fn(Date?, TimeOfDay) -> CrewCommand) -> Request {
@@ -146,6 +167,11 @@ fn parse_fix(arguments: [Str]) -> OfficeCommand {
   :fix(parse_crew_number(number), kind, parse_date(date), parse_time(clock))
 }
 
+fn parse_withdraw(arguments: [Str]) -> OfficeCommand {
+  [fix] = arguments else fail Refusal.wrong_words
+  :withdraw(parse_fix_number(fix))
+}
+
 fn parse_selection(words: [Str]) -> Selection {
   var selection = Selection {}
   for word in words {
@@ -201,6 +227,12 @@ fn parse_crew_number(word: Str) -> CrewNumber {
   if pins.may_be_in(word) { fail Refusal.bad_crew_number }  // A PIN may begin with zeros.
   number = word.parse_digits(10) else fail Refusal.bad_crew_number
   CrewNumber.of(number) else fail Refusal.bad_crew_number
+}
+
+fn parse_fix_number(word: Str) -> FixNumber {
+  if pins.may_be_in(word) { fail Refusal.bad_fix_number }
+  number = word.parse_digits(10) else fail Refusal.bad_fix_number
+  FixNumber.of(number) else fail Refusal.bad_fix_number
 }
 
 fn parse_pin(word: Str) -> Pin { pins.parse(word) else fail Refusal.bad_pin }

@@ -71,6 +71,16 @@ test "FIX takes a crew number, a kind that it knows, a date and a time" {
   ) fails :wrong_words
 }
 
+test "a fix number is never something that could be a PIN" {
+  expect parse("WITHDRAW 99999") is :office(:withdraw(99_999))
+  expect parse(
+    "{each("WITHDRAW", "AGREE 2 482193")} {each("0", "-1", "one", "100000", "000001")}"
+  ) fails :bad_fix_number
+  expect parse(
+    each("WITHDRAW", "WITHDRAW 1 2", "AGREE 2 482193", "MINE 2 482193 1")
+  ) fails :wrong_words
+}
+
 test "any line is parsed or refused" (line: List<u8>) {
   _ = parse(line) catch _ { return }
 }

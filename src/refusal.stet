@@ -6,6 +6,7 @@ pub table Refusal    | message: Str {
   too_long           | "That line is too long."
   full               | "The server is full. Try again."
   bad_crew_number    | "A crew number is from 1 to 9999."
+  bad_fix_number     | "A fix number is from 1 to 99,999."
   bad_name           | "A name is up to 200 bytes of printable text, with no PIN in it."
   bad_department     | "A department is up to 40 letters, digits and hyphens, but not ALL or a PIN."
   bad_pin            | "A PIN is 6 to 12 digits."
@@ -31,6 +32,8 @@ pub table Refusal    | message: Str {
   already_out        | "That person already has that out time."
   fix_waiting        | "The same fix is already waiting."
   too_many_fixes     | "There are no more fix numbers."
+  no_such_fix        | "There's no fix with that number for you to answer or withdraw."
+  fix_not_waiting    | "That fix has already been answered or withdrawn."
   not_saved          | "That couldn't be saved, so nothing changed. Try again."
   maybe_saved        | "That may not have been saved. Send it again."
 }

@@ -6,7 +6,7 @@ import server/rules
 import server/saved_state
 import server/store
 import ./crew { CrewNumber, Department, Detail, Member, Selection }
-import ./fixes { Change, Fix, FixEntry, FixNumber }
+import ./fixes { Answer, Change, Fix, FixEntry, FixNumber, Outcome }
 import ./out_times { SignOut }
 import ./pins { RightPin }
 import ./refusal { Refusal }
@@ -166,9 +166,14 @@ pub spec fn State.differs_only_in_members(self, other: State) -> Bool {
 // ## What the crew record
 
 // The PIN was checked before this change began, so the office may have replaced it since.
-fn State.signing_member(self, signer: RightPin) -> Member {
+fn State.pin_holder(self, signer: RightPin) -> Member {
   member = @members.get(signer.number) else fail Refusal.wrong_pin
   if member.pin_hash != signer.pin_hash { fail Refusal.wrong_pin }
+  member
+}
+
+fn State.signing_member(self, signer: RightPin) -> Member {
+  member = @pin_holder(signer)
   if not member.is_active { fail Refusal.not_active }
   member
 }
@@ -542,4 +547,35 @@ pub fn State.enter_fix(edit self, number: CrewNumber, given: Change, now: Moment
   fix = Fix { crew: number, change, entered_at: now }
   @fixes.insert(next, fix)
   FixEntry { number: next, fix, member }
+}
+
+pub fn State.fixes_to_answer(self, signer: RightPin) -> List<FixEntry> {
+  member = @pin_holder(signer)
+  waiting = @fixes_of(signer.number).filter(((_, fix)) => fix.is_waiting())
+  waiting.map(((number, fix)) => FixEntry { number, fix, member })
+}
+
+// Someone who has left the crew can still answer.
+pub fn State.answer_fix(
+  edit self,
+  signer: RightPin,
+  number: FixNumber,
+  agrees: Bool,
+  now: Moment,
+) -> FixEntry {
+  _ = @pin_holder(signer)
+  if @fixes.get(number)?.crew != signer.number { fail Refusal.no_such_fix }
+  @close_fix(number, if agrees { :agreed } else { :disputed }, now)
+}
+
+pub fn State.withdraw_fix(edit self, number: FixNumber, now: Moment) -> FixEntry {
+  @close_fix(number, :withdrawn, now)
+}
+
+fn State.close_fix(edit self, number: FixNumber, outcome: Outcome, now: Moment) -> FixEntry {
+  var fix = @fixes.get(number) else fail Refusal.no_such_fix
+  if not fix.is_waiting() { fail Refusal.fix_not_waiting }
+  fix.answer = Answer { outcome, at: now }
+  @fixes.put(number, fix)
+  @fix_entry(number, fix)
 }
