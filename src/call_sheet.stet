@@ -1,12 +1,20 @@
 // Sets each call on a date beside the records that the person's rest counts from.
 import time { Date }
 import ./crew { CrewNumber, Department, Member }
+import ./fixes { Changes }
 import ./out_times { SignOut }
 import ./rest { Turnaround }
 import ./state { State }
 import ./wraps { Post }
 
-pub data Entry { number: CrewNumber, member: Member, turnaround: Turnaround }
+pub data Entry {
+  number: CrewNumber,
+  member: Member,
+  turnaround: Turnaround,
+  unfixed: Turnaround,  // as it would be without their fixes
+}
+
+pub fn Entry.is_fixed(self) -> Bool { not @turnaround.reads_like(@unfixed) }
 
 type PostsByDepartment = Map<Department, List<Post>>
 
@@ -44,19 +52,38 @@ fn entries_for(
   claim every entry in result { entry.matches_records(state, date) }
 
   state.call_times(number, date).map(call => {
-    out = last_sign_out(state, number, call)
-    previous = previous_call(state, number, date, call)
-    department = rest.wrap_department(out, previous, member.department)
-    turnaround = Turnaround {
-      call,
-      minimum: member.minimum_rest,
-      out,
-      wrap: standing_wrap(state, department, posts.get(department) else [], call),
-      previous_call: previous,
+    their_fixes = state.fixes_of(number)
+    unfixed = turnaround_for(state, date, number, member, posts, call, [])
+    agreed = fixes.counted(their_fixes, :agreed)
+    turnaround = if agreed.is_empty() {
+      unfixed
+    } else {
+      turnaround_for(state, date, number, member, posts, call, agreed)
     }
 
-    Entry { number, member, turnaround }
+    Entry { number, member, turnaround, unfixed }
   })
+}
+
+fn turnaround_for(
+  state: State,
+  date: Date,
+  number: CrewNumber,
+  member: Member,
+  posts: PostsByDepartment,
+  call: Moment,
+  changes: Changes,
+) -> Turnaround {
+  out = last_sign_out(state, number, changes, call)
+  previous = previous_call(state, number, date, call)
+  department = rest.wrap_department(out, previous, member.department)
+  Turnaround {
+    call,
+    minimum: member.minimum_rest,
+    out,
+    wrap: standing_wrap(state, department, posts.get(department) else [], call),
+    previous_call: previous,
+  }
 }
 
 pub fn not_rested(sheet: [Entry]) -> List<Entry> {
@@ -72,8 +99,15 @@ pub fn not_rested(sheet: [Entry]) -> List<Entry> {
   sheet.filter(entry => entry.turnaround.verdict() is not :rested)
 }
 
+// An OUT counts as a sign-out, but the person's own comes first if they have the same out time.
+fn last_sign_out(state: State, number: CrewNumber, changes: Changes, call: Moment) -> SignOut? {
+  own = last_own_sign_out(state, number, call)
+  entered = fixes.last_out(changes, call) else return own
+  if own is some(record) and record.out_at >= entered.out_at { own } else { entered }
+}
+
 // It's the real time that puts a sign-out before the call, and not the rounded one.
-fn last_sign_out(state: State, number: CrewNumber, call: Moment) -> SignOut? {
+fn last_own_sign_out(state: State, number: CrewNumber, call: Moment) -> SignOut? {
   claim is_last_sign_out(state, number, call, result)
 
   for row in state.sign_outs.all().under(number).through((number, call + 6m)).reversed() {

@@ -62,3 +62,53 @@ pub fn FixEntry.log(self, event: LogLine) {
     ("at", "{@fix.change.at()}"),
   ])
 }
+
+// ## What fixes amount to
+
+// Which of someone's fixes are counted.
+pub type View = unfixed | agreed
+
+// The changes that one person's fixes make in some view, each with its fix's number.
+pub type Changes = List<(FixNumber, Change)>
+
+fn Fix.counts_in(self, view: View) -> Bool {
+  match view {
+    :unfixed => false
+    :agreed => @answer?.outcome == :agreed
+  }
+}
+
+pub fn counted(fixes: [(FixNumber, Fix)], view: View) -> Changes {
+  fixes.filter_map(((number, fix)) => if fix.counts_in(view) { (number, fix.change) } else { none })
+}
+
+// Returns the last of the OUTs that were made by the call. Of two with one out time, it's the first
+// to be entered.
+pub fn last_out(changes: Changes, call: Moment) -> SignOut? {
+  var last: (FixNumber, SignOut)? = none
+  for (number, change) in reverse changes {
+    :out(record) = change
+    if record.signed_at > call { continue }
+    if last is some((n, it)) and (it.out_at, number) >= (record.out_at, n) { continue }
+    last = (number, record)
+  }
+
+  last?.1
+}
+
+// An out time as OUTS shows it.
+pub data OutTime {
+  at: Moment,
+  source: FixNumber?,  // none if it's the person's own sign-out
+}
+
+// Returns someone's own out times along with those of their OUTs, in order of time and then of fix.
+pub fn out_times(own: [Moment], changes: Changes) -> List<OutTime> {
+  var times = own.map(at => OutTime { at, source: none })
+  for (number, change) in changes {
+    :out(record) = change
+    times.push(OutTime { at: record.out_at, source: number })
+  }
+
+  times.sorted_by(time => time.at)
+}

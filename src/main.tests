@@ -1027,6 +1027,75 @@ test "an old PIN can't answer a fix, even if it was checked while the new one wa
   })
 }
 
+// ## Fixes that count
+
+test "someone who forgot to sign out is rested once they agree to an OUT" {
+  with_bo_called(() => {
+    _ = office_at("03-01T19:30", "FIX 2 OUT 2027-03-01 19:01")
+    for list in ["MINE 2 222333", "FIXES"] {
+      expect office_at("03-02T06:50", list) == "{forgot}; waiting\nOK 1 fix."
+    }
+
+    expect send("bo", "AGREE 2 222333 1") == "OK {forgot}; agreed Tue 2027-03-02 06:50 UTC"
+    for connection in ["office", "later"] {
+      expect last_call_line("2027-03-02", connection)
+        == "RESTED 2 Bo (camera): call 07:00 UTC; rest from sign-out Mon 2027-03-01 19:06 UTC to Tue 2027-03-02 05:06 UTC; fixed"
+      expect office("OUTS 2027-03-01", connection)
+        == "OUT 2 Bo (camera): 19:06 UTC (fix 1)\nOK 1 signed out on 2027-03-01."
+      expect office("FIXES", connection) == "OK 0 fixes."
+      expect office("FIX 2 OUT 2027-03-01 19:05", connection) == already_out
+      power_loss()
+      start([])
+    }
+  })
+}
+
+// Enters a fix for Bo, who agrees to it.
+fn agree_to(fix: Str) {
+  number = office("FIX 2 {fix}").words().list()[2]
+  expect office("AGREE 2 222333 {number}").contains("; agreed ")
+}
+
+test "a line says that it's fixed only if it would otherwise read differently" {
+  with_crew(() => {
+    at_time("03-01T18:00", "2 222333")
+    at_time("03-01T19:00", "WRAP 1 111222 19:00")
+    expect verdicts("CALL 2027-03-02 07:00 2") == []
+    set_clock("03-02T08:00:00")
+    line = last_call_line()
+    expect line.contains("; rest from wrap Mon 2027-03-01 19:00 UTC to ")
+
+    // These are before the wrap, and after the call.
+    for fix in ["OUT 2027-03-01 18:30", "OUT 2027-03-02 07:01"] { agree_to(fix) }
+    expect last_call_line() == line
+
+    agree_to("OUT 2027-03-01 19:00")
+    expect last_call_line() == line.replace("from wrap", "from sign-out") + "; fixed"
+  })
+}
+
+test "it's the time that an OUT gives, and not the rounded one, that puts it before a call" {
+  with_monday_closed(() => {
+    expect verdicts("CALL 2027-03-02 07:03 2") == []
+    set_clock("03-02T08:00:00")
+    (clock, verdict) = each(("07:03", "SHORT 2"), ("07:04", "RESTED 2"))
+    agree_to("OUT 2027-03-02 {clock}")
+    expect verdicts("CALLS 2027-03-02") == [verdict]
+  })
+}
+
+test "an OUT keeps the department that the person was in as it was entered" {
+  with_bo_called(() => {
+    at_time("03-01T23:00", "WRAP 3 333444 23:00")
+    for line in ["FIX 2 OUT 2027-03-01 18:00", "SET 2 DEPARTMENT grip", "AGREE 2 222333 1"] {
+      expect office(line).starts_with("OK")
+    }
+
+    expect last_call_line()
+      == "RESTED 2 Bo (grip): call 07:00 UTC; rest from wrap Mon 2027-03-01 19:00 UTC to Tue 2027-03-02 05:00 UTC; fixed"
+  })
+}
+
 // ## Against the plain model
 
 const departments: List<Text> = ["camera", "grip"]

@@ -3,7 +3,7 @@ import time { Date }
 import zone { Zone }
 import ./call_sheet { Entry }
 import ./crew { CrewNumber, Member }
-import ./fixes { FixEntry }
+import ./fixes { FixEntry, OutTime }
 import ./local_time
 import ./rest { Turnaround, Verdict }
 
@@ -30,8 +30,13 @@ pub fn crew_list(members: [(CrewNumber, Member)]) -> Text {
   listing(lines, "{members.size} on the crew.")
 }
 
-pub fn outs_line(number: CrewNumber, member: Member, times: [Moment], time_zone: Zone) -> Text {
-  shown = times.map(at => local_time.show_without_date(time_zone, at))
+pub fn outs_line(number: CrewNumber, member: Member, times: [OutTime], time_zone: Zone) -> Text {
+  shown = times.map(time => {
+    var text = local_time.show_without_date(time_zone, time.at)
+    if time.source is some(fix) { text += " (fix {fix})" }
+    text
+  })
+
   "OUT {who(number, member)}: {shown.join(", ")}"
 }
 
@@ -73,13 +78,14 @@ fn call_line(entry: Entry, time_zone: Zone) -> Text {
   }
 
   verdict = entry.turnaround.verdict().name.upper_ascii()
-  "{verdict} {who(entry.number, entry.member)}: {explain(entry.turnaround, time_zone)}"
+  note = if entry.is_fixed() { "; fixed" } else { "" }
+  "{verdict} {who(entry.number, entry.member)}: {explain(entry.turnaround, time_zone)}{note}"
 }
 
 fn explain(turnaround: Turnaround, time_zone: Zone) -> Text {
   var text = "call {local_time.show_without_date(time_zone, turnaround.call)}"
   if turnaround.rest_start() is some(start) and turnaround.rest_end() is some(end) {
-    source = if turnaround.out?.out_at == start { "sign-out" } else { "wrap" }
+    source = if turnaround.rests_from_sign_out() { "sign-out" } else { "wrap" }
     text += "; rest from {source}"
     text += " {local_time.show(time_zone, start)} to {local_time.show(time_zone, end)}"
   }
@@ -118,10 +124,10 @@ pub fn fix_list(entries: [FixEntry], time_zone: Zone) -> Text {
 pub proof fn pin_hash_changes_no_line(
   entry: Entry,
   other: Entry,
-  times: [Moment],
+  times: [OutTime],
   time_zone: Zone,
 ) {
-  require other.number == entry.number, other.turnaround == entry.turnaround
+  require other == Entry { ..entry, member: other.member }
   require other.member == Member { ..entry.member, pin_hash: other.member.pin_hash }
 
   spec number = entry.number

@@ -34,6 +34,10 @@ pub fn Turnaround.rest_start(self) -> Moment? {
   max(out, wrap)
 }
 
+pub fn Turnaround.rests_from_sign_out(self) -> Bool {
+  @out is some(out) and @rest_start() == out.out_at
+}
+
 pub fn Turnaround.rest_end(self) -> Moment? {
   // **Someone is short exactly when their call comes before the end of their rest.** That leaves
   // out a call at the very last Moment, some 18,000 years from now, where the sum is clamped.
@@ -77,6 +81,15 @@ pub fn Turnaround.verdict(self) -> Verdict {
 
   if @rest_start() is some(start) and @call - start < 6m * @minimum { return :short }
   if @lacks_sign_out() or @lacks_wrap() { :unknown } else { :rested }
+}
+
+// Whether two versions of one call have the same verdict, rest and missing records.
+pub fn Turnaround.reads_like(self, other: Turnaround) -> Bool {
+  @verdict() == other.verdict()
+    and @rest_start() == other.rest_start()
+    and @rests_from_sign_out() == other.rests_from_sign_out()
+    and @lacks_sign_out() == other.lacks_sign_out()
+    and @lacks_wrap() == other.lacks_wrap()
 }
 
 pub spec fn Turnaround.is_too_soon_after(self, event: Moment?) -> Bool {

@@ -6,7 +6,7 @@ import server/rules
 import server/saved_state
 import server/store
 import ./crew { CrewNumber, Department, Detail, Member, Selection }
-import ./fixes { Answer, Change, Fix, FixEntry, FixNumber, Outcome }
+import ./fixes { Answer, Change, Fix, FixEntry, FixNumber, Outcome, OutTime }
 import ./out_times { SignOut }
 import ./pins { RightPin }
 import ./refusal { Refusal }
@@ -211,8 +211,13 @@ pub fn State.sign_out(edit self, signer: RightPin, record: SignOut) -> Member {
 }
 
 // Returns a person's out times from `start` up to, but not including, `end`.
-pub fn State.out_times(self, number: CrewNumber, start: Moment, end: Moment) -> List<Moment> {
-  @sign_outs.all().from((number, start)).before((number, end)).values().map(row => row.out_at)
+pub fn State.out_times(self, number: CrewNumber, start: Moment, end: Moment) -> List<OutTime> {
+  own = @sign_outs.all().from((number, start)).before((number, end)).values()
+  agreed = fixes.counted(@fixes_of(number), :agreed)
+  fixes.out_times(
+    own.map(row => row.out_at),
+    agreed.filter(((_, change)) => start <= change.at() < end),
+  )
 }
 
 // Returns every wrap that the department has posted and not taken back, from the oldest.
@@ -536,7 +541,7 @@ fn State.fix_entry(self, number: FixNumber, fix: Fix) -> FixEntry {
 pub fn State.enter_fix(edit self, number: CrewNumber, given: Change, now: Moment) -> FixEntry {
   member = @member(number)
   if not given.is_in_reach(now) { fail Refusal.fix_out_of_reach }
-  if @sign_outs.has((number, given.at())) { fail Refusal.already_out }
+  if not @out_times(number, given.at(), given.at() + 1us).is_empty() { fail Refusal.already_out }
   if @fixes_of(number).any(((_, fix)) => fix.is_waiting_for(given)) { fail Refusal.fix_waiting }
 
   next = FixNumber.of(@fixes.size() + 1) else fail Refusal.too_many_fixes
