@@ -7,14 +7,26 @@ import ./rest { Turnaround }
 import ./state { State }
 import ./wraps { Post }
 
+// One call, in each view of the person's fixes.
 pub data Entry {
   number: CrewNumber,
   member: Member,
-  turnaround: Turnaround,
-  unfixed: Turnaround,  // as it would be without their fixes
+  unfixed: Turnaround,
+  agreed: Turnaround,
+  with_waiting_outs: Turnaround,
 }
 
-pub fn Entry.is_fixed(self) -> Bool { not @turnaround.reads_like(@unfixed) }
+// Returns the one that's listed.
+pub fn Entry.turnaround(self) -> read Turnaround {
+  if @has_fix_waiting() { @with_waiting_outs } else { @agreed }
+}
+
+// A waiting fix only warns.
+pub fn Entry.has_fix_waiting(self) -> Bool {
+  @with_waiting_outs.verdict() is :short and not @with_waiting_outs.reads_like(@agreed)
+}
+
+pub fn Entry.is_fixed(self) -> Bool { not @agreed.reads_like(@unfixed) }
 
 type PostsByDepartment = Map<Department, List<Post>>
 
@@ -51,17 +63,24 @@ fn entries_for(
   claim has_calls_of(result, state, number, date)
   claim every entry in result { entry.matches_records(state, date) }
 
+  their_fixes = state.fixes_of(number)
+  agreed = fixes.counted(their_fixes, :agreed)
+  with_waiting_outs = fixes.counted(their_fixes, :with_waiting_outs)
   state.call_times(number, date).map(call => {
-    their_fixes = state.fixes_of(number)
     unfixed = turnaround_for(state, date, number, member, posts, call, [])
-    agreed = fixes.counted(their_fixes, :agreed)
-    turnaround = if agreed.is_empty() {
-      unfixed
-    } else {
-      turnaround_for(state, date, number, member, posts, call, agreed)
+    if their_fixes.is_empty() {
+      return Entry { number, member, unfixed, agreed: unfixed, with_waiting_outs: unfixed }
     }
 
-    Entry { number, member, turnaround, unfixed }
+    Entry {
+      number,
+      member,
+      unfixed,
+      agreed: turnaround_for(state, date, number, member, posts, call, agreed),
+      with_waiting_outs: turnaround_for(
+        state, date, number, member, posts, call, with_waiting_outs,
+      ),
+    }
   })
 }
 
@@ -89,14 +108,14 @@ fn turnaround_for(
 pub fn not_rested(sheet: [Entry]) -> List<Entry> {
   // **Everyone who is short or unknown is on the list, and nobody else is.**
   claim every entry in sheet {
-    if entry.turnaround.verdict() is :short | :unknown { result.has(entry) }
+    if entry.turnaround().verdict() is :short | :unknown { result.has(entry) }
   }
 
   claim every entry in result {
-    sheet.has(entry) and entry.turnaround.verdict() is not :rested
+    sheet.has(entry) and entry.turnaround().verdict() is not :rested
   }
 
-  sheet.filter(entry => entry.turnaround.verdict() is not :rested)
+  sheet.filter(entry => entry.turnaround().verdict() is not :rested)
 }
 
 // An OUT counts as a sign-out, but the person's own comes first if they have the same out time.
@@ -194,24 +213,24 @@ spec fn has_calls_of(sheet: [Entry], state: State, number: CrewNumber, date: Dat
 }
 
 spec fn Entry.is_for(self, number: CrewNumber, call: Moment) -> Bool {
-  @number == number and @turnaround.call == call
+  @number == number and @turnaround().call == call
 }
 
 spec fn Entry.matches_records(self, state: State, date: Date) -> Bool {
   opaque
-  call = @turnaround.call
+  call = @turnaround().call
   state.members.row(@number) == @member
     and state.has_call(@number, date, call)
-    and @turnaround.minimum == @member.minimum_rest
-    and is_last_sign_out(state, @number, call, @turnaround.out)
-    and is_standing_wrap(state, @department_that_counts(), call, @turnaround.wrap)
-    and is_previous_call(state, @number, date, call, @turnaround.previous_call)
+    and @turnaround().minimum == @member.minimum_rest
+    and is_last_sign_out(state, @number, call, @turnaround().out)
+    and is_standing_wrap(state, @department_that_counts(), call, @turnaround().wrap)
+    and is_previous_call(state, @number, date, call, @turnaround().previous_call)
 }
 
 // It's the one on the sign-out that ended their day, or else the one that they're in now.
 spec fn Entry.department_that_counts(self) -> Department {
-  out = @turnaround.out else return @member.department
-  if @turnaround.previous_call is some(previous) and out.signed_at <= previous {
+  out = @turnaround().out else return @member.department
+  if @turnaround().previous_call is some(previous) and out.signed_at <= previous {
     return @member.department
   }
 
@@ -339,7 +358,7 @@ pub proof fn late_leavers_are_listed(
         and is_sign_out_before(state, number, out, call)
         and call.micros() - out.micros() < member.minimum_rest * 360_000_000 {
       any entry in not_rested(sheet) {
-        entry.is_for(number, call) and entry.turnaround.verdict() is :short
+        entry.is_for(number, call) and entry.turnaround().verdict() is :short
       }
     }
   }
@@ -352,7 +371,7 @@ pub proof fn late_wraps_are_listed(state: State, date: Date, n: Int) {
   claim if entries(state, date) returns sheet {
     every entry in sheet {
       department = entry.department_that_counts()
-      call = entry.turnaround.call
+      call = entry.turnaround().call
       if state.live_wrap(department, n) is some(wrap)
           and 0 <= call.micros() - wrap.at.micros() < entry.member.minimum_rest * 360_000_000
           and every later: Int {
@@ -360,7 +379,7 @@ pub proof fn late_wraps_are_listed(state: State, date: Date, n: Int) {
               not are_near(wrap.at, other.at)
             }
           } {
-        not_rested(sheet).has(entry) and entry.turnaround.verdict() is :short
+        not_rested(sheet).has(entry) and entry.turnaround().verdict() is :short
       }
     }
   }
@@ -376,13 +395,13 @@ pub proof fn moves_change_no_verdict(
   later: Entry,
 ) {
   require moved.differs_only_in_members(state)
-  require later.is_for(entry.number, entry.turnaround.call)
+  require later.is_for(entry.number, entry.turnaround().call)
   require later.member.minimum_rest == entry.member.minimum_rest
-  require entry.turnaround.out?.department is not none and not entry.turnaround.lacks_sign_out()
+  require entry.turnaround().out?.department is not none and not entry.turnaround().lacks_sign_out()
 
   claim if entries(state, date) returns sheet and entries(moved, date) returns new_sheet {
     if sheet.has(entry) and new_sheet.has(later) {
-      later.turnaround.verdict() == entry.turnaround.verdict()
+      later.turnaround().verdict() == entry.turnaround().verdict()
     }
   }
 }
@@ -395,7 +414,7 @@ pub proof fn taken_back_wraps_change_no_entry(state: State, never_made: State, d
   claim if entries(state, date) returns sheet and entries(never_made, date) returns other_sheet {
     every entry in sheet {
       every other in other_sheet {
-        if other.is_for(entry.number, entry.turnaround.call) { other == entry }
+        if other.is_for(entry.number, entry.turnaround().call) { other == entry }
       }
     }
   }
@@ -406,7 +425,7 @@ pub proof fn taken_back_wraps_change_no_entry(state: State, never_made: State, d
 pub proof fn open_days_are_listed(state: State, date: Date, previous: Moment) {
   claim if entries(state, date) returns sheet {
     every entry in sheet {
-      if is_previous_call(state, entry.number, date, entry.turnaround.call, previous)
+      if is_previous_call(state, entry.number, date, entry.turnaround().call, previous)
           and not has_ended(state, entry.number, entry.department_that_counts(), previous) {
         not_rested(sheet).has(entry)
       }
@@ -419,8 +438,8 @@ pub proof fn open_days_are_listed(state: State, date: Date, previous: Moment) {
 pub proof fn old_wraps_rest_nobody(state: State, date: Date, out: Moment) {
   claim if entries(state, date) returns sheet {
     every entry in sheet {
-      if is_sign_out_before(state, entry.number, out, entry.turnaround.call) and every n: Int {
-        if wrap_before(state, entry.department_that_counts(), n, entry.turnaround.call)
+      if is_sign_out_before(state, entry.number, out, entry.turnaround().call) and every n: Int {
+        if wrap_before(state, entry.department_that_counts(), n, entry.turnaround().call)
             is some(at) {
           at < out and not are_near(at, out)
         }

@@ -66,7 +66,7 @@ pub fn FixEntry.log(self, event: LogLine) {
 // ## What fixes amount to
 
 // Which of someone's fixes are counted.
-pub type View = unfixed | agreed
+pub type View = unfixed | agreed | with_waiting_outs
 
 // The changes that one person's fixes make in some view, each with its fix's number.
 pub type Changes = List<(FixNumber, Change)>
@@ -75,6 +75,7 @@ fn Fix.counts_in(self, view: View) -> Bool {
   match view {
     :unfixed => false
     :agreed => @answer?.outcome == :agreed
+    :with_waiting_outs => @answer?.outcome == :agreed or (@is_waiting() and @change is :out(_))
   }
 }
 

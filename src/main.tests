@@ -1096,6 +1096,55 @@ test "an OUT keeps the department that the person was in as it was entered" {
   })
 }
 
+// ## Fixes that warn
+
+const bo_rested = "RESTED 2 Bo (camera): call 07:00 UTC; rest from sign-out Mon 2027-03-01 19:00 UTC to Tue 2027-03-02 05:00 UTC"
+
+const bo_short = "SHORT 2 Bo (camera): call 07:00 UTC; rest from sign-out Mon 2027-03-01 23:00 UTC to Tue 2027-03-02 09:00 UTC"
+
+test "a waiting OUT that leaves someone short warns, until it's withdrawn" {
+  with_monday_closed(() => {
+    expect verdicts("CALL 2027-03-02 07:00 2") == []
+    _ = office_at("03-01T23:10", "FIX 2 OUT 2027-03-01 23:00")
+    expect office("SHORT 2027-03-02")
+      == "{bo_short}; fix waiting\nOK On 2027-03-02: 1 short, 0 unknown, 0 rested."
+
+    expect office_at("03-01T23:15", "WITHDRAW 1")
+      == "OK FIX 1 for 2 Bo (camera): out Mon 2027-03-01 23:00 UTC; entered Mon 2027-03-01 23:10 UTC; withdrawn Mon 2027-03-01 23:15 UTC"
+    expect last_call_line() == bo_rested
+    expect send("bo", "AGREE 2 222333 1") == not_waiting
+  })
+}
+
+test "a warning takes the place of fixed, and only if it changes the line" {
+  with_bo_called(() => {
+    set_clock("03-01T23:10:00")
+    agree_to("OUT 2027-03-01 22:00")
+    fixed = last_call_line()
+    expect fixed.starts_with("SHORT 2 ") and fixed.ends_with("08:00 UTC; fixed")
+
+    expect office("FIX 2 OUT 2027-03-01 21:30").starts_with("OK")
+    expect last_call_line() == fixed
+    expect office("FIX 2 OUT 2027-03-01 23:00").starts_with("OK")
+    expect last_call_line() == "{bo_short}; fix waiting"
+    expect office("DISPUTE 2 222333 3").starts_with("OK")
+    expect last_call_line() == fixed
+  })
+}
+
+test "a waiting OUT can't clear someone by bringing another department's earlier wrap" {
+  with_monday_closed(() => {
+    at_time("03-01T19:00", "WRAP 3 333444 19:00")
+    at_time("03-01T23:00", "WRAP 1 111222 23:00")
+    short = office("CALL 2027-03-02 07:00 2").lines()[0]
+    for line in ["SET 2 DEPARTMENT grip", "FIX 2 OUT 2027-03-01 19:30"] {
+      expect office(line).starts_with("OK")
+    }
+
+    expect short.starts_with("SHORT 2 ") and last_call_line() == short.replace("camera", "grip")
+  })
+}
+
 // ## Against the plain model
 
 const departments: List<Text> = ["camera", "grip"]

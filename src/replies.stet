@@ -50,7 +50,7 @@ pub fn warnings(sheet: [Entry], summary: Str, time_zone: Zone) -> Text {
 // Whether the reply has the line of everyone on the sheet who is short or unknown.
 pub spec fn warns_of_all(reply: Str, sheet: [Entry], time_zone: Zone) -> Bool {
   every entry in sheet {
-    if entry.turnaround.verdict() is not :rested {
+    if entry.turnaround().verdict() is not :rested {
       reply.contains("{call_line(entry, time_zone)}\n")
     }
   }
@@ -66,20 +66,24 @@ pub fn call_lines(sheet: [Entry], time_zone: Zone) -> List<Text> {
 
 fn call_line(entry: Entry, time_zone: Zone) -> Text {
   // **A line begins with the verdict and the crew number, and shows the rest that was judged.**
-  claim match entry.turnaround.verdict() {
+  claim match entry.turnaround().verdict() {
     :short => result.starts_with("SHORT {entry.number} ")
     :unknown => result.starts_with("UNKNOWN {entry.number} ")
     :rested => result.starts_with("RESTED {entry.number} ")
   }
 
-  claim if entry.turnaround.rest_start() is some(start)
-      and entry.turnaround.rest_end() is some(end) {
+  claim if entry.turnaround().rest_start() is some(start)
+      and entry.turnaround().rest_end() is some(end) {
     result.contains(" {local_time.show(time_zone, start)} to {local_time.show(time_zone, end)}")
   }
 
-  verdict = entry.turnaround.verdict().name.upper_ascii()
-  note = if entry.is_fixed() { "; fixed" } else { "" }
-  "{verdict} {who(entry.number, entry.member)}: {explain(entry.turnaround, time_zone)}{note}"
+  verdict = entry.turnaround().verdict().name.upper_ascii()
+  explanation = explain(entry.turnaround(), time_zone)
+  "{verdict} {who(entry.number, entry.member)}: {explanation}{fix_notes(entry)}"
+}
+
+fn fix_notes(entry: Entry) -> Text {
+  if entry.has_fix_waiting() { "; fix waiting" } else if entry.is_fixed() { "; fixed" } else { "" }
 }
 
 fn explain(turnaround: Turnaround, time_zone: Zone) -> Text {
@@ -97,7 +101,7 @@ fn explain(turnaround: Turnaround, time_zone: Zone) -> Text {
 
 pub fn totals(sheet: [Entry], date: Date) -> Text {
   counts = Verdict.all.map(verdict => {
-    "{sheet.count(entry => entry.turnaround.verdict() == verdict)} {verdict.name}"
+    "{sheet.count(entry => entry.turnaround().verdict() == verdict)} {verdict.name}"
   })
 
   "On {date}: {counts.join(", ")}."

@@ -121,7 +121,7 @@ fn state_with_a_call() -> State {
 }
 
 fn State.wrap_for_the_call(self) -> Moment? {
-  call_sheet.entries(self, first_day)[0].turnaround.wrap
+  call_sheet.entries(self, first_day)[0].turnaround().wrap
 }
 
 test "a sign-out with no department goes by the present one" {
