@@ -120,13 +120,13 @@ pub fn not_rested(sheet: [Entry]) -> List<Entry> {
 
 // An OUT counts as a sign-out, but the person's own comes first if they have the same out time.
 fn last_sign_out(state: State, number: CrewNumber, changes: Changes, call: Moment) -> SignOut? {
-  own = last_own_sign_out(state, number, call)
+  own = last_own_sign_out(state, number, changes, call)
   entered = fixes.last_out(changes, call) else return own
   if own is some(record) and record.out_at >= entered.out_at { own } else { entered }
 }
 
 // It's the real time that puts a sign-out before the call, and not the rounded one.
-fn last_own_sign_out(state: State, number: CrewNumber, call: Moment) -> SignOut? {
+fn last_own_sign_out(state: State, number: CrewNumber, changes: Changes, call: Moment) -> SignOut? {
   claim is_last_sign_out(state, number, call, result)
 
   for row in state.sign_outs.all().under(number).through((number, call + 6m)).reversed() {
@@ -136,7 +136,8 @@ fn last_own_sign_out(state: State, number: CrewNumber, call: Moment) -> SignOut?
 
     record = row.value()
     if row.key().1 != record.out_at { panic("State.rules files a sign-out under its out time") }
-    if record.signed_at <= call { return record }
+    if record.signed_at > call { continue }
+    if fixes.struck_by(changes, record.out_at, none) is none { return record }
   }
 
   none

@@ -1,6 +1,6 @@
 // The office's fixes to a person's records, which count once that person has agreed to them.
 import logging
-import ./crew { CrewNumber, Member }
+import ./crew { CrewNumber, Department, Member }
 import ./out_times { SignOut }
 
 // A longer number might be someone's PIN, so it couldn't be shown.
@@ -9,9 +9,11 @@ pub type FixNumber = Int where 1 <= it <= 99_999
 // How far back a fix can reach: 14 days.
 const max_age = 336h
 
-pub type Kind = out
+pub type Kind = out | strike
 
-pub type Change = out(SignOut)  // They left then.
+pub type Change =
+  | out(SignOut)    // They left then.
+  | strike(Moment)  // That out time is a mistake.
 
 pub type Outcome = agreed | disputed | withdrawn
 
@@ -30,6 +32,7 @@ pub data FixEntry { number: FixNumber, fix: Fix, member: Member }
 pub fn Change.kind(self) -> Kind {
   match self {
     :out(_) => :out
+    :strike(_) => :strike
   }
 }
 
@@ -37,7 +40,13 @@ pub fn Change.kind(self) -> Kind {
 pub fn Change.at(self) -> Moment {
   match self {
     :out(record) => record.out_at
+    :strike(at) => at
   }
+}
+
+// Only an OUT keeps a department.
+pub fn Change.with_department(self, department: Department) -> Change {
+  if self is :out(record) { :out(record.with_department(department)) } else { self }
 }
 
 pub fn Change.is_in_reach(self, now: Moment) -> Bool {
@@ -83,15 +92,21 @@ pub fn counted(fixes: [(FixNumber, Fix)], view: View) -> Changes {
   fixes.filter_map(((number, fix)) => if fix.counts_in(view) { (number, fix.change) } else { none })
 }
 
-// Returns the last of the OUTs that were made by the call. Of two with one out time, it's the first
-// to be entered.
+// Returns the first strike of an out time. `source` is the OUT that entered it, or none for the
+// person's own sign-out. A strike doesn't cover a later OUT, which enters that time anew.
+pub fn struck_by(changes: Changes, at: Moment, source: FixNumber?) -> FixNumber? {
+  changes.first_where(((number, change)) => number > (source else 0) and change == :strike(at))?.0
+}
+
+// Returns the last of the unstruck OUTs that were made by the call. Of two with one out time, it's
+// the first to be entered.
 pub fn last_out(changes: Changes, call: Moment) -> SignOut? {
   var last: (FixNumber, SignOut)? = none
   for (number, change) in reverse changes {
-    :out(record) = change
+    :out(record) = change else continue
     if record.signed_at > call { continue }
     if last is some((n, it)) and (it.out_at, number) >= (record.out_at, n) { continue }
-    last = (number, record)
+    if struck_by(changes, record.out_at, number) is none { last = (number, record) }
   }
 
   last?.1
@@ -101,14 +116,18 @@ pub fn last_out(changes: Changes, call: Moment) -> SignOut? {
 pub data OutTime {
   at: Moment,
   source: FixNumber?,  // none if it's the person's own sign-out
+  struck_by: FixNumber?,
 }
+
+pub fn OutTime.counts(self) -> Bool { @struck_by is none }
 
 // Returns someone's own out times along with those of their OUTs, in order of time and then of fix.
 pub fn out_times(own: [Moment], changes: Changes) -> List<OutTime> {
-  var times = own.map(at => OutTime { at, source: none })
+  var times = own.map(at => OutTime { at, source: none, struck_by: struck_by(changes, at, none) })
   for (number, change) in changes {
-    :out(record) = change
-    times.push(OutTime { at: record.out_at, source: number })
+    :out(record) = change else continue
+    at = record.out_at
+    times.push(OutTime { at, source: number, struck_by: struck_by(changes, at, number) })
   }
 
   times.sorted_by(time => time.at)

@@ -864,6 +864,7 @@ const out_of_reach =
   "ERR A fix's time, after any rounding, has to be before now, by at most 14 days."
 
 const already_out = "ERR That person already has that out time."
+const nothing_to_strike = "ERR That person has no such out time left to strike. OUTS lists them."
 const same_fix = "ERR The same fix is already waiting."
 
 // Camera wraps at 19:00 on Monday, and Bo is called for 07:00 on Tuesday.
@@ -911,6 +912,8 @@ test "a fix that's refused uses no number" {
       ("2 OUT 2027-03-01 19:25", out_of_reach),
       ("2 OUT 2027-03-01 18:55", already_out),
       ("2 OUT 2027-02-15 19:24", out_of_reach),
+      ("2 STRIKE 2027-03-01 18:59", nothing_to_strike),
+      ("1 STRIKE 2027-03-01 19:00", nothing_to_strike),
       ("2 OUT 0000-01-01 00:01", out_of_reach),
       ("2 OUT 9998-12-31 23:59", out_of_reach),
       ("9 OUT 2027-03-01 18:00", "ERR Nobody has that crew number."),
@@ -1142,6 +1145,109 @@ test "a waiting OUT can't clear someone by bringing another department's earlier
     }
 
     expect short.starts_with("SHORT 2 ") and last_call_line() == short.replace("camera", "grip")
+  })
+}
+
+// ## Striking an out time
+
+test "a sign-out from the next morning is mended by a STRIKE and an OUT" {
+  with_bo_called(() => {
+    at_time("03-02T06:40", "2 222333")
+    expect office_at("03-02T08:00", "FIX 2 STRIKE 2027-03-02 06:42")
+      == "OK FIX 1 for 2 Bo (camera): strike Tue 2027-03-02 06:42 UTC; entered Tue 2027-03-02 08:00 UTC; waiting"
+    expect office("FIX 2 STRIKE 2027-03-02 06:42") == same_fix
+    expect office("FIX 2 OUT 2027-03-01 18:45").starts_with("OK FIX 2 ")
+    expect last_call_line()
+      == "SHORT 2 Bo (camera): call 07:00 UTC; rest from sign-out Tue 2027-03-02 06:42 UTC to Tue 2027-03-02 16:42 UTC"
+
+    expect office_at("03-02T18:59", "2 222333")
+      == "OK 2 Bo (camera) is out at Tue 2027-03-02 19:00 UTC. You have 2 fixes to answer. See MINE."
+    expect send("bo", "AGREE 2 222333 1").starts_with("OK")
+    expect last_call_line() == "{bo_unknown}; fixed"
+    expect send("bo", "AGREE 2 222333 2").starts_with("OK")
+    expect last_call_line()
+      == "RESTED 2 Bo (camera): call 07:00 UTC; rest from wrap Mon 2027-03-01 19:00 UTC to Tue 2027-03-02 05:00 UTC; fixed"
+    expect office("OUTS 2027-03-02")
+      == "OUT 2 Bo (camera): 06:42 UTC (struck by fix 1), 19:00 UTC\nOK 1 signed out on 2027-03-02."
+    expect office("FIX 2 STRIKE 2027-03-02 06:42") == nothing_to_strike
+  })
+}
+
+test "someone who disputes a STRIKE stays short" {
+  with_bo_called(() => {
+    at_time("03-01T22:59", "2 222333")
+    for fix in ["STRIKE 2027-03-01 23:00", "OUT 2027-03-01 19:00"] {
+      expect office_at("03-01T23:10", "FIX 2 {fix}").starts_with("OK")
+      expect last_call_line() == bo_short
+    }
+
+    disputed = "FIX 1 for 2 Bo (camera): strike Mon 2027-03-01 23:00 UTC; entered Mon 2027-03-01 23:10 UTC; disputed Mon 2027-03-01 23:20 UTC"
+    agreed = "FIX 2 for 2 Bo (camera): out Mon 2027-03-01 19:00 UTC; entered Mon 2027-03-01 23:10 UTC; agreed Mon 2027-03-01 23:20 UTC"
+    for (line, reply) in [
+      ("DISPUTE 2 222333 1", "OK {disputed}"),
+      ("AGREE 2 222333 2", "OK {agreed}"),
+      ("WITHDRAW 1", not_waiting),
+      ("AGREE 2 222333 1", not_waiting),
+    ] {
+      expect office_at("03-01T23:20", line) == reply
+      expect last_call_line() == bo_short
+    }
+
+    power_loss()
+    start([])
+    expect office("FIXES 2027-03-01", "later") == "{disputed}\n{agreed}\nOK 2 fixes."
+  })
+}
+
+test "an OUT can be struck and entered anew, even for someone who has left" {
+  with_bo_called(() => {
+    expect office_at("03-01T20:00", "SET 2 ACTIVE no").starts_with("OK")
+    for kind in ["OUT", "STRIKE"] { agree_to("{kind} 2027-03-01 19:30") }
+    struck = "OUT 2 Bo (camera): 19:30 UTC (fix 1) (struck by fix 2)"
+    expect office("OUTS 2027-03-01") == "{struck}\nOK 0 signed out on 2027-03-01."
+    expect last_call_line() == bo_unknown
+
+    agree_to("OUT 2027-03-01 19:25")
+    expect office("OUTS 2027-03-01")
+      == "{struck}, 19:30 UTC (fix 3)\nOK 1 signed out on 2027-03-01."
+    expect verdicts("CALLS 2027-03-02") == ["RESTED 2"]
+    expect send("bo", "2 222333") == "ERR That person is no longer on the crew."
+
+    expect office("FIX 2 STRIKE 2027-03-01 19:30").starts_with("OK")
+    expect verdicts("MINE 2 222333") == ["FIX 4"]
+    expect send("bo", "AGREE 2 222333 4").starts_with("OK")
+    expect office("OUTS 2027-03-01").starts_with("{struck}, 19:30 UTC (fix 3) (struck by fix 4)\n")
+  })
+}
+
+test "one STRIKE covers a sign-out and an OUT that came to have the same out time" {
+  with_bo_called(() => {
+    set_clock("03-01T19:31:00")
+    agree_to("OUT 2027-03-01 19:30")
+    at_time("03-01T19:29", "2 222333")  // The server's clock has been put back.
+    expect not last_call_line().contains("fixed")
+
+    set_clock("03-01T19:31:00")
+    agree_to("STRIKE 2027-03-01 19:30")
+    expect office("OUTS 2027-03-01").lines()[0]
+      == "OUT 2 Bo (camera): 19:30 UTC (struck by fix 2), 19:30 UTC (fix 1) (struck by fix 2)"
+    expect last_call_line() == "{bo_unknown}; fixed"
+  })
+}
+
+test "if the clocks repeat a time, an OUT is the later reading, and a STRIKE the latest that's left" {
+  with_crew(zone: "PST8PDT,M3.2.0,M11.1.0", () => {
+    at_time("11-07T08:29", "2 222333")
+    expect office_at("11-07T08:45", "FIX 2 OUT 2027-11-07 01:30") == out_of_reach
+
+    set_clock("11-07T12:00:00")
+    agree_to("OUT 2027-11-07 01:30")
+    expect office("FIX 2 STRIKE 2027-11-07 01:30").contains(": strike Sun 2027-11-07 01:30 PST;")
+    expect office("FIX 2 STRIKE 2027-11-07 01:30") == same_fix
+    expect office("AGREE 2 222333 2").starts_with("OK")
+    agree_to("STRIKE 2027-11-07 01:30")
+    expect office("OUTS 2027-11-07").lines()[0]
+      == "OUT 2 Bo (camera): 01:30 PDT (struck by fix 3), 01:30 PST (fix 1) (struck by fix 2)"
   })
 }
 

@@ -8,7 +8,7 @@ import server/credentials
 import server/saved_state
 import ./call_sheet
 import ./crew { CrewNumber, Detail, Member, Selection }
-import ./fixes { FixNumber, Kind }
+import ./fixes { Change, FixNumber, Kind }
 import ./local_time
 import ./out_times { SignOut }
 import ./pins { Pin }
@@ -110,15 +110,17 @@ fn set(number: CrewNumber, detail: Detail) -> Text {
 
 fn list_outs(state: State, date: Date, time_zone: Zone) -> Text {
   (start, end) = local_time.span_of(time_zone, date)
-  var lines = List<Text>()
+  var lines = List<Text>(), signed_out = 0
   for (number, member) in state.members.all().to_list() {
     times = state.out_times(number, start, end)
     if not times.is_empty() {
       lines.push(replies.outs_line(number, member, times, time_zone))
     }
+
+    if times.any(time => time.counts()) { signed_out += 1 }
   }
 
-  replies.listing(lines, "{lines.size} signed out on {date}.")
+  replies.listing(lines, "{signed_out} signed out on {date}.")
 }
 
 fn call(date: Date, time_of_day: TimeOfDay, selection: Selection, time_zone: Zone) -> Text {
@@ -142,16 +144,19 @@ fn cancel(date: Date, selection: Selection) -> Text {
 
 fn enter_fix(
   number: CrewNumber,
-  _kind: Kind,
+  kind: Kind,
   date: Date,
   time_of_day: TimeOfDay,
   time_zone: Zone,
 ) -> Text {
   // When the clocks change, the later reading is the one that doesn't overstate anyone's rest.
-  (_, later) = local_time.readings(time_zone, date, time_of_day)
-  record = SignOut(later, time_zone.offset_at(later).seconds)
+  (earlier, later) = local_time.readings(time_zone, date, time_of_day)
+  readings: List<Change> = match kind {
+    :out => [:out(SignOut(later, time_zone.offset_at(later).seconds))]
+    :strike => [:strike(later), :strike(earlier)]
+  }
 
-  entry = save((state, now) => state.enter_fix(number, :out(record), now))
+  entry = save((state, now) => state.enter_fix(number, readings, now))
   entry.log("fix entered")
   "OK {replies.fix_line(entry, time_zone)}"
 }

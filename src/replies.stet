@@ -34,6 +34,7 @@ pub fn outs_line(number: CrewNumber, member: Member, times: [OutTime], time_zone
   shown = times.map(time => {
     var text = local_time.show_without_date(time_zone, time.at)
     if time.source is some(fix) { text += " (fix {fix})" }
+    if time.struck_by is some(fix) { text += " (struck by fix {fix})" }
     text
   })
 

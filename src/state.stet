@@ -538,20 +538,33 @@ fn State.fix_entry(self, number: FixNumber, fix: Fix) -> FixEntry {
   FixEntry { number, fix, member }
 }
 
-pub fn State.enter_fix(edit self, number: CrewNumber, given: Change, now: Moment) -> FixEntry {
+// `readings` is what the office may have meant, from the latest. It takes the first that can apply.
+pub fn State.enter_fix(edit self, number: CrewNumber, readings: [Change], now: Moment) -> FixEntry {
   member = @member(number)
-  if not given.is_in_reach(now) { fail Refusal.fix_out_of_reach }
-  if not @out_times(number, given.at(), given.at() + 1us).is_empty() { fail Refusal.already_out }
+  in_reach = readings.filter(change => change.is_in_reach(now))
+  latest = in_reach.first() else fail Refusal.fix_out_of_reach
+  given = in_reach.first_where(change => @can_apply(number, change)) else fail match latest {
+    :out(_) => Refusal.already_out
+    :strike(_) => Refusal.nothing_to_strike
+  }
+
   if @fixes_of(number).any(((_, fix)) => fix.is_waiting_for(given)) { fail Refusal.fix_waiting }
 
   next = FixNumber.of(@fixes.size() + 1) else fail Refusal.too_many_fixes
-  change: Change = match given {
-    :out(record) => :out(record.with_department(member.department))
-  }
-
-  fix = Fix { crew: number, change, entered_at: now }
+  fix = Fix { crew: number, change: given.with_department(member.department), entered_at: now }
   @fixes.insert(next, fix)
   FixEntry { number: next, fix, member }
+}
+
+fn State.can_apply(self, number: CrewNumber, change: Change) -> Bool {
+  match change {
+    :out(record) => not @has_out_time(number, record.out_at)
+    :strike(at) => @has_out_time(number, at)
+  }
+}
+
+fn State.has_out_time(self, number: CrewNumber, at: Moment) -> Bool {
+  @out_times(number, at, at + 1us).any(time => time.counts())
 }
 
 pub fn State.fixes_to_answer(self, signer: RightPin) -> List<FixEntry> {

@@ -95,10 +95,10 @@ test "a fix starts out waiting, can be answered once, and can't otherwise be cha
 test "a fix's rounded time is before now, by at most 14 days" {
   var state = state_with_a_call()
   now = hour(1_000)
-  expect state.enter_fix(1, left_at(now - 5m), now) fails :fix_out_of_reach
-  expect state.enter_fix(1, left_at(now - 5m), now + 1us).number == 1
-  expect state.enter_fix(1, left_at(now - 336h - 5m), now + 1us) fails :fix_out_of_reach
-  expect state.enter_fix(1, left_at(now - 336h - 5m), now).number == 2
+  expect state.enter_fix(1, [left_at(now - 5m)], now) fails :fix_out_of_reach
+  expect state.enter_fix(1, [left_at(now - 5m)], now + 1us).number == 1
+  expect state.enter_fix(1, [left_at(now - 336h - 5m)], now + 1us) fails :fix_out_of_reach
+  expect state.enter_fix(1, [left_at(now - 336h - 5m)], now).number == 2
 }
 
 test "no fix gets a number that's long enough to be a PIN" {
@@ -106,8 +106,8 @@ test "no fix gets a number that's long enough to be a PIN" {
   other = Fix { crew: 2, change: left_at(hour(0)), entered_at: hour(1) }
   for number in 1..99_999 { state.fixes.insert(number, other) }
 
-  expect state.enter_fix(1, left_at(hour(1)), hour(3)).number == 99_999
-  expect state.enter_fix(1, left_at(hour(2)), hour(3)) fails :too_many_fixes
+  expect state.enter_fix(1, [left_at(hour(1))], hour(3)).number == 99_999
+  expect state.enter_fix(1, [left_at(hour(2))], hour(3)) fails :too_many_fixes
 }
 
 // ## Records that an earlier release saved
