@@ -14,6 +14,7 @@ pub data Entry {
   unfixed: Turnaround,
   agreed: Turnaround,
   with_waiting_outs: Turnaround,
+  is_absent: Bool = false,
 }
 
 // Returns the one that's listed.
@@ -80,6 +81,7 @@ fn entries_for(
       with_waiting_outs: turnaround_for(
         state, date, number, member, posts, call, with_waiting_outs,
       ),
+      is_absent: fixes.is_absent(agreed, call),
     }
   })
 }
@@ -94,7 +96,7 @@ fn turnaround_for(
   changes: Changes,
 ) -> Turnaround {
   out = last_sign_out(state, number, changes, call)
-  previous = previous_call(state, number, date, call)
+  previous = previous_call(state, number, changes, date, call)
   department = rest.wrap_department(out, previous, member.department)
   Turnaround {
     call,
@@ -167,7 +169,13 @@ fn standing_wrap(state: State, department: Department, posts: [Post], call: Mome
   wraps.standing(posts, call)
 }
 
-fn previous_call(state: State, number: CrewNumber, date: Date, call: Moment) -> Moment? {
+fn previous_call(
+  state: State,
+  number: CrewNumber,
+  changes: Changes,
+  date: Date,
+  call: Moment,
+) -> Moment? {
   claim is_previous_call(state, number, date, call, result)
 
   // This steps over any later calls, since a proof doesn't know where `before` a date ends a walk.
@@ -184,7 +192,8 @@ fn previous_call(state: State, number: CrewNumber, date: Date, call: Moment) -> 
     if day > date { continue }
     times = row.value().times
     prove every at: Moment { times.has(at) == state.has_call(number, day, at) }
-    last = times.filter(at => day < date or at < call).max() else continue
+    worked = times.filter(at => (day < date or at < call) and not fixes.is_absent(changes, at))
+    last = worked.max() else continue
     prove every at: Moment {
       if state.has_call(number, day, at) and precedes(day, at, date, call) { at <= last }
     }

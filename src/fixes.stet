@@ -9,11 +9,12 @@ pub type FixNumber = Int where 1 <= it <= 99_999
 // How far back a fix can reach: 14 days.
 const max_age = 336h
 
-pub type Kind = out | strike
+pub type Kind = out | strike | absent
 
 pub type Change =
   | out(SignOut)    // They left then.
   | strike(Moment)  // That out time is a mistake.
+  | absent(Moment)  // They didn't work that call.
 
 pub type Outcome = agreed | disputed | withdrawn
 
@@ -33,6 +34,7 @@ pub fn Change.kind(self) -> Kind {
   match self {
     :out(_) => :out
     :strike(_) => :strike
+    :absent(_) => :absent
   }
 }
 
@@ -40,7 +42,7 @@ pub fn Change.kind(self) -> Kind {
 pub fn Change.at(self) -> Moment {
   match self {
     :out(record) => record.out_at
-    :strike(at) => at
+    :strike(at) | :absent(at) => at
   }
 }
 
@@ -110,6 +112,10 @@ pub fn last_out(changes: Changes, call: Moment) -> SignOut? {
   }
 
   last?.1
+}
+
+pub fn is_absent(changes: Changes, call: Moment) -> Bool {
+  changes.any(((_, change)) => change == :absent(call))
 }
 
 // An out time as OUTS shows it.

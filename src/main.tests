@@ -865,6 +865,7 @@ const out_of_reach =
 
 const already_out = "ERR That person already has that out time."
 const nothing_to_strike = "ERR That person has no such out time left to strike. OUTS lists them."
+const nothing_to_mark = "ERR That person has no such call left to mark absent. CALLS lists them."
 const same_fix = "ERR The same fix is already waiting."
 
 // Camera wraps at 19:00 on Monday, and Bo is called for 07:00 on Tuesday.
@@ -914,6 +915,7 @@ test "a fix that's refused uses no number" {
       ("2 OUT 2027-02-15 19:24", out_of_reach),
       ("2 STRIKE 2027-03-01 18:59", nothing_to_strike),
       ("1 STRIKE 2027-03-01 19:00", nothing_to_strike),
+      ("2 ABSENT 2027-03-01 07:00", nothing_to_mark),
       ("2 OUT 0000-01-01 00:01", out_of_reach),
       ("2 OUT 9998-12-31 23:59", out_of_reach),
       ("9 OUT 2027-03-01 18:00", "ERR Nobody has that crew number."),
@@ -1248,6 +1250,61 @@ test "if the clocks repeat a time, an OUT is the later reading, and a STRIKE the
     agree_to("STRIKE 2027-11-07 01:30")
     expect office("OUTS 2027-11-07").lines()[0]
       == "OUT 2 Bo (camera): 01:30 PDT (struck by fix 3), 01:30 PST (fix 1) (struck by fix 2)"
+  })
+}
+
+// ## Absences
+
+test "a call that someone didn't work keeps its line, and is no longer their previous call" {
+  with_monday_closed(() => {
+    expect verdicts("CALL 2027-03-02 07:00 2") == []
+    at_time("03-02T18:00", "WRAP 1 111222 18:00")
+    expect verdicts("CALL 2027-03-03 07:00 2") == ["UNKNOWN 2"]
+    expect office("FIX 2 ABSENT 2027-03-02 07:00")
+      == "OK FIX 1 for 2 Bo (camera): absent Tue 2027-03-02 07:00 UTC; entered Tue 2027-03-02 18:00 UTC; waiting"
+    expect verdicts("CALLS 2027-03-03") == ["UNKNOWN 2"]
+    expect last_call_line() == bo_rested
+
+    expect send("bo", "AGREE 2 222333 1").starts_with("OK")
+    expect last_call_line("2027-03-03")
+      == "RESTED 2 Bo (camera): call 07:00 UTC; rest from wrap Tue 2027-03-02 18:00 UTC to Wed 2027-03-03 04:00 UTC; fixed"
+    expect office("CALLS 2027-03-02")
+      == "{bo_rested}; absent\nOK On 2027-03-02: 0 short, 0 unknown, 1 rested."
+    expect office("FIX 2 ABSENT 2027-03-02 07:00") == nothing_to_mark
+    expect office("FIX 2 ABSENT 2027-03-03 07:00") == out_of_reach
+  })
+}
+
+test "absent comes after any other note, and a short call stays on the list" {
+  with_bo_called(() => {
+    set_clock("03-02T08:00:00")
+    agree_to("ABSENT 2027-03-02 07:00")
+    expect office("FIX 2 OUT 2027-03-01 23:00").starts_with("OK")
+    expect office("SHORT 2027-03-02").lines()[0] == "{bo_short}; fix waiting; absent"
+    expect send("bo", "AGREE 2 222333 2").starts_with("OK")
+    expect office("SHORT 2027-03-02").lines()[0] == "{bo_short}; fixed; absent"
+  })
+}
+
+test "ABSENT finds a call at a time that the clocks repeat or skip" {
+  (date, given, shown) = each(
+    ("11-07", "2027-11-07 01:30", "Sun 2027-11-07 01:30 PDT"),
+    ("03-14", "2027-03-14 02:30", "Sun 2027-03-14 01:30 PST"),
+  )
+  with_crew(zone: "PST8PDT,M3.2.0,M11.1.0", () => {
+    expect office("CALL {given} 2").contains("OK Called 1 for {shown}.")
+    expect office_at("{date}T20:00", "FIX 2 ABSENT {given}").contains(": absent {shown};")
+  })
+}
+
+test "HELP has the commands for fixes" {
+  with_server(() => {
+    help = send("ann", "HELP")
+    for command in ["MINE", "AGREE", "DISPUTE", "WITHDRAW", "FIXES"] {
+      expect help.contains("\n  {command} ")
+    }
+
+    for kind in ["OUT", "STRIKE", "ABSENT"] { expect help.contains("FIX crew {kind} date time") }
   })
 }
 

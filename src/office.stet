@@ -154,6 +154,7 @@ fn enter_fix(
   readings: List<Change> = match kind {
     :out => [:out(SignOut(later, time_zone.offset_at(later).seconds))]
     :strike => [:strike(later), :strike(earlier)]
+    :absent => [:absent(later), :absent(earlier)]
   }
 
   entry = save((state, now) => state.enter_fix(number, readings, now))

@@ -61,6 +61,7 @@ pub const help: Str = """
     CANCEL date who...             cancel the calls on a date that are still to come
     FIX crew OUT date time         enter that they left then, for them to agree to
     FIX crew STRIKE date time      the same, that this out time of theirs is a mistake
+    FIX crew ABSENT date time      the same, that they didn't work this call
     WITHDRAW fix                   withdraw a fix that's still waiting
     FIXES [date]                   list the fixes for a date, or all that are waiting
   Who is ALL, departments or crew numbers. A date is like 2027-03-02, and a time like 19:30.

@@ -31,6 +31,7 @@ pub table Refusal    | message: Str {
   fix_out_of_reach   | "A fix's time, after any rounding, has to be before now, by at most 14 days."
   already_out        | "That person already has that out time."
   nothing_to_strike  | "That person has no such out time left to strike. OUTS lists them."
+  nothing_to_mark    | "That person has no such call left to mark absent. CALLS lists them."
   fix_waiting        | "The same fix is already waiting."
   too_many_fixes     | "There are no more fix numbers."
   no_such_fix        | "There's no fix with that number for you to answer or withdraw."

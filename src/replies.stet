@@ -84,7 +84,15 @@ fn call_line(entry: Entry, time_zone: Zone) -> Text {
 }
 
 fn fix_notes(entry: Entry) -> Text {
-  if entry.has_fix_waiting() { "; fix waiting" } else if entry.is_fixed() { "; fixed" } else { "" }
+  var notes = ""
+  if entry.has_fix_waiting() {
+    notes += "; fix waiting"
+  } else if entry.is_fixed() {
+    notes += "; fixed"
+  }
+
+  if entry.is_absent { notes += "; absent" }
+  notes
 }
 
 fn explain(turnaround: Turnaround, time_zone: Zone) -> Text {

@@ -546,6 +546,7 @@ pub fn State.enter_fix(edit self, number: CrewNumber, readings: [Change], now: M
   given = in_reach.first_where(change => @can_apply(number, change)) else fail match latest {
     :out(_) => Refusal.already_out
     :strike(_) => Refusal.nothing_to_strike
+    :absent(_) => Refusal.nothing_to_mark
   }
 
   if @fixes_of(number).any(((_, fix)) => fix.is_waiting_for(given)) { fail Refusal.fix_waiting }
@@ -560,11 +561,18 @@ fn State.can_apply(self, number: CrewNumber, change: Change) -> Bool {
   match change {
     :out(record) => not @has_out_time(number, record.out_at)
     :strike(at) => @has_out_time(number, at)
+    :absent(at) => @has_unmarked_call(number, at)
   }
 }
 
 fn State.has_out_time(self, number: CrewNumber, at: Moment) -> Bool {
   @out_times(number, at, at + 1us).any(time => time.counts())
+}
+
+// This looks under every date, since a time that the clocks skip can put a call on the day before.
+fn State.has_unmarked_call(self, number: CrewNumber, at: Moment) -> Bool {
+  @calls.all().under(number).values().any(calls => calls.times.has(at))
+    and not fixes.is_absent(fixes.counted(@fixes_of(number), :agreed), at)
 }
 
 pub fn State.fixes_to_answer(self, signer: RightPin) -> List<FixEntry> {
