@@ -1317,6 +1317,15 @@ const model_offset = 5 * hour + 45 * minute
 
 test "over several days of commands, every reply is the plain model's" (seed: u64) {
   set_time_limit(120s)
+  compare_with_model(seed, with_fixes: false)
+}
+
+test "with fixes among the commands, every reply is still the plain model's" (seed: u64) {
+  set_time_limit(120s)
+  compare_with_model(seed, with_fixes: true)
+}
+
+fn compare_with_model(seed: u64, with_fixes: Bool) {
   with_server(zone: "{model.zone_name}-5:45", () => {
     var rng = random.new(seed), connection = "office"
 
@@ -1342,12 +1351,19 @@ test "over several days of commands, every reply is the plain model's" (seed: u6
       (line, wanted) = draw_command(edit rng, edit plain)
       expect (step, line, send(connection, line)) == (step, line, wanted)
       if wanted == wrong_pin { wait(5s) }  // Otherwise the right one might have to wait.
+
+      if with_fixes {
+        (fix_line, fix_reply) = draw_fix_command(edit rng, edit plain)
+        expect (step, fix_line, send(connection, fix_line)) == (step, fix_line, fix_reply)
+        if fix_reply == wrong_pin { wait(5s) }
+      }
     }
 
     for day in -8..=2 {
       at = plain.now + day * day_length
       expect send(connection, "CALLS {date_of(at)}") == plain.list_calls(at, with_rested: true)
       expect send(connection, "OUTS {date_of(at)}") == plain.list_outs(at)
+      expect send(connection, "FIXES {date_of(at)}") == plain.list_fixes(at)
     }
   })
 }
@@ -1451,6 +1467,44 @@ fn draw_change(edit rng: random.Rng, edit plain: Model, person: Person) -> (Text
       ("{set} PIN {pin}", "OK Changed the PIN of {person.number}.")
     }
   }
+}
+
+fn draw_fix_command(edit rng: random.Rng, edit plain: Model) -> (Text, Text) {
+  person = draw(edit rng, plain.people)
+  pin = if rng.below(20) == 0 { 111_001 } else { person.pin }
+  day = plain.now + draw(edit rng, [-1, 0]) * day_length
+
+  // It's usually one that's waiting for this person, if there is one.
+  waiting = plain.waiting_for(person).filter_map(fix => fix.out.fix)
+  number = draw(edit rng, waiting + waiting + [1 + rng.below(plain.fixes.size + 1)])
+  match rng.below(20) {
+    0..=7 => {
+      kind = draw(edit rng, ["out", "out", "strike", "absent"])
+      at = draw_fix_time(edit rng, plain, person, kind)
+      ("FIX {person.number} {kind} {date_of(at)} {clock_of(at)}", plain.fix(person, kind, at))
+    }
+    8..=12 => ("AGREE {person.number} {pin} {number}", plain.answer(person, pin, number, "agreed"))
+    13 => ("DISPUTE {person.number} {pin} {number}", plain.answer(person, pin, number, "disputed"))
+    14 => ("WITHDRAW {number}", plain.close(number, "withdrawn"))
+    15 => ("MINE {person.number} {pin}", plain.mine(person, pin))
+    16 => ("FIXES", plain.list_waiting())
+    else => ("CALLS {date_of(day)}", plain.list_calls(day, with_rested: true))
+  }
+}
+
+// It's usually one of the person's recent records, or for an OUT, near one.
+fn draw_fix_time(edit rng: random.Rng, plain: Model, person: Person, kind: Str) -> Int {
+  outs = plain.outs.filter(out => out.number == person.number).map(out => out.rounded)
+  calls = plain.calls.filter(call => call.number == person.number).map(call => call.at)
+  now = plain.now - 30
+  if kind == "strike" { return draw(edit rng, [now] + outs.last_items(4)) }
+  if kind == "absent" { return draw(edit rng, [now] + calls.last_items(4)) }
+
+  near = [now, now - 14 * day_length, now - rng.below(1_440) * minute]
+    + outs.last_items(2)
+    + calls.last_items(2)
+    + plain.wraps.last_items(1).map(wrap => wrap.at)
+  draw(edit rng, near) + draw(edit rng, [-120, -6, -1, 0, 0, 1]) * minute
 }
 
 // ## PINs

@@ -18,9 +18,20 @@ pub data Person {
   is_active: Bool = true,
 }
 
-pub data Out { number: Int, real: Int, rounded: Int, department: Text }
+pub data Out {
+  number: Int,
+  real: Int,
+  rounded: Int,
+  department: Text,
+  fix: Int? = none,
+  struck_by: Int? = none,
+}
+
 pub data Wrap { department: Text, at: Int, posted_at: Int }
-pub data Call { number: Int, at: Int }
+pub data Call { number: Int, at: Int, is_absent: Bool = false }
+
+// Whatever its kind, a fix holds its person and its time as an OUT would.
+pub data Fix { kind: Text, out: Out, entered_at: Int, status: Text = "waiting" }
 
 pub data Model {
   now: Int,
@@ -28,6 +39,7 @@ pub data Model {
   outs: List<Out> = [],
   wraps: List<Wrap> = [],
   calls: List<Call> = [],
+  fixes: List<Fix> = [],
 }
 
 pub fn date_of(at: Int) -> Text { zone.format("%F", Moment.from_seconds(at)) }
@@ -39,6 +51,12 @@ fn show(at: Int) -> Text {
 }
 
 fn are_same_day(one: Int, other: Int) -> Bool { one / day_length == other / day_length }
+
+fn next_tenth(at: Int) -> Int {
+  var rounded = at
+  while rounded % (6 * minute) != 0 { rounded += 1 }
+  rounded
+}
 
 fn Person.who(self) -> Text { "{@number} Pat ({@department})" }
 
@@ -62,13 +80,18 @@ pub fn Model.set(edit self, person: Person) -> Text {
 
 pub fn Model.sign_out(edit self, person: Person, pin: Int) -> Text {
   if pin_refusal(person, pin) is some(refusal) { return refusal }
-  var rounded = @now
-  while rounded % (6 * minute) != 0 { rounded += 1 }
+  rounded = next_tenth(@now)
   if not @outs.any(out => out.number == person.number and out.rounded == rounded) {
     @outs.push(Out { number: person.number, real: @now, rounded, department: person.department })
   }
 
-  "OK {person.who()} is out at {show(rounded)}."
+  reminder = match @waiting_for(person).size {
+    0 => ""
+    1 => " You have 1 fix to answer. See MINE."
+    count => " You have {count} fixes to answer. See MINE."
+  }
+
+  "OK {person.who()} is out at {show(rounded)}.{reminder}"
 }
 
 pub fn Model.wrap(edit self, person: Person, pin: Int, at: Int) -> Text {
@@ -101,11 +124,10 @@ pub fn Model.unwrap(edit self, person: Person, pin: Int, at: Int) -> Text {
   "OK Took back the wrap for {person.department} at {show(at)}."
 }
 
-fn pin_refusal(person: Person, pin: Int) -> Text? {
-  if pin != person.pin {
-    return "ERR That crew number or PIN is wrong. Nothing was recorded."
-  }
+const wrong_pin = "ERR That crew number or PIN is wrong. Nothing was recorded."
 
+fn pin_refusal(person: Person, pin: Int) -> Text? {
+  if pin != person.pin { return wrong_pin }
   if person.is_active { none } else { "ERR That person is no longer on the crew." }
 }
 
@@ -150,12 +172,16 @@ fn Model.naming_refusal(self, who: [Text]) -> Text? {
 pub fn Model.list_outs(self, day: Int) -> Text {
   var reply = "", count = 0
   for person in @people {
-    times = @outs
-      .filter(out => out.number == person.number and are_same_day(out.rounded, day))
-      .map(out => "{clock_of(out.rounded)} {zone_name}")
-    if times.is_empty() { continue }
+    outs = @outs.filter(out => out.number == person.number and are_same_day(out.rounded, day))
+    if outs.is_empty() { continue }
+    times = outs.sorted_by(out => out.rounded).map(out => {
+      source = out.fix.map(fix => " (fix {fix})") else ""
+      mark = out.struck_by.map(fix => " (struck by fix {fix})") else ""
+      "{clock_of(out.rounded)} {zone_name}{source}{mark}"
+    })
+
     reply += "OUT {person.who()}: {times.join(", ")}\n"
-    count += 1
+    if outs.any(out => out.struck_by is none) { count += 1 }
   }
 
   "{reply}OK {count} signed out on {date_of(day)}."
@@ -163,8 +189,8 @@ pub fn Model.list_outs(self, day: Int) -> Text {
 
 pub fn Model.list_calls(self, day: Int, with_rested: Bool, preface: Str = "") -> Text {
   lines = @people.flat_map(person => {
-    times = @calls.filter(call => call.is_for(person, day)).map(call => call.at)
-    times.sorted().map(at => @line(person, at))
+    calls = @calls.filter(call => call.is_for(person, day))
+    calls.sorted_by(call => call.at).map(call => @line(person, call))
   })
 
   shown = lines.filter(line => with_rested or not line.starts_with("RESTED")).join("")
@@ -175,12 +201,122 @@ pub fn Model.list_calls(self, day: Int, with_rested: Bool, preface: Str = "") ->
   "{shown}OK {preface}On {date_of(day)}: {totals.join(", ")}."
 }
 
+// ## Fixes
+
+pub fn Model.fix(edit self, person: Person, kind: Str, given: Int) -> Text {
+  at = if kind == "out" { next_tenth(given) } else { given }
+  if at >= @now or at < @now - 14 * day_length {
+    return "ERR A fix's time, after any rounding, has to be before now, by at most 14 days."
+  }
+
+  is_out = @outs.any(it => it.number == person.number and it.rounded == at and it.struck_by is none)
+  if kind == "out" and is_out { return "ERR That person already has that out time." }
+  if kind == "strike" and not is_out {
+    return "ERR That person has no such out time left to strike. OUTS lists them."
+  }
+
+  if kind == "absent" and not @calls.has(Call { number: person.number, at }) {
+    return "ERR That person has no such call left to mark absent. CALLS lists them."
+  }
+
+  if @waiting_for(person).any(fix => fix.kind == kind and fix.out.rounded == at) {
+    return "ERR The same fix is already waiting."
+  }
+
+  out = Out {
+    number: person.number,
+    real: given,
+    rounded: at,
+    department: person.department,
+    fix: @fixes.size + 1,
+  }
+
+  fix = Fix { kind, out, entered_at: @now }
+  @fixes.push(fix)
+  "OK {@fix_line(fix)}"
+}
+
+const no_such_fix = "ERR There's no fix with that number for you to answer or withdraw."
+
+pub fn Model.answer(edit self, person: Person, pin: Int, number: Int, outcome: Str) -> Text {
+  if pin != person.pin { return wrong_pin }
+  if @fixes.get(number - 1)?.out.number != person.number { return no_such_fix }
+  @close(number, outcome)
+}
+
+// The model marks its records as a fix is agreed, where the server works them out for each list.
+pub fn Model.close(edit self, number: Int, outcome: Str) -> Text {
+  fix = @fixes.get(number - 1) else return no_such_fix
+  if fix.status != "waiting" {
+    return "ERR That fix has already been answered or withdrawn."
+  }
+
+  @fixes[number - 1].status = "{outcome} {show(@now)}"
+
+  (who, at) = (fix.out.number, fix.out.rounded)
+  match "{outcome} {fix.kind}" {
+    "agreed out" => @outs.push(fix.out)
+    "agreed strike" => for edit out in @outs {
+      if out.number == who and out.rounded == at and out.struck_by is none {
+        out.struck_by = number
+      }
+    }
+    "agreed absent" => for edit call in @calls {
+      if call.number == who and call.at == at { call.is_absent = true }
+    }
+    else => {}
+  }
+
+  "OK {@fix_line(@fixes[number - 1])}"
+}
+
+pub fn Model.mine(self, person: Person, pin: Int) -> Text {
+  if pin == person.pin { @listing(@waiting_for(person)) } else { wrong_pin }
+}
+
+pub fn Model.list_fixes(self, day: Int) -> Text {
+  @listing(@fixes.filter(fix => are_same_day(fix.out.rounded, day)))
+}
+
+pub fn Model.list_waiting(self) -> Text { @listing(@fixes.filter(fix => fix.status == "waiting")) }
+
+pub fn Model.waiting_for(self, person: Person) -> List<Fix> {
+  @fixes.filter(fix => fix.out.number == person.number and fix.status == "waiting")
+}
+
+fn Model.listing(self, fixes: [Fix]) -> Text {
+  lines = fixes.map(fix => "{@fix_line(fix)}\n").join("")
+  "{lines}OK {fixes.size} {if fixes.size == 1 { "fix" } else { "fixes" }}."
+}
+
+fn Model.fix_line(self, fix: Fix) -> Text {
+  number = fix.out.fix else panic("a fix has a number")
+  head = "FIX {number} for {@people[fix.out.number - 1].who()}"
+  "{head}: {fix.kind} {show(fix.out.rounded)}; entered {show(fix.entered_at)}; {fix.status}"
+}
+
 // ## Rest
 
-fn Model.line(self, person: Person, call: Int) -> Text {
+fn Model.line(self, person: Person, call: Call) -> Text {
+  worked = @calls.filter(it => not it.is_absent)
+  unstruck = @outs.filter(out => out.struck_by is none)
+  waiting = @waiting_for(person).filter(fix => fix.kind == "out").map(fix => fix.out)
+
+  unfixed = @judge(person, call.at, @calls, @outs.filter(out => out.fix is none))
+  agreed = @judge(person, call.at, worked, unstruck)
+  warned = @judge(person, call.at, worked, unstruck + waiting)
+
+  var line = if agreed == unfixed { agreed } else { "{agreed}; fixed" }
+  if warned != agreed and warned.starts_with("SHORT") { line = "{warned}; fix waiting" }
+  if call.is_absent { "{line}; absent\n" } else { "{line}\n" }
+}
+
+fn Model.judge(self, person: Person, call: Int, calls: [Call], all_outs: [Out]) -> Text {
   previous =
-    @calls.filter(it => it.number == person.number and it.at < call).map(it => it.at).max() else 0
-  outs = @outs.filter(out => out.number == person.number and out.real <= call)
+    calls.filter(it => it.number == person.number and it.at < call).map(it => it.at).max() else 0
+  outs = all_outs
+    .filter(out => out.number == person.number and out.real <= call)
+    .sorted_by(out => out.real)
   ended_day = outs.last_where(out => out.real > previous)
   wraps = @uncorrected_wraps(ended_day?.department else person.department, call)
 
@@ -197,7 +333,7 @@ fn Model.line(self, person: Person, call: Int) -> Text {
     if call < end { verdict = "SHORT" }
   }
 
-  "{verdict} {person.who()}: call {clock_of(call)} {zone_name}{rest}{missing}\n"
+  "{verdict} {person.who()}: call {clock_of(call)} {zone_name}{rest}{missing}"
 }
 
 // Replays the posts, and has each one cross out those that it corrects.
