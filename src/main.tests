@@ -1308,6 +1308,62 @@ test "HELP has the commands for fixes" {
   })
 }
 
+// ## Fixes under crashes and races
+
+test "whatever fails, a confirmed fix is kept, and its number isn't used again" {
+  with_crew(() => {
+    _ = office_at("03-01T19:30", "CREW")
+    reply = simulate(() => send("office", "FIX 2 OUT 2027-03-01 19:01"))
+    power_loss()
+    start([])
+
+    listing = office("FIXES", "later")
+    next = office("FIX 1 OUT 2027-03-01 19:01", "later")
+    was_kept = listing == "{forgot}; waiting\nOK 1 fix." and next.starts_with("OK FIX 2 ")
+    was_dropped = listing == "OK 0 fixes." and next.starts_with("OK FIX 1 ")
+    expect was_kept or (was_dropped and not reply.starts_with("OK"))
+  })
+}
+
+test "whatever fails, a confirmed answer is kept" {
+  (line, outcome) = each(("AGREE 2 222333 1", "agreed"), ("WITHDRAW 1", "withdrawn"))
+  with_crew(() => {
+    _ = office_at("03-01T19:30", "FIX 2 OUT 2027-03-01 19:01")
+    reply = simulate(() => send("office", line))
+    power_loss()
+    start([])
+
+    listing = office("FIXES 2027-03-01", "later")
+    was_kept = listing == "{forgot}; {outcome} Mon 2027-03-01 19:30 UTC\nOK 1 fix."
+    was_dropped = listing == "{forgot}; waiting\nOK 1 fix."
+    expect was_kept or (was_dropped and not reply.starts_with("OK"))
+  })
+}
+
+test "when a fix is agreed, disputed and withdrawn at once, only the one that's confirmed counts" {
+  with_bo_called(() => {
+    _ = office_at("03-01T19:30", "FIX 2 OUT 2027-03-01 19:01")
+    lines = [("a", "AGREE 2 222333 1"), ("b", "DISPUTE 2 222333 1"), ("office", "WITHDRAW 1")]
+    for (client, _) in lines { _ = send(client, "MINE 2 222333") }
+    replies = simulate(only: [], () => tasks.map(lines, ((client, line)) => send(client, line)))
+
+    fix = office("FIXES 2027-03-01").lines()[0]
+    expect replies.sorted() == [not_waiting, not_waiting, "OK {fix}"]
+    wanted = if replies[0].starts_with("OK") { "RESTED 2" } else { "UNKNOWN 2" }
+    expect verdicts("CALLS 2027-03-02") == [wanted]
+  })
+}
+
+test "fixes that are entered at once get their own numbers, and the same one is entered once" {
+  with_crew(() => {
+    lines = ["2 OUT 2027-02-28 19:01", "2 OUT 2027-02-28 19:02", "1 OUT 2027-02-28 19:01"]
+    replies = simulate(only: [], () => tasks.map(lines, line => office("FIX {line}", line)))
+    listed = office("FIXES").lines()
+    expect replies.sorted() == [same_fix, "OK {listed[0]}", "OK {listed[1]}"]
+    expect verdicts("FIXES") == ["FIX 1", "FIX 2"]
+  })
+}
+
 // ## Against the plain model
 
 const departments: List<Text> = ["camera", "grip"]
@@ -1577,6 +1633,14 @@ test "no PIN reaches a reply, the log or the disk, wherever it's typed" {
       "SHORT 2027-03-02",
       "CALLS 2027-03-02",
       "CANCEL 2027-03-02 3",
+      "FIX 3 OUT 2027-02-28 19:00",
+      "MINE 3 482193",
+      "AGREE 3 482193 1",
+      "FIX 3 STRIKE 2027-02-28 19:00",
+      "DISPUTE 3 482193 2",
+      "FIX 3 OUT 2027-02-28 20:00",
+      "WITHDRAW 3",
+      "FIXES 2027-02-28",
     ] {
       // Send the line with the PIN in place of each word in turn, and then after the last.
       words = line.words().list()
@@ -1588,6 +1652,7 @@ test "no PIN reaches a reply, the log or the disk, wherever it's typed" {
       expect not office(line).contains("482193")
     }
 
+    expect since.was_logged("fix agreed") and since.was_logged("fix withdrawn")
     expect since.was_logged("signed out") and count_writes_containing("camera") > 0
     expect since.places_reached("482193") == [] and count_writes_containing("482193") == 0
   })
@@ -1623,6 +1688,14 @@ fn evening_with(pin: Str) -> List<Text> {
       "SHORT 2027-03-02",
       "CALLS 2027-03-02",
       "CANCEL 2027-03-02 3",
+      "FIX 3 OUT 2027-03-01 18:00",
+      "FIX 3 OUT 2027-03-01 17:00",
+      "MINE 3 {pin}",
+      "AGREE 3 482194 1",
+      "AGREE 3 {pin} {pin}",
+      "AGREE 3 {pin} 1",
+      "DISPUTE 3 {pin} 2",
+      "FIXES 2027-03-01",
       "SET 3 PIN {pin}",
       "SET 3 ACTIVE no",
       "3 {pin}",
