@@ -14,6 +14,7 @@ from concurrent.futures import ThreadPoolExecutor
 
 CREW = 9999
 LEAVERS = 500
+FIXES = 99999
 PORT = int(os.environ["PORT"])
 PASSWORD = "quiet on the set"
 
@@ -24,14 +25,14 @@ def connect():
     return client
 
 
-def ask(client, line):
+def ask(client, line, wanted="OK"):
     client.write(line + "\n")
     client.flush()
     lines = []
     while not (lines and lines[-1].startswith(("OK", "ERR"))):
         lines.append(client.readline())
         assert lines[-1], "the server closed the connection"
-    assert lines[-1].startswith("OK"), lines[-1]
+    assert lines[-1].startswith(wanted), lines[-1]
     return lines
 
 
@@ -82,6 +83,40 @@ def exercise():
     days = [now, now + datetime.timedelta(days=1)]
     listings = timed("OUTS", lambda: [ask(office, f"OUTS {day:%F}") for day in days])
     assert sum(len(listing) - 1 for listing in listings) == LEAVERS
+
+    exercise_fixes(office, now, call)
+
+
+def exercise_fixes(office, now, call):
+    hour = now.replace(minute=0) - datetime.timedelta(hours=1)
+    tenths = [f"{hour - datetime.timedelta(minutes=6 * i):%F %H:%M}" for i in range(3300)]
+
+    # The last person agrees to an OUT for almost every tenth of 14 days, and then to its STRIKE.
+    def agree_to(fix):
+        number = ask(office, f"FIX {CREW} {fix}")[0].split()[2]
+        ask(office, f"AGREE {CREW} {500000 + CREW} {number}")
+
+    own = [f"{kind} {tenth}" for kind in ["OUT", "STRIKE"] for tenth in tenths]
+    timed(f"{len(own)} fixes for one person", lambda: [agree_to(fix) for fix in own])
+
+    # The other numbers go to OUTs that are left waiting.
+    waiting = FIXES - len(own)
+    others = [f"FIX {1 + i % CREW} OUT {tenths[i // CREW]}" for i in range(waiting)]
+    timed(f"{waiting} more fixes", lambda: [ask(office, line) for line in others])
+    ask(office, f"FIX 1 OUT {tenths[-1]}", "ERR There are no more fix numbers.")
+
+    assert len(timed("FIXES", lambda: ask(office, "FIXES"))) == waiting + 1
+    for line in [
+        f"FIXES {hour:%F}",
+        f"OUTS {hour:%F}",
+        f"CALL {call:%F %H:%M} all",
+        f"CALLS {call:%F}",
+        f"MINE {CREW} {500000 + CREW}",
+        f"{CREW} {500000 + CREW}",
+        f"DISPUTE 1 500001 {len(own) + 1}",
+        f"WITHDRAW {FIXES}",
+    ]:
+        timed(f"with every fix, {line[:30]}", lambda: ask(office, line))
 
 
 with tempfile.TemporaryDirectory() as folder:

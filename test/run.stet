@@ -66,6 +66,13 @@ fn main() {
   expect_reply(office, "UNWRAP 1 482193 {zone.format("%H:%M", now)}", "OK Took back the wrap")
   expect_reply(office, "SHORT {zone.format("%F", now + 11h)}", "0 short, 100 unknown, 0 rested.")
 
+  // An OUT for a tenth that has passed counts once it's agreed.
+  left = (now - 1h).round_up(6m)
+  expect_reply(office, "FIX 2 OUT {zone.format("%F %H:%M", left)}", "OK FIX 1 for 2 Ann (camera)")
+  expect_reply(office, "MINE 2 482193", "OK 1 fix.")
+  expect_reply(office, "AGREE 2 482193 1", "; agreed ")
+  expect_reply(office, "OUTS {zone.format("%F", left)}", " UTC (fix 1)")
+
   // On Windows, :term is a kill.
   stopped = exec.stop(server, :term, 10s)
   if stopped is not :exited(0) and Process.system() is not :windows {
