@@ -63,6 +63,15 @@ pub fn run(_signed_in: SignedIn, command: OfficeCommand, time_zone: Zone) -> Tex
       and time_of returned now
   }
 
+  // **The office can't agree to a fix.**
+  claim State.answer_fix never called
+
+  // A FIX or a WITHDRAW that's accepted has been saved.
+  claim if succeeds and command is :fix(..) { save returned _ and State.enter_fix returned _ }
+  claim if succeeds and command is :withdraw(_) {
+    save returned _ and State.withdraw_fix returned _
+  }
+
   match command {
     :add(number, pin, department, name) =>
       add(number, Member { name, department, pin_hash: pin.hash() })

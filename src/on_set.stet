@@ -30,13 +30,13 @@ pub fn run(
   claim before saved_state.Database.change(_, _, _) { pins.Pin.check(number: number) returned _ }
 
   // **A command that's accepted has been saved,** unless it only asks for a list.
-  claim if succeeds {
-    match command {
-      :sign_out => save returned _ and State.sign_out returned _
-      :wrap(_, _) => save returned _ and State.post_wrap returned _
-      :unwrap(_, _) => save returned _ and State.take_back_wrap returned _
-      :answer(_, _) => save returned _ and State.answer_fix returned _
-      :list_own_fixes => save never called
+  claim if succeeds and command is not :list_own_fixes {
+    save returned _ and match command {
+      :sign_out => State.sign_out returned _
+      :wrap(_, _) => State.post_wrap returned _
+      :unwrap(_, _) => State.take_back_wrap returned _
+      :answer(_, _) => State.answer_fix returned _
+      :list_own_fixes => true
     }
   }
 
@@ -62,6 +62,14 @@ pub fn run(
       and signer.number == number
       and read_clock returned taken_back_at
       and is_given_time(at, date, time_of_day, taken_back_at, time_zone)
+  }
+
+  // **An answer is this person's, to the fix that they named, and agrees only if they did.**
+  claim before State.answer_fix(_, signer, answered, is_agreed, _) {
+    command is :answer(fix, agrees)
+      and signer.number == number
+      and answered == fix
+      and is_agreed == agrees
   }
 
   // The clock is read first, since checking a PIN may mean waiting in a queue.

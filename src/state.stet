@@ -540,6 +540,24 @@ fn State.fix_entry(self, number: FixNumber, fix: Fix) -> FixEntry {
 
 // `readings` is what the office may have meant, from the latest. It takes the first that can apply.
 pub fn State.enter_fix(edit self, number: CrewNumber, readings: [Change], now: Moment) -> FixEntry {
+  // **A fix is saved as given, under a new number, and waits.** An OUT gets the person's
+  // department.
+  claim if succeeds {
+    @members.row(number) is some(member) and any given in readings {
+      given.is_in_reach(now)
+        and result.fix
+          == Fix { crew: number, change: given.with_department(member.department), entered_at: now }
+    }
+  }
+
+  claim if succeeds {
+    (old @fixes).row(result.number) is none
+      and @fixes.row(result.number) == result.fix
+      and @fixes.differs_only_at(old @fixes, result.number)
+  }
+
+  claim identical(self, State { ..old self, fixes: @fixes })
+
   member = @member(number)
   in_reach = readings.filter(change => change.is_in_reach(now))
   latest = in_reach.first() else fail Refusal.fix_out_of_reach
@@ -589,12 +607,25 @@ pub fn State.answer_fix(
   agrees: Bool,
   now: Moment,
 ) -> FixEntry {
+  // **A fix can be answered exactly when it's waiting, and the PIN is its own person's.**
+  claim succeeds
+    == (@members.row(signer.number)?.pin_hash == signer.pin_hash
+      and (old @fixes).row(number) is some(fix)
+      and fix.crew == signer.number
+      and fix.answer is none)
+  claim if succeeds {
+    @has_closed(old self, number, if agrees { :agreed } else { :disputed }, now)
+  }
+
   _ = @pin_holder(signer)
   if @fixes.get(number)?.crew != signer.number { fail Refusal.no_such_fix }
   @close_fix(number, if agrees { :agreed } else { :disputed }, now)
 }
 
 pub fn State.withdraw_fix(edit self, number: FixNumber, now: Moment) -> FixEntry {
+  claim succeeds == ((old @fixes).row(number) is some(fix) and fix.answer is none)
+  claim if succeeds { @has_closed(old self, number, :withdrawn, now) }
+
   @close_fix(number, :withdrawn, now)
 }
 
@@ -604,4 +635,18 @@ fn State.close_fix(edit self, number: FixNumber, outcome: Outcome, now: Moment) 
   fix.answer = Answer { outcome, at: now }
   @fixes.put(number, fix)
   @fix_entry(number, fix)
+}
+
+// Whether all that has changed since `before` is that this fix has this answer.
+pub spec fn State.has_closed(
+  self,
+  before: State,
+  number: FixNumber,
+  outcome: Outcome,
+  at: Moment,
+) -> Bool {
+  before.fixes.row(number) is some(fix)
+    and @fixes.row(number) == Fix { ..fix, answer: Answer { outcome, at } }
+    and @fixes.differs_only_at(before.fixes, number)
+    and identical(self, State { ..before, fixes: @fixes })
 }
