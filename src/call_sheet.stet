@@ -1,11 +1,13 @@
 // Sets each call on a date beside the records that the person's rest counts from.
 import time { Date }
 import ./crew { CrewNumber, Department, Member }
-import ./fixes { Changes }
+import ./fixes { FixNumber, View }
 import ./out_times { SignOut }
 import ./rest { Turnaround }
 import ./state { State }
 import ./wraps { Post }
+
+part call_sheet_lemmas
 
 // One call, in each view of the person's fixes.
 pub data Entry {
@@ -19,6 +21,10 @@ pub data Entry {
 
 // Returns the one that's listed.
 pub fn Entry.turnaround(self) -> read Turnaround {
+  // **A waiting fix can make someone short, and does nothing else.**
+  claim result == @agreed or (result == @with_waiting_outs and result.verdict() is :short)
+  claim if @with_waiting_outs.verdict() is :short { result.verdict() is :short }
+
   if @has_fix_waiting() { @with_waiting_outs } else { @agreed }
 }
 
@@ -64,39 +70,54 @@ fn entries_for(
   claim has_calls_of(result, state, number, date)
   claim every entry in result { entry.matches_records(state, date) }
 
-  their_fixes = state.fixes_of(number)
-  agreed = fixes.counted(their_fixes, :agreed)
-  with_waiting_outs = fixes.counted(their_fixes, :with_waiting_outs)
-  state.call_times(number, date).map(call => {
-    unfixed = turnaround_for(state, date, number, member, posts, call, [])
-    if their_fixes.is_empty() {
-      return Entry { number, member, unfixed, agreed: unfixed, with_waiting_outs: unfixed }
-    }
-
-    Entry {
-      number,
-      member,
-      unfixed,
-      agreed: turnaround_for(state, date, number, member, posts, call, agreed),
-      with_waiting_outs: turnaround_for(
-        state, date, number, member, posts, call, with_waiting_outs,
-      ),
-      is_absent: fixes.is_absent(agreed, call),
-    }
-  })
+  state.call_times(number, date).map(call => entry_for(state, date, number, member, posts, call))
 }
 
-fn turnaround_for(
+fn entry_for(
   state: State,
   date: Date,
   number: CrewNumber,
   member: Member,
   posts: PostsByDepartment,
   call: Moment,
-  changes: Changes,
+) -> Entry {
+  proved require state.members.row(number) == member and state.has_call(number, date, call)
+  proved require has_all_posts(posts, state)
+  claim result.is_for(number, call) and result.matches_records(state, date)
+
+  unfixed = turnaround_in(:unfixed, state, date, number, member, posts, call)
+  if state.changes(number, :with_waiting_outs).is_empty() {
+    proof same_changes_same_records(state, state, number, member, :unfixed, :agreed, date, unfixed)
+    proof same_changes_same_records(
+      state, state, number, member, :unfixed, :with_waiting_outs, date, unfixed,
+    )
+    return Entry { number, member, unfixed, agreed: unfixed, with_waiting_outs: unfixed }
+  }
+
+  Entry {
+    number,
+    member,
+    unfixed,
+    agreed: turnaround_in(:agreed, state, date, number, member, posts, call),
+    with_waiting_outs: turnaround_in(:with_waiting_outs, state, date, number, member, posts, call),
+    is_absent: fixes.is_absent(state.changes(number, :agreed), call),
+  }
+}
+
+fn turnaround_in(
+  view: View,
+  state: State,
+  date: Date,
+  number: CrewNumber,
+  member: Member,
+  posts: PostsByDepartment,
+  call: Moment,
 ) -> Turnaround {
-  out = last_sign_out(state, number, changes, call)
-  previous = previous_call(state, number, changes, date, call)
+  proved require has_all_posts(posts, state)
+  claim result.call == call and is_on_record(state, number, member, view, date, result)
+
+  out = last_sign_out(state, number, view, call)
+  previous = previous_call(state, number, view, date, call)
   department = rest.wrap_department(out, previous, member.department)
   Turnaround {
     call,
@@ -120,20 +141,67 @@ pub fn not_rested(sheet: [Entry]) -> List<Entry> {
   sheet.filter(entry => entry.turnaround().verdict() is not :rested)
 }
 
-// An OUT counts as a sign-out, but the person's own comes first if they have the same out time.
-fn last_sign_out(state: State, number: CrewNumber, changes: Changes, call: Moment) -> SignOut? {
-  own = last_own_sign_out(state, number, changes, call)
-  entered = fixes.last_out(changes, call) else return own
-  if own is some(record) and record.out_at >= entered.out_at { own } else { entered }
+// An OUT counts as a sign-out. Of those with one out time, the person's own comes first, and then
+// the first to be entered.
+fn last_sign_out(state: State, number: CrewNumber, view: View, call: Moment) -> SignOut? {
+  claim is_last_sign_out(state, number, view, call, result)
+
+  changes = state.changes(number, view)
+  var last = last_own_sign_out(state, number, view, call), source: FixNumber? = none
+  for done, (n, change) in changes {
+    invariant if last is some(it) {
+      sign_out_before(state, number, view, source, it.out_at, call) == it
+    }
+
+    invariant every at: Moment {
+      if sign_out_before(state, number, view, none, at, call) is not none {
+        last is some(it) and not outranks(at, none, it.out_at, source)
+      }
+    }
+
+    invariant every i in 0..done {
+      every at: Moment {
+        if sign_out_before(state, number, view, changes[i].0, at, call) is not none {
+          last is some(it) and not outranks(at, changes[i].0, it.out_at, source)
+        }
+      }
+    }
+
+    :out(record) = change else continue
+    if record.signed_at > call { continue }
+    if last is some(it)
+        and (it.out_at > record.out_at or (it.out_at == record.out_at and (source else 0) < n)) {
+      continue
+    }
+
+    if fixes.struck_by(changes, record.out_at, n) is none {
+      last = record
+      source = n
+    }
+  }
+
+  prove if last is some(it) { is_last_from(state, number, view, source, call, it) }
+  last
 }
 
 // It's the real time that puts a sign-out before the call, and not the rounded one.
-fn last_own_sign_out(state: State, number: CrewNumber, changes: Changes, call: Moment) -> SignOut? {
-  claim is_last_sign_out(state, number, call, result)
+fn last_own_sign_out(state: State, number: CrewNumber, view: View, call: Moment) -> SignOut? {
+  claim if result is some(last) {
+    sign_out_before(state, number, view, none, last.out_at, call) == last
+  }
 
+  claim every at: Moment {
+    if sign_out_before(state, number, view, none, at, call) is not none {
+      result is some(last) and last.out_at >= at
+    }
+  }
+
+  changes = state.changes(number, view)
   for row in state.sign_outs.all().under(number).through((number, call + 6m)).reversed() {
     invariant every at: Moment {
-      if is_sign_out_before(state, number, at, call) { _rest.rows_left().has((number, at)) }
+      if sign_out_before(state, number, view, none, at, call) is not none {
+        _rest.rows_left().has((number, at))
+      }
     }
 
     record = row.value()
@@ -172,17 +240,19 @@ fn standing_wrap(state: State, department: Department, posts: [Post], call: Mome
 fn previous_call(
   state: State,
   number: CrewNumber,
-  changes: Changes,
+  view: View,
   date: Date,
   call: Moment,
 ) -> Moment? {
-  claim is_previous_call(state, number, date, call, result)
+  claim is_previous_call(state, number, view, date, call, result)
+
+  changes = state.changes(number, view)
 
   // This steps over any later calls, since a proof doesn't know where `before` a date ends a walk.
   for row in state.calls.all().under(number).reversed() {
     invariant every day: Date {
       every at: Moment {
-        if state.has_call(number, day, at) and precedes(day, at, date, call) {
+        if has_worked_call(state, number, view, day, at) and precedes(day, at, date, call) {
           _rest.rows_left().has((number, day))
         }
       }
@@ -195,16 +265,20 @@ fn previous_call(
     worked = times.filter(at => (day < date or at < call) and not fixes.is_absent(changes, at))
     last = worked.max() else continue
     prove every at: Moment {
-      if state.has_call(number, day, at) and precedes(day, at, date, call) { at <= last }
+      if has_worked_call(state, number, view, day, at) and precedes(day, at, date, call) {
+        at <= last
+      }
     }
 
     prove every other: Date {
       every at: Moment {
-        if state.has_call(number, other, at) and precedes(other, at, date, call) { other <= day }
+        if has_worked_call(state, number, view, other, at) and precedes(other, at, date, call) {
+          other <= day
+        }
       }
     }
 
-    prove is_last_call_before(state, number, day, last, date, call)
+    prove is_last_call_before(state, number, view, day, last, date, call)
     return last
   }
 
@@ -228,23 +302,41 @@ spec fn Entry.is_for(self, number: CrewNumber, call: Moment) -> Bool {
 
 spec fn Entry.matches_records(self, state: State, date: Date) -> Bool {
   opaque
-  call = @turnaround().call
+  call = @agreed.call
   state.members.row(@number) == @member
     and state.has_call(@number, date, call)
-    and @turnaround().minimum == @member.minimum_rest
-    and is_last_sign_out(state, @number, call, @turnaround().out)
-    and is_standing_wrap(state, @department_that_counts(), call, @turnaround().wrap)
-    and is_previous_call(state, @number, date, call, @turnaround().previous_call)
+    and @unfixed.call == call
+    and @with_waiting_outs.call == call
+    and is_on_record(state, @number, @member, :unfixed, date, @unfixed)
+    and is_on_record(state, @number, @member, :agreed, date, @agreed)
+    and is_on_record(state, @number, @member, :with_waiting_outs, date, @with_waiting_outs)
+    and @is_absent == is_absent(state, @number, :agreed, call)
+}
+
+spec fn is_on_record(
+  state: State,
+  number: CrewNumber,
+  member: Member,
+  view: View,
+  date: Date,
+  turnaround: Turnaround,
+) -> Bool {
+  opaque
+  call = turnaround.call
+  turnaround.minimum == member.minimum_rest
+    and is_last_sign_out(state, number, view, call, turnaround.out)
+    and is_standing_wrap(state, department_that_counts(turnaround, member), call, turnaround.wrap)
+    and is_previous_call(state, number, view, date, call, turnaround.previous_call)
 }
 
 // It's the one on the sign-out that ended their day, or else the one that they're in now.
-spec fn Entry.department_that_counts(self) -> Department {
-  out = @turnaround().out else return @member.department
-  if @turnaround().previous_call is some(previous) and out.signed_at <= previous {
-    return @member.department
+spec fn department_that_counts(turnaround: Turnaround, member: Member) -> Department {
+  out = turnaround.out else return member.department
+  if turnaround.previous_call is some(previous) and out.signed_at <= previous {
+    return member.department
   }
 
-  out.department else @member.department
+  out.department else member.department
 }
 
 spec fn has_all_posts(posts: PostsByDepartment, state: State) -> Bool {
@@ -254,21 +346,25 @@ spec fn has_all_posts(posts: PostsByDepartment, state: State) -> Bool {
 }
 
 // Whether `previous` is the person's last call before this one, or none if this is their first.
+// Absent calls are left out.
 spec fn is_previous_call(
   state: State,
   number: CrewNumber,
+  view: View,
   date: Date,
   call: Moment,
   previous: Moment?,
 ) -> Bool {
   opaque
   if previous is some(at) {
-    return any day: Date { is_last_call_before(state, number, day, at, date, call) }
+    return any day: Date {
+      is_last_call_before(state, number, view, day, at, date, call)
+    }
   }
 
   every day: Date {
     every at: Moment {
-      not (state.has_call(number, day, at) and precedes(day, at, date, call))
+      not (has_worked_call(state, number, view, day, at) and precedes(day, at, date, call))
     }
   }
 }
@@ -276,18 +372,36 @@ spec fn is_previous_call(
 spec fn is_last_call_before(
   state: State,
   number: CrewNumber,
+  view: View,
   day: Date,
   at: Moment,
   date: Date,
   call: Moment,
 ) -> Bool {
-  state.has_call(number, day, at) and precedes(day, at, date, call) and every other_day: Date {
-    every other_at: Moment {
-      if state.has_call(number, other_day, other_at) and precedes(other_day, other_at, date, call) {
-        not precedes(day, at, other_day, other_at)
+  has_worked_call(state, number, view, day, at)
+    and precedes(day, at, date, call)
+    and every other_day: Date {
+      every other_at: Moment {
+        if has_worked_call(state, number, view, other_day, other_at)
+            and precedes(other_day, other_at, date, call) {
+          not precedes(day, at, other_day, other_at)
+        }
       }
     }
-  }
+}
+
+spec fn has_worked_call(
+  state: State,
+  number: CrewNumber,
+  view: View,
+  day: Date,
+  at: Moment,
+) -> Bool {
+  state.has_call(number, day, at) and not is_absent(state, number, view, at)
+}
+
+spec fn is_absent(state: State, number: CrewNumber, view: View, call: Moment) -> Bool {
+  any n: FixNumber { state.counted_change(number, view, n) == :absent(call) }
 }
 
 // Calls go by the date that they were entered for, and then by their time.
@@ -296,21 +410,67 @@ spec fn precedes(day: Date, at: Moment, other_day: Date, other_at: Moment) -> Bo
 }
 
 // Whether `out` is the last sign-out that the person made by the call, or none if they made none.
-spec fn is_last_sign_out(state: State, number: CrewNumber, call: Moment, out: SignOut?) -> Bool {
-  is_theirs = if out is some(last) {
-    state.sign_outs.row((number, last.out_at)) == last and last.signed_at <= call
+spec fn is_last_sign_out(
+  state: State,
+  number: CrewNumber,
+  view: View,
+  call: Moment,
+  out: SignOut?,
+) -> Bool {
+  opaque
+  if out is some(last) {
+    return any source: FixNumber? { is_last_from(state, number, view, source, call, last) }
   }
 
-  is_theirs and every at: Moment {
-    if is_sign_out_before(state, number, at, call) { out is some(last) and last.out_at >= at }
+  every source: FixNumber? {
+    every at: Moment {
+      sign_out_before(state, number, view, source, at, call) is none
+    }
   }
 }
 
-// Whether the person has this out time, for a sign-out that they made by the call.
-spec fn is_sign_out_before(state: State, number: CrewNumber, at: Moment, call: Moment) -> Bool {
-  state.sign_outs.row((number, at)) is some(record)
-    and record.out_at == at
-    and record.signed_at <= call
+spec fn is_last_from(
+  state: State,
+  number: CrewNumber,
+  view: View,
+  source: FixNumber?,
+  call: Moment,
+  last: SignOut,
+) -> Bool {
+  sign_out_before(state, number, view, source, last.out_at, call) == last
+    and every other: FixNumber? {
+      every at: Moment {
+        if sign_out_before(state, number, view, other, at, call) is not none {
+          not outranks(at, other, last.out_at, source)
+        }
+      }
+    }
+}
+
+spec fn outranks(at: Moment, source: FixNumber?, other_at: Moment, other: FixNumber?) -> Bool {
+  at > other_at or (at == other_at and (source else 0) < (other else 0))
+}
+
+// The person's sign-out with this out time, if it was made by the call and isn't struck. `source`
+// is the OUT that entered it, or none for their own.
+spec fn sign_out_before(
+  state: State,
+  number: CrewNumber,
+  view: View,
+  source: FixNumber?,
+  at: Moment,
+  call: Moment,
+) -> SignOut? {
+  record = try match source {
+    some(n) => if state.counted_change(number, view, n) is some(:out(it)) { some(it) } else { none }
+    none => state.sign_outs.row((number, at))
+  }
+
+  is_struck = any n: FixNumber {
+    n > (source else 0) and state.counted_change(number, view, n) == :strike(at)
+  }
+
+  if record.out_at == at and record.signed_at <= call and not is_struck { record } else { none }
 }
 
 // Whether `wrap` is the latest uncorrected wrap before the call, or none if there isn't one.
@@ -354,18 +514,20 @@ spec fn are_near(one: Moment, other: Moment) -> Bool {
 // ## What must never happen
 
 // **Whoever signed out too shortly before their call is on the office's list,** whatever else has
-// been recorded.
+// been recorded, unless they agreed to strike it. That goes for an OUT too, even one that's
+// waiting.
 pub proof fn late_leavers_are_listed(
   state: State,
   date: Date,
   number: CrewNumber,
   call: Moment,
+  source: FixNumber?,
   out: Moment,
 ) {
   claim if entries(state, date) returns sheet {
     if state.members.row(number) is some(member)
         and state.has_call(number, date, call)
-        and is_sign_out_before(state, number, out, call)
+        and sign_out_before(state, number, :with_waiting_outs, source, out, call) is not none
         and call.micros() - out.micros() < member.minimum_rest * 360_000_000 {
       any entry in not_rested(sheet) {
         entry.is_for(number, call) and entry.turnaround().verdict() is :short
@@ -380,7 +542,7 @@ pub proof fn late_leavers_are_listed(
 pub proof fn late_wraps_are_listed(state: State, date: Date, n: Int) {
   claim if entries(state, date) returns sheet {
     every entry in sheet {
-      department = entry.department_that_counts()
+      department = department_that_counts(entry.agreed, entry.member)
       call = entry.turnaround().call
       if state.live_wrap(department, n) is some(wrap)
           and 0 <= call.micros() - wrap.at.micros() < entry.member.minimum_rest * 360_000_000
@@ -407,12 +569,21 @@ pub proof fn moves_change_no_verdict(
   require moved.differs_only_in_members(state)
   require later.is_for(entry.number, entry.turnaround().call)
   require later.member.minimum_rest == entry.member.minimum_rest
-  require entry.turnaround().out?.department is not none and not entry.turnaround().lacks_sign_out()
+  require every it in [entry.turnaround(), entry.with_waiting_outs] {
+    it.out?.department is not none and not it.lacks_sign_out()
+  }
 
   claim if entries(state, date) returns sheet and entries(moved, date) returns new_sheet {
     if sheet.has(entry) and new_sheet.has(later) {
       later.turnaround().verdict() == entry.turnaround().verdict()
     }
+  }
+
+  if entry.matches_records(state, date) and later.matches_records(moved, date) {
+    same_records_same_turnaround(state, moved, date, entry, later, :agreed, :agreed)
+    same_records_same_turnaround(
+      state, moved, date, entry, later, :with_waiting_outs, :with_waiting_outs,
+    )
   }
 }
 
@@ -428,6 +599,18 @@ pub proof fn taken_back_wraps_change_no_entry(state: State, never_made: State, d
       }
     }
   }
+
+  prove every entry: Entry {
+    every other: Entry {
+      if entry.matches_records(state, date)
+          and other.matches_records(never_made, date)
+          and other.is_for(entry.number, entry.turnaround().call) {
+        other == entry
+      }
+    }
+  } by {
+    same_records_same_entry(state, never_made, date, entry, other)
+  }
 }
 
 // **Nobody is left off the list until they've signed out since their previous call,** and their
@@ -435,8 +618,13 @@ pub proof fn taken_back_wraps_change_no_entry(state: State, never_made: State, d
 pub proof fn open_days_are_listed(state: State, date: Date, previous: Moment) {
   claim if entries(state, date) returns sheet {
     every entry in sheet {
-      if is_previous_call(state, entry.number, date, entry.turnaround().call, previous)
-          and not has_ended(state, entry.number, entry.department_that_counts(), previous) {
+      if is_previous_call(state, entry.number, :agreed, date, entry.turnaround().call, previous)
+          and not has_ended(
+            state,
+            entry.number,
+            department_that_counts(entry.agreed, entry.member),
+            previous,
+          ) {
         not_rested(sheet).has(entry)
       }
     }
@@ -445,15 +633,21 @@ pub proof fn open_days_are_listed(state: State, date: Date, previous: Moment) {
 
 // **Nobody is left off the list if they signed out more than 12 hours after all of their
 // department's wraps,** whether or not a call was entered for that day.
-pub proof fn old_wraps_rest_nobody(state: State, date: Date, out: Moment) {
+pub proof fn old_wraps_rest_nobody(state: State, date: Date, source: FixNumber?, out: Moment) {
   claim if entries(state, date) returns sheet {
     every entry in sheet {
-      if is_sign_out_before(state, entry.number, out, entry.turnaround().call) and every n: Int {
-        if wrap_before(state, entry.department_that_counts(), n, entry.turnaround().call)
-            is some(at) {
-          at < out and not are_near(at, out)
-        }
-      } {
+      if sign_out_before(state, entry.number, :agreed, source, out, entry.turnaround().call)
+            is not none
+          and every n: Int {
+            if wrap_before(
+              state,
+              department_that_counts(entry.agreed, entry.member),
+              n,
+              entry.turnaround().call,
+            ) is some(at) {
+              at < out and not are_near(at, out)
+            }
+          } {
         not_rested(sheet).has(entry)
       }
     }
@@ -465,7 +659,11 @@ spec fn has_ended(state: State, number: CrewNumber, department: Department, bega
     state.sign_outs.row((number, at)) is some(record) and record.signed_at > began
   }
 
-  has_signed_out and any n: Int {
+  has_agreed_out = any n: FixNumber {
+    state.counted_change(number, :agreed, n) is some(:out(record)) and record.signed_at > began
+  }
+
+  (has_signed_out or has_agreed_out) and any n: Int {
     state.live_wrap(department, n) is some(wrap) and wrap.at > began
   }
 }

@@ -82,7 +82,7 @@ pub type View = unfixed | agreed | with_waiting_outs
 // The changes that one person's fixes make in some view, each with its fix's number.
 pub type Changes = List<(FixNumber, Change)>
 
-fn Fix.counts_in(self, view: View) -> Bool {
+pub fn Fix.counts_in(self, view: View) -> Bool {
   match view {
     :unfixed => false
     :agreed => @answer?.outcome == :agreed
@@ -90,32 +90,19 @@ fn Fix.counts_in(self, view: View) -> Bool {
   }
 }
 
-pub fn counted(fixes: [(FixNumber, Fix)], view: View) -> Changes {
-  fixes.filter_map(((number, fix)) => if fix.counts_in(view) { (number, fix.change) } else { none })
-}
-
 // Returns the first strike of an out time. `source` is the OUT that entered it, or none for the
 // person's own sign-out. A strike doesn't cover a later OUT, which enters that time anew.
 pub fn struck_by(changes: Changes, at: Moment, source: FixNumber?) -> FixNumber? {
+  claim (result is not none)
+    == any n: FixNumber { n > (source else 0) and changes.has((n, :strike(at))) }
+
   changes.first_where(((number, change)) => number > (source else 0) and change == :strike(at))?.0
 }
 
-// Returns the last of the unstruck OUTs that were made by the call. Of two with one out time, it's
-// the first to be entered.
-pub fn last_out(changes: Changes, call: Moment) -> SignOut? {
-  var last: (FixNumber, SignOut)? = none
-  for (number, change) in reverse changes {
-    :out(record) = change else continue
-    if record.signed_at > call { continue }
-    if last is some((n, it)) and (it.out_at, number) >= (record.out_at, n) { continue }
-    if struck_by(changes, record.out_at, number) is none { last = (number, record) }
-  }
-
-  last?.1
-}
-
 pub fn is_absent(changes: Changes, call: Moment) -> Bool {
-  changes.any(((_, change)) => change == :absent(call))
+  claim result == any (_, change) in changes { change == :absent(call) }
+
+  changes.any(((_, change)) => change is :absent(at) and at == call)
 }
 
 // An out time as OUTS shows it.

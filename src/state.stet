@@ -6,7 +6,7 @@ import server/rules
 import server/saved_state
 import server/store
 import ./crew { CrewNumber, Department, Detail, Member, Selection }
-import ./fixes { Answer, Change, Fix, FixEntry, FixNumber, Outcome, OutTime }
+import ./fixes { Answer, Change, Changes, Fix, FixEntry, FixNumber, Outcome, OutTime, View }
 import ./out_times { SignOut }
 import ./pins { RightPin }
 import ./refusal { Refusal }
@@ -213,7 +213,7 @@ pub fn State.sign_out(edit self, signer: RightPin, record: SignOut) -> Member {
 // Returns a person's out times from `start` up to, but not including, `end`.
 pub fn State.out_times(self, number: CrewNumber, start: Moment, end: Moment) -> List<OutTime> {
   own = @sign_outs.all().from((number, start)).before((number, end)).values()
-  agreed = fixes.counted(@fixes_of(number), :agreed)
+  agreed = @changes(number, :agreed)
   fixes.out_times(
     own.map(row => row.out_at),
     agreed.filter(((_, change)) => start <= change.at() < end),
@@ -522,8 +522,39 @@ spec fn State.knows_all(self, selection: Selection) -> Bool {
 // ## Fixes
 
 // Returns the person's fixes, by number.
-pub fn State.fixes_of(self, number: CrewNumber) -> List<(FixNumber, Fix)> {
+fn State.fixes_of(self, number: CrewNumber) -> List<(FixNumber, Fix)> {
   @fixes.all_with_key(it => it.crew, number).to_list()
+}
+
+pub fn State.changes(self, number: CrewNumber, view: View) -> Changes {
+  claim @has_just_these_changes(number, view, result)
+
+  if view is :unfixed { return [] }
+  @fixes_of(number)
+    .filter_map(((n, fix)) => if fix.counts_in(view) { (n, fix.change) } else { none })
+}
+
+// What fix `n` changes, or none unless it's this person's and it counts in this view.
+pub spec fn State.counted_change(self, number: CrewNumber, view: View, n: FixNumber) -> Change? {
+  fix = try @fixes.row(n)
+  counts = match fix.answer {
+    some(answer) => answer.outcome is :agreed and view is not :unfixed
+    none => fix.change is :out(_) and view is :with_waiting_outs
+  }
+
+  if fix.crew == number and counts { fix.change } else { none }
+}
+
+pub spec fn State.has_just_these_changes(
+  self,
+  number: CrewNumber,
+  view: View,
+  changes: Changes,
+) -> Bool {
+  all_count = every (n, change) in changes { @counted_change(number, view, n) == change }
+  all_count and every n: FixNumber {
+    if @counted_change(number, view, n) is some(change) { changes.has((n, change)) }
+  }
 }
 
 // Returns everyone's fixes that pass the test, by number.
@@ -590,7 +621,7 @@ fn State.has_out_time(self, number: CrewNumber, at: Moment) -> Bool {
 // This looks under every date, since a time that the clocks skip can put a call on the day before.
 fn State.has_unmarked_call(self, number: CrewNumber, at: Moment) -> Bool {
   @calls.all().under(number).values().any(calls => calls.times.has(at))
-    and not fixes.is_absent(fixes.counted(@fixes_of(number), :agreed), at)
+    and not fixes.is_absent(@changes(number, :agreed), at)
 }
 
 pub fn State.fixes_to_answer(self, signer: RightPin) -> List<FixEntry> {
@@ -649,4 +680,8 @@ pub spec fn State.has_closed(
     and @fixes.row(number) == Fix { ..fix, answer: Answer { outcome, at } }
     and @fixes.differs_only_at(before.fixes, number)
     and identical(self, State { ..before, fixes: @fixes })
+}
+
+pub spec fn State.differs_only_in_fixes(self, other: State) -> Bool {
+  identical(self, State { ..other, fixes: @fixes })
 }
