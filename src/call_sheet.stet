@@ -654,6 +654,63 @@ pub proof fn old_wraps_rest_nobody(state: State, date: Date, source: FixNumber?,
   }
 }
 
+// **Fixes that someone hasn't agreed to never give them a better verdict.** `without` is the
+// records with only the agreed fixes.
+pub proof fn unagreed_fixes_help_nobody(
+  state: State,
+  without: State,
+  date: Date,
+  entry: Entry,
+  other: Entry,
+) {
+  require without.differs_only_in_fixes(state)
+  require every n: FixNumber {
+    is_agreed = state.fixes.row(n)?.answer?.outcome == :agreed
+    without.fixes.row(n) == if is_agreed { state.fixes.row(n) } else { none }
+  }
+
+  require other.is_for(entry.number, entry.turnaround().call)
+
+  claim if entries(state, date) returns sheet and entries(without, date) returns other_sheet {
+    if sheet.has(entry) and other_sheet.has(other) {
+      verdict = entry.turnaround().verdict()
+      verdict is :short or verdict == other.turnaround().verdict()
+    }
+  }
+
+  if entry.matches_records(state, date) and other.matches_records(without, date) {
+    same_records_same_turnaround(state, without, date, entry, other, :agreed, :agreed)
+    same_records_same_turnaround(state, without, date, entry, other, :agreed, :with_waiting_outs)
+  }
+}
+
+// **One person's fixes never change anyone else's entry.** `changed` is the records after any
+// changes to the fixes of `number`.
+pub proof fn fixes_change_nobody_else(
+  state: State,
+  changed: State,
+  number: CrewNumber,
+  date: Date,
+  entry: Entry,
+  later: Entry,
+) {
+  require changed.differs_only_in_fixes(state)
+  require every n: FixNumber {
+    (was, fix) = (state.fixes.row(n), changed.fixes.row(n))
+    fix == was or ((was?.crew else number) == number and (fix?.crew else number) == number)
+  }
+
+  require entry.number != number, later.is_for(entry.number, entry.turnaround().call)
+
+  claim if entries(state, date) returns sheet and entries(changed, date) returns new_sheet {
+    if sheet.has(entry) and new_sheet.has(later) { later == entry }
+  }
+
+  if entry.matches_records(state, date) and later.matches_records(changed, date) {
+    same_records_same_entry(state, changed, date, entry, later)
+  }
+}
+
 spec fn has_ended(state: State, number: CrewNumber, department: Department, began: Moment) -> Bool {
   has_signed_out = any at: Moment {
     state.sign_outs.row((number, at)) is some(record) and record.signed_at > began

@@ -116,6 +116,10 @@ pub fn OutTime.counts(self) -> Bool { @struck_by is none }
 
 // Returns someone's own out times along with those of their OUTs, in order of time and then of fix.
 pub fn out_times(own: [Moment], changes: Changes) -> List<OutTime> {
+  claim every at in own {
+    any time in result { time.at == at and time.source is none }
+  }
+
   var times = own.map(at => OutTime { at, source: none, struck_by: struck_by(changes, at, none) })
   for (number, change) in changes {
     :out(record) = change else continue

@@ -212,6 +212,13 @@ pub fn State.sign_out(edit self, signer: RightPin, record: SignOut) -> Member {
 
 // Returns a person's out times from `start` up to, but not including, `end`.
 pub fn State.out_times(self, number: CrewNumber, start: Moment, end: Moment) -> List<OutTime> {
+  // **Each of their own sign-outs is there, whatever has been struck.**
+  claim every at: Moment {
+    if start <= at < end and @sign_outs.row((number, at)) is some(record) {
+      any time in result { time.at == record.out_at and time.source is none }
+    }
+  }
+
   own = @sign_outs.all().from((number, start)).before((number, end)).values()
   agreed = @changes(number, :agreed)
   fixes.out_times(
@@ -559,9 +566,26 @@ pub spec fn State.has_just_these_changes(
 
 // Returns everyone's fixes that pass the test, by number.
 pub fn State.fixes_where(self, is_wanted: fn(Fix) -> Bool) -> List<FixEntry> {
-  @fixes.all().to_list().filter_map(((number, fix)) => {
-    if is_wanted(fix) { @fix_entry(number, fix) } else { none }
-  })
+  // **No fix is left out, however it was answered.**
+  claim every number: FixNumber {
+    if @fixes.row(number) is some(fix) and is_wanted(fix) {
+      any entry in result { entry.number == number and entry.fix == fix }
+    }
+  }
+
+  rows = @fixes.all().to_list()
+  var entries = List<FixEntry>()
+  for done, (number, fix) in rows {
+    invariant every i in 0..done {
+      if is_wanted(rows[i].1) {
+        any entry in entries { entry.number == rows[i].0 and entry.fix == rows[i].1 }
+      }
+    }
+
+    if is_wanted(fix) { entries.push(@fix_entry(number, fix)) }
+  }
+
+  entries
 }
 
 fn State.fix_entry(self, number: FixNumber, fix: Fix) -> FixEntry {
