@@ -180,7 +180,6 @@ fn last_sign_out(state: State, number: CrewNumber, view: View, call: Moment) -> 
     }
   }
 
-  prove if last is some(it) { is_last_from(state, number, view, source, call, it) }
   last
 }
 

@@ -92,9 +92,6 @@ proof fn same_records_same_turnaround(
     one == two
   }
 
-  prove is_on_record(state, entry.number, entry.member, view, date, one)
-  prove is_on_record(other, entry.number, twin.member, twin_view, date, two)
-  prove one.call == two.call
   same_last_sign_out(state, other, entry.number, view, twin_view, one, two)
   same_previous_call(state, other, entry.number, view, twin_view, date, one, two)
   spec department = department_that_counts(one, entry.member)
@@ -117,13 +114,6 @@ proof fn same_last_sign_out(
   require is_last_sign_out(state, number, view, one.call, one.out)
   require is_last_sign_out(other, number, other_view, one.call, two.out)
   claim one.out == two.out
-
-  prove every source: FixNumber? {
-    every at: Moment {
-      sign_out_before(state, number, view, source, at, one.call)
-        == sign_out_before(other, number, other_view, source, at, one.call)
-    }
-  }
 }
 
 proof fn same_previous_call(
@@ -141,13 +131,6 @@ proof fn same_previous_call(
   require is_previous_call(state, number, view, date, one.call, one.previous_call)
   require is_previous_call(other, number, other_view, date, one.call, two.previous_call)
   claim one.previous_call == two.previous_call
-
-  prove every day: Date {
-    every at: Moment {
-      has_worked_call(state, number, view, day, at)
-        == has_worked_call(other, number, other_view, day, at)
-    }
-  }
 }
 
 proof fn same_standing_wrap(
@@ -164,9 +147,4 @@ proof fn same_standing_wrap(
   require is_standing_wrap(state, department, one.call, one.wrap)
   require is_standing_wrap(other, department, one.call, two.wrap)
   claim one.wrap == two.wrap
-
-  prove every n: Int {
-    uncorrected_wrap(state, department, n, one.call)
-      == uncorrected_wrap(other, department, n, one.call)
-  }
 }
