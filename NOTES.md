@@ -6,6 +6,9 @@
 - **If the clocks repeat a time, and a strike of its later reading is waiting, should the same `FIX`
   go on to the earlier one?** It doesn't: it's refused as the same fix, so that a line that's sent
   twice can't strike two out times. The earlier one can be struck once the later one has been.
+- **Should each waiting `OUT` warn by itself?** They're counted together, as the ticket says, so the
+  last one decides. If Bo is moved between two, and the later has a department that wrapped earlier,
+  it can take away the first one's warning. He's still never better off than with neither (rule 10).
 
 ## Rules that must always hold
 1. My out time is on a tenth of an hour. It's never earlier than when I really signed out, it's

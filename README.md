@@ -12,16 +12,16 @@ and their department's wrap.
 
 Choose your own password, of 8 characters or more, with no space at either end. `TZ` is the
 production's time zone, and is the machine's if it isn't set. Records are kept in the folder `data`,
-or the one that `--data` names. Every sign-out and refusal is logged to standard error, as a line of
-JSON.
+or the one that `--data` names. Every sign-out, fix, answer and refusal is logged to standard error,
+as a line of JSON.
 
 Connections aren't encrypted, so use a network that you trust. Keep the data folder private too: it
 holds only a slow, salted hash of each PIN, but someone with a copy could try every short PIN.
 If its journal is cut short after a crash, or in a copy of a running server's folder, the server
 starts with the records that are left.
 
-This build opens an earlier one's data. An earlier build won't start once this one has saved a
-sign-out or an `UNWRAP`, so back up the folder before you upgrade.
+This build opens an earlier one's data. An earlier build won't start once this one has saved a fix,
+so back up the folder before you upgrade.
 
 ## An evening
 Connect with any line client, such as `nc 127.0.0.1 7000`. This is Monday, 1 March 2027, at 19:02.
@@ -50,6 +50,8 @@ digits. `HELP` lists the commands, and `QUIT` leaves.
 | `crew pin`, or `OUT crew pin` | sign out now |
 | `WRAP crew pin [date] time` | post or correct their department's wrap, if they're a head. With no date, it's the nearest such time. It can be at most 2 hours ahead |
 | `UNWRAP crew pin [date] time` | take back their department's posts of exactly that time, if they're a head and it's within 24 hours of now |
+| `MINE crew pin` | list the fixes that are waiting for their answer |
+| `AGREE crew pin fix`, or `DISPUTE crew pin fix` | answer one of those, for good |
 
 | The office types | To |
 |-|-|
@@ -62,12 +64,36 @@ digits. `HELP` lists the commands, and `QUIT` leaves.
 | `SHORT date` | list who is short, as things now stand |
 | `CALLS date` | list every call, with those who are rested |
 | `CANCEL date who...` | cancel their calls on that date that are still to come |
+| `FIX crew OUT date time` | enter that they left then. There's also `STRIKE`, for an out time that's a mistake, and `ABSENT`, for a call that they didn't work |
+| `WITHDRAW fix` | withdraw a fix that's still waiting |
+| `FIXES [date]` | list every fix whose time is on that date, or with no date, all that are waiting |
 
 Someone is listed as `UNKNOWN` if their sign-out or their department's wrap is still missing, so ask
 `SHORT` again once those are in. A call that has passed stays on record: `CALL` doesn't replace it,
 and `CANCEL` doesn't remove it. NOTES.md has the finer rules.
 
+### Fixing a record
+As on a time card, the office writes a fix and the person initials it. A fix can reach back 14 days.
+Here Bo forgot to sign out, and agrees the next morning.
+
+    > FIX 2 OUT 2027-03-01 19:01
+    OK FIX 1 for 2 Bo (camera): out Mon 2027-03-01 19:06 PST; entered Mon 2027-03-01 19:30 PST; waiting
+    > AGREE 2 222333 1
+    OK FIX 1 for 2 Bo (camera): out Mon 2027-03-01 19:06 PST; entered Mon 2027-03-01 19:30 PST; agreed Tue 2027-03-02 06:50 PST
+
+A sign-out's reply says if there are fixes to answer. An agreed fix counts in every list, past dates
+included, and erases nothing: `OUTS` marks an out time with `(fix 1)` or `(struck by fix 2)`. To undo
+an agreed `OUT`, strike it, and to undo a `STRIKE`, enter that time anew.
+
+| A call's line ends | If |
+|-|-|
+| `; fixed` | its verdict, rest or missing records would differ without the agreed fixes |
+| `; fix waiting` | it's shown with their waiting `OUT`s counted, since those change it and it's then short |
+| `; absent` | they've agreed that they didn't work it, so it isn't their previous call. This comes last |
+
 ### Limits
+- The office issues the PINs, so a sign-off can't guard against an office that uses someone's PIN.
+- An agreed `ABSENT` can't be undone. There can be at most 99,999 fixes.
 - Move someone to another department only after they've signed out. A sign-out keeps the department
   that they're in at the time, and that department's wrap is the one that counts.
 - A day with no call entered can't be known to be open. Until someone signs out of it, they can be
@@ -82,7 +108,7 @@ the store's and the password library's word for what they do, and don't say that
 sent.
 
 What's saved:
-- A sign-out, a `WRAP` or an `UNWRAP` saves nothing unless the PIN's check has passed.
+- A sign-out, a `WRAP`, an `UNWRAP` or an answer saves nothing unless the PIN's check has passed.
 - A sign-out that's confirmed is on record for that person, with their department and the time on
   the clock before their PIN was checked, unless they already had one for that tenth. Its out time
   is on a tenth, is never earlier than the real one, and is less than six minutes later. A time on a
@@ -94,25 +120,39 @@ What's saved:
 - A `CALL` that's confirmed has saved its time for everyone active that it names, in place of any
   call of theirs that was still to come on that date. It changes no other call. `CANCEL` removes no
   call but those still to come on that date, of the people that it names.
+- A fix that's confirmed is on record under a new number, as waiting, for a time that's before now
+  by at most 14 days. An `OUT` has the person's department. That it's the person, the kind and the
+  time that the office typed is only tested.
+- A fix is agreed or disputed only by its own person's command, after their PIN's check, and as they
+  said. No command of the office's does either.
 - No command removes a call that has passed or a member, or changes or removes a saved sign-out or
-  wrap.
-- The rules for these records accept a valid sign-out, `WRAP`, `UNWRAP`, `CALL` or `CANCEL`. The
-  checks before them, such as the quota of wraps, are only tested.
+  wrap. None removes a fix, or changes one except to answer or withdraw it, once.
+- The rules for these records accept a valid sign-out, `WRAP`, `UNWRAP`, `CALL`, `CANCEL`, answer or
+  `WITHDRAW`. The checks before them, such as the quota of wraps, are only tested.
 
 Who is listed:
 - Every call is checked against that person's minimum rest, their previous call, and the last
   sign-out and uncorrected wrap from before the call. The wrap is that of the department on the
   sign-out, or of their present one if the sign-out is missing or has none.
-- So moving someone never changes the verdict on a call whose sign-out is in, with its department.
+- There, an agreed `OUT` counts as a sign-out, a struck out time doesn't, and an absent call isn't a
+  previous call. If counting their waiting `OUT`s too leaves someone short, they're listed as short.
+- Someone's verdict is either the one that they'd have with only their agreed fixes, or short. So
+  fixes that they haven't agreed to never make it better than that.
+- One person's fixes never change what anyone else's call is judged by.
+- Moving someone never changes the verdict on a call whose sign-out is in, with its department, both
+  as it's listed and with their waiting `OUT`s counted.
 - Rest starts at the later of the out time and the wrap. Someone is short exactly when their call
   comes less than their minimum rest after either.
-- So any sign-out too shortly before a call makes that person short. So does any wrap too shortly
-  before it, unless a head took it back, or went on to post another time within 12 hours of it.
+- So any sign-out too shortly before a call makes that person short, as does an agreed or waiting
+  `OUT`, unless they've agreed to strike it. So does any wrap too shortly before it, unless a head
+  took it back, or went on to post another time within 12 hours of it.
 - Each call is judged as if the wraps that were taken back had never been posted.
 - Nobody is rested without both a sign-out and a wrap, from after their previous call if they had
   one, or on a wrap that's more than 12 hours before their out time.
 - The reply to `CALL` or `SHORT` has a line for everyone who is short or unknown. It begins with the
   verdict and the crew number, and shows the start and end of rest that the verdict used.
+- The search behind `OUTS` finds each of a person's own sign-outs, struck or not, and the one behind
+  `FIXES` leaves out no fix that it's asked for. Wording those lists is only tested.
 
 PINs:
 - The compiler keeps a PIN, once it's parsed, unreadable and unprintable outside src/pins.stet.
@@ -122,8 +162,8 @@ PINs:
 
 ### Checked as it runs
 - A name or a department is put through that search whenever it's parsed or read from the disk.
-- The rules that keep sign-outs, wraps, `UNWRAP`s, passed calls and members, and the limit of 2
-  hours on a wrap, are checked at each save, as well as proved.
+- The rules that keep sign-outs, wraps, `UNWRAP`s, passed calls, fixes and members, and the limit of
+  2 hours on a wrap, are checked at each save, as well as proved.
 - Each sign-out is proved to be filed under its out time. Listing calls relies on that, and panics
   at one that isn't.
 
@@ -133,15 +173,16 @@ so time zones are only tested. So are:
 - parsing, running a connection, the office's sign-in, `ADD` and `SET`
 - that a PIN's check compares the PIN that was typed with that person's own
 - that a command's edit is made to the records that the store then saves
-- that every sign-out and refusal is logged
-- which rows `CREW`, `OUTS` and `CALLS` show
+- that every sign-out, fix, answer and refusal is logged
+- which rows `CREW`, `OUTS`, `CALLS`, `MINE` and `FIXES` show, and how `OUTS` marks them
+- which fixes are refused, and when a call's line ends `; fixed`, `; fix waiting` or `; absent`
 - the rest of each reply, such as its totals, what it says is missing or was canceled, and that the
   rested are left out of it
 - refusing a wrap that's over 24 hours ago, before a later day's, or over the quota
-- that a confirmed sign-out, wrap, `UNWRAP` or call survives a crash, and that clients who act at
-  once lose nothing
+- that a confirmed sign-out, wrap, `UNWRAP`, call, fix or answer survives a crash, and that clients
+  who act at once lose nothing
 - that no reply or log line depends on a PIN, and that one typed in the wrong place reaches no
   reply, log line or file
 
-One test draws several days of commands, with power failures between them, and compares every reply
-with that of a plain model, src/model.tests.
+Two tests draw several days of commands, one of them with fixes, and with power failures in between.
+They compare every reply with that of a plain model, src/model.tests.
