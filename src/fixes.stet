@@ -48,6 +48,9 @@ pub fn Change.at(self) -> Moment {
 
 // Only an OUT keeps a department.
 pub fn Change.with_department(self, department: Department) -> Change {
+  claim result.kind() == @kind() and result.at() == @at()
+  claim if result is :out(record) { record.department == department }
+
   if self is :out(record) { :out(record.with_department(department)) } else { self }
 }
 
