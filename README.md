@@ -82,8 +82,8 @@ Here Bo forgot to sign out, and agrees the next morning.
     OK FIX 1 for 2 Bo (camera): out Mon 2027-03-01 19:06 PST; entered Mon 2027-03-01 19:30 PST; agreed Tue 2027-03-02 06:50 PST
 
 A sign-out's reply says if there are fixes to answer. An agreed fix counts in every list, past dates
-included, and erases nothing: `OUTS` marks an out time with `(fix 1)` or `(struck by fix 2)`. To undo
-an agreed `OUT`, strike it, and to undo a `STRIKE`, enter that time anew.
+included, and erases nothing: `OUTS` marks an out time with `(fix 1)` or `(struck by fix 2)`. To
+undo an agreed `OUT`, strike it, and to undo a `STRIKE`, enter that time anew.
 
 | A call's line ends | If |
 |-|-|
