@@ -1,14 +1,10 @@
 # Notes
 
 ## Open questions
-- **Is 99,999 fixes enough?** The ticket gives no limit, but `FIX` is refused after that many. The
-  next number would have six digits, so it might be someone's PIN, which no reply may show (rule 5).
-- **If the clocks repeat a time, and a strike of its later reading is waiting, should the same `FIX`
-  go on to the earlier one?** It doesn't: it's refused as the same fix, so that a line that's sent
-  twice can't strike two out times. The earlier one can be struck once the later one has been.
-- **Should each waiting `OUT` warn by itself?** They're counted together, as the ticket says, so the
-  last one decides. If Bo is moved between two, and the later has a department that wrapped earlier,
-  it can take away the first one's warning. He's still never better off than with neither (rule 10).
+- **May a reason have six digits in a row, as in `invoice 482193`?** The ticket allows any printable
+  text, but such a reason is refused, as a name is. It might hold someone's PIN, and a reason is
+  shown, logged and saved for good (rules 5 and 14). Refusing only real PINs would tell the sender
+  that they'd found one. `invoice 482 193` is accepted.
 
 ## Rules that must always hold
 1. My out time is on a tenth of an hour. It's never earlier than when I really signed out, it's
@@ -27,6 +23,8 @@
 11. A fix erases nothing. My own sign-outs stay in `OUTS`, my passed calls in `CALLS`, and every fix
     and its answer in `FIXES`.
 12. A fix of mine never changes anyone else's line.
+13. A reason never changes what a fix does, or any line in `OUTS` or a list of calls.
+14. Once a reason is confirmed, nobody can change or remove it, and it survives a crash.
 
 ## Other rules
 - Each person has their own minimum rest, which is 10 hours until the office changes it.
@@ -38,7 +36,8 @@
 - A connection that isn't signed in as the office is closed after three refusals in a row. Any
   connection is closed after 15 silent minutes, or a line of over 4,096 bytes.
 - A wrong office password signs that connection out.
-- A name or a department can't have six digits in a row, since they might be someone's PIN.
+- A name, a department or a reason can't have six digits in a row, since they might be someone's
+  PIN. Nor can a fix's number, so `FIX` is refused after fix 99,999.
 - Tenths of an hour are those on the local clock, even in a zone that's 45 minutes off UTC.
 - A sign-out's real time is when its line was read, and not when its PIN had been checked.
 - Someone may sign out more than once, and every out time is kept. A repeat within the same tenth
@@ -82,12 +81,18 @@
 - A fix's time, after any rounding, has to be before the server's clock as the fix is saved, by at
   most 14 days of 24 hours. Only an `OUT` is rounded.
 - If the clocks repeat or skip a fix's time, an `OUT` takes the later reading. A `STRIKE` or an
-  `ABSENT` takes the latest one in those 14 days that has something left to strike or mark.
+  `ABSENT` takes the latest one in those 14 days that has something left to strike or mark. While
+  that fix is waiting, the same `FIX` is refused, and doesn't go on to the earlier reading.
 - A fix is refused if there's nothing left to strike or mark, if an `OUT`'s out time is already
-  there unstruck, or if one of that kind is waiting for that person and time, after rounding. Fixes
-  are numbered from 1, and one that's refused uses no number.
+  there unstruck, or if one of that kind is waiting for that person and time, after rounding,
+  whatever the reasons. Fixes are numbered from 1, and one that's refused uses no number.
 - Agreeing, disputing and withdrawing are final, and are refused unless the fix is waiting. Someone
   else's fix gets the same reply as one that doesn't exist.
+- `FIX` and `DISPUTE` may end with a reason, which is the rest of the line. Its words are kept as
+  typed, with one space between them. So spaced, it's at most 200 bytes of printable UTF-8, with no
+  double quote. Any other is refused with a message that says so, before a PIN is checked.
+- A fix's line shows the office's reason after the time entered, and the person's after the time
+  disputed, each in double quotes. Each is logged once, with its own fix or dispute.
 - Someone who isn't active can still be given fixes, and see and answer them.
 - An agreed `OUT` counts as a sign-out made at the time given, with the department that the person
   was in as the fix was entered. If they also have a sign-out of their own with that out time, as
@@ -102,3 +107,5 @@
 - If counting someone's waiting `OUT`s too changes a call's line, and that line is short, it's
   listed and totaled that way, with `; fix waiting` in place of any `; fixed`. Otherwise a waiting
   fix counts for nothing, and a disputed or withdrawn one never does.
+- Waiting `OUT`s are counted together, so the last one decides. If someone is moved between two, and
+  the later has a department that wrapped earlier, it can take away the first one's warning.
