@@ -2,6 +2,7 @@
 import logging
 import ./crew { CrewNumber, Department, Member }
 import ./out_times { SignOut }
+import ./pins
 
 // A longer number might be someone's PIN, so it couldn't be shown.
 pub type FixNumber = Int where 1 <= it <= 99_999
@@ -16,6 +17,15 @@ pub type Change =
   | strike(Moment)  // That out time is a mistake.
   | absent(Moment)  // They didn't work that call.
 
+// Why a fix was entered or disputed. It's shown in double quotes, and logged and saved for good.
+pub type Reason = Text where is_reason(it)
+
+fn is_reason(text: Str) -> Bool {
+  1 <= text.size <= 200
+    and text.chars.all(c => c != '"' and not c.is_unsafe_to_print())
+    and not pins.may_be_in(text)
+}
+
 pub type Outcome = agreed | disputed | withdrawn
 
 pub data Answer { outcome: Outcome, at: Moment }
@@ -25,6 +35,7 @@ pub data Fix {
   change: Change,
   entered_at: Moment,
   answer: Answer? = none,  // none while it's waiting
+  reason: Reason? = none,  // the office's
 }
 
 // A fix, with all that its line shows.
@@ -68,13 +79,15 @@ pub fn Fix.is_waiting_for(self, change: Change) -> Bool {
   @is_waiting() and @change.kind() == change.kind() and @change.at() == change.at()
 }
 
-pub fn FixEntry.log(self, event: LogLine) {
-  logging.info(event, [
+pub fn FixEntry.log(self, event: LogLine, reason: Reason? = none) {
+  var fields: List<(LogLine, LogLine)> = [
     ("fix", "{@number}"),
     ("crew", "{@fix.crew}"),
     ("kind", "{@fix.change.kind().name}"),
     ("at", "{@fix.change.at()}"),
-  ])
+  ]
+  if reason is some(text) { fields.push(("reason", "{text}")) }
+  logging.info(event, fields)
 }
 
 // ## What fixes amount to

@@ -1304,7 +1304,83 @@ test "HELP has the commands for fixes" {
       expect help.contains("\n  {command} ")
     }
 
-    for kind in ["OUT", "STRIKE", "ABSENT"] { expect help.contains("FIX crew {kind} date time") }
+    for kind in ["OUT", "STRIKE", "ABSENT"] {
+      expect help.contains("FIX crew {kind} date time [reason]")
+    }
+  })
+}
+
+// ## Reasons
+
+const bad_reason = "ERR A reason is up to 200 bytes of printable text, with no double quote, and no six digits in a row, which might be a PIN."
+
+test "the office's reason is in the fix's line, wherever that's shown, and not in OUTS" {
+  with_crew(() => {
+    fix = forgot + ` "Seen at Gate 4, in van 4417"`
+    expect office_at("03-01T19:30", "FIX 2 OUT 2027-03-01 19:01 Seen at Gate 4, in van 4417")
+      == "OK {fix}; waiting"
+    for list in ["MINE 2 222333", "FIXES", "FIXES 2027-03-01"] {
+      expect office(list) == "{fix}; waiting\nOK 1 fix."
+    }
+
+    expect office_at("03-01T19:40", "AGREE 2 222333 1")
+      == "OK {fix}; agreed Mon 2027-03-01 19:40 UTC"
+    expect office("OUTS 2027-03-01")
+      == "OUT 2 Bo (camera): 19:06 UTC (fix 1)\nOK 1 signed out on 2027-03-01."
+  })
+}
+
+test "a reason doesn't make a different fix, and AGREE and WITHDRAW take none" {
+  with_crew(() => {
+    at_time("03-01T18:58", "2 222333")
+    strike = "FIX 2 STRIKE 2027-03-01 19:00"
+    expect office_at("03-01T19:30", "{strike} only a break").starts_with("OK FIX 1 ")
+    for line in ["{strike} another reason", strike] { expect office(line) == same_fix }
+    for line in ["AGREE 2 222333 1 fine", "WITHDRAW 1 my slip"] {
+      expect office(line) == "ERR That command takes other words. Type HELP to see them."
+    }
+
+    expect office("WITHDRAW 1")
+      == `OK FIX 1 for 2 Bo (camera): strike Mon 2027-03-01 19:00 UTC; entered Mon 2027-03-01 19:30 UTC "only a break"; withdrawn Mon 2027-03-01 19:30 UTC`
+  })
+}
+
+test "the reason for an absence isn't in the list of calls" {
+  with_crew(() => {
+    expect office_at("03-01T05:00", "CALL 2027-03-01 07:00 2").contains("OK Called 1")
+    expect office_at("03-01T19:30", "FIX 2 ABSENT 2027-03-01 07:00 sick")
+      == `OK FIX 1 for 2 Bo (camera): absent Mon 2027-03-01 07:00 UTC; entered Mon 2027-03-01 19:30 UTC "sick"; waiting`
+    expect send("bo", "AGREE 2 222333 1").starts_with("OK")
+    expect last_call_line("2027-03-01")
+      == "UNKNOWN 2 Bo (camera): call 07:00 UTC; no sign-out; no wrap; absent"
+  })
+}
+
+test "a command whose reason can't be kept records nothing, and uses no number" {
+  with_crew(() => {
+    set_clock("03-01T19:30:00")
+    refused = ["x".repeat(201), "é".repeat(101), `he said "bye"`, "a\u{1b}b"]
+    for reason in refused {
+      expect office("FIX 2 OUT 2027-03-01 18:00 {reason}") == bad_reason
+    }
+
+    expect scenarios.stored_rows("fixes").is_empty()
+    expect office("FIX 2 OUT 2027-03-01 18:00 {"x".repeat(200)}").starts_with("OK FIX 1 ")
+  })
+}
+
+test "a reason is logged whole, with JSON's escapes" {
+  (reason, logged) = each(
+    ("sick", "sick"),
+    (`Zoë's van, a\b`, `Zo\u00eb's van, a\\b`),
+    ("é".repeat(100), `\u00e9`.repeat(100)),
+    (`\`.repeat(200), `\`.repeat(400)),
+  )
+  with_crew(() => {
+    since = checkpoint()
+    expect office("FIX 2 OUT 2027-02-28 18:00 {reason}").starts_with("OK")
+    fields = `"fix":"1","crew":"2","kind":"out","at":"2027-02-28T18:00:00.000Z"`
+    expect since.was_logged(`"msg":"fix entered",` + fields + `,"reason":"` + logged + `"}`)
   })
 }
 

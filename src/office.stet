@@ -8,7 +8,7 @@ import server/credentials
 import server/saved_state
 import ./call_sheet
 import ./crew { CrewNumber, Detail, Member, Selection }
-import ./fixes { Change, FixNumber, Kind }
+import ./fixes { Change, FixNumber, Kind, Reason }
 import ./local_time
 import ./out_times { SignOut }
 import ./pins { Pin }
@@ -89,7 +89,8 @@ pub fn run(_signed_in: SignedIn, command: OfficeCommand, time_zone: Zone) -> Tex
       sheet = call_sheet.entries(database.state(), date)
       replies.listing(replies.call_lines(sheet, time_zone), replies.totals(sheet, date))
     }
-    :fix(number, kind, date, time_of_day) => enter_fix(number, kind, date, time_of_day, time_zone)
+    :fix(number, kind, date, time_of_day, reason) =>
+      enter_fix(number, kind, date, time_of_day, reason, time_zone)
     :withdraw(number) => withdraw_fix(number, time_zone)
     :list_fixes(date) => list_fixes(database.state(), date, time_zone)
     :list_waiting_fixes =>
@@ -156,6 +157,7 @@ fn enter_fix(
   kind: Kind,
   date: Date,
   time_of_day: TimeOfDay,
+  reason: Reason?,
   time_zone: Zone,
 ) -> Text {
   // When the clocks change, the later reading is the one that doesn't overstate anyone's rest.
@@ -166,8 +168,8 @@ fn enter_fix(
     :absent => [:absent(later), :absent(earlier)]
   }
 
-  entry = save((state, now) => state.enter_fix(number, readings, now))
-  entry.log("fix entered")
+  entry = save((state, now) => state.enter_fix(number, readings, now, reason))
+  entry.log("fix entered", reason)
   "OK {replies.fix_line(entry, time_zone)}"
 }
 

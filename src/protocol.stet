@@ -2,7 +2,7 @@
 import time { Date, TimeOfDay }
 import server/credentials
 import ./crew { CrewNumber, Department, Detail, Name, Selection }
-import ./fixes { FixNumber, Kind }
+import ./fixes { FixNumber, Kind, Reason }
 import ./pins { Pin }
 import ./refusal { Refusal }
 import ./rest { MinimumRest }
@@ -31,7 +31,7 @@ pub type OfficeCommand =
   | cancel(Date, Selection)
   | list_short(Date)
   | list_calls(Date)
-  | fix(CrewNumber, Kind, Date, TimeOfDay)
+  | fix(CrewNumber, Kind, Date, TimeOfDay, Reason?)
   | withdraw(FixNumber)
   | list_fixes(Date)
   | list_waiting_fixes
@@ -59,12 +59,16 @@ pub const help: Str = """
     SHORT date                     list who is short of rest, as things now stand
     CALLS date                     list every call on a date
     CANCEL date who...             cancel the calls on a date that are still to come
-    FIX crew OUT date time         enter that they left then, for them to agree to
-    FIX crew STRIKE date time      the same, that this out time of theirs is a mistake
-    FIX crew ABSENT date time      the same, that they didn't work this call
+    FIX crew OUT date time [reason]
+                                   enter that they left then, for them to agree to
+    FIX crew STRIKE date time [reason]
+                                   the same, that this out time of theirs is a mistake
+    FIX crew ABSENT date time [reason]
+                                   the same, that they didn't work this call
     WITHDRAW fix                   withdraw a fix that's still waiting
     FIXES [date]                   list the fixes for a date, or all that are waiting
   Who is ALL, departments or crew numbers. A date is like 2027-03-02, and a time like 19:30.
+  A reason is the rest of the line.
   For anyone: HELP, QUIT
   OK
   """
@@ -164,9 +168,15 @@ fn parse_cancel(arguments: [Str]) -> OfficeCommand {
 }
 
 fn parse_fix(arguments: [Str]) -> OfficeCommand {
-  [number, kind_word, date, clock] = arguments else fail Refusal.wrong_words
+  [number, kind_word, date, clock, ..] = arguments else fail Refusal.wrong_words
   kind = Kind.from_name(kind_word.lower_ascii()) else fail Refusal.wrong_words
-  :fix(parse_crew_number(number), kind, parse_date(date), parse_time(clock))
+  :fix(
+    parse_crew_number(number),
+    kind,
+    parse_date(date),
+    parse_time(clock),
+    parse_reason(arguments[4..]),
+  )
 }
 
 fn parse_withdraw(arguments: [Str]) -> OfficeCommand {
@@ -244,3 +254,8 @@ fn parse_department(word: Str) -> Department {
 }
 
 fn parse_name(words: [Str]) -> Name { Name.of(words.join(" ")) else fail Refusal.bad_name }
+
+fn parse_reason(words: [Str]) -> Reason? {
+  if words.is_empty() { return none }
+  some(Reason.of(words.join(" ")) else fail Refusal.bad_reason)
+}

@@ -65,10 +65,37 @@ test "a call is for any mix of everyone, departments and crew numbers" {
 }
 
 test "FIX takes a crew number, a kind that it knows, a date and a time" {
-  expect parse("FIX 2 Out 2027-03-01 7:00") is :office(:fix(2, :out, ..))
-  expect parse(
-    "FIX {each("2 OUT 7:00", "2 IN 2027-03-01 7:00", "2 OUT 2027-03-01 7:00 1")}"
-  ) fails :wrong_words
+  expect parse("FIX 2 Out 2027-03-01 7:00") is :office(:fix(2, :out, _, _, none))
+  expect parse("FIX {each("2 OUT 7:00", "2 IN 2027-03-01 7:00")}") fails :wrong_words
+}
+
+// Returns the reason that's read when these words end a command.
+fn reason_in(words: Str) -> Reason? {
+  :office(:fix(_, _, _, _, reason)) =
+    parse("FIX 2 OUT 2027-03-01 7:00 {words}") else panic("not a fix")
+  reason
+}
+
+test "a reason's words are kept as typed, with one space between them" {
+  expect reason_in(" \t\r") is none
+  expect reason_in("1") == "1"
+  expect reason_in(" Zoë's\tvan;  LATER \r") == "Zoë's van; LATER"
+}
+
+test "a reason is at most 200 bytes, once it's spaced" {
+  expect reason_in("é".repeat(99) + "     x")?.size == 200
+  expect reason_in("é".repeat(99) + " xx") fails :bad_reason
+}
+
+test "a reason can't end its quotes, or control the reader's terminal" {
+  expect reason_in(
+    "a{each("\"", "\u{0}", "\u{b}", "\u{1b}", "\u{7f}", "\u{85}", "\u{2028}", "\u{202e}")}b"
+  ) fails :bad_reason
+}
+
+test "a reason can't hold what might be a PIN" {
+  expect reason_in("van 48219, 3 of us") == "van 48219, 3 of us"
+  expect reason_in(each("482193", "my PIN is 482193.", "x0482193000000001y")) fails :bad_reason
 }
 
 test "a fix number is never something that could be a PIN" {

@@ -9,6 +9,7 @@ pub table Refusal    | message: Str {
   bad_fix_number     | "A fix number is from 1 to 99,999."
   bad_name           | "A name is up to 200 bytes of printable text, with no PIN in it."
   bad_department     | "A department is up to 40 letters, digits and hyphens, but not ALL or a PIN."
+  bad_reason         | "A reason is up to 200 bytes of printable text, with no double quote, and no six digits in a row, which might be a PIN."
   bad_pin            | "A PIN is 6 to 12 digits."
   bad_date           | "Write a date as in 2027-03-02."
   bad_time           | "Write a time on the 24-hour clock, as in 07:00 or 19:30."

@@ -3,7 +3,7 @@ import time { Date }
 import zone { Zone }
 import ./call_sheet { Entry }
 import ./crew { CrewNumber, Member }
-import ./fixes { FixEntry, OutTime }
+import ./fixes { FixEntry, OutTime, Reason }
 import ./local_time
 import ./rest { Turnaround, Verdict }
 
@@ -119,13 +119,17 @@ pub fn totals(sheet: [Entry], date: Date) -> Text {
 pub fn fix_line(entry: FixEntry, time_zone: Zone) -> Text {
   fix = entry.fix
   what = "{fix.change.kind().name} {local_time.show(time_zone, fix.change.at())}"
-  entered = "entered {local_time.show(time_zone, fix.entered_at)}"
+  entered = "entered {local_time.show(time_zone, fix.entered_at)}{quoted(fix.reason)}"
   status = match fix.answer {
     some(answer) => "{answer.outcome.name} {local_time.show(time_zone, answer.at)}"
     none => "waiting"
   }
 
   "FIX {entry.number} for {who(fix.crew, entry.member)}: {what}; {entered}; {status}"
+}
+
+fn quoted(reason: Reason?) -> Text {
+  if reason is some(text) { " \"{text}\"" } else { "" }
 }
 
 pub fn fix_list(entries: [FixEntry], time_zone: Zone) -> Text {

@@ -6,7 +6,7 @@ import server/rules
 import server/saved_state
 import server/store
 import ./crew { CrewNumber, Department, Detail, Member, Selection }
-import ./fixes { Answer, Change, Changes, Fix, FixEntry, FixNumber, Outcome, OutTime, View }
+import ./fixes { Answer, Change, Changes, Fix, FixEntry, FixNumber, Outcome, OutTime, Reason, View }
 import ./out_times { SignOut }
 import ./pins { RightPin }
 import ./refusal { Refusal }
@@ -594,14 +594,24 @@ fn State.fix_entry(self, number: FixNumber, fix: Fix) -> FixEntry {
 }
 
 // `readings` is what the office may have meant, from the latest. It takes the first that can apply.
-pub fn State.enter_fix(edit self, number: CrewNumber, readings: [Change], now: Moment) -> FixEntry {
+pub fn State.enter_fix(
+  edit self,
+  number: CrewNumber,
+  readings: [Change],
+  now: Moment,
+  reason: Reason? = none,
+) -> FixEntry {
   // **A fix is saved as given, under a new number, and waits.** An OUT gets the person's
   // department.
   claim if succeeds {
     @members.row(number) is some(member) and any given in readings {
       given.is_in_reach(now)
-        and result.fix
-          == Fix { crew: number, change: given.with_department(member.department), entered_at: now }
+        and result.fix == Fix {
+          crew: number,
+          change: given.with_department(member.department),
+          entered_at: now,
+          reason,
+        }
     }
   }
 
@@ -625,7 +635,8 @@ pub fn State.enter_fix(edit self, number: CrewNumber, readings: [Change], now: M
   if @fixes_of(number).any(((_, fix)) => fix.is_waiting_for(given)) { fail Refusal.fix_waiting }
 
   next = FixNumber.of(@fixes.size() + 1) else fail Refusal.too_many_fixes
-  fix = Fix { crew: number, change: given.with_department(member.department), entered_at: now }
+  change = given.with_department(member.department)
+  fix = Fix { crew: number, change, entered_at: now, reason }
   @fixes.insert(next, fix)
   FixEntry { number: next, fix, member }
 }
