@@ -28,7 +28,11 @@ fn is_reason(text: Str) -> Bool {
 
 pub type Outcome = agreed | disputed | withdrawn
 
-pub data Answer { outcome: Outcome, at: Moment }
+pub data Answer {
+  outcome: Outcome,
+  at: Moment,
+  reason: Reason? = none,  // the person's, for a dispute
+}
 
 pub data Fix {
   crew: CrewNumber,

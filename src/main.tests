@@ -1304,6 +1304,7 @@ test "HELP has the commands for fixes" {
       expect help.contains("\n  {command} ")
     }
 
+    expect help.contains("DISPUTE crew pin fix [reason]")
     for kind in ["OUT", "STRIKE", "ABSENT"] {
       expect help.contains("FIX crew {kind} date time [reason]")
     }
@@ -1327,6 +1328,38 @@ test "the office's reason is in the fix's line, wherever that's shown, and not i
       == "OK {fix}; agreed Mon 2027-03-01 19:40 UTC"
     expect office("OUTS 2027-03-01")
       == "OUT 2 Bo (camera): 19:06 UTC (fix 1)\nOK 1 signed out on 2027-03-01."
+  })
+}
+
+test "a dispute's reason stands beside the office's, for good" {
+  with_crew(() => {
+    since = checkpoint()
+    _ = office_at("03-01T19:30", "FIX 2 OUT 2027-03-01 18:00 left with the truck")
+    set_clock("03-01T19:40:00")
+    fix = `FIX 1 for 2 Bo (camera): out Mon 2027-03-01 18:00 UTC; entered Mon 2027-03-01 19:30 UTC "left with the truck"; disputed Mon 2027-03-01 19:40 UTC "I went back; left at 19:20"`
+    expect send("bo", "DISPUTE 2 222333 1 I went back; left at 19:20") == "OK {fix}"
+    expect send("bo", "DISPUTE 2 222333 1 never mind") == not_waiting
+
+    power_loss()
+    start([])
+    expect office("FIXES 2027-03-01", "later") == "{fix}\nOK 1 fix."
+
+    fields = `"fix":"1","crew":"2","kind":"out","at":"2027-03-01T18:00:00.000Z","reason":`
+    expect since.was_logged(`"msg":"fix entered",` + fields + `"left with the truck"}`)
+    expect since.was_logged(`"msg":"fix disputed",` + fields + `"I went back; left at 19:20"}`)
+    expect not since.was_logged("never mind")
+  })
+}
+
+test "only a fix's own person can say why they dispute it" {
+  with_crew(() => {
+    since = checkpoint()
+    _ = office_at("03-01T19:30", "FIX 2 OUT 2027-03-01 18:00")
+    expect send("ann", "DISPUTE 2 999999 1 not me") == wrong_pin
+    expect send("ann", "DISPUTE 1 111222 1 not me") == no_such_fix
+    expect since.places_reached("not me") == []
+    expect send("bo", "dispute 2 222333 1 Zoë   saw me  LATER")
+      == `OK FIX 1 for 2 Bo (camera): out Mon 2027-03-01 18:00 UTC; entered Mon 2027-03-01 19:30 UTC; disputed Mon 2027-03-01 19:30 UTC "Zoë saw me LATER"`
   })
 }
 
@@ -1366,6 +1399,11 @@ test "a command whose reason can't be kept records nothing, and uses no number" 
 
     expect scenarios.stored_rows("fixes").is_empty()
     expect office("FIX 2 OUT 2027-03-01 18:00 {"x".repeat(200)}").starts_with("OK FIX 1 ")
+
+    for reason in refused { expect office("DISPUTE 2 222333 1 {reason}") == bad_reason }
+    expect verdicts("FIXES") == ["FIX 1"]
+    expect send("bo", "DISPUTE 2 222333 1 {"é".repeat(100)}")
+      .ends_with("; disputed Mon 2027-03-01 19:30 UTC \"{"é".repeat(100)}\"")
   })
 }
 

@@ -6,7 +6,7 @@ import zone { Zone }
 import server/rate
 import server/saved_state
 import ./crew { CrewNumber, Department }
-import ./fixes { FixNumber }
+import ./fixes { FixNumber, Reason }
 import ./local_time
 import ./out_times { SignOut }
 import ./pins { Pin, RightPin }
@@ -35,7 +35,7 @@ pub fn run(
       :sign_out => State.sign_out returned _
       :wrap(_, _) => State.post_wrap returned _
       :unwrap(_, _) => State.take_back_wrap returned _
-      :answer(_, _) => State.answer_fix returned _
+      :answer(..) => State.answer_fix returned _
       :list_own_fixes => true
     }
   }
@@ -64,12 +64,14 @@ pub fn run(
       and is_given_time(at, date, time_of_day, taken_back_at, time_zone)
   }
 
-  // **An answer is this person's, to the fix that they named, and agrees only if they did.**
-  claim before State.answer_fix(_, signer, answered, is_agreed, _) {
-    command is :answer(fix, agrees)
+  // **An answer is this person's, to the fix that they named, and agrees only if they did.** It
+  // has the reason that they gave.
+  claim before State.answer_fix(_, signer, answered, is_agreed, _, why) {
+    command is :answer(fix, agrees, reason)
       and signer.number == number
       and answered == fix
       and is_agreed == agrees
+      and why == reason
   }
 
   // The clock is read first, since checking a PIN may mean waiting in a queue.
@@ -85,7 +87,7 @@ pub fn run(
     :unwrap(date, time_of_day) =>
       take_back_wrap(signer, wrap_time(date, time_of_day, now, time_zone), now, time_zone)
     :list_own_fixes => replies.fix_list(database.state().fixes_to_answer(signer), time_zone)
-    :answer(fix, agrees) => answer_fix(signer, fix, agrees, time_zone)
+    :answer(fix, agrees, reason) => answer_fix(signer, fix, agrees, reason, time_zone)
   }
 }
 
@@ -111,9 +113,15 @@ fn sign_out(signer: RightPin, now: Moment, time_zone: Zone) -> Text {
   reply
 }
 
-fn answer_fix(signer: RightPin, number: FixNumber, agrees: Bool, time_zone: Zone) -> Text {
-  entry = save((state, now) => state.answer_fix(signer, number, agrees, now))
-  entry.log(if agrees { "fix agreed" } else { "fix disputed" })
+fn answer_fix(
+  signer: RightPin,
+  number: FixNumber,
+  agrees: Bool,
+  reason: Reason?,
+  time_zone: Zone,
+) -> Text {
+  entry = save((state, now) => state.answer_fix(signer, number, agrees, now, reason))
+  entry.log(if agrees { "fix agreed" } else { "fix disputed" }, reason)
   "OK {replies.fix_line(entry, time_zone)}"
 }
 

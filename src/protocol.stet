@@ -19,7 +19,7 @@ pub type CrewCommand =
   | wrap(Date?, TimeOfDay)
   | unwrap(Date?, TimeOfDay)
   | list_own_fixes
-  | answer(fix: FixNumber, agrees: Bool)
+  | answer(fix: FixNumber, agrees: Bool, reason: Reason?)
 
 pub type OfficeCommand =
   | add(number: CrewNumber, pin: Pin, department: Department, name: Name)
@@ -43,7 +43,7 @@ pub const help: Str = """
     UNWRAP crew pin [date] time    take back your department's posts of that time
     MINE crew pin                  list the fixes that are waiting for your answer
     AGREE crew pin fix             agree to one, so that it counts
-    DISPUTE crew pin fix           dispute one, so that it never does
+    DISPUTE crew pin fix [reason]  dispute one, so that it never does
   For the office:
     OFFICE password                sign in, before any of the rest
     ADD crew pin department name   add someone to the crew
@@ -112,8 +112,13 @@ fn parse_plain(arguments: [Str], command: CrewCommand) -> Request {
 }
 
 fn parse_answer(arguments: [Str], agrees: Bool) -> Request {
-  [number, pin, fix] = arguments else fail Refusal.wrong_words
-  :crew(parse_crew_number(number), parse_pin(pin), :answer(parse_fix_number(fix), agrees))
+  [number, pin, fix, ..] = arguments else fail Refusal.wrong_words
+  if agrees and arguments.size > 3 { fail Refusal.wrong_words }
+  :crew(
+    parse_crew_number(number),
+    parse_pin(pin),
+    :answer(parse_fix_number(fix), agrees, parse_reason(arguments[3..])),
+  )
 }
 
 fn parse_wrap(arguments: [Str], to_command: fn(Date?, TimeOfDay) -> CrewCommand) -> Request {

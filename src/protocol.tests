@@ -69,11 +69,12 @@ test "FIX takes a crew number, a kind that it knows, a date and a time" {
   expect parse("FIX {each("2 OUT 7:00", "2 IN 2027-03-01 7:00")}") fails :wrong_words
 }
 
-// Returns the reason that's read when these words end a command.
+// Returns the reason that's read when these words end a FIX, and in another run, a DISPUTE.
 fn reason_in(words: Str) -> Reason? {
-  :office(:fix(_, _, _, _, reason)) =
-    parse("FIX 2 OUT 2027-03-01 7:00 {words}") else panic("not a fix")
-  reason
+  match parse("{each("FIX 2 OUT 2027-03-01 7:00", "DISPUTE 2 482193 1")} {words}") {
+    :office(:fix(_, _, _, _, reason)) | :crew(_, _, :answer(_, false, reason)) => reason
+    else => panic("not a fix or a dispute")
+  }
 }
 
 test "a reason's words are kept as typed, with one space between them" {

@@ -121,7 +121,8 @@ pub fn fix_line(entry: FixEntry, time_zone: Zone) -> Text {
   what = "{fix.change.kind().name} {local_time.show(time_zone, fix.change.at())}"
   entered = "entered {local_time.show(time_zone, fix.entered_at)}{quoted(fix.reason)}"
   status = match fix.answer {
-    some(answer) => "{answer.outcome.name} {local_time.show(time_zone, answer.at)}"
+    some(answer) =>
+      "{answer.outcome.name} {local_time.show(time_zone, answer.at)}{quoted(answer.reason)}"
     none => "waiting"
   }
 

@@ -672,6 +672,7 @@ pub fn State.answer_fix(
   number: FixNumber,
   agrees: Bool,
   now: Moment,
+  reason: Reason?,
 ) -> FixEntry {
   // **A fix can be answered exactly when it's waiting, and the PIN is its own person's.**
   claim succeeds
@@ -680,39 +681,36 @@ pub fn State.answer_fix(
       and fix.crew == signer.number
       and fix.answer is none)
   claim if succeeds {
-    @has_closed(old self, number, if agrees { :agreed } else { :disputed }, now)
+    outcome: Outcome = if agrees { :agreed } else { :disputed }
+    @has_closed(old self, number, Answer { outcome, at: now, reason })
   }
 
   _ = @pin_holder(signer)
   if @fixes.get(number)?.crew != signer.number { fail Refusal.no_such_fix }
-  @close_fix(number, if agrees { :agreed } else { :disputed }, now)
+  @close_fix(number, Answer { outcome: if agrees { :agreed } else { :disputed }, at: now, reason })
 }
 
 pub fn State.withdraw_fix(edit self, number: FixNumber, now: Moment) -> FixEntry {
   claim succeeds == ((old @fixes).row(number) is some(fix) and fix.answer is none)
-  claim if succeeds { @has_closed(old self, number, :withdrawn, now) }
+  claim if succeeds {
+    @has_closed(old self, number, Answer { outcome: :withdrawn, at: now })
+  }
 
-  @close_fix(number, :withdrawn, now)
+  @close_fix(number, Answer { outcome: :withdrawn, at: now })
 }
 
-fn State.close_fix(edit self, number: FixNumber, outcome: Outcome, now: Moment) -> FixEntry {
+fn State.close_fix(edit self, number: FixNumber, answer: Answer) -> FixEntry {
   var fix = @fixes.get(number) else fail Refusal.no_such_fix
   if not fix.is_waiting() { fail Refusal.fix_not_waiting }
-  fix.answer = Answer { outcome, at: now }
+  fix.answer = answer
   @fixes.put(number, fix)
   @fix_entry(number, fix)
 }
 
 // Whether all that has changed since `before` is that this fix has this answer.
-pub spec fn State.has_closed(
-  self,
-  before: State,
-  number: FixNumber,
-  outcome: Outcome,
-  at: Moment,
-) -> Bool {
+pub spec fn State.has_closed(self, before: State, number: FixNumber, answer: Answer) -> Bool {
   before.fixes.row(number) is some(fix)
-    and @fixes.row(number) == Fix { ..fix, answer: Answer { outcome, at } }
+    and @fixes.row(number) == Fix { ..fix, answer }
     and @fixes.differs_only_at(before.fixes, number)
     and identical(self, State { ..before, fixes: @fixes })
 }
