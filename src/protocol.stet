@@ -74,7 +74,7 @@ pub const help: Str = """
   """
 
 pub fn parse(line: [u8]) -> Request {
-  text = line.trim().utf8() else fail Refusal.unknown_command
+  text = line.trim().utf8() else fail refusal_for_bad_utf8(line)
   words = text.words().list()
   command = words.first() else fail Refusal.unknown_command
   arguments = words[1..]
@@ -103,6 +103,19 @@ pub fn parse(line: [u8]) -> Request {
     _ if command[0].is_digit() => parse_plain(words, :sign_out)
     else => fail Refusal.unknown_command
   }
+}
+
+// A terminal with another encoding can garble a reason, and leave the command before it readable.
+fn refusal_for_bad_utf8(line: [u8]) -> Refusal {
+  words = line.words().list()
+  reason_starts_at = match words.first()?.utf8_lossy().upper_ascii() {
+    some("FIX") => 5
+    some("DISPUTE") => 4
+    else => return :unknown_command
+  }
+
+  is_readable = words.first_items(reason_starts_at).all(word => word.utf8() is not none)
+  if is_readable { :bad_reason } else { :unknown_command }
 }
 
 // Reads a command that takes only a crew number and a PIN.

@@ -94,6 +94,17 @@ test "a reason can't end its quotes, or control the reader's terminal" {
   ) fails :bad_reason
 }
 
+test "bytes that aren't UTF-8 are a bad reason if they're in one, and otherwise no command" {
+  latin_1: [u8] = [0xeb]
+  for start in ["FIX 2 OUT 2027-03-01 7:00 ", " dispute 2 482193 1 saw Zo"] {
+    expect parse(concat([start, latin_1])) fails :bad_reason
+  }
+
+  for start in ["", "FIX 2 OUT 2027-03-01 7:00", "DISPUTE 2 482193 1", "AGREE 2 482193 1 Zo"] {
+    expect parse(concat([start, latin_1, " left"])) fails :unknown_command
+  }
+}
+
 test "a reason can't hold what might be a PIN" {
   expect reason_in("van 48219, 3 of us") == "van 48219, 3 of us"
   expect reason_in(each("482193", "my PIN is 482193.", "x0482193000000001y")) fails :bad_reason
