@@ -1651,15 +1651,30 @@ fn draw_fix_command(edit rng: random.Rng, edit plain: Model) -> (Text, Text) {
     0..=7 => {
       kind = draw(edit rng, ["out", "out", "strike", "absent"])
       at = draw_fix_time(edit rng, plain, person, kind)
-      ("FIX {person.number} {kind} {date_of(at)} {clock_of(at)}", plain.fix(person, kind, at))
+      reason = draw_reason(edit rng)
+      line = "FIX {person.number} {kind} {date_of(at)} {clock_of(at)} {reason}"
+      (line, plain.fix(person, kind, at, reason))
     }
     8..=12 => ("AGREE {person.number} {pin} {number}", plain.answer(person, pin, number, "agreed"))
-    13 => ("DISPUTE {person.number} {pin} {number}", plain.answer(person, pin, number, "disputed"))
+    13 => {
+      reason = draw_reason(edit rng)
+      line = "DISPUTE {person.number} {pin} {number} {reason}"
+      (line, plain.answer(person, pin, number, "disputed", reason))
+    }
     14 => ("WITHDRAW {number}", plain.close(number, "withdrawn"))
     15 => ("MINE {person.number} {pin}", plain.mine(person, pin))
     16 => ("FIXES", plain.list_waiting())
     else => ("CALLS {date_of(day)}", plain.list_calls(day, with_rested: true))
   }
+}
+
+// It's often empty, and seldom one that's refused. Some look like parts of a command or a reply.
+fn draw_reason(edit rng: random.Rng) -> Text {
+  pieces: List<Text> = ["left", "Zoë", "19:20", "4417", " ", " ", " \t ", "; agreed", "OK", "\\"]
+  risky: List<Text> = ["\"", "\u{1b}", "111001", "x".repeat(196), "é".repeat(100)]
+  var reason = List.filled_by(draw(edit rng, [0, 1, 5]), _ => draw(edit rng, pieces)).join("")
+  if rng.below(10) == 0 { reason += draw(edit rng, risky) }
+  reason
 }
 
 // It's usually one of the person's recent records, or for an OUT, near one.

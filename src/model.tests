@@ -31,7 +31,7 @@ pub data Wrap { department: Text, at: Int, posted_at: Int }
 pub data Call { number: Int, at: Int, is_absent: Bool = false }
 
 // Whatever its kind, a fix holds its person and its time as an OUT would.
-pub data Fix { kind: Text, out: Out, entered_at: Int, status: Text = "waiting" }
+pub data Fix { kind: Text, out: Out, entered_at: Int, remark: Text, status: Text = "waiting" }
 
 pub data Model {
   now: Int,
@@ -203,7 +203,23 @@ pub fn Model.list_calls(self, day: Int, with_rested: Bool, preface: Str = "") ->
 
 // ## Fixes
 
-pub fn Model.fix(edit self, person: Person, kind: Str, given: Int) -> Text {
+const bad_reason = "ERR A reason is up to 200 bytes of printable text, with no double quote, and no six digits in a row, which might be a PIN."
+
+// Returns what the rest of a command adds to a fix's line, or none if it can't be kept.
+fn remark_for(typed: Str) -> Text? {
+  var reason = typed.replace("\t", " ")
+  while reason.contains("  ") { reason = reason.replace("  ", " ") }
+  kept = reason.trim()
+  if kept.is_empty() { return "" }
+
+  shape = kept.bytes.map(byte => if '0' <= byte <= '9' { "9" } else { "x" }).join("")
+  has_bad_byte = kept.bytes.any(byte => byte < ' ' or byte == '"')
+  if kept.size > 200 or has_bad_byte or shape.contains("999999") { return none }
+  " \"{kept}\""
+}
+
+pub fn Model.fix(edit self, person: Person, kind: Str, given: Int, reason: Str) -> Text {
+  remark = remark_for(reason) else return bad_reason
   at = if kind == "out" { next_tenth(given) } else { given }
   if at >= @now or at < @now - 14 * day_length {
     return "ERR A fix's time, after any rounding, has to be before now, by at most 14 days."
@@ -231,27 +247,35 @@ pub fn Model.fix(edit self, person: Person, kind: Str, given: Int) -> Text {
     fix: @fixes.size + 1,
   }
 
-  fix = Fix { kind, out, entered_at: @now }
+  fix = Fix { kind, out, entered_at: @now, remark }
   @fixes.push(fix)
   "OK {@fix_line(fix)}"
 }
 
 const no_such_fix = "ERR There's no fix with that number for you to answer or withdraw."
 
-pub fn Model.answer(edit self, person: Person, pin: Int, number: Int, outcome: Str) -> Text {
+pub fn Model.answer(
+  edit self,
+  person: Person,
+  pin: Int,
+  number: Int,
+  outcome: Str,
+  reason: Str = "",
+) -> Text {
+  remark = remark_for(reason) else return bad_reason
   if pin != person.pin { return wrong_pin }
   if @fixes.get(number - 1)?.out.number != person.number { return no_such_fix }
-  @close(number, outcome)
+  @close(number, outcome, remark)
 }
 
 // The model marks its records as a fix is agreed, where the server works them out for each list.
-pub fn Model.close(edit self, number: Int, outcome: Str) -> Text {
+pub fn Model.close(edit self, number: Int, outcome: Str, remark: Str = "") -> Text {
   fix = @fixes.get(number - 1) else return no_such_fix
   if fix.status != "waiting" {
     return "ERR That fix has already been answered or withdrawn."
   }
 
-  @fixes[number - 1].status = "{outcome} {show(@now)}"
+  @fixes[number - 1].status = "{outcome} {show(@now)}{remark}"
 
   (who, at) = (fix.out.number, fix.out.rounded)
   match "{outcome} {fix.kind}" {
@@ -292,7 +316,8 @@ fn Model.listing(self, fixes: [Fix]) -> Text {
 fn Model.fix_line(self, fix: Fix) -> Text {
   number = fix.out.fix else panic("a fix has a number")
   head = "FIX {number} for {@people[fix.out.number - 1].who()}"
-  "{head}: {fix.kind} {show(fix.out.rounded)}; entered {show(fix.entered_at)}; {fix.status}"
+  entered = "entered {show(fix.entered_at)}{fix.remark}"
+  "{head}: {fix.kind} {show(fix.out.rounded)}; {entered}; {fix.status}"
 }
 
 // ## Rest
