@@ -1425,15 +1425,16 @@ test "a reason is logged whole, with JSON's escapes" {
 // ## Fixes under crashes and races
 
 test "whatever fails, a confirmed fix is kept, and its number isn't used again" {
+  (reason, fix) = each(("", forgot), (" seen at the gate", forgot + ` "seen at the gate"`))
   with_crew(() => {
     _ = office_at("03-01T19:30", "CREW")
-    reply = simulate(() => send("office", "FIX 2 OUT 2027-03-01 19:01"))
+    reply = simulate(() => send("office", "FIX 2 OUT 2027-03-01 19:01{reason}"))
     power_loss()
     start([])
 
     listing = office("FIXES", "later")
     next = office("FIX 1 OUT 2027-03-01 19:01", "later")
-    was_kept = listing == "{forgot}; waiting\nOK 1 fix." and next.starts_with("OK FIX 2 ")
+    was_kept = listing == "{fix}; waiting\nOK 1 fix." and next.starts_with("OK FIX 2 ")
     was_dropped = listing == "OK 0 fixes." and next.starts_with("OK FIX 1 ")
     expect was_kept or (was_dropped and not reply.starts_with("OK"))
   })
@@ -1451,6 +1452,41 @@ test "whatever fails, a confirmed answer is kept" {
     was_kept = listing == "{forgot}; {outcome} Mon 2027-03-01 19:30 UTC\nOK 1 fix."
     was_dropped = listing == "{forgot}; waiting\nOK 1 fix."
     expect was_kept or (was_dropped and not reply.starts_with("OK"))
+  })
+}
+
+test "whatever fails, a confirmed dispute is kept with its reason, and the office's stays" {
+  with_crew(() => {
+    _ = office_at("03-01T19:30", "FIX 2 OUT 2027-03-01 19:01 seen at the gate")
+    reply = simulate(() => send("office", "DISPUTE 2 222333 1 went back"))
+    power_loss()
+    start([])
+
+    listing = office("FIXES 2027-03-01", "later")
+    fix = forgot + ` "seen at the gate"`
+    was_kept = listing == "{fix}; disputed Mon 2027-03-01 19:30 UTC \"went back\"\nOK 1 fix."
+    was_dropped = listing == "{fix}; waiting\nOK 1 fix."
+    expect was_kept or (was_dropped and not reply.starts_with("OK"))
+  })
+}
+
+test "of reasons that are sent at once, only the one that's confirmed is kept or logged" {
+  with_crew(() => {
+    since = checkpoint()
+    for (command, refusal) in [
+      ("FIX 2 OUT 2027-02-28 19:00", same_fix),
+      ("DISPUTE 2 222333 1", not_waiting),
+    ] {
+      reasons = ["one", "two"].map(it => "{command[..3]} reason {it}")
+      replies = simulate(only: [], () => tasks.map(reasons, it => office("{command} {it}", it)))
+
+      fix = office("FIXES 2027-02-28").lines()[0]
+      expect replies.sorted() == [refusal, "OK {fix}"]
+      for i, reason in reasons {
+        is_confirmed = replies[i] != refusal
+        expect fix.contains(reason) == is_confirmed and since.was_logged(reason) == is_confirmed
+      }
+    }
   })
 }
 
@@ -1787,6 +1823,24 @@ test "no PIN reaches a reply, the log or the disk, wherever it's typed" {
   })
 }
 
+test "a reason with a PIN in it is refused, and reaches no log line or file" {
+  with_crew(() => {
+    since = checkpoint()
+    expect office("FIX 2 OUT 2027-02-28 19:00").starts_with("OK")
+    for command in ["FIX 2 OUT 2027-02-28 20:00", "DISPUTE 2 222333 1"] {
+      // The last is nobody's PIN, and the reply mustn't give that away.
+      for reason in ["222333", "ask Ann (111222)", "2 222333 1", "invoice 482193"] {
+        expect office("{command} {reason}") == bad_reason
+      }
+    }
+
+    expect verdicts("FIXES") == ["FIX 1"]
+    for pin in ["111222", "222333"] {
+      expect since.places_reached(pin) == [] and count_writes_containing(pin) == 0
+    }
+  })
+}
+
 // Plays an evening in which Ann has this PIN. Returns every reply and log line.
 fn evening_with(pin: Str) -> List<Text> {
   var seen = List<Text>()
@@ -1823,6 +1877,8 @@ fn evening_with(pin: Str) -> List<Text> {
       "AGREE 3 482194 1",
       "AGREE 3 {pin} {pin}",
       "AGREE 3 {pin} 1",
+      "DISPUTE 3 {pin} 2 my PIN is {pin}",
+      "DISPUTE 3 {pin} 2 invoice 482193",
       "DISPUTE 3 {pin} 2",
       "FIXES 2027-03-01",
       "SET 3 PIN {pin}",

@@ -78,8 +78,15 @@ test "a call can be removed until it has passed" {
 fn left_at(at: Moment) -> Change { :out(SignOut(at, 0)) }
 
 fn fix_with(outcome: fixes.Outcome?) -> Fix {
-  answer = outcome.map(it => fixes.Answer { outcome: it, at: hour(0) })
-  Fix { crew: 1, change: left_at(hour(-2)), entered_at: hour(-1), answer }
+  reason: Reason? = if outcome == :disputed { "went back" } else { none }
+  answer = outcome.map(it => fixes.Answer { outcome: it, at: hour(0), reason })
+  Fix {
+    crew: 1,
+    change: left_at(hour(-2)),
+    entered_at: hour(-1),
+    answer,
+    reason: "seen at the gate",
+  }
 }
 
 test "a fix starts out waiting, can be answered once, and can't otherwise be changed or removed" {
@@ -90,6 +97,16 @@ test "a fix starts out waiting, can be answered once, and can't otherwise be cha
   expect not is_allowed(state => state.fixes.put(2, fix_with(none)))
   expect not is_allowed(state => state.fixes.put(1, Fix { ..fix_with(:agreed), crew: 2 }))
   for number in [1, 2] { expect not is_allowed(state => state.fixes.remove(number)) }
+}
+
+test "a saved reason can't be changed or removed" {
+  reason: Reason? = each(none, some("other words"))
+  expect not is_allowed(state => state.fixes.put(1, Fix { ..fix_with(none), reason }))
+  expect not is_allowed(state => state.fixes.put(1, Fix { ..fix_with(:agreed), reason }))
+  expect not is_allowed(state => {
+    answer = Answer { outcome: :disputed, at: hour(0), reason }
+    state.fixes.put(2, Fix { ..fix_with(none), answer })
+  })
 }
 
 test "a fix's rounded time is before now, by at most 14 days" {
