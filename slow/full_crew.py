@@ -1,5 +1,5 @@
 #!/usr/bin/env python3
-"""Runs the largest crew, with the longest names, through each command, and prints the times.
+"""Runs the largest crew, with the longest names and reasons, through each command, and times it.
 
 Hashing 9,999 PINs takes minutes, so this isn't in test/. It needs the built program's path in
 PROGRAM, and a free port in PORT.
@@ -15,6 +15,7 @@ from concurrent.futures import ThreadPoolExecutor
 CREW = 9999
 LEAVERS = 500
 FIXES = 99999
+REASON = "R" * 200
 PORT = int(os.environ["PORT"])
 PASSWORD = "quiet on the set"
 
@@ -93,7 +94,7 @@ def exercise_fixes(office, now, call):
 
     # The last person agrees to an OUT for almost every tenth of 14 days, and then to its STRIKE.
     def agree_to(fix):
-        number = ask(office, f"FIX {CREW} {fix}")[0].split()[2]
+        number = ask(office, f"FIX {CREW} {fix} {REASON}")[0].split()[2]
         ask(office, f"AGREE {CREW} {500000 + CREW} {number}")
 
     own = [f"{kind} {tenth}" for kind in ["OUT", "STRIKE"] for tenth in tenths]
@@ -101,7 +102,7 @@ def exercise_fixes(office, now, call):
 
     # The other numbers go to OUTs that are left waiting.
     waiting = FIXES - len(own)
-    others = [f"FIX {1 + i % CREW} OUT {tenths[i // CREW]}" for i in range(waiting)]
+    others = [f"FIX {1 + i % CREW} OUT {tenths[i // CREW]} {REASON}" for i in range(waiting)]
     timed(f"{waiting} more fixes", lambda: [ask(office, line) for line in others])
     ask(office, f"FIX 1 OUT {tenths[-1]}", "ERR There are no more fix numbers.")
 
@@ -113,7 +114,7 @@ def exercise_fixes(office, now, call):
         f"CALLS {call:%F}",
         f"MINE {CREW} {500000 + CREW}",
         f"{CREW} {500000 + CREW}",
-        f"DISPUTE 1 500001 {len(own) + 1}",
+        f"DISPUTE 1 500001 {len(own) + 1} {REASON}",
         f"WITHDRAW {FIXES}",
     ]:
         timed(f"with every fix, {line[:30]}", lambda: ask(office, line))

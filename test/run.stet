@@ -73,6 +73,12 @@ fn main() {
   expect_reply(office, "AGREE 2 482193 1", "; agreed ")
   expect_reply(office, "OUTS {zone.format("%F", left)}", " UTC (fix 1)")
 
+  // Both reasons are the longest that are allowed.
+  (why, why_not) = ("x".repeat(200), "é".repeat(100))
+  expect_reply(office, "FIX 2 STRIKE {zone.format("%F %H:%M", left)} {why}", "\"{why}\"; waiting")
+  expect_reply(office, "DISPUTE 2 482193 2 {why_not}", "\"{why}\"; disputed ")
+  expect_reply(office, "FIXES {zone.format("%F", left)}", " UTC \"{why_not}\"\nOK 2 fixes.")
+
   // On Windows, :term is a kill.
   stopped = exec.stop(server, :term, 10s)
   if stopped is not :exited(0) and Process.system() is not :windows {
