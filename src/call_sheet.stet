@@ -710,6 +710,27 @@ pub proof fn fixes_change_nobody_else(
   }
 }
 
+// **A reason never changes anyone's entry.** `reworded` is the records with any reasons added,
+// changed or removed.
+pub proof fn reasons_change_no_entry(
+  state: State,
+  reworded: State,
+  date: Date,
+  entry: Entry,
+  twin: Entry,
+) {
+  require reworded.differs_only_in_reasons(state)
+  require twin.is_for(entry.number, entry.turnaround().call)
+
+  claim if entries(state, date) returns sheet and entries(reworded, date) returns other_sheet {
+    if sheet.has(entry) and other_sheet.has(twin) { twin == entry }
+  }
+
+  if entry.matches_records(state, date) and twin.matches_records(reworded, date) {
+    same_records_same_entry(state, reworded, date, entry, twin)
+  }
+}
+
 spec fn has_ended(state: State, number: CrewNumber, department: Department, began: Moment) -> Bool {
   has_signed_out = any at: Moment {
     state.sign_outs.row((number, at)) is some(record) and record.signed_at > began

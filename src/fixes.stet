@@ -83,6 +83,10 @@ pub fn Fix.is_waiting_for(self, change: Change) -> Bool {
   @is_waiting() and @change.kind() == change.kind() and @change.at() == change.at()
 }
 
+pub spec fn Fix.without_reasons(self) -> Fix {
+  Fix { ..self, reason: none, answer: @answer.map(answer => Answer { ..answer, reason: none }) }
+}
+
 pub fn FixEntry.log(self, event: LogLine, reason: Reason? = none) {
   var fields: List<(LogLine, LogLine)> = [
     ("fix", "{@number}"),

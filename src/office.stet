@@ -72,6 +72,11 @@ pub fn run(_signed_in: SignedIn, command: OfficeCommand, time_zone: Zone) -> Tex
     save returned _ and State.withdraw_fix returned _
   }
 
+  // **A fix is for the person that the office named, with the reason that it gave.**
+  claim before State.enter_fix(_, who, _, _, why) {
+    command is :fix(number, _, _, _, reason) and who == number and why == reason
+  }
+
   match command {
     :add(number, pin, department, name) =>
       add(number, Member { name, department, pin_hash: pin.hash() })

@@ -117,9 +117,22 @@ pub fn totals(sheet: [Entry], date: Date) -> Text {
 }
 
 pub fn fix_line(entry: FixEntry, time_zone: Zone) -> Text {
+  // **Each reason follows the time at which it was given, in double quotes.**
+  claim if entry.fix.reason is some(reason) {
+    result.contains("entered {local_time.show(time_zone, entry.fix.entered_at)} \"{reason}\"")
+  }
+
+  claim if entry.fix.answer is some(answer) and answer.reason is some(reason) {
+    result.ends_with("{local_time.show(time_zone, answer.at)} \"{reason}\"")
+  }
+
   fix = entry.fix
   what = "{fix.change.kind().name} {local_time.show(time_zone, fix.change.at())}"
   entered = "entered {local_time.show(time_zone, fix.entered_at)}{quoted(fix.reason)}"
+  prove if fix.reason is some(reason) {
+    entered == "entered {local_time.show(time_zone, fix.entered_at)} \"{reason}\""
+  }
+
   status = match fix.answer {
     some(answer) =>
       "{answer.outcome.name} {local_time.show(time_zone, answer.at)}{quoted(answer.reason)}"

@@ -715,6 +715,22 @@ pub spec fn State.has_closed(self, before: State, number: FixNumber, answer: Ans
     and identical(self, State { ..before, fixes: @fixes })
 }
 
+pub spec fn State.differs_only_in_reasons(self, other: State) -> Bool {
+  @differs_only_in_fixes(other) and every n: FixNumber {
+    @fixes.row(n)?.without_reasons() == other.fixes.row(n)?.without_reasons()
+  }
+}
+
+// **A reason never changes which of someone's fixes count, or what they change.**
+pub proof fn reasons_change_no_fix(state: State, reworded: State, number: CrewNumber, view: View) {
+  require reworded.differs_only_in_reasons(state)
+
+  claim if state.changes(number, view) returns one
+      and reworded.changes(number, view) returns other {
+    every change: (FixNumber, Change) { one.has(change) == other.has(change) }
+  }
+}
+
 pub spec fn State.differs_only_in_fixes(self, other: State) -> Bool {
   identical(self, State { ..other, fixes: @fixes })
 }
