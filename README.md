@@ -20,8 +20,8 @@ holds only a slow, salted hash of each PIN, but someone with a copy could try ev
 If its journal is cut short after a crash, or in a copy of a running server's folder, the server
 starts with the records that are left.
 
-This build opens an earlier one's data. An earlier build won't start once this one has saved a fix,
-so back up the folder before you upgrade.
+This build opens an earlier one's data. An earlier build may refuse to start once this one has saved
+a fix or an answer, so back up the folder before you upgrade.
 
 ## An evening
 Connect with any line client, such as `nc 127.0.0.1 7000`. This is Monday, 1 March 2027, at 19:02.
@@ -51,7 +51,7 @@ digits. `HELP` lists the commands, and `QUIT` leaves.
 | `WRAP crew pin [date] time` | post or correct their department's wrap, if they're a head. With no date, it's the nearest such time. It can be at most 2 hours ahead |
 | `UNWRAP crew pin [date] time` | take back their department's posts of exactly that time, if they're a head and it's within 24 hours of now |
 | `MINE crew pin` | list the fixes that are waiting for their answer |
-| `AGREE crew pin fix`, or `DISPUTE crew pin fix` | answer one of those, for good |
+| `AGREE crew pin fix`, or `DISPUTE crew pin fix [reason]` | answer one of those, for good |
 
 | The office types | To |
 |-|-|
@@ -64,7 +64,7 @@ digits. `HELP` lists the commands, and `QUIT` leaves.
 | `SHORT date` | list who is short, as things now stand |
 | `CALLS date` | list every call, with those who are rested |
 | `CANCEL date who...` | cancel their calls on that date that are still to come |
-| `FIX crew OUT date time` | enter that they left then. There's also `STRIKE`, for an out time that's a mistake, and `ABSENT`, for a call that they didn't work |
+| `FIX crew OUT date time [reason]` | enter that they left then. There's also `STRIKE`, for an out time that's a mistake, and `ABSENT`, for a call that they didn't work |
 | `WITHDRAW fix` | withdraw a fix that's still waiting |
 | `FIXES [date]` | list every fix whose time is on that date, or with no date, all that are waiting |
 
@@ -91,9 +91,22 @@ undo an agreed `OUT`, strike it, and to undo a `STRIKE`, enter that time anew.
 | `; fix waiting` | it's shown with their waiting `OUT`s counted, since those change it and it's then short |
 | `; absent` | they've agreed that they didn't work it, so it isn't their previous call. This comes last |
 
+### Saying why
+`FIX` and `DISPUTE` may end with a reason, which is the rest of the line. It's shown in the fix's
+line, and logged. Nobody can change or remove it, and it never changes what the fix does.
+
+    > FIX 2 OUT 2027-03-01 18:00 left with the truck
+    OK FIX 2 for 2 Bo (camera): out Mon 2027-03-01 18:00 PST; entered Tue 2027-03-02 07:00 PST "left with the truck"; waiting
+    > DISPUTE 2 222333 2 I went back
+    OK FIX 2 for 2 Bo (camera): out Mon 2027-03-01 18:00 PST; entered Tue 2027-03-02 07:00 PST "left with the truck"; disputed Tue 2027-03-02 07:10 PST "I went back"
+
+A reason is up to 200 bytes of printable text, with no double quote. It can't have six digits in a
+row, since they might be someone's PIN.
+
 ### Limits
 - The office issues the PINs, so a sign-off can't guard against an office that uses someone's PIN.
 - An agreed `ABSENT` can't be undone. There can be at most 99,999 fixes.
+- Whatever follows a fix's time is its reason, so `7:00 pm` is 07:00 with the reason "pm".
 - Move someone to another department only after they've signed out. A sign-out keeps the department
   that they're in at the time, and that department's wrap is the one that counts.
 - A day with no call entered can't be known to be open. Until someone signs out of it, they can be
@@ -121,12 +134,13 @@ What's saved:
   call of theirs that was still to come on that date. It changes no other call. `CANCEL` removes no
   call but those still to come on that date, of the people that it names.
 - A fix that's confirmed is on record under a new number, as waiting, for a time that's before now
-  by at most 14 days. An `OUT` has the person's department. That it's the person, the kind and the
-  time that the office typed is only tested.
+  by at most 14 days. It's for the person that the office named, with the reason that it gave, and
+  an `OUT` has the person's department. That it's the kind and the time typed is only tested.
 - A fix is agreed or disputed only by its own person's command, after their PIN's check, and as they
-  said. No command of the office's does either.
+  said, with the reason that they gave. No command of the office's does either.
 - No command removes a call that has passed or a member, or changes or removes a saved sign-out or
-  wrap. None removes a fix, or changes one except to answer or withdraw it, once.
+  wrap. None removes a fix, or changes one except to answer or withdraw it, once. So no reason
+  that's saved is ever changed or removed.
 - The rules for these records accept a valid sign-out, `WRAP`, `UNWRAP`, `CALL`, `CANCEL`, answer or
   `WITHDRAW`. The checks before them, such as the quota of wraps, are only tested.
 
@@ -139,6 +153,7 @@ Who is listed:
 - Someone's verdict is either the one that they'd have with only their agreed fixes, or short. So
   fixes that they haven't agreed to never make it better than that.
 - One person's fixes never change what anyone else's call is judged by.
+- A reason never changes which fixes count, what they change, or what a call is judged by.
 - Moving someone never changes the verdict on a call whose sign-out is in, with its department, both
   as it's listed and with their waiting `OUT`s counted.
 - Rest starts at the later of the out time and the wrap. Someone is short exactly when their call
@@ -152,7 +167,8 @@ Who is listed:
 - The reply to `CALL` or `SHORT` has a line for everyone who is short or unknown. It begins with the
   verdict and the crew number, and shows the start and end of rest that the verdict used.
 - The search behind `OUTS` finds each of a person's own sign-outs, struck or not, and the one behind
-  `FIXES` leaves out no fix that it's asked for. Wording those lists is only tested.
+  `FIXES` leaves out no fix that it's asked for. Wording those lists is only tested, except that a
+  fix's line has each of its reasons in double quotes, after the time at which it was given.
 
 PINs:
 - The compiler keeps a PIN, once it's parsed, unreadable and unprintable outside src/pins.stet.
@@ -161,7 +177,8 @@ PINs:
   hash.
 
 ### Checked as it runs
-- A name or a department is put through that search whenever it's parsed or read from the disk.
+- A name, a department or a reason is put through that search whenever it's parsed or read from the
+  disk.
 - The rules that keep sign-outs, wraps, `UNWRAP`s, passed calls, fixes and members, and the limit of
   2 hours on a wrap, are checked at each save, as well as proved.
 - Each sign-out is proved to be filed under its out time. Listing calls relies on that, and panics
@@ -173,16 +190,17 @@ so time zones are only tested. So are:
 - parsing, running a connection, the office's sign-in, `ADD` and `SET`
 - that a PIN's check compares the PIN that was typed with that person's own
 - that a command's edit is made to the records that the store then saves
-- that every sign-out, fix, answer and refusal is logged
+- that every sign-out, fix, answer and refusal is logged, and each reason with its fix or dispute
 - which rows `CREW`, `OUTS`, `CALLS`, `MINE` and `FIXES` show, and how `OUTS` marks them
+- that a reason changes no line of `OUTS`, and doesn't make a different fix
 - which fixes are refused, and when a call's line ends `; fixed`, `; fix waiting` or `; absent`
 - the rest of each reply, such as its totals, what it says is missing or was canceled, and that the
   rested are left out of it
 - refusing a wrap that's over 24 hours ago, before a later day's, or over the quota
-- that a confirmed sign-out, wrap, `UNWRAP`, call, fix or answer survives a crash, and that clients
-  who act at once lose nothing
+- that a confirmed sign-out, wrap, `UNWRAP`, call, fix, answer or reason survives a crash, and that
+  clients who act at once lose nothing
 - that no reply or log line depends on a PIN, and that one typed in the wrong place reaches no
   reply, log line or file
 
-Two tests draw several days of commands, one of them with fixes, and with power failures in between.
-They compare every reply with that of a plain model, src/model.tests.
+Two tests draw several days of commands, one of them with fixes and reasons, and with power failures
+in between. They compare every reply with that of a plain model, src/model.tests.
