@@ -133,46 +133,52 @@ What's saved:
 - A `CALL` that's confirmed has saved its time for everyone active that it names, in place of any
   call of theirs that was still to come on that date. It changes no other call. `CANCEL` removes no
   call but those still to come on that date, of the people that it names.
-- A fix that's confirmed is on record under a new number, as waiting, for a time that's before now
-  by at most 14 days. It's for the person that the office named, with the reason that it gave, and
-  an `OUT` has the person's department. That it's the kind and the time typed is only tested.
+- A fix that's confirmed is on record under a new number, as waiting, for the person that the office
+  named and with the reason that it gave. An `OUT` has the department that they're in as it's
+  entered. That the fix has the kind and the time typed is only tested.
+- A fix's time is before the time that it's marked as entered, by at most 14 days. That a fix or an
+  answer is marked with the time on the clock is only tested.
 - A fix is agreed or disputed only by its own person's command, after their PIN's check, and as they
   said, with the reason that they gave. No command of the office's does either.
 - No command removes a call that has passed or a member, or changes or removes a saved sign-out or
   wrap. None removes a fix, or changes one except to answer or withdraw it, once. So no reason
   that's saved is ever changed or removed.
-- The rules for these records accept a valid sign-out, `WRAP`, `UNWRAP`, `CALL`, `CANCEL`, answer or
-  `WITHDRAW`. The checks before them, such as the quota of wraps, are only tested.
+- A valid sign-out, `WRAP`, `UNWRAP`, `CALL`, `CANCEL`, answer or `WITHDRAW` isn't refused by the
+  rules for its record. The checks that come first, such as the quota of wraps, are only tested.
 
 Who is listed:
 - Every call is checked against that person's minimum rest, their previous call, and the last
-  sign-out and uncorrected wrap from before the call. The wrap is that of the department on the
-  sign-out, or of their present one if the sign-out is missing or has none.
-- There, an agreed `OUT` counts as a sign-out, a struck out time doesn't, and an absent call isn't a
+  sign-out and uncorrected wrap from before the call.
+- Only one department's wraps count for a call: the one on that sign-out, or the person's present
+  one if the sign-out is missing or has none.
+- An agreed `OUT` counts as a sign-out, a struck out time doesn't, and an absent call isn't a
   previous call. If counting their waiting `OUT`s too leaves someone short, they're listed as short.
 - Someone's verdict is either the one that they'd have with only their agreed fixes, or short. So
   fixes that they haven't agreed to never make it better than that.
 - One person's fixes never change what anyone else's call is judged by.
 - A reason never changes which fixes count, what they change, or what a call is judged by.
-- Moving someone never changes the verdict on a call whose sign-out is in, with its department, both
-  as it's listed and with their waiting `OUT`s counted.
+- Moving someone doesn't change the verdict on a call whose sign-out is already saved with its
+  department. But an `OUT` that's entered after the move can change it, even on an earlier day,
+  since the new department's wrap then counts.
 - Rest starts at the later of the out time and the wrap. Someone is short exactly when their call
   comes less than their minimum rest after either.
 - So any sign-out too shortly before a call makes that person short, as does an agreed or waiting
-  `OUT`, unless they've agreed to strike it. So does any wrap too shortly before it, unless a head
-  took it back, or went on to post another time within 12 hours of it.
+  `OUT`, unless they've agreed to strike it. So does any such wrap of the department that counts,
+  unless one of its heads took it back, or went on to post another time within 12 hours of it.
 - Each call is judged as if the wraps that were taken back had never been posted.
 - Nobody is rested without both a sign-out and a wrap, from after their previous call if they had
   one, or on a wrap that's more than 12 hours before their out time.
-- The reply to `CALL` or `SHORT` has a line for everyone who is short or unknown. It begins with the
-  verdict and the crew number, and shows the start and end of rest that the verdict used.
+- The reply to `CALL` or `SHORT` has a line for each call on that date that's short or unknown. The
+  line begins with the verdict and the crew number, and shows the start and end of rest that the
+  verdict used.
 - The search behind `OUTS` finds each of a person's own sign-outs, struck or not, and the one behind
-  `FIXES` leaves out no fix that it's asked for. Wording those lists is only tested, except that a
-  fix's line has each of its reasons in double quotes, after the time at which it was given.
+  `FIXES` leaves out no fix that it's asked for. Showing what they find is only tested.
+- A fix's line has each of its reasons in double quotes, after the time at which it was given.
 
 PINs:
 - The compiler keeps a PIN, once it's parsed, unreadable and unprintable outside src/pins.stet.
-- The search for six digits in a row finds any text that holds a PIN.
+- The search for six digits in a row finds any PIN that's typed in one piece. It doesn't find one
+  that's split, as in `482 193`.
 - The wording of a member's line in `CREW`, `OUTS` or a list of calls doesn't depend on their PIN's
   hash.
 
@@ -185,8 +191,8 @@ PINs:
   at one that isn't.
 
 ### Only tested
-The proofs share with the code the functions that turn a local date and time into a moment and back,
-so time zones are only tested. So are:
+The proofs rely on the program's own reading and showing of local times. So time zones are only
+tested, as is which day a `WRAP` or an `UNWRAP` means when it has no date. So are:
 - parsing, running a connection, the office's sign-in, `ADD` and `SET`
 - that a PIN's check compares the PIN that was typed with that person's own
 - that a command's edit is made to the records that the store then saves
@@ -194,8 +200,8 @@ so time zones are only tested. So are:
 - which rows `CREW`, `OUTS`, `CALLS`, `MINE` and `FIXES` show, and how `OUTS` marks them
 - that a reason changes no line of `OUTS`, and doesn't make a different fix
 - which fixes are refused, and when a call's line ends `; fixed`, `; fix waiting` or `; absent`
-- the rest of each reply, such as its totals, what it says is missing or was canceled, and that the
-  rested are left out of it
+- everything else in a reply, such as the time that it confirms, its totals, what it says is missing
+  or was canceled, and that the rested are left out of it
 - refusing a wrap that's over 24 hours ago, before a later day's, or over the quota
 - that a confirmed sign-out, wrap, `UNWRAP`, call, fix, answer or reason survives a crash, and that
   clients who act at once lose nothing
