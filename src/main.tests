@@ -1407,6 +1407,23 @@ test "a command whose reason can't be kept records nothing, and uses no number" 
   })
 }
 
+test "a FIX whose reason begins with am or pm is refused, and a dispute's isn't" {
+  bad_time = "ERR Write a time on the 24-hour clock, as in 07:00 or 19:30."
+  with_crew(() => {
+    set_clock("03-01T23:30:00")
+    for reason in ["pm", "PM", "p.m.", "A.M", "(pm)", "pm, with the truck"] {
+      expect office("FIX 2 OUT 2027-03-01 11:00 {reason}") == bad_time
+    }
+
+    expect office("FIX 2 OUT 2027-03-01 23:00 pm") == bad_time
+    at_time("03-01T23:29", "2 222333")
+    expect office_at("03-01T23:40", "FIX 2 STRIKE 2027-03-01 23:30 pm") == bad_time
+    expect office("FIX 2 OUT 2027-03-01 23:00 amended by the PM")
+      == `OK FIX 1 for 2 Bo (camera): out Mon 2027-03-01 23:00 UTC; entered Mon 2027-03-01 23:40 UTC "amended by the PM"; waiting`
+    expect send("bo", "DISPUTE 2 222333 1 am sure it was later").ends_with(`"am sure it was later"`)
+  })
+}
+
 test "a reason is logged whole, with JSON's escapes" {
   (reason, logged) = each(
     ("sick", "sick"),
