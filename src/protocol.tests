@@ -1,3 +1,5 @@
+import random
+
 test "a crew number is from 1 to 9999" {
   expect parse("ADD 9999 482193 camera Ann") is :office(:add(9_999, ..))
   expect parse(
@@ -25,6 +27,46 @@ test "a time is hours and minutes on the 24-hour clock" {
   expect parse(
     "WRAP 1 482193 {each("24:00", "7:60", "7:5", ":05", "0700", "7pm", "07:05:30")}"
   ) fails :bad_time
+}
+
+const marks: List<Text> = ["", "", ".", ",", "(", ")", "-", "/", "~", "\"", "“", "…"]
+
+// Spells the letters in either case, with any punctuation before, between and after them.
+fn draw_spelling(edit rng: random.Rng, letters: Str) -> Text {
+  var word = marks[rng.below(marks.size)]
+  for letter in letters.chars {
+    word += if rng.below(2) == 0 { "{letter}" } else { "{letter}".upper_ascii() }
+    word += marks[rng.below(marks.size)]
+  }
+
+  word
+}
+
+test "no record is given a time that has am or pm after it, however that's spelled" (seed: u64) {
+  var rng = random.new(seed)
+  for half in ["am", "pm"] {
+    clock = "{1 + rng.below(12)}:{rng.below(60).zero_pad(2)}"
+    gap = ["", " ", " \t", " - ", " \u{a0}"][rng.below(5)]
+    time = "{clock}{gap}{draw_spelling(edit rng, half)}"
+    for kind in Kind.all {
+      for more in ["", " with the truck", " van 482193"] {
+        expect parse("FIX 2 {kind.name} 2027-03-01 {time}{more}") fails :bad_time
+      }
+    }
+
+    for command in ["WRAP", "UNWRAP"] {
+      for date in ["", "2027-03-01"] { expect parse("{command} 1 482193 {date} {time}") fails _ }
+    }
+  }
+}
+
+test "any other reason may have am or pm in it" (seed: u64) {
+  var rng = random.new(seed)
+  for letters in ["a", "m", "amp", "ampm", "pms", "rpm", "pm2", "amé", "the pm", "I am"] {
+    reason = draw_spelling(edit rng, letters).replace("\"", "")
+    expect parse("FIX 2 OUT 2027-03-01 7:00 {reason}") is :office(:fix(_, _, _, _, some(kept)))
+      and kept == reason
+  }
 }
 
 test "a PIN in the wrong place is refused" {
