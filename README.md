@@ -101,12 +101,13 @@ line, and logged. Nobody can change or remove it, and it never changes what the 
     OK FIX 2 for 2 Bo (camera): out Mon 2027-03-01 18:00 PST; entered Tue 2027-03-02 07:00 PST "left with the truck"; disputed Tue 2027-03-02 07:10 PST "I went back"
 
 A reason is up to 200 bytes of printable text, with no double quote. It can't have six digits in a
-row, since they might be someone's PIN.
+row, since they might be someone's PIN. A fix's reason can't begin with the word `am` or `pm`, so
+`11:00 pm` is refused: write `23:00`.
 
 ### Limits
 - The office issues the PINs, so a sign-off can't guard against an office that uses someone's PIN.
 - An agreed `ABSENT` can't be undone. There can be at most 99,999 fixes.
-- Whatever follows a fix's time is its reason, so `7:00 pm` is 07:00 with the reason "pm".
+- Times are on the 24-hour clock, so a bare `7:30` is always the morning's.
 - Move someone to another department only after they've signed out. A sign-out keeps the department
   that they're in at the time, and that department's wrap is the one that counts.
 - A day with no call entered can't be known to be open. Until someone signs out of it, they can be

@@ -1727,6 +1727,7 @@ fn draw_reason(edit rng: random.Rng) -> Text {
   risky: List<Text> = ["\"", "\u{1b}", "111001", "x".repeat(196), "é".repeat(100)]
   var reason = List.filled_by(draw(edit rng, [0, 1, 5]), _ => draw(edit rng, pieces)).join("")
   if rng.below(10) == 0 { reason += draw(edit rng, risky) }
+  if rng.below(20) == 0 { reason = draw(edit rng, ["am ", "P.M. ", "pm"]) + reason }
   reason
 }
 

@@ -218,7 +218,17 @@ fn remark_for(typed: Str) -> Text? {
   " \"{kept}\""
 }
 
+fn begins_with_am_or_pm(typed: Str) -> Bool {
+  var bare = typed.lower_ascii()
+  for mark in [".", ";", ":", "\\", "\""] { bare = bare.replace(mark, "") }
+  bare.words().first() is some("am" | "pm")
+}
+
 pub fn Model.fix(edit self, person: Person, kind: Str, given: Int, reason: Str) -> Text {
+  if begins_with_am_or_pm(reason) {
+    return "ERR Write a time on the 24-hour clock, as in 07:00 or 19:30."
+  }
+
   remark = remark_for(reason) else return bad_reason
   at = if kind == "out" { next_tenth(given) } else { given }
   if at >= @now or at < @now - 14 * day_length {

@@ -1,5 +1,6 @@
 // Parses a line into a request.
 import time { Date, TimeOfDay }
+import unicode
 import server/credentials
 import ./crew { CrewNumber, Department, Detail, Name, Selection }
 import ./fixes { FixNumber, Kind, Reason }
@@ -193,8 +194,15 @@ fn parse_fix(arguments: [Str]) -> OfficeCommand {
     kind,
     parse_date(date),
     parse_time(clock),
-    parse_reason(arguments[4..]),
+    parse_fix_reason(arguments[4..]),
   )
+}
+
+// It follows a time, so an "am" or a "pm" at its start was meant as part of that.
+fn parse_fix_reason(words: [Str]) -> Reason? {
+  bare = unicode.split_where(words.join(" "), unicode.is_punctuation_or_symbol).join("")
+  if unicode.words(bare).first()?.lower_ascii() is some("am" | "pm") { fail Refusal.bad_time }
+  parse_reason(words)
 }
 
 fn parse_withdraw(arguments: [Str]) -> OfficeCommand {

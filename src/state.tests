@@ -152,6 +152,8 @@ test "a sign-out with no department goes by the present one" {
   expect state.wrap_for_the_call() == hour(5)
 }
 
+test "a saved reason may begin with pm" { expect Reason.of("pm") is not none }
+
 test "a wrap that was announced long ahead still counts" {
   var state = state_with_a_call()
   state.wraps.insert(("grip", 0), Wrap { at: hour(20), posted_at: hour(0), posted_by: 1 })
