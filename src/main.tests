@@ -1439,6 +1439,98 @@ test "a reason is logged whole, with JSON's escapes" {
   })
 }
 
+// ## Disputed OUTs
+
+// Bo is out at 18:00, which is also camera's wrap. At 23:40 he's called for 06:00 on Tuesday.
+fn with_bo_out_at_six(scenario: fn()) {
+  with_crew(() => {
+    at_time("03-01T17:59", "2 222333")
+    at_time("03-01T18:00", "WRAP 1 111222 18:00")
+    set_clock("03-01T23:40:00")
+    expect verdicts("CALL 2027-03-02 06:00 2") == []
+    scenario()
+  })
+}
+
+test "a disputed OUT goes on warning, together with the waiting ones" {
+  with_bo_out_at_six(() => {
+    expect office("FIX 2 OUT 2027-03-01 22:00").starts_with("OK")
+    expect send("bo", "DISPUTE 2 222333 1 I left at 23:30").starts_with("OK")
+
+    disputed = "SHORT 2 Bo (camera): call 06:00 UTC; rest from sign-out Mon 2027-03-01 22:00 UTC to Tue 2027-03-02 08:00 UTC; fix disputed"
+    wanted = "{disputed}\nOK On 2027-03-02: 1 short, 0 unknown, 0 rested."
+    expect office("SHORT 2027-03-02") == wanted
+    power_loss()
+    start([])
+    expect office("SHORT 2027-03-02", "later") == wanted
+
+    listing = office("FIXES", "later")
+    expect listing.starts_with("FIX 1 ") and listing.ends_with("23:30\"\nOK 1 fix.")
+    expect send("later", "MINE 2 222333") == "OK 0 fixes."
+    for answer in ["AGREE", "DISPUTE"] {
+      expect send("later", "{answer} 2 222333 1") == not_waiting
+    }
+
+    expect send("later", "FIX 2 OUT 2027-03-01 21:00").starts_with("OK")
+    expect last_call_line(connection: "later") == disputed
+
+    short = "SHORT 2 Bo (camera): call 06:00 UTC; rest from sign-out Mon 2027-03-01 23:30 UTC to Tue 2027-03-02 09:30 UTC"
+    expect send("later", "FIX 2 OUT 2027-03-01 23:30").starts_with("OK")
+    expect last_call_line(connection: "later") == "{short}; fix waiting"
+    expect send("later", "AGREE 2 222333 3").starts_with("OK")
+    expect last_call_line(connection: "later") == "{short}; fixed"
+    expect send("later", "2 222333").ends_with(" You have 1 fix to answer. See MINE.")
+  })
+}
+
+test "the office can withdraw a disputed OUT, once, and no other disputed fix" {
+  with_bo_out_at_six(() => {
+    expect office("FIX 2 OUT 2027-03-01 22:00 seen at the gate").starts_with("OK")
+    expect send("bo", "DISPUTE 2 222333 1 not me").starts_with("OK")
+
+    since = checkpoint()
+    fix = `FIX 1 for 2 Bo (camera): out Mon 2027-03-01 22:00 UTC; entered Mon 2027-03-01 23:40 UTC "seen at the gate"; disputed Mon 2027-03-01 23:40 UTC "not me"; withdrawn Mon 2027-03-01 23:50 UTC`
+    expect office_at("03-01T23:50", "WITHDRAW 1") == "OK {fix}"
+    expect since.was_logged(`"msg":"fix withdrawn","fix":"1","crew":"2","kind":"out"`)
+    for connection in ["office", "later"] {
+      expect office("FIXES 2027-03-01", connection) == "{fix}\nOK 1 fix."
+      expect office("FIXES", connection) == "OK 0 fixes."
+      expect office("WITHDRAW 1", connection) == not_waiting
+      expect last_call_line("2027-03-02", connection)
+        == "RESTED 2 Bo (camera): call 06:00 UTC; rest from sign-out Mon 2027-03-01 18:00 UTC to Tue 2027-03-02 04:00 UTC"
+      power_loss()
+      start([])
+    }
+
+    expect office("FIX 2 STRIKE 2027-03-01 18:00", "last").starts_with("OK")
+    expect send("last", "DISPUTE 2 222333 2").starts_with("OK")
+    expect send("last", "WITHDRAW 2") == not_waiting
+    expect send("last", "FIXES") == "OK 0 fixes."
+  })
+}
+
+test "someone who agrees to a STRIKE and disputes the OUT that replaces it stays short" {
+  with_crew(() => {
+    at_time("03-01T12:59", "2 222333")
+    at_time("03-01T18:00", "WRAP 1 111222 18:00")
+    at_time("03-01T22:59", "2 222333")
+    expect office_at("03-01T23:10", "CALL 2027-03-02 06:00 2").starts_with("SHORT 2 ")
+    for line in [
+      "FIX 2 STRIKE 2027-03-01 23:00",
+      "FIX 2 OUT 2027-03-01 22:30",
+      "AGREE 2 222333 1",
+      "DISPUTE 2 222333 2",
+    ] {
+      expect office(line).starts_with("OK")
+    }
+
+    expect last_call_line()
+      == "SHORT 2 Bo (camera): call 06:00 UTC; rest from sign-out Mon 2027-03-01 22:30 UTC to Tue 2027-03-02 08:30 UTC; fix disputed"
+    expect office("OUTS 2027-03-01").lines()[0]
+      == "OUT 2 Bo (camera): 13:00 UTC, 23:00 UTC (struck by fix 1)"
+  })
+}
+
 // ## Fixes under crashes and races
 
 test "whatever fails, a confirmed fix is kept, and its number isn't used again" {
