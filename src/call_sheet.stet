@@ -1,7 +1,7 @@
 // Sets each call on a date beside the records that the person's rest counts from.
 import time { Date }
 import ./crew { CrewNumber, Department, Member }
-import ./fixes { FixNumber, View }
+import ./fixes { Answer, FixNumber, View }
 import ./out_times { SignOut }
 import ./rest { Turnaround }
 import ./state { State }
@@ -680,6 +680,28 @@ pub proof fn unagreed_fixes_help_nobody(
   if entry.matches_records(state, date) and other.matches_records(without, date) {
     same_records_same_turnaround(state, without, date, entry, other, :agreed, :agreed)
     same_records_same_turnaround(state, without, date, entry, other, :agreed, :with_waiting_outs)
+  }
+}
+
+// **Disputing a fix never changes a verdict.** `disputed` is the records after fix `n`, which was
+// waiting, got that answer.
+pub proof fn disputes_change_no_verdict(
+  state: State,
+  disputed: State,
+  n: FixNumber,
+  answer: Answer,
+  date: Date,
+  entry: Entry,
+  later: Entry,
+) {
+  require state.fixes.row(n)?.answer is none, answer.outcome is :disputed
+  require disputed.has_closed(state, n, answer)
+  require later.is_for(entry.number, entry.turnaround().call)
+
+  claim if entries(state, date) returns sheet and entries(disputed, date) returns new_sheet {
+    if sheet.has(entry) and new_sheet.has(later) {
+      later.turnaround().verdict() == entry.turnaround().verdict()
+    }
   }
 }
 

@@ -1792,7 +1792,7 @@ fn draw_fix_command(edit rng: random.Rng, edit plain: Model) -> (Text, Text) {
   // It's usually one that's waiting for this person, if there is one.
   waiting = plain.waiting_for(person).filter_map(fix => fix.out.fix)
   number = draw(edit rng, waiting + waiting + [1 + rng.below(plain.fixes.size + 1)])
-  match rng.below(20) {
+  match rng.below(22) {
     0..=7 => {
       kind = draw(edit rng, ["out", "out", "strike", "absent"])
       at = draw_fix_time(edit rng, plain, person, kind)
@@ -1801,14 +1801,18 @@ fn draw_fix_command(edit rng: random.Rng, edit plain: Model) -> (Text, Text) {
       (line, plain.fix(person, kind, at, reason))
     }
     8..=12 => ("AGREE {person.number} {pin} {number}", plain.answer(person, pin, number, "agreed"))
-    13 => {
+    13..=14 => {
       reason = draw_reason(edit rng)
       line = "DISPUTE {person.number} {pin} {number} {reason}"
       (line, plain.answer(person, pin, number, "disputed", reason))
     }
-    14 => ("WITHDRAW {number}", plain.close(number, "withdrawn"))
-    15 => ("MINE {person.number} {pin}", plain.mine(person, pin))
-    16 => ("FIXES", plain.list_waiting())
+    15..=16 => {
+      disputed = plain.fixes.filter(fix => fix.is_in_dispute).filter_map(fix => fix.out.fix)
+      withdrawn = draw(edit rng, [number] + disputed.last_items(1))
+      ("WITHDRAW {withdrawn}", plain.close(withdrawn, "withdrawn"))
+    }
+    17 => ("MINE {person.number} {pin}", plain.mine(person, pin))
+    18 => ("FIXES", plain.list_unsettled())
     else => ("CALLS {date_of(day)}", plain.list_calls(day, with_rested: true))
   }
 }

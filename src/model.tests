@@ -31,7 +31,14 @@ pub data Wrap { department: Text, at: Int, posted_at: Int }
 pub data Call { number: Int, at: Int, is_absent: Bool = false }
 
 // Whatever its kind, a fix holds its person and its time as an OUT would.
-pub data Fix { kind: Text, out: Out, entered_at: Int, remark: Text, status: Text = "waiting" }
+pub data Fix {
+  kind: Text,
+  out: Out,
+  entered_at: Int,
+  remark: Text,
+  status: Text = "waiting",
+  is_in_dispute: Bool = false,  // true for an OUT, from its dispute until it's withdrawn
+}
 
 pub data Model {
   now: Int,
@@ -281,19 +288,22 @@ pub fn Model.answer(
 // The model marks its records as a fix is agreed, where the server works them out for each list.
 pub fn Model.close(edit self, number: Int, outcome: Str, remark: Str = "") -> Text {
   fix = @fixes.get(number - 1) else return no_such_fix
-  if fix.status != "waiting" {
+  if fix.status == "waiting" {
+    @fixes[number - 1].status = "{outcome} {show(@now)}{remark}"
+  } else if fix.is_in_dispute and outcome == "withdrawn" {
+    @fixes[number - 1].status += "; withdrawn {show(@now)}"
+  } else {
     return "ERR That fix has already been answered or withdrawn."
   }
 
-  @fixes[number - 1].status = "{outcome} {show(@now)}{remark}"
+  @fixes[number - 1].is_in_dispute = fix.kind == "out" and outcome == "disputed"
 
   (who, at) = (fix.out.number, fix.out.rounded)
   match "{outcome} {fix.kind}" {
     "agreed out" => @outs.push(fix.out)
-    "agreed strike" => for edit out in @outs {
-      if out.number == who and out.rounded == at and out.struck_by is none {
-        out.struck_by = number
-      }
+    "agreed strike" => {
+      for edit out in @outs { out.strike(who, at, number) }
+      for edit earlier in @fixes[..number - 1] { earlier.out.strike(who, at, number) }
     }
     "agreed absent" => for edit call in @calls {
       if call.number == who and call.at == at { call.is_absent = true }
@@ -304,6 +314,10 @@ pub fn Model.close(edit self, number: Int, outcome: Str, remark: Str = "") -> Te
   "OK {@fix_line(@fixes[number - 1])}"
 }
 
+fn Out.strike(edit self, who: Int, at: Int, fix: Int) {
+  if @number == who and @rounded == at and @struck_by is none { @struck_by = fix }
+}
+
 pub fn Model.mine(self, person: Person, pin: Int) -> Text {
   if pin == person.pin { @listing(@waiting_for(person)) } else { wrong_pin }
 }
@@ -312,7 +326,9 @@ pub fn Model.list_fixes(self, day: Int) -> Text {
   @listing(@fixes.filter(fix => are_same_day(fix.out.rounded, day)))
 }
 
-pub fn Model.list_waiting(self) -> Text { @listing(@fixes.filter(fix => fix.status == "waiting")) }
+pub fn Model.list_unsettled(self) -> Text {
+  @listing(@fixes.filter(fix => fix.status == "waiting" or fix.is_in_dispute))
+}
 
 pub fn Model.waiting_for(self, person: Person) -> List<Fix> {
   @fixes.filter(fix => fix.out.number == person.number and fix.status == "waiting")
@@ -336,22 +352,28 @@ fn Model.line(self, person: Person, call: Call) -> Text {
   worked = @calls.filter(it => not it.is_absent)
   unstruck = @outs.filter(out => out.struck_by is none)
   waiting = @waiting_for(person).filter(fix => fix.kind == "out").map(fix => fix.out)
+  disputed = @fixes.filter(fix => fix.is_in_dispute and fix.out.struck_by is none).map(it => it.out)
 
   unfixed = @judge(person, call.at, @calls, @outs.filter(out => out.fix is none))
   agreed = @judge(person, call.at, worked, unstruck)
-  warned = @judge(person, call.at, worked, unstruck + waiting)
+  with_waiting = @judge(person, call.at, worked, unstruck + waiting)
+  warned = @judge(person, call.at, worked, unstruck + waiting + disputed)
 
   var line = if agreed == unfixed { agreed } else { "{agreed}; fixed" }
-  if warned != agreed and warned.starts_with("SHORT") { line = "{warned}; fix waiting" }
+  if warned != agreed and warned.starts_with("SHORT") {
+    line = if warned == with_waiting { "{warned}; fix waiting" } else { "{warned}; fix disputed" }
+  }
+
   if call.is_absent { "{line}; absent\n" } else { "{line}\n" }
 }
 
 fn Model.judge(self, person: Person, call: Int, calls: [Call], all_outs: [Out]) -> Text {
   previous =
     calls.filter(it => it.number == person.number and it.at < call).map(it => it.at).max() else 0
-  outs = all_outs
+  var outs = all_outs
     .filter(out => out.number == person.number and out.real <= call)
-    .sorted_by(out => out.real)
+    .sorted_by(out => (out.rounded, out.fix else 0))
+  outs.dedup_by(out => out.rounded)  // Of repeats within a tenth, the first counts.
   ended_day = outs.last_where(out => out.real > previous)
   wraps = @uncorrected_wraps(ended_day?.department else person.department, call)
 
