@@ -25,6 +25,7 @@
 12. A fix of mine never changes anyone else's line.
 13. A reason never changes what a fix does, or any line in `OUTS` or a list of calls.
 14. Once a reason is confirmed, nobody can change or remove it, and it survives a crash.
+15. Disputing a fix never changes a verdict of mine.
 
 ## Other rules
 - Each person has their own minimum rest, which is 10 hours until the office changes it.
@@ -86,8 +87,11 @@
 - A fix is refused if there's nothing left to strike or mark, if an `OUT`'s out time is already
   there unstruck, or if one of that kind is waiting for that person and time, after rounding,
   whatever the reasons. Fixes are numbered from 1, and one that's refused uses no number.
-- Agreeing, disputing and withdrawing are final, and are refused unless the fix is waiting. Someone
-  else's fix gets the same reply as one that doesn't exist.
+- Agreeing and disputing are refused unless the fix is waiting. Someone else's fix gets the same
+  reply as one that doesn't exist.
+- `WITHDRAW` takes a waiting fix or a disputed `OUT`, once. A disputed one's line keeps the dispute
+  and both reasons, and adds `; withdrawn` and the time. Until then a plain `FIXES` lists it, but
+  `MINE` and a sign-out's reminder don't, and the same `OUT` may be entered anew.
 - `FIX` and `DISPUTE` may end with a reason, which is the rest of the line. Its words are kept as
   typed, with one space between them. So spaced, it's at most 200 bytes of printable UTF-8, with no
   double quote. Any other is refused with a message that says so, before a PIN is checked.
@@ -100,14 +104,17 @@
   was in as the fix was entered. If they also have a sign-out of their own with that out time, as
   when it was still being saved, their own comes first.
 - An agreed `STRIKE` covers the person's own sign-out with that out time, and every `OUT` for it
-  that was entered before the strike. Those count for nothing, but stay in `OUTS`, marked. Someone
-  whose out times on a date are all struck isn't in its total.
+  that was entered before the strike, even a disputed one. Those count for nothing, but any that
+  were in `OUTS` stay there, marked. Someone whose out times on a date are all struck isn't in its
+  total.
 - An absent call keeps its line and its verdict, counts in the totals, and has `; absent` at the
   very end. It no longer counts as their previous call.
 - A call's line ends `; fixed` if its verdict, its rest or its missing records would differ without
   the agreed fixes. The rest includes whether it's said to be from the sign-out or the wrap.
-- If counting someone's waiting `OUT`s too changes a call's line, and that line is short, it's
-  listed and totaled that way, with `; fix waiting` in place of any `; fixed`. Otherwise a waiting
-  fix counts for nothing, and a disputed or withdrawn one never does.
-- Waiting `OUT`s are counted together, so the last one decides. If someone is moved between two, and
-  the later has a department that wrapped earlier, it can take away the first one's warning.
+- If counting someone's waiting and disputed `OUT`s too changes a call's line, and that line is
+  short, it's listed and totaled that way. In place of any `; fixed`, it ends `; fix waiting` if the
+  waiting ones alone would give that line, and `; fix disputed` if not. Otherwise a waiting or
+  disputed fix counts for nothing, and a withdrawn one never does.
+- Waiting and disputed `OUT`s are counted together, so the last one decides, and of those with one
+  out time, the first to be entered. If someone is moved between two, and the one that decides has a
+  department that wrapped earlier, it can take away the other's warning.

@@ -65,8 +65,8 @@ digits. `HELP` lists the commands, and `QUIT` leaves.
 | `CALLS date` | list every call, with those who are rested |
 | `CANCEL date who...` | cancel their calls on that date that are still to come |
 | `FIX crew OUT date time [reason]` | enter that they left then. There's also `STRIKE`, for an out time that's a mistake, and `ABSENT`, for a call that they didn't work |
-| `WITHDRAW fix` | withdraw a fix that's still waiting |
-| `FIXES [date]` | list every fix whose time is on that date, or with no date, all that are waiting |
+| `WITHDRAW fix` | withdraw a fix that's still waiting, or a disputed `OUT` |
+| `FIXES [date]` | list every fix whose time is on that date, or with no date, all that can be withdrawn |
 
 Someone is listed as `UNKNOWN` if their sign-out or their department's wrap is still missing, so ask
 `SHORT` again once those are in. A call that has passed stays on record: `CALL` doesn't replace it,
@@ -83,12 +83,14 @@ Here Bo forgot to sign out, and agrees the next morning.
 
 A sign-out's reply says if there are fixes to answer. An agreed fix counts in every list, past dates
 included, and erases nothing: `OUTS` marks an out time with `(fix 1)` or `(struck by fix 2)`. To
-undo an agreed `OUT`, strike it, and to undo a `STRIKE`, enter that time anew.
+undo an agreed `OUT`, strike it, and to undo a `STRIKE`, enter that time anew. A disputed `OUT` goes
+on warning, and stays in a plain `FIXES`, until the office withdraws it.
 
 | A call's line ends | If |
 |-|-|
 | `; fixed` | its verdict, rest or missing records would differ without the agreed fixes |
-| `; fix waiting` | it's shown with their waiting `OUT`s counted, since those change it and it's then short |
+| `; fix waiting` | it's shown with their waiting and disputed `OUT`s counted, since those change it and it's then short |
+| `; fix disputed` | the same, but the waiting ones alone wouldn't give that line |
 | `; absent` | they've agreed that they didn't work it, so it isn't their previous call. This comes last |
 
 ### Saying why

@@ -16,21 +16,27 @@ pub data Entry {
   unfixed: Turnaround,
   agreed: Turnaround,
   with_waiting_outs: Turnaround,
+  with_unsettled_outs: Turnaround,
   is_absent: Bool = false,
 }
 
 // Returns the one that's listed.
 pub fn Entry.turnaround(self) -> read Turnaround {
-  // **A waiting fix can make someone short, and does nothing else.**
-  claim result == @agreed or (result == @with_waiting_outs and result.verdict() is :short)
-  claim if @with_waiting_outs.verdict() is :short { result.verdict() is :short }
+  // **A waiting or disputed fix can make someone short, and does nothing else.**
+  claim result == @agreed or (result == @with_unsettled_outs and result.verdict() is :short)
+  claim if @with_unsettled_outs.verdict() is :short { result.verdict() is :short }
 
-  if @has_fix_waiting() { @with_waiting_outs } else { @agreed }
+  if @has_warning() { @with_unsettled_outs } else { @agreed }
 }
 
-// A waiting fix only warns.
-pub fn Entry.has_fix_waiting(self) -> Bool {
-  @with_waiting_outs.verdict() is :short and not @with_waiting_outs.reads_like(@agreed)
+// An OUT that's waiting or disputed only warns.
+pub fn Entry.has_warning(self) -> Bool {
+  @with_unsettled_outs.verdict() is :short and not @with_unsettled_outs.reads_like(@agreed)
+}
+
+// Whether the waiting OUTs alone would give another line.
+pub fn Entry.needs_disputed_outs(self) -> Bool {
+  not @with_unsettled_outs.reads_like(@with_waiting_outs)
 }
 
 pub fn Entry.is_fixed(self) -> Bool { not @agreed.reads_like(@unfixed) }
@@ -86,12 +92,19 @@ fn entry_for(
   claim result.is_for(number, call) and result.matches_records(state, date)
 
   unfixed = turnaround_in(:unfixed, state, date, number, member, posts, call)
-  if state.changes(number, :with_waiting_outs).is_empty() {
-    proof same_changes_same_records(state, state, number, member, :unfixed, :agreed, date, unfixed)
-    proof same_changes_same_records(
-      state, state, number, member, :unfixed, :with_waiting_outs, date, unfixed,
-    )
-    return Entry { number, member, unfixed, agreed: unfixed, with_waiting_outs: unfixed }
+  if state.changes(number, :with_unsettled_outs).is_empty() {
+    prove every view: View { is_on_record(state, number, member, view, date, unfixed) } by {
+      same_changes_same_records(state, state, number, member, :unfixed, view, date, unfixed)
+    }
+
+    return Entry {
+      number,
+      member,
+      unfixed,
+      agreed: unfixed,
+      with_waiting_outs: unfixed,
+      with_unsettled_outs: unfixed,
+    }
   }
 
   Entry {
@@ -100,6 +113,9 @@ fn entry_for(
     unfixed,
     agreed: turnaround_in(:agreed, state, date, number, member, posts, call),
     with_waiting_outs: turnaround_in(:with_waiting_outs, state, date, number, member, posts, call),
+    with_unsettled_outs: turnaround_in(
+      :with_unsettled_outs, state, date, number, member, posts, call,
+    ),
     is_absent: fixes.is_absent(state.changes(number, :agreed), call),
   }
 }
@@ -306,9 +322,11 @@ spec fn Entry.matches_records(self, state: State, date: Date) -> Bool {
     and state.has_call(@number, date, call)
     and @unfixed.call == call
     and @with_waiting_outs.call == call
+    and @with_unsettled_outs.call == call
     and is_on_record(state, @number, @member, :unfixed, date, @unfixed)
     and is_on_record(state, @number, @member, :agreed, date, @agreed)
     and is_on_record(state, @number, @member, :with_waiting_outs, date, @with_waiting_outs)
+    and is_on_record(state, @number, @member, :with_unsettled_outs, date, @with_unsettled_outs)
     and @is_absent == is_absent(state, @number, :agreed, call)
 }
 
@@ -514,7 +532,7 @@ spec fn are_near(one: Moment, other: Moment) -> Bool {
 
 // **Whoever signed out too shortly before their call is on the office's list,** whatever else has
 // been recorded, unless they agreed to strike it. That goes for an OUT too, even one that's
-// waiting.
+// waiting or disputed.
 pub proof fn late_leavers_are_listed(
   state: State,
   date: Date,
@@ -526,7 +544,7 @@ pub proof fn late_leavers_are_listed(
   claim if entries(state, date) returns sheet {
     if state.members.row(number) is some(member)
         and state.has_call(number, date, call)
-        and sign_out_before(state, number, :with_waiting_outs, source, out, call) is not none
+        and sign_out_before(state, number, :with_unsettled_outs, source, out, call) is not none
         and call.micros() - out.micros() < member.minimum_rest * 360_000_000 {
       any entry in not_rested(sheet) {
         entry.is_for(number, call) and entry.turnaround().verdict() is :short
@@ -568,7 +586,7 @@ pub proof fn moves_change_no_verdict(
   require moved.differs_only_in_members(state)
   require later.is_for(entry.number, entry.turnaround().call)
   require later.member.minimum_rest == entry.member.minimum_rest
-  require every it in [entry.turnaround(), entry.with_waiting_outs] {
+  require every it in [entry.turnaround(), entry.with_unsettled_outs] {
     it.out?.department is not none and not it.lacks_sign_out()
   }
 
@@ -581,7 +599,7 @@ pub proof fn moves_change_no_verdict(
   if entry.matches_records(state, date) and later.matches_records(moved, date) {
     same_records_same_turnaround(state, moved, date, entry, later, :agreed, :agreed)
     same_records_same_turnaround(
-      state, moved, date, entry, later, :with_waiting_outs, :with_waiting_outs,
+      state, moved, date, entry, later, :with_unsettled_outs, :with_unsettled_outs,
     )
   }
 }
@@ -679,7 +697,7 @@ pub proof fn unagreed_fixes_help_nobody(
 
   if entry.matches_records(state, date) and other.matches_records(without, date) {
     same_records_same_turnaround(state, without, date, entry, other, :agreed, :agreed)
-    same_records_same_turnaround(state, without, date, entry, other, :agreed, :with_waiting_outs)
+    same_records_same_turnaround(state, without, date, entry, other, :agreed, :with_unsettled_outs)
   }
 }
 
@@ -694,7 +712,8 @@ pub proof fn disputes_change_no_verdict(
   entry: Entry,
   later: Entry,
 ) {
-  require state.fixes.row(n)?.answer is none, answer.outcome is :disputed
+  require state.fixes.row(n) is some(fix) and fix.answer is none and fix.withdrawn_at is none
+  require answer.outcome is :disputed
   require disputed.has_closed(state, n, answer)
   require later.is_for(entry.number, entry.turnaround().call)
 
@@ -702,6 +721,13 @@ pub proof fn disputes_change_no_verdict(
     if sheet.has(entry) and new_sheet.has(later) {
       later.turnaround().verdict() == entry.turnaround().verdict()
     }
+  }
+
+  if entry.matches_records(state, date) and later.matches_records(disputed, date) {
+    same_records_same_turnaround(state, disputed, date, entry, later, :agreed, :agreed)
+    same_records_same_turnaround(
+      state, disputed, date, entry, later, :with_unsettled_outs, :with_unsettled_outs,
+    )
   }
 }
 

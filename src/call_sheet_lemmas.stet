@@ -23,6 +23,7 @@ spec fn Entry.in_view(self, view: View) -> Turnaround {
     :unfixed => @unfixed
     :agreed => @agreed
     :with_waiting_outs => @with_waiting_outs
+    :with_unsettled_outs => @with_unsettled_outs
   }
 }
 
@@ -67,6 +68,9 @@ proof fn same_records_same_entry(
   same_records_same_turnaround(state, other, date, entry, twin, :agreed, :agreed)
   same_records_same_turnaround(
     state, other, date, entry, twin, :with_waiting_outs, :with_waiting_outs,
+  )
+  same_records_same_turnaround(
+    state, other, date, entry, twin, :with_unsettled_outs, :with_unsettled_outs,
   )
 }
 

@@ -38,8 +38,9 @@ pub data Fix {
   crew: CrewNumber,
   change: Change,
   entered_at: Moment,
-  answer: Answer? = none,  // none while it's waiting
-  reason: Reason? = none,  // the office's
+  answer: Answer? = none,        // none while it's waiting
+  reason: Reason? = none,        // the office's
+  withdrawn_at: Moment? = none,  // for an OUT that was withdrawn after it was disputed
 }
 
 // A fix, with all that its line shows.
@@ -78,6 +79,14 @@ pub fn Change.is_in_reach(self, now: Moment) -> Bool {
 
 pub fn Fix.is_waiting(self) -> Bool { @answer is none }
 
+// A disputed OUT goes on warning until it's withdrawn, since they may have left later still.
+pub fn Fix.is_in_dispute(self) -> Bool {
+  @change is :out(_) and @answer?.outcome == :disputed and @withdrawn_at is none
+}
+
+// Whether the office can still withdraw it.
+pub fn Fix.is_unsettled(self) -> Bool { @is_waiting() or @is_in_dispute() }
+
 // Two OUTs are the same fix if they round to the same time.
 pub fn Fix.is_waiting_for(self, change: Change) -> Bool {
   @is_waiting() and @change.kind() == change.kind() and @change.at() == change.at()
@@ -101,7 +110,7 @@ pub fn FixEntry.log(self, event: LogLine, reason: Reason? = none) {
 // ## What fixes amount to
 
 // Which of someone's fixes are counted.
-pub type View = unfixed | agreed | with_waiting_outs
+pub type View = unfixed | agreed | with_waiting_outs | with_unsettled_outs
 
 // The changes that one person's fixes make in some view, each with its fix's number.
 pub type Changes = List<(FixNumber, Change)>
@@ -111,6 +120,7 @@ pub fn Fix.counts_in(self, view: View) -> Bool {
     :unfixed => false
     :agreed => @answer?.outcome == :agreed
     :with_waiting_outs => @answer?.outcome == :agreed or (@is_waiting() and @change is :out(_))
+    :with_unsettled_outs => @answer?.outcome == :agreed or (@is_unsettled() and @change is :out(_))
   }
 }
 

@@ -953,7 +953,7 @@ fn office_at(at: Str, line: Str) -> Text {
   office(line)
 }
 
-test "a fix is agreed, disputed or withdrawn once and for all, and that's logged" {
+test "a fix is agreed, disputed or withdrawn once, and that's logged" {
   answers = ["AGREE 2 222333 1", "DISPUTE 2 222333 1", "WITHDRAW 1"]
   (line, outcome) =
     each((answers[0], "agreed"), (answers[1], "disputed"), (answers[2], "withdrawn"))
@@ -964,9 +964,14 @@ test "a fix is agreed, disputed or withdrawn once and for all, and that's logged
     expect office_at("03-02T06:50", line) == "OK {answered}"
     expect since.was_logged(`"msg":"fix ` + outcome + `","fix":"1","crew":"2","kind":"out"`)
 
-    for again in answers { expect office(again) == not_waiting }
-    expect office("FIXES 2027-03-01") == "{answered}\nOK 1 fix."
-    for list in ["FIXES", "MINE 2 222333"] { expect office(list) == "OK 0 fixes." }
+    // A disputed OUT is left for the office to withdraw.
+    is_disputed = outcome == "disputed"
+    for again in answers[..2] { expect office(again) == not_waiting }
+    if not is_disputed { expect office("WITHDRAW 1") == not_waiting }
+    listed = "{answered}\nOK 1 fix."
+    expect office("FIXES 2027-03-01") == listed
+    expect office("FIXES") == if is_disputed { listed } else { "OK 0 fixes." }
+    expect office("MINE 2 222333") == "OK 0 fixes."
   })
 }
 
@@ -1133,6 +1138,8 @@ test "a warning takes the place of fixed, and only if it changes the line" {
     expect office("FIX 2 OUT 2027-03-01 23:00").starts_with("OK")
     expect last_call_line() == "{bo_short}; fix waiting"
     expect office("DISPUTE 2 222333 3").starts_with("OK")
+    expect last_call_line() == "{bo_short}; fix disputed"
+    expect office("WITHDRAW 3").starts_with("OK")
     expect last_call_line() == fixed
   })
 }
@@ -1531,6 +1538,25 @@ test "someone who agrees to a STRIKE and disputes the OUT that replaces it stays
   })
 }
 
+test "a disputed OUT can be entered anew, and a STRIKE of that time covers both" {
+  with_monday_closed(() => {
+    expect verdicts("CALL 2027-03-02 07:00 2") == []
+    _ = office_at("03-01T23:10", "FIX 2 OUT 2027-03-01 23:00")
+    for (line, wanted) in [
+      ("DISPUTE 2 222333 1", "{bo_short}; fix disputed"),
+      ("FIX 2 OUT 2027-03-01 23:00", "{bo_short}; fix waiting"),
+      ("AGREE 2 222333 2", "{bo_short}; fixed"),
+      ("FIX 2 STRIKE 2027-03-01 23:00", "{bo_short}; fixed"),
+      ("AGREE 2 222333 3", bo_rested),
+    ] {
+      expect office(line).starts_with("OK")
+      expect last_call_line() == wanted
+    }
+
+    expect verdicts("FIXES") == ["FIX 1"]
+  })
+}
+
 // ## Fixes under crashes and races
 
 test "whatever fails, a confirmed fix is kept, and its number isn't used again" {
@@ -1579,6 +1605,22 @@ test "whatever fails, a confirmed dispute is kept with its reason, and the offic
   })
 }
 
+test "whatever fails, a disputed OUT that's confirmed as withdrawn stays so, with its dispute" {
+  with_crew(() => {
+    _ = office_at("03-01T19:30", "FIX 2 OUT 2027-03-01 19:01")
+    _ = office("DISPUTE 2 222333 1 went back")
+    reply = simulate(() => send("office", "WITHDRAW 1"))
+    power_loss()
+    start([])
+
+    listing = office("FIXES 2027-03-01", "later")
+    fix = forgot + `; disputed Mon 2027-03-01 19:30 UTC "went back"`
+    was_kept = listing == "{fix}; withdrawn Mon 2027-03-01 19:30 UTC\nOK 1 fix."
+    was_dropped = listing == "{fix}\nOK 1 fix."
+    expect was_kept or (was_dropped and not reply.starts_with("OK"))
+  })
+}
+
 test "of reasons that are sent at once, only the one that's confirmed is kept or logged" {
   with_crew(() => {
     since = checkpoint()
@@ -1599,7 +1641,7 @@ test "of reasons that are sent at once, only the one that's confirmed is kept or
   })
 }
 
-test "when a fix is agreed, disputed and withdrawn at once, only the one that's confirmed counts" {
+test "when a fix is agreed, disputed and withdrawn at once, only what's confirmed counts" {
   with_bo_called(() => {
     _ = office_at("03-01T19:30", "FIX 2 OUT 2027-03-01 19:01")
     lines = [("a", "AGREE 2 222333 1"), ("b", "DISPUTE 2 222333 1"), ("office", "WITHDRAW 1")]
@@ -1607,7 +1649,16 @@ test "when a fix is agreed, disputed and withdrawn at once, only the one that's 
     replies = simulate(only: [], () => tasks.map(lines, ((client, line)) => send(client, line)))
 
     fix = office("FIXES 2027-03-01").lines()[0]
-    expect replies.sorted() == [not_waiting, not_waiting, "OK {fix}"]
+    if replies[1].starts_with("OK") and replies[2].starts_with("OK") {
+      // The dispute came first, and the office then withdrew the disputed OUT.
+      disputed = "{forgot}; disputed Mon 2027-03-01 19:30 UTC"
+      expect fix == "{disputed}; withdrawn Mon 2027-03-01 19:30 UTC"
+      expect replies == [not_waiting, "OK {disputed}", "OK {fix}"]
+    } else {
+      expect replies.sorted() == [not_waiting, not_waiting, "OK {fix}"]
+      expect not fix.contains("disputed")
+    }
+
     wanted = if replies[0].starts_with("OK") { "RESTED 2" } else { "UNKNOWN 2" }
     expect verdicts("CALLS 2027-03-02") == [wanted]
   })

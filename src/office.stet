@@ -98,8 +98,8 @@ pub fn run(_signed_in: SignedIn, command: OfficeCommand, time_zone: Zone) -> Tex
       enter_fix(number, kind, date, time_of_day, reason, time_zone)
     :withdraw(number) => withdraw_fix(number, time_zone)
     :list_fixes(date) => list_fixes(database.state(), date, time_zone)
-    :list_waiting_fixes =>
-      replies.fix_list(database.state().fixes_where(fix => fix.is_waiting()), time_zone)
+    :list_unsettled_fixes =>
+      replies.fix_list(database.state().fixes_where(fix => fix.is_unsettled()), time_zone)
   }
 }
 

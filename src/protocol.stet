@@ -35,7 +35,7 @@ pub type OfficeCommand =
   | fix(CrewNumber, Kind, Date, TimeOfDay, Reason?)
   | withdraw(FixNumber)
   | list_fixes(Date)
-  | list_waiting_fixes
+  | list_unsettled_fixes
 
 pub const help: Str = """
   For the crew:
@@ -44,7 +44,7 @@ pub const help: Str = """
     UNWRAP crew pin [date] time    take back your department's posts of that time
     MINE crew pin                  list the fixes that are waiting for your answer
     AGREE crew pin fix             agree to one, so that it counts
-    DISPUTE crew pin fix [reason]  dispute one, so that it never does
+    DISPUTE crew pin fix [reason]  dispute one, so that it doesn't, though an OUT still warns
   For the office:
     OFFICE password                sign in, before any of the rest
     ADD crew pin department name   add someone to the crew
@@ -66,8 +66,8 @@ pub const help: Str = """
                                    the same, that this out time of theirs is a mistake
     FIX crew ABSENT date time [reason]
                                    the same, that they didn't work this call
-    WITHDRAW fix                   withdraw a fix that's still waiting
-    FIXES [date]                   list the fixes for a date, or all that are waiting
+    WITHDRAW fix                   withdraw a fix that's still waiting, or a disputed OUT
+    FIXES [date]                   list the fixes for a date, or all that can be withdrawn
   Who is ALL, departments or crew numbers. A date is like 2027-03-02, and a time like 19:30.
   A reason is the rest of the line.
   For anyone: HELP, QUIT
@@ -99,7 +99,7 @@ pub fn parse(line: [u8]) -> Request {
     "CALLS" => :office(:list_calls(parse_only_date(arguments)))
     "FIX" => :office(parse_fix(arguments))
     "WITHDRAW" => :office(parse_withdraw(arguments))
-    "FIXES" if arguments.is_empty() => :office(:list_waiting_fixes)
+    "FIXES" if arguments.is_empty() => :office(:list_unsettled_fixes)
     "FIXES" => :office(:list_fixes(parse_only_date(arguments)))
     _ if command[0].is_digit() => parse_plain(words, :sign_out)
     else => fail Refusal.unknown_command

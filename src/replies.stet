@@ -85,8 +85,8 @@ fn call_line(entry: Entry, time_zone: Zone) -> Text {
 
 fn fix_notes(entry: Entry) -> Text {
   var notes = ""
-  if entry.has_fix_waiting() {
-    notes += "; fix waiting"
+  if entry.has_warning() {
+    notes += if entry.needs_disputed_outs() { "; fix disputed" } else { "; fix waiting" }
   } else if entry.is_fixed() {
     notes += "; fixed"
   }
@@ -123,7 +123,11 @@ pub fn fix_line(entry: FixEntry, time_zone: Zone) -> Text {
   }
 
   claim if entry.fix.answer is some(answer) and answer.reason is some(reason) {
-    result.ends_with("{local_time.show(time_zone, answer.at)} \"{reason}\"")
+    given = "{local_time.show(time_zone, answer.at)} \"{reason}\""
+    match entry.fix.withdrawn_at {
+      some(at) => result.ends_with("{given}; withdrawn {local_time.show(time_zone, at)}")
+      none => result.ends_with(given)
+    }
   }
 
   fix = entry.fix
@@ -133,12 +137,13 @@ pub fn fix_line(entry: FixEntry, time_zone: Zone) -> Text {
     entered == "entered {local_time.show(time_zone, fix.entered_at)} \"{reason}\""
   }
 
-  status = match fix.answer {
+  var status = match fix.answer {
     some(answer) =>
       "{answer.outcome.name} {local_time.show(time_zone, answer.at)}{quoted(answer.reason)}"
     none => "waiting"
   }
 
+  if fix.withdrawn_at is some(at) { status += "; withdrawn {local_time.show(time_zone, at)}" }
   "FIX {entry.number} for {who(fix.crew, entry.member)}: {what}; {entered}; {status}"
 }
 

@@ -96,11 +96,15 @@ pub State is saved_state.Stored {
 
     fixes_stay = after.fixes.all_changes(before.fixes, (_, was, row) => {
       fix = row else return false
-      if was is some(earlier) { earlier == Fix { ..fix, answer: none } } else { fix.is_waiting() }
+      earlier = was else return fix.is_waiting() and fix.withdrawn_at is none
+      if earlier.is_in_dispute() { return earlier == Fix { ..fix, withdrawn_at: none } }
+      earlier == Fix { ..fix, answer: none }
     })
 
-    kept_fixes_stay =
-      tx.keeps_rule("a fix starts out waiting, and only changes by one answer", fixes_stay)
+    kept_fixes_stay = tx.keeps_rule(
+      "a fix starts out waiting, is answered once, and only a disputed OUT is then withdrawn",
+      fixes_stay,
+    )
     proved require kept_fixes_stay
   }
 }
@@ -545,8 +549,13 @@ pub fn State.changes(self, number: CrewNumber, view: View) -> Changes {
 pub spec fn State.counted_change(self, number: CrewNumber, view: View, n: FixNumber) -> Change? {
   fix = try @fixes.row(n)
   counts = match fix.answer {
-    some(answer) => answer.outcome is :agreed and view is not :unfixed
-    none => fix.change is :out(_) and view is :with_waiting_outs
+    some(answer) => match answer.outcome {
+      :agreed => view is not :unfixed
+      :disputed =>
+        fix.change is :out(_) and fix.withdrawn_at is none and view is :with_unsettled_outs
+      :withdrawn => false
+    }
+    none => fix.change is :out(_) and view is :with_waiting_outs | :with_unsettled_outs
   }
 
   if fix.crew == number and counts { fix.change } else { none }
@@ -691,26 +700,49 @@ pub fn State.answer_fix(
 }
 
 pub fn State.withdraw_fix(edit self, number: FixNumber, now: Moment) -> FixEntry {
-  claim succeeds == ((old @fixes).row(number) is some(fix) and fix.answer is none)
-  claim if succeeds {
-    @has_closed(old self, number, Answer { outcome: :withdrawn, at: now })
+  // **A fix can be withdrawn exactly when it's waiting, or is a disputed OUT that hasn't been.**
+  spec was = (old @fixes).row(number)
+  claim succeeds
+    == (was is some(fix)
+      and (fix.answer is none
+        or (fix.change is :out(_)
+          and fix.answer?.outcome == :disputed
+          and fix.withdrawn_at is none)))
+
+  // A disputed one keeps its dispute.
+  claim if succeeds and was is some(fix) {
+    if fix.answer is none {
+      @has_closed(old self, number, Answer { outcome: :withdrawn, at: now })
+    } else {
+      @has_put_fix(old self, number, Fix { ..fix, withdrawn_at: now })
+    }
+  }
+
+  if @fixes.get(number) is some(fix) and fix.is_in_dispute() {
+    return @put_fix(number, Fix { ..fix, withdrawn_at: now })
   }
 
   @close_fix(number, Answer { outcome: :withdrawn, at: now })
 }
 
 fn State.close_fix(edit self, number: FixNumber, answer: Answer) -> FixEntry {
-  var fix = @fixes.get(number) else fail Refusal.no_such_fix
+  fix = @fixes.get(number) else fail Refusal.no_such_fix
   if not fix.is_waiting() { fail Refusal.fix_not_waiting }
-  fix.answer = answer
+  @put_fix(number, Fix { ..fix, answer })
+}
+
+fn State.put_fix(edit self, number: FixNumber, fix: Fix) -> FixEntry {
   @fixes.put(number, fix)
   @fix_entry(number, fix)
 }
 
 // Whether all that has changed since `before` is that this fix has this answer.
 pub spec fn State.has_closed(self, before: State, number: FixNumber, answer: Answer) -> Bool {
-  before.fixes.row(number) is some(fix)
-    and @fixes.row(number) == Fix { ..fix, answer }
+  before.fixes.row(number) is some(fix) and @has_put_fix(before, number, Fix { ..fix, answer })
+}
+
+spec fn State.has_put_fix(self, before: State, number: FixNumber, fix: Fix) -> Bool {
+  @fixes.row(number) == fix
     and @fixes.differs_only_at(before.fixes, number)
     and identical(self, State { ..before, fixes: @fixes })
 }

@@ -5,8 +5,8 @@ const first_day = Date.parse("1970-01-01") else panic("not a date")
 fn hour(count: Int) -> Moment { Moment.from_seconds(3_600 * count) }
 
 // Returns whether the rules allow this edit, starting from a State with one member, one sign-out,
-// one wrap, one that was taken back, a call that has just passed, one that's due now, a waiting fix
-// and a disputed one.
+// one wrap, one that was taken back, a call that has just passed, one that's due now, and four
+// fixes: a waiting OUT, a disputed one, one that was then withdrawn, and a disputed STRIKE.
 fn is_allowed(make_edit: fn(edit State)) -> Bool {
   var before = State {}
   before.add_member(1, Member { name: "Cy", department: "grip", pin_hash: "hash" })
@@ -18,6 +18,8 @@ fn is_allowed(make_edit: fn(edit State)) -> Bool {
   before.calls.insert((1, first_day), Calls { times: [hour(-1), hour(0)] })
   before.fixes.insert(1, fix_with(none))
   before.fixes.insert(2, fix_with(:disputed))
+  before.fixes.insert(4, Fix { ..fix_with(:disputed), withdrawn_at: hour(0) })
+  before.fixes.insert(5, Fix { ..fix_with(:disputed), change: :strike(hour(-2)) })
 
   var after = copy before, tx = saved_state.fake_tx("", Moment.epoch())
   make_edit(edit after)
@@ -97,6 +99,20 @@ test "a fix starts out waiting, can be answered once, and can't otherwise be cha
   expect not is_allowed(state => state.fixes.put(2, fix_with(none)))
   expect not is_allowed(state => state.fixes.put(1, Fix { ..fix_with(:agreed), crew: 2 }))
   for number in [1, 2] { expect not is_allowed(state => state.fixes.remove(number)) }
+}
+
+test "only a disputed OUT can be withdrawn after its answer, and that's final" {
+  withdrawn = Fix { ..fix_with(:disputed), withdrawn_at: hour(1) }
+  expect is_allowed(state => state.fixes.put(2, withdrawn))
+  expect not is_allowed(state => state.fixes.put(2, fix_with(:withdrawn)))
+  expect not is_allowed(state => state.fixes.put(2, Fix { ..withdrawn, reason: none }))
+  for number in [1, 3, 4] {
+    expect not is_allowed(state => state.fixes.put(number, withdrawn))
+  }
+
+  expect not is_allowed(state => state.fixes.put(3, Fix { ..withdrawn, answer: none }))
+  expect not is_allowed(state => state.fixes.put(4, fix_with(:disputed)))
+  expect not is_allowed(state => state.fixes.put(5, Fix { ..withdrawn, change: :strike(hour(-2)) }))
 }
 
 test "a saved reason can't be changed or removed" {
