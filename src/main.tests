@@ -858,6 +858,39 @@ test "if someone is moved as they sign out, the department in their reply is the
   })
 }
 
+// ## Changing a minimum rest
+
+test "a new minimum rest affects every call that's still to come, and none that has passed" {
+  with_crew(() => {
+    at_time("03-01T20:59", "2 222333")
+    at_time("03-01T21:00", "WRAP 1 111222 21:00")
+    expect verdicts("CALL 2027-03-02 06:00 2") == ["SHORT 2"]
+    expect office("SET 2 REST 12").starts_with("OK")
+    short = "SHORT 2 Bo (camera): call 06:00 UTC; rest from sign-out Mon 2027-03-01 21:00 UTC to Tue 2027-03-02"
+    expect last_call_line() == "{short} 09:00 UTC"
+
+    // The scene's clock can't be held at 06:00, so state.tests has the exact moment.
+    set_clock("03-02T05:59:58")
+    expect office("SET 2 REST 11").starts_with("OK")
+    tuesday = "{short} 08:00 UTC"
+    expect last_call_line() == tuesday
+    expect office_at("03-02T06:01", "SET 2 REST 8") == "OK 2 Bo (camera), rest 8.0 h"
+    expect last_call_line() == tuesday
+    power_loss()
+    start([])
+    expect last_call_line(connection: "later") == tuesday
+
+    at_time("03-02T20:59", "2 222333")
+    at_time("03-02T21:00", "WRAP 1 111222 21:00")
+    expect send("later", "CALL 2027-03-03 06:00 2").starts_with("OK")
+    set_clock("03-05T12:00:00")
+    expect send("later", "SET 2 REST 12").starts_with("OK")
+    expect last_call_line(connection: "later") == tuesday
+    expect last_call_line("2027-03-03", "later")
+      == "RESTED 2 Bo (camera): call 06:00 UTC; rest from sign-out Tue 2027-03-02 21:00 UTC to Wed 2027-03-03 05:00 UTC"
+  })
+}
+
 // ## Entering fixes
 
 const out_of_reach =
