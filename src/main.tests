@@ -891,6 +891,33 @@ test "a new minimum rest affects every call that's still to come, and none that 
   })
 }
 
+// The clock goes back as well as forward, as when it's put right.
+test "whenever minimums are set, each reaches just that person's calls to come" (seed: u64) {
+  with_monday_closed(() => {
+    var rng = random.new(seed)
+    calls = [("2027-03-02", "03-02T06:00"), ("2027-03-03", "03-03T06:00")]
+    for (date, _) in calls {
+      expect office("CALL {date} 06:00 camera").contains("OK Called 2")
+    }
+
+    for _ in 0..8 {
+      before = calls.map(((date, _)) => send("office", "CALLS {date}").lines().map(it => "{it}"))
+      now = "03-0{2 + rng.below(2)}T{draw(edit rng, ["01:00", "05:59", "06:01", "23:00"])}"
+      (number, hours) = (1 + rng.below(2), 1 + rng.below(4))
+      expect office_at(now, "SET {number} REST {hours}").starts_with("OK")
+      for i, (date, at) in calls {
+        lines = send("office", "CALLS {date}").lines()
+        expect lines[2 - number] == before[i][2 - number]
+        if at < now {
+          expect lines[number - 1] == before[i][number - 1]
+        } else {
+          expect lines[number - 1].contains("19:00 UTC to Mon 2027-03-01 {19 + hours}:00 UTC")
+        }
+      }
+    }
+  })
+}
+
 // ## Entering fixes
 
 const out_of_reach =

@@ -43,6 +43,7 @@ pub data Fix {
 pub data Model {
   now: Int,
   people: List<Person> = [],
+  versions: List<(Int, Person)> = [],  // each person as each SET left them, and when that was
   outs: List<Out> = [],
   wraps: List<Wrap> = [],
   calls: List<Call> = [],
@@ -75,11 +76,18 @@ fn Call.is_for(self, person: Person, day: Int) -> Bool {
   @number == person.number and are_same_day(@at, day)
 }
 
+// For a time before they were added, it's their first version.
+fn Model.as_at(self, person: Person, at: Int) -> Person {
+  own = @versions.filter(((_, it)) => it.number == person.number)
+  own.last_where(((since, _)) => since <= at)?.1 else own[0].1
+}
+
 // ## Commands
 // Each returns the reply that the server should send.
 
 pub fn Model.set(edit self, person: Person) -> Text {
   @people[person.number - 1] = person
+  @versions.push((@now, person))
   rest = "rest {person.rest_tenths / 10}.{person.rest_tenths % 10} h"
   head = if person.is_head { ", head" } else { "" }
   "OK {person.who()}, {rest}{head}{if person.is_active { "" } else { ", not active" }}"
@@ -384,7 +392,7 @@ fn Model.judge(self, person: Person, call: Int, calls: [Call], all_outs: [Out]) 
 
   var verdict = if missing.is_empty() { "RESTED" } else { "UNKNOWN" }, rest = ""
   if (outs.map(out => out.rounded) + wraps).max() is some(start) {
-    end = start + person.rest_tenths * 6 * minute
+    end = start + @as_at(person, call).rest_tenths * 6 * minute
     source = if outs.any(out => out.rounded == start) { "sign-out" } else { "wrap" }
     rest = "; rest from {source} {show(start)} to {show(end)}"
     if call < end { verdict = "SHORT" }
