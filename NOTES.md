@@ -26,9 +26,14 @@
 13. A reason never changes what a fix does, or any line in `OUTS` or a list of calls.
 14. Once a reason is confirmed, nobody can change or remove it, and it survives a crash.
 15. Disputing a fix never changes a verdict of mine.
+16. Changing my minimum rest never changes the line of a call that has passed.
 
 ## Other rules
 - Each person has their own minimum rest, which is 10 hours until the office changes it.
+- A call is judged by the person's minimum at the time of the call, whenever it was entered. A change
+  at that very moment counts. One that an earlier release saved has always been theirs.
+- A change's time is the server's clock as it's saved. If the clock is put back, the next change
+  overrides any that are dated after it.
 - Rest counts from the rounded out time, and not the real one. A wrap isn't rounded.
 - If a sign-out or a wrap is missing, rest counts from the latest times that there are. If that's
   already too short, the person is listed as short. Otherwise they're unknown, and never rested.
@@ -76,8 +81,7 @@
   counts, even if its name was mistyped. The last sign-out counts with its own department, whatever
   an earlier one's was. If the sign-out is missing, or an earlier release saved it without a
   department, their present department's counts.
-- The list for any date shows each person's present department, and uses their present minimum rest.
-  A fix's line shows their present department too.
+- The list for any date shows each person's present department, and so does a fix's line.
 - A date in the year 9999 is refused.
 - A fix's time, after any rounding, has to be before the server's clock as the fix is saved, by at
   most 14 days of 24 hours. Only an `OUT` is rounded.

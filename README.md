@@ -110,6 +110,8 @@ row, since they might be someone's PIN. A fix's reason can't begin with the word
 - The office issues the PINs, so a sign-off can't guard against an office that uses someone's PIN.
 - An agreed `ABSENT` can't be undone. There can be at most 99,999 fixes.
 - Times are on the 24-hour clock, so a bare `7:30` is always the morning's.
+- A new minimum rest affects only the calls that are still to come, so a passed call's minimum can't
+  be corrected.
 - Move someone to another department only after they've signed out. A sign-out keeps the department
   that they're in at the time, and that department's wrap is the one that counts.
 - A day with no call entered can't be known to be open. Until someone signs out of it, they can be

@@ -2,8 +2,9 @@
 import time { Date }
 import ./crew { CrewNumber, Department, Member }
 import ./fixes { Answer, FixNumber, View }
+import ./history
 import ./out_times { SignOut }
-import ./rest { Turnaround }
+import ./rest { MinimumRest, Turnaround }
 import ./state { State }
 import ./wraps { Post }
 
@@ -129,7 +130,7 @@ fn turnaround_in(
   posts: PostsByDepartment,
   call: Moment,
 ) -> Turnaround {
-  proved require has_all_posts(posts, state)
+  proved require state.members.row(number) == member and has_all_posts(posts, state)
   claim result.call == call and is_on_record(state, number, member, view, date, result)
 
   out = last_sign_out(state, number, view, call)
@@ -137,7 +138,7 @@ fn turnaround_in(
   department = rest.wrap_department(out, previous, member.department)
   Turnaround {
     call,
-    minimum: member.minimum_rest,
+    minimum: history.value_at(state.former_minimums, number, call, member.minimum_rest),
     out,
     wrap: standing_wrap(state, department, posts.get(department) else [], call),
     previous_call: previous,
@@ -340,7 +341,7 @@ spec fn is_on_record(
 ) -> Bool {
   opaque
   call = turnaround.call
-  turnaround.minimum == member.minimum_rest
+  state.has_minimum_at(number, call, turnaround.minimum)
     and is_last_sign_out(state, number, view, call, turnaround.out)
     and is_standing_wrap(state, department_that_counts(turnaround, member), call, turnaround.wrap)
     and is_previous_call(state, number, view, date, call, turnaround.previous_call)
@@ -540,12 +541,13 @@ pub proof fn late_leavers_are_listed(
   call: Moment,
   source: FixNumber?,
   out: Moment,
+  minimum: MinimumRest,
 ) {
   claim if entries(state, date) returns sheet {
-    if state.members.row(number) is some(member)
+    if state.has_minimum_at(number, call, minimum)
         and state.has_call(number, date, call)
         and sign_out_before(state, number, :with_unsettled_outs, source, out, call) is not none
-        and call.micros() - out.micros() < member.minimum_rest * 360_000_000 {
+        and call.micros() - out.micros() < minimum * 360_000_000 {
       any entry in not_rested(sheet) {
         entry.is_for(number, call) and entry.turnaround().verdict() is :short
       }
@@ -556,13 +558,14 @@ pub proof fn late_leavers_are_listed(
 // **Whoever's department wrapped too shortly before their call is on the office's list,** in
 // whatever order its wraps were posted, unless a head took it back or gave another time for that
 // day.
-pub proof fn late_wraps_are_listed(state: State, date: Date, n: Int) {
+pub proof fn late_wraps_are_listed(state: State, date: Date, n: Int, minimum: MinimumRest) {
   claim if entries(state, date) returns sheet {
     every entry in sheet {
       department = department_that_counts(entry.agreed, entry.member)
       call = entry.turnaround().call
       if state.live_wrap(department, n) is some(wrap)
-          and 0 <= call.micros() - wrap.at.micros() < entry.member.minimum_rest * 360_000_000
+          and state.has_minimum_at(entry.number, call, minimum)
+          and 0 <= call.micros() - wrap.at.micros() < minimum * 360_000_000
           and every later: Int {
             if later > n and state.live_wrap(department, later) is some(other) {
               not are_near(wrap.at, other.at)
@@ -585,7 +588,7 @@ pub proof fn moves_change_no_verdict(
 ) {
   require moved.differs_only_in_members(state)
   require later.is_for(entry.number, entry.turnaround().call)
-  require later.member.minimum_rest == entry.member.minimum_rest
+  require moved.keeps_minimum(state, entry.number, entry.turnaround().call)
   require every it in [entry.turnaround(), entry.with_unsettled_outs] {
     it.out?.department is not none and not it.lacks_sign_out()
   }
@@ -601,6 +604,32 @@ pub proof fn moves_change_no_verdict(
     same_records_same_turnaround(
       state, moved, date, entry, later, :with_unsettled_outs, :with_unsettled_outs,
     )
+  }
+}
+
+// **A new minimum never changes what a call that has passed is judged by.** `changed` is the
+// records after any changes to the crew list that keep the minimum of that call's time, as
+// State.set_detail does once it has passed.
+pub proof fn new_minimums_change_no_passed_call(
+  state: State,
+  changed: State,
+  date: Date,
+  entry: Entry,
+  later: Entry,
+) {
+  require changed.differs_only_in_members(state)
+  require later.is_for(entry.number, entry.turnaround().call)
+  require changed.keeps_minimum(state, entry.number, entry.turnaround().call)
+  require later.member.department == entry.member.department
+
+  claim if entries(state, date) returns sheet and entries(changed, date) returns new_sheet {
+    if sheet.has(entry) and new_sheet.has(later) {
+      later == Entry { ..entry, member: later.member }
+    }
+  }
+
+  if entry.matches_records(state, date) and later.matches_records(changed, date) {
+    same_records_same_entry(state, changed, date, entry, later)
   }
 }
 

@@ -58,11 +58,12 @@ proof fn same_records_same_entry(
   entry: Entry,
   twin: Entry,
 ) {
-  require have_same_records(state, other), identical(state.members, other.members)
+  require have_same_records(state, other), twin.member.department == entry.member.department
+  require other.keeps_minimum(state, entry.number, entry.turnaround().call)
   require every view: View { count_alike(state, other, entry.number, view, view) }
   require entry.matches_records(state, date), twin.matches_records(other, date)
   require twin.is_for(entry.number, entry.turnaround().call)
-  claim twin == entry
+  claim twin == Entry { ..entry, member: twin.member }
 
   same_records_same_turnaround(state, other, date, entry, twin, :unfixed, :unfixed)
   same_records_same_turnaround(state, other, date, entry, twin, :agreed, :agreed)
@@ -87,7 +88,7 @@ proof fn same_records_same_turnaround(
   require count_alike(state, other, entry.number, view, twin_view)
   require entry.matches_records(state, date), twin.matches_records(other, date)
   require twin.is_for(entry.number, entry.turnaround().call)
-  require twin.member.minimum_rest == entry.member.minimum_rest
+  require other.keeps_minimum(state, entry.number, entry.turnaround().call)
 
   spec one = entry.in_view(view)
   spec two = twin.in_view(twin_view)

@@ -918,6 +918,32 @@ test "whenever minimums are set, each reaches just that person's calls to come" 
   })
 }
 
+test "whatever fails, a confirmed minimum is kept, and a call that has passed keeps its own" {
+  with_monday_closed(() => {
+    expect verdicts("CALL 2027-03-02 04:00 2") == ["SHORT 2"]
+    before = office_at("03-02T08:00", "CALLS 2027-03-02")
+    reply = simulate(() => send("office", "SET 2 REST 8"))
+    power_loss()
+    start([])
+
+    expect office("CALLS 2027-03-02", "later") == before
+    line = office("CREW", "later").lines()[1]
+    was_kept = line == "CREW 2 Bo (camera), rest 8.0 h"
+    was_dropped = line == "CREW 2 Bo (camera), rest 10.0 h"
+    expect was_kept or (was_dropped and not reply.starts_with("OK"))
+  })
+}
+
+test "when two minimums are set at once, a call that has passed keeps the one before both" {
+  with_monday_closed(() => {
+    expect verdicts("CALL 2027-03-02 04:00 2") == ["SHORT 2"]
+    before = office_at("03-02T08:00", "CALLS 2027-03-02")
+    replies = simulate(only: [], () => tasks.map(["7", "8"], it => office("SET 2 REST {it}", it)))
+    expect replies.all(reply => reply.starts_with("OK"))
+    expect office("CALLS 2027-03-02") == before
+  })
+}
+
 // ## Entering fixes
 
 const out_of_reach =

@@ -63,6 +63,11 @@ pub fn run(_signed_in: SignedIn, command: OfficeCommand, time_zone: Zone) -> Tex
       and time_of returned now
   }
 
+  // A detail changes for the person that the office named, from the time of the save.
+  claim before State.set_detail(_, who, what, now) {
+    command is :set(number, detail) and who == number and what == detail and time_of returned now
+  }
+
   // **The office can't agree to a fix.**
   claim State.answer_fix never called
 
@@ -117,7 +122,7 @@ fn set_pin(number: CrewNumber, pin: Pin) -> Text {
 }
 
 fn set(number: CrewNumber, detail: Detail) -> Text {
-  member = save((state, _) => state.set_detail(number, detail))
+  member = save((state, now) => state.set_detail(number, detail, now))
   description = replies.describe(number, member)
   logging.info("member changed", [("crew", "{number}"), ("now", "{description}")])
   "OK {description}"

@@ -173,3 +173,11 @@ pub proof fn pin_hash_changes_no_line(
     == outs_line(number, other.member, times, time_zone)
   claim call_line(entry, time_zone) == call_line(other, time_zone)
 }
+
+// A call's line shows only the minimum that it was judged by, and not the person's present one.
+pub proof fn present_minimum_changes_no_call_line(entry: Entry, other: Entry, time_zone: Zone) {
+  require other == Entry { ..entry, member: other.member }
+  require other.member == Member { ..entry.member, minimum_rest: other.member.minimum_rest }
+
+  claim call_line(entry, time_zone) == call_line(other, time_zone)
+}

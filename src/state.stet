@@ -7,9 +7,11 @@ import server/saved_state
 import server/store
 import ./crew { CrewNumber, Department, Detail, Member, Selection }
 import ./fixes { Answer, Change, Changes, Fix, FixEntry, FixNumber, Outcome, OutTime, Reason, View }
+import ./history { History }
 import ./out_times { SignOut }
 import ./pins { RightPin }
 import ./refusal { Refusal }
+import ./rest { MinimumRest }
 import ./wraps { Post }
 
 pub data Wrap { at: Moment, posted_at: Moment, posted_by: CrewNumber }
@@ -33,6 +35,7 @@ pub FixIndexes is store.Indexes<FixNumber, Fix> {
 
 pub type State {
   pub readonly members: store.Table<CrewNumber, Member> = store.Table(),
+  pub readonly former_minimums: History<MinimumRest> = store.Table(),
   // By person and out time, so that a sign-out that's sent twice is recorded once.
   pub readonly sign_outs: store.Table<(CrewNumber, Moment), SignOut> = store.Table(),
   // Each department's wraps are numbered in the order that they were posted.
@@ -54,6 +57,19 @@ pub State is saved_state.Stored {
     members_stay = after.members.all_changes(before.members, (_, _, member) => member is not none)
     kept_members_stay = tx.keeps_rule("a member is never removed", members_stay)
     proved require kept_members_stay
+
+    minimums_start_now = after.former_minimums.all_changes(
+      before.former_minimums,
+      (key, _, _) => key.1 >= tx.now,
+    )
+      and after.members.all_changes(before.members, (number, was, row) => {
+        was is none
+          or was?.minimum_rest == row?.minimum_rest
+          or after.former_minimums.has((number, tx.now))
+      })
+
+    kept_minimums_start_now = tx.keeps_rule("a new minimum starts now", minimums_start_now)
+    proved require kept_minimums_start_now
 
     sign_outs_are_fixed = after.sign_outs.all_old_rows(before.sign_outs, _ => false)
     kept_sign_outs_are_fixed =
@@ -148,10 +164,25 @@ fn State.is_active(self, number: CrewNumber) -> Bool {
 }
 
 // Returns the member as they now are.
-pub fn State.set_detail(edit self, number: CrewNumber, detail: Detail) -> Member {
-  claim identical(self, State { ..old self, members: @members })
+pub fn State.set_detail(edit self, number: CrewNumber, detail: Detail, now: Moment) -> Member {
+  // **A new minimum is that person's from now on. No other changes, and none before now.**
+  claim every other: CrewNumber {
+    every at: Moment {
+      if succeeds and other == number and at >= now and detail is :minimum_rest(tenths) {
+        @has_minimum_at(number, at, tenths)
+      } else {
+        @keeps_minimum(old self, other, at)
+      }
+    }
+  }
+
+  claim @differs_only_in_members(old self)
 
   var member = @member(number)
+  if detail is :minimum_rest(_) {
+    history.record_change(edit @former_minimums, number, now, member.minimum_rest)
+  }
+
   member.set(detail)
   @members.put(number, member)
   member
@@ -163,8 +194,25 @@ pub fn State.set_pin_hash(edit self, number: CrewNumber, pin_hash: Text) {
   @members.put(number, Member { ..@member(number), pin_hash })
 }
 
+pub spec fn State.has_minimum_at(
+  self,
+  number: CrewNumber,
+  at: Moment,
+  minimum: MinimumRest,
+) -> Bool {
+  @members.row(number) is some(member)
+    and history.is_value_at(@former_minimums, number, at, member.minimum_rest, minimum)
+}
+
+// Whether the person's minimum rest at that time is still what it was in `before`.
+pub spec fn State.keeps_minimum(self, before: State, number: CrewNumber, at: Moment) -> Bool {
+  every minimum: MinimumRest {
+    if before.has_minimum_at(number, at, minimum) { @has_minimum_at(number, at, minimum) }
+  }
+}
+
 pub spec fn State.differs_only_in_members(self, other: State) -> Bool {
-  identical(self, State { ..other, members: @members })
+  identical(self, State { ..other, members: @members, former_minimums: @former_minimums })
 }
 
 // ## What the crew record

@@ -35,6 +35,15 @@ test "a member can be changed, but not removed" {
   expect not is_allowed(state => state.members.remove(1))
 }
 
+test "a minimum can change only from now on" {
+  expect is_allowed(state => { _ = state.set_detail(1, :minimum_rest(80), hour(0)) })
+  expect not is_allowed(state => { _ = state.set_detail(1, :minimum_rest(80), hour(-1)) })
+  expect not is_allowed(state => state.former_minimums.put((1, hour(-1)), 80))
+  expect not is_allowed(state => {
+    _ = state.members.update(1, member => { member.minimum_rest = 80 })
+  })
+}
+
 test "a sign-out can be added, but not changed or removed" {
   other = SignOut(Moment.epoch() - 1m, 0)
   expect is_allowed(state => state.sign_outs.put((2, Moment.epoch()), other))
@@ -143,6 +152,25 @@ test "no fix gets a number that's long enough to be a PIN" {
   expect state.enter_fix(1, [left_at(hour(2))], hour(3)) fails :too_many_fixes
 }
 
+// ## Changes to a member
+
+fn State.minimum_for_the_call(self) -> Int {
+  call_sheet.entries(self, first_day)[0].turnaround().minimum
+}
+
+test "a new minimum counts for a call at that very moment, and not for one just before" {
+  var state = state_with_a_call()
+  for tenths in [110, 120] {
+    _ = state.set_detail(1, :minimum_rest(tenths), hour(12))
+    expect state.minimum_for_the_call() == tenths
+  }
+
+  for tenths in [80, 90] {
+    _ = state.set_detail(1, :minimum_rest(tenths), hour(12) + 1us)
+    expect state.minimum_for_the_call() == 120
+  }
+}
+
 // ## Records that an earlier release saved
 
 // Cy, of grip, has a call at 12:00 on the first day.
@@ -164,11 +192,20 @@ test "a sign-out with no department goes by the present one" {
   state.wraps.insert(("camera", 0), Wrap { at: hour(5), posted_at: hour(5), posted_by: 1 })
   expect state.wrap_for_the_call() == hour(1)
 
-  _ = state.set_detail(1, :department("camera"))
+  _ = state.set_detail(1, :department("camera"), hour(6))
   expect state.wrap_for_the_call() == hour(5)
 }
 
 test "a saved reason may begin with pm" { expect Reason.of("pm") is not none }
+
+test "a minimum with no history has always been theirs" {
+  var state = state_with_a_call()
+  _ = state.members.update(1, member => { member.minimum_rest = 115 })
+  expect state.minimum_for_the_call() == 115
+
+  _ = state.set_detail(1, :minimum_rest(80), hour(13))
+  expect state.minimum_for_the_call() == 115
+}
 
 test "a wrap that was announced long ahead still counts" {
   var state = state_with_a_call()
