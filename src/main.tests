@@ -1192,6 +1192,48 @@ test "an OUT keeps the department that the person was in as it was entered" {
   })
 }
 
+test "an OUT that's entered after a move goes by the wrap of the department that they left" {
+  with_crew(() => {
+    at_time("03-01T18:00", "WRAP 3 333444 18:00")
+    at_time("03-01T19:29", "2 222333")
+    at_time("03-01T23:00", "WRAP 1 111222 23:00")
+    expect verdicts("CALL 2027-03-02 06:00 2") == ["SHORT 2"]
+    expect office("SET 2 DEPARTMENT grip").starts_with("OK")
+    power_loss()
+    start([])
+
+    set_clock("03-01T23:10:00")
+    for line in ["FIX 2 OUT 2027-03-01 19:45", "AGREE 2 222333 1"] {
+      expect office(line, "later").starts_with("OK")
+    }
+
+    expect last_call_line(connection: "later")
+      == "SHORT 2 Bo (grip): call 06:00 UTC; rest from wrap Mon 2027-03-01 23:00 UTC to Tue 2027-03-02 09:00 UTC"
+  })
+}
+
+test "it's the time that an OUT gives, and not the rounded one, that puts it before a move" {
+  with_crew(() => {
+    at_time("03-01T18:00", "WRAP 3 333444 18:00")
+
+    // The scene's clock can't be held at 19:45, so state.tests has the exact moment.
+    set_clock("03-01T19:44:58")
+    expect office("SET 2 DEPARTMENT grip").starts_with("OK")
+    at_time("03-01T23:00", "WRAP 1 111222 23:00")
+    expect verdicts("CALL 2027-03-02 06:00 2") == ["UNKNOWN 2"]
+    for line in ["SET 2 DEPARTMENT sound", "FIX 2 OUT 2027-03-01 19:44"] {
+      expect office(line).starts_with("OK")
+    }
+
+    expect last_call_line()
+      == "SHORT 2 Bo (sound): call 06:00 UTC; rest from wrap Mon 2027-03-01 23:00 UTC to Tue 2027-03-02 09:00 UTC; fix waiting"
+    expect office("WITHDRAW 1").starts_with("OK")
+    agree_to("OUT 2027-03-01 19:45")
+    expect last_call_line()
+      == "RESTED 2 Bo (sound): call 06:00 UTC; rest from sign-out Mon 2027-03-01 19:48 UTC to Tue 2027-03-02 05:48 UTC; fixed"
+  })
+}
+
 // ## Fixes that warn
 
 const bo_rested = "RESTED 2 Bo (camera): call 07:00 UTC; rest from sign-out Mon 2027-03-01 19:00 UTC to Tue 2027-03-02 05:00 UTC"
