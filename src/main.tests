@@ -1234,6 +1234,36 @@ test "it's the time that an OUT gives, and not the rounded one, that puts it bef
   })
 }
 
+// Each department wraps at its own time, so the line shows which one the OUT got. The clock goes
+// back as well as forward between moves, as when it's put right.
+test "whenever someone is moved, an OUT gets the department of the last move by its time" (
+  seed: u64,
+) {
+  with_crew(() => {
+    var rng = random.new(seed), wanted = "camera"
+    wraps = Map.of_pairs([("camera", "21:00"), ("grip", "22:00"), ("sound", "23:00")])
+    set_clock("03-01T23:00:00")
+    for department, wrap in wraps {
+      for line in ["SET 1 DEPARTMENT {department}", "WRAP 1 111222 {wrap}"] {
+        expect send("office", line).starts_with("OK")
+      }
+    }
+
+    // The crew were added at 09:00.
+    left = draw(edit rng, ["08:00", "12:00", "19:44", "19:46"])
+    for _ in 0..rng.below(6) {
+      moved = draw(edit rng, ["10:00", "19:43", "19:45", "19:47", "23:00"])
+      department = draw(edit rng, wraps.keys())
+      expect office_at("03-01T{moved}", "SET 2 DEPARTMENT {department}").starts_with("OK")
+      if moved < left { wanted = department }
+    }
+
+    expect office_at("03-01T23:30", "CALL 2027-03-02 06:00 2").contains("OK Called 1")
+    agree_to("OUT 2027-03-01 {left}")
+    expect last_call_line().contains("; rest from wrap Mon 2027-03-01 {wraps[wanted]} UTC ")
+  })
+}
+
 // ## Fixes that warn
 
 const bo_rested = "RESTED 2 Bo (camera): call 07:00 UTC; rest from sign-out Mon 2027-03-01 19:00 UTC to Tue 2027-03-02 05:00 UTC"

@@ -268,7 +268,7 @@ pub fn Model.fix(edit self, person: Person, kind: Str, given: Int, reason: Str) 
     number: person.number,
     real: given,
     rounded: at,
-    department: person.department,
+    department: @as_at(person, given).department,
     fix: @fixes.size + 1,
   }
 
