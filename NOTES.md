@@ -27,13 +27,14 @@
 14. Once a reason is confirmed, nobody can change or remove it, and it survives a crash.
 15. Disputing a fix never changes a verdict of mine.
 16. Changing my minimum rest never changes the line of a call that has passed.
+17. An `OUT` gets the same department, whatever moves I've had since its time.
 
 ## Other rules
 - Each person has their own minimum rest, which is 10 hours until the office changes it.
-- A call is judged by the person's minimum at the time of the call, whenever it was entered. A change
-  at that very moment counts. One that an earlier release saved has always been theirs.
-- A change's time is the server's clock as it's saved. If the clock is put back, the next change
-  overrides any that are dated after it.
+- A call is judged by the person's minimum at the time of the call, whenever it was entered.
+- A new minimum or department counts from the very moment on the server's clock at which it's saved.
+  If the clock is put back, it overrides any of its kind that are dated later. A person's first has
+  always been theirs, and so has the one that an earlier release left them with.
 - Rest counts from the rounded out time, and not the real one. A wrap isn't rounded.
 - If a sign-out or a wrap is missing, rest counts from the latest times that there are. If that's
   already too short, the person is listed as short. Otherwise they're unknown, and never rested.
@@ -105,8 +106,9 @@
   disputed, each in double quotes. Each is logged once, with its own fix or dispute.
 - Someone who isn't active can still be given fixes, and see and answer them.
 - An agreed `OUT` counts as a sign-out made at the time given, with the department that the person
-  was in as the fix was entered. If they also have a sign-out of their own with that out time, as
-  when it was still being saved, their own comes first.
+  was in at that time, before rounding. One that an earlier release saved keeps the department that
+  it was given. If they also have a sign-out of their own with that out time, as when it was still
+  being saved, their own comes first.
 - An agreed `STRIKE` covers the person's own sign-out with that out time, and every `OUT` for it
   that was entered before the strike, even a disputed one. Those count for nothing, but any that
   were in `OUTS` stay there, marked. Someone whose out times on a date are all struck isn't in its

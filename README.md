@@ -113,7 +113,8 @@ row, since they might be someone's PIN. A fix's reason can't begin with the word
 - A new minimum rest affects only the calls that are still to come, so a passed call's minimum can't
   be corrected.
 - Move someone to another department only after they've signed out. A sign-out keeps the department
-  that they're in at the time, and that department's wrap is the one that counts.
+  that they're in at the time, and that department's wrap is the one that counts. An `OUT` gets the
+  one that they were in at the time given.
 - A day with no call entered can't be known to be open. Until someone signs out of it, they can be
   listed as rested on an earlier day's records.
 - A wrap that a day overran counts until it's corrected or taken back. If a call has passed since,

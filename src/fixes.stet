@@ -1,6 +1,6 @@
 // The office's fixes to a person's records, which count once that person has agreed to them.
 import logging
-import ./crew { CrewNumber, Department, Member }
+import ./crew { CrewNumber, Member }
 import ./out_times { SignOut }
 import ./pins
 
@@ -60,14 +60,6 @@ pub fn Change.at(self) -> Moment {
     :out(record) => record.out_at
     :strike(at) | :absent(at) => at
   }
-}
-
-// Only an OUT keeps a department.
-pub fn Change.with_department(self, department: Department) -> Change {
-  claim result.kind() == @kind() and result.at() == @at()
-  claim if result is :out(record) { record.department == department }
-
-  if self is :out(record) { :out(record.with_department(department)) } else { self }
 }
 
 pub fn Change.is_in_reach(self, now: Moment) -> Bool {

@@ -1180,7 +1180,7 @@ test "it's the time that an OUT gives, and not the rounded one, that puts it bef
   })
 }
 
-test "an OUT keeps the department that the person was in as it was entered" {
+test "an OUT keeps its department if the person is moved before they agree" {
   with_bo_called(() => {
     at_time("03-01T23:00", "WRAP 3 333444 23:00")
     for line in ["FIX 2 OUT 2027-03-01 18:00", "SET 2 DEPARTMENT grip", "AGREE 2 222333 1"] {
@@ -1305,13 +1305,11 @@ test "a warning takes the place of fixed, and only if it changes the line" {
 test "a waiting OUT can't clear someone by bringing another department's earlier wrap" {
   with_monday_closed(() => {
     at_time("03-01T19:00", "WRAP 3 333444 19:00")
+    expect office_at("03-01T19:15", "SET 2 DEPARTMENT grip").starts_with("OK")
     at_time("03-01T23:00", "WRAP 1 111222 23:00")
     short = office("CALL 2027-03-02 07:00 2").lines()[0]
-    for line in ["SET 2 DEPARTMENT grip", "FIX 2 OUT 2027-03-01 19:30"] {
-      expect office(line).starts_with("OK")
-    }
-
-    expect short.starts_with("SHORT 2 ") and last_call_line() == short.replace("camera", "grip")
+    expect office("FIX 2 OUT 2027-03-01 19:30").starts_with("OK")
+    expect short.starts_with("SHORT 2 ") and last_call_line() == short
   })
 }
 

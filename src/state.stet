@@ -36,6 +36,7 @@ pub FixIndexes is store.Indexes<FixNumber, Fix> {
 pub type State {
   pub readonly members: store.Table<CrewNumber, Member> = store.Table(),
   pub readonly former_minimums: History<MinimumRest> = store.Table(),
+  pub readonly former_departments: History<Department> = store.Table(),
   // By person and out time, so that a sign-out that's sent twice is recorded once.
   pub readonly sign_outs: store.Table<(CrewNumber, Moment), SignOut> = store.Table(),
   // Each department's wraps are numbered in the order that they were posted.
@@ -70,6 +71,19 @@ pub State is saved_state.Stored {
 
     kept_minimums_start_now = tx.keeps_rule("a new minimum starts now", minimums_start_now)
     proved require kept_minimums_start_now
+
+    moves_start_now = after.former_departments.all_changes(
+      before.former_departments,
+      (key, _, _) => key.1 >= tx.now,
+    )
+      and after.members.all_changes(before.members, (number, was, row) => {
+        was is none
+          or was?.department == row?.department
+          or after.former_departments.has((number, tx.now))
+      })
+
+    kept_moves_start_now = tx.keeps_rule("a move starts now", moves_start_now)
+    proved require kept_moves_start_now
 
     sign_outs_are_fixed = after.sign_outs.all_old_rows(before.sign_outs, _ => false)
     kept_sign_outs_are_fixed =
@@ -176,11 +190,26 @@ pub fn State.set_detail(edit self, number: CrewNumber, detail: Detail, now: Mome
     }
   }
 
+  // **So is a new department.**
+  claim every other: CrewNumber {
+    every at: Moment {
+      if succeeds and other == number and at >= now and detail is :department(department) {
+        @has_department_at(number, at, department)
+      } else {
+        @keeps_department(old self, other, at)
+      }
+    }
+  }
+
   claim @differs_only_in_members(old self)
 
   var member = @member(number)
-  if detail is :minimum_rest(_) {
-    history.record_change(edit @former_minimums, number, now, member.minimum_rest)
+  match detail {
+    :minimum_rest(_) =>
+      history.record_change(edit @former_minimums, number, now, member.minimum_rest)
+    :department(_) =>
+      history.record_change(edit @former_departments, number, now, member.department)
+    :name(_) | :head(_) | :active(_) => {}
   }
 
   member.set(detail)
@@ -211,8 +240,31 @@ pub spec fn State.keeps_minimum(self, before: State, number: CrewNumber, at: Mom
   }
 }
 
+spec fn State.has_department_at(
+  self,
+  number: CrewNumber,
+  at: Moment,
+  department: Department,
+) -> Bool {
+  @members.row(number) is some(member)
+    and history.is_value_at(@former_departments, number, at, member.department, department)
+}
+
+spec fn State.keeps_department(self, before: State, number: CrewNumber, at: Moment) -> Bool {
+  every department: Department {
+    if before.has_department_at(number, at, department) {
+      @has_department_at(number, at, department)
+    }
+  }
+}
+
 pub spec fn State.differs_only_in_members(self, other: State) -> Bool {
-  identical(self, State { ..other, members: @members, former_minimums: @former_minimums })
+  identical(self, State {
+    ..other,
+    members: @members,
+    former_minimums: @former_minimums,
+    former_departments: @former_departments,
+  })
 }
 
 // ## What the crew record
@@ -658,18 +710,16 @@ pub fn State.enter_fix(
   now: Moment,
   reason: Reason? = none,
 ) -> FixEntry {
-  // **A fix is saved as given, under a new number, and waits.** An OUT gets the person's
-  // department.
+  // **A fix is saved as given, under a new number, and waits.** An OUT gets the department that the
+  // person was in at the time given.
   claim if succeeds {
-    @members.row(number) is some(member) and any given in readings {
-      given.is_in_reach(now)
-        and result.fix == Fix {
-          crew: number,
-          change: given.with_department(member.department),
-          entered_at: now,
-          reason,
-        }
+    @members.row(number) is not none and any given in readings {
+      given.is_in_reach(now) and @is_placed(number, given, result.fix.change)
     }
+  }
+
+  claim if succeeds {
+    result.fix == Fix { crew: number, change: result.fix.change, entered_at: now, reason }
   }
 
   claim if succeeds {
@@ -692,10 +742,51 @@ pub fn State.enter_fix(
   if @fixes_of(number).any(((_, fix)) => fix.is_waiting_for(given)) { fail Refusal.fix_waiting }
 
   next = FixNumber.of(@fixes.size() + 1) else fail Refusal.too_many_fixes
-  change = given.with_department(member.department)
-  fix = Fix { crew: number, change, entered_at: now, reason }
+  fix = Fix {
+    crew: number,
+    change: @with_department(number, member, given),
+    entered_at: now,
+    reason,
+  }
+
   @fixes.insert(next, fix)
   FixEntry { number: next, fix, member }
+}
+
+// Only an OUT keeps a department.
+fn State.with_department(self, number: CrewNumber, member: Member, given: Change) -> Change {
+  claim if @members.row(number) == member { @is_placed(number, given, result) }
+
+  :out(record) = given else return given
+  department = history.value_at(@former_departments, number, record.signed_at, member.department)
+  :out(record.with_department(department))
+}
+
+// Whether `saved` is the change that was given, with the department of its time if it's an OUT.
+spec fn State.is_placed(self, number: CrewNumber, given: Change, saved: Change) -> Bool {
+  :out(typed) = given else return saved == given
+  saved is :out(record)
+    and record.signed_at == typed.signed_at
+    and record.out_at == typed.out_at
+    and record.department is some(department)
+    and @has_department_at(number, typed.signed_at, department)
+}
+
+// **An OUT gets the same department, whatever moves there have been since its time.** `moved` is
+// the records after any changes that keep the department of that time, as later moves do.
+pub proof fn later_moves_change_no_out(
+  state: State,
+  moved: State,
+  number: CrewNumber,
+  typed: SignOut,
+  saved: Change,
+  saved_later: Change,
+) {
+  require moved.keeps_department(state, number, typed.signed_at)
+  require state.is_placed(number, :out(typed), saved)
+  require moved.is_placed(number, :out(typed), saved_later)
+
+  claim saved_later == saved
 }
 
 fn State.can_apply(self, number: CrewNumber, change: Change) -> Bool {

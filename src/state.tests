@@ -44,6 +44,15 @@ test "a minimum can change only from now on" {
   })
 }
 
+test "a department can change only from now on" {
+  expect is_allowed(state => { _ = state.set_detail(1, :department("camera"), hour(0)) })
+  expect not is_allowed(state => { _ = state.set_detail(1, :department("camera"), hour(-1)) })
+  expect not is_allowed(state => state.former_departments.put((1, hour(-1)), "camera"))
+  expect not is_allowed(state => {
+    _ = state.members.update(1, member => { member.department = "camera" })
+  })
+}
+
 test "a sign-out can be added, but not changed or removed" {
   other = SignOut(Moment.epoch() - 1m, 0)
   expect is_allowed(state => state.sign_outs.put((2, Moment.epoch()), other))
@@ -171,6 +180,18 @@ test "a new minimum counts for a call at that very moment, and not for one just 
   }
 }
 
+test "a move counts for an OUT at that very moment, and not for one just before" {
+  var state = state_with_a_call()
+  moved_at = hour(2) - 3m
+  for department in ["sound", "camera"] {
+    _ = state.set_detail(1, :department(department), moved_at)
+  }
+
+  (at, wanted) = each((moved_at, "camera"), (moved_at - 1us, "grip"), (hour(-300), "grip"))
+  expect state.enter_fix(1, [left_at(at)], hour(3)).fix.change is :out(record)
+    and record.department == wanted
+}
+
 // ## Records that an earlier release saved
 
 // Cy, of grip, has a call at 12:00 on the first day.
@@ -205,6 +226,14 @@ test "a minimum with no history has always been theirs" {
 
   _ = state.set_detail(1, :minimum_rest(80), hour(13))
   expect state.minimum_for_the_call() == 115
+}
+
+test "a saved OUT keeps its department" {
+  var state = state_with_a_call()
+  change: Change = :out(SignOut(hour(1), 0).with_department("camera"))
+  state.fixes.insert(1, Fix { ..fix_with(:agreed), change })
+  state.wraps.insert(("camera", 0), Wrap { at: hour(5), posted_at: hour(5), posted_by: 1 })
+  expect state.wrap_for_the_call() == hour(5)
 }
 
 test "a wrap that was announced long ahead still counts" {
