@@ -354,6 +354,34 @@ test "a head can't fill the disk with wraps" {
   })
 }
 
+test "a wrap's reply says which standing posts it replaces" {
+  with_crew(() => {
+    _ = office("SET 2 HEAD yes")
+    at_time("03-01T07:00", "WRAP 1 111222 07:00")
+    set_clock("03-01T23:00:00")
+    for (line, reply) in [
+      ("WRAP 1 111222 23:00", "OK The wrap for camera is Mon 2027-03-01 23:00 UTC."),
+      ("WRAP 1 111222 23:00", "OK The wrap for camera is Mon 2027-03-01 23:00 UTC."),
+      (
+        "WRAP 2 222333 20:00",
+        "OK The wrap for camera is Mon 2027-03-01 20:00 UTC. It replaces Mon 2027-03-01 23:00 UTC.",
+      ),
+      (
+        "WRAP 2 222333 18:00",
+        "OK The wrap for camera is Mon 2027-03-01 18:00 UTC. It replaces Mon 2027-03-01 07:00 UTC and Mon 2027-03-01 20:00 UTC.",
+      ),
+      ("UNWRAP 2 222333 18:00", "OK Took back the wrap for camera at Mon 2027-03-01 18:00 UTC."),
+      (
+        "WRAP 1 111222 22:00",
+        "OK The wrap for camera is Mon 2027-03-01 22:00 UTC. It replaces Mon 2027-03-01 20:00 UTC.",
+      ),
+      ("WRAP 3 333444 22:00", "OK The wrap for grip is Mon 2027-03-01 22:00 UTC."),
+    ] {
+      expect send("head", line) == reply
+    }
+  })
+}
+
 // ## Calls
 
 // Sends a crew member's line at that time, on a new connection.
