@@ -382,6 +382,21 @@ test "a wrap's reply says which standing posts it replaces" {
   })
 }
 
+test "of two heads who post at once, the second is told that he replaced the first" {
+  with_crew(() => {
+    _ = office("SET 2 HEAD yes")
+    set_clock("03-01T22:00:00")
+    lines = ["WRAP 1 111222 23:00", "WRAP 2 222333 22:30"]
+    replies = simulate(only: [], () => tasks.map(lines, line => send(line, line)))
+
+    (ann, bo) = ("Mon 2027-03-01 23:00 UTC", "Mon 2027-03-01 22:30 UTC")
+    is_ann_last = office("CALL 2027-03-02 06:00 1").contains("from wrap {ann}")
+    (first, last) = if is_ann_last { (bo, ann) } else { (ann, bo) }
+    expect replies.has("OK The wrap for camera is {first}.")
+    expect replies.has("OK The wrap for camera is {last}. It replaces {first}.")
+  })
+}
+
 // ## Calls
 
 // Sends a crew member's line at that time, on a new connection.

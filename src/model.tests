@@ -121,8 +121,12 @@ pub fn Model.wrap(edit self, person: Person, pin: Int, at: Int) -> Text {
     return "ERR A later day's wrap has already been posted."
   }
 
+  stood = @uncorrected_wraps(person.department, @now)
   @wraps.push(Wrap { department: person.department, at, posted_at: @now })
-  "OK The wrap for {person.department} is {show(at)}."
+  standing = @uncorrected_wraps(person.department, @now)
+  gone = stood.filter(time => not standing.has(time)).sorted().map(time => show(time))
+  note = if gone.is_empty() { "" } else { " It replaces {gone.join(" and ")}." }
+  "OK The wrap for {person.department} is {show(at)}.{note}"
 }
 
 // The model simply forgets the posts, so it goes on as if they had never been made.
