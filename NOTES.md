@@ -40,6 +40,8 @@
   already too short, the person is listed as short. Otherwise they're unknown, and never rested.
 - A post corrects any earlier post whose time is within 12 hours of its own. Further apart, both
   count, until one is taken back.
+- A `WRAP`'s reply names each other time that it corrects, earlier first, unless that post had
+  already been corrected or taken back.
 - A connection that isn't signed in as the office is closed after three refusals in a row. Any
   connection is closed after 15 silent minutes, or a line of over 4,096 bytes.
 - A wrong office password signs that connection out.

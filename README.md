@@ -48,7 +48,7 @@ digits. `HELP` lists the commands, and `QUIT` leaves.
 | The crew type | To |
 |-|-|
 | `crew pin`, or `OUT crew pin` | sign out now |
-| `WRAP crew pin [date] time` | post or correct their department's wrap, if they're a head. With no date, it's the nearest such time. It can be at most 2 hours ahead |
+| `WRAP crew pin [date] time` | post or correct their department's wrap, if they're a head. With no date, it's the nearest such time. It can be at most 2 hours ahead. If it corrects another time, the reply ends `It replaces` and that time |
 | `UNWRAP crew pin [date] time` | take back their department's posts of exactly that time, if they're a head and it's within 24 hours of now |
 | `MINE crew pin` | list the fixes that are waiting for their answer |
 | `AGREE crew pin fix`, or `DISPUTE crew pin fix [reason]` | answer one of those, for good |
@@ -115,6 +115,8 @@ row, since they might be someone's PIN. A fix's reason can't begin with the word
 - Move someone to another department only after they've signed out. A sign-out keeps the department
   that they're in at the time, and that department's wrap is the one that counts. An `OUT` gets the
   one that they were in at the time given.
+- A head's post replaces any of that department's within 12 hours of it, whoever posted that. So two
+  units need two departments.
 - A day with no call entered can't be known to be open. Until someone signs out of it, they can be
   listed as rested on an earlier day's records.
 - A wrap that a day overran counts until it's corrected or taken back. If a call has passed since,

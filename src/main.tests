@@ -831,11 +831,12 @@ test "when two heads take back a wrap while another is posted, one succeeds and 
     _ = office("SET 2 HEAD yes")
     lines = ["UNWRAP 1 111222 19:00", "UNWRAP 2 222333 19:00", "WRAP 1 111222 21:05"]
     replies = simulate(only: [], () => tasks.map(lines, line => send(line, line)))
-    expect replies.sorted() == [
-      no_such_wrap,
-      "OK The wrap for camera is Mon 2027-03-01 21:05 UTC.",
-      "OK Took back the wrap for camera at Mon 2027-03-01 19:00 UTC.",
-    ]
+    expect replies[..2].sorted()
+      == [no_such_wrap, "OK Took back the wrap for camera at Mon 2027-03-01 19:00 UTC."]
+
+    // The new post replaces the old one only if that hasn't yet been taken back.
+    posted = "OK The wrap for camera is Mon 2027-03-01 21:05 UTC."
+    expect replies[2] == posted or replies[2] == "{posted} It replaces Mon 2027-03-01 19:00 UTC."
     expect verdicts("CALL 2027-03-02 07:00 2") == ["SHORT 2"]
   })
 }

@@ -135,9 +135,16 @@ fn wrap_time(date: Date?, time_of_day: TimeOfDay, now: Moment, time_zone: Zone) 
 
 fn post_wrap(signer: RightPin, at: Moment, now: Moment, time_zone: Zone) -> Text {
   spend_wrap_quota(signer)
-  department = save((state, _) => state.post_wrap(signer, at, now))
-  log_wrap("wrap posted", signer, department, at)
-  "OK The wrap for {department} is {local_time.show(time_zone, at)}."
+  posted = save((state, _) => state.post_wrap(signer, at, now))
+  log_wrap("wrap posted", signer, posted.department, at)
+
+  var reply = "OK The wrap for {posted.department} is {local_time.show(time_zone, at)}."
+  if not posted.replaced.is_empty() {
+    times = posted.replaced.map(time => local_time.show(time_zone, time))
+    reply += " It replaces {times.join(" and ")}."
+  }
+
+  reply
 }
 
 fn take_back_wrap(signer: RightPin, at: Moment, now: Moment, time_zone: Zone) -> Text {

@@ -366,16 +366,20 @@ fn State.department_headed_by(self, signer: RightPin) -> Department {
   member.department
 }
 
-// Returns the department that wrapped.
-pub fn State.post_wrap(edit self, signer: RightPin, at: Moment, now: Moment) -> Department {
+pub data PostedWrap { department: Department, replaced: List<Moment> }
+
+pub fn State.post_wrap(edit self, signer: RightPin, at: Moment, now: Moment) -> PostedWrap {
   // **Only a head can post a wrap. It's saved as given, as their own department's newest post.**
-  claim if succeeds { @accepts(signer) and @heads(signer.number, result) }
+  claim if succeeds {
+    @accepts(signer) and @heads(signer.number, result.department)
+  }
+
   claim if succeeds {
     any n: Int {
-      @wraps.row((result, n)) == Wrap { at, posted_at: now, posted_by: signer.number }
-        and @wraps.differs_only_at(old @wraps, (result, n))
+      @wraps.row((result.department, n)) == Wrap { at, posted_at: now, posted_by: signer.number }
+        and @wraps.differs_only_at(old @wraps, (result.department, n))
         and every other: Int {
-          if other >= n { (old @wraps).row((result, other)) is none }
+          if other >= n { (old @wraps).row((result.department, other)) is none }
         }
     }
   }
@@ -402,12 +406,13 @@ pub fn State.post_wrap(edit self, signer: RightPin, at: Moment, now: Moment) -> 
   if now - at > 24h { fail Refusal.wrap_too_far }
 
   // A head who posts a wrap for a day before one that has ended has probably mistyped it.
-  if wraps.is_too_old(@posts(department), at, now) { fail Refusal.wrap_too_old }
+  posts = @posts(department)
+  if wraps.is_too_old(posts, at, now) { fail Refusal.wrap_too_old }
 
   // A post that was taken back keeps its number.
   next = (@wraps.all().under(department).keys().map(key => key.1).max() else -1) + 1
   @wraps.insert((department, next), Wrap { at, posted_at: now, posted_by: signer.number })
-  department
+  PostedWrap { department, replaced: wraps.replaced_by(posts, at) }
 }
 
 // Returns the department whose wrap it was.

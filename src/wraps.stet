@@ -42,3 +42,13 @@ fn stands(posts: [Post], post: Post, call: Moment) -> Bool {
 pub fn is_too_old(posts: [Post], at: Moment, now: Moment) -> Bool {
   posts.any(post => post.at <= now and post.at - at > same_day and stands(posts, post, now))
 }
+
+// Returns the other times that are still standing, and that a new post for `at` corrects, from the
+// earliest.
+pub fn replaced_by(posts: [Post], at: Moment) -> List<Moment> {
+  near = posts.filter(post => post.at != at and (post.at - at).abs() <= same_day)
+
+  // A correction is usually among the newest posts.
+  uncorrected = near.filter(post => posts.find_last_where(later => later.corrects(post)) is none)
+  uncorrected.map(post => post.at).sorted()
+}

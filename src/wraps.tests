@@ -1,11 +1,13 @@
 // Times are hours from the start of Monday, and each post is the wrap's time and when it was
 // posted.
-fn standing_hour(times: [(Int, Int)], call: Int) -> Int? {
-  posts = List.filled_by(times.size, number => {
+fn posts_at(times: [(Int, Int)]) -> List<Post> {
+  List.filled_by(times.size, number => {
     Post { number, at: hour(times[number].0), posted_at: hour(times[number].1) }
   })
+}
 
-  standing(posts, hour(call)).map(at => at.seconds() / 3_600)
+fn standing_hour(times: [(Int, Int)], call: Int) -> Int? {
+  standing(posts_at(times), hour(call)).map(at => at.seconds() / 3_600)
 }
 
 fn hour(count: Int) -> Moment { Moment.from_seconds(3_600 * count) }
@@ -30,4 +32,11 @@ test "a wrap can be corrected after another day's has been posted" {
 
 test "the wrap after a call doesn't correct the one before it" {
   expect standing_hour([(26, 26), (37, 37)], 33) == 26
+}
+
+test "a post replaces those up to 12 hours from it, earlier first, in whatever order they came" {
+  posts = posts_at([(31, 30), (7, 30)])
+  expect replaced_by(posts, hour(19)) == [hour(7), hour(31)]
+  expect replaced_by(posts, hour(19) + 1m) == [hour(31)]
+  expect replaced_by(posts, hour(31)) == []
 }
