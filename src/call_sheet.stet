@@ -553,6 +553,18 @@ pub proof fn late_leavers_are_listed(
       }
     }
   }
+
+  prove every entry: Entry {
+    if entry.matches_records(state, date)
+        and entry.is_for(number, call)
+        and state.has_minimum_at(number, call, minimum)
+        and sign_out_before(state, number, :with_unsettled_outs, source, out, call) is not none {
+      entry.with_unsettled_outs.minimum == minimum
+        and entry.with_unsettled_outs.call == call
+        and entry.with_unsettled_outs.out is some(last)
+        and last.out_at >= out
+    }
+  }
 }
 
 // **Whoever's department wrapped too shortly before their call is on the office's list,** in

@@ -15,7 +15,17 @@ pub fn value_at<T: Copy + Owned + Equal>(
 ) -> T {
   claim is_value_at(history, number, at, present, result)
 
-  history.all().under(number).after((number, at)).limit(1).values().first() else present
+  for row in history.all().under(number).after((number, at)) {
+    invariant every until: Moment {
+      if at < until and history.row((number, until)) is not none {
+        _rest.rows_left().has((number, until))
+      }
+    }
+
+    return row.value()
+  }
+
+  present
 }
 
 // Records that the person's value, which has been `present`, changes now.
@@ -39,10 +49,19 @@ pub fn record_change<T: Copy + Owned + Equal>(
     if key.0 != number or key.1 < now { history.row(key) == (old history).row(key) }
   }
 
+  former = value_at(history, number, now - 1us, present)
+
   // There are only later rows if the clock has been put back. This change overrides theirs.
-  later = history.all().under(number).from((number, now)).to_list()
-  for (key, _) in later { history.remove(key) }
-  history.put((number, now), later.first()?.1 else present)
+  later = history.all().under(number).after((number, now)).keys()
+  for done, key in later {
+    invariant every other: (CrewNumber, Moment) {
+      history.row(other) == if later[..done].has(other) { none } else { (old history).row(other) }
+    }
+
+    history.remove(key)
+  }
+
+  history.put((number, now), former)
 }
 
 pub spec fn is_value_at<T: Copy + Owned + Equal>(
