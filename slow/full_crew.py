@@ -15,6 +15,7 @@ from concurrent.futures import ThreadPoolExecutor
 CREW = 9999
 LEAVERS = 500
 FIXES = 99999
+CHANGES = 10000
 REASON = "R" * 200
 PORT = int(os.environ["PORT"])
 PASSWORD = "quiet on the set"
@@ -85,7 +86,16 @@ def exercise():
     listings = timed("OUTS", lambda: [ask(office, f"OUTS {day:%F}") for day in days])
     assert sum(len(listing) - 1 for listing in listings) == LEAVERS
 
+    exercise_changes(office)
     exercise_fixes(office, now, call)
+
+
+def exercise_changes(office):
+    # Everyone gets a history, and the last person a long one, which each of their OUTs looks up.
+    numbers = [*range(1, CREW + 1), *[CREW] * CHANGES]
+    lines = [f"SET {n} REST {11 + i % 2}" for i, n in enumerate(numbers)]
+    lines += [f"SET {n} DEPARTMENT {department(i)}" for i, n in enumerate(numbers)]
+    timed(f"{len(lines)} minimums and moves", lambda: [ask(office, line) for line in lines])
 
 
 def exercise_fixes(office, now, call):
@@ -115,6 +125,8 @@ def exercise_fixes(office, now, call):
         f"MINE {CREW} {500000 + CREW}",
         f"{CREW} {500000 + CREW}",
         f"DISPUTE 1 500001 {len(own) + 1} {REASON}",
+        f"CALLS {call:%F}",
+        f"WITHDRAW {len(own) + 1}",
         f"WITHDRAW {FIXES}",
     ]:
         timed(f"with every fix, {line[:30]}", lambda: ask(office, line))

@@ -79,6 +79,19 @@ fn main() {
   expect_reply(office, "DISPUTE 2 482193 2 {why_not}", "\"{why}\"; disputed ")
   expect_reply(office, "FIXES {zone.format("%F", left)}", " UTC \"{why_not}\"\nOK 2 fixes.")
 
+  // A disputed OUT stays in a plain FIXES until it's withdrawn.
+  expect_reply(office, "SET 3 DEPARTMENT grip", "OK 3 Ann (grip)")
+  expect_reply(office, "FIX 3 OUT {zone.format("%F %H:%M", left)} pm", "ERR Write a time")
+  expect_reply(office, "FIX 3 OUT {zone.format("%F %H:%M", left)} {why}", "OK FIX 3 ")
+  expect_reply(office, "DISPUTE 3 482193 3 {why_not}", "; disputed ")
+  expect_reply(office, "FIXES", "OK 1 fix.")
+  expect_reply(office, "WITHDRAW 3", "\"{why_not}\"; withdrawn ")
+  expect_reply(office, "FIXES", "OK 0 fixes.")
+
+  // A new minimum reaches a call that's still to come.
+  expect_reply(office, "SET 4 REST 12", "rest 12.0 h")
+  expect_reply(office, "SHORT {zone.format("%F", now + 11h)}", "1 short, 99 unknown, 0 rested.")
+
   // On Windows, :term is a kill.
   stopped = exec.stop(server, :term, 10s)
   if stopped is not :exited(0) and Process.system() is not :windows {
