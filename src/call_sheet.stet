@@ -93,7 +93,8 @@ fn entry_for(
   claim result.is_for(number, call) and result.matches_records(state, date)
 
   unfixed = turnaround_in(:unfixed, state, date, number, member, posts, call)
-  if state.changes(number, :with_unsettled_outs).is_empty() {
+  changes = state.changes(number, :with_unsettled_outs)
+  if changes.is_empty() {
     prove every view: View { is_on_record(state, number, member, view, date, unfixed) } by {
       same_changes_same_records(state, state, number, member, :unfixed, view, date, unfixed)
     }
@@ -108,15 +109,27 @@ fn entry_for(
     }
   }
 
+  with_unsettled_outs =
+    turnaround_in(:with_unsettled_outs, state, date, number, member, posts, call)
+
+  // Few people have a disputed OUT, and without one these two views are the same.
+  with_waiting_outs = if changes == state.changes(number, :with_waiting_outs) {
+    proof same_changes_same_records(
+      state, state, number, member, :with_unsettled_outs, :with_waiting_outs, date,
+      with_unsettled_outs,
+    )
+    with_unsettled_outs
+  } else {
+    turnaround_in(:with_waiting_outs, state, date, number, member, posts, call)
+  }
+
   Entry {
     number,
     member,
     unfixed,
     agreed: turnaround_in(:agreed, state, date, number, member, posts, call),
-    with_waiting_outs: turnaround_in(:with_waiting_outs, state, date, number, member, posts, call),
-    with_unsettled_outs: turnaround_in(
-      :with_unsettled_outs, state, date, number, member, posts, call,
-    ),
+    with_waiting_outs,
+    with_unsettled_outs,
     is_absent: fixes.is_absent(state.changes(number, :agreed), call),
   }
 }
