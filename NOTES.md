@@ -1,10 +1,12 @@
 # Notes
 
 ## Open questions
-- **May a reason have six digits in a row, as in `invoice 482193`?** The ticket allows any printable
-  text, but such a reason is refused, as a name is. It might hold someone's PIN, and a reason is
-  shown, logged and saved for good (rules 5 and 14). Refusing only real PINs would tell the sender
-  that they'd found one. `invoice 482 193` is accepted.
+- **Should `p. m.` and `pm,with the truck` be refused as a fix's reason too?** Words are split at
+  spaces, so neither has `pm` as its first word, and both are accepted. So are `PM's order` and
+  `am-dram night`.
+- **Should an agreed `STRIKE` end the warning of a disputed `OUT` for that time?** It does, since a
+  strike covers every earlier `OUT` for its time, and both sides have then called that time a
+  mistake. The `OUT` stays in a plain `FIXES` until it's withdrawn.
 
 ## Rules that must always hold
 1. My out time is on a tenth of an hour. It's never earlier than when I really signed out, it's
@@ -46,7 +48,7 @@
   connection is closed after 15 silent minutes, or a line of over 4,096 bytes.
 - A wrong office password signs that connection out.
 - A name, a department or a reason can't have six digits in a row, since they might be someone's
-  PIN. Nor can a fix's number, so `FIX` is refused after fix 99,999.
+  PIN, so `invoice 482193` is refused. Nor can a fix's number, so `FIX` is refused after fix 99,999.
 - Tenths of an hour are those on the local clock, even in a zone that's 45 minutes off UTC.
 - A sign-out's real time is when its line was read, and not when its PIN had been checked.
 - Someone may sign out more than once, and every out time is kept. A repeat within the same tenth

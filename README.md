@@ -21,7 +21,7 @@ If its journal is cut short after a crash, or in a copy of a running server's fo
 starts with the records that are left.
 
 This build opens an earlier one's data. An earlier build may refuse to start once this one has saved
-a fix or an answer, so back up the folder before you upgrade.
+anything, so back up the folder before you upgrade.
 
 ## An evening
 Connect with any line client, such as `nc 127.0.0.1 7000`. This is Monday, 1 March 2027, at 19:02.
@@ -142,37 +142,43 @@ What's saved:
   call of theirs that was still to come on that date. It changes no other call. `CANCEL` removes no
   call but those still to come on that date, of the people that it names.
 - A fix that's confirmed is on record under a new number, as waiting, for the person that the office
-  named and with the reason that it gave. An `OUT` has the department that they're in as it's
-  entered. That the fix has the kind and the time typed is only tested.
+  named and with the reason that it gave. An `OUT` has the department that they were in at the time
+  given, whatever moves came later. That the fix has the kind and the time typed is only tested.
+- A new minimum rest or department is that person's from the moment that it's saved. It changes
+  nobody else's, and none of theirs for an earlier time.
 - A fix's time is before the time that it's marked as entered, by at most 14 days. That a fix or an
   answer is marked with the time on the clock is only tested.
 - A fix is agreed or disputed only by its own person's command, after their PIN's check, and as they
   said, with the reason that they gave. No command of the office's does either.
 - No command removes a call that has passed or a member, or changes or removes a saved sign-out or
-  wrap. None removes a fix, or changes one except to answer or withdraw it, once. So no reason
-  that's saved is ever changed or removed.
+  wrap. None removes a fix, or changes one except to answer or withdraw it, once, or to withdraw a
+  disputed `OUT`, which keeps its dispute. So no reason that's saved is ever changed or removed.
 - A valid sign-out, `WRAP`, `UNWRAP`, `CALL`, `CANCEL`, answer or `WITHDRAW` isn't refused by the
   rules for its record. The checks that come first, such as the quota of wraps, are only tested.
 
 Who is listed:
-- Every call is checked against that person's minimum rest, their previous call, and the last
-  sign-out and uncorrected wrap from before the call.
+- Every call is checked against that person's minimum rest at the time of the call, their previous
+  call, and the last sign-out and uncorrected wrap from before the call.
+- A new minimum never changes the line of a call that has passed.
 - Only one department's wraps count for a call: the one on that sign-out, or the person's present
   one if the sign-out is missing or has none.
 - An agreed `OUT` counts as a sign-out, a struck out time doesn't, and an absent call isn't a
-  previous call. If counting their waiting `OUT`s too leaves someone short, they're listed as short.
+  previous call. If counting their waiting and disputed `OUT`s too leaves someone short, they're
+  listed as short.
+- Disputing a fix never changes a verdict.
 - Someone's verdict is either the one that they'd have with only their agreed fixes, or short. So
   fixes that they haven't agreed to never make it better than that.
 - One person's fixes never change what anyone else's call is judged by.
 - A reason never changes which fixes count, what they change, or what a call is judged by.
 - Moving someone doesn't change the verdict on a call whose sign-out is already saved with its
-  department. But an `OUT` that's entered after the move can change it, even on an earlier day,
-  since the new department's wrap then counts.
+  department. But a sign-out or an `OUT` for a time after the move can change it, since the new
+  department's wrap then counts.
 - Rest starts at the later of the out time and the wrap. Someone is short exactly when their call
   comes less than their minimum rest after either.
-- So any sign-out too shortly before a call makes that person short, as does an agreed or waiting
-  `OUT`, unless they've agreed to strike it. So does any such wrap of the department that counts,
-  unless one of its heads took it back, or went on to post another time within 12 hours of it.
+- So any sign-out too shortly before a call makes that person short, as does an agreed, waiting or
+  disputed `OUT`, unless it's withdrawn or they've agreed to strike it. So does any such wrap of the
+  department that counts, unless one of its heads took it back, or went on to post another time
+  within 12 hours of it.
 - Each call is judged as if the wraps that were taken back had never been posted.
 - Nobody is rested without both a sign-out and a wrap, from after their previous call if they had
   one, or on a wrap that's more than 12 hours before their out time.
@@ -193,26 +199,29 @@ PINs:
 ### Checked as it runs
 - A name, a department or a reason is put through that search whenever it's parsed or read from the
   disk.
-- The rules that keep sign-outs, wraps, `UNWRAP`s, passed calls, fixes and members, and the limit of
-  2 hours on a wrap, are checked at each save, as well as proved.
+- The rules that keep sign-outs, wraps, `UNWRAP`s, passed calls, fixes, members and their former
+  minimums and departments, and the limit of 2 hours on a wrap, are checked at each save, as well as
+  proved.
 - Each sign-out is proved to be filed under its out time. Listing calls relies on that, and panics
   at one that isn't.
 
 ### Only tested
 The proofs rely on the program's own reading and showing of local times. So time zones are only
 tested, as is which day a `WRAP` or an `UNWRAP` means when it has no date. So are:
-- parsing, running a connection, the office's sign-in, `ADD` and `SET`
+- parsing, running a connection, the office's sign-in, `ADD`, and the rest of `SET`
 - that a PIN's check compares the PIN that was typed with that person's own
 - that a command's edit is made to the records that the store then saves
 - that every sign-out, fix, answer and refusal is logged, and each reason with its fix or dispute
 - which rows `CREW`, `OUTS`, `CALLS`, `MINE` and `FIXES` show, and how `OUTS` marks them
 - that a reason changes no line of `OUTS`, and doesn't make a different fix
-- which fixes are refused, and when a call's line ends `; fixed`, `; fix waiting` or `; absent`
+- which fixes are refused, such as one with `pm` after its time
+- when a call's line ends `; fixed`, `; fix waiting`, `; fix disputed` or `; absent`
+- which posts a `WRAP`'s reply says that it replaces
 - everything else in a reply, such as the time that it confirms, its totals, what it says is missing
   or was canceled, and that the rested are left out of it
 - refusing a wrap that's over 24 hours ago, before a later day's, or over the quota
-- that a confirmed sign-out, wrap, `UNWRAP`, call, fix, answer or reason survives a crash, and that
-  clients who act at once lose nothing
+- that a confirmed sign-out, wrap, `UNWRAP`, call, fix, answer, reason or minimum survives a crash,
+  and that clients who act at once lose nothing
 - that no reply or log line depends on a PIN, and that one typed in the wrong place reaches no
   reply, log line or file
 
