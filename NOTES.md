@@ -104,8 +104,8 @@
 - `FIX` and `DISPUTE` may end with a reason, which is the rest of the line. Its words are kept as
   typed, with one space between them. So spaced, it's at most 200 bytes of printable UTF-8, with no
   double quote. Any other is refused with a message that says so, before a PIN is checked.
-- A `FIX` is refused as a bad time if its reason's first word is `am` or `pm`, once case, punctuation
-  and symbols are ignored, so `(p.m.)` and `- pm` are too. A dispute's reason may begin that way.
+- A `FIX` is refused as a bad time if its reason's first word is `am` or `pm`, once case,
+  punctuation and symbols are ignored, as in `(p.m.)` or `- pm`. A dispute's reason may begin so.
 - A fix's line shows the office's reason after the time entered, and the person's after the time
   disputed, each in double quotes. Each is logged once, with its own fix or dispute.
 - Someone who isn't active can still be given fixes, and see and answer them.

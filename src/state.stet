@@ -201,6 +201,13 @@ pub fn State.set_detail(edit self, number: CrewNumber, detail: Detail, now: Mome
     }
   }
 
+  // A new minimum changes nothing else that a call's line shows.
+  claim if succeeds and detail is :minimum_rest(minimum_rest) {
+    (old @members).row(number) is some(was)
+      and @members.row(number) == Member { ..was, minimum_rest }
+      and @members.differs_only_at(old @members, number)
+  }
+
   claim @differs_only_in_members(old self)
 
   var member = @member(number)
