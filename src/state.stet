@@ -59,31 +59,28 @@ pub State is saved_state.Stored {
     kept_members_stay = tx.keeps_rule("a member is never removed", members_stay)
     proved require kept_members_stay
 
-    minimums_start_now = after.former_minimums.all_changes(
+    past_is_fixed = after.former_minimums.all_changes(
       before.former_minimums,
       (key, _, _) => key.1 >= tx.now,
     )
-      and after.members.all_changes(before.members, (number, was, row) => {
-        was is none
-          or was?.minimum_rest == row?.minimum_rest
-          or after.former_minimums.has((number, tx.now))
+      and after.former_departments.all_changes(before.former_departments, (key, _, _) => {
+        key.1 >= tx.now
       })
 
-    kept_minimums_start_now = tx.keeps_rule("a new minimum starts now", minimums_start_now)
-    proved require kept_minimums_start_now
+    kept_past_is_fixed = tx.keeps_rule("a past minimum or department never changes", past_is_fixed)
+    proved require kept_past_is_fixed
 
-    moves_start_now = after.former_departments.all_changes(
-      before.former_departments,
-      (key, _, _) => key.1 >= tx.now,
-    )
-      and after.members.all_changes(before.members, (number, was, row) => {
-        was is none
-          or was?.department == row?.department
-          or after.former_departments.has((number, tx.now))
-      })
+    // Otherwise the new one would count as having been theirs before now too.
+    changes_are_dated = after.members.all_changes(before.members, (number, was, row) => {
+      if was is none { return true }
+      key = (number, tx.now)
+      (was?.minimum_rest == row?.minimum_rest or after.former_minimums.has(key))
+        and (was?.department == row?.department or after.former_departments.has(key))
+    })
 
-    kept_moves_start_now = tx.keeps_rule("a move starts now", moves_start_now)
-    proved require kept_moves_start_now
+    kept_changes_are_dated =
+      tx.keeps_rule("a new minimum or department starts now", changes_are_dated)
+    proved require kept_changes_are_dated
 
     sign_outs_are_fixed = after.sign_outs.all_old_rows(before.sign_outs, _ => false)
     kept_sign_outs_are_fixed =
