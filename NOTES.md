@@ -1,13 +1,5 @@
 # Notes
 
-## Open questions
-- **Should `p. m.` and `pm,with the truck` be refused as a fix's reason too?** Words are split at
-  spaces, so neither has `pm` as its first word, and both are accepted. So are `PM's order` and
-  `am-dram night`.
-- **Should an agreed `STRIKE` end the warning of a disputed `OUT` for that time?** It does, since a
-  strike covers every earlier `OUT` for its time, and both sides have then called that time a
-  mistake. The `OUT` stays in a plain `FIXES` until it's withdrawn.
-
 ## Rules that must always hold
 1. My out time is on a tenth of an hour. It's never earlier than when I really signed out, it's
    less than six minutes later, and a time already on a tenth stays put.

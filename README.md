@@ -121,6 +121,13 @@ row, since they might be someone's PIN. A fix's reason can't begin with the word
   listed as rested on an earlier day's records.
 - A wrap that a day overran counts until it's corrected or taken back. If a call has passed since,
   a correction may come too late to count for it, so use `UNWRAP`.
+- `p. m.` and `pm,with` aren't noticed after a fix's time. In a `CALL`, `pm` is read as a department.
+- An agreed `STRIKE` also ends the warning of an earlier disputed `OUT` for that time.
+- Someone who is added after `CALL … all` has no call, so isn't checked.
+- A line has to be ended within 2 minutes, or it's dropped without a reply.
+- Log lines can be lost if standard error isn't read in time.
+- A restart renews the quota of wraps.
+- The server needs the same `TZ` at every start, and a right clock.
 
 ## How sure it is
 ### Proved
