@@ -96,6 +96,19 @@ test "a connection is closed after 15 silent minutes" {
   })
 }
 
+test "a line that isn't ended within 2 minutes is dropped with no reply" {
+  with_crew(() => {
+    set_clock("03-01T19:00:00")
+    expect write_bytes("bo", "", 1s).bytes().starts_with("Out Time Sign Off.")
+    waiting = write_bytes("bo", "2 222333", 115s)
+    expect waiting.bytes().is_empty() and not waiting.is_closed()
+
+    ended = write_bytes("bo", "", 10s)
+    expect ended.bytes().is_empty() and ended.is_closed()
+    expect office("OUTS 2027-03-01") == "OK 0 signed out on 2027-03-01."
+  })
+}
+
 test "a shutdown doesn't wait for an idle client" {
   with_server(() => {
     _ = send("ann", "HELP")
@@ -469,6 +482,23 @@ test "a call is refused whole if it has passed, or names someone who isn't on th
   })
 }
 
+test "in a call, pm is read as a department" {
+  with_crew(() => {
+    expect office_at("03-01T19:00", "CALL 2027-03-02 7:00 pm 2")
+      == "ERR Nobody is in that department."
+    expect office("CALLS 2027-03-02") == "OK On 2027-03-02: 0 short, 0 unknown, 0 rested."
+  })
+}
+
+test "someone who is added after a call for everyone has no call" {
+  with_crew(() => {
+    expect office_at("03-01T19:00", "CALL 2027-03-02 07:00 all").contains("OK Called 3 ")
+    expect office("ADD 4 444555 camera Di") == "OK Added 4 Di (camera)."
+    expect verdicts("CALLS 2027-03-02") == ["UNKNOWN 1", "UNKNOWN 2", "UNKNOWN 3"]
+    expect office("CALLS 2027-03-02").ends_with("\nOK On 2027-03-02: 0 short, 3 unknown, 0 rested.")
+  })
+}
+
 test "the list follows sign-outs and wraps that come after the calls were entered" {
   with_monday_wrapped(() => {
     expect verdicts("CALL 2027-03-02 07:00 all") == ["UNKNOWN 3"]
@@ -631,6 +661,19 @@ test "CANCEL leaves a call that has passed, however often it's sent" {
       """
     expect replies[0] == "OK Canceled 1 call on 2027-03-02. {stay_on_record}"
     expect replies[1] == "OK Canceled 0 calls on 2027-03-02. {stay_on_record}"
+  })
+}
+
+test "someone who has left keeps their number, and their call until it's canceled" {
+  with_monday_closed(() => {
+    expect verdicts("CALL 2027-03-02 04:00 2") == ["SHORT 2"]
+    expect office("SET 2 ACTIVE no").starts_with("OK")
+    expect office("SHORT 2027-03-02") == """
+      SHORT 2 Bo (camera): call 04:00 UTC; rest from sign-out Mon 2027-03-01 19:00 UTC to Tue 2027-03-02 05:00 UTC
+      OK On 2027-03-02: 1 short, 0 unknown, 0 rested.
+      """
+    expect office("ADD 2 999000 grip Di") == "ERR Someone already has that crew number."
+    expect office("CANCEL 2027-03-02 2") == "OK Canceled 1 call on 2027-03-02."
   })
 }
 
@@ -811,6 +854,22 @@ test "WRAP and UNWRAP share a quota" {
   })
 }
 
+test "refusals use a head's own quota, and a restart renews it" {
+  with_crew(() => {
+    set_clock("03-01T19:00:00")
+    for _ in 0..100 {
+      expect send("office", "UNWRAP 3 333444 19:00") == no_such_wrap
+    }
+
+    expect send("office", "WRAP 3 333444 19:00") == "ERR That's too many wraps for one day."
+    expect send("office", "WRAP 1 111222 19:00").starts_with("OK")
+
+    send_sigterm()
+    start([])
+    expect send("later", "WRAP 3 333444 19:00").starts_with("OK")
+  })
+}
+
 test "whatever fails, a confirmed UNWRAP is kept, and none is kept for only some of the posts" {
   with_monday_closed(() => {
     at_time("03-01T19:11", "WRAP 1 111222 19:00")
@@ -866,6 +925,15 @@ test "a move doesn't change which wrap ended the day before it" {
     at_time("03-02T23:00", "WRAP 1 111222 23:00")
     expect office("CALL 2027-03-03 07:00 2", "later")
       == "OK Called 1 for Wed 2027-03-03 07:00 UTC. On 2027-03-03: 0 short, 0 unknown, 1 rested."
+  })
+}
+
+test "a head who is moved posts and takes back only their new department's wraps" {
+  with_crew(() => {
+    at_time("03-01T19:00", "WRAP 1 111222 19:00")
+    expect office("SET 1 DEPARTMENT grip") == "OK 1 Ann (grip), rest 10.0 h, head"
+    expect send("ann", "UNWRAP 1 111222 19:00") == no_such_wrap
+    expect send("ann", "WRAP 1 111222 20:00") == "OK The wrap for grip is Mon 2027-03-01 20:00 UTC."
   })
 }
 
@@ -1149,6 +1217,18 @@ test "a fix is answered only with its own person's PIN, and withdrawn only by th
     for pin in ["111222", "222333", "999999"] {
       expect since.places_reached(pin) == [] and count_writes_containing(pin) == 0
     }
+  })
+}
+
+test "a waiting fix is answered with the person's new PIN, and shows their new name" {
+  with_crew(() => {
+    for line in ["FIX 2 OUT 2027-03-01 19:01", "SET 2 NAME Bo Diaz", "SET 2 PIN 999000"] {
+      expect office_at("03-01T19:30", line).starts_with("OK")
+    }
+
+    expect send("bo", "AGREE 2 222333 1") == wrong_pin
+    expect send("bo", "AGREE 2 999000 1")
+      == "OK FIX 1 for 2 Bo Diaz (camera): out Mon 2027-03-01 19:06 UTC; entered Mon 2027-03-01 19:30 UTC; agreed Mon 2027-03-01 19:30 UTC"
   })
 }
 
@@ -1490,6 +1570,21 @@ test "absent comes after any other note, and a short call stays on the list" {
     expect office("SHORT 2027-03-02").lines()[0] == "{bo_short}; fix waiting; absent"
     expect send("bo", "AGREE 2 222333 2").starts_with("OK")
     expect office("SHORT 2027-03-02").lines()[0] == "{bo_short}; fixed; absent"
+  })
+}
+
+test "a disputed OUT warns of an absent call too, until it's withdrawn" {
+  with_monday_closed(() => {
+    expect verdicts("CALL 2027-03-02 07:00 2") == []
+    set_clock("03-02T08:00:00")
+    agree_to("ABSENT 2027-03-02 07:00")
+    for line in ["FIX 2 OUT 2027-03-01 23:00", "DISPUTE 2 222333 2"] {
+      expect office(line).starts_with("OK")
+    }
+
+    expect last_call_line() == "{bo_short}; fix disputed; absent"
+    expect office("WITHDRAW 2").starts_with("OK")
+    expect last_call_line() == "{bo_rested}; absent"
   })
 }
 
