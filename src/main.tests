@@ -1,56 +1,20 @@
 // These tests run the real main on a simulated network, disk and clock.
 import random
 import tasks
-import time
 import server/scenarios {
   checkpoint, count_writes_containing, move_clock, power_loss, send_sigterm, set_disk_fault, start,
   wait, write_bytes,
 }
 import ./model { clock_of, date_of, day_length, hour, minute, Model, Person }
+import ./scenes/steps {
+  agree_to, already_out, at_time, bad_reason, bo_rested, bo_short, bo_unknown, draw, forgot,
+  last_call_line, no_such_fix, no_such_wrap, not_waiting, nothing_to_mark, nothing_to_strike,
+  office, office_at, office_only, out_of_reach, same_fix, send, set_clock, verdicts, with_bo_called,
+  with_bo_out_at_six, with_crew, with_monday_closed, with_monday_wrapped, with_server, wrap_too_far,
+  wrong_pin,
+}
 
 with scenarios
-
-// The clock starts just after 09:00 UTC on Monday 2027-03-01.
-fn with_server(zone: Str = "UTC", scenario: fn()) {
-  scenarios.run(
-    main,
-    settings: ["--listen", "127.0.0.1:8090", "OFFICE_PASSWORD=quiet on the set", "TZ={zone}"],
-    scenario,
-  )
-}
-
-// The same, with Ann and Bo in the camera department, and Cy in grip. Ann and Cy are heads.
-fn with_crew(zone: Str = "UTC", scenario: fn()) {
-  with_server(zone, () => {
-    for member in ["1 111222 camera Ann", "2 222333 camera Bo", "3 333444 grip Cy"] {
-      expect office("ADD {member}").starts_with("OK")
-    }
-
-    for head in [1, 3] { expect office("SET {head} HEAD yes").starts_with("OK") }
-    scenario()
-  })
-}
-
-// Takes a UTC time, such as "03-01T19:02:00", in 2027.
-fn set_clock(to: Str) {
-  wanted = time.parse("2027-{to}Z") else panic("not a time")
-  move_clock(wanted - Moment.from_ms(checkpoint().at))
-}
-
-// Sends a line on the named connection, which stays open. Returns the reply, less any greeting.
-fn send(connection: Str, line: Str) -> Text {
-  received = scenarios.write_bytes_until(connection, "{line}\n", 10s, reply => {
-    reply.bytes().utf8_lossy().lines().any(it => it.starts_with("OK") or it.starts_with("ERR"))
-  })
-
-  received.bytes().utf8_lossy().lines().filter(it => not it.starts_with("Out Time")).join("\n")
-}
-
-// Sends a line on a connection that has just signed in as the office.
-fn office(line: Str, connection: Str = "office") -> Text {
-  expect send(connection, "OFFICE quiet on the set") == "OK Signed in as the office."
-  send(connection, line)
-}
 
 test "the evening in README.md" {
   with_server(zone: "PST8PDT,M3.2.0,M11.1.0", () => {
@@ -131,8 +95,6 @@ test "a stranger is cut off after three refusals in a row, and the office isn't"
 }
 
 // ## The office
-
-const office_only = "ERR Only the office can do that. Sign in with OFFICE and its password."
 
 test "the office's commands need its password, on the same connection" {
   with_server(() => {
@@ -300,8 +262,6 @@ test "whatever fails, a confirmed sign-out is kept" {
 
 // ## Wraps
 
-const wrap_too_far = "ERR A wrap has to be within 24 hours of now."
-
 const wrap_ahead =
   "ERR A wrap can't be more than 2 hours ahead of now. An earlier wrap may need its date."
 
@@ -412,22 +372,6 @@ test "of two heads who post at once, the second is told that he replaced the fir
 
 // ## Calls
 
-// Sends a crew member's line at that time, on a new connection.
-fn at_time(at: Str, line: Str) {
-  set_clock("{at}:00")
-  expect send("{at} {line}", line).starts_with("OK")
-}
-
-// Ann signs out before camera's wrap at 19:30, Bo signs out after it, and Cy is still on set.
-fn with_monday_wrapped(scenario: fn()) {
-  with_crew(() => {
-    at_time("03-01T19:01", "1 111222")
-    at_time("03-01T19:35", "WRAP 1 111222 19:30")
-    at_time("03-01T20:01", "2 222333")
-    scenario()
-  })
-}
-
 test "entering calls lists everyone who is short of rest, from the later of the two times" {
   with_monday_wrapped(() => {
     expect office("CALL 2027-03-02 05:29 all") == """
@@ -437,13 +381,6 @@ test "entering calls lists everyone who is short of rest, from the later of the 
       OK Called 3 for Tue 2027-03-02 05:29 UTC. On 2027-03-02: 2 short, 1 unknown, 0 rested.
       """
   })
-}
-
-// Returns how each line begins, as in "SHORT 1", apart from the last.
-fn verdicts(line: Str) -> List<Text> {
-  lines = office(line).lines()
-  expect lines.last() is some(last) and last.starts_with("OK")
-  lines[..lines.size - 1].map(it => it.words().list()[..2].join(" "))
 }
 
 test "a new call replaces the old one, and the list covers the whole date" {
@@ -638,16 +575,6 @@ test "canceling someone's second call on a date leaves their first" {
   })
 }
 
-// Bo is out at 19:00, which is also camera's wrap.
-fn with_monday_closed(scenario: fn()) {
-  with_crew(() => {
-    at_time("03-01T18:59", "2 222333")
-    at_time("03-01T19:00", "WRAP 1 111222 19:00")
-    set_clock("03-01T19:10:00")
-    scenario()
-  })
-}
-
 test "CANCEL leaves a call that has passed, however often it's sent" {
   with_monday_closed(() => {
     expect verdicts("CALL 2027-03-02 04:00 2") == ["SHORT 2"]
@@ -755,8 +682,6 @@ test "rest is real time, so the night that the clocks go forward is an hour shor
 }
 
 // ## Taking back a wrap
-
-const no_such_wrap = "ERR Your department has no wrap at that time to take back."
 
 test "a head can mend a call that a mistyped wrap left short" {
   with_monday_closed(() => {
@@ -1058,34 +983,6 @@ test "when two minimums are set at once, a call that has passed keeps the one be
 
 // ## Entering fixes
 
-const out_of_reach =
-  "ERR A fix's time, after any rounding, has to be before now, by at most 14 days."
-
-const already_out = "ERR That person already has that out time."
-const nothing_to_strike = "ERR That person has no such out time left to strike. OUTS lists them."
-const nothing_to_mark = "ERR That person has no such call left to mark absent. CALLS lists them."
-const same_fix = "ERR The same fix is already waiting."
-
-// Camera wraps at 19:00 on Monday, and Bo is called for 07:00 on Tuesday.
-fn with_bo_called(scenario: fn()) {
-  with_crew(() => {
-    at_time("03-01T19:00", "WRAP 1 111222 19:00")
-    expect verdicts("CALL 2027-03-02 07:00 2") == ["UNKNOWN 2"]
-    scenario()
-  })
-}
-
-// Returns the line before the totals in the list of a date's calls.
-fn last_call_line(date: Str = "2027-03-02", connection: Str = "office") -> Text {
-  lines = office("CALLS {date}", connection).lines()
-  lines[lines.size - 2]
-}
-
-const bo_unknown = "UNKNOWN 2 Bo (camera): call 07:00 UTC; rest from wrap Mon 2027-03-01 19:00 UTC to Tue 2027-03-02 05:00 UTC; no sign-out"
-
-const forgot =
-  "FIX 1 for 2 Bo (camera): out Mon 2027-03-01 19:06 UTC; entered Mon 2027-03-01 19:30 UTC"
-
 test "an OUT is rounded and logged, and waits" {
   with_bo_called(() => {
     since = checkpoint()
@@ -1141,15 +1038,6 @@ test "a date's fixes go by their local time after rounding, and are listed by nu
 }
 
 // ## Answering fixes
-
-const no_such_fix = "ERR There's no fix with that number for you to answer or withdraw."
-const not_waiting = "ERR That fix has already been answered or withdrawn."
-
-// Sends the office's line at that time.
-fn office_at(at: Str, line: Str) -> Text {
-  set_clock("{at}:00")
-  office(line)
-}
 
 test "a fix is agreed, disputed or withdrawn once, and that's logged" {
   answers = ["AGREE 2 222333 1", "DISPUTE 2 222333 1", "WITHDRAW 1"]
@@ -1270,12 +1158,6 @@ test "someone who forgot to sign out is rested once they agree to an OUT" {
   })
 }
 
-// Enters a fix for Bo, who agrees to it.
-fn agree_to(fix: Str) {
-  number = office("FIX 2 {fix}").words().list()[2]
-  expect office("AGREE 2 222333 {number}").contains("; agreed ")
-}
-
 test "a line says that it's fixed only if it would otherwise read differently" {
   with_crew(() => {
     at_time("03-01T18:00", "2 222333")
@@ -1389,10 +1271,6 @@ test "whenever someone is moved, an OUT gets the department of the last move by 
 }
 
 // ## Fixes that warn
-
-const bo_rested = "RESTED 2 Bo (camera): call 07:00 UTC; rest from sign-out Mon 2027-03-01 19:00 UTC to Tue 2027-03-02 05:00 UTC"
-
-const bo_short = "SHORT 2 Bo (camera): call 07:00 UTC; rest from sign-out Mon 2027-03-01 23:00 UTC to Tue 2027-03-02 09:00 UTC"
 
 test "a waiting OUT that leaves someone short warns, until it's withdrawn" {
   with_monday_closed(() => {
@@ -1615,8 +1493,6 @@ test "HELP has the commands for fixes" {
 
 // ## Reasons
 
-const bad_reason = "ERR A reason is up to 200 bytes of printable text, with no double quote, and no six digits in a row, which might be a PIN."
-
 test "the office's reason is in the fix's line, wherever that's shown, and not in OUTS" {
   with_crew(() => {
     fix = forgot + ` "Seen at Gate 4, in van 4417"`
@@ -1742,17 +1618,6 @@ test "a reason is logged whole, with JSON's escapes" {
 }
 
 // ## Disputed OUTs
-
-// Bo is out at 18:00, which is also camera's wrap. At 23:40 he's called for 06:00 on Tuesday.
-fn with_bo_out_at_six(scenario: fn()) {
-  with_crew(() => {
-    at_time("03-01T17:59", "2 222333")
-    at_time("03-01T18:00", "WRAP 1 111222 18:00")
-    set_clock("03-01T23:40:00")
-    expect verdicts("CALL 2027-03-02 06:00 2") == []
-    scenario()
-  })
-}
 
 test "a disputed OUT goes on warning, together with the waiting ones" {
   with_bo_out_at_six(() => {
@@ -2029,8 +1894,6 @@ fn compare_with_model(seed: u64, with_fixes: Bool) {
   })
 }
 
-fn draw<T: Copy>(edit rng: random.Rng, choices: [T]) -> T { choices[rng.below(choices.size)] }
-
 // The clock often stops within a few minutes of a call, since that's where rounding matters.
 fn draw_next_time(edit rng: random.Rng, plain: Model) -> Int {
   next_call = plain.calls.map(call => call.at).filter(at => at > plain.now).min()
@@ -2189,8 +2052,6 @@ fn draw_fix_time(edit rng: random.Rng, plain: Model, person: Person, kind: Str) 
 }
 
 // ## PINs
-
-const wrong_pin = "ERR That crew number or PIN is wrong. Nothing was recorded."
 
 test "a wrong PIN or an unknown number is refused and logged, and nothing is recorded" {
   with_crew(() => {
