@@ -9,16 +9,16 @@ import ./model { clock_of, date_of, day_length, hour, minute, Model, Person }
 import ./scenes/steps {
   agree_to, already_out, at_time, bad_reason, bo_rested, bo_short, bo_unknown, draw, forgot,
   last_call_line, no_such_fix, no_such_wrap, not_waiting, nothing_to_mark, nothing_to_strike,
-  office, office_at, office_only, out_of_reach, same_fix, send, set_clock, verdicts, with_bo_called,
-  with_bo_out_at_six, with_crew, with_monday_closed, with_monday_wrapped, with_server, wrap_too_far,
-  wrong_pin,
+  office, office_at, office_only, out_of_reach, same_fix, send, set_clock, verdicts,
+  with_bo_called_but_not_out, fix_numbers, with_crew, with_bo_out_at_the_wrap,
+  with_outs_around_the_wrap, with_server, wrap_too_far, wrong_pin,
 }
 
 with scenarios
 
 test "the evening in README.md" {
   with_server(zone: "PST8PDT,M3.2.0,M11.1.0", () => {
-    set_clock("03-02T03:02:00")
+    set_clock("03-02T03:02")
     expect office("ADD 12 482193 camera Ann Lee") == "OK Added 12 Ann Lee (camera)."
     expect office("SET 12 HEAD yes") == "OK 12 Ann Lee (camera), rest 10.0 h, head"
     expect office("12 482193") == "OK 12 Ann Lee (camera) is out at Mon 2027-03-01 19:06 PST."
@@ -62,7 +62,7 @@ test "a connection is closed after 15 silent minutes" {
 
 test "a line that isn't ended within 2 minutes is dropped with no reply" {
   with_crew(() => {
-    set_clock("03-01T19:00:00")
+    set_clock("03-01T19:00")
     expect write_bytes("bo", "", 1s).bytes().starts_with("Out Time Sign Off.")
     waiting = write_bytes("bo", "2 222333", 115s)
     expect waiting.bytes().is_empty() and not waiting.is_closed()
@@ -194,25 +194,25 @@ test "someone who has left can't sign out, and their records stay" {
 test "a sign-out is rounded up, and logged" {
   with_crew(() => {
     since = checkpoint()
-    set_clock("03-01T19:00:30")
+    set_clock("03-01T19:00", seconds: 30)
     expect send("ann", "1 111222") == "OK 1 Ann (camera) is out at Mon 2027-03-01 19:06 UTC."
     expect since.was_logged(`"msg":"signed out","crew":"1","out_at":"2027-03-01T19:06:00.000Z"`)
 
-    set_clock("03-01T23:55:00")
+    set_clock("03-01T23:55")
     expect send("cy", "out 3 333444") == "OK 3 Cy (grip) is out at Tue 2027-03-02 00:00 UTC."
   })
 }
 
 test "an out time is on a tenth of the local clock" {
   with_crew(zone: "NPT-5:45", () => {
-    set_clock("03-01T13:16:00")
+    set_clock("03-01T13:16")
     expect send("ann", "1 111222") == "OK 1 Ann (camera) is out at Mon 2027-03-01 19:06 NPT."
   })
 }
 
 test "every out time is kept, once, and listed under its local date" {
   with_crew(zone: "PST8", () => {
-    for at in ["03-01T20:01:00", "03-02T03:01:00", "03-02T03:04:00", "03-02T07:59:00"] {
+    for at in ["03-01T20:01", "03-02T03:01", "03-02T03:04", "03-02T07:59"] {
       set_clock(at)
       expect send(at, "1 111222").starts_with("OK")
     }
@@ -284,7 +284,7 @@ test "a wrap may have a date, if that's within a day of now" {
 
 test "a wrap more than 2 hours ahead is refused" {
   with_crew(() => {
-    set_clock("03-01T19:35:00")
+    set_clock("03-01T19:35")
     for wrap in ["07:30", "2027-03-02 19:20", "21:36"] {
       expect office("WRAP 1 111222 {wrap}") == wrap_ahead
     }
@@ -331,7 +331,7 @@ test "a wrap's reply says which standing posts it replaces" {
   with_crew(() => {
     _ = office("SET 2 HEAD yes")
     at_time("03-01T07:00", "WRAP 1 111222 07:00")
-    set_clock("03-01T23:00:00")
+    set_clock("03-01T23:00")
     for (line, reply) in [
       ("WRAP 1 111222 23:00", "OK The wrap for camera is Mon 2027-03-01 23:00 UTC."),
       ("WRAP 1 111222 23:00", "OK The wrap for camera is Mon 2027-03-01 23:00 UTC."),
@@ -358,7 +358,7 @@ test "a wrap's reply says which standing posts it replaces" {
 test "of two heads who post at once, the second is told that he replaced the first" {
   with_crew(() => {
     _ = office("SET 2 HEAD yes")
-    set_clock("03-01T22:00:00")
+    set_clock("03-01T22:00")
     lines = ["WRAP 1 111222 23:00", "WRAP 2 222333 22:30"]
     replies = simulate(only: [], () => tasks.map(lines, line => send(line, line)))
 
@@ -373,7 +373,7 @@ test "of two heads who post at once, the second is told that he replaced the fir
 // ## Calls
 
 test "entering calls lists everyone who is short of rest, from the later of the two times" {
-  with_monday_wrapped(() => {
+  with_outs_around_the_wrap(() => {
     expect office("CALL 2027-03-02 05:29 all") == """
       SHORT 1 Ann (camera): call 05:29 UTC; rest from wrap Mon 2027-03-01 19:30 UTC to Tue 2027-03-02 05:30 UTC
       SHORT 2 Bo (camera): call 05:29 UTC; rest from sign-out Mon 2027-03-01 20:06 UTC to Tue 2027-03-02 06:06 UTC
@@ -384,7 +384,7 @@ test "entering calls lists everyone who is short of rest, from the later of the 
 }
 
 test "a new call replaces the old one, and the list covers the whole date" {
-  with_monday_wrapped(() => {
+  with_outs_around_the_wrap(() => {
     expect verdicts("CALL 2027-03-02 05:00 camera") == ["SHORT 1", "SHORT 2"]
     expect verdicts("CALL 2027-03-02 05:30 1") == ["SHORT 2"]
     expect verdicts("CALL 2027-03-02 06:05 2") == ["SHORT 2"]
@@ -393,11 +393,11 @@ test "a new call replaces the old one, and the list covers the whole date" {
 }
 
 test "a second call on a date doesn't erase one that has passed" {
-  with_monday_wrapped(() => {
+  with_outs_around_the_wrap(() => {
     expect verdicts("CALL 2027-03-02 04:00 1") == ["SHORT 1"]
 
     // Ann is still on set when the office calls her back for that night.
-    set_clock("03-02T13:00:00")
+    set_clock("03-02T13:00")
     expect office("CALL 2027-03-02 22:00 1") == """
       SHORT 1 Ann (camera): call 04:00 UTC; rest from wrap Mon 2027-03-01 19:30 UTC to Tue 2027-03-02 05:30 UTC
       UNKNOWN 1 Ann (camera): call 22:00 UTC; rest from wrap Mon 2027-03-01 19:30 UTC to Tue 2027-03-02 05:30 UTC; no sign-out; no wrap
@@ -407,7 +407,7 @@ test "a second call on a date doesn't erase one that has passed" {
 }
 
 test "a call is refused whole if it has passed, or names someone who isn't on the crew" {
-  with_monday_wrapped(() => {
+  with_outs_around_the_wrap(() => {
     _ = office("SET 3 ACTIVE no")
     expect office("CALL 2027-03-01 07:00 1")
       == "ERR That call time has already passed. Check the date."
@@ -437,7 +437,7 @@ test "someone who is added after a call for everyone has no call" {
 }
 
 test "the list follows sign-outs and wraps that come after the calls were entered" {
-  with_monday_wrapped(() => {
+  with_outs_around_the_wrap(() => {
     expect verdicts("CALL 2027-03-02 07:00 all") == ["UNKNOWN 3"]
     expect send("cy", "3 333444").starts_with("OK")
     expect verdicts("SHORT 2027-03-02") == ["UNKNOWN 3"]
@@ -455,7 +455,7 @@ test "the list follows sign-outs and wraps that come after the calls were entere
 }
 
 test "each day's calls are judged by the day before's records" {
-  with_monday_wrapped(() => {
+  with_outs_around_the_wrap(() => {
     expect verdicts("CALL 2027-03-02 06:00 camera") == ["SHORT 2"]
     expect verdicts("CALL 2027-03-03 06:00 camera") == ["UNKNOWN 1", "UNKNOWN 2"]
 
@@ -467,7 +467,7 @@ test "each day's calls are judged by the day before's records" {
 }
 
 test "a sign-out that's rounded up past the call is short, and so is a wrap announced for after it" {
-  with_monday_wrapped(() => {
+  with_outs_around_the_wrap(() => {
     expect verdicts("CALL 2027-03-02 07:03 all") == ["UNKNOWN 3"]
     at_time("03-02T07:01", "2 222333")
     at_time("03-02T07:01", "WRAP 3 333444 08:00")
@@ -476,7 +476,7 @@ test "a sign-out that's rounded up past the call is short, and so is a wrap anno
 }
 
 test "a sign-out just after the call isn't the one that rest counts from" {
-  with_monday_wrapped(() => {
+  with_outs_around_the_wrap(() => {
     expect verdicts("CALL 2027-03-02 07:15 1") == []
     at_time(each("03-02T07:16", "03-02T07:17", "03-02T07:19"), "1 111222")
     expect verdicts("CALLS 2027-03-02") == ["RESTED 1"]
@@ -484,7 +484,7 @@ test "a sign-out just after the call isn't the one that rest counts from" {
 }
 
 test "a sign-out that's rounded up past one call doesn't show that the day after it has ended" {
-  with_monday_wrapped(() => {
+  with_outs_around_the_wrap(() => {
     expect verdicts("CALL 2027-03-02 07:03 2") == []
     at_time("03-02T07:01", "2 222333")
     at_time("03-02T19:00", "WRAP 1 111222 19:00")
@@ -541,7 +541,7 @@ test "a wrap is missing once it's more than 12 hours before the out time" {
 }
 
 test "each person has their own minimum rest" {
-  with_monday_wrapped(() => {
+  with_outs_around_the_wrap(() => {
     expect office("SET 1 REST 11.5") == "OK 1 Ann (camera), rest 11.5 h, head"
     expect verdicts("CALL 2027-03-02 06:59 camera") == ["SHORT 1"]
     expect verdicts("CALL 2027-03-02 07:00 camera") == []
@@ -551,7 +551,7 @@ test "each person has their own minimum rest" {
 const stay_on_record = "Calls that have passed stay on record."
 
 test "a canceled call is off the list" {
-  with_monday_wrapped(() => {
+  with_outs_around_the_wrap(() => {
     expect verdicts("CALL 2027-03-02 05:00 camera") == ["SHORT 1", "SHORT 2"]
     expect office("CANCEL 2027-03-02 1 grip") == "OK Canceled 1 call on 2027-03-02."
     expect verdicts("CALLS 2027-03-02") == ["SHORT 2"]
@@ -559,9 +559,9 @@ test "a canceled call is off the list" {
 }
 
 test "canceling someone's second call on a date leaves their first" {
-  with_monday_wrapped(() => {
+  with_outs_around_the_wrap(() => {
     expect verdicts("CALL 2027-03-02 04:00 1") == ["SHORT 1"]
-    set_clock("03-02T13:00:00")
+    set_clock("03-02T13:00")
     expect verdicts("CALL 2027-03-02 21:00 1") == ["SHORT 1", "UNKNOWN 1"]
     expect verdicts("CALL 2027-03-02 22:00 1") == ["SHORT 1", "UNKNOWN 1"]
 
@@ -576,9 +576,9 @@ test "canceling someone's second call on a date leaves their first" {
 }
 
 test "CANCEL leaves a call that has passed, however often it's sent" {
-  with_monday_closed(() => {
+  with_bo_out_at_the_wrap(() => {
     expect verdicts("CALL 2027-03-02 04:00 2") == ["SHORT 2"]
-    set_clock("03-02T13:00:00")
+    set_clock("03-02T13:00")
     expect verdicts("CALL 2027-03-02 22:00 2") == ["SHORT 2", "UNKNOWN 2"]
 
     replies = [office("CANCEL 2027-03-02 2"), office("CANCEL 2027-03-02 2")]
@@ -592,7 +592,7 @@ test "CANCEL leaves a call that has passed, however often it's sent" {
 }
 
 test "someone who has left keeps their number, and their call until it's canceled" {
-  with_monday_closed(() => {
+  with_bo_out_at_the_wrap(() => {
     expect verdicts("CALL 2027-03-02 04:00 2") == ["SHORT 2"]
     expect office("SET 2 ACTIVE no").starts_with("OK")
     expect office("SHORT 2027-03-02") == """
@@ -605,7 +605,7 @@ test "someone who has left keeps their number, and their call until it's cancele
 }
 
 test "the list is the same after a power failure" {
-  with_monday_wrapped(() => {
+  with_outs_around_the_wrap(() => {
     _ = office("CALL 2027-03-02 06:00 all")
     before = office("CALLS 2027-03-02")
     power_loss()
@@ -616,7 +616,7 @@ test "the list is the same after a power failure" {
 }
 
 test "whatever fails, a confirmed call is kept, and no call is kept for only some of those named" {
-  with_monday_wrapped(() => {
+  with_outs_around_the_wrap(() => {
     _ = office("CREW")
     reply = simulate(() => send("office", "CALL 2027-03-02 06:00 all"))
     power_loss()
@@ -631,7 +631,7 @@ test "whatever fails, a confirmed call is kept, and no call is kept for only som
 
 test "whatever fails, a confirmed wrap is kept" {
   with_crew(() => {
-    set_clock("03-01T20:00:00")
+    set_clock("03-01T20:00")
     reply = simulate(() => send("cy", "WRAP 3 333444 20:00"))
     power_loss()
     start([])
@@ -646,7 +646,7 @@ test "whatever fails, a confirmed wrap is kept" {
 test "when two heads post different days' wraps while the office enters calls, none is lost" {
   with_crew(() => {
     _ = office("SET 2 HEAD yes")
-    set_clock("03-01T21:30:00")
+    set_clock("03-01T21:30")
     lines = [
       ("ann", "WRAP 1 111222 2027-03-01 23:00"),
       ("bo", "WRAP 2 222333 2027-02-28 22:00"),
@@ -662,11 +662,11 @@ test "when two heads post different days' wraps while the office enters calls, n
 
 test "if the clocks repeat or skip a time, a call is the earlier reading and a wrap the later" {
   with_crew(zone: "PST8PDT,M3.2.0,M11.1.0", () => {
-    set_clock("03-14T09:00:00")
+    set_clock("03-14T09:00")
     expect office("CALL 2027-03-14 02:30 3").contains("Called 1 for Sun 2027-03-14 01:30 PST.")
     expect office("WRAP 3 333444 2027-03-14 02:30").ends_with("Sun 2027-03-14 03:30 PDT.")
 
-    set_clock("11-07T08:00:00")
+    set_clock("11-07T08:00")
     expect office("CALL 2027-11-07 01:30 3").contains("Called 1 for Sun 2027-11-07 01:30 PDT.")
     expect office("WRAP 3 333444 2027-11-07 01:30").ends_with("Sun 2027-11-07 01:30 PST.")
   })
@@ -684,7 +684,7 @@ test "rest is real time, so the night that the clocks go forward is an hour shor
 // ## Taking back a wrap
 
 test "a head can mend a call that a mistyped wrap left short" {
-  with_monday_closed(() => {
+  with_bo_out_at_the_wrap(() => {
     expect verdicts("CALL 2027-03-02 07:00 2") == []
     at_time("03-02T18:25", "WRAP 1 111222 06:30")
     at_time("03-02T18:25", "WRAP 1 111222 18:30")
@@ -708,7 +708,7 @@ test "a head can mend a call that a mistyped wrap left short" {
 test "UNWRAP takes back every post of a time, what they corrected counts, and it can be posted anew" {
   with_crew(() => {
     at_time("03-01T18:59", "2 222333")
-    set_clock("03-01T23:00:00")
+    set_clock("03-01T23:00")
     for wrap in ["23:00", "20:00", "20:00"] {
       expect send("ann", "WRAP 1 111222 {wrap}").starts_with("OK")
     }
@@ -729,14 +729,14 @@ test "UNWRAP takes back every post of a time, what they corrected counts, and it
 }
 
 test "UNWRAP needs a head's PIN, and a post of their own department's from within a day" {
-  with_monday_closed(() => {
+  with_bo_out_at_the_wrap(() => {
     saved = scenarios.stored_rows()
     since = checkpoint()
     expect office("UNWRAP 1 999999 19:00") == wrong_pin
     expect office("UNWRAP 2 222333 19:00") == "ERR Only a department's head can post its wrap."
     expect office("UNWRAP 3 333444 19:00") == no_such_wrap
     expect office("UNWRAP 1 111222 19:01") == no_such_wrap
-    set_clock("03-02T19:01:00")
+    set_clock("03-02T19:01")
     expect office("UNWRAP 1 111222 2027-03-01 19:00") == wrap_too_far
 
     expect scenarios.stored_rows() == saved
@@ -746,7 +746,7 @@ test "UNWRAP needs a head's PIN, and a post of their own department's from withi
 }
 
 test "a head can take back another's post, and that's logged" {
-  with_monday_closed(() => {
+  with_bo_out_at_the_wrap(() => {
     expect send("bo", "HELP").contains("UNWRAP crew pin [date] time")
     _ = office("SET 2 HEAD yes")
     since = checkpoint()
@@ -781,7 +781,7 @@ test "WRAP and UNWRAP share a quota" {
 
 test "refusals use a head's own quota, and a restart renews it" {
   with_crew(() => {
-    set_clock("03-01T19:00:00")
+    set_clock("03-01T19:00")
     for _ in 0..100 {
       expect send("office", "UNWRAP 3 333444 19:00") == no_such_wrap
     }
@@ -796,7 +796,7 @@ test "refusals use a head's own quota, and a restart renews it" {
 }
 
 test "whatever fails, a confirmed UNWRAP is kept, and none is kept for only some of the posts" {
-  with_monday_closed(() => {
+  with_bo_out_at_the_wrap(() => {
     at_time("03-01T19:11", "WRAP 1 111222 19:00")
     reply = simulate(() => send("ann", "UNWRAP 1 111222 19:00"))
     power_loss()
@@ -811,7 +811,7 @@ test "whatever fails, a confirmed UNWRAP is kept, and none is kept for only some
 }
 
 test "when two heads take back a wrap while another is posted, one succeeds and the new one counts" {
-  with_monday_closed(() => {
+  with_bo_out_at_the_wrap(() => {
     _ = office("SET 2 HEAD yes")
     lines = ["UNWRAP 1 111222 19:00", "UNWRAP 2 222333 19:00", "WRAP 1 111222 21:05"]
     replies = simulate(only: [], () => tasks.map(lines, line => send(line, line)))
@@ -827,7 +827,6 @@ test "when two heads take back a wrap while another is posted, one succeeds and 
 
 // ## Changing department
 
-// A line takes a moment to arrive, so here and below, an out time of 19:00 is sent at 18:59.
 test "a move doesn't change which wrap ended the day before it" {
   with_crew(() => {
     at_time("03-01T18:00", "WRAP 3 333444 18:00")
@@ -872,7 +871,7 @@ test "the wrap of a department that everyone has left still counts" {
 }
 
 test "while a sign-out is missing, the present department's wrap counts" {
-  with_monday_wrapped(() => {
+  with_outs_around_the_wrap(() => {
     expect verdicts("CALL 2027-03-02 07:00 2") == []
     at_time("03-02T23:00", "WRAP 3 333444 23:00")
     expect verdicts("CALL 2027-03-03 07:00 2") == ["UNKNOWN 2"]
@@ -907,7 +906,7 @@ test "a new minimum rest affects every call that's still to come, and none that 
     expect last_call_line() == "{short} 09:00 UTC"
 
     // The scene's clock can't be held at 06:00, so state.tests has the exact moment.
-    set_clock("03-02T05:59:58")
+    set_clock("03-02T05:59", seconds: 58)
     expect office("SET 2 REST 11").starts_with("OK")
     tuesday = "{short} 08:00 UTC"
     expect last_call_line() == tuesday
@@ -920,7 +919,7 @@ test "a new minimum rest affects every call that's still to come, and none that 
     at_time("03-02T20:59", "2 222333")
     at_time("03-02T21:00", "WRAP 1 111222 21:00")
     expect send("later", "CALL 2027-03-03 06:00 2").starts_with("OK")
-    set_clock("03-05T12:00:00")
+    set_clock("03-05T12:00")
     expect send("later", "SET 2 REST 12").starts_with("OK")
     expect last_call_line(connection: "later") == tuesday
     expect last_call_line("2027-03-03", "later")
@@ -930,7 +929,7 @@ test "a new minimum rest affects every call that's still to come, and none that 
 
 // The clock goes back as well as forward, as when it's put right.
 test "whenever minimums are set, each reaches just that person's calls to come" (seed: u64) {
-  with_monday_closed(() => {
+  with_bo_out_at_the_wrap(() => {
     var rng = random.new(seed)
     calls = [("2027-03-02", "03-02T06:00"), ("2027-03-03", "03-03T06:00")]
     for (date, _) in calls {
@@ -956,7 +955,7 @@ test "whenever minimums are set, each reaches just that person's calls to come" 
 }
 
 test "whatever fails, a confirmed minimum is kept, and a call that has passed keeps its own" {
-  with_monday_closed(() => {
+  with_bo_out_at_the_wrap(() => {
     expect verdicts("CALL 2027-03-02 04:00 2") == ["SHORT 2"]
     before = office_at("03-02T08:00", "CALLS 2027-03-02")
     reply = simulate(() => send("office", "SET 2 REST 8"))
@@ -972,7 +971,7 @@ test "whatever fails, a confirmed minimum is kept, and a call that has passed ke
 }
 
 test "when two minimums are set at once, a call that has passed keeps the one before both" {
-  with_monday_closed(() => {
+  with_bo_out_at_the_wrap(() => {
     expect verdicts("CALL 2027-03-02 04:00 2") == ["SHORT 2"]
     before = office_at("03-02T08:00", "CALLS 2027-03-02")
     replies = simulate(only: [], () => tasks.map(["7", "8"], it => office("SET 2 REST {it}", it)))
@@ -984,9 +983,9 @@ test "when two minimums are set at once, a call that has passed keeps the one be
 // ## Entering fixes
 
 test "an OUT is rounded and logged, and waits" {
-  with_bo_called(() => {
+  with_bo_called_but_not_out(() => {
     since = checkpoint()
-    set_clock("03-01T19:30:00")
+    set_clock("03-01T19:30")
     expect office("FIX 2 OUT 2027-03-01 19:01") == "OK {forgot}; waiting"
     expect since.was_logged(
       `"msg":"fix entered","fix":"1","crew":"2","kind":"out","at":"2027-03-01T19:06:00.000Z"`
@@ -1003,7 +1002,7 @@ test "a fix that's refused uses no number" {
     at_time("03-01T18:59", "2 222333")
 
     // The scene's clock can't be held at 19:30, so state.tests has the exact limits.
-    set_clock("03-01T19:29:50")
+    set_clock("03-01T19:29", seconds: 50)
     for (fix, refusal) in [
       ("2 OUT 2027-03-01 19:25", out_of_reach),
       ("2 OUT 2027-03-01 18:55", already_out),
@@ -1030,9 +1029,9 @@ test "a date's fixes go by their local time after rounding, and are listed by nu
       expect office("FIX {fix}").starts_with("OK")
     }
 
-    expect verdicts("FIXES 2027-02-27") == ["FIX 2", "FIX 3"]
-    expect verdicts("FIXES 2027-02-28") == ["FIX 1"]
-    expect verdicts("FIXES") == ["FIX 1", "FIX 2", "FIX 3"]
+    expect fix_numbers("FIXES 2027-02-27") == [2, 3]
+    expect fix_numbers("FIXES 2027-02-28") == [1]
+    expect fix_numbers("FIXES") == [1, 2, 3]
     expect office("FIXES 2027-03-01") == "OK 0 fixes."
   })
 }
@@ -1068,7 +1067,7 @@ test "a sign-out's reply counts that person's waiting fixes" {
     }
 
     out = "OK 2 Bo (camera) is out at Mon 2027-03-01 09:06 UTC."
-    expect verdicts("MINE 2 222333") == ["FIX 1", "FIX 3"]
+    expect fix_numbers("MINE 2 222333") == [1, 3]
     expect send("bo", "2 222333") == "{out} You have 2 fixes to answer. See MINE."
     expect send("bo", "DISPUTE 2 222333 3").starts_with("OK")
     expect send("bo", "2 222333") == "{out} You have 1 fix to answer. See MINE."
@@ -1101,7 +1100,7 @@ test "a fix is answered only with its own person's PIN, and withdrawn only by th
 
     expect office("WITHDRAW 2") == no_such_fix
     expect scenarios.stored_rows() == saved
-    expect verdicts("FIXES") == ["FIX 1"]
+    expect fix_numbers("FIXES") == [1]
     for pin in ["111222", "222333", "999999"] {
       expect since.places_reached(pin) == [] and count_writes_containing(pin) == 0
     }
@@ -1138,7 +1137,7 @@ test "an old PIN can't answer a fix, even if it was checked while the new one wa
 // ## Fixes that count
 
 test "someone who forgot to sign out is rested once they agree to an OUT" {
-  with_bo_called(() => {
+  with_bo_called_but_not_out(() => {
     _ = office_at("03-01T19:30", "FIX 2 OUT 2027-03-01 19:01")
     for list in ["MINE 2 222333", "FIXES"] {
       expect office_at("03-02T06:50", list) == "{forgot}; waiting\nOK 1 fix."
@@ -1163,7 +1162,7 @@ test "a line says that it's fixed only if it would otherwise read differently" {
     at_time("03-01T18:00", "2 222333")
     at_time("03-01T19:00", "WRAP 1 111222 19:00")
     expect verdicts("CALL 2027-03-02 07:00 2") == []
-    set_clock("03-02T08:00:00")
+    set_clock("03-02T08:00")
     line = last_call_line()
     expect line.contains("; rest from wrap Mon 2027-03-01 19:00 UTC to ")
 
@@ -1177,9 +1176,9 @@ test "a line says that it's fixed only if it would otherwise read differently" {
 }
 
 test "it's the time that an OUT gives, and not the rounded one, that puts it before a call" {
-  with_monday_closed(() => {
+  with_bo_out_at_the_wrap(() => {
     expect verdicts("CALL 2027-03-02 07:03 2") == []
-    set_clock("03-02T08:00:00")
+    set_clock("03-02T08:00")
     (clock, verdict) = each(("07:03", "SHORT 2"), ("07:04", "RESTED 2"))
     agree_to("OUT 2027-03-02 {clock}")
     expect verdicts("CALLS 2027-03-02") == [verdict]
@@ -1187,7 +1186,7 @@ test "it's the time that an OUT gives, and not the rounded one, that puts it bef
 }
 
 test "an OUT keeps its department if the person is moved before they agree" {
-  with_bo_called(() => {
+  with_bo_called_but_not_out(() => {
     at_time("03-01T23:00", "WRAP 3 333444 23:00")
     for line in ["FIX 2 OUT 2027-03-01 18:00", "SET 2 DEPARTMENT grip", "AGREE 2 222333 1"] {
       expect office(line).starts_with("OK")
@@ -1208,7 +1207,7 @@ test "an OUT that's entered after a move goes by the wrap of the department that
     power_loss()
     start([])
 
-    set_clock("03-01T23:10:00")
+    set_clock("03-01T23:10")
     for line in ["FIX 2 OUT 2027-03-01 19:45", "AGREE 2 222333 1"] {
       expect office(line, "later").starts_with("OK")
     }
@@ -1223,7 +1222,7 @@ test "it's the time that an OUT gives, and not the rounded one, that puts it bef
     at_time("03-01T18:00", "WRAP 3 333444 18:00")
 
     // The scene's clock can't be held at 19:45, so state.tests has the exact moment.
-    set_clock("03-01T19:44:58")
+    set_clock("03-01T19:44", seconds: 58)
     expect office("SET 2 DEPARTMENT grip").starts_with("OK")
     at_time("03-01T23:00", "WRAP 1 111222 23:00")
     expect verdicts("CALL 2027-03-02 06:00 2") == ["UNKNOWN 2"]
@@ -1248,7 +1247,7 @@ test "whenever someone is moved, an OUT gets the department of the last move by 
   with_crew(() => {
     var rng = random.new(seed), wanted = "camera"
     wraps = Map.of_pairs([("camera", "21:00"), ("grip", "22:00"), ("sound", "23:00")])
-    set_clock("03-01T23:00:00")
+    set_clock("03-01T23:00")
     for department, wrap in wraps {
       for line in ["SET 1 DEPARTMENT {department}", "WRAP 1 111222 {wrap}"] {
         expect send("office", line).starts_with("OK")
@@ -1273,7 +1272,7 @@ test "whenever someone is moved, an OUT gets the department of the last move by 
 // ## Fixes that warn
 
 test "a waiting OUT that leaves someone short warns, until it's withdrawn" {
-  with_monday_closed(() => {
+  with_bo_out_at_the_wrap(() => {
     expect verdicts("CALL 2027-03-02 07:00 2") == []
     _ = office_at("03-01T23:10", "FIX 2 OUT 2027-03-01 23:00")
     expect office("SHORT 2027-03-02")
@@ -1287,8 +1286,8 @@ test "a waiting OUT that leaves someone short warns, until it's withdrawn" {
 }
 
 test "a warning takes the place of fixed, and only if it changes the line" {
-  with_bo_called(() => {
-    set_clock("03-01T23:10:00")
+  with_bo_called_but_not_out(() => {
+    set_clock("03-01T23:10")
     agree_to("OUT 2027-03-01 22:00")
     fixed = last_call_line()
     expect fixed.starts_with("SHORT 2 ") and fixed.ends_with("08:00 UTC; fixed")
@@ -1305,7 +1304,7 @@ test "a warning takes the place of fixed, and only if it changes the line" {
 }
 
 test "a waiting OUT can't clear someone by bringing another department's earlier wrap" {
-  with_monday_closed(() => {
+  with_bo_out_at_the_wrap(() => {
     at_time("03-01T19:00", "WRAP 3 333444 19:00")
     expect office_at("03-01T19:15", "SET 2 DEPARTMENT grip").starts_with("OK")
     at_time("03-01T23:00", "WRAP 1 111222 23:00")
@@ -1318,7 +1317,7 @@ test "a waiting OUT can't clear someone by bringing another department's earlier
 // ## Striking an out time
 
 test "a sign-out from the next morning is mended by a STRIKE and an OUT" {
-  with_bo_called(() => {
+  with_bo_called_but_not_out(() => {
     at_time("03-02T06:40", "2 222333")
     expect office_at("03-02T08:00", "FIX 2 STRIKE 2027-03-02 06:42")
       == "OK FIX 1 for 2 Bo (camera): strike Tue 2027-03-02 06:42 UTC; entered Tue 2027-03-02 08:00 UTC; waiting"
@@ -1341,7 +1340,7 @@ test "a sign-out from the next morning is mended by a STRIKE and an OUT" {
 }
 
 test "someone who disputes a STRIKE stays short" {
-  with_bo_called(() => {
+  with_bo_called_but_not_out(() => {
     at_time("03-01T22:59", "2 222333")
     for fix in ["STRIKE 2027-03-01 23:00", "OUT 2027-03-01 19:00"] {
       expect office_at("03-01T23:10", "FIX 2 {fix}").starts_with("OK")
@@ -1367,7 +1366,7 @@ test "someone who disputes a STRIKE stays short" {
 }
 
 test "an OUT can be struck and entered anew, even for someone who has left" {
-  with_bo_called(() => {
+  with_bo_called_but_not_out(() => {
     expect office_at("03-01T20:00", "SET 2 ACTIVE no").starts_with("OK")
     for kind in ["OUT", "STRIKE"] { agree_to("{kind} 2027-03-01 19:30") }
     struck = "OUT 2 Bo (camera): 19:30 UTC (fix 1) (struck by fix 2)"
@@ -1381,20 +1380,20 @@ test "an OUT can be struck and entered anew, even for someone who has left" {
     expect send("bo", "2 222333") == "ERR That person is no longer on the crew."
 
     expect office("FIX 2 STRIKE 2027-03-01 19:30").starts_with("OK")
-    expect verdicts("MINE 2 222333") == ["FIX 4"]
+    expect fix_numbers("MINE 2 222333") == [4]
     expect send("bo", "AGREE 2 222333 4").starts_with("OK")
     expect office("OUTS 2027-03-01").starts_with("{struck}, 19:30 UTC (fix 3) (struck by fix 4)\n")
   })
 }
 
 test "one STRIKE covers a sign-out and an OUT that came to have the same out time" {
-  with_bo_called(() => {
-    set_clock("03-01T19:31:00")
+  with_bo_called_but_not_out(() => {
+    set_clock("03-01T19:31")
     agree_to("OUT 2027-03-01 19:30")
     at_time("03-01T19:29", "2 222333")  // The server's clock has been put back.
     expect not last_call_line().contains("fixed")
 
-    set_clock("03-01T19:31:00")
+    set_clock("03-01T19:31")
     agree_to("STRIKE 2027-03-01 19:30")
     expect office("OUTS 2027-03-01").lines()[0]
       == "OUT 2 Bo (camera): 19:30 UTC (struck by fix 2), 19:30 UTC (fix 1) (struck by fix 2)"
@@ -1407,7 +1406,7 @@ test "if the clocks repeat a time, an OUT is the later reading, and a STRIKE the
     at_time("11-07T08:29", "2 222333")
     expect office_at("11-07T08:45", "FIX 2 OUT 2027-11-07 01:30") == out_of_reach
 
-    set_clock("11-07T12:00:00")
+    set_clock("11-07T12:00")
     agree_to("OUT 2027-11-07 01:30")
     expect office("FIX 2 STRIKE 2027-11-07 01:30").contains(": strike Sun 2027-11-07 01:30 PST;")
     expect office("FIX 2 STRIKE 2027-11-07 01:30") == same_fix
@@ -1421,7 +1420,7 @@ test "if the clocks repeat a time, an OUT is the later reading, and a STRIKE the
 // ## Absences
 
 test "a call that someone didn't work keeps its line, and is no longer their previous call" {
-  with_monday_closed(() => {
+  with_bo_out_at_the_wrap(() => {
     expect verdicts("CALL 2027-03-02 07:00 2") == []
     at_time("03-02T18:00", "WRAP 1 111222 18:00")
     expect verdicts("CALL 2027-03-03 07:00 2") == ["UNKNOWN 2"]
@@ -1441,8 +1440,8 @@ test "a call that someone didn't work keeps its line, and is no longer their pre
 }
 
 test "absent comes after any other note, and a short call stays on the list" {
-  with_bo_called(() => {
-    set_clock("03-02T08:00:00")
+  with_bo_called_but_not_out(() => {
+    set_clock("03-02T08:00")
     agree_to("ABSENT 2027-03-02 07:00")
     expect office("FIX 2 OUT 2027-03-01 23:00").starts_with("OK")
     expect office("SHORT 2027-03-02").lines()[0] == "{bo_short}; fix waiting; absent"
@@ -1452,9 +1451,9 @@ test "absent comes after any other note, and a short call stays on the list" {
 }
 
 test "a disputed OUT warns of an absent call too, until it's withdrawn" {
-  with_monday_closed(() => {
+  with_bo_out_at_the_wrap(() => {
     expect verdicts("CALL 2027-03-02 07:00 2") == []
-    set_clock("03-02T08:00:00")
+    set_clock("03-02T08:00")
     agree_to("ABSENT 2027-03-02 07:00")
     for line in ["FIX 2 OUT 2027-03-01 23:00", "DISPUTE 2 222333 2"] {
       expect office(line).starts_with("OK")
@@ -1513,7 +1512,7 @@ test "a dispute's reason stands beside the office's, for good" {
   with_crew(() => {
     since = checkpoint()
     _ = office_at("03-01T19:30", "FIX 2 OUT 2027-03-01 18:00 left with the truck")
-    set_clock("03-01T19:40:00")
+    set_clock("03-01T19:40")
     fix = `FIX 1 for 2 Bo (camera): out Mon 2027-03-01 18:00 UTC; entered Mon 2027-03-01 19:30 UTC "left with the truck"; disputed Mon 2027-03-01 19:40 UTC "I went back; left at 19:20"`
     expect send("bo", "DISPUTE 2 222333 1 I went back; left at 19:20") == "OK {fix}"
     expect send("bo", "DISPUTE 2 222333 1 never mind") == not_waiting
@@ -1569,7 +1568,7 @@ test "the reason for an absence isn't in the list of calls" {
 
 test "a command whose reason can't be kept records nothing, and uses no number" {
   with_crew(() => {
-    set_clock("03-01T19:30:00")
+    set_clock("03-01T19:30")
     refused = ["x".repeat(201), "é".repeat(101), `he said "bye"`, "a\u{1b}b"]
     for reason in refused {
       expect office("FIX 2 OUT 2027-03-01 18:00 {reason}") == bad_reason
@@ -1579,7 +1578,7 @@ test "a command whose reason can't be kept records nothing, and uses no number" 
     expect office("FIX 2 OUT 2027-03-01 18:00 {"x".repeat(200)}").starts_with("OK FIX 1 ")
 
     for reason in refused { expect office("DISPUTE 2 222333 1 {reason}") == bad_reason }
-    expect verdicts("FIXES") == ["FIX 1"]
+    expect fix_numbers("FIXES") == [1]
     expect send("bo", "DISPUTE 2 222333 1 {"é".repeat(100)}")
       .ends_with("; disputed Mon 2027-03-01 19:30 UTC \"{"é".repeat(100)}\"")
   })
@@ -1588,7 +1587,7 @@ test "a command whose reason can't be kept records nothing, and uses no number" 
 test "a FIX whose reason begins with am or pm is refused, and a dispute's isn't" {
   bad_time = "ERR Write a time on the 24-hour clock, as in 07:00 or 19:30."
   with_crew(() => {
-    set_clock("03-01T23:30:00")
+    set_clock("03-01T23:30")
     for reason in ["pm", "PM", "p.m.", "A.M", "(pm)", "pm, with the truck"] {
       expect office("FIX 2 OUT 2027-03-01 11:00 {reason}") == bad_time
     }
@@ -1620,7 +1619,9 @@ test "a reason is logged whole, with JSON's escapes" {
 // ## Disputed OUTs
 
 test "a disputed OUT goes on warning, together with the waiting ones" {
-  with_bo_out_at_six(() => {
+  with_bo_out_at_the_wrap(hour: 18, () => {
+    set_clock("03-01T23:40")
+    expect verdicts("CALL 2027-03-02 06:00 2") == []
     expect office("FIX 2 OUT 2027-03-01 22:00").starts_with("OK")
     expect send("bo", "DISPUTE 2 222333 1 I left at 23:30").starts_with("OK")
 
@@ -1651,7 +1652,9 @@ test "a disputed OUT goes on warning, together with the waiting ones" {
 }
 
 test "the office can withdraw a disputed OUT, once, and no other disputed fix" {
-  with_bo_out_at_six(() => {
+  with_bo_out_at_the_wrap(hour: 18, () => {
+    set_clock("03-01T23:40")
+    expect verdicts("CALL 2027-03-02 06:00 2") == []
     expect office("FIX 2 OUT 2027-03-01 22:00 seen at the gate").starts_with("OK")
     expect send("bo", "DISPUTE 2 222333 1 not me").starts_with("OK")
 
@@ -1699,7 +1702,7 @@ test "someone who agrees to a STRIKE and disputes the OUT that replaces it stays
 }
 
 test "a disputed OUT can be entered anew, and a STRIKE of that time covers both" {
-  with_monday_closed(() => {
+  with_bo_out_at_the_wrap(() => {
     expect verdicts("CALL 2027-03-02 07:00 2") == []
     _ = office_at("03-01T23:10", "FIX 2 OUT 2027-03-01 23:00")
     for (line, wanted) in [
@@ -1713,7 +1716,7 @@ test "a disputed OUT can be entered anew, and a STRIKE of that time covers both"
       expect last_call_line() == wanted
     }
 
-    expect verdicts("FIXES") == ["FIX 1"]
+    expect fix_numbers("FIXES") == [1]
   })
 }
 
@@ -1802,7 +1805,7 @@ test "of reasons that are sent at once, only the one that's confirmed is kept or
 }
 
 test "when a fix is agreed, disputed and withdrawn at once, only what's confirmed counts" {
-  with_bo_called(() => {
+  with_bo_called_but_not_out(() => {
     _ = office_at("03-01T19:30", "FIX 2 OUT 2027-03-01 19:01")
     lines = [("a", "AGREE 2 222333 1"), ("b", "DISPUTE 2 222333 1"), ("office", "WITHDRAW 1")]
     for (client, _) in lines { _ = send(client, "MINE 2 222333") }
@@ -1830,7 +1833,7 @@ test "fixes that are entered at once get their own numbers, and the same one is 
     replies = simulate(only: [], () => tasks.map(lines, line => office("FIX {line}", line)))
     listed = office("FIXES").lines()
     expect replies.sorted() == [same_fix, "OK {listed[0]}", "OK {listed[1]}"]
-    expect verdicts("FIXES") == ["FIX 1", "FIX 2"]
+    expect fix_numbers("FIXES") == [1, 2]
   })
 }
 
@@ -2155,7 +2158,7 @@ test "a reason with a PIN in it is refused, and reaches no log line or file" {
       }
     }
 
-    expect verdicts("FIXES") == ["FIX 1"]
+    expect fix_numbers("FIXES") == [1]
     for pin in ["111222", "222333"] {
       expect since.places_reached(pin) == [] and count_writes_containing(pin) == 0
     }
@@ -2167,7 +2170,7 @@ fn evening_with(pin: Str) -> List<Text> {
   var seen = List<Text>()
   with_server(() => {
     since = checkpoint()
-    set_clock("03-01T19:01:00")
+    set_clock("03-01T19:01")
     for line in [
       "ADD 3 {pin} camera Ann",
       "ADD 3 {pin} camera Ann",

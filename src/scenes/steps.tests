@@ -30,9 +30,9 @@ pub fn with_crew(zone: Str = "UTC", scenario: fn()) {
 
 // ## Taking a step
 
-// Takes a UTC time, such as "03-01T19:02:00", in 2027.
-pub fn set_clock(to: Str) {
-  wanted = time.parse("2027-{to}Z") else panic("not a time")
+// Here and below, `at` is a UTC time in 2027, such as "03-01T19:02".
+pub fn set_clock(at: Str, seconds: Int = 0) {
+  wanted = time.parse("2027-{at}:{seconds.zero_pad(2)}Z") else panic("not a time")
   move_clock(wanted - Moment.from_ms(checkpoint().at))
 }
 
@@ -51,15 +51,15 @@ pub fn office(line: Str, connection: Str = "office") -> Text {
   send(connection, line)
 }
 
-// Sends a crew member's line at that time, on a new connection.
+// Sends a crew member's line at that time, on a new connection, and expects it to be accepted.
 pub fn at_time(at: Str, line: Str) {
-  set_clock("{at}:00")
+  set_clock(at)
   expect send("{at} {line}", line).starts_with("OK")
 }
 
 // Sends the office's line at that time.
 pub fn office_at(at: Str, line: Str) -> Text {
-  set_clock("{at}:00")
+  set_clock(at)
   office(line)
 }
 
@@ -73,11 +73,24 @@ pub fn draw<T: Copy>(edit rng: random.Rng, choices: [T]) -> T { choices[rng.belo
 
 // ## Reading a list
 
-// Returns how each line begins, as in "SHORT 1", apart from the last.
-pub fn verdicts(line: Str) -> List<Text> {
-  lines = office(line).lines()
+// Returns how each line of a list of calls begins, as in "SHORT 1".
+pub fn verdicts(command: Str) -> List<Text> {
+  listed_lines(command).map(line => line.words().list()[..2].join(" "))
+}
+
+// Returns the number of each fix in a list of fixes.
+pub fn fix_numbers(command: Str) -> List<Int> {
+  listed_lines(command).map(line => {
+    ["FIX", number, ..] = line.words().list() else panic("not a fix's line")
+    number.to_int() else panic("not a fix's number")
+  })
+}
+
+// Returns the lines before the reply's OK.
+fn listed_lines(command: Str) -> List<Text> {
+  lines = office(command).lines()
   expect lines.last() is some(last) and last.starts_with("OK")
-  lines[..lines.size - 1].map(it => it.words().list()[..2].join(" "))
+  lines[..lines.size - 1].map(line => "{line}")
 }
 
 // Returns the line before the totals in the list of a date's calls.
@@ -89,7 +102,7 @@ pub fn last_call_line(date: Str = "2027-03-02", connection: Str = "office") -> T
 // ## Monday evenings to start from
 
 // Ann signs out before camera's wrap at 19:30, Bo signs out after it, and Cy is still on set.
-pub fn with_monday_wrapped(scenario: fn()) {
+pub fn with_outs_around_the_wrap(scenario: fn()) {
   with_crew(() => {
     at_time("03-01T19:01", "1 111222")
     at_time("03-01T19:35", "WRAP 1 111222 19:30")
@@ -98,29 +111,19 @@ pub fn with_monday_wrapped(scenario: fn()) {
   })
 }
 
-// Bo is out at 19:00, which is also camera's wrap.
-pub fn with_monday_closed(scenario: fn()) {
+// Bo is out on the hour, which is also camera's wrap, and it's now ten past. A line takes a moment
+// to arrive, so here and elsewhere, an out time of 19:00 is sent at 18:59.
+pub fn with_bo_out_at_the_wrap(hour: Int = 19, scenario: fn()) {
   with_crew(() => {
-    at_time("03-01T18:59", "2 222333")
-    at_time("03-01T19:00", "WRAP 1 111222 19:00")
-    set_clock("03-01T19:10:00")
+    at_time("03-01T{hour - 1}:59", "2 222333")
+    at_time("03-01T{hour}:00", "WRAP 1 111222 {hour}:00")
+    set_clock("03-01T{hour}:10")
     scenario()
   })
 }
 
-// Bo is out at 18:00, which is also camera's wrap. At 23:40 he's called for 06:00 on Tuesday.
-pub fn with_bo_out_at_six(scenario: fn()) {
-  with_crew(() => {
-    at_time("03-01T17:59", "2 222333")
-    at_time("03-01T18:00", "WRAP 1 111222 18:00")
-    set_clock("03-01T23:40:00")
-    expect verdicts("CALL 2027-03-02 06:00 2") == []
-    scenario()
-  })
-}
-
-// Camera wraps at 19:00 on Monday, and Bo is called for 07:00 on Tuesday.
-pub fn with_bo_called(scenario: fn()) {
+// Camera wraps at 19:00, and Bo, who hasn't signed out, is called for 07:00 on Tuesday.
+pub fn with_bo_called_but_not_out(scenario: fn()) {
   with_crew(() => {
     at_time("03-01T19:00", "WRAP 1 111222 19:00")
     expect verdicts("CALL 2027-03-02 07:00 2") == ["UNKNOWN 2"]
