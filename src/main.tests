@@ -10,8 +10,8 @@ import ./scenes/steps {
   agree_to, already_out, at_time, bad_reason, bo_rested, bo_short, bo_unknown, draw, forgot,
   last_call_line, no_such_fix, no_such_wrap, not_waiting, nothing_to_mark, nothing_to_strike,
   office, office_at, office_only, out_of_reach, same_fix, send, set_clock, verdicts,
-  with_bo_called_but_not_out, fix_numbers, with_crew, with_bo_out_at_the_wrap,
-  with_outs_around_the_wrap, with_server, wrap_too_far, wrong_pin,
+  with_bo_called_but_not_out, fix_numbers, expect_kept_if_confirmed, with_crew,
+  with_bo_out_at_the_wrap, with_outs_around_the_wrap, with_server, wrap_too_far, wrong_pin,
 }
 
 with scenarios
@@ -246,17 +246,15 @@ test "a sign-out that can't be saved isn't confirmed" {
   })
 }
 
-// This runs many times, with a crash, a power failure or a bad disk at each step in turn.
 test "whatever fails, a confirmed sign-out is kept" {
   with_crew(() => {
-    reply = simulate(() => send("ann", "1 111222"))
-    power_loss()
-    start([])
-
-    listing = office("OUTS 2027-03-01", "later")
-    was_kept = listing == "OUT 1 Ann (camera): 09:06 UTC\nOK 1 signed out on 2027-03-01."
-    was_dropped = listing == "OK 0 signed out on 2027-03-01."
-    expect was_kept or (was_dropped and not reply.starts_with("OK"))
+    expect_kept_if_confirmed(
+      "ann",
+      "1 111222",
+      kept: "OUT 1 Ann (camera): 09:06 UTC\nOK 1 signed out on 2027-03-01.",
+      dropped: "OK 0 signed out on 2027-03-01.",
+      () => office("OUTS 2027-03-01", "later"),
+    )
   })
 }
 
@@ -618,28 +616,31 @@ test "the list is the same after a power failure" {
 test "whatever fails, a confirmed call is kept, and no call is kept for only some of those named" {
   with_outs_around_the_wrap(() => {
     _ = office("CREW")
-    reply = simulate(() => send("office", "CALL 2027-03-02 06:00 all"))
-    power_loss()
-    start([])
-
-    listing = office("CALLS 2027-03-02", "later")
-    was_kept = listing.ends_with(": 1 short, 1 unknown, 1 rested.")
-    was_dropped = listing == "OK On 2027-03-02: 0 short, 0 unknown, 0 rested."
-    expect was_kept or (was_dropped and not reply.contains("OK"))
+    expect_kept_if_confirmed(
+      "office",
+      "CALL 2027-03-02 06:00 all",
+      kept: """
+        RESTED 1 Ann (camera): call 06:00 UTC; rest from wrap Mon 2027-03-01 19:30 UTC to Tue 2027-03-02 05:30 UTC
+        SHORT 2 Bo (camera): call 06:00 UTC; rest from sign-out Mon 2027-03-01 20:06 UTC to Tue 2027-03-02 06:06 UTC
+        UNKNOWN 3 Cy (grip): call 06:00 UTC; no sign-out; no wrap
+        OK On 2027-03-02: 1 short, 1 unknown, 1 rested.
+        """,
+      dropped: "OK On 2027-03-02: 0 short, 0 unknown, 0 rested.",
+      () => office("CALLS 2027-03-02", "later"),
+    )
   })
 }
 
 test "whatever fails, a confirmed wrap is kept" {
   with_crew(() => {
     set_clock("03-01T20:00")
-    reply = simulate(() => send("cy", "WRAP 3 333444 20:00"))
-    power_loss()
-    start([])
-
-    listing = office("CALL 2027-03-02 05:00 3", "later")
-    was_kept = listing.starts_with("SHORT 3 Cy (grip): call 05:00 UTC; rest from wrap Mon")
-    was_dropped = listing.starts_with("UNKNOWN 3 Cy (grip): call 05:00 UTC; no sign-out; no wrap")
-    expect was_kept or (was_dropped and not reply.starts_with("OK"))
+    expect_kept_if_confirmed(
+      "cy",
+      "WRAP 3 333444 20:00",
+      kept: "SHORT 3 Cy (grip): call 05:00 UTC; rest from wrap Mon 2027-03-01 20:00 UTC to Tue 2027-03-02 06:00 UTC; no sign-out",
+      dropped: "UNKNOWN 3 Cy (grip): call 05:00 UTC; no sign-out; no wrap",
+      () => office("CALL 2027-03-02 05:00 3", "later").lines()[0],
+    )
   })
 }
 
@@ -798,15 +799,16 @@ test "refusals use a head's own quota, and a restart renews it" {
 test "whatever fails, a confirmed UNWRAP is kept, and none is kept for only some of the posts" {
   with_bo_out_at_the_wrap(() => {
     at_time("03-01T19:11", "WRAP 1 111222 19:00")
-    reply = simulate(() => send("ann", "UNWRAP 1 111222 19:00"))
-    power_loss()
-    start([])
-
-    listing = office("CALL 2027-03-02 07:00 2", "later")
-    marks = scenarios.stored_rows("unwraps").size
-    was_kept = listing.ends_with(": 0 short, 1 unknown, 0 rested.") and marks == 2
-    was_dropped = listing.ends_with(": 0 short, 0 unknown, 1 rested.") and marks == 0
-    expect was_kept or (was_dropped and not reply.starts_with("OK"))
+    expect_kept_if_confirmed(
+      "ann",
+      "UNWRAP 1 111222 19:00",
+      kept: "2 taken back: 0 short, 1 unknown, 0 rested.",
+      dropped: "0 taken back: 0 short, 0 unknown, 1 rested.",
+      () => {
+        (_, totals) = office("CALL 2027-03-02 07:00 2", "later").cut_last(':')
+        "{scenarios.stored_rows("unwraps").size} taken back:{totals else ""}"
+      },
+    )
   })
 }
 
@@ -958,15 +960,16 @@ test "whatever fails, a confirmed minimum is kept, and a call that has passed ke
   with_bo_out_at_the_wrap(() => {
     expect verdicts("CALL 2027-03-02 04:00 2") == ["SHORT 2"]
     before = office_at("03-02T08:00", "CALLS 2027-03-02")
-    reply = simulate(() => send("office", "SET 2 REST 8"))
-    power_loss()
-    start([])
-
-    expect office("CALLS 2027-03-02", "later") == before
-    line = office("CREW", "later").lines()[1]
-    was_kept = line == "CREW 2 Bo (camera), rest 8.0 h"
-    was_dropped = line == "CREW 2 Bo (camera), rest 10.0 h"
-    expect was_kept or (was_dropped and not reply.starts_with("OK"))
+    expect_kept_if_confirmed(
+      "office",
+      "SET 2 REST 8",
+      kept: "CREW 2 Bo (camera), rest 8.0 h",
+      dropped: "CREW 2 Bo (camera), rest 10.0 h",
+      () => {
+        expect office("CALLS 2027-03-02", "later") == before
+        office("CREW", "later").lines()[1]
+      },
+    )
   })
 }
 
@@ -1726,15 +1729,17 @@ test "whatever fails, a confirmed fix is kept, and its number isn't used again" 
   (reason, fix) = each(("", forgot), (" seen at the gate", forgot + ` "seen at the gate"`))
   with_crew(() => {
     _ = office_at("03-01T19:30", "CREW")
-    reply = simulate(() => send("office", "FIX 2 OUT 2027-03-01 19:01{reason}"))
-    power_loss()
-    start([])
-
-    listing = office("FIXES", "later")
-    next = office("FIX 1 OUT 2027-03-01 19:01", "later")
-    was_kept = listing == "{fix}; waiting\nOK 1 fix." and next.starts_with("OK FIX 2 ")
-    was_dropped = listing == "OK 0 fixes." and next.starts_with("OK FIX 1 ")
-    expect was_kept or (was_dropped and not reply.starts_with("OK"))
+    expect_kept_if_confirmed(
+      "office",
+      "FIX 2 OUT 2027-03-01 19:01{reason}",
+      kept: "{fix}; waiting\nOK 1 fix.\nOK FIX 2 ",
+      dropped: "OK 0 fixes.\nOK FIX 1 ",
+      () => {
+        listing = office("FIXES", "later")
+        next = office("FIX 1 OUT 2027-03-01 19:01", "later")
+        "{listing}\n{next.first_bytes("OK FIX 1 ".size)}"
+      },
+    )
   })
 }
 
@@ -1742,29 +1747,27 @@ test "whatever fails, a confirmed answer is kept" {
   (line, outcome) = each(("AGREE 2 222333 1", "agreed"), ("WITHDRAW 1", "withdrawn"))
   with_crew(() => {
     _ = office_at("03-01T19:30", "FIX 2 OUT 2027-03-01 19:01")
-    reply = simulate(() => send("office", line))
-    power_loss()
-    start([])
-
-    listing = office("FIXES 2027-03-01", "later")
-    was_kept = listing == "{forgot}; {outcome} Mon 2027-03-01 19:30 UTC\nOK 1 fix."
-    was_dropped = listing == "{forgot}; waiting\nOK 1 fix."
-    expect was_kept or (was_dropped and not reply.starts_with("OK"))
+    expect_kept_if_confirmed(
+      "office",
+      line,
+      kept: "{forgot}; {outcome} Mon 2027-03-01 19:30 UTC\nOK 1 fix.",
+      dropped: "{forgot}; waiting\nOK 1 fix.",
+      () => office("FIXES 2027-03-01", "later"),
+    )
   })
 }
 
 test "whatever fails, a confirmed dispute is kept with its reason, and the office's stays" {
   with_crew(() => {
     _ = office_at("03-01T19:30", "FIX 2 OUT 2027-03-01 19:01 seen at the gate")
-    reply = simulate(() => send("office", "DISPUTE 2 222333 1 went back"))
-    power_loss()
-    start([])
-
-    listing = office("FIXES 2027-03-01", "later")
     fix = forgot + ` "seen at the gate"`
-    was_kept = listing == "{fix}; disputed Mon 2027-03-01 19:30 UTC \"went back\"\nOK 1 fix."
-    was_dropped = listing == "{fix}; waiting\nOK 1 fix."
-    expect was_kept or (was_dropped and not reply.starts_with("OK"))
+    expect_kept_if_confirmed(
+      "office",
+      "DISPUTE 2 222333 1 went back",
+      kept: "{fix}; disputed Mon 2027-03-01 19:30 UTC \"went back\"\nOK 1 fix.",
+      dropped: "{fix}; waiting\nOK 1 fix.",
+      () => office("FIXES 2027-03-01", "later"),
+    )
   })
 }
 
@@ -1772,15 +1775,14 @@ test "whatever fails, a disputed OUT that's confirmed as withdrawn stays so, wit
   with_crew(() => {
     _ = office_at("03-01T19:30", "FIX 2 OUT 2027-03-01 19:01")
     _ = office("DISPUTE 2 222333 1 went back")
-    reply = simulate(() => send("office", "WITHDRAW 1"))
-    power_loss()
-    start([])
-
-    listing = office("FIXES 2027-03-01", "later")
     fix = forgot + `; disputed Mon 2027-03-01 19:30 UTC "went back"`
-    was_kept = listing == "{fix}; withdrawn Mon 2027-03-01 19:30 UTC\nOK 1 fix."
-    was_dropped = listing == "{fix}\nOK 1 fix."
-    expect was_kept or (was_dropped and not reply.starts_with("OK"))
+    expect_kept_if_confirmed(
+      "office",
+      "WITHDRAW 1",
+      kept: "{fix}; withdrawn Mon 2027-03-01 19:30 UTC\nOK 1 fix.",
+      dropped: "{fix}\nOK 1 fix.",
+      () => office("FIXES 2027-03-01", "later"),
+    )
   })
 }
 

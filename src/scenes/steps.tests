@@ -2,7 +2,7 @@
 // clock.
 import random
 import time
-import server/scenarios { checkpoint, move_clock }
+import server/scenarios { checkpoint, move_clock, power_loss, start }
 import ../main
 
 // ## Starting a server
@@ -97,6 +97,26 @@ fn listed_lines(command: Str) -> List<Text> {
 pub fn last_call_line(date: Str = "2027-03-02", connection: Str = "office") -> Text {
   lines = office("CALLS {date}", connection).lines()
   lines[lines.size - 2]
+}
+
+// ## Failing
+
+// Sends the line many times over, with a crash, a power failure or a bad disk at each step in turn.
+// The power then fails, and `look` reads the restarted server, on a new connection. It has to find
+// `kept`, or if the line wasn't confirmed, it may find `dropped`.
+pub fn expect_kept_if_confirmed(
+  connection: Str,
+  line: Str,
+  kept: Str,
+  dropped: Str,
+  look: fn() -> Text,
+) {
+  reply = simulate(() => send(connection, line))
+  power_loss()
+  start([])
+
+  found = look()
+  expect found == kept or (found == dropped and not reply.contains("OK"))
 }
 
 // ## Monday evenings to start from
