@@ -1,6 +1,6 @@
-// A slow, plain version of the server, which main.tests compares with the real one. It follows
-// SPEC.md and NOTES.md, and mustn't call the server's code. Times are seconds on the local clock
-// since 1970, and any time in a day stands for that day.
+// A slow, plain version of the server, which scenes/against_model.tests compares with the real one.
+// It follows SPEC.md, README.md and NOTES.md, and mustn't call the server's code. Times are seconds
+// on the local clock since 1970, and any time in a day stands for that day.
 import zone
 
 pub const zone_name: Str = "NPT"
