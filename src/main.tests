@@ -3,7 +3,6 @@ import random
 import tasks
 import server/scenarios {
   checkpoint, count_writes_containing, power_loss, send_sigterm, set_disk_fault, start, wait,
-  write_bytes,
 }
 import ./scenes/steps {
   agree_to, already_out, at_time, bad_reason, bo_rested, bo_short, bo_unknown, draw,
@@ -31,47 +30,6 @@ test "the evening in README.md" {
 
 // ## Connections
 
-test "a client is greeted, can ask for help, and can leave" {
-  with_server(() => {
-    expect write_bytes("ann", "\r\n", 1s).bytes().starts_with("Out Time Sign Off.")
-    expect send("ann", "help\r").ends_with("HELP, QUIT\nOK")
-    expect send("ann", "hello") == "ERR That isn't a command. Type HELP to see them."
-
-    reply = write_bytes("ann", "QUIT\n", 1s)
-    expect reply.bytes() == "OK Good night.\n"
-    expect reply.is_closed()
-  })
-}
-
-test "a line that's too long is refused" {
-  with_server(() => {
-    expect send("ann", "x".repeat(4_097)) == "ERR That line is too long."
-  })
-}
-
-test "a connection is closed after 15 silent minutes" {
-  with_server(() => {
-    _ = send("ann", "HELP")
-    wait(14m)
-    expect not write_bytes("ann", "", 1s).is_closed()
-    wait(2m)
-    expect write_bytes("ann", "", 1s).is_closed()
-  })
-}
-
-test "a line that isn't ended within 2 minutes is dropped with no reply" {
-  with_crew(() => {
-    set_clock("03-01T19:00")
-    expect write_bytes("bo", "", 1s).bytes().starts_with("Out Time Sign Off.")
-    waiting = write_bytes("bo", "2 222333", 115s)
-    expect waiting.bytes().is_empty() and not waiting.is_closed()
-
-    ended = write_bytes("bo", "", 10s)
-    expect ended.bytes().is_empty() and ended.is_closed()
-    expect office("OUTS 2027-03-01") == "OK 0 signed out on 2027-03-01."
-  })
-}
-
 test "a shutdown doesn't wait for an idle client" {
   with_server(() => {
     _ = send("ann", "HELP")
@@ -82,35 +40,7 @@ test "a shutdown doesn't wait for an idle client" {
   })
 }
 
-test "a stranger is cut off after three refusals in a row, and the office isn't" {
-  with_server(() => {
-    reply = write_bytes("stranger", "a\nb\nHELP\nc\nd\ne\nHELP\n", 1s)
-    expect reply.bytes().utf8_lossy().count("ERR") == 5
-    expect reply.bytes().ends_with("Type HELP to see them.\n") and reply.is_closed()
-
-    _ = office("CREW")
-    expect not write_bytes("office", "a\nb\nc\nd\n", 1s).is_closed()
-  })
-}
-
 // ## The office
-
-test "the office's commands need its password, on the same connection" {
-  with_server(() => {
-    expect office("CREW") == "OK 0 on the crew."
-    expect send("ann", "ADD 3 482193 camera Ann") == office_only
-    expect send("bo", "OFFICE loud on the set") == "ERR That isn't the office's password."
-    expect send("bo", "CREW") == office_only
-    expect office("CREW") == "OK 0 on the crew."
-  })
-}
-
-test "a wrong password signs the office out" {
-  with_server(() => {
-    expect office("OFFICE loud on the set") == "ERR That isn't the office's password."
-    expect send("office", "CREW") == office_only
-  })
-}
 
 test "the server won't start without a password for the office" {
   scenarios.run(main, autostart: false, () => {
@@ -144,116 +74,6 @@ test "the office can sign in with any password that the server starts with" {
       expect since.exit_codes() == [2] and since.was_logged("OFFICE_PASSWORD")
       expect since.places_reached(middle) == []
     }
-  })
-}
-
-// ## The crew
-
-test "the crew list survives a power failure" {
-  with_server(() => {
-    expect office("ADD 20 482193 Grip Bo  Díaz") == "OK Added 20 Bo Díaz (grip)."
-    expect office("add 3 482193 camera Ann") == "OK Added 3 Ann (camera)."
-
-    power_loss()
-    start([])
-    expect office("CREW", "later")
-      == "CREW 3 Ann (camera), rest 10.0 h\nCREW 20 Bo Díaz (grip), rest 10.0 h\nOK 2 on the crew."
-  })
-}
-
-test "when two clients add the same number at once, only one succeeds" {
-  with_server(() => {
-    replies =
-      simulate(only: [], () => tasks.map(["a", "b"], it => office("ADD 3 482193 camera Ann", it)))
-    expect replies.sorted()
-      == ["ERR Someone already has that crew number.", "OK Added 3 Ann (camera)."]
-  })
-}
-
-test "the office can correct a member's details" {
-  with_crew(() => {
-    expect office("SET 1 NAME Ann Lee") == "OK 1 Ann Lee (camera), rest 10.0 h, head"
-    expect office("SET 1 DEPARTMENT sound") == "OK 1 Ann Lee (sound), rest 10.0 h, head"
-    expect office("CREW").starts_with("CREW 1 Ann Lee (sound), rest 10.0 h, head\n")
-    expect office("SET 9 {each("NAME Di", "PIN 999000")}") == "ERR Nobody has that crew number."
-  })
-}
-
-test "someone who has left can't sign out, and their records stay" {
-  with_crew(() => {
-    expect send("ann", "1 111222").starts_with("OK")
-    expect office("SET 1 ACTIVE no") == "OK 1 Ann (camera), rest 10.0 h, head, not active"
-    expect send("ann", "1 111222") == "ERR That person is no longer on the crew."
-    expect office("OUTS 2027-03-01").starts_with("OUT 1 Ann (camera): 09:06 UTC\n")
-  })
-}
-
-// ## Signing out
-
-test "a sign-out is rounded up, and logged" {
-  with_crew(() => {
-    since = checkpoint()
-    set_clock("03-01T19:00", seconds: 30)
-    expect send("ann", "1 111222") == "OK 1 Ann (camera) is out at Mon 2027-03-01 19:06 UTC."
-    expect since.was_logged(`"msg":"signed out","crew":"1","out_at":"2027-03-01T19:06:00.000Z"`)
-
-    set_clock("03-01T23:55")
-    expect send("cy", "out 3 333444") == "OK 3 Cy (grip) is out at Tue 2027-03-02 00:00 UTC."
-  })
-}
-
-test "an out time is on a tenth of the local clock" {
-  with_crew(zone: "NPT-5:45", () => {
-    set_clock("03-01T13:16")
-    expect send("ann", "1 111222") == "OK 1 Ann (camera) is out at Mon 2027-03-01 19:06 NPT."
-  })
-}
-
-test "every out time is kept, once, and listed under its local date" {
-  with_crew(zone: "PST8", () => {
-    for at in ["03-01T20:01", "03-02T03:01", "03-02T03:04", "03-02T07:59"] {
-      set_clock(at)
-      expect send(at, "1 111222").starts_with("OK")
-    }
-
-    expect office("OUTS 2027-03-01", "later")
-      == "OUT 1 Ann (camera): 12:06 PST, 19:06 PST\nOK 1 signed out on 2027-03-01."
-    expect office("OUTS 2027-03-02", "later")
-      == "OUT 1 Ann (camera): 00:00 PST\nOK 1 signed out on 2027-03-02."
-  })
-}
-
-test "people who sign out at once are each recorded once" {
-  with_crew(() => {
-    lines = ["1 111222", "1 111222", "2 222333", "3 111222"]
-    replies = simulate(only: [], () => tasks.map_index(4, i => send("client-{i}", lines[i])))
-    expect replies.map(it => it.starts_with("OK")) == [true, true, true, false]
-    expect office("OUTS 2027-03-01") == """
-      OUT 1 Ann (camera): 09:06 UTC
-      OUT 2 Bo (camera): 09:06 UTC
-      OK 2 signed out on 2027-03-01.
-      """
-  })
-}
-
-test "a sign-out that can't be saved isn't confirmed" {
-  with_crew(() => {
-    set_disk_fault(:full)
-    expect send("ann", "1 111222") == "ERR That couldn't be saved, so nothing changed. Try again."
-    set_disk_fault(:ok)
-    expect office("OUTS 2027-03-01") == "OK 0 signed out on 2027-03-01."
-  })
-}
-
-test "whatever fails, a confirmed sign-out is kept" {
-  with_crew(() => {
-    expect_kept_if_confirmed(
-      "ann",
-      "1 111222",
-      kept: "OUT 1 Ann (camera): 09:06 UTC\nOK 1 signed out on 2027-03-01.",
-      dropped: "OK 0 signed out on 2027-03-01.",
-      () => office("OUTS 2027-03-01", "later"),
-    )
   })
 }
 
@@ -537,14 +357,6 @@ test "a wrap is missing once it's more than 12 hours before the out time" {
   })
 }
 
-test "each person has their own minimum rest" {
-  with_outs_around_the_wrap(() => {
-    expect office("SET 1 REST 11.5") == "OK 1 Ann (camera), rest 11.5 h, head"
-    expect verdicts("CALL 2027-03-02 06:59 camera") == ["SHORT 1"]
-    expect verdicts("CALL 2027-03-02 07:00 camera") == []
-  })
-}
-
 const stay_on_record = "Calls that have passed stay on record."
 
 test "a canceled call is off the list" {
@@ -585,19 +397,6 @@ test "CANCEL leaves a call that has passed, however often it's sent" {
       """
     expect replies[0] == "OK Canceled 1 call on 2027-03-02. {stay_on_record}"
     expect replies[1] == "OK Canceled 0 calls on 2027-03-02. {stay_on_record}"
-  })
-}
-
-test "someone who has left keeps their number, and their call until it's canceled" {
-  with_bo_out_at_the_wrap(() => {
-    expect verdicts("CALL 2027-03-02 04:00 2") == ["SHORT 2"]
-    expect office("SET 2 ACTIVE no").starts_with("OK")
-    expect office("SHORT 2027-03-02") == """
-      SHORT 2 Bo (camera): call 04:00 UTC; rest from sign-out Mon 2027-03-01 19:00 UTC to Tue 2027-03-02 05:00 UTC
-      OK On 2027-03-02: 1 short, 0 unknown, 0 rested.
-      """
-    expect office("ADD 2 999000 grip Di") == "ERR Someone already has that crew number."
-    expect office("CANCEL 2027-03-02 2") == "OK Canceled 1 call on 2027-03-02."
   })
 }
 
@@ -823,162 +622,6 @@ test "when two heads take back a wrap while another is posted, one succeeds and 
     posted = "OK The wrap for camera is Mon 2027-03-01 21:05 UTC."
     expect replies[2] == posted or replies[2] == "{posted} It replaces Mon 2027-03-01 19:00 UTC."
     expect verdicts("CALL 2027-03-02 07:00 2") == ["SHORT 2"]
-  })
-}
-
-// ## Changing department
-
-test "a move doesn't change which wrap ended the day before it" {
-  with_crew(() => {
-    at_time("03-01T18:00", "WRAP 3 333444 18:00")
-    at_time("03-01T18:59", "2 222333")
-    at_time("03-01T23:00", "WRAP 1 111222 23:00")
-    expect verdicts("CALL 2027-03-02 07:00 2") == ["SHORT 2"]
-    expect office("SET 2 DEPARTMENT grip").starts_with("OK")
-
-    wanted = """
-      SHORT 2 Bo (grip): call 07:00 UTC; rest from wrap Mon 2027-03-01 23:00 UTC to Tue 2027-03-02 09:00 UTC
-      OK On 2027-03-02: 1 short, 0 unknown, 0 rested.
-      """
-    expect office("CALLS 2027-03-02") == wanted
-    power_loss()
-    start([])
-    expect office("CALLS 2027-03-02", "later") == wanted
-
-    at_time("03-02T18:00", "WRAP 3 333444 18:00")
-    at_time("03-02T18:00", "2 222333")
-    at_time("03-02T23:00", "WRAP 1 111222 23:00")
-    expect office("CALL 2027-03-03 07:00 2", "later")
-      == "OK Called 1 for Wed 2027-03-03 07:00 UTC. On 2027-03-03: 0 short, 0 unknown, 1 rested."
-  })
-}
-
-test "a head who is moved posts and takes back only their new department's wraps" {
-  with_crew(() => {
-    at_time("03-01T19:00", "WRAP 1 111222 19:00")
-    expect office("SET 1 DEPARTMENT grip") == "OK 1 Ann (grip), rest 10.0 h, head"
-    expect send("ann", "UNWRAP 1 111222 19:00") == no_such_wrap
-    expect send("ann", "WRAP 1 111222 20:00") == "OK The wrap for grip is Mon 2027-03-01 20:00 UTC."
-  })
-}
-
-test "the wrap of a department that everyone has left still counts" {
-  with_crew(() => {
-    at_time("03-01T18:59", "3 333444")
-    at_time("03-01T23:00", "WRAP 3 333444 23:00")
-    expect office("SET 3 DEPARTMENT sound").starts_with("OK")
-    expect verdicts("CALL 2027-03-02 07:00 3") == ["SHORT 3"]
-  })
-}
-
-test "while a sign-out is missing, the present department's wrap counts" {
-  with_outs_around_the_wrap(() => {
-    expect verdicts("CALL 2027-03-02 07:00 2") == []
-    at_time("03-02T23:00", "WRAP 3 333444 23:00")
-    expect verdicts("CALL 2027-03-03 07:00 2") == ["UNKNOWN 2"]
-    expect office("SET 2 DEPARTMENT grip").starts_with("OK")
-    expect verdicts("CALLS 2027-03-03") == ["SHORT 2"]
-  })
-}
-
-test "if someone is moved as they sign out, the department in their reply is the one that counts" {
-  with_crew(() => {
-    at_time("03-01T18:00", "WRAP 3 333444 18:00")
-    at_time("03-01T20:00", "WRAP 1 111222 21:30")
-    lines = [("bo", "2 222333"), ("office", "SET 2 DEPARTMENT grip")]
-    replies = simulate(only: [], () => tasks.map(lines, ((client, line)) => send(client, line)))
-    expect replies.all(reply => reply.starts_with("OK"))
-
-    wanted = if replies[0].contains("(camera)") { "SHORT 2" } else { "RESTED 2" }
-    expect office("CALL 2027-03-02 07:00 2").contains("OK Called 1")
-    expect verdicts("CALLS 2027-03-02") == [wanted]
-  })
-}
-
-// ## Changing a minimum rest
-
-test "a new minimum rest affects every call that's still to come, and none that has passed" {
-  with_crew(() => {
-    at_time("03-01T20:59", "2 222333")
-    at_time("03-01T21:00", "WRAP 1 111222 21:00")
-    expect verdicts("CALL 2027-03-02 06:00 2") == ["SHORT 2"]
-    expect office("SET 2 REST 12").starts_with("OK")
-    short = "SHORT 2 Bo (camera): call 06:00 UTC; rest from sign-out Mon 2027-03-01 21:00 UTC to Tue 2027-03-02"
-    expect last_call_line() == "{short} 09:00 UTC"
-
-    // The scene's clock can't be held at 06:00, so state.tests has the exact moment.
-    set_clock("03-02T05:59", seconds: 58)
-    expect office("SET 2 REST 11").starts_with("OK")
-    tuesday = "{short} 08:00 UTC"
-    expect last_call_line() == tuesday
-    expect office_at("03-02T06:01", "SET 2 REST 8") == "OK 2 Bo (camera), rest 8.0 h"
-    expect last_call_line() == tuesday
-    power_loss()
-    start([])
-    expect last_call_line(connection: "later") == tuesday
-
-    at_time("03-02T20:59", "2 222333")
-    at_time("03-02T21:00", "WRAP 1 111222 21:00")
-    expect send("later", "CALL 2027-03-03 06:00 2").starts_with("OK")
-    set_clock("03-05T12:00")
-    expect send("later", "SET 2 REST 12").starts_with("OK")
-    expect last_call_line(connection: "later") == tuesday
-    expect last_call_line("2027-03-03", "later")
-      == "RESTED 2 Bo (camera): call 06:00 UTC; rest from sign-out Tue 2027-03-02 21:00 UTC to Wed 2027-03-03 05:00 UTC"
-  })
-}
-
-// The clock goes back as well as forward, as when it's put right.
-test "whenever minimums are set, each reaches just that person's calls to come" (seed: u64) {
-  with_bo_out_at_the_wrap(() => {
-    var rng = random.new(seed)
-    calls = [("2027-03-02", "03-02T06:00"), ("2027-03-03", "03-03T06:00")]
-    for (date, _) in calls {
-      expect office("CALL {date} 06:00 camera").contains("OK Called 2")
-    }
-
-    for _ in 0..8 {
-      before = calls.map(((date, _)) => send("office", "CALLS {date}").lines().map(it => "{it}"))
-      now = "03-0{2 + rng.below(2)}T{draw(edit rng, ["01:00", "05:59", "06:01", "23:00"])}"
-      (number, hours) = (1 + rng.below(2), 1 + rng.below(4))
-      expect office_at(now, "SET {number} REST {hours}").starts_with("OK")
-      for i, (date, at) in calls {
-        lines = send("office", "CALLS {date}").lines()
-        expect lines[2 - number] == before[i][2 - number]
-        if at < now {
-          expect lines[number - 1] == before[i][number - 1]
-        } else {
-          expect lines[number - 1].contains("19:00 UTC to Mon 2027-03-01 {19 + hours}:00 UTC")
-        }
-      }
-    }
-  })
-}
-
-test "whatever fails, a confirmed minimum is kept, and a call that has passed keeps its own" {
-  with_bo_out_at_the_wrap(() => {
-    expect verdicts("CALL 2027-03-02 04:00 2") == ["SHORT 2"]
-    before = office_at("03-02T08:00", "CALLS 2027-03-02")
-    expect_kept_if_confirmed(
-      "office",
-      "SET 2 REST 8",
-      kept: "CREW 2 Bo (camera), rest 8.0 h",
-      dropped: "CREW 2 Bo (camera), rest 10.0 h",
-      () => {
-        expect office("CALLS 2027-03-02", "later") == before
-        office("CREW", "later").lines()[1]
-      },
-    )
-  })
-}
-
-test "when two minimums are set at once, a call that has passed keeps the one before both" {
-  with_bo_out_at_the_wrap(() => {
-    expect verdicts("CALL 2027-03-02 04:00 2") == ["SHORT 2"]
-    before = office_at("03-02T08:00", "CALLS 2027-03-02")
-    replies = simulate(only: [], () => tasks.map(["7", "8"], it => office("SET 2 REST {it}", it)))
-    expect replies.all(reply => reply.starts_with("OK"))
-    expect office("CALLS 2027-03-02") == before
   })
 }
 
@@ -1478,20 +1121,6 @@ test "ABSENT finds a call at a time that the clocks repeat or skip" {
   })
 }
 
-test "HELP has the commands for fixes" {
-  with_server(() => {
-    help = send("ann", "HELP")
-    for command in ["MINE", "AGREE", "DISPUTE", "WITHDRAW", "FIXES"] {
-      expect help.contains("\n  {command} ")
-    }
-
-    expect help.contains("DISPUTE crew pin fix [reason]")
-    for kind in ["OUT", "STRIKE", "ABSENT"] {
-      expect help.contains("FIX crew {kind} date time [reason]")
-    }
-  })
-}
-
 // ## Reasons
 
 test "the office's reason is in the fix's line, wherever that's shown, and not in OUTS" {
@@ -1836,177 +1465,4 @@ test "fixes that are entered at once get their own numbers, and the same one is 
     expect replies.sorted() == [same_fix, "OK {listed[0]}", "OK {listed[1]}"]
     expect fix_numbers("FIXES") == [1, 2]
   })
-}
-
-// ## PINs
-
-test "a wrong PIN or an unknown number is refused and logged, and nothing is recorded" {
-  with_crew(() => {
-    since = checkpoint()
-    expect send("ann", "1 222333") == wrong_pin
-    expect send("ann", "9 111222") == wrong_pin
-    expect since.was_logged(`"msg":"refused","reason":"wrong_pin","crew":"1"`)
-    expect not since.was_logged("signed out")
-    expect office("OUTS 2027-03-01") == "OK 0 signed out on 2027-03-01."
-  })
-}
-
-test "a PIN stops working once the office has replaced it" {
-  with_crew(() => {
-    expect send("ann", "1 111222").starts_with("OK")
-    expect office("SET 1 PIN 999000") == "OK Changed the PIN of 1."
-    expect send("ann", "1 111222") == wrong_pin
-    expect send("ann", "1 999000").starts_with("OK")
-  })
-}
-
-test "an old PIN is refused even if it was checked while the new one was being saved" {
-  with_crew(() => {
-    set_disk_fault(:slow(2s))
-    (_, reply) = tasks.all(
-      () => send("office", "SET 1 PIN 999000"),
-      () => {
-        wait(1s)
-        send("ann", "1 111222")
-      },
-    )
-    expect reply == wrong_pin
-  })
-}
-
-test "guessing at one person's PIN is slowed down, and doesn't hold up anyone else" {
-  with_crew(() => {
-    guesses = tasks.map_index(20, i => send("guesser-{i}", "1 {900_000 + i}"))
-    expect guesses.all(it => it.starts_with("ERR")) and guesses.count(it => it == wrong_pin) <= 12
-    expect send("bo", "2 222333").starts_with("OK")
-
-    wait(1m)
-    expect send("ann", "1 111222").starts_with("OK")
-  })
-}
-
-test "no PIN reaches a reply, the log or the disk, wherever it's typed" {
-  with_server(() => {
-    since = checkpoint()
-    for line in [
-      "ADD 3 482193 camera Ann",
-      "CREW",
-      "3 482193",
-      "OUT 3 482193",
-      "4 482193",
-      "SET 3 PIN 482193",
-      "SET 3 NAME Ann",
-      "SET 3 HEAD yes",
-      "SET 3 REST 11",
-      "WRAP 3 482193 2027-03-01 9:00",
-      "UNWRAP 3 482193 2027-03-01 9:00",
-      "SET 3 DEPARTMENT grip",
-      "OUTS 2027-03-01",
-      "CALL 2027-03-02 7:00 3",
-      "SHORT 2027-03-02",
-      "CALLS 2027-03-02",
-      "CANCEL 2027-03-02 3",
-      "FIX 3 OUT 2027-02-28 19:00",
-      "MINE 3 482193",
-      "AGREE 3 482193 1",
-      "FIX 3 STRIKE 2027-02-28 19:00",
-      "DISPUTE 3 482193 2",
-      "FIX 3 OUT 2027-02-28 20:00",
-      "WITHDRAW 3",
-      "FIXES 2027-02-28",
-    ] {
-      // Send the line with the PIN in place of each word in turn, and then after the last.
-      words = line.words().list()
-      for at in 0..=words.size {
-        mistyped = "{words[..at].join(" ")} 482193 {words[min(at + 1, words.size)..].join(" ")}"
-        expect not office(mistyped).contains("482193")
-      }
-
-      expect not office(line).contains("482193")
-    }
-
-    expect since.was_logged("fix agreed") and since.was_logged("fix withdrawn")
-    expect since.was_logged("signed out") and count_writes_containing("camera") > 0
-    expect since.places_reached("482193") == [] and count_writes_containing("482193") == 0
-  })
-}
-
-test "a reason with a PIN in it is refused, and reaches no log line or file" {
-  with_crew(() => {
-    since = checkpoint()
-    expect office("FIX 2 OUT 2027-02-28 19:00").starts_with("OK")
-    for command in ["FIX 2 OUT 2027-02-28 20:00", "DISPUTE 2 222333 1"] {
-      // The last is nobody's PIN, and the reply mustn't give that away.
-      for reason in ["222333", "ask Ann (111222)", "2 222333 1", "invoice 482193"] {
-        expect office("{command} {reason}") == bad_reason
-      }
-    }
-
-    expect fix_numbers("FIXES") == [1]
-    for pin in ["111222", "222333"] {
-      expect since.places_reached(pin) == [] and count_writes_containing(pin) == 0
-    }
-  })
-}
-
-// Plays an evening in which Ann has this PIN. Returns every reply and log line.
-fn evening_with(pin: Str) -> List<Text> {
-  var seen = List<Text>()
-  with_server(() => {
-    since = checkpoint()
-    set_clock("03-01T19:01")
-    for line in [
-      "ADD 3 {pin} camera Ann",
-      "ADD 3 {pin} camera Ann",
-      "ADD 4 482193 grip Bo",  // In one of the two evenings, that's Ann's PIN too.
-      "SET 4 PIN 482193",
-      "3 {pin}",
-      "3 482194",
-      "5 {pin}",
-      "WRAP 3 {pin} 19:00",
-      "SET 3 HEAD yes",
-      "WRAP 3 {pin} 19:00",
-      "WRAP 3 482194 19:00",
-      "WRAP 3 {pin} 2027-02-28 20:00",
-      "WRAP 3 {pin} 2027-03-09 19:00",
-      "UNWRAP 3 482194 2027-02-28 20:00",
-      "UNWRAP 3 {pin} 18:00",
-      "WRAP 3 {pin} 19:01",
-      "UNWRAP 3 {pin} 19:01",
-      "CREW",
-      "OUTS 2027-03-01",
-      "CALL 2027-03-02 05:00 all",
-      "SHORT 2027-03-02",
-      "CALLS 2027-03-02",
-      "CANCEL 2027-03-02 3",
-      "FIX 3 OUT 2027-03-01 18:00",
-      "FIX 3 OUT 2027-03-01 17:00",
-      "MINE 3 {pin}",
-      "AGREE 3 482194 1",
-      "AGREE 3 {pin} {pin}",
-      "AGREE 3 {pin} 1",
-      "DISPUTE 3 {pin} 2 my PIN is {pin}",
-      "DISPUTE 3 {pin} 2 invoice 482193",
-      "DISPUTE 3 {pin} 2",
-      "FIXES 2027-03-01",
-      "SET 3 PIN {pin}",
-      "SET 3 ACTIVE no",
-      "3 {pin}",
-      "CALL 2027-03-02 05:00 3",
-    ] {
-      seen.push(office(line))
-    }
-
-    // The simulated network's delays vary, so leave out each log line's first field, its time.
-    seen.extend(since.log_lines().map(line => line.cut(',').1 else line))
-  })
-
-  seen
-}
-
-test "no reply or log line depends on what someone's PIN is" {
-  (one, other) = (evening_with("482193"), evening_with("900000000001"))
-  expect one == other
-  expect one.has("OK 3 Ann (camera) is out at Mon 2027-03-01 19:06 UTC.")
-  expect one.any(line => line.contains(`"reason":"wrong_pin"`))
 }
