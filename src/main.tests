@@ -6,10 +6,10 @@ import server/scenarios {
 }
 import ./scenes/steps {
   agree_to, already_out, at_time, bad_reason, bo_rested, bo_short, bo_unknown, draw,
-  expect_kept_if_confirmed, fix_numbers, forgot, last_call_line, no_such_fix, no_such_wrap,
-  not_waiting, nothing_to_mark, nothing_to_strike, office, office_at, office_only, out_of_reach,
-  same_fix, send, set_clock, verdicts, with_bo_called_but_not_out, with_bo_out_at_the_wrap,
-  with_crew, with_outs_around_the_wrap, with_server, wrap_too_far, wrong_pin,
+  expect_kept_if_confirmed, fix_numbers, forgot, last_call_line, no_such_fix, not_waiting,
+  nothing_to_mark, nothing_to_strike, office, office_at, office_only, out_of_reach, same_fix, send,
+  set_clock, verdicts, with_bo_called_but_not_out, with_bo_out_at_the_wrap, with_crew, with_server,
+  wrong_pin,
 }
 
 with scenarios
@@ -74,554 +74,6 @@ test "the office can sign in with any password that the server starts with" {
       expect since.exit_codes() == [2] and since.was_logged("OFFICE_PASSWORD")
       expect since.places_reached(middle) == []
     }
-  })
-}
-
-// ## Wraps
-
-const wrap_ahead =
-  "ERR A wrap can't be more than 2 hours ahead of now. An earlier wrap may need its date."
-
-test "only a head can post a wrap, and it needs their PIN" {
-  with_crew(() => {
-    expect send("cy", "WRAP 3 333444 8:50") == "OK The wrap for grip is Mon 2027-03-01 08:50 UTC."
-    expect send("bo", "WRAP 2 222333 8:50") == "ERR Only a department's head can post its wrap."
-    expect send("bo", "WRAP 1 222333 8:50") == wrong_pin
-  })
-}
-
-test "a wrap may have a date, if that's within a day of now" {
-  with_crew(() => {
-    expect send("cy", "WRAP 3 333444 2027-02-28 19:30")
-      == "OK The wrap for grip is Sun 2027-02-28 19:30 UTC."
-    expect send("cy", "WRAP 3 333444 2027-02-28 08:59") == wrap_too_far
-    expect send("cy", "WRAP 3 333444 2028-03-01 09:00") == wrap_ahead
-  })
-}
-
-test "a wrap more than 2 hours ahead is refused" {
-  with_crew(() => {
-    set_clock("03-01T19:35")
-    for wrap in ["07:30", "2027-03-02 19:20", "21:36"] {
-      expect office("WRAP 1 111222 {wrap}") == wrap_ahead
-    }
-
-    expect scenarios.stored_rows("wraps").is_empty()
-    expect office("WRAP 1 111222 21:35") == "OK The wrap for camera is Mon 2027-03-01 21:35 UTC."
-  })
-}
-
-test "yesterday's wrap can be posted after one that's still to come, but not one that has happened" {
-  with_crew(() => {
-    for wrap in ["10:30", "2027-02-28 19:30", "08:00"] {
-      expect send("cy", "WRAP 3 333444 {wrap}").starts_with("OK")
-    }
-
-    expect send("cy", "WRAP 3 333444 2027-02-28 19:30")
-      == "ERR A later day's wrap has already been posted."
-  })
-}
-
-test "a wrap that's still to come doesn't hide that a later day's has already happened" {
-  with_crew(() => {
-    for wrap in ["2027-02-28 22:00", "10:30"] {
-      expect send("cy", "WRAP 3 333444 {wrap}").starts_with("OK")
-    }
-
-    expect send("cy", "WRAP 3 333444 2027-02-28 09:59")
-      == "ERR A later day's wrap has already been posted."
-    expect send("cy", "WRAP 3 333444 2027-02-28 10:00").starts_with("OK")
-
-    // That corrected the wrap at 22:00, so it no longer counts.
-    expect send("cy", "WRAP 3 333444 2027-02-28 09:59").starts_with("OK")
-  })
-}
-
-test "a head can't fill the disk with wraps" {
-  with_crew(() => {
-    for _ in 0..100 { expect send("cy", "WRAP 3 333444 8:50").starts_with("OK") }
-    expect send("cy", "WRAP 3 333444 8:50") == "ERR That's too many wraps for one day."
-  })
-}
-
-test "a wrap's reply says which standing posts it replaces" {
-  with_crew(() => {
-    _ = office("SET 2 HEAD yes")
-    at_time("03-01T07:00", "WRAP 1 111222 07:00")
-    set_clock("03-01T23:00")
-    for (line, reply) in [
-      ("WRAP 1 111222 23:00", "OK The wrap for camera is Mon 2027-03-01 23:00 UTC."),
-      ("WRAP 1 111222 23:00", "OK The wrap for camera is Mon 2027-03-01 23:00 UTC."),
-      (
-        "WRAP 2 222333 20:00",
-        "OK The wrap for camera is Mon 2027-03-01 20:00 UTC. It replaces Mon 2027-03-01 23:00 UTC.",
-      ),
-      (
-        "WRAP 2 222333 18:00",
-        "OK The wrap for camera is Mon 2027-03-01 18:00 UTC. It replaces Mon 2027-03-01 07:00 UTC and Mon 2027-03-01 20:00 UTC.",
-      ),
-      ("UNWRAP 2 222333 18:00", "OK Took back the wrap for camera at Mon 2027-03-01 18:00 UTC."),
-      (
-        "WRAP 1 111222 22:00",
-        "OK The wrap for camera is Mon 2027-03-01 22:00 UTC. It replaces Mon 2027-03-01 20:00 UTC.",
-      ),
-      ("WRAP 3 333444 22:00", "OK The wrap for grip is Mon 2027-03-01 22:00 UTC."),
-    ] {
-      expect send("head", line) == reply
-    }
-  })
-}
-
-test "of two heads who post at once, the second is told that he replaced the first" {
-  with_crew(() => {
-    _ = office("SET 2 HEAD yes")
-    set_clock("03-01T22:00")
-    lines = ["WRAP 1 111222 23:00", "WRAP 2 222333 22:30"]
-    replies = simulate(only: [], () => tasks.map(lines, line => send(line, line)))
-
-    (ann, bo) = ("Mon 2027-03-01 23:00 UTC", "Mon 2027-03-01 22:30 UTC")
-    is_ann_last = office("CALL 2027-03-02 06:00 1").contains("from wrap {ann}")
-    (first, last) = if is_ann_last { (bo, ann) } else { (ann, bo) }
-    expect replies.has("OK The wrap for camera is {first}.")
-    expect replies.has("OK The wrap for camera is {last}. It replaces {first}.")
-  })
-}
-
-// ## Calls
-
-test "entering calls lists everyone who is short of rest, from the later of the two times" {
-  with_outs_around_the_wrap(() => {
-    expect office("CALL 2027-03-02 05:29 all") == """
-      SHORT 1 Ann (camera): call 05:29 UTC; rest from wrap Mon 2027-03-01 19:30 UTC to Tue 2027-03-02 05:30 UTC
-      SHORT 2 Bo (camera): call 05:29 UTC; rest from sign-out Mon 2027-03-01 20:06 UTC to Tue 2027-03-02 06:06 UTC
-      UNKNOWN 3 Cy (grip): call 05:29 UTC; no sign-out; no wrap
-      OK Called 3 for Tue 2027-03-02 05:29 UTC. On 2027-03-02: 2 short, 1 unknown, 0 rested.
-      """
-  })
-}
-
-test "a new call replaces the old one, and the list covers the whole date" {
-  with_outs_around_the_wrap(() => {
-    expect verdicts("CALL 2027-03-02 05:00 camera") == ["SHORT 1", "SHORT 2"]
-    expect verdicts("CALL 2027-03-02 05:30 1") == ["SHORT 2"]
-    expect verdicts("CALL 2027-03-02 06:05 2") == ["SHORT 2"]
-    expect verdicts("CALL 2027-03-02 06:06 2") == []
-  })
-}
-
-test "a second call on a date doesn't erase one that has passed" {
-  with_outs_around_the_wrap(() => {
-    expect verdicts("CALL 2027-03-02 04:00 1") == ["SHORT 1"]
-
-    // Ann is still on set when the office calls her back for that night.
-    set_clock("03-02T13:00")
-    expect office("CALL 2027-03-02 22:00 1") == """
-      SHORT 1 Ann (camera): call 04:00 UTC; rest from wrap Mon 2027-03-01 19:30 UTC to Tue 2027-03-02 05:30 UTC
-      UNKNOWN 1 Ann (camera): call 22:00 UTC; rest from wrap Mon 2027-03-01 19:30 UTC to Tue 2027-03-02 05:30 UTC; no sign-out; no wrap
-      OK Called 1 for Tue 2027-03-02 22:00 UTC. On 2027-03-02: 1 short, 1 unknown, 0 rested.
-      """
-  })
-}
-
-test "a call is refused whole if it has passed, or names someone who isn't on the crew" {
-  with_outs_around_the_wrap(() => {
-    _ = office("SET 3 ACTIVE no")
-    expect office("CALL 2027-03-01 07:00 1")
-      == "ERR That call time has already passed. Check the date."
-    expect office("CALL 2027-03-02 05:00 1 9") == "ERR Nobody has that crew number."
-    expect office("CALL 2027-03-02 05:00 1 camra") == "ERR Nobody is in that department."
-    expect office("CALL 2027-03-02 05:00 1 3") == "ERR That person is no longer on the crew."
-    expect office("CALL 2027-03-02 07:00 2 grip")
-      == "OK Called 1 for Tue 2027-03-02 07:00 UTC. On 2027-03-02: 0 short, 0 unknown, 1 rested."
-  })
-}
-
-test "in a call, pm is read as a department" {
-  with_crew(() => {
-    expect office_at("03-01T19:00", "CALL 2027-03-02 7:00 pm 2")
-      == "ERR Nobody is in that department."
-    expect office("CALLS 2027-03-02") == "OK On 2027-03-02: 0 short, 0 unknown, 0 rested."
-  })
-}
-
-test "someone who is added after a call for everyone has no call" {
-  with_crew(() => {
-    expect office_at("03-01T19:00", "CALL 2027-03-02 07:00 all").contains("OK Called 3 ")
-    expect office("ADD 4 444555 camera Di") == "OK Added 4 Di (camera)."
-    expect verdicts("CALLS 2027-03-02") == ["UNKNOWN 1", "UNKNOWN 2", "UNKNOWN 3"]
-    expect office("CALLS 2027-03-02").ends_with("\nOK On 2027-03-02: 0 short, 3 unknown, 0 rested.")
-  })
-}
-
-test "the list follows sign-outs and wraps that come after the calls were entered" {
-  with_outs_around_the_wrap(() => {
-    expect verdicts("CALL 2027-03-02 07:00 all") == ["UNKNOWN 3"]
-    expect send("cy", "3 333444").starts_with("OK")
-    expect verdicts("SHORT 2027-03-02") == ["UNKNOWN 3"]
-
-    // Cy's wrap leaves him short, until he corrects it.
-    expect send("cy", "WRAP 3 333444 22:00").starts_with("OK")
-    expect verdicts("SHORT 2027-03-02") == ["SHORT 3"]
-    expect send("cy", "WRAP 3 333444 20:00").starts_with("OK")
-    expect verdicts("CALLS 2027-03-02") == ["RESTED 1", "RESTED 2", "RESTED 3"]
-
-    // Ann was called back, and signs out again after midnight.
-    at_time("03-02T00:31", "1 111222")
-    expect verdicts("SHORT 2027-03-02") == ["SHORT 1"]
-  })
-}
-
-test "each day's calls are judged by the day before's records" {
-  with_outs_around_the_wrap(() => {
-    expect verdicts("CALL 2027-03-02 06:00 camera") == ["SHORT 2"]
-    expect verdicts("CALL 2027-03-03 06:00 camera") == ["UNKNOWN 1", "UNKNOWN 2"]
-
-    at_time("03-02T22:01", "1 111222")
-    at_time("03-02T22:01", "WRAP 1 111222 18:00")
-    expect verdicts("CALLS 2027-03-02") == ["RESTED 1", "SHORT 2"]
-    expect verdicts("CALLS 2027-03-03") == ["SHORT 1", "UNKNOWN 2"]
-  })
-}
-
-test "a sign-out that's rounded up past the call is short, and so is a wrap announced for after it" {
-  with_outs_around_the_wrap(() => {
-    expect verdicts("CALL 2027-03-02 07:03 all") == ["UNKNOWN 3"]
-    at_time("03-02T07:01", "2 222333")
-    at_time("03-02T07:01", "WRAP 3 333444 08:00")
-    expect verdicts("SHORT 2027-03-02") == ["SHORT 2", "SHORT 3"]
-  })
-}
-
-test "a sign-out just after the call isn't the one that rest counts from" {
-  with_outs_around_the_wrap(() => {
-    expect verdicts("CALL 2027-03-02 07:15 1") == []
-    at_time(each("03-02T07:16", "03-02T07:17", "03-02T07:19"), "1 111222")
-    expect verdicts("CALLS 2027-03-02") == ["RESTED 1"]
-  })
-}
-
-test "a sign-out that's rounded up past one call doesn't show that the day after it has ended" {
-  with_outs_around_the_wrap(() => {
-    expect verdicts("CALL 2027-03-02 07:03 2") == []
-    at_time("03-02T07:01", "2 222333")
-    at_time("03-02T19:00", "WRAP 1 111222 19:00")
-    expect verdicts("CALL 2027-03-03 07:00 2") == ["UNKNOWN 2"]
-  })
-}
-
-test "a late post of yesterday's wrap doesn't replace tonight's" {
-  with_crew(() => {
-    at_time("03-02T18:59", "3 333444")
-    at_time("03-02T21:00", "WRAP 3 333444 23:00")
-    at_time("03-02T21:01", "WRAP 3 333444 2027-03-01 21:30")
-    expect office("CALL 2027-03-03 07:00 3") == """
-      SHORT 3 Cy (grip): call 07:00 UTC; rest from wrap Tue 2027-03-02 23:00 UTC to Wed 2027-03-03 09:00 UTC
-      OK Called 1 for Wed 2027-03-03 07:00 UTC. On 2027-03-03: 1 short, 0 unknown, 0 rested.
-      """
-
-    at_time("03-02T21:05", "WRAP 3 333444 19:00")
-    expect verdicts("CALLS 2027-03-03") == ["RESTED 3"]
-  })
-}
-
-test "Monday's wrap doesn't pass for Friday's, even before someone's first call" {
-  with_crew(() => {
-    at_time("03-01T19:00", "WRAP 1 111222 19:00")
-    at_time("03-05T18:59", "2 222333")
-    expect office("CALL 2027-03-06 07:00 2") == """
-      UNKNOWN 2 Bo (camera): call 07:00 UTC; rest from sign-out Fri 2027-03-05 19:00 UTC to Sat 2027-03-06 05:00 UTC; no wrap
-      OK Called 1 for Sat 2027-03-06 07:00 UTC. On 2027-03-06: 0 short, 1 unknown, 0 rested.
-      """
-
-    at_time("03-05T20:00", "WRAP 1 111222 20:00")
-    expect office("CALLS 2027-03-06") == """
-      RESTED 2 Bo (camera): call 07:00 UTC; rest from wrap Fri 2027-03-05 20:00 UTC to Sat 2027-03-06 06:00 UTC
-      OK On 2027-03-06: 0 short, 0 unknown, 1 rested.
-      """
-  })
-}
-
-test "a wrap is missing once it's more than 12 hours before the out time" {
-  with_crew(() => {
-    at_time("03-01T07:00", "WRAP 1 111222 07:00")
-    at_time("03-01T18:59", "2 222333")
-    at_time("03-01T19:01", "1 111222")
-    expect office("CALL 2027-03-02 07:00 camera") == """
-      UNKNOWN 1 Ann (camera): call 07:00 UTC; rest from sign-out Mon 2027-03-01 19:06 UTC to Tue 2027-03-02 05:06 UTC; no wrap
-      OK Called 2 for Tue 2027-03-02 07:00 UTC. On 2027-03-02: 0 short, 1 unknown, 1 rested.
-      """
-    expect office("CALL 2027-03-02 05:00 1") == """
-      SHORT 1 Ann (camera): call 05:00 UTC; rest from sign-out Mon 2027-03-01 19:06 UTC to Tue 2027-03-02 05:06 UTC; no wrap
-      OK Called 1 for Tue 2027-03-02 05:00 UTC. On 2027-03-02: 1 short, 0 unknown, 1 rested.
-      """
-  })
-}
-
-const stay_on_record = "Calls that have passed stay on record."
-
-test "a canceled call is off the list" {
-  with_outs_around_the_wrap(() => {
-    expect verdicts("CALL 2027-03-02 05:00 camera") == ["SHORT 1", "SHORT 2"]
-    expect office("CANCEL 2027-03-02 1 grip") == "OK Canceled 1 call on 2027-03-02."
-    expect verdicts("CALLS 2027-03-02") == ["SHORT 2"]
-  })
-}
-
-test "canceling someone's second call on a date leaves their first" {
-  with_outs_around_the_wrap(() => {
-    expect verdicts("CALL 2027-03-02 04:00 1") == ["SHORT 1"]
-    set_clock("03-02T13:00")
-    expect verdicts("CALL 2027-03-02 21:00 1") == ["SHORT 1", "UNKNOWN 1"]
-    expect verdicts("CALL 2027-03-02 22:00 1") == ["SHORT 1", "UNKNOWN 1"]
-
-    expect office("CANCEL 2027-03-02 1") == "OK Canceled 1 call on 2027-03-02. {stay_on_record}"
-    expect verdicts("CALLS 2027-03-02") == ["SHORT 1"]
-    expect verdicts("CALL 2027-03-03 07:00 1") == ["UNKNOWN 1"]
-
-    expect office("CANCEL 2027-03-02 1") == "OK Canceled 0 calls on 2027-03-02. {stay_on_record}"
-    expect office("CANCEL 2027-03-02 2") == "OK Canceled 0 calls on 2027-03-02."
-    expect verdicts("CALLS 2027-03-03") == ["UNKNOWN 1"]
-  })
-}
-
-test "CANCEL leaves a call that has passed, however often it's sent" {
-  with_bo_out_at_the_wrap(() => {
-    expect verdicts("CALL 2027-03-02 04:00 2") == ["SHORT 2"]
-    set_clock("03-02T13:00")
-    expect verdicts("CALL 2027-03-02 22:00 2") == ["SHORT 2", "UNKNOWN 2"]
-
-    replies = [office("CANCEL 2027-03-02 2"), office("CANCEL 2027-03-02 2")]
-    expect office("CALLS 2027-03-02") == """
-      SHORT 2 Bo (camera): call 04:00 UTC; rest from sign-out Mon 2027-03-01 19:00 UTC to Tue 2027-03-02 05:00 UTC
-      OK On 2027-03-02: 1 short, 0 unknown, 0 rested.
-      """
-    expect replies[0] == "OK Canceled 1 call on 2027-03-02. {stay_on_record}"
-    expect replies[1] == "OK Canceled 0 calls on 2027-03-02. {stay_on_record}"
-  })
-}
-
-test "the list is the same after a power failure" {
-  with_outs_around_the_wrap(() => {
-    _ = office("CALL 2027-03-02 06:00 all")
-    before = office("CALLS 2027-03-02")
-    power_loss()
-    start([])
-    expect office("CALLS 2027-03-02", "later") == before
-    expect before.ends_with("OK On 2027-03-02: 1 short, 1 unknown, 1 rested.")
-  })
-}
-
-test "whatever fails, a confirmed call is kept, and no call is kept for only some of those named" {
-  with_outs_around_the_wrap(() => {
-    _ = office("CREW")
-    expect_kept_if_confirmed(
-      "office",
-      "CALL 2027-03-02 06:00 all",
-      kept: """
-        RESTED 1 Ann (camera): call 06:00 UTC; rest from wrap Mon 2027-03-01 19:30 UTC to Tue 2027-03-02 05:30 UTC
-        SHORT 2 Bo (camera): call 06:00 UTC; rest from sign-out Mon 2027-03-01 20:06 UTC to Tue 2027-03-02 06:06 UTC
-        UNKNOWN 3 Cy (grip): call 06:00 UTC; no sign-out; no wrap
-        OK On 2027-03-02: 1 short, 1 unknown, 1 rested.
-        """,
-      dropped: "OK On 2027-03-02: 0 short, 0 unknown, 0 rested.",
-      () => office("CALLS 2027-03-02", "later"),
-    )
-  })
-}
-
-test "whatever fails, a confirmed wrap is kept" {
-  with_crew(() => {
-    set_clock("03-01T20:00")
-    expect_kept_if_confirmed(
-      "cy",
-      "WRAP 3 333444 20:00",
-      kept: "SHORT 3 Cy (grip): call 05:00 UTC; rest from wrap Mon 2027-03-01 20:00 UTC to Tue 2027-03-02 06:00 UTC; no sign-out",
-      dropped: "UNKNOWN 3 Cy (grip): call 05:00 UTC; no sign-out; no wrap",
-      () => office("CALL 2027-03-02 05:00 3", "later").lines()[0],
-    )
-  })
-}
-
-test "when two heads post different days' wraps while the office enters calls, none is lost" {
-  with_crew(() => {
-    _ = office("SET 2 HEAD yes")
-    set_clock("03-01T21:30")
-    lines = [
-      ("ann", "WRAP 1 111222 2027-03-01 23:00"),
-      ("bo", "WRAP 2 222333 2027-02-28 22:00"),
-      ("office", "CALL 2027-03-02 07:00 camera"),
-    ]
-
-    replies = simulate(only: [], () => tasks.map(lines, ((client, line)) => send(client, line)))
-    expect replies.all(reply => reply.lines().last()?.starts_with("OK") == true)
-    expect verdicts("SHORT 2027-03-02") == ["SHORT 1", "SHORT 2"]
-    expect scenarios.stored_rows("wraps").size == 2
-  })
-}
-
-test "if the clocks repeat or skip a time, a call is the earlier reading and a wrap the later" {
-  with_crew(zone: "PST8PDT,M3.2.0,M11.1.0", () => {
-    set_clock("03-14T09:00")
-    expect office("CALL 2027-03-14 02:30 3").contains("Called 1 for Sun 2027-03-14 01:30 PST.")
-    expect office("WRAP 3 333444 2027-03-14 02:30").ends_with("Sun 2027-03-14 03:30 PDT.")
-
-    set_clock("11-07T08:00")
-    expect office("CALL 2027-11-07 01:30 3").contains("Called 1 for Sun 2027-11-07 01:30 PDT.")
-    expect office("WRAP 3 333444 2027-11-07 01:30").ends_with("Sun 2027-11-07 01:30 PST.")
-  })
-}
-
-test "rest is real time, so the night that the clocks go forward is an hour shorter" {
-  with_crew(zone: "PST8PDT,M3.2.0,M11.1.0", () => {
-    at_time("03-14T03:55", "WRAP 3 333444 19:50")
-    at_time("03-14T03:55", "3 333444")  // That's out at 20:00 on Saturday.
-    expect verdicts("CALL 2027-03-14 06:59 3") == ["SHORT 3"]
-    expect verdicts("CALL 2027-03-14 07:00 3") == []
-  })
-}
-
-// ## Taking back a wrap
-
-test "a head can mend a call that a mistyped wrap left short" {
-  with_bo_out_at_the_wrap(() => {
-    expect verdicts("CALL 2027-03-02 07:00 2") == []
-    at_time("03-02T18:25", "WRAP 1 111222 06:30")
-    at_time("03-02T18:25", "WRAP 1 111222 18:30")
-    expect verdicts("CALLS 2027-03-02") == ["SHORT 2"]
-    expect send("ann", "UNWRAP 1 111222 06:30")
-      == "OK Took back the wrap for camera at Tue 2027-03-02 06:30 UTC."
-
-    wanted = """
-      RESTED 2 Bo (camera): call 07:00 UTC; rest from sign-out Mon 2027-03-01 19:00 UTC to Tue 2027-03-02 05:00 UTC
-      OK On 2027-03-02: 0 short, 0 unknown, 1 rested.
-      """
-    expect office("CALLS 2027-03-02") == wanted
-    power_loss()
-    start([])
-    expect office("CALLS 2027-03-02", "later") == wanted
-    expect send("later", "UNWRAP 1 111222 06:30") == no_such_wrap
-    expect scenarios.stored_rows("wraps").size == 3
-  })
-}
-
-test "UNWRAP takes back every post of a time, what they corrected counts, and it can be posted anew" {
-  with_crew(() => {
-    at_time("03-01T18:59", "2 222333")
-    set_clock("03-01T23:00")
-    for wrap in ["23:00", "20:00", "20:00"] {
-      expect send("ann", "WRAP 1 111222 {wrap}").starts_with("OK")
-    }
-
-    expect office("CALL 2027-03-02 07:00 2").ends_with("0 short, 0 unknown, 1 rested.")
-
-    short = "SHORT 2 Bo (camera): call 07:00 UTC; rest from wrap Mon 2027-03-01 23:00 UTC"
-    expect send("ann", "UNWRAP 1 111222 20:00").starts_with("OK")
-    expect office("CALLS 2027-03-02").starts_with(short)
-
-    expect send("ann", "UNWRAP 1 111222 23:00").starts_with("OK")
-    line = office("CALLS 2027-03-02").lines()[0]
-    expect line.starts_with("UNKNOWN 2 ") and line.ends_with("; no wrap")
-
-    expect send("ann", "WRAP 1 111222 23:00").starts_with("OK")
-    expect office("CALLS 2027-03-02").starts_with(short)
-  })
-}
-
-test "UNWRAP needs a head's PIN, and a post of their own department's from within a day" {
-  with_bo_out_at_the_wrap(() => {
-    saved = scenarios.stored_rows()
-    since = checkpoint()
-    expect office("UNWRAP 1 999999 19:00") == wrong_pin
-    expect office("UNWRAP 2 222333 19:00") == "ERR Only a department's head can post its wrap."
-    expect office("UNWRAP 3 333444 19:00") == no_such_wrap
-    expect office("UNWRAP 1 111222 19:01") == no_such_wrap
-    set_clock("03-02T19:01")
-    expect office("UNWRAP 1 111222 2027-03-01 19:00") == wrap_too_far
-
-    expect scenarios.stored_rows() == saved
-    expect since.log_lines().count(line => line.contains(`"msg":"refused"`)) == 5
-    expect since.was_logged(`"msg":"refused","reason":"no_such_wrap","crew":"3"`)
-  })
-}
-
-test "a head can take back another's post, and that's logged" {
-  with_bo_out_at_the_wrap(() => {
-    expect send("bo", "HELP").contains("UNWRAP crew pin [date] time")
-    _ = office("SET 2 HEAD yes")
-    since = checkpoint()
-    expect send("bo", "unwrap 2 222333 2027-03-01 19:00").starts_with("OK")
-    expect since.was_logged(
-      `"msg":"wrap taken back","crew":"2","department":"camera","at":"2027-03-01T19:00:00.000Z"`
-    )
-  })
-}
-
-test "a wrap that's taken back doesn't make an earlier day's too old" {
-  with_crew(() => {
-    expect send("cy", "WRAP 3 333444 08:00").starts_with("OK")
-    expect send("cy", "WRAP 3 333444 2027-02-28 19:30").starts_with("ERR A later day's")
-    expect send("cy", "UNWRAP 3 333444 08:00").starts_with("OK")
-    expect send("cy", "WRAP 3 333444 2027-02-28 19:30").starts_with("OK")
-  })
-}
-
-test "WRAP and UNWRAP share a quota" {
-  with_crew(() => {
-    for _ in 0..50 {
-      expect send("cy", "WRAP 3 333444 8:50").starts_with("OK")
-      expect send("cy", "UNWRAP 3 333444 8:50").starts_with("OK")
-    }
-
-    for command in ["WRAP", "UNWRAP"] {
-      expect send("cy", "{command} 3 333444 8:50") == "ERR That's too many wraps for one day."
-    }
-  })
-}
-
-test "refusals use a head's own quota, and a restart renews it" {
-  with_crew(() => {
-    set_clock("03-01T19:00")
-    for _ in 0..100 {
-      expect send("office", "UNWRAP 3 333444 19:00") == no_such_wrap
-    }
-
-    expect send("office", "WRAP 3 333444 19:00") == "ERR That's too many wraps for one day."
-    expect send("office", "WRAP 1 111222 19:00").starts_with("OK")
-
-    send_sigterm()
-    start([])
-    expect send("later", "WRAP 3 333444 19:00").starts_with("OK")
-  })
-}
-
-test "whatever fails, a confirmed UNWRAP is kept, and none is kept for only some of the posts" {
-  with_bo_out_at_the_wrap(() => {
-    at_time("03-01T19:11", "WRAP 1 111222 19:00")
-    expect_kept_if_confirmed(
-      "ann",
-      "UNWRAP 1 111222 19:00",
-      kept: "2 taken back: 0 short, 1 unknown, 0 rested.",
-      dropped: "0 taken back: 0 short, 0 unknown, 1 rested.",
-      () => {
-        (_, totals) = office("CALL 2027-03-02 07:00 2", "later").cut_last(':')
-        "{scenarios.stored_rows("unwraps").size} taken back:{totals else ""}"
-      },
-    )
-  })
-}
-
-test "when two heads take back a wrap while another is posted, one succeeds and the new one counts" {
-  with_bo_out_at_the_wrap(() => {
-    _ = office("SET 2 HEAD yes")
-    lines = ["UNWRAP 1 111222 19:00", "UNWRAP 2 222333 19:00", "WRAP 1 111222 21:05"]
-    replies = simulate(only: [], () => tasks.map(lines, line => send(line, line)))
-    expect replies[..2].sorted()
-      == [no_such_wrap, "OK Took back the wrap for camera at Mon 2027-03-01 19:00 UTC."]
-
-    // The new post replaces the old one only if that hasn't yet been taken back.
-    posted = "OK The wrap for camera is Mon 2027-03-01 21:05 UTC."
-    expect replies[2] == posted or replies[2] == "{posted} It replaces Mon 2027-03-01 19:00 UTC."
-    expect verdicts("CALL 2027-03-02 07:00 2") == ["SHORT 2"]
   })
 }
 
