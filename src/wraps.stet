@@ -6,6 +6,12 @@ pub data Post { number: Int, at: Moment, posted_at: Moment }
 // Two wraps that are further apart than this are taken to end different days.
 const same_day = 12h
 
+// A wrap is a record and not a forecast, so it can't be posted for further ahead than this.
+pub const max_ahead = 2h
+
+// How far from now a wrap can be, either way, as it's posted or taken back.
+pub const max_distance = 24h
+
 // A wrap belongs before a call if it happened by then, or was posted by then.
 fn Post.is_before(self, call: Moment) -> Bool { @at <= call or @posted_at <= call }
 

@@ -53,8 +53,8 @@ pub fn State.post_wrap(edit self, signer: RightPin, at: Moment, now: Moment) -> 
   }
 
   department = @department_headed_by(signer)
-  if at - now > 2h { fail Refusal.wrap_ahead }
-  if now - at > 24h { fail Refusal.wrap_too_far }
+  if at - now > wraps.max_ahead { fail Refusal.wrap_ahead }
+  if now - at > wraps.max_distance { fail Refusal.wrap_too_far }
 
   // A head who posts a wrap for a day before one that has ended has probably mistyped it.
   posts = @posts(department)
@@ -96,7 +96,7 @@ pub fn State.take_back_wrap(edit self, signer: RightPin, at: Moment, now: Moment
   }
 
   department = @department_headed_by(signer)
-  if (at - now).abs() > 24h { fail Refusal.wrap_too_far }
+  if (at - now).abs() > wraps.max_distance { fail Refusal.wrap_too_far }
 
   posts = @posts(department).filter(post => post.at == at)
   if posts.is_empty() { fail Refusal.no_such_wrap }
