@@ -41,17 +41,8 @@ pub fn State.set_calls(
   selection: Selection,
   now: Moment,
 ) -> Int {
-  // **Entering calls never erases one that has passed.**
-  claim every number: CrewNumber {
-    every day: Date {
-      every time: Moment {
-        if time < now and (old self).has_call(number, day, time) { @has_call(number, day, time) }
-      }
-    }
-  }
-
   // **Everyone active who is named gets the call, in place of any to come on that date, and no
-  // other call changes.**
+  // other call changes.** So one that has passed is never erased.
   claim every number: CrewNumber {
     every day: Date {
       is_called = succeeds and day == date and @names(selection, number) and @is_active(number)
