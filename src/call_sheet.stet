@@ -611,7 +611,7 @@ pub proof fn moves_change_no_verdict(
   entry: Entry,
   later: Entry,
 ) {
-  require moved.differs_only_in_members(state)
+  require moved.differs_only_in_members_and_histories(state)
   require later.is_for(entry.number, entry.turnaround().call)
   require moved.keeps_minimum(state, entry.number, entry.turnaround().call)
   require every it in [entry.turnaround(), entry.with_unsettled_outs] {
@@ -642,7 +642,7 @@ pub proof fn new_minimums_change_no_passed_call(
   entry: Entry,
   later: Entry,
 ) {
-  require changed.differs_only_in_members(state)
+  require changed.differs_only_in_members_and_histories(state)
   require later.is_for(entry.number, entry.turnaround().call)
   require changed.keeps_minimum(state, entry.number, entry.turnaround().call)
   require later.member.department == entry.member.department

@@ -65,7 +65,7 @@ pub fn State.enter_fix(
   // person was in at the time given.
   claim if succeeds {
     @members.row(number) is not none and any given in readings {
-      given.is_in_reach(now) and @is_placed(number, given, result.fix.change)
+      given.is_in_reach(now) and @only_adds_department_to_out(number, given, result.fix.change)
     }
   }
 
@@ -95,7 +95,7 @@ pub fn State.enter_fix(
   next = FixNumber.of(@fixes.size() + 1) else fail Refusal.too_many_fixes
   fix = Fix {
     crew: number,
-    change: @with_department(number, member, given),
+    change: @add_department_to_out(number, member, given),
     entered_at: now,
     reason,
   }
@@ -104,9 +104,9 @@ pub fn State.enter_fix(
   FixEntry { number: next, fix, member }
 }
 
-// Only an OUT keeps a department.
-fn State.with_department(self, number: CrewNumber, member: Member, given: Change) -> Change {
-  claim if @members.row(number) == member { @is_placed(number, given, result) }
+// An OUT gets the department that the person was in at its time. Other changes have none.
+fn State.add_department_to_out(self, number: CrewNumber, member: Member, given: Change) -> Change {
+  claim if @members.row(number) == member { @only_adds_department_to_out(number, given, result) }
 
   :out(record) = given else return given
   department = history.value_at(@former_departments, number, record.signed_at, member.department)
@@ -226,7 +226,12 @@ pub spec fn State.has_just_these_changes(
 }
 
 // Whether `saved` is the change that was given, with the department of its time if it's an OUT.
-spec fn State.is_placed(self, number: CrewNumber, given: Change, saved: Change) -> Bool {
+spec fn State.only_adds_department_to_out(
+  self,
+  number: CrewNumber,
+  given: Change,
+  saved: Change,
+) -> Bool {
   :out(typed) = given else return saved == given
   saved is :out(record)
     and record.signed_at == typed.signed_at
@@ -269,8 +274,8 @@ pub proof fn later_moves_change_no_out(
   saved_later: Change,
 ) {
   require moved.keeps_department(state, number, typed.signed_at)
-  require state.is_placed(number, :out(typed), saved)
-  require moved.is_placed(number, :out(typed), saved_later)
+  require state.only_adds_department_to_out(number, :out(typed), saved)
+  require moved.only_adds_department_to_out(number, :out(typed), saved_later)
 
   claim saved_later == saved
 }

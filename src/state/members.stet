@@ -49,7 +49,7 @@ pub fn State.set_detail(edit self, number: CrewNumber, detail: Detail, now: Mome
       and @members.differs_only_at(old @members, number)
   }
 
-  claim @differs_only_in_members(old self)
+  claim @differs_only_in_members_and_histories(old self)
 
   var member = @member(number)
   match detail {
@@ -127,7 +127,7 @@ spec fn State.keeps_department(self, before: State, number: CrewNumber, at: Mome
   }
 }
 
-pub spec fn State.differs_only_in_members(self, other: State) -> Bool {
+pub spec fn State.differs_only_in_members_and_histories(self, other: State) -> Bool {
   identical(self, State {
     ..other,
     members: @members,
