@@ -1,7 +1,7 @@
 // Sets each call on a date beside the records that the person's rest counts from.
 import time { Date }
 import ./crew { CrewNumber, Department, Member }
-import ./fixes { Answer, FixNumber, View }
+import ./fixes { FixNumber, Step, View }
 import ./history
 import ./out_times { SignOut }
 import ./rest { MinimumRest, Turnaround }
@@ -761,14 +761,14 @@ pub proof fn disputes_change_no_verdict(
   state: State,
   disputed: State,
   n: FixNumber,
-  answer: Answer,
+  answer: Step,
   date: Date,
   entry: Entry,
   later: Entry,
 ) {
   require state.fixes.row(n) is some(fix) and fix.answer is none and fix.withdrawn_at is none
   require answer.outcome is :disputed
-  require disputed.has_closed(state, n, answer)
+  require disputed.has_first_step(state, n, answer)
   require later.is_for(entry.number, entry.turnaround().call)
 
   claim if entries(state, date) returns sheet and entries(disputed, date) returns new_sheet {

@@ -3,6 +3,7 @@ import logging
 import ./crew { CrewNumber, Member }
 import ./out_times { SignOut }
 import ./pins
+import ./refusal { Refusal }
 
 // A longer number might be someone's PIN, so it couldn't be shown.
 pub type FixNumber = Int where 1 <= it <= 99_999
@@ -28,19 +29,22 @@ fn is_reason(text: Str) -> Bool {
 
 pub type Outcome = agreed | disputed | withdrawn
 
-pub data Answer {
+// Something that's done to a fix once it's entered: the person's answer, or the office's
+// withdrawal.
+pub data Step {
   outcome: Outcome,
   at: Moment,
   reason: Reason? = none,  // the person's, for a dispute
 }
 
+// `answer` and `withdrawn_at` are how its steps are saved. To read them, use `status` or `steps`.
 pub data Fix {
   crew: CrewNumber,
   change: Change,
   entered_at: Moment,
-  answer: Answer? = none,        // none while it's waiting
+  answer: Step? = none,          // its first step, even if that's a withdrawal
   reason: Reason? = none,        // the office's
-  withdrawn_at: Moment? = none,  // for an OUT that was withdrawn after it was disputed
+  withdrawn_at: Moment? = none,  // its second step, which can only be a withdrawal
 }
 
 // A fix, with all that its line shows.
@@ -69,23 +73,8 @@ pub fn Change.is_in_reach(self, now: Moment) -> Bool {
   @at() < now and now - @at() <= max_age
 }
 
-pub fn Fix.is_waiting(self) -> Bool { @answer is none }
-
-// A disputed OUT goes on warning until it's withdrawn, since they may have left later still.
-pub fn Fix.is_in_dispute(self) -> Bool {
-  @change is :out(_) and @answer?.outcome == :disputed and @withdrawn_at is none
-}
-
-// Whether the office can still withdraw it.
-pub fn Fix.is_unsettled(self) -> Bool { @is_waiting() or @is_in_dispute() }
-
-// Two OUTs are the same fix if they round to the same time.
-pub fn Fix.is_waiting_for(self, change: Change) -> Bool {
-  @is_waiting() and @change.kind() == change.kind() and @change.at() == change.at()
-}
-
 pub spec fn Fix.without_reasons(self) -> Fix {
-  Fix { ..self, reason: none, answer: @answer.map(answer => Answer { ..answer, reason: none }) }
+  Fix { ..self, reason: none, answer: @answer.map(answer => Step { ..answer, reason: none }) }
 }
 
 pub fn FixEntry.log(self, event: LogLine, reason: Reason? = none) {
@@ -99,6 +88,65 @@ pub fn FixEntry.log(self, event: LogLine, reason: Reason? = none) {
   logging.info(event, fields)
 }
 
+// ## Where a fix stands
+
+// A fix starts out waiting, and these are all the steps that it can take:
+//
+//   waiting       AGREE     agreed
+//   waiting       DISPUTE   disputed_out if it's an OUT, and otherwise disputed_for_good
+//   waiting       WITHDRAW  withdrawn
+//   disputed_out  WITHDRAW  withdrawn
+pub type Status =
+  | waiting
+  | agreed
+  | disputed_out       // It goes on warning, since they may have left later still.
+  | disputed_for_good  // It's a STRIKE or an ABSENT, and counts for nothing.
+  | withdrawn
+
+pub fn Fix.status(self) -> Status {
+  first = @answer else return :waiting
+  match first.outcome {
+    :agreed => :agreed
+    :withdrawn => :withdrawn
+    :disputed if @withdrawn_at is not none => :withdrawn
+    :disputed if @change is :out(_) => :disputed_out
+    :disputed => :disputed_for_good
+  }
+}
+
+// Returns the steps that it has taken, in order.
+pub fn Fix.steps(self) -> List<Step> {
+  first = @answer else return []
+  at = @withdrawn_at else return [first]
+  [first, Step { outcome: :withdrawn, at }]
+}
+
+pub fn Fix.take_step(edit self, step: Step) {
+  match @status() {
+    :waiting => @answer = step
+    :disputed_out if step.outcome is :withdrawn => @withdrawn_at = step.at
+    :disputed_out | :agreed | :disputed_for_good | :withdrawn => fail Refusal.fix_not_waiting
+  }
+}
+
+// Whether a fix may be saved in place of `earlier`, which is none if it's new. The store checks
+// `take_step` by this, so the two share no code but `status`.
+pub fn Fix.may_replace(self, earlier: Fix?) -> Bool {
+  was = earlier else return @answer is none and @withdrawn_at is none
+  if was.status() is :disputed_out { return was == Fix { ..self, withdrawn_at: none } }
+  was == Fix { ..self, answer: none }
+}
+
+pub fn Fix.is_waiting(self) -> Bool { @status() is :waiting }
+
+// Whether the office can still withdraw it.
+pub fn Fix.is_unsettled(self) -> Bool { @status() is :waiting | :disputed_out }
+
+// Two OUTs are the same fix if they round to the same time.
+pub fn Fix.is_waiting_for(self, change: Change) -> Bool {
+  @is_waiting() and @change.kind() == change.kind() and @change.at() == change.at()
+}
+
 // ## What fixes amount to
 
 // Which of someone's fixes are counted.
@@ -108,11 +156,11 @@ pub type View = unfixed | agreed | with_waiting_outs | with_unsettled_outs
 pub type Changes = List<(FixNumber, Change)>
 
 pub fn Fix.counts_in(self, view: View) -> Bool {
-  match view {
-    :unfixed => false
-    :agreed => @answer?.outcome == :agreed
-    :with_waiting_outs => @answer?.outcome == :agreed or (@is_waiting() and @change is :out(_))
-    :with_unsettled_outs => @answer?.outcome == :agreed or (@is_unsettled() and @change is :out(_))
+  match @status() {
+    :agreed => view is not :unfixed
+    :waiting => @change is :out(_) and view is :with_waiting_outs | :with_unsettled_outs
+    :disputed_out => view is :with_unsettled_outs
+    :disputed_for_good | :withdrawn => false
   }
 }
 

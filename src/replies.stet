@@ -3,7 +3,7 @@ import time { Date }
 import zone { Zone }
 import ./call_sheet { Entry }
 import ./crew { CrewNumber, Member }
-import ./fixes { FixEntry, OutTime, Reason }
+import ./fixes { Fix, FixEntry, OutTime, Reason }
 import ./local_time
 import ./rest { Turnaround, Verdict }
 
@@ -137,14 +137,16 @@ pub fn fix_line(entry: FixEntry, time_zone: Zone) -> Text {
     entered == "entered {local_time.show(time_zone, fix.entered_at)} \"{reason}\""
   }
 
-  var status = match fix.answer {
-    some(answer) =>
-      "{answer.outcome.name} {local_time.show(time_zone, answer.at)}{quoted(answer.reason)}"
-    none => "waiting"
-  }
+  "FIX {entry.number} for {who(fix.crew, entry.member)}: {what}; {entered}; {progress(fix, time_zone)}"
+}
 
-  if fix.withdrawn_at is some(at) { status += "; withdrawn {local_time.show(time_zone, at)}" }
-  "FIX {entry.number} for {who(fix.crew, entry.member)}: {what}; {entered}; {status}"
+fn progress(fix: Fix, time_zone: Zone) -> Text {
+  if fix.is_waiting() { return "waiting" }
+  fix.steps()
+    .map(step => {
+      "{step.outcome.name} {local_time.show(time_zone, step.at)}{quoted(step.reason)}"
+    })
+    .join("; ")
 }
 
 fn quoted(reason: Reason?) -> Text {

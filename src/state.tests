@@ -99,7 +99,7 @@ fn left_at(at: Moment) -> Change { :out(SignOut(at, 0)) }
 
 fn fix_with(outcome: fixes.Outcome?) -> Fix {
   reason: Reason? = if outcome == :disputed { "went back" } else { none }
-  answer = outcome.map(it => fixes.Answer { outcome: it, at: hour(0), reason })
+  answer = outcome.map(it => fixes.Step { outcome: it, at: hour(0), reason })
   Fix {
     crew: 1,
     change: left_at(hour(-2)),
@@ -138,7 +138,7 @@ test "a saved reason can't be changed or removed" {
   expect not is_allowed(state => state.fixes.put(1, Fix { ..fix_with(none), reason }))
   expect not is_allowed(state => state.fixes.put(1, Fix { ..fix_with(:agreed), reason }))
   expect not is_allowed(state => {
-    answer = Answer { outcome: :disputed, at: hour(0), reason }
+    answer = Step { outcome: :disputed, at: hour(0), reason }
     state.fixes.put(2, Fix { ..fix_with(none), answer })
   })
 }

@@ -150,12 +150,12 @@ pub fn State.answer_fix(
       and fix.answer is none)
   claim if succeeds {
     outcome: Outcome = if agrees { :agreed } else { :disputed }
-    @has_closed(old self, number, Answer { outcome, at: now, reason })
+    @has_first_step(old self, number, Step { outcome, at: now, reason })
   }
 
   _ = @pin_holder(signer)
   if @fixes.get(number)?.crew != signer.number { fail Refusal.no_such_fix }
-  @close_fix(number, Answer { outcome: if agrees { :agreed } else { :disputed }, at: now, reason })
+  @take_step(number, Step { outcome: if agrees { :agreed } else { :disputed }, at: now, reason })
 }
 
 pub fn State.withdraw_fix(edit self, number: FixNumber, now: Moment) -> FixEntry {
@@ -171,26 +171,18 @@ pub fn State.withdraw_fix(edit self, number: FixNumber, now: Moment) -> FixEntry
   // A disputed one keeps its dispute.
   claim if succeeds and was is some(fix) {
     if fix.answer is none {
-      @has_closed(old self, number, Answer { outcome: :withdrawn, at: now })
+      @has_first_step(old self, number, Step { outcome: :withdrawn, at: now })
     } else {
       @has_put_fix(old self, number, Fix { ..fix, withdrawn_at: now })
     }
   }
 
-  if @fixes.get(number) is some(fix) and fix.is_in_dispute() {
-    return @put_fix(number, Fix { ..fix, withdrawn_at: now })
-  }
-
-  @close_fix(number, Answer { outcome: :withdrawn, at: now })
+  @take_step(number, Step { outcome: :withdrawn, at: now })
 }
 
-fn State.close_fix(edit self, number: FixNumber, answer: Answer) -> FixEntry {
-  fix = @fixes.get(number) else fail Refusal.no_such_fix
-  if not fix.is_waiting() { fail Refusal.fix_not_waiting }
-  @put_fix(number, Fix { ..fix, answer })
-}
-
-fn State.put_fix(edit self, number: FixNumber, fix: Fix) -> FixEntry {
+fn State.take_step(edit self, number: FixNumber, step: Step) -> FixEntry {
+  var fix = @fixes.get(number) else fail Refusal.no_such_fix
+  fix.take_step(step)
   @fixes.put(number, fix)
   @fix_entry(number, fix)
 }
@@ -240,9 +232,10 @@ spec fn State.only_adds_department_to_out(
     and @has_department_at(number, typed.signed_at, department)
 }
 
-// Whether all that has changed since `before` is that this fix has this answer.
-pub spec fn State.has_closed(self, before: State, number: FixNumber, answer: Answer) -> Bool {
-  before.fixes.row(number) is some(fix) and @has_put_fix(before, number, Fix { ..fix, answer })
+// Whether all that has changed since `before` is that this fix has this as its first step.
+pub spec fn State.has_first_step(self, before: State, number: FixNumber, step: Step) -> Bool {
+  before.fixes.row(number) is some(fix)
+    and @has_put_fix(before, number, Fix { ..fix, answer: step })
 }
 
 spec fn State.has_put_fix(self, before: State, number: FixNumber, fix: Fix) -> Bool {

@@ -104,10 +104,5 @@ fn passed_calls_stay(before: State, after: State, now: Moment) -> Bool {
 }
 
 fn fixes_stay(before: State, after: State) -> Bool {
-  after.fixes.all_changes(before.fixes, (_, was, row) => {
-    fix = row else return false
-    earlier = was else return fix.is_waiting() and fix.withdrawn_at is none
-    if earlier.is_in_dispute() { return earlier == Fix { ..fix, withdrawn_at: none } }
-    earlier == Fix { ..fix, answer: none }
-  })
+  after.fixes.all_changes(before.fixes, (_, was, row) => row is some(fix) and fix.may_replace(was))
 }
