@@ -201,7 +201,8 @@ fn last_sign_out(state: State, number: CrewNumber, view: View, call: Moment) -> 
     :out(record) = change else continue
     if record.signed_at > call { continue }
     if last is some(it)
-        and (it.out_at > record.out_at or (it.out_at == record.out_at and (source else 0) < n)) {
+        and (it.out_at > record.out_at
+          or (it.out_at == record.out_at and fixes.comes_after(n, source))) {
       continue
     }
 

@@ -149,8 +149,13 @@ pub fn Fix.is_waiting_for(self, change: Change) -> Bool {
 
 // ## What fixes amount to
 
-// Which of someone's fixes are counted.
-pub type View = unfixed | agreed | with_waiting_outs | with_unsettled_outs
+// Which of someone's fixes are counted. A call is judged in each view, and each counts all that the
+// one before it does.
+pub type View =
+  | unfixed              // None, to tell whether the agreed ones change a line.
+  | agreed               // The agreed ones, which make the record. It's what is usually listed.
+  | with_waiting_outs    // Waiting OUTs too, to tell whether a warning needs the disputed ones.
+  | with_unsettled_outs  // Disputed OUTs too. It's listed as a warning, if it leaves them short.
 
 // The changes that one person's fixes make in some view, each with its fix's number.
 pub type Changes = List<(FixNumber, Change)>
@@ -164,13 +169,24 @@ pub fn Fix.counts_in(self, view: View) -> Bool {
   }
 }
 
-// Returns the first strike of an out time. `source` is the OUT that entered it, or none for the
-// person's own sign-out. A strike doesn't cover a later OUT, which enters that time anew.
+// Whether fix `number` comes after an out time. `source` is the OUT that entered that time, or none
+// for the person's own sign-out. Their own comes before every fix, even one that was saved first.
+// It's their own word, so no OUT for the same time displaces it, and it can't be entered anew, so
+// any strike of that time means it.
+pub fn comes_after(number: FixNumber, source: FixNumber?) -> Bool {
+  number > (source else return true)
+}
+
+// Returns the first strike of an out time. A strike doesn't cover a later OUT, which enters that
+// time anew.
 pub fn struck_by(changes: Changes, at: Moment, source: FixNumber?) -> FixNumber? {
+  // Fixes are numbered from 1, so in claims and specs, 0 puts their own sign-out first.
   claim (result is not none)
     == any n: FixNumber { n > (source else 0) and changes.has((n, :strike(at))) }
 
-  changes.first_where(((number, change)) => number > (source else 0) and change == :strike(at))?.0
+  changes.first_where(
+    ((number, change)) => comes_after(number, source) and change == :strike(at)
+  )?.0
 }
 
 pub fn is_absent(changes: Changes, call: Moment) -> Bool {

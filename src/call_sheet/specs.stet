@@ -179,6 +179,8 @@ spec fn is_last_from(
     }
 }
 
+// A later out time wins, and then the earlier source. Here and below, 0 stands for the person's own
+// sign-out, which comes before fix 1.
 spec fn outranks(at: Moment, source: FixNumber?, other_at: Moment, other: FixNumber?) -> Bool {
   at > other_at or (at == other_at and (source else 0) < (other else 0))
 }
