@@ -31,17 +31,24 @@ pub fn Entry.turnaround(self) -> read Turnaround {
   if @has_warning() { @with_unsettled_outs } else { @agreed }
 }
 
+// What a call's line says about the person's fixes, apart from an absence.
+pub type FixNote =
+  | fixed     // The agreed fixes change the line.
+  | waiting   // It's a warning, which the waiting OUTs alone would give.
+  | disputed  // It's a warning, which needs the disputed OUTs too.
+
+pub fn Entry.fix_note(self) -> FixNote? {
+  if @has_warning() {
+    return if @with_unsettled_outs.reads_like(@with_waiting_outs) { :waiting } else { :disputed }
+  }
+
+  if @agreed.reads_like(@unfixed) { none } else { :fixed }
+}
+
 // An OUT that's waiting or disputed only warns.
-pub fn Entry.has_warning(self) -> Bool {
+fn Entry.has_warning(self) -> Bool {
   @with_unsettled_outs.verdict() is :short and not @with_unsettled_outs.reads_like(@agreed)
 }
-
-// Whether the waiting OUTs alone would give another line.
-pub fn Entry.needs_disputed_outs(self) -> Bool {
-  not @with_unsettled_outs.reads_like(@with_waiting_outs)
-}
-
-pub fn Entry.is_fixed(self) -> Bool { not @agreed.reads_like(@unfixed) }
 
 type PostsByDepartment = Map<Department, List<Post>>
 

@@ -84,17 +84,17 @@ fn call_line(entry: Entry, time_zone: Zone) -> Text {
 }
 
 fn fix_notes(entry: Entry) -> Text {
-  var notes = ""
-  if entry.has_warning() {
-    notes += if entry.needs_disputed_outs() { "; fix disputed" } else { "; fix waiting" }
-  } else if entry.is_fixed() {
-    notes += "; fixed"
+  note = match entry.fix_note() {
+    some(:fixed) => "; fixed"
+    some(:waiting) => "; fix waiting"
+    some(:disputed) => "; fix disputed"
+    none => ""
   }
 
-  if entry.is_absent { notes += "; absent" }
-  notes
+  if entry.is_absent { "{note}; absent" } else { note }
 }
 
+// `Turnaround.reads_like` has to compare just what this shows, so change the two together.
 fn explain(turnaround: Turnaround, time_zone: Zone) -> Text {
   var text = "call {local_time.show_without_date(time_zone, turnaround.call)}"
   if turnaround.rest_start() is some(start) and turnaround.rest_end() is some(end) {
@@ -182,4 +182,12 @@ pub proof fn present_minimum_changes_no_call_line(entry: Entry, other: Entry, ti
   require other.member == Member { ..entry.member, minimum_rest: other.member.minimum_rest }
 
   claim call_line(entry, time_zone) == call_line(other, time_zone)
+}
+
+// Two versions of a call that `reads_like` takes for the same are shown the same. That it tells
+// apart only those that are shown differently is tested, against the plain model.
+pub proof fn alike_calls_are_explained_alike(one: Turnaround, other: Turnaround, time_zone: Zone) {
+  require one.call == other.call, one.minimum == other.minimum, one.reads_like(other)
+
+  claim explain(one, time_zone) == explain(other, time_zone)
 }

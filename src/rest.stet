@@ -83,7 +83,9 @@ pub fn Turnaround.verdict(self) -> Verdict {
   if @lacks_sign_out() or @lacks_wrap() { :unknown } else { :rested }
 }
 
-// Whether two versions of one call have the same verdict, rest and missing records.
+// Whether two versions of one call would have the same line, which decides the line's note about
+// fixes. So it has to compare the verdict and just what `replies.explain` shows. The call's time
+// and minimum are the same in both.
 pub fn Turnaround.reads_like(self, other: Turnaround) -> Bool {
   @verdict() == other.verdict()
     and @rest_start() == other.rest_start()
