@@ -2,7 +2,7 @@
 // call_sheet/ hold only specs and proofs.
 import time { Date }
 import ./crew { CrewNumber, Department, Member }
-import ./fixes { FixNumber, Step, View }
+import ./fixes { FixNumber, NumberedFixes, Step, View }
 import ./history
 import ./out_times { SignOut }
 import ./rest { MinimumRest, Turnaround }
@@ -88,6 +88,7 @@ fn entries_for(
   state.call_times(number, date).map(call => entry_for(state, date, number, member, posts, call))
 }
 
+// Judges the call in each view of the person's fixes.
 fn entry_for(
   state: State,
   date: Date,
@@ -100,70 +101,64 @@ fn entry_for(
   proved require has_all_posts(posts, state)
   claim result.is_for(number, call) and result.matches_records(state, date)
 
-  unfixed = turnaround_in(:unfixed, state, date, number, member, posts, call)
-  changes = state.changes(number, :with_unsettled_outs)
-  if changes.is_empty() {
-    prove every view: View { is_on_record(state, number, member, view, date, unfixed) } by {
-      same_changes_same_records(state, state, number, member, :unfixed, view, date, unfixed)
-    }
-
-    return Entry {
-      number,
-      member,
-      unfixed,
-      agreed: unfixed,
-      with_waiting_outs: unfixed,
-      with_unsettled_outs: unfixed,
-    }
-  }
-
+  judge = Judge { state, posts, number, member, own_fixes: state.fixes_of(number), date, call }
+  unfixed = judge.turnaround_in(:unfixed)
+  agreed = judge.change_view(unfixed, :unfixed, :agreed)
+  with_waiting_outs = judge.change_view(agreed, :agreed, :with_waiting_outs)
   with_unsettled_outs =
-    turnaround_in(:with_unsettled_outs, state, date, number, member, posts, call)
+    judge.change_view(with_waiting_outs, :with_waiting_outs, :with_unsettled_outs)
+  is_absent = judge.was_absent()
+  Entry { number, member, unfixed, agreed, with_waiting_outs, with_unsettled_outs, is_absent }
+}
 
-  // Few people have a disputed OUT, and without one these two views are the same.
-  with_waiting_outs = if changes == state.changes(number, :with_waiting_outs) {
-    proof same_changes_same_records(
-      state, state, number, member, :with_unsettled_outs, :with_waiting_outs, date,
-      with_unsettled_outs,
-    )
-    with_unsettled_outs
-  } else {
-    turnaround_in(:with_waiting_outs, state, date, number, member, posts, call)
-  }
+// All that's needed to judge one call.
+data Judge {
+  state: read State,
+  posts: read PostsByDepartment,
+  number: CrewNumber,
+  member: read Member,
+  own_fixes: NumberedFixes,
+  date: Date,
+  call: Moment,
+}
 
-  Entry {
-    number,
-    member,
-    unfixed,
-    agreed: turnaround_in(:agreed, state, date, number, member, posts, call),
-    with_waiting_outs,
-    with_unsettled_outs,
-    is_absent: fixes.is_absent(state.changes(number, :agreed), call),
+fn Judge.turnaround_in(self, view: View) -> Turnaround {
+  proved require @matches_records()
+  claim @would_give(view, result)
+
+  out = last_sign_out(@state, @number, view, @call)
+  previous = previous_call(@state, @number, view, @date, @call)
+  department = rest.wrap_department(out, previous, @member.department)
+  Turnaround {
+    call: @call,
+    minimum: history.value_at(@state.former_minimums, @number, @call, @member.minimum_rest),
+    out,
+    wrap: standing_wrap(@state, department, @posts.get(department) else [], @call),
+    previous_call: previous,
   }
 }
 
-fn turnaround_in(
-  view: View,
-  state: State,
-  date: Date,
-  number: CrewNumber,
-  member: Member,
-  posts: PostsByDepartment,
-  call: Moment,
-) -> Turnaround {
-  proved require state.members.row(number) == member and has_all_posts(posts, state)
-  claim result.call == call and is_on_record(state, number, member, view, date, result)
+// Returns the turnaround in `view`, given the one in `known_view`. Most people have few fixes or
+// none, so the two views usually count the same ones, and the records needn't be read again.
+fn Judge.change_view(self, known: Turnaround, known_view: View, view: View) -> Turnaround {
+  proved require @matches_records() and @would_give(known_view, known)
+  claim @would_give(view, result)
 
-  out = last_sign_out(state, number, view, call)
-  previous = previous_call(state, number, view, date, call)
-  department = rest.wrap_department(out, previous, member.department)
-  Turnaround {
-    call,
-    minimum: history.value_at(state.former_minimums, number, call, member.minimum_rest),
-    out,
-    wrap: standing_wrap(state, department, posts.get(department) else [], call),
-    previous_call: previous,
+  if @own_fixes.any(((_, fix)) => fix.counts_in(view) != fix.counts_in(known_view)) {
+    return @turnaround_in(view)
   }
+
+  proof same_changes_same_records(@state, @state, @number, @member, known_view, view, @date, known)
+  known
+}
+
+fn Judge.was_absent(self) -> Bool {
+  proved require @matches_records()
+  claim result == is_absent(@state, @number, :agreed, @call)
+
+  changes = fixes.changes_in(@own_fixes, :agreed)
+  prove @state.has_just_these_changes(@number, :agreed, changes)
+  fixes.is_absent(changes, @call)
 }
 
 pub fn not_rested(sheet: [Entry]) -> List<Entry> {

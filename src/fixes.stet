@@ -47,6 +47,8 @@ pub data Fix {
   withdrawn_at: Moment? = none,  // its second step, which can only be a withdrawal
 }
 
+pub type NumberedFixes = List<(FixNumber, Fix)>
+
 // A fix, with all that its line shows.
 pub data FixEntry { number: FixNumber, fix: Fix, member: Member }
 
@@ -167,6 +169,10 @@ pub fn Fix.counts_in(self, view: View) -> Bool {
     :disputed_out => view is :with_unsettled_outs
     :disputed_for_good | :withdrawn => false
   }
+}
+
+pub fn changes_in(own: NumberedFixes, view: View) -> Changes {
+  own.filter_map(((number, fix)) => if fix.counts_in(view) { (number, fix.change) } else { none })
 }
 
 // Whether fix `number` comes after an out time. `source` is the OUT that entered that time, or none

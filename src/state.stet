@@ -7,7 +7,9 @@ import server/rules
 import server/saved_state
 import server/store
 import ./crew { CrewNumber, Department, Detail, Member, Selection }
-import ./fixes { Change, Changes, Fix, FixEntry, FixNumber, Outcome, OutTime, Reason, Step, View }
+import ./fixes {
+  Change, Changes, Fix, FixEntry, FixNumber, NumberedFixes, Outcome, OutTime, Reason, Step, View,
+}
 import ./history { History }
 import ./out_times { SignOut }
 import ./pins { RightPin }

@@ -32,6 +32,16 @@ spec fn Entry.matches_records(self, state: State, date: Date) -> Bool {
     and @is_absent == is_absent(state, @number, :agreed, call)
 }
 
+spec fn Judge.matches_records(self) -> Bool {
+  @state.members.row(@number) == @member
+    and @state.has_just_these_fixes(@number, @own_fixes)
+    and has_all_posts(@posts, @state)
+}
+
+spec fn Judge.would_give(self, view: View, turnaround: Turnaround) -> Bool {
+  turnaround.call == @call and is_on_record(@state, @number, @member, view, @date, turnaround)
+}
+
 spec fn is_on_record(
   state: State,
   number: CrewNumber,

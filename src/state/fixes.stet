@@ -4,7 +4,9 @@ part of state
 // ## Finding fixes
 
 // Returns the person's fixes, by number.
-fn State.fixes_of(self, number: CrewNumber) -> List<(FixNumber, Fix)> {
+pub fn State.fixes_of(self, number: CrewNumber) -> NumberedFixes {
+  claim @has_just_these_fixes(number, result)
+
   @fixes.all_with_key(it => it.crew, number).to_list()
 }
 
@@ -12,8 +14,7 @@ pub fn State.changes(self, number: CrewNumber, view: View) -> Changes {
   claim @has_just_these_changes(number, view, result)
 
   if view is :unfixed { return [] }
-  @fixes_of(number)
-    .filter_map(((n, fix)) => if fix.counts_in(view) { (n, fix.change) } else { none })
+  fixes.changes_in(@fixes_of(number), view)
 }
 
 // Returns everyone's fixes that pass the test, by number.
@@ -188,6 +189,13 @@ fn State.take_step(edit self, number: FixNumber, step: Step) -> FixEntry {
 }
 
 // ## What the claims mean
+
+pub spec fn State.has_just_these_fixes(self, number: CrewNumber, own: NumberedFixes) -> Bool {
+  are_all_theirs = every (n, fix) in own { @fixes.row(n) == fix and fix.crew == number }
+  are_all_theirs and every n: FixNumber {
+    if @fixes.row(n) is some(fix) and fix.crew == number { own.has((n, fix)) }
+  }
+}
 
 // What fix `n` changes, or none unless it's this person's and it counts in this view.
 pub spec fn State.counted_change(self, number: CrewNumber, view: View, n: FixNumber) -> Change? {
