@@ -91,14 +91,10 @@ pub fn run(_signed_in: SignedIn, command: OfficeCommand, time_zone: Zone) -> Tex
     :list_outs(date) => list_outs(database.state(), date, time_zone)
     :call(date, time_of_day, selection) => call(date, time_of_day, selection, time_zone)
     :cancel(date, selection) => cancel(date, selection)
-    :list_short(date) => {
-      sheet = call_sheet.entries(database.state(), date)
-      replies.warnings(sheet, replies.totals(sheet, date), time_zone)
-    }
-    :list_calls(date) => {
-      sheet = call_sheet.entries(database.state(), date)
-      replies.listing(replies.call_lines(sheet, time_zone), replies.totals(sheet, date))
-    }
+    :list_short(date) =>
+      replies.short_list(call_sheet.entries(database.state(), date), date, time_zone)
+    :list_calls(date) =>
+      replies.call_list(call_sheet.entries(database.state(), date), date, time_zone)
     :fix(number, kind, date, time_of_day, reason) =>
       enter_fix(number, kind, date, time_of_day, reason, time_zone)
     :withdraw(number) => withdraw_fix(number, time_zone)
@@ -111,36 +107,27 @@ pub fn run(_signed_in: SignedIn, command: OfficeCommand, time_zone: Zone) -> Tex
 fn add(number: CrewNumber, member: Member) -> Text {
   save((state, _) => state.add_member(number, member))
   logging.info("member added", [("crew", "{number}")])
-  "OK Added {replies.who(number, member)}."
+  replies.member_added(number, member)
 }
 
 fn set_pin(number: CrewNumber, pin: Pin) -> Text {
   pin_hash = pin.hash()
   save((state, _) => state.set_pin_hash(number, pin_hash))
   logging.info("PIN changed", [("crew", "{number}")])
-  "OK Changed the PIN of {number}."
+  replies.pin_changed(number)
 }
 
 fn set(number: CrewNumber, detail: Detail) -> Text {
   member = save((state, now) => state.set_detail(number, detail, now))
   description = replies.describe(number, member)
   logging.info("member changed", [("crew", "{number}"), ("now", "{description}")])
-  "OK {description}"
+  replies.member_changed(number, member)
 }
 
 fn list_outs(state: State, date: Date, time_zone: Zone) -> Text {
   (start, end) = local_time.span_of(time_zone, date)
-  var lines = List<Text>(), signed_out = 0
-  for (number, member) in state.members.all().to_list() {
-    times = state.out_times(number, start, end)
-    if not times.is_empty() {
-      lines.push(replies.outs_line(number, member, times, time_zone))
-    }
-
-    if times.any(time => time.counts()) { signed_out += 1 }
-  }
-
-  replies.listing(lines, "{signed_out} signed out on {date}.")
+  members = state.members.all().to_list()
+  replies.outs_list(members, date, time_zone, number => state.out_times(number, start, end))
 }
 
 fn call(date: Date, time_of_day: TimeOfDay, selection: Selection, time_zone: Zone) -> Text {
@@ -151,15 +138,13 @@ fn call(date: Date, time_of_day: TimeOfDay, selection: Selection, time_zone: Zon
   logging.info("calls entered", [("at", "{at}"), ("people", "{called}")])
 
   sheet = call_sheet.entries(database.state(), date)
-  summary = "Called {called} for {local_time.show(time_zone, at)}. {replies.totals(sheet, date)}"
-  replies.warnings(sheet, summary, time_zone)
+  replies.calls_entered(called, at, sheet, date, time_zone)
 }
 
 fn cancel(date: Date, selection: Selection) -> Text {
   canceled = save((state, now) => state.cancel_calls(date, selection, now))
   logging.info("calls canceled", [("date", "{date}"), ("people", "{canceled.count}")])
-  note = if canceled.left_passed_calls { " Calls that have passed stay on record." } else { "" }
-  "OK Canceled {canceled.count.with_noun("call", "calls")} on {date}.{note}"
+  replies.calls_canceled(canceled, date)
 }
 
 fn enter_fix(
@@ -180,13 +165,13 @@ fn enter_fix(
 
   entry = save((state, now) => state.enter_fix(number, readings, now, reason))
   entry.log("fix entered", reason)
-  "OK {replies.fix_line(entry, time_zone)}"
+  replies.fix_saved(entry, time_zone)
 }
 
 fn withdraw_fix(number: FixNumber, time_zone: Zone) -> Text {
   entry = save((state, now) => state.withdraw_fix(number, now))
   entry.log("fix withdrawn")
-  "OK {replies.fix_line(entry, time_zone)}"
+  replies.fix_saved(entry, time_zone)
 }
 
 fn list_fixes(state: State, date: Date, time_zone: Zone) -> Text {

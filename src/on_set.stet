@@ -103,14 +103,7 @@ fn sign_out(signer: RightPin, now: Moment, time_zone: Zone) -> Text {
   (member, waiting) =
     save((state, _) => (state.sign_out(signer, record), state.fixes_to_answer(signer).size))
   logging.info("signed out", [("crew", "{signer.number}"), ("out_at", "{record.out_at}")])
-
-  out_at = local_time.show(time_zone, record.out_at)
-  var reply = "OK {replies.who(signer.number, member)} is out at {out_at}."
-  if waiting > 0 {
-    reply += " You have {waiting.with_noun("fix", "fixes")} to answer. See MINE."
-  }
-
-  reply
+  replies.signed_out(signer.number, member, record.out_at, waiting, time_zone)
 }
 
 fn answer_fix(
@@ -122,7 +115,7 @@ fn answer_fix(
 ) -> Text {
   entry = save((state, now) => state.answer_fix(signer, number, agrees, now, reason))
   entry.log(if agrees { "fix agreed" } else { "fix disputed" }, reason)
-  "OK {replies.fix_line(entry, time_zone)}"
+  replies.fix_saved(entry, time_zone)
 }
 
 fn wrap_time(date: Date?, time_of_day: TimeOfDay, now: Moment, time_zone: Zone) -> Moment {
@@ -137,21 +130,14 @@ fn post_wrap(signer: RightPin, at: Moment, now: Moment, time_zone: Zone) -> Text
   spend_wrap_quota(signer)
   posted = save((state, _) => state.post_wrap(signer, at, now))
   log_wrap("wrap posted", signer, posted.department, at)
-
-  var reply = "OK The wrap for {posted.department} is {local_time.show(time_zone, at)}."
-  if not posted.replaced.is_empty() {
-    times = posted.replaced.map(time => local_time.show(time_zone, time))
-    reply += " It replaces {times.join(" and ")}."
-  }
-
-  reply
+  replies.wrap_posted(posted, at, time_zone)
 }
 
 fn take_back_wrap(signer: RightPin, at: Moment, now: Moment, time_zone: Zone) -> Text {
   spend_wrap_quota(signer)
   department = save((state, _) => state.take_back_wrap(signer, at, now))
   log_wrap("wrap taken back", signer, department, at)
-  "OK Took back the wrap for {department} at {local_time.show(time_zone, at)}."
+  replies.wrap_taken_back(department, at, time_zone)
 }
 
 fn spend_wrap_quota(signer: RightPin) {

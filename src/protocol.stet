@@ -37,43 +37,6 @@ pub type OfficeCommand =
   | list_fixes(Date)
   | list_unsettled_fixes
 
-pub const help: Str = """
-  For the crew:
-    crew pin                       sign out (OUT crew pin does the same)
-    WRAP crew pin [date] time      post your department's wrap, if you're its head
-    UNWRAP crew pin [date] time    take back your department's posts of that time
-    MINE crew pin                  list the fixes that are waiting for your answer
-    AGREE crew pin fix             agree to one, so that it counts
-    DISPUTE crew pin fix [reason]  dispute one, so that it doesn't, though an OUT still warns
-  For the office:
-    OFFICE password                sign in, before any of the rest
-    ADD crew pin department name   add someone to the crew
-    SET crew PIN pin               give them a new PIN
-    SET crew NAME name             change their name
-    SET crew DEPARTMENT department move them to another department
-    SET crew REST hours            set their minimum rest, which starts at 10
-    SET crew HEAD yes|no           say whether they're a head of their department
-    SET crew ACTIVE yes|no         say whether they're still on the production
-    CREW                           list the crew
-    OUTS date                      list the out times on a date
-    CALL date time who...          enter a call time, and list who is short of rest
-    SHORT date                     list who is short of rest, as things now stand
-    CALLS date                     list every call on a date
-    CANCEL date who...             cancel the calls on a date that are still to come
-    FIX crew OUT date time [reason]
-                                   enter that they left then, for them to agree to
-    FIX crew STRIKE date time [reason]
-                                   the same, that this out time of theirs is a mistake
-    FIX crew ABSENT date time [reason]
-                                   the same, that they didn't work this call
-    WITHDRAW fix                   withdraw a fix that's still waiting, or a disputed OUT
-    FIXES [date]                   list the fixes for a date, or all that can be withdrawn
-  Who is ALL, departments or crew numbers. A date is like 2027-03-02, and a time like 19:30.
-  A reason is the rest of the line.
-  For anyone: HELP, QUIT
-  OK
-  """
-
 pub fn parse(line: [u8]) -> Request {
   text = line.trim().utf8() else fail refusal_for_bad_utf8(line)
   words = text.words().list()

@@ -8,13 +8,12 @@ import ./office
 import ./on_set
 import ./protocol
 import ./refusal { Refusal }
+import ./replies
 
 const max_line_size = 4_096
 
 // People mistype, but a stranger who keeps being refused is guessing or speaks another protocol.
 const max_refusals_in_a_row = 3
-
-const greeting = "Out Time Sign Off. Type HELP to see the commands.\n"
 
 pub const options: listener.Options = listener.Options {
   idle_timeout: 15m,
@@ -28,15 +27,15 @@ pub data Setup { office_hash: Text, time_zone: Zone }
 
 pub fn handle_connection(edit connection: listener.Connection, setup: Setup) {
   var signed_in: office.SignedIn? = none, refusals_in_a_row = 0
-  connection.send(greeting)
+  connection.send("{replies.greeting}\n")
   loop {
     connection.mark_idle()  // A shutdown doesn't wait for a connection that is between requests.
     line = connection.read_line(max_line_size)
     if line.trim().is_empty() { continue }
 
     reply = match protocol.parse(line) {
-      :help => protocol.help
-      :quit => return connection.send("OK Good night.\n")
+      :help => replies.help
+      :quit => return connection.send("{replies.good_night}\n")
       :crew(number, pin, command) => on_set.run(
         connection.socket, number, pin, command, setup.time_zone,
       ) catch reason {
@@ -45,7 +44,7 @@ pub fn handle_connection(edit connection: listener.Connection, setup: Setup) {
       :sign_in(password) => {
         signed_in = none
         signed_in = office.sign_in(connection.socket, password, setup.office_hash)
-        "OK Signed in as the office."
+        replies.signed_in
       }
       :office(command) =>
         office.run(signed_in else fail Refusal.office_only, command, setup.time_zone)
@@ -69,7 +68,7 @@ fn refuse(reason: Refusal, crew_number: CrewNumber? = none) -> Text {
   var fields: List<(LogLine, LogLine)> = [("reason", "{reason.name}")]
   if crew_number is some(number) { fields.push(("crew", "{number}")) }
   logging.warn("refused", fields)
-  "ERR {reason.message}"
+  replies.refused(reason)
 }
 
 // The listener calls this whenever a connection ends, unless handle_connection returned normally.
