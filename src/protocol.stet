@@ -37,6 +37,10 @@ pub type OfficeCommand =
   | list_fixes(Date)
   | list_unsettled_fixes
 
+// How many arguments come before any reason, in a FIX and in an answer.
+const fix_arguments = 4
+const answer_arguments = 3
+
 pub fn parse(line: [u8]) -> Request {
   text = line.trim().utf8() else fail refusal_for_bad_utf8(line)
   words = text.words().list()
@@ -72,13 +76,13 @@ pub fn parse(line: [u8]) -> Request {
 // A terminal with another encoding can garble a reason, and leave the command before it readable.
 fn refusal_for_bad_utf8(line: [u8]) -> Refusal {
   words = line.words().list()
-  reason_starts_at = match words.first()?.utf8_lossy().upper_ascii() {
-    some("FIX") => 5
-    some("DISPUTE") => 4
+  arguments = match words.first()?.utf8_lossy().upper_ascii() {
+    some("FIX") => fix_arguments
+    some("DISPUTE") => answer_arguments
     else => return :unknown_command
   }
 
-  is_readable = words.first_items(reason_starts_at).all(word => word.utf8() is not none)
+  is_readable = words.first_items(1 + arguments).all(word => word.utf8() is not none)
   if is_readable { :bad_reason } else { :unknown_command }
 }
 
@@ -89,12 +93,13 @@ fn parse_plain(arguments: [Str], command: CrewCommand) -> Request {
 }
 
 fn parse_answer(arguments: [Str], agrees: Bool) -> Request {
-  [number, pin, fix, ..] = arguments else fail Refusal.wrong_words
-  if agrees and arguments.size > 3 { fail Refusal.wrong_words }
+  [number, pin, fix] = arguments.first_items(answer_arguments) else fail Refusal.wrong_words
+  reason = arguments[answer_arguments..]
+  if agrees and not reason.is_empty() { fail Refusal.wrong_words }
   :crew(
     parse_crew_number(number),
     parse_pin(pin),
-    :answer(parse_fix_number(fix), agrees, parse_reason(arguments[3..])),
+    :answer(parse_fix_number(fix), agrees, parse_reason(reason)),
   )
 }
 
@@ -150,14 +155,15 @@ fn parse_cancel(arguments: [Str]) -> OfficeCommand {
 }
 
 fn parse_fix(arguments: [Str]) -> OfficeCommand {
-  [number, kind_word, date, clock, ..] = arguments else fail Refusal.wrong_words
+  [number, kind_word, date, clock] =
+    arguments.first_items(fix_arguments) else fail Refusal.wrong_words
   kind = Kind.from_name(kind_word.lower_ascii()) else fail Refusal.wrong_words
   :fix(
     parse_crew_number(number),
     kind,
     parse_date(date),
     parse_time(clock),
-    parse_fix_reason(arguments[4..]),
+    parse_fix_reason(arguments[fix_arguments..]),
   )
 }
 
