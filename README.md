@@ -1,19 +1,84 @@
 # Out Time Sign Off
-A line server that keeps a film crew's out times. Crew members sign out with their number and PIN,
-and department heads post their wrap. When the office enters call times, the server lists everyone
-whose call comes before their minimum rest has passed.
+This server keeps an honest record of when a film crew leave the set, and warns the production
+office when it calls someone back too soon. Everyone uses it by typing lines into a plain TCP client.
 
-Out times round up to the next tenth of an hour. Rest counts from the later of a person's out time
-and their department's wrap.
+At the end of the day, each crew member signs out with their crew number and PIN, and the server
+rounds that *out time* up to the next tenth of an hour. Each department's head posts its *wrap*,
+which is when it finished work. A person's rest counts from the later of the two. When the office
+enters the next day's *calls*, which are the times to be back, the server lists everyone whose call
+comes before their minimum rest has passed.
 
-## Running it
-    stet build
-    OFFICE_PASSWORD='quiet on the set' TZ=America/Los_Angeles tmp/main --listen 127.0.0.1:7000
+## Trying it
+Build the server, and start it with an empty folder for its records. Ctrl-C stops it.
 
-Choose your own password, of 8 characters or more, with no space at either end. `TZ` is the
-production's time zone, and is the machine's if it isn't set. Records are kept in the folder `data`,
-or the one that `--data` names. Every sign-out, fix, answer and refusal is logged to standard error,
-as a line of JSON.
+```bash
+stet build
+OFFICE_PASSWORD='quiet on the set' tmp/main --listen 127.0.0.1:7000 --data "$(mktemp -d)"
+```
+
+People would connect with a client such as `nc 127.0.0.1 7000`, and type. This example uses bash and
+GNU `date` instead, so that it works at any time. Paste it into a second terminal. It adds Ann and
+Bo, and signs Ann out now. Ann then posts that camera wrapped 4 hours ago, and the office calls them
+both for 8 hours from now.
+
+```bash
+send() { exec 3<>/dev/tcp/127.0.0.1/7000; { cat; echo QUIT; } >&3; cat <&3; }
+call=$(date -d '8 hours' '+%F %H:%M')
+send <<END
+OFFICE quiet on the set
+ADD 1 111222 camera Ann
+ADD 2 222333 camera Bo
+SET 1 HEAD yes
+1 111222
+WRAP 1 111222 $(date -d '4 hours ago' +%H:%M)
+CALL $call all
+END
+```
+
+The server answers as follows, with your own dates and times. Ann is short of her 10 hours of rest,
+and it can't tell about Bo, who hasn't signed out.
+
+```text
+Out Time Sign Off. Type HELP to see the commands.
+OK Signed in as the office.
+OK Added 1 Ann (camera).
+OK Added 2 Bo (camera).
+OK 1 Ann (camera), rest 10.0 h, head
+OK 1 Ann (camera) is out at Mon 2027-03-01 22:06 UTC.
+OK The wrap for camera is Mon 2027-03-01 18:02 UTC.
+SHORT 1 Ann (camera): call 06:02 UTC; rest from sign-out Mon 2027-03-01 22:06 UTC to Tue 2027-03-02 08:06 UTC
+UNKNOWN 2 Bo (camera): call 06:02 UTC; rest from wrap Mon 2027-03-01 18:02 UTC to Tue 2027-03-02 04:02 UTC; no sign-out
+OK Called 2 for Tue 2027-03-02 06:02 UTC. On 2027-03-02: 1 short, 1 unknown, 0 rested.
+OK Good night.
+```
+
+Bo forgot to sign out, so the office enters a *fix* that says when he left, and he agrees to it.
+
+```bash
+send <<END
+OFFICE quiet on the set
+FIX 2 OUT $(date -d '3 hours ago' '+%F %H:%M') left with the truck
+AGREE 2 222333 1
+CALLS ${call% *}
+END
+```
+
+```text
+Out Time Sign Off. Type HELP to see the commands.
+OK Signed in as the office.
+OK FIX 1 for 2 Bo (camera): out Mon 2027-03-01 19:06 UTC; entered Mon 2027-03-01 22:02 UTC "left with the truck"; waiting
+OK FIX 1 for 2 Bo (camera): out Mon 2027-03-01 19:06 UTC; entered Mon 2027-03-01 22:02 UTC "left with the truck"; agreed Mon 2027-03-01 22:02 UTC
+SHORT 1 Ann (camera): call 06:02 UTC; rest from sign-out Mon 2027-03-01 22:06 UTC to Tue 2027-03-02 08:06 UTC
+RESTED 2 Bo (camera): call 06:02 UTC; rest from sign-out Mon 2027-03-01 19:06 UTC to Tue 2027-03-02 05:06 UTC; fixed
+OK On 2027-03-02: 1 short, 0 unknown, 1 rested.
+OK Good night.
+```
+
+## Running it for a production
+Choose your own password, of 8 characters or more, with no space at either end. Set `TZ` to the
+production's time zone, as in `TZ=America/Los_Angeles`, or the server uses the machine's. It keeps
+its records in the folder `data`, or the one that `--data` names. It logs each sign-out, fix, answer
+and refusal to standard error, as a line of JSON.
 
 Connections aren't encrypted, so use a network that you trust. Keep the data folder private too: it
 holds only a slow, salted hash of each PIN, but someone with a copy could try every short PIN.
@@ -23,24 +88,6 @@ starts with the records that are left.
 This build opens an earlier one's data. An earlier build may refuse to start once this one has saved
 anything, so back up the folder before you upgrade.
 
-## An evening
-Connect with any line client, such as `nc 127.0.0.1 7000`. This is Monday, 1 March 2027, at 19:02.
-To try it, use your own dates and times. The lines to type are marked `>`.
-
-    > OFFICE quiet on the set
-    OK Signed in as the office.
-    > ADD 12 482193 camera Ann Lee
-    OK Added 12 Ann Lee (camera).
-    > SET 12 HEAD yes
-    OK 12 Ann Lee (camera), rest 10.0 h, head
-    > 12 482193
-    OK 12 Ann Lee (camera) is out at Mon 2027-03-01 19:06 PST.
-    > WRAP 12 482193 19:30
-    OK The wrap for camera is Mon 2027-03-01 19:30 PST.
-    > CALL 2027-03-02 05:00 all
-    SHORT 12 Ann Lee (camera): call 05:00 PST; rest from wrap Mon 2027-03-01 19:30 PST to Tue 2027-03-02 05:30 PST
-    OK Called 1 for Tue 2027-03-02 05:00 PST. On 2027-03-02: 1 short, 0 unknown, 0 rested.
-
 ## Commands
 A reply's last line begins with `OK` or `ERR`. A crew number is from 1 to 9999, and a PIN is 6 to 12
 digits. `HELP` lists the commands, and `QUIT` leaves.
@@ -48,7 +95,7 @@ digits. `HELP` lists the commands, and `QUIT` leaves.
 | The crew type | To |
 |-|-|
 | `crew pin`, or `OUT crew pin` | sign out now |
-| `WRAP crew pin [date] time` | post or correct their department's wrap, if they're a head. With no date, it's the nearest such time. It can be at most 2 hours ahead. If it corrects another time, the reply ends `It replaces` and that time |
+| `WRAP crew pin [date] time` | post or correct their department's wrap, if they're a head. With no date, it's the nearest such time. It can be from 24 hours ago to 2 hours ahead. If it corrects another time, the reply ends `It replaces` and that time |
 | `UNWRAP crew pin [date] time` | take back their department's posts of exactly that time, if they're a head and it's within 24 hours of now |
 | `MINE crew pin` | list the fixes that are waiting for their answer |
 | `AGREE crew pin fix`, or `DISPUTE crew pin fix [reason]` | answer one of those, for good |
@@ -68,61 +115,53 @@ digits. `HELP` lists the commands, and `QUIT` leaves.
 | `WITHDRAW fix` | withdraw a fix that's still waiting, or a disputed `OUT` |
 | `FIXES [date]` | list every fix whose time is on that date, or with no date, all that can be withdrawn |
 
-Someone is listed as `UNKNOWN` if their sign-out or their department's wrap is still missing, so ask
-`SHORT` again once those are in. A call that has passed stays on record: `CALL` doesn't replace it,
-and `CANCEL` doesn't remove it. NOTES.md has the finer rules.
+Each call gets a verdict. It's `SHORT` if the records so far leave the person too little rest.
+Otherwise it's `UNKNOWN` if their sign-out or their department's wrap is still missing, so ask
+`SHORT` again once those are in, and it's `RESTED` if neither is. A call that has passed stays on
+record: `CALL` doesn't replace it, and `CANCEL` doesn't remove it. NOTES.md has the finer rules.
 
 ### Fixing a record
 As on a time card, the office writes a fix and the person initials it. A fix can reach back 14 days.
-Here Bo forgot to sign out, and agrees the next morning.
+A sign-out's reply says if there are fixes to answer.
 
-    > FIX 2 OUT 2027-03-01 19:01
-    OK FIX 1 for 2 Bo (camera): out Mon 2027-03-01 19:06 PST; entered Mon 2027-03-01 19:30 PST; waiting
-    > AGREE 2 222333 1
-    OK FIX 1 for 2 Bo (camera): out Mon 2027-03-01 19:06 PST; entered Mon 2027-03-01 19:30 PST; agreed Tue 2027-03-02 06:50 PST
-
-A sign-out's reply says if there are fixes to answer. An agreed fix counts in every list, past dates
-included, and erases nothing: `OUTS` marks an out time with `(fix 1)` or `(struck by fix 2)`. To
-undo an agreed `OUT`, strike it, and to undo a `STRIKE`, enter that time anew. A disputed `OUT` goes
-on warning, and stays in a plain `FIXES`, until the office withdraws it.
+An agreed fix counts in every list, past dates included, and erases nothing: `OUTS` marks an out time
+with `(fix 1)` or `(struck by fix 2)`. To undo an agreed `OUT`, strike it, and to undo a `STRIKE`,
+enter that time anew. A fix that isn't agreed counts for nothing, except that a waiting or disputed
+`OUT` warns if it would leave the person short. A disputed `OUT` goes on warning, and stays in a
+plain `FIXES`, until the office withdraws it.
 
 | A call's line ends | If |
 |-|-|
 | `; fixed` | its verdict, rest or missing records would differ without the agreed fixes |
-| `; fix waiting` | it's shown with their waiting and disputed `OUT`s counted, since those change it and it's then short |
+| `; fix waiting` | it's shown with their waiting and disputed `OUT`s counted, since those change it and it's then short. This takes the place of `; fixed` |
 | `; fix disputed` | the same, but the waiting ones alone wouldn't give that line |
 | `; absent` | they've agreed that they didn't work it, so it isn't their previous call. This comes last |
 
 ### Saying why
-`FIX` and `DISPUTE` may end with a reason, which is the rest of the line. It's shown in the fix's
-line, and logged. Nobody can change or remove it, and it never changes what the fix does.
-
-    > FIX 2 OUT 2027-03-01 18:00 left with the truck
-    OK FIX 2 for 2 Bo (camera): out Mon 2027-03-01 18:00 PST; entered Tue 2027-03-02 07:00 PST "left with the truck"; waiting
-    > DISPUTE 2 222333 2 I went back
-    OK FIX 2 for 2 Bo (camera): out Mon 2027-03-01 18:00 PST; entered Tue 2027-03-02 07:00 PST "left with the truck"; disputed Tue 2027-03-02 07:10 PST "I went back"
+`FIX` and `DISPUTE` may end with a reason, which is the rest of the line, with one space between its
+words. It's logged, and the fix's line shows it in double quotes, after the time at which it was
+given. Nobody can change or remove it, and it never changes what the fix does.
 
 A reason is up to 200 bytes of printable text, with no double quote. It can't have six digits in a
 row, since they might be someone's PIN. A fix's reason can't begin with the word `am` or `pm`, so
 `11:00 pm` is refused: write `23:00`.
 
-### Limits
+## Limits
 - The office issues the PINs, so a sign-off can't guard against an office that uses someone's PIN.
 - An agreed `ABSENT` can't be undone. There can be at most 99,999 fixes.
-- Times are on the 24-hour clock, so a bare `7:30` is always the morning's.
+- An agreed `STRIKE` also ends the warning of an earlier disputed `OUT` for that time.
+- Times are on the 24-hour clock, so a bare `7:30` is always the morning's. `p. m.` and `pm,with`
+  aren't noticed after a fix's time. In a `CALL`, `pm` is read as a department.
 - A new minimum rest affects only the calls that are still to come, so a passed call's minimum can't
   be corrected.
-- Move someone to another department only after they've signed out. A sign-out keeps the department
-  that they're in at the time, and that department's wrap is the one that counts. An `OUT` gets the
-  one that they were in at the time given.
+- Move someone to another department only after they've signed out, since the wrap that counts is
+  that of the department that they were in when they left.
 - A head's post replaces any of that department's within 12 hours of it, whoever posted that. So two
   units need two departments.
 - A day with no call entered can't be known to be open. Until someone signs out of it, they can be
   listed as rested on an earlier day's records.
 - A wrap that a day overran counts until it's corrected or taken back. If a call has passed since,
   a correction may come too late to count for it, so use `UNWRAP`.
-- `p. m.` and `pm,with` aren't noticed after a fix's time. In a `CALL`, `pm` is read as a department.
-- An agreed `STRIKE` also ends the warning of an earlier disputed `OUT` for that time.
 - Someone who is added after `CALL … all` has no call, so isn't checked.
 - A line has to be ended within 2 minutes, or it's dropped without a reply.
 - Log lines can be lost if standard error isn't read in time.

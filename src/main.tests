@@ -5,7 +5,7 @@ import ./scenes/steps { office, send, set_clock, with_server }
 
 with scenarios
 
-test "the evening in README.md" {
+test "an evening runs from a new member to their SHORT line, in the zone that TZ names" {
   with_server(zone: "PST8PDT,M3.2.0,M11.1.0", () => {
     set_clock("03-02T03:02")
     expect office("ADD 12 482193 camera Ann Lee") == "OK Added 12 Ann Lee (camera)."
