@@ -169,107 +169,98 @@ row, since they might be someone's PIN. A fix's reason can't begin with the word
 - The server needs the same `TZ` at every start, and a right clock.
 
 ## How sure it is
-### Proved
-These proofs start from a command that has been parsed, and end at the text of its reply. They take
-the store's and the password library's word for what they do, and don't say that a reply is ever
-sent.
+What's *proved* holds for every input. What's *only tested* has been tried on examples, and two tests
+compare every reply over several days of random commands and power failures with that of a plain
+model. `stet prove --thorough` checks the proofs, and `stet test --thorough --scripts` runs the tests.
 
-What's saved:
-- A sign-out, a `WRAP`, an `UNWRAP` or an answer saves nothing unless the PIN's check has passed.
-- A sign-out that's confirmed is on record for that person, with their department and the time on
-  the clock before their PIN was checked, unless they already had one for that tenth. Its out time
-  is on a tenth, is never earlier than the real one, and is less than six minutes later. A time on a
-  tenth stays put.
-- A wrap that's confirmed came from a head, and is on record for their own department at the time
-  that they gave. No command saves a wrap for more than 2 hours ahead.
-- An `UNWRAP` that's confirmed came from a head, and has taken back every post of their own
-  department's for the time that they gave, and no other. No command undoes that.
-- A `CALL` that's confirmed has saved its time for everyone active that it names, in place of any
-  call of theirs that was still to come on that date. It changes no other call. `CANCEL` removes no
-  call but those still to come on that date, of the people that it names.
-- A fix that's confirmed is on record under a new number, as waiting, for the person that the office
-  named and with the reason that it gave. An `OUT` has the department that they were in at the time
-  given, whatever moves came later. That the fix has the kind and the time typed is only tested.
-- A new minimum rest or department is that person's from the moment that it's saved. It changes
-  nobody else's, and none of theirs for an earlier time.
-- A fix's time is before the time that it's marked as entered, by at most 14 days. That a fix or an
-  answer is marked with the time on the clock is only tested.
-- A fix is agreed or disputed only by its own person's command, after their PIN's check, and as they
-  said, with the reason that they gave. No command of the office's does either.
-- No command removes a call that has passed or a member, or changes or removes a saved sign-out or
-  wrap. None removes a fix, or changes one except to answer or withdraw it, once, or to withdraw a
-  disputed `OUT`, which keeps its dispute. So no reason that's saved is ever changed or removed.
-- A valid sign-out, `WRAP`, `UNWRAP`, `CALL`, `CANCEL`, answer or `WITHDRAW` isn't refused by the
-  rules for its record. The checks that come first, such as the quota of wraps, are only tested.
-
-Who is listed:
-- Every call is checked against that person's minimum rest at the time of the call, their previous
-  call, and the last sign-out and uncorrected wrap from before the call.
-- A new minimum never changes the line of a call that has passed.
-- Only one department's wraps count for a call: the one on that sign-out, or the person's present
-  one if the sign-out is missing or has none.
-- An agreed `OUT` counts as a sign-out, a struck out time doesn't, and an absent call isn't a
-  previous call. If counting their waiting and disputed `OUT`s too leaves someone short, they're
-  listed as short.
-- Disputing a fix never changes a verdict.
-- Someone's verdict is either the one that they'd have with only their agreed fixes, or short. So
-  fixes that they haven't agreed to never make it better than that.
-- One person's fixes never change what anyone else's call is judged by.
-- A reason never changes which fixes count, what they change, or what a call is judged by.
-- Moving someone doesn't change the verdict on a call whose sign-out is already saved with its
-  department. But a sign-out or an `OUT` for a time after the move can change it, since the new
-  department's wrap then counts.
-- Rest starts at the later of the out time and the wrap. Someone is short exactly when their call
-  comes less than their minimum rest after either.
-- So any sign-out too shortly before a call makes that person short, as does an agreed, waiting or
-  disputed `OUT`, unless it's withdrawn or they've agreed to strike it. So does any such wrap of the
-  department that counts, unless one of its heads took it back, or went on to post another time
-  within 12 hours of it.
-- Each call is judged as if the wraps that were taken back had never been posted.
-- Nobody is rested without both a sign-out and a wrap, from after their previous call if they had
-  one, or on a wrap that's more than 12 hours before their out time.
-- The reply to `CALL` or `SHORT` has a line for each call on that date that's short or unknown. The
-  line begins with the verdict and the crew number, and shows the start and end of rest that the
-  verdict used.
-- The search behind `OUTS` finds each of a person's own sign-outs, struck or not, and the one behind
-  `FIXES` leaves out no fix that it's asked for. Showing what they find is only tested.
-- A fix's line has each of its reasons in double quotes, after the time at which it was given.
-
-PINs:
-- The compiler keeps a PIN, once it's parsed, unreadable and unprintable outside src/pins.stet.
-- The search for six digits in a row finds any PIN that's typed in one piece. It doesn't find one
-  that's split, as in `482 193`.
-- The wording of a member's line in `CREW`, `OUTS` or a list of calls doesn't depend on their PIN's
-  hash.
-
-### Checked as it runs
-- A name, a department or a reason is put through that search whenever it's parsed or read from the
-  disk.
-- The rules that keep sign-outs, wraps, `UNWRAP`s, passed calls, fixes, members and their former
-  minimums and departments, and the limit of 2 hours on a wrap, are checked at each save, as well as
-  proved.
-- Each sign-out is proved to be filed under its out time. Listing calls relies on that, and panics
-  at one that isn't.
-
-### Only tested
-The proofs rely on the program's own reading and showing of local times. So time zones are only
-tested, as is which day a `WRAP` or an `UNWRAP` means when it has no date. So are:
-- parsing, running a connection, the office's sign-in, `ADD`, and the rest of `SET`
-- that a PIN's check compares the PIN that was typed with that person's own
+The proofs start from a command that has been parsed, and end at the text of its reply. They take
+the store's and the password library's word for what they do, and rely on the program's own reading
+and showing of local times. So these are only tested throughout:
+- parsing, running a connection, sending the reply, logging, and the office's sign-in
+- time zones, and which day a `WRAP` or an `UNWRAP` means when it has no date
+- `ADD`, and what `SET` does apart from a minimum or a department
 - that a command's edit is made to the records that the store then saves
-- that every sign-out, fix, answer and refusal is logged, and each reason with its fix or dispute
-- which rows `CREW`, `OUTS`, `CALLS`, `MINE` and `FIXES` show, and how `OUTS` marks them
-- that a reason changes no line of `OUTS`, and doesn't make a different fix
-- which fixes are refused, such as one with `pm` after its time
-- when a call's line ends `; fixed`, `; fix waiting`, `; fix disputed` or `; absent`
-- which posts a `WRAP`'s reply says that it replaces
-- everything else in a reply, such as the time that it confirms, its totals, what it says is missing
-  or was canceled, and that the rested are left out of it
-- refusing a wrap that's over 24 hours ago, before a later day's, or over the quota
-- that a confirmed sign-out, wrap, `UNWRAP`, call, fix, answer, reason or minimum survives a crash,
-  and that clients who act at once lose nothing
-- that no reply or log line depends on a PIN, and that one typed in the wrong place reaches no
-  reply, log line or file
+- anything in a reply that isn't called proved below, such as its totals or the time that it confirms
 
-Two tests draw several days of commands, one of them with fixes and reasons, and with power failures
-in between. They compare every reply with that of a plain model, src/model.tests.
+### An out time is honest
+**Proved.** An out time is on a tenth, is never earlier than the real one, and is less than six
+minutes later. A time on a tenth stays put. An active member's sign-out with the right PIN isn't
+refused by the rules, and one that's confirmed is on record with their department and the time on
+the clock before their PIN was checked, unless they already had one for that tenth.
+
+### Whoever is short of rest is listed
+**Proved.** Rest starts at the later of the out time and the wrap, and someone is short exactly when
+their call comes less than their minimum rest after either. Each call is checked against that
+person's minimum at the time of the call, their previous call, and the last sign-out and uncorrected
+wrap from before it. The wrap is that of the department on the sign-out, or of their present one if
+the sign-out is missing or has none.
+
+So any sign-out too shortly before a call makes that person short, unless they've agreed to strike
+it. So does any such wrap of that department, unless a head took it back or went on to post another
+time within 12 hours of it. Nobody is rested without both a sign-out and a wrap from after any
+previous call, or on a wrap that's more than 12 hours before their out time.
+
+The reply to `CALL` or `SHORT` has a line for each call on that date that's short or unknown. The line
+begins with the verdict and the crew number, and shows the start and end of rest that were judged.
+
+**Only tested.** The rested are left out of that reply, `CALLS` shows every call, and a line says
+what's missing.
+
+### Wraps and calls are saved as given
+**Proved.** Only a head can post or take back a wrap, and only their own department's. A `WRAP` is
+saved for the time given, and never for more than 2 hours ahead. An `UNWRAP` takes back every post
+for the time given and no other, and each call is then judged as if those had never been posted.
+
+A `CALL` saves its time for everyone active that it names, in place of any call of theirs that was
+still to come on that date. `CANCEL` removes just the calls to come on that date of those that it
+names. Neither changes any other call. The rules for these four commands refuse none that's valid.
+
+**Only tested.** A `WRAP` is refused if it's over 24 hours ago, before a later day's or over the
+quota, and its reply says which posts it replaces.
+
+### A PIN is needed, and stays secret
+**Proved.** A sign-out, a `WRAP`, an `UNWRAP` or an answer saves nothing unless the PIN's check has
+passed. The compiler keeps a parsed PIN unreadable and unprintable outside src/pins.stet, and the
+wording of a member's line in `CREW`, `OUTS` or a list of calls doesn't depend on its hash. The search
+for six digits in a row finds any PIN that's typed in one piece, though not one that's split, as in
+`482 193`. Each name, department and reason is checked by that search as it's parsed or read from
+the disk.
+
+**Only tested.** The check compares the PIN that was typed with that person's own. No reply or log
+line depends on a PIN, and one that's typed in the wrong place reaches no reply, log line or file.
+
+### A fix needs its person's agreement
+**Proved.** A fix starts out waiting, under a new number, for the person that the office named. Its
+time is before the time that it's marked as entered, by at most 14 days. Only that person's own
+command agrees to it or disputes it, as they said, and no command of the office's does. The rules
+refuse no valid answer or `WITHDRAW`.
+
+An agreed `OUT` counts as a sign-out, a struck out time doesn't, and an absent call isn't a previous
+call. A waiting or disputed `OUT` too shortly before a call makes that person short, unless they've
+agreed to strike it. Their verdict is either short or the one that they'd have with only their agreed
+fixes, and a dispute never changes it. One person's fixes never change what anyone else's call is
+judged by.
+
+A reason is saved as given, and the fix's line shows it in double quotes after its time. It never
+changes which fixes count, what they change, or what a call is judged by.
+
+**Only tested.** A fix has the kind and the time that were typed, and it and its answer are marked
+with the time on the clock. A `FIX` is refused when it should be, as with `pm` after its time. A
+call's line ends with the right note. A reason changes no line of `OUTS`, and doesn't make a
+different fix.
+
+### The past isn't rewritten
+**Proved.** No command removes a member or a call that has passed, changes or removes a sign-out or
+a wrap, or undoes an `UNWRAP`. None removes a fix or a reason, or changes a fix except to answer or
+withdraw it, once, or to withdraw a disputed `OUT`, which keeps its dispute. These rules are also
+checked at each save. The searches behind `OUTS` and `FIXES` find each of a person's own sign-outs,
+struck or not, and each fix that's asked for.
+
+A new minimum rest or department is that person's from the moment that it's saved, and changes
+nobody else's, and none of theirs for an earlier time. So a new minimum never changes the line of a
+call that has passed, and an `OUT` gets the department of the time given, whatever moves came later.
+A move doesn't change the verdict on a call whose sign-out is already saved with its department,
+though a sign-out or an `OUT` for a time after the move can.
+
+**Only tested.** Whatever has been confirmed survives a crash, and clients who act at once lose
+nothing. `CREW`, `OUTS`, `MINE` and `FIXES` show the right rows, and `OUTS` marks them rightly.
