@@ -53,12 +53,13 @@ These are the ones that neither SPEC.md nor README.md gives.
 
 ### Sign-outs
 - Someone may sign out more than once, and every out time is kept.
-- It's a sign-out's real time, or the time that an `OUT` gives, that puts it before or after a call
-  or a move, and not the rounded one. One at the very moment is before the call, and after the move.
+- It's a sign-out's real time, or the time that an `OUT` gives, that puts it before or after a call,
+  and not the rounded one. One at the very moment of the call is before it.
 - Of sign-outs and `OUT`s with one out time, the person's own counts, and then the first to be
   entered.
-- The sign-out or `OUT` that counts brings its own department's wrap, even if that name was mistyped,
-  and whatever an earlier one's was. Only an earlier release saved a sign-out with no department.
+- A sign-out has the department that the person was in as it was saved, and an `OUT` the one at its
+  time, before rounding. The last one brings its own department's wrap, even if that name was
+  mistyped. Only an earlier release saved a sign-out with no department.
 
 ### Wraps
 - A department may have several heads. Each has a quota of 100 `WRAP`s and `UNWRAP`s in a row, and
@@ -71,13 +72,15 @@ These are the ones that neither SPEC.md nor README.md gives.
   left. Later `WRAP`s are as if those posts had never been made, so the time may be posted anew.
 
 ### Calls
-- A call has passed if it's before the time on the server's clock as the command is saved, and `CALL`
-  refuses such a time. So someone can have several calls on a date, each with its own line and its
-  place in the totals.
-- Only the wraps that happened or were posted before a call count for it, or correct another.
+- A call has passed if it's before the time on the server's clock as the command is saved, and
+  `CALL` refuses such a time. So someone can have several calls on a date, each with its own line
+  and its place in the totals.
+- Only the wraps that happened or were posted before a call count for it, or correct another. Of
+  those left uncorrected, the latest counts, and not the last to be posted.
 - A sign-out or a wrap is missing if there's been none since the person's previous call, even one
   that they didn't come to, until they agree that they were absent. Rest then counts from the latest
-  times that there are. A sign-out may be any time before the wrap, since that may be a day off.
+  times that there are. A wrap is also missing if it's more than 12 hours before the out time, but a
+  sign-out may be any time before the wrap, since that may be a day off.
 - An absent call keeps its line and its verdict, and counts in the totals.
 - For a line's note, the rest differs even if only its being from the sign-out or the wrap does.
 - Waiting and disputed `OUT`s are counted together, so the last one decides. If someone is moved

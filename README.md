@@ -1,6 +1,7 @@
 # Out Time Sign Off
 This server keeps an honest record of when a film crew leave the set, and warns the production
-office when it calls someone back too soon. Everyone uses it by typing lines into a plain TCP client.
+office when it calls someone back too soon. Everyone uses it by typing lines into a plain TCP
+client.
 
 At the end of the day, each crew member signs out with their crew number and PIN, and the server
 rounds that *out time* up to the next tenth of an hour. Each department's head posts its *wrap*,
@@ -124,11 +125,11 @@ record: `CALL` doesn't replace it, and `CANCEL` doesn't remove it. NOTES.md has 
 As on a time card, the office writes a fix and the person initials it. A fix can reach back 14 days.
 A sign-out's reply says if there are fixes to answer.
 
-An agreed fix counts in every list, past dates included, and erases nothing: `OUTS` marks an out time
-with `(fix 1)` or `(struck by fix 2)`. To undo an agreed `OUT`, strike it, and to undo a `STRIKE`,
-enter that time anew. A fix that isn't agreed counts for nothing, except that a waiting or disputed
-`OUT` warns if it would leave the person short. A disputed `OUT` goes on warning, and stays in a
-plain `FIXES`, until the office withdraws it.
+An agreed fix counts in every list, past dates included, and erases nothing: `OUTS` marks an out
+time with `(fix 1)` or `(struck by fix 2)`. To undo an agreed `OUT`, strike it, and to undo a
+`STRIKE`, enter that time anew. A fix that isn't agreed counts for nothing, except that a waiting or
+disputed `OUT` warns if it would leave the person short. A disputed `OUT` goes on warning, and stays
+in a plain `FIXES`, until the office withdraws it.
 
 | A call's line ends | If |
 |-|-|
@@ -169,9 +170,10 @@ row, since they might be someone's PIN. A fix's reason can't begin with the word
 - The server needs the same `TZ` at every start, and a right clock.
 
 ## How sure it is
-What's *proved* holds for every input. What's *only tested* has been tried on examples, and two tests
-compare every reply over several days of random commands and power failures with that of a plain
-model. `stet prove --thorough` checks the proofs, and `stet test --thorough --scripts` runs the tests.
+What's *proved* holds for every input. What's *only tested* has been tried on examples, and two
+tests compare every reply over several days of random commands and power failures with that of a
+plain model. `stet prove --thorough` checks the proofs, and `stet test --thorough --scripts` runs
+the tests.
 
 The proofs start from a command that has been parsed, and end at the text of its reply. They take
 the store's and the password library's word for what they do, and rely on the program's own reading
@@ -180,7 +182,8 @@ and showing of local times. So these are only tested throughout:
 - time zones, and which day a `WRAP` or an `UNWRAP` means when it has no date
 - `ADD`, and what `SET` does apart from a minimum or a department
 - that a command's edit is made to the records that the store then saves
-- anything in a reply that isn't called proved below, such as its totals or the time that it confirms
+- anything in a reply that isn't called proved below, such as its totals or the time that it
+  confirms
 
 ### An out time is honest
 **Proved.** An out time is on a tenth, is never earlier than the real one, and is less than six
@@ -200,8 +203,9 @@ it. So does any such wrap of that department, unless a head took it back or went
 time within 12 hours of it. Nobody is rested without both a sign-out and a wrap from after any
 previous call, or on a wrap that's more than 12 hours before their out time.
 
-The reply to `CALL` or `SHORT` has a line for each call on that date that's short or unknown. The line
-begins with the verdict and the crew number, and shows the start and end of rest that were judged.
+The reply to `CALL` or `SHORT` has a line for each call on that date that's short or unknown. The
+line begins with the verdict and the crew number, and shows the start and end of rest that were
+judged.
 
 **Only tested.** The rested are left out of that reply, `CALLS` shows every call, and a line says
 what's missing.
@@ -221,10 +225,10 @@ quota, and its reply says which posts it replaces.
 ### A PIN is needed, and stays secret
 **Proved.** A sign-out, a `WRAP`, an `UNWRAP` or an answer saves nothing unless the PIN's check has
 passed. The compiler keeps a parsed PIN unreadable and unprintable outside src/pins.stet, and the
-wording of a member's line in `CREW`, `OUTS` or a list of calls doesn't depend on its hash. The search
-for six digits in a row finds any PIN that's typed in one piece, though not one that's split, as in
-`482 193`. Each name, department and reason is checked by that search as it's parsed or read from
-the disk.
+wording of a member's line in `CREW`, `OUTS` or a list of calls doesn't depend on its hash. The
+search for six digits in a row finds any PIN that's typed in one piece, though not one that's split,
+as in `482 193`. Each name, department and reason is checked by that search as it's parsed or read
+from the disk.
 
 **Only tested.** The check compares the PIN that was typed with that person's own. No reply or log
 line depends on a PIN, and one that's typed in the wrong place reaches no reply, log line or file.
@@ -237,9 +241,9 @@ refuse no valid answer or `WITHDRAW`.
 
 An agreed `OUT` counts as a sign-out, a struck out time doesn't, and an absent call isn't a previous
 call. A waiting or disputed `OUT` too shortly before a call makes that person short, unless they've
-agreed to strike it. Their verdict is either short or the one that they'd have with only their agreed
-fixes, and a dispute never changes it. One person's fixes never change what anyone else's call is
-judged by.
+agreed to strike it. Their verdict is either short or the one that they'd have with only their
+agreed fixes, and a dispute never changes it. One person's fixes never change what anyone else's
+call is judged by.
 
 A reason is saved as given, and the fix's line shows it in double quotes after its time. It never
 changes which fixes count, what they change, or what a call is judged by.
