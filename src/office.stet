@@ -121,7 +121,7 @@ fn set(number: CrewNumber, detail: Detail) -> Text {
   member = save((state, now) => state.set_detail(number, detail, now))
   description = replies.describe(number, member)
   logging.info("member changed", [("crew", "{number}"), ("now", "{description}")])
-  replies.member_changed(number, member)
+  replies.member_changed(description)
 }
 
 fn list_outs(state: State, date: Date, time_zone: Zone) -> Text {

@@ -4,7 +4,7 @@ import time { Date }
 import zone { Zone }
 import ./call_sheet { Entry }
 import ./crew { CrewNumber, Department, Member }
-import ./fixes { Fix, FixEntry, OutTime, Reason }
+import ./fixes { FixEntry, OutTime, Reason, Step }
 import ./local_time
 import ./refusal { Refusal }
 import ./rest { Turnaround, Verdict }
@@ -72,9 +72,7 @@ pub fn member_added(number: CrewNumber, member: Member) -> Text {
   "OK Added {who(number, member)}."
 }
 
-pub fn member_changed(number: CrewNumber, member: Member) -> Text {
-  "OK {describe(number, member)}"
-}
+pub fn member_changed(description: Str) -> Text { "OK {description}" }
 
 pub fn pin_changed(number: CrewNumber) -> Text { "OK Changed the PIN of {number}." }
 
@@ -200,8 +198,9 @@ fn call_line(entry: Entry, time_zone: Zone) -> Text {
     result.contains(" {local_time.show(time_zone, start)} to {local_time.show(time_zone, end)}")
   }
 
-  verdict = entry.turnaround().verdict().name.upper_ascii()
-  explanation = explain(entry.turnaround(), time_zone)
+  turnaround = entry.turnaround()
+  verdict = turnaround.verdict().name.upper_ascii()
+  explanation = explain(turnaround, time_zone)
   "{verdict} {who(entry.number, entry.member)}: {explanation}{fix_notes(entry)}"
 }
 
@@ -263,22 +262,24 @@ fn fix_line(entry: FixEntry, time_zone: Zone) -> Text {
   }
 
   fix = entry.fix
-  what = "{fix.change.kind().name} {local_time.show(time_zone, fix.change.at())}"
   entered = "entered {local_time.show(time_zone, fix.entered_at)}{quoted(fix.reason)}"
   prove if fix.reason is some(reason) {
     entered == "entered {local_time.show(time_zone, fix.entered_at)} \"{reason}\""
   }
 
-  "FIX {entry.number} for {who(fix.crew, entry.member)}: {what}; {entered}; {progress(fix, time_zone)}"
+  status = match fix.steps() {
+    [] => "waiting"
+    [only] => show_step(only, time_zone)
+    [first, second] => "{show_step(first, time_zone)}; {show_step(second, time_zone)}"
+    else => panic("a fix takes at most two steps")
+  }
+
+  (kind, at) = (fix.change.kind().name, local_time.show(time_zone, fix.change.at()))
+  "FIX {entry.number} for {who(fix.crew, entry.member)}: {kind} {at}; {entered}; {status}"
 }
 
-fn progress(fix: Fix, time_zone: Zone) -> Text {
-  if fix.is_waiting() { return "waiting" }
-  fix.steps()
-    .map(step => {
-      "{step.outcome.name} {local_time.show(time_zone, step.at)}{quoted(step.reason)}"
-    })
-    .join("; ")
+fn show_step(step: Step, time_zone: Zone) -> Text {
+  "{step.outcome.name} {local_time.show(time_zone, step.at)}{quoted(step.reason)}"
 }
 
 fn quoted(reason: Reason?) -> Text {
